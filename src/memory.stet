@@ -1,0 +1,182 @@
+// The machine's memory: a set of objects, each with its own bytes and its own history.
+//
+// Bytes are found by a pointer's origin, and never by its address. The address only says where in
+// that one object to look.
+
+// Ids are never used twice, so an old pointer can't be mistaken for a pointer to a new object.
+pub type ObjectId = distinct Int
+pub type Line = Int
+
+pub const max_object_size = 0xffff_ffff
+pub type ObjectSize = Int where 0 <= it <= max_object_size
+pub type Address = Int where 0 <= it <= 1 << 62
+
+// Addresses below this hold no object, so null plus a field's offset still counts as null.
+pub const first_address = 0x1000
+
+// Null has no origin, and nor does a pointer that was made from a number.
+pub data Pointer { address: Int, origin: ObjectId? }
+
+// One byte, with all that the machine knows about it.
+pub type Cell =
+  | blank(source: ObjectId, offset: u32)  // uninitialized, ever since it was created at that place
+  | plain(byte: u8)
+  | piece(byte: u8, index: u8, origin: ObjectId)  // one of the eight bytes of a pointer
+
+pub type Kind = block(number: Int) | local | global | literal
+pub type Action = read | wrote | wrote_blank
+
+// All the times that one line did one thing to an object. They were within the bytes start..end.
+pub data Touch { line: Line, action: Action, count: Int, start: Int, end: Int }
+
+pub data Object {
+  kind: Kind,
+  site: Int,  // The declaration or `alloc` that made it, which has its name and type.
+  address: Address,
+  size: ObjectSize,
+  cells: List<Cell>,  // These are dropped when the object ends.
+  created: Line,
+  ended: Line? = none,
+  touches: List<Touch> = [],  // The most recent is last.
+}
+
+pub type Misuse =
+  | null_pointer
+  | no_origin
+  | ended
+  | out_of_bounds
+  | read_only
+  | not_a_block
+  | not_the_start
+
+pub type Use = read | write | free
+pub data BadUse { misuse: Misuse, use: Use, pointer: Pointer, size: Size }
+
+pub type Memory { pub readonly objects: Map<ObjectId, Object> = Map(), next_id: Int = 0 }
+  claim every id, _ in @objects { Int(id) < @next_id }
+
+pub fn Memory.new() -> Memory { Memory {} }
+
+pub fn Memory.object(self, id: ObjectId) -> read Object {
+  @objects.get(id) else panic("an object is kept for as long as anything refers to it")
+}
+
+// Makes an object whose bytes are all uninitialized.
+pub fn Memory.create(
+  edit self,
+  kind: Kind,
+  site: Int,
+  address: Address,
+  size: ObjectSize,
+  line: Line,
+) -> ObjectId {
+  id = ObjectId(@next_id)
+  cells = List.filled_by(size, offset => Cell.blank(id, u32(offset)))
+  @next_id += 1
+  @objects[id] = Object { kind, site, address, size, cells, created: line }
+  id
+}
+
+// Makes a read-only object that holds these bytes.
+pub fn Memory.create_literal(
+  edit self,
+  site: Int,
+  address: Address,
+  bytes: [u8],
+  line: Line,
+) -> ObjectId {
+  id = ObjectId(@next_id)
+  cells = bytes.map(byte => Cell.plain(byte))
+  @next_id += 1
+  @objects[id] = Object { kind: :literal, site, address, size: bytes.size, cells, created: line }
+  id
+}
+
+fn origin_for(use: Use, pointer: Pointer, size: Size) -> ObjectId {
+  misuse: Misuse = if 0 <= pointer.address < first_address { :null_pointer } else { :no_origin }
+  pointer.origin else fail BadUse { misuse, use, pointer, size }
+}
+
+fn Object.misuse(self, use: Use, address: Int, size: Size) -> Misuse? {
+  if use is :free and @kind is not :block(_) { return :not_a_block }
+  if @ended is not none { return :ended }
+  if use is :free {
+    return if address == @address { none } else { :not_the_start }
+  }
+
+  if address < @address or address > @address + @size - size { return :out_of_bounds }
+  if use is :write and @kind is :literal { return :read_only }
+  none
+}
+
+fn Object.check(self, use: Use, pointer: Pointer, size: Size) {
+  if @misuse(use, pointer.address, size) is some(misuse) {
+    fail BadUse { misuse, use, pointer, size }
+  }
+}
+
+// A line has one entry for each action, so a loop doesn't make the history grow.
+fn record(edit touches: List<Touch>, line: Line, action: Action, start: Int, end: Int) {
+  var touch = Touch { line, action, count: 1, start, end }
+  if touches.find_last_where(each => each.line == line and each.action == action) is some(at) {
+    earlier = touches.remove(at)
+    touch.count += earlier.count
+    touch.start = min(start, earlier.start)
+    touch.end = max(end, earlier.end)
+  }
+
+  touches.push(touch)
+}
+
+pub fn Memory.read(edit self, pointer: Pointer, size: Size, line: Line) -> List<Cell> {
+  id = origin_for(:read, pointer, size)
+  edit object = @objects.get(id) else panic("a pointer's origin is kept")
+  object.check(:read, pointer, size)
+
+  start = pointer.address - object.address
+  record(edit object.touches, line, :read, start, start + size)
+  copy object.cells[start..start + size]
+}
+
+pub fn Memory.write(edit self, pointer: Pointer, cells: [Cell], line: Line) {
+  id = origin_for(:write, pointer, cells.size)
+  edit object = @objects.get(id) else panic("a pointer's origin is kept")
+  object.check(:write, pointer, cells.size)
+
+  start = pointer.address - object.address
+  action: Action = if cells.any(cell => cell is :blank(..)) { :wrote_blank } else { :wrote }
+  record(edit object.touches, line, action, start, start + cells.size)
+  object.cells[start..start + cells.size].copy_from(cells)
+}
+
+// The two ranges may overlap.
+pub fn Memory.copy_bytes(edit self, to: Pointer, from: Pointer, size: Size, line: Line) {
+  cells = @read(from, size, line)
+  @write(to, cells, line)
+}
+
+pub fn Memory.fill(edit self, to: Pointer, cell: Cell, size: Size, line: Line) {
+  // The size comes from the program, so it's checked before that many cells are made.
+  @object(origin_for(:write, to, size)).check(:write, to, size)
+  @write(to, List.filled(size, cell), line)
+}
+
+// Returns the block that was freed.
+pub fn Memory.free(edit self, pointer: Pointer, line: Line) -> ObjectId {
+  id = origin_for(:free, pointer, 0)
+  @object(id).check(:free, pointer, 0)
+  @end(id, line)
+  id
+}
+
+// Ends an object's life. Its history stays, for any pointer that still remembers it.
+pub fn Memory.end(edit self, id: ObjectId, line: Line) {
+  edit object = @objects.get(id) else panic("a live object is kept")
+  object.ended = line
+  object.cells = []
+}
+
+// The blocks that haven't been freed, oldest first.
+pub fn Memory.unfreed(self) -> List<ObjectId> {
+  @objects.keys().filter(id => @object(id).kind is :block(_) and @object(id).ended is none)
+}

@@ -1,0 +1,84 @@
+// Makes a block of 8 bytes at this address, on line 1.
+fn Memory.block_at(edit self, address: Address) -> Pointer {
+  Pointer { address, origin: @create(:block(1), 0, address, 8, 1) }
+}
+
+fn Pointer.plus(self, bytes: Int) -> Pointer { Pointer { ..self, address: @address + bytes } }
+
+test "a pointer can't reach the object next door" {
+  var memory = Memory.new()
+  first = memory.block_at(0x1000)
+  second = memory.block_at(0x1008)
+  memory.write(second, [:plain(7)], 2)
+
+  expect first.plus(8).address == second.address
+  expect memory.read(first.plus(8), 1, 3) fails BadUse { misuse: :out_of_bounds, .. }
+  expect memory.write(second.plus(-1), [:plain(1)], 3) fails BadUse { misuse: :out_of_bounds, .. }
+  expect memory.read(first.plus(1), 8, 3) fails BadUse { misuse: :out_of_bounds, .. }
+  expect memory.read(second, 1, 3) == [Cell.plain(7)]
+}
+
+test "an address or a size at the end of its range is out of bounds" {
+  var memory = Memory.new()
+  block = memory.block_at(0x1000)
+  far = Pointer { ..block, address: each(Int.min_value(), Int.max_value()) }
+  expect memory.read(far, 8, 2) fails BadUse { misuse: :out_of_bounds, .. }
+  expect memory.fill(block, :plain(0), 1 << 55, 2) fails BadUse { misuse: :out_of_bounds, .. }
+}
+
+test "a pointer with no origin reaches nothing" {
+  var memory = Memory.new()
+  _ = memory.block_at(0x1000)
+  expect memory.read(Pointer { address: 0x1000, origin: none }, 1, 2) fails BadUse {
+    misuse: :no_origin,
+    ..,
+  }
+
+  expect memory.read(Pointer { address: 8, origin: none }, 1, 2) fails BadUse {
+    misuse: :null_pointer,
+    ..,
+  }
+}
+
+test "a freed block stays freed when its address is used again" {
+  var memory = Memory.new()
+  stale = memory.block_at(0x1000)
+  _ = memory.free(stale, 2)
+  fresh = memory.block_at(0x1000)
+
+  expect memory.read(stale, 1, 3) fails BadUse { misuse: :ended, .. }
+  expect memory.free(stale, 3) fails BadUse { misuse: :ended, .. }
+  expect memory.unfreed() == [try fresh.origin]
+}
+
+test "only the start of a block can be freed, and a literal can't be written" {
+  var memory = Memory.new()
+  block = memory.block_at(0x1000)
+  text = Pointer { address: 0x2000, origin: memory.create_literal(0, 0x2000, "hi", 1) }
+
+  expect memory.free(block.plus(1), 2) fails BadUse { misuse: :not_the_start, .. }
+  expect memory.free(text, 2) fails BadUse { misuse: :not_a_block, .. }
+  expect memory.write(text, [:plain(0)], 2) fails BadUse { misuse: :read_only, .. }
+}
+
+test "an overlapping copy keeps each byte's state" {
+  var memory = Memory.new()
+  block = memory.block_at(0x1000)
+  id = try block.origin
+  memory.write(block, [:plain(5)], 2)
+  memory.copy_bytes(block.plus(1), block, 2, 3)
+  expect memory.read(block, 3, 4) == [Cell.plain(5), :plain(5), :blank(id, 1)]
+}
+
+test "a history has one entry for each line and action, with the latest last" {
+  var memory = Memory.new()
+  block = memory.block_at(0x1000)
+  memory.write(block.plus(4), [:plain(1)], 2)
+  _ = memory.read(block, 8, 3)
+  memory.write(block.plus(2), [:plain(1)], 2)
+
+  expect memory.object(try block.origin).touches == [
+    Touch { line: 3, action: :read, count: 1, start: 0, end: 8 },
+    Touch { line: 2, action: :wrote, count: 2, start: 2, end: 5 },
+  ]
+}
