@@ -55,6 +55,47 @@ pub data BadUse { misuse: Misuse, use: Use, pointer: Pointer, size: Size }
 pub type Memory { pub readonly objects: Map<ObjectId, Object> = Map(), next_id: Int = 0 }
   claim every id, _ in @objects { Int(id) < @next_id }
 
+  // An object that has ended never comes back, and its id never goes to another.
+  claim every method {
+    @next_id >= old @next_id and every id: ObjectId {
+      if Int(id) < old @next_id and is_live(self, id) { is_live(old self, id) }
+    }
+  }
+
+pub spec fn is_live(memory: Memory, id: ObjectId) -> Bool {
+  memory.objects.get(id) is some(object) and object.ended is none
+}
+
+// Whether all of these bytes are inside the pointer's own object, and that object is still alive.
+pub spec fn may_reach(memory: Memory, pointer: Pointer, size: Int) -> Bool {
+  pointer.origin is some(id)
+    and memory.objects.get(id) is some(object)
+    and object.ended is none
+    and object.address <= pointer.address
+    and pointer.address + size <= object.address + object.size
+}
+
+pub spec fn may_write(memory: Memory, pointer: Pointer, size: Int) -> Bool {
+  may_reach(memory, pointer, size)
+    and pointer.origin is some(id)
+    and memory.objects[id].kind != :literal
+}
+
+// Whether the pointer's own object has exactly these cells at its address.
+pub spec fn holds(memory: Memory, pointer: Pointer, cells: [Cell]) -> Bool {
+  pointer.origin is some(id)
+    and memory.objects.get(id) is some(object)
+    and object.cells.slice(
+      pointer.address - object.address,
+      pointer.address - object.address + cells.size,
+    ) == cells
+}
+
+// Whether every object but the pointer's own is just as it was.
+pub spec fn others_are_untouched(before: Memory, after: Memory, pointer: Pointer) -> Bool {
+  every id: ObjectId { pointer.origin == id or after.objects.get(id) == before.objects.get(id) }
+}
+
 pub fn Memory.new() -> Memory { Memory {} }
 
 pub fn Memory.object(self, id: ObjectId) -> read Object {
@@ -70,6 +111,10 @@ pub fn Memory.create(
   size: ObjectSize,
   line: Line,
 ) -> ObjectId {
+  claim not (old @objects).has(result) and is_live(self, result)
+  claim @objects[result].cells.size == size
+  claim every cell in @objects[result].cells { cell is :blank(..) }
+
   id = ObjectId(@next_id)
   cells = List.filled_by(size, offset => Cell.blank(id, u32(offset)))
   @next_id += 1
@@ -129,6 +174,13 @@ fn record(edit touches: List<Touch>, line: Line, action: Action, start: Int, end
 }
 
 pub fn Memory.read(edit self, pointer: Pointer, size: Size, line: Line) -> List<Cell> {
+  claim succeeds == may_reach(old self, pointer, size)
+  claim if succeeds { result.size == size and holds(old self, pointer, result) }
+  claim others_are_untouched(old self, self, pointer)
+  claim if succeeds and pointer.origin is some(own) {
+    @objects[own] == Object { ..(old @objects)[own], touches: @objects[own].touches }
+  }
+
   id = origin_for(:read, pointer, size)
   edit object = @objects.get(id) else panic("a pointer's origin is kept")
   object.check(:read, pointer, size)
@@ -139,6 +191,18 @@ pub fn Memory.read(edit self, pointer: Pointer, size: Size, line: Line) -> List<
 }
 
 pub fn Memory.write(edit self, pointer: Pointer, cells: [Cell], line: Line) {
+  claim succeeds == may_write(old self, pointer, cells.size)
+  claim if succeeds { holds(self, pointer, cells) } else { identical(self, old self) }
+  claim others_are_untouched(old self, self, pointer)
+
+  // The rest of its own object is left alone too.
+  claim if succeeds and pointer.origin is some(own) {
+    every at, cell in (old @objects)[own].cells {
+      pointer.address <= @objects[own].address + at < pointer.address + cells.size
+        or @objects[own].cells.get(at) == cell
+    }
+  }
+
   id = origin_for(:write, pointer, cells.size)
   edit object = @objects.get(id) else panic("a pointer's origin is kept")
   object.check(:write, pointer, cells.size)
@@ -151,11 +215,19 @@ pub fn Memory.write(edit self, pointer: Pointer, cells: [Cell], line: Line) {
 
 // The two ranges may overlap.
 pub fn Memory.copy_bytes(edit self, to: Pointer, from: Pointer, size: Size, line: Line) {
+  claim succeeds == (may_reach(old self, from, size) and may_write(old self, to, size))
+  claim if succeeds and from.origin is some(id) and (old @objects).get(id) is some(source) {
+    holds(self, to, source.cells[from.address - source.address..][..size])
+  }
+
   cells = @read(from, size, line)
   @write(to, cells, line)
 }
 
 pub fn Memory.fill(edit self, to: Pointer, cell: Cell, size: Size, line: Line) {
+  claim succeeds == may_write(old self, to, size)
+  claim others_are_untouched(old self, self, to)
+
   // The size comes from the program, so it's checked before that many cells are made.
   @object(origin_for(:write, to, size)).check(:write, to, size)
   @write(to, List.filled(size, cell), line)
@@ -163,6 +235,16 @@ pub fn Memory.fill(edit self, to: Pointer, cell: Cell, size: Size, line: Line) {
 
 // Returns the block that was freed.
 pub fn Memory.free(edit self, pointer: Pointer, line: Line) -> ObjectId {
+  claim succeeds == (
+    pointer.origin is some(own)
+      and (old @objects).get(own) is some(object)
+      and object.kind is :block(_)
+      and object.ended is none
+      and object.address == pointer.address
+  )
+  claim if succeeds { pointer.origin == result and @objects[result].ended == line }
+  claim others_are_untouched(old self, self, pointer)
+
   id = origin_for(:free, pointer, 0)
   @object(id).check(:free, pointer, 0)
   @end(id, line)
@@ -178,5 +260,10 @@ pub fn Memory.end(edit self, id: ObjectId, line: Line) {
 
 // The blocks that haven't been freed, oldest first.
 pub fn Memory.unfreed(self) -> List<ObjectId> {
+  claim every id: ObjectId {
+    result.has(id) == (is_live(self, id) and @objects[id].kind is :block(_))
+  }
+  claim every i in 0..result.size { every j in 0..i { result[i] != result[j] } }
+
   @objects.keys().filter(id => @object(id).kind is :block(_) and @object(id).ended is none)
 }
