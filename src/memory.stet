@@ -23,6 +23,13 @@ pub type Cell =
   | plain(byte: u8)
   | piece(byte: u8, index: u8, origin: ObjectId)  // one of the eight bytes of a pointer
 
+pub fn Cell.byte(self) -> u8? {
+  match self {
+    :blank(..) => none
+    :plain(byte) | :piece(byte, _, _) => byte
+  }
+}
+
 pub type Kind = block(number: Int) | local | global | literal
 pub type Action = read | wrote | wrote_blank
 

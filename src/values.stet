@@ -1,0 +1,133 @@
+// The values that a program computes with. A value keeps all that memory knew about its bytes, so
+// moving bytes through a variable, an argument or a result loses nothing.
+import ./memory { Cell, ObjectId, ObjectSize, Pointer }
+
+// How a value is laid out in memory. A word is an `int` or a pointer.
+pub type Shape = byte | half_word | word | aggregate(ObjectSize)
+
+pub fn Shape.size(self) -> ObjectSize {
+  match self {
+    :byte => 1
+    :half_word => 4
+    :word => 8
+    :aggregate(size) => size
+  }
+}
+
+// Some bytes of one object.
+pub data Region { object: ObjectId, start: Int, size: Int }
+
+// The first two cases are quick forms of eight cells, for the commonest values.
+pub type Value =
+  | number(Int)
+  | pointer(address: Int, origin: ObjectId)
+  | mixed(cells: List<Cell>, read_from: Region?)
+
+// An uninitialized byte: where it was created, and where the value that holds it was last read.
+pub data Uninitialized { source: Region, read_from: Region? }
+
+fn byte_at(number: Int, index: Int) -> u8 {
+  require 0 <= index < 8
+
+  u8.wrap(number >> (8 * index))
+}
+
+// The number that eight initialized cells spell, low byte first.
+fn number_in(cells: [Cell]) -> Int {
+  var bytes = [u8(0); 8]
+  for index in 0..8 {
+    bytes[index] = cells[index].byte() else panic("the caller looks for uninitialized bytes")
+  }
+
+  Int.wrap(bytes.load_le64(0))
+}
+
+// The pointer's origin, if these are the eight pieces of a pointer, in order.
+fn origin_in(cells: [Cell]) -> ObjectId? {
+  :piece(_, _, origin) = cells[0] else return none
+  for index in 0..8 {
+    :piece(_, position, own_origin) = cells[index] else return none
+    if position != index or own_origin != origin { return none }
+  }
+
+  origin
+}
+
+// What a narrow number is padded with, to make a word. A `byte` has no sign, and an `i32` has.
+fn padding(shape: Shape, top: Cell) -> Cell {
+  if shape is :byte { return :plain(0) }
+  byte = top.byte() else return top
+  :plain(if byte >= 0x80 { 0xff } else { 0 })
+}
+
+pub fn decode(take cells: List<Cell>, shape: Shape, read_from: Region?) -> Value {
+  require cells.size == shape.size()
+
+  if shape is :aggregate(_) { return :mixed(cells, read_from) }
+  cells.grow_to(8, padding(shape, cells[cells.size - 1]))
+  if cells.all(cell => cell is :plain(_)) { return :number(number_in(cells)) }
+  if origin_in(cells) is some(origin) { return :pointer(number_in(cells), origin) }
+  :mixed(cells, read_from)
+}
+
+// The value's cells. A narrow shape keeps just the low ones.
+pub fn Value.encode(self, shape: Shape) -> List<Cell> {
+  match self {
+    :number(number) => List.filled_by(shape.size(), at => Cell.plain(byte_at(number, at)))
+    :pointer(address, origin) =>
+      List.filled_by(shape.size(), at => Cell.piece(byte_at(address, at), u8(at), origin))
+    :mixed(cells, _) => copy cells[..shape.size()]
+  }
+}
+
+// The value that some of this one's bytes hold: a structure's field, or a number's low part.
+pub fn Value.part(self, start: Int, shape: Shape) -> Value {
+  :mixed(cells, read_from) = self else return decode(@encode(shape), shape, none)
+  size = shape.size()
+  region = read_from.map(whole => {
+    Region { ..whole, start: whole.start + start, size: min(size, whole.size - start) }
+  })
+
+  decode(copy cells[start..start + size], shape, region)
+}
+
+pub fn Value.first_blank(self) -> Uninitialized? {
+  :mixed(cells, read_from) = self else return none
+  for cell in cells {
+    if cell is :blank(object, offset) {
+      return Uninitialized { source: Region { object, start: offset, size: 1 }, read_from }
+    }
+  }
+
+  none
+}
+
+// This and `known_pointer` are the only ways to get at a value's bits.
+pub fn Value.known(self) -> Int {
+  if @first_blank() is some(blank) { fail blank }
+  match self {
+    :number(number) | :pointer(number, _) => number
+    :mixed(cells, _) => number_in(cells)
+  }
+}
+
+pub fn Value.known_pointer(self) -> Pointer {
+  if self is :pointer(address, origin) { return Pointer { address, origin } }
+  Pointer { address: @known(), origin: none }
+}
+
+// The result of computing with an uninitialized value: a word that's uninitialized all through.
+pub fn Uninitialized.spread(self) -> Value {
+  :mixed(List.filled(8, Cell.blank(@source.object, u32(@source.start))), @read_from)
+}
+
+// The same bits with no origin, as a cast between a pointer and a number gives.
+pub fn Value.without_origin(self) -> Value {
+  match self {
+    :number(number) | :pointer(number, _) => :number(number)
+    :mixed(cells, read_from) => {
+      plain = cells.map(cell => if cell is :piece(byte, _, _) { Cell.plain(byte) } else { cell })
+      decode(plain, :word, read_from)
+    }
+  }
+}
