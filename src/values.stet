@@ -26,6 +26,17 @@ pub type Value =
 // An uninitialized byte: where it was created, and where the value that holds it was last read.
 pub data Uninitialized { source: Region, read_from: Region? }
 
+pub spec fn has_blank(value: Value) -> Bool {
+  value is :mixed(cells, _) and cells.any(cell => cell is :blank(..))
+}
+
+// Loading bytes and storing them again changes nothing about any of them.
+pub proof fn bytes_survive_a_copy(cells: List<Cell>, shape: Shape, read_from: Region?) {
+  require cells.size == shape.size()
+
+  claim decode(cells, shape, read_from).encode(shape) == cells
+}
+
 fn byte_at(number: Int, index: Int) -> u8 {
   require 0 <= index < 8
 
@@ -34,6 +45,8 @@ fn byte_at(number: Int, index: Int) -> u8 {
 
 // The number that eight initialized cells spell, low byte first.
 fn number_in(cells: [Cell]) -> Int {
+  claim every index in 0..8 { cells[index].byte() == byte_at(result, index) }
+
   var bytes = [u8(0); 8]
   for index in 0..8 {
     bytes[index] = cells[index].byte() else panic("the caller looks for uninitialized bytes")
@@ -44,6 +57,12 @@ fn number_in(cells: [Cell]) -> Int {
 
 // The pointer's origin, if these are the eight pieces of a pointer, in order.
 fn origin_in(cells: [Cell]) -> ObjectId? {
+  claim if result is some(id) {
+    every at in 0..8 {
+      cells[at] is :piece(_, index, own) and index == at and own == id
+    }
+  }
+
   :piece(_, _, origin) = cells[0] else return none
   for index in 0..8 {
     :piece(_, position, own_origin) = cells[index] else return none
@@ -63,6 +82,9 @@ fn padding(shape: Shape, top: Cell) -> Cell {
 pub fn decode(take cells: List<Cell>, shape: Shape, read_from: Region?) -> Value {
   require cells.size == shape.size()
 
+  claim if result is :mixed(kept, _) { kept.size >= shape.size() }
+  claim has_blank(result) == (old cells).any(cell => cell is :blank(..))
+
   if shape is :aggregate(_) { return :mixed(cells, read_from) }
   cells.grow_to(8, padding(shape, cells[cells.size - 1]))
   if cells.all(cell => cell is :plain(_)) { return :number(number_in(cells)) }
@@ -72,6 +94,10 @@ pub fn decode(take cells: List<Cell>, shape: Shape, read_from: Region?) -> Value
 
 // The value's cells. A narrow shape keeps just the low ones.
 pub fn Value.encode(self, shape: Shape) -> List<Cell> {
+  require shape.size() <= if self is :mixed(cells, _) { cells.size } else { 8 }
+
+  claim never panics
+
   match self {
     :number(number) => List.filled_by(shape.size(), at => Cell.plain(byte_at(number, at)))
     :pointer(address, origin) =>
@@ -92,6 +118,8 @@ pub fn Value.part(self, start: Int, shape: Shape) -> Value {
 }
 
 pub fn Value.first_blank(self) -> Uninitialized? {
+  claim (result is not none) == has_blank(self)
+
   :mixed(cells, read_from) = self else return none
   for cell in cells {
     if cell is :blank(object, offset) {
@@ -104,6 +132,8 @@ pub fn Value.first_blank(self) -> Uninitialized? {
 
 // This and `known_pointer` are the only ways to get at a value's bits.
 pub fn Value.known(self) -> Int {
+  claim fails == has_blank(self)
+
   if @first_blank() is some(blank) { fail blank }
   match self {
     :number(number) | :pointer(number, _) => number
@@ -112,17 +142,24 @@ pub fn Value.known(self) -> Int {
 }
 
 pub fn Value.known_pointer(self) -> Pointer {
+  claim fails == has_blank(self)
+  claim if succeeds and result.origin is some(id) { self == :pointer(result.address, id) }
+
   if self is :pointer(address, origin) { return Pointer { address, origin } }
   Pointer { address: @known(), origin: none }
 }
 
 // The result of computing with an uninitialized value: a word that's uninitialized all through.
 pub fn Uninitialized.spread(self) -> Value {
+  claim has_blank(result)
+
   :mixed(List.filled(8, Cell.blank(@source.object, u32(@source.start))), @read_from)
 }
 
 // The same bits with no origin, as a cast between a pointer and a number gives.
 pub fn Value.without_origin(self) -> Value {
+  claim has_blank(result) == has_blank(self)
+
   match self {
     :number(number) | :pointer(number, _) => :number(number)
     :mixed(cells, read_from) => {
