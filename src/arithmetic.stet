@@ -1,0 +1,99 @@
+// The binary operators, on 64-bit numbers that wrap around.
+import ./memory { Pointer }
+import ./values { Value, has_blank }
+
+pub table Operator | symbol: Str | precedence: Int {
+  equal            | "=="        | 3
+  not_equal        | "!="        | 3
+  less             | "<"         | 3
+  at_most          | "<="        | 3
+  greater          | ">"         | 3
+  at_least         | ">="        | 3
+  bit_or           | "|"         | 4
+  bit_xor          | "^"         | 5
+  bit_and          | "&"         | 6
+  shift_left       | "<<"        | 7
+  shift_right      | ">>"        | 7
+  add              | "+"         | 8
+  subtract         | "-"         | 8
+  multiply         | "*"         | 9
+  divide           | "/"         | 9
+  remainder        | "%"         | 9
+}
+
+pub fn Operator.is_comparison(self) -> Bool { @precedence == Operator.equal.precedence }
+
+pub type BadOperand = zero_divisor | bad_shift(Int)
+
+pub fn BadOperand.message(self) -> Text {
+  match self {
+    :zero_divisor => "the divisor is 0"
+    :bad_shift(bits) => "a shift has to be by 0 to 63 bits, and this one is by {bits}"
+  }
+}
+
+pub fn Operator.apply(self, left: Int, right: Int) -> Int {
+  claim never panics
+
+  if self is :divide | :remainder and right == 0 { fail BadOperand.zero_divisor }
+  if self is :shift_left | :shift_right and not 0 <= right < 64 { fail BadOperand.bad_shift(right) }
+  match self {
+    :equal => Int(left == right)
+    :not_equal => Int(left != right)
+    :less => Int(left < right)
+    :at_most => Int(left <= right)
+    :greater => Int(left > right)
+    :at_least => Int(left >= right)
+    :bit_or => left | right
+    :bit_xor => left ^ right
+    :bit_and => left & right
+    :shift_left => left <<% right
+    :shift_right => left >> right
+    :add => left +% right
+    :subtract => left -% right
+    :multiply => left *% right
+    :divide => if right == -1 { 0 -% left } else { left / right }
+    :remainder => if right == -1 { 0 } else { left % right }
+  }
+}
+
+pub fn combine(operator: Operator, left: Value, right: Value) -> Value {
+  // Arithmetic can't make an uninitialized value look initialized, and never gives an origin.
+  claim if succeeds { has_blank(result) == (has_blank(left) or has_blank(right)) }
+  claim if succeeds { result is not :pointer(..) }
+
+  // Whether these work depends on the right operand alone, so that can't be left unknown.
+  if operator is :divide | :remainder | :shift_left | :shift_right {
+    _ = operator.apply(0, right.known())
+  }
+
+  if (left.first_blank() else right.first_blank()) is some(blank) { return blank.spread() }
+  :number(operator.apply(left.known(), right.known()))
+}
+
+// Moves a pointer by `count` steps of `stride` bytes. It may go anywhere, until it's used.
+pub fn advance(pointer: Value, count: Value, stride: Int) -> Value {
+  claim if succeeds {
+    has_blank(result) == (has_blank(pointer) or has_blank(count))
+  }
+
+  // Wherever it goes, it keeps its origin, and it gets none from the count.
+  claim if succeeds and not has_blank(count) and pointer is :pointer(_, origin) {
+    result is :pointer(_, kept) and kept == origin
+  }
+
+  claim if succeeds and pointer is not :pointer(..) { result is not :pointer(..) }
+
+  if (pointer.first_blank() else count.first_blank()) is some(blank) { return blank.spread() }
+  address = pointer.known() +% count.known() *% stride
+  if pointer is :pointer(_, origin) { :pointer(address, origin) } else { :number(address) }
+}
+
+// Two pointers were ordered or subtracted, but they come from different objects.
+pub data Unrelated { left: Pointer, right: Pointer }
+
+pub fn check_related(left: Value, right: Value) {
+  if (left.first_blank() else right.first_blank()) is not none { return }
+  pair = Unrelated { left: left.known_pointer(), right: right.known_pointer() }
+  if pair.left.origin != pair.right.origin { fail pair }
+}
