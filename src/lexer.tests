@@ -1,0 +1,19 @@
+fn kinds(text: Str) -> List<TokenKind> { tokens(text).map(token => token.kind) }
+
+test "the longest symbol wins, and comments are skipped" {
+  found = tokens("if iffy<<=-1 // a note\r\n\n  &&&x")
+  expect found.map(token => token.text).join(" ") == "if iffy <<= - 1 && & x "
+  expect found.map(token => token.span.line) == [1, 1, 1, 1, 1, 3, 3, 3, 3]
+  expect found[0].kind == :keyword and found[1].kind == :name
+}
+
+test "numbers, characters and strings" {
+  expect kinds(`1_000 0xff 'a' '\n'`)
+    == [TokenKind.number(1000), :number(255), :number(97), :number(10), :end]
+  expect kinds(`"é\0\"//"`) == [TokenKind.string([0xc3, 0xa9, 0, '"', '/', '/']), :end]
+}
+
+test "a malformed token is a mistake on its own line" {
+  bad = each("9223372036854775808", "12ab", "0x", "\"open\n\"", `"\q"`, "'ab'", "''", "€", `"\`)
+  expect tokens("x\n{bad}") fails Mistake { span: Span { line: 2, start: 2, .. }, .. }
+}
