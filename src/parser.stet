@@ -2,9 +2,12 @@
 import ./arithmetic { Operator }
 import ./lexer { Token }
 import ./source { Mistake, Span, mistake }
-import ./syntax { Expr, Form, Logical, Name, TypeSyntax, Unary, max_nesting }
+import ./syntax {
+  Arm, Block, Declaration, Expr, Form, Function, Logical, Loop, Member, Name, Statement,
+  StatementKind, TypeSyntax, Unary, Variable, max_nesting,
+}
 
-part parse_expressions
+part parse_expressions, parse_statements
 
 type Parser { tokens: List<Token>, at: Size = 0 }
 

@@ -43,3 +43,48 @@ test regroup {
   "1 +"                       => "expected an expression, but found the end of the file"
   "p->next"                   => "write `.` for a field, even through a pointer"
 }
+
+const sample = `
+  struct Node { value: int, next: *Node }
+  const N = 2;
+  var table: [N]int = {1, 2};
+  fn first(list: *Node) -> int {
+    for var i = 0; i < N; i <<= 1 {
+      if i { continue; } else if list { break; } else { f(); }
+    }
+    for ;; { }
+    return list.value;
+  }
+  `
+
+test "a program has its declarations in order" {
+  [:structure(_, fields), :constant(..), :global(_), :function(first)] = parse(sample) else {
+    panic("these aren't the sample's declarations")
+  }
+
+  expect fields.map(field => type_text(field.declared)).join(" ") == "int *Node"
+  expect first.body.statements.map(statement => statement.span.line) == [5, 8, 9]
+  expect first.body.close.line == 10
+
+  :repeat(counted) = first.body.statements[0].kind else panic("this isn't a loop")
+  expect counted.step?.kind is some(:assign(_, some(:shift_left), _))
+  expect counted.body.statements[0].kind is :branch(arms, some(_)) and arms.size == 2
+}
+
+fn first_mistake(text: Str) -> Text {
+  _ = parse(text) catch found { return "{found.span.line}: {found.message}" }
+  "none"
+}
+
+test first_mistake {
+  "fn f() \{\n  x = 1\n  y = 2;\n}" => "2: expected `;` after this"
+  "fn f() \{\n  x == 1;\n}"         => "2: only a call or an assignment can be a statement"
+  "fn f() \{\n  g();\n\n"           => "2: expected `}`, but found the end of the file"
+  "int x;"                          => "1: expected `fn`, `struct`, `const` or `var`, but found `int`"
+  `fn f() { for ;; var x = 1 { } }` => "1: expected an assignment or a call, but found `var`"
+}
+
+test "deep nesting is a mistake, and not a crash" {
+  nested = each("(", "-", "\{", "a[", "x = 1 as *", "if 1 \{").repeat(3000)
+  expect parse("fn f() \{ {nested}") fails Mistake { .. }
+}

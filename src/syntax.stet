@@ -39,3 +39,35 @@ pub type Form =
   | size_of(TypeSyntax)
   | alloc(TypeSyntax, count: Expr?)
   | items(List<Expr>)  // `{1, 2}`, which only a variable's initializer can be
+
+pub data Variable { name: Name, declared: TypeSyntax?, initializer: Expr? }
+
+// The block's variables end at `close`, its closing brace.
+pub data Block { statements: List<Statement>, close: Span }
+pub data Arm { condition: Expr, body: Block }
+
+// A `while` is a loop with just a condition.
+pub data Loop { start: Statement?, condition: Expr?, step: Statement?, body: Block }
+
+pub data Statement { span: Span, kind: StatementKind }
+
+pub type StatementKind =
+  | variable(Variable)
+  | assign(target: Expr, Operator?, value: Expr)
+  | call(Name, List<Expr>)
+  | block(Block)
+  | branch(List<Arm>, otherwise: Block?)
+  | repeat(Loop)
+  | break_loop
+  | continue_loop
+  | leave(Expr?)
+
+// A structure's field or a function's parameter.
+pub data Member { name: Name, declared: TypeSyntax }
+pub data Function { name: Name, parameters: List<Member>, returns: TypeSyntax?, body: Block }
+
+pub type Declaration =
+  | structure(Name, List<Member>)
+  | constant(Name, Expr)
+  | global(Variable)
+  | function(Function)
