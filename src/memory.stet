@@ -100,7 +100,9 @@ pub spec fn holds(memory: Memory, pointer: Pointer, cells: [Cell]) -> Bool {
 
 // Whether every object but the pointer's own is just as it was.
 pub spec fn others_are_untouched(before: Memory, after: Memory, pointer: Pointer) -> Bool {
-  every id: ObjectId { pointer.origin == id or after.objects.get(id) == before.objects.get(id) }
+  every id: ObjectId {
+    pointer.origin == id or after.objects.get(id) == before.objects.get(id)
+  }
 }
 
 pub fn Memory.new() -> Memory { Memory {} }
@@ -242,13 +244,12 @@ pub fn Memory.fill(edit self, to: Pointer, cell: Cell, size: Size, line: Line) {
 
 // Returns the block that was freed.
 pub fn Memory.free(edit self, pointer: Pointer, line: Line) -> ObjectId {
-  claim succeeds == (
-    pointer.origin is some(own)
+  claim succeeds
+    == (pointer.origin is some(own)
       and (old @objects).get(own) is some(object)
       and object.kind is :block(_)
       and object.ended is none
-      and object.address == pointer.address
-  )
+      and object.address == pointer.address)
   claim if succeeds { pointer.origin == result and @objects[result].ended == line }
   claim others_are_untouched(old self, self, pointer)
 
@@ -270,7 +271,10 @@ pub fn Memory.unfreed(self) -> List<ObjectId> {
   claim every id: ObjectId {
     result.has(id) == (is_live(self, id) and @objects[id].kind is :block(_))
   }
-  claim every i in 0..result.size { every j in 0..i { result[i] != result[j] } }
+
+  claim every i in 0..result.size {
+    every j in 0..i { result[i] != result[j] }
+  }
 
   @objects.keys().filter(id => @object(id).kind is :block(_) and @object(id).ended is none)
 }

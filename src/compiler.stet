@@ -1,0 +1,50 @@
+// Checks a program's names and types, and turns it into instructions.
+import ./arithmetic { Operator }
+import ./code { Format, Instruction, Op, Program }
+import ./parser
+import ./source { Mistake, Span, mistake }
+import ./syntax { Block, Declaration, Expr, Logical, Name, Statement, Unary, max_nesting }
+import ./types { Type, int }
+
+part compile_calls, compile_expressions, compile_statements
+
+type Compiler { program: Program = Program {} }
+
+pub fn compile(text: Str) -> Program {
+  declarations = parser.parse(text)
+  var compiler = Compiler {}
+  [:function(main)] = declarations
+    else fail mistake(Span { line: 1, start: 0, end: 0 }, "a program needs a `fn main()`")
+
+  compiler.block(main.body)
+  compiler.emit(:exit, main.body.close)
+  compiler.program
+}
+
+fn too_deep(span: Span) -> Mistake { mistake(span, "this is too long or nested too deeply") }
+
+fn Compiler.emit(edit self, take op: Op, span: Span) {
+  @program.code.push(Instruction { op, span })
+}
+
+fn Compiler.here(self) -> Int { @program.code.size }
+
+// Emits a jump that has no target yet, and returns its position, to pass to `land`.
+fn Compiler.jump(edit self, span: Span) -> Int {
+  @emit(:jump(0), span)
+  @here() - 1
+}
+
+// The same for a jump that's taken if the condition is 0 or null.
+fn Compiler.jump_unless(edit self, condition: Expr) -> Int {
+  @scalar(condition)
+  @emit(:jump_unless(0), condition.span)
+  @here() - 1
+}
+
+// Makes that jump go to the next instruction to be emitted.
+fn Compiler.land(edit self, jump: Int) {
+  target = @here()
+  edit op = @program.code[jump].op
+  op = if op is :jump(_) { :jump(target) } else { :jump_unless(target) }
+}
