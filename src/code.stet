@@ -1,14 +1,23 @@
 // A checked program, as instructions for a machine with a stack of values.
 import ./arithmetic { Operator }
+import ./memory { ObjectSize }
 import ./source { Span }
-import ./types { Layouts }
+import ./types { Layouts, Type }
+import ./values { Shape }
 
 pub type Format = decimal | character
 
 // A comment lists the operands that an operation pops, with the top of the stack last.
 pub type Op =
   | push(Int)
-  | binary(Operator)  // left, right
+  | duplicate
+  | declare(site: Int)
+  | end_locals(first_slot: Int)
+  | local(slot: Int)                // Pushes a pointer to that variable.
+  | initialize(offset: Int, Shape)  // value, pointer
+  | load(Shape)                     // pointer
+  | store(Shape)                    // pointer, value
+  | binary(Operator)                // left, right
   | jump(Int)
   | jump_unless(Int)                      // condition
   | print(List<Format>, ends_line: Bool)  // a value for each format
@@ -16,5 +25,12 @@ pub type Op =
 
 pub data Instruction { op: Op, span: Span }
 
+// A place in the text that makes objects, with what a report needs to describe them.
+pub data Site { name: Text, held: Type, size: ObjectSize, alignment: Int, span: Span }
+
 // A run starts at the first instruction.
-pub data Program { code: List<Instruction> = [], layouts: Layouts = Layouts.new() }
+pub data Program {
+  code: List<Instruction> = [],
+  sites: List<Site> = [],
+  layouts: Layouts = Layouts.new(),
+}

@@ -1,21 +1,53 @@
 // Compiles expressions, each of which pushes one value.
 part of compiler
 
-fn Compiler.value(edit self, expr: Expr) -> Type {
+// What an expression has pushed: a value of this type, or if it's a place, a pointer to one.
+data Operand { held: Type, is_place: Bool }
+
+fn computed(take held: Type) -> Operand { Operand { held, is_place: false } }
+fn stored(take held: Type) -> Operand { Operand { held, is_place: true } }
+
+fn Compiler.operand(edit self, expr: Expr) -> Operand {
   max_depth max_nesting
 
   span = expr.span
   match expr.form {
-    :number(number) => @push(number, span)
-    :unary(unary, inner) => @unary(unary, inner, span)
-    :binary(operator, left, right) => @binary(operator, @value(left), right, span)
-    :logical(logical, left, right) => @logical(logical, left, right, span)
+    :number(number) => computed(@push(number, span))
+    :name(name) => @named(name, span)
+    :unary(unary, inner) => computed(@unary(unary, inner, span))
+    :binary(operator, left, right) => computed(@binary(operator, @value(left), right, span))
+    :logical(logical, left, right) => computed(@logical(logical, left, right, span))
     else => fail mistake(span, "this isn't supported yet")
   }
 }
 
-fn mismatch(span: Span, expected: Str, found: Type) -> Mistake {
-  mistake(span, "expected {expected}, but this is `{found.spelling()}`")
+fn Compiler.load(edit self, operand: Operand, span: Span) -> Type {
+  if operand.is_place { @emit(:load(@shape(operand.held)), span) }
+  operand.held
+}
+
+fn Compiler.value(edit self, expr: Expr) -> Type { @load(@operand(expr), expr.span) }
+
+fn Compiler.value_as(edit self, expr: Expr, expected: Type) {
+  check_fits(@value(expr), expected, expr.span)
+}
+
+// Pushes a pointer to what the expression names, without reading it.
+fn Compiler.place(edit self, expr: Expr) -> Type {
+  operand = @operand(expr)
+  if not operand.is_place {
+    fail mistake(expr.span, "this is only a value, with no place in memory")
+  }
+
+  operand.held
+}
+
+fn Compiler.named(edit self, name: Str, span: Span) -> Operand {
+  slot = @locals.find_last_where(local => local.name == name)
+    else fail mistake(span, "there's no variable named `{name}`")
+
+  @emit(:local(slot), span)
+  stored(@locals[slot].held)
 }
 
 fn Compiler.number(edit self, expr: Expr) {

@@ -1,14 +1,23 @@
 // Checks a program's names and types, and turns it into instructions.
 import ./arithmetic { Operator }
-import ./code { Format, Instruction, Op, Program }
+import ./code { Format, Instruction, Op, Program, Site }
 import ./parser
 import ./source { Mistake, Span, mistake }
-import ./syntax { Block, Declaration, Expr, Logical, Name, Statement, Unary, max_nesting }
-import ./types { Type, int }
+import ./syntax {
+  Arm, Block, Declaration, Expr, Logical, Loop, Name, Statement, TypeSyntax, Unary, Variable,
+  max_nesting,
+}
+import ./types { Number, Type, int }
+import ./values { Shape }
 
-part compile_calls, compile_expressions, compile_statements
+part compile_calls, compile_expressions, compile_statements, compile_types
 
-type Compiler { program: Program = Program {} }
+type Compiler {
+  program: Program = Program {},
+  locals: List<Local> = [],  // The variables in scope.
+  scope_start: Int = 0,      // The first slot of the innermost block.
+  loops: List<LoopExits> = [],
+}
 
 pub fn compile(text: Str) -> Program {
   declarations = parser.parse(text)
@@ -25,6 +34,13 @@ fn too_deep(span: Span) -> Mistake { mistake(span, "this is too long or nested t
 
 fn Compiler.emit(edit self, take op: Op, span: Span) {
   @program.code.push(Instruction { op, span })
+}
+
+fn Compiler.site(edit self, name: Str, held: Type, span: Span) -> Int {
+  size = @program.layouts.size(held)
+  alignment = @program.layouts.alignment(held)
+  @program.sites.push(Site { name, held, size, alignment, span })
+  @program.sites.size - 1
 }
 
 fn Compiler.here(self) -> Int { @program.code.size }

@@ -1,16 +1,29 @@
 // Runs a program until it ends or makes its first invalid move.
+import ./addresses { Stack }
 import ./arithmetic { BadOperand, Operator }
 import ./code { Format, Instruction, Program }
 import ./faults { Fault, Need, Stop }
-import ./values { Uninitialized, Value }
+import ./memory { Address, BadUse, Line, Memory, ObjectId, Pointer }
+import ./values { Region, Shape, Uninitialized, Value }
+
+// How many bytes the machine has.
+pub data Capacity { stack: Size = 1 << 20 }
+
+// A variable in scope, and the top of the stack before it was declared.
+data Local { id: ObjectId, address: Address, top_before: Address }
 
 pub type Machine {
+  pub readonly memory: Memory = Memory.new(),
+  stack: Stack,
+  locals: List<Local> = [],
   next: Int = 0,  // The instruction to run.
   values: List<Value> = [],
   output: List<u8> = [],  // What the latest instruction printed.
 }
 
-pub fn Machine.new() -> Machine { Machine {} }
+pub fn Machine.new(capacity: Capacity = Capacity {}) -> Machine {
+  Machine { stack: Stack.new(memory.first_address, capacity.stack) }
+}
 
 // Returns none after a normal exit.
 pub fn Machine.run<E>(edit self, program: Program, print: fn([u8]) fails E) -> Stop? {
@@ -18,7 +31,14 @@ pub fn Machine.run<E>(edit self, program: Program, print: fn([u8]) fails E) -> S
     instruction = program.code[@next]
     if instruction.op is :exit { return none }
     @next += 1
-    @execute(instruction) catch fault { return Stop { fault, span: instruction.span } }
+    @execute(program, instruction) catch e {
+      fault: Fault = match e {
+        BadUse(bad_use) => :bad_use(bad_use)
+        Fault(other) => other
+      }
+
+      return Stop { fault, span: instruction.span }
+    }
 
     if not @output.is_empty() {
       print(@output)
@@ -27,9 +47,23 @@ pub fn Machine.run<E>(edit self, program: Program, print: fn([u8]) fails E) -> S
   }
 }
 
-fn Machine.execute(edit self, instruction: Instruction) {
+fn Machine.execute(edit self, program: Program, instruction: Instruction) {
+  line = instruction.span.line
   match instruction.op {
     :push(number) => @values.push(:number(number))
+    :duplicate => @values.push(@values[@values.size - 1])
+    :declare(site) => @declare(program, site, line)
+    :end_locals(first_slot) => @end_locals(first_slot, line)
+    :local(slot) => @values.push(:pointer(@locals[slot].address, @locals[slot].id))
+    :initialize(offset, shape) => {
+      variable = @pop_pointer()
+      @store(Pointer { ..variable, address: variable.address + offset }, @pop(), shape, line)
+    }
+    :load(shape) => @values.push(@load(@pop_pointer(), shape, line))
+    :store(shape) => {
+      value = @pop()
+      @store(@pop_pointer(), value, shape, line)
+    }
     :binary(operator) => @binary(operator)
     :jump(target) => @next = target
     :jump_unless(target) => if @pop_number(:branch) == 0 { @next = target }
@@ -45,6 +79,40 @@ fn number_for(need: Need, value: Value) -> Int {
 }
 
 fn Machine.pop_number(edit self, need: Need) -> Int { number_for(need, @pop()) }
+
+fn pointer_in(value: Value) -> Pointer {
+  value.known_pointer() catch blank { fail Fault.uninitialized(blank, :address) }
+}
+
+fn Machine.pop_pointer(edit self) -> Pointer { pointer_in(@pop()) }
+
+fn Machine.load(edit self, from: Pointer, shape: Shape, line: Line) -> Value {
+  size = shape.size()
+  cells = @memory.read(from, size, line)
+  object = from.origin else panic("a read needs an origin")
+  start = from.address - @memory.object(object).address
+  values.decode(cells, shape, Region { object, start, size })
+}
+
+fn Machine.store(edit self, to: Pointer, value: Value, shape: Shape, line: Line) {
+  @memory.write(to, value.encode(shape), line)
+}
+
+fn Machine.declare(edit self, program: Program, site: Int, line: Line) {
+  size = program.sites[site].size
+  top_before = @stack.top
+  address = @stack.reserve(size, program.sites[site].alignment) else fail Fault.stack_overflow
+  id = @memory.create(:local, site, address, size, line)
+  @locals.push(Local { id, address, top_before })
+}
+
+fn Machine.end_locals(edit self, first: Int, line: Line) {
+  while @locals.size > first {
+    local = @locals.remove(@locals.size - 1)
+    @memory.end(local.id, line)
+    @stack.release_to(local.top_before)
+  }
+}
 
 fn Machine.binary(edit self, operator: Operator) {
   right = @pop()

@@ -11,3 +11,40 @@ test "&& and || give 0 or 1, and skip what they don't need" {
 }
 
 expect in_main("write(1); exit(); write(2);") == "1"
+
+test "a variable keeps the low bytes of what's stored in it" {
+  expect in_main("var b: byte = 257; var h: i32 = 0xffffffff; b -= 2; print(b, h);") == "255-1\n"
+  expect in_main(`var x = 1; { var x = x + 1; write(x); } write(x);`) == "21"
+}
+
+test "loops and branches" {
+  body = `
+    for var i = 0; i < 9; i += 1 {
+      var square = i * i;
+      if i == 1 { continue; } else if square > 20 { var last = 0; break; } else { write(square); }
+    }
+    var n = 3;
+    while n { n -= 1; write(n); }
+    `
+  expect in_main(body) == "04916210"
+}
+
+test "an uninitialized value can be copied and computed with, but not branched on" {
+  use = each(`if y { }`, `while !y { }`, `for ; y < 0; { }`, "y = y && 1;", "y = y || 1;")
+  expect in_main("var x: int;\nvar y = x * 0 + 1; write(1);\n{use}") == "1[3: uninitialized value]"
+}
+
+test "an uninitialized value can't be printed or divided by" {
+  expect in_main("var x: byte; {each("print(x);", "put(x);", "x = 1 / x;", "x = 1 << x;")}")
+    == "[1: uninitialized value]"
+}
+
+test "a variable in a loop starts uninitialized each time around" {
+  expect in_main(`for var i = 0; i < 2; i += 1 { var x: int; if i == 0 { x = 7; } write(x); }`)
+    == "7[1: uninitialized value]"
+}
+
+test "storing an uninitialized value makes a variable uninitialized again" {
+  expect in_main("var x = 1; var y: i32; x = y; print(x);") == "[1: uninitialized value]"
+  expect in_main("var x = 1; var y: i32; y = x; print(y);") == "1\n"
+}
