@@ -11,15 +11,20 @@ pub type Format = decimal | character
 pub type Op =
   | push(Int)
   | duplicate
+  | discard
   | declare(site: Int)
   | end_locals(first_slot: Int)
   | local(slot: Int)                // Pushes a pointer to that variable.
   | initialize(offset: Int, Shape)  // value, pointer
   | load(Shape)                     // pointer
   | store(Shape)                    // pointer, value
+  | part_of(start: Int, Shape)      // value
   | binary(Operator)                // left, right
   | jump(Int)
-  | jump_unless(Int)                      // condition
+  | jump_unless(Int)    // condition
+  | call(routine: Int)  // its arguments
+  | leave
+  | missing_result
   | print(List<Format>, ends_line: Bool)  // a value for each format
   | exit
 
@@ -28,9 +33,13 @@ pub data Instruction { op: Op, span: Span }
 // A place in the text that makes objects, with what a report needs to describe them.
 pub data Site { name: Text, held: Type, size: ObjectSize, alignment: Int, span: Span }
 
+// A function, whose first instruction is at `entry`.
+pub data Routine { name: Text, span: Span, parameters: List<Type>, returns: Type?, entry: Int = 0 }
+
 // A run starts at the first instruction.
 pub data Program {
   code: List<Instruction> = [],
   sites: List<Site> = [],
+  routines: List<Routine> = [],
   layouts: Layouts = Layouts.new(),
 }

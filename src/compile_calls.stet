@@ -3,11 +3,21 @@ part of compiler
 
 type Builtin = print | write | put | exit
 
-fn Compiler.call(edit self, name: Name, arguments: [Expr], span: Span) {
-  builtin = Builtin.from_name(name.text)
-    else fail mistake(name.span, "there's no function named `{name.text}`")
+// Returns the type of the result, if one is pushed.
+fn Compiler.call(edit self, name: Name, arguments: [Expr], span: Span) -> Type? {
+  if Builtin.from_name(name.text) is some(builtin) {
+    @builtin(builtin, name, arguments, span)
+    return none
+  }
 
-  @builtin(builtin, name, arguments, span)
+  some(:routine(index)) =
+    @names.get(name.text) else fail mistake(name.span, "there's no function named `{name.text}`")
+
+  routine = @program.routines[index]
+  check_count(name, arguments, routine.parameters.size)
+  for at, argument in arguments { @value_as(argument, routine.parameters[at]) }
+  @emit(:call(index), span)
+  routine.returns
 }
 
 fn check_count(name: Name, arguments: [Expr], count: Int) {

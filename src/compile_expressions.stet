@@ -17,6 +17,8 @@ fn Compiler.operand(edit self, expr: Expr) -> Operand {
     :unary(unary, inner) => computed(@unary(unary, inner, span))
     :binary(operator, left, right) => computed(@binary(operator, @value(left), right, span))
     :logical(logical, left, right) => computed(@logical(logical, left, right, span))
+    :call(name, arguments) =>
+      computed(@call(name, arguments, span) else fail mistake(span, "`{name.text}` has no result"))
     else => fail mistake(span, "this isn't supported yet")
   }
 }

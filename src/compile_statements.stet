@@ -39,12 +39,12 @@ fn Compiler.statement(edit self, statement: Statement) {
   match statement.kind {
     :variable(variable) => @local_variable(variable)
     :assign(target, operator, value) => @assign(target, operator, value, span)
-    :call(name, arguments) => @call(name, arguments, span)
+    :call(name, arguments) => if @call(name, arguments, span) is not none { @emit(:discard, span) }
     :block(block) => @block(block)
     :branch(arms, otherwise) => @branch(arms, otherwise)
     :repeat(looped) => @repeat(looped)
     :break_loop | :continue_loop => @leave_body(statement.kind is :break_loop, span)
-    :leave(_) => fail mistake(span, "this isn't supported yet")
+    :leave(value) => @leave(value, span)
   }
 }
 
@@ -158,4 +158,16 @@ fn Compiler.leave_body(edit self, is_break: Bool, span: Span) {
   jump = @jump(span)
   edit exits = @loops[@loops.size - 1]
   if is_break { exits.breaks.push(jump) } else { exits.continues.push(jump) }
+}
+
+fn Compiler.leave(edit self, value: Expr?, span: Span) {
+  if copy @returns is some(returns) {
+    given = value else fail mistake(span, "this has to return `{returns.spelling()}`")
+    @value_as(given, returns)
+    @narrow(returns, span)
+  } else if value is some(given) {
+    fail mistake(given.span, "this function has no result")
+  }
+
+  @emit(:leave, span)
 }

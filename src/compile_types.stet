@@ -22,3 +22,8 @@ fn check_fits(found: Type, expected: Type, span: Span) {
     or (found is :null and expected is :pointer(_))
   if not fits { fail mismatch(span, "`{expected.spelling()}`", found) }
 }
+
+// Cuts the value on the stack down to this type, as storing it would.
+fn Compiler.narrow(edit self, target: Type, span: Span) {
+  if target is :number(number) and number is not :int { @emit(:part_of(0, number.shape), span) }
+}

@@ -1,33 +1,24 @@
 // Checks a program's names and types, and turns it into instructions.
 import ./arithmetic { Operator }
-import ./code { Format, Instruction, Op, Program, Site }
+import ./code { Format, Instruction, Op, Program, Routine, Site }
 import ./parser
 import ./source { Mistake, Span, mistake }
 import ./syntax {
-  Arm, Block, Declaration, Expr, Logical, Loop, Name, Statement, TypeSyntax, Unary, Variable,
+  Arm, Block, Expr, Function, Logical, Loop, Name, Statement, TypeSyntax, Unary, Variable,
   max_nesting,
 }
 import ./types { Number, Type, int }
 import ./values { Shape }
 
-part compile_calls, compile_expressions, compile_statements, compile_types
+part compile_calls, compile_declarations, compile_expressions, compile_statements, compile_types
 
 type Compiler {
   program: Program = Program {},
+  names: Map<Text, Meaning> = Map(),
+  returns: Type? = none,     // The result of the function that's being compiled.
   locals: List<Local> = [],  // The variables in scope.
   scope_start: Int = 0,      // The first slot of the innermost block.
   loops: List<LoopExits> = [],
-}
-
-pub fn compile(text: Str) -> Program {
-  declarations = parser.parse(text)
-  var compiler = Compiler {}
-  [:function(main)] = declarations
-    else fail mistake(Span { line: 1, start: 0, end: 0 }, "a program needs a `fn main()`")
-
-  compiler.block(main.body)
-  compiler.emit(:exit, main.body.close)
-  compiler.program
 }
 
 fn too_deep(span: Span) -> Mistake { mistake(span, "this is too long or nested too deeply") }

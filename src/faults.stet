@@ -17,8 +17,13 @@ pub type Fault =
   | uninitialized(Uninitialized, Need)
   | bad_operand(BadOperand)
   | stack_overflow
+  | missing_result
 
-pub data Stop { fault: Fault, span: Span }
+// A function that hasn't returned, and the line that called it.
+pub data Call { routine: Int, line: Int }
+
+// The calls begin with `main`. Its own line means nothing.
+pub data Stop { fault: Fault, span: Span, calls: List<Call> }
 
 pub fn Fault.title(self) -> Str {
   match self {
@@ -26,5 +31,6 @@ pub fn Fault.title(self) -> Str {
     :uninitialized(..) => "uninitialized value"
     :bad_operand(_) => "invalid arithmetic"
     :stack_overflow => "stack overflow"
+    :missing_result => "missing result"
   }
 }

@@ -2,7 +2,7 @@
 import ./addresses { Stack }
 import ./arithmetic { BadOperand, Operator }
 import ./code { Format, Instruction, Program }
-import ./faults { Fault, Need, Stop }
+import ./faults { Call, Fault, Need, Stop }
 import ./memory { Address, BadUse, Line, Memory, ObjectId, Pointer }
 import ./values { Region, Shape, Uninitialized, Value }
 
@@ -12,10 +12,17 @@ pub data Capacity { stack: Size = 1 << 20 }
 // A variable in scope, and the top of the stack before it was declared.
 data Local { id: ObjectId, address: Address, top_before: Address }
 
+data Frame { call: Call, return_to: Int, caller_slot_zero: Int, top_before: Address }
+
+// Each call takes this much of the stack, so even a function with no variables can overflow it.
+const frame_size = 16
+
 pub type Machine {
   pub readonly memory: Memory = Memory.new(),
   stack: Stack,
   locals: List<Local> = [],
+  slot_zero: Int = 0,  // Where the running function's variables begin in `locals`.
+  frames: List<Frame> = [],
   next: Int = 0,  // The instruction to run.
   values: List<Value> = [],
   output: List<u8> = [],  // What the latest instruction printed.
@@ -37,7 +44,7 @@ pub fn Machine.run<E>(edit self, program: Program, print: fn([u8]) fails E) -> S
         Fault(other) => other
       }
 
-      return Stop { fault, span: instruction.span }
+      return Stop { fault, span: instruction.span, calls: @frames.map(frame => frame.call) }
     }
 
     if not @output.is_empty() {
@@ -52,9 +59,13 @@ fn Machine.execute(edit self, program: Program, instruction: Instruction) {
   match instruction.op {
     :push(number) => @values.push(:number(number))
     :duplicate => @values.push(@values[@values.size - 1])
+    :discard => _ = @pop()
     :declare(site) => @declare(program, site, line)
-    :end_locals(first_slot) => @end_locals(first_slot, line)
-    :local(slot) => @values.push(:pointer(@locals[slot].address, @locals[slot].id))
+    :end_locals(first_slot) => @end_locals(@slot_zero + first_slot, line)
+    :local(slot) => {
+      local = @locals[@slot_zero + slot]
+      @values.push(:pointer(local.address, local.id))
+    }
     :initialize(offset, shape) => {
       variable = @pop_pointer()
       @store(Pointer { ..variable, address: variable.address + offset }, @pop(), shape, line)
@@ -64,9 +75,13 @@ fn Machine.execute(edit self, program: Program, instruction: Instruction) {
       value = @pop()
       @store(@pop_pointer(), value, shape, line)
     }
+    :part_of(start, shape) => @values.push(@pop().part(start, shape))
     :binary(operator) => @binary(operator)
     :jump(target) => @next = target
     :jump_unless(target) => if @pop_number(:branch) == 0 { @next = target }
+    :call(routine) => @call(Call { routine, line }, program.routines[routine].entry)
+    :leave => @leave(line)
+    :missing_result => fail Fault.missing_result
     :print(formats, ends_line) => @print(formats, ends_line)
     :exit => panic("`run` stops at an exit")
   }
@@ -112,6 +127,22 @@ fn Machine.end_locals(edit self, first: Int, line: Line) {
     @memory.end(local.id, line)
     @stack.release_to(local.top_before)
   }
+}
+
+fn Machine.call(edit self, call: Call, entry: Int) {
+  top_before = @stack.top
+  if @stack.reserve(frame_size, frame_size) is none { fail Fault.stack_overflow }
+  @frames.push(Frame { call, return_to: @next, caller_slot_zero: @slot_zero, top_before })
+  @slot_zero = @locals.size
+  @next = entry
+}
+
+fn Machine.leave(edit self, line: Line) {
+  @end_locals(@slot_zero, line)
+  frame = @frames.remove(@frames.size - 1)
+  @stack.release_to(frame.top_before)
+  @slot_zero = frame.caller_slot_zero
+  @next = frame.return_to
 }
 
 fn Machine.binary(edit self, operator: Operator) {

@@ -1,4 +1,4 @@
-import ./helpers { in_main }
+import ./helpers { in_main, outcome }
 
 test "arithmetic" {
   expect in_main("print(1 + 2 * 3); print(-7 / 2, ~0, !5, !0);") == "7\n-3-101\n"
@@ -48,3 +48,24 @@ test "storing an uninitialized value makes a variable uninitialized again" {
   expect in_main("var x = 1; var y: i32; x = y; print(x);") == "[1: uninitialized value]"
   expect in_main("var x = 1; var y: i32; y = x; print(y);") == "1\n"
 }
+
+test "functions can be recursive, and come in any order" {
+  program = `
+    fn main() { print(fib(12)); print(minus(1, 2)); fib(1); }
+    fn fib(n: int) -> int { if n < 2 { return n; } var a = fib(n - 1); return a + fib(n - 2); }
+    fn minus(a: int, b: byte) -> byte { while 1 { var c = a - b; return c; } }
+    `
+  expect outcome(program) == "144\n255\n"
+}
+
+test "an uninitialized value passes through calls" {
+  program = `
+    fn same(x: i32) -> i32 { return x; }
+    fn main() { var x: i32; var y = same(x); write(1);
+      if y { } }
+    `
+  expect outcome(program) == "1[3: uninitialized value]"
+}
+
+expect outcome("fn main() \{ f(); }\nfn f() -> int \{\n}") == "[3: missing result]"
+expect outcome(`fn main() { main(); }`) == "[1: stack overflow]"

@@ -1,0 +1,78 @@
+// Compiles what's declared at the top level.
+part of compiler
+
+// What a name at the top level stands for.
+type Meaning = routine(index: Int)
+
+pub fn compile(text: Str) -> Program {
+  declarations = parser.parse(text)
+  var compiler = Compiler {}
+
+  // Every function is known before any code is compiled, so they can be written in any order.
+  for declaration in declarations {
+    if declaration is :function(function) { compiler.add_routine(function) }
+  }
+
+  compiler.call_main()
+  for declaration in declarations {
+    if declaration is :function(function) { compiler.function(function) }
+  }
+
+  compiler.program
+}
+
+fn Compiler.define(edit self, name: Name, meaning: Meaning) {
+  if @names.has(name.text) or Builtin.from_name(name.text) is not none {
+    fail already_defined(name)
+  }
+
+  @names[name.text] = meaning
+}
+
+fn already_defined(name: Name) -> Mistake { mistake(name.span, "`{name.text}` is already defined") }
+
+fn Compiler.add_routine(edit self, function: Function) {
+  parameters = function.parameters.map(parameter => @resolve(parameter.declared))
+  returns = function.returns.map(written => @resolve(written))
+  @define(function.name, :routine(@program.routines.size))
+  @program.routines.push(Routine {
+    name: function.name.text,
+    span: function.name.span,
+    parameters,
+    returns,
+  })
+}
+
+fn Compiler.call_main(edit self) {
+  some(:routine(index)) = @names.get("main")
+    else fail mistake(Span { line: 1, start: 0, end: 0 }, "a program needs a `fn main()`")
+
+  main = @program.routines[index]
+  if not main.parameters.is_empty() or main.returns is not none {
+    fail mistake(main.span, "`main` has no parameters and no result")
+  }
+
+  @emit(:call(index), main.span)
+  @emit(:exit, main.span)
+}
+
+fn Compiler.function(edit self, function: Function) {
+  some(:routine(index)) = @names.get(function.name.text) else panic("it has been added")
+  @program.routines[index].entry = @here()
+  routine = @program.routines[index]
+  @returns = routine.returns
+
+  // Parameters are ordinary variables. Their values are on the stack, with the last on top.
+  for slot, parameter in function.parameters {
+    _ = @declare(parameter.name, routine.parameters[slot])
+  }
+
+  for slot, parameter in reverse function.parameters {
+    whole = InitialPart { offset: 0, shape: @shape(routine.parameters[slot]) }
+    @initialize(:local(slot), [whole], parameter.name.span)
+  }
+
+  @statements(function.body.statements)
+  @emit(if routine.returns is none { :leave } else { :missing_result }, function.body.close)
+  @locals.clear()
+}
