@@ -73,19 +73,16 @@ pub fn combine(operator: Operator, left: Value, right: Value) -> Value {
 
 // Moves a pointer by `count` steps of `stride` bytes. It may go anywhere, until it's used.
 pub fn advance(pointer: Value, count: Value, stride: Int) -> Value {
-  claim if succeeds {
-    has_blank(result) == (has_blank(pointer) or has_blank(count))
-  }
+  claim has_blank(result) == (has_blank(pointer) or has_blank(count))
 
   // Wherever it goes, it keeps its origin, and it gets none from the count.
-  claim if succeeds and not has_blank(count) and pointer is :pointer(_, origin) {
+  claim if not has_blank(count) and pointer is :pointer(_, origin) {
     result is :pointer(_, kept) and kept == origin
   }
 
-  claim if succeeds and pointer is not :pointer(..) { result is not :pointer(..) }
+  claim if pointer is not :pointer(..) { result is not :pointer(..) }
 
-  if (pointer.first_blank() else count.first_blank()) is some(blank) { return blank.spread() }
-  address = pointer.known() +% count.known() *% stride
+  address = (pointer.known() +% count.known() *% stride) catch blank { return blank.spread() }
   if pointer is :pointer(_, origin) { :pointer(address, origin) } else { :number(address) }
 }
 
@@ -93,7 +90,7 @@ pub fn advance(pointer: Value, count: Value, stride: Int) -> Value {
 pub data Unrelated { left: Pointer, right: Pointer }
 
 pub fn check_related(left: Value, right: Value) {
-  if (left.first_blank() else right.first_blank()) is not none { return }
-  pair = Unrelated { left: left.known_pointer(), right: right.known_pointer() }
+  // If either is uninitialized, then so is the answer, and that's caught where it's used.
+  pair = (Unrelated { left: left.known_pointer(), right: right.known_pointer() }) catch _ { return }
   if pair.left.origin != pair.right.origin { fail pair }
 }

@@ -20,6 +20,9 @@ pub type Op =
   | store(Shape)                    // pointer, value
   | part_of(start: Int, Shape)      // value
   | binary(Operator)                // left, right
+  | advance(stride: Int)            // pointer, count
+  | check_related                   // Looks at two pointers, and leaves them there.
+  | drop_origin                     // value
   | jump(Int)
   | jump_unless(Int)    // condition
   | call(routine: Int)  // its arguments

@@ -10,7 +10,9 @@ pub fn compile(text: Str) -> Program {
 
   // Every function is known before any code is compiled, so they can be written in any order.
   for declaration in declarations {
-    if declaration is :function(function) { compiler.add_routine(function) }
+    if declaration is :function(function) {
+      compiler.add_routine(function) catch TooDeep {} { fail too_deep(function.name.span) }
+    }
   }
 
   compiler.call_main()

@@ -13,8 +13,15 @@ fn Compiler.operand(edit self, expr: Expr) -> Operand {
   span = expr.span
   match expr.form {
     :number(number) => computed(@push(number, span))
+    :null => {
+      @emit(:push(0), span)
+      computed(:null)
+    }
+    :size_of(written) => computed(@push(@size(@resolve(written)), span))
+    :cast(inner, written) => computed(@cast(inner, written, span))
+    :index(base, index) => @index(base, index, span)
     :name(name) => @named(name, span)
-    :unary(unary, inner) => computed(@unary(unary, inner, span))
+    :unary(unary, inner) => @unary(unary, inner, span)
     :binary(operator, left, right) => computed(@binary(operator, @value(left), right, span))
     :logical(logical, left, right) => computed(@logical(logical, left, right, span))
     :call(name, arguments) =>
@@ -23,7 +30,13 @@ fn Compiler.operand(edit self, expr: Expr) -> Operand {
   }
 }
 
+// As in C, an array stands for a pointer to its first item.
 fn Compiler.load(edit self, operand: Operand, span: Span) -> Type {
+  if operand.held is :array(_, item) {
+    if not operand.is_place { fail has_no_place(span) }
+    return :pointer(item)
+  }
+
   if operand.is_place { @emit(:load(@shape(operand.held)), span) }
   operand.held
 }
@@ -31,17 +44,25 @@ fn Compiler.load(edit self, operand: Operand, span: Span) -> Type {
 fn Compiler.value(edit self, expr: Expr) -> Type { @load(@operand(expr), expr.span) }
 
 fn Compiler.value_as(edit self, expr: Expr, expected: Type) {
-  check_fits(@value(expr), expected, expr.span)
+  operand = @operand(expr)
+  if expected is :array(..) {
+    // Only here is an array taken whole.
+    check_fits(operand.held, expected, expr.span)
+    if operand.is_place { @emit(:load(@shape(expected)), expr.span) }
+  } else {
+    check_fits(@load(operand, expr.span), expected, expr.span)
+  }
 }
 
 // Pushes a pointer to what the expression names, without reading it.
 fn Compiler.place(edit self, expr: Expr) -> Type {
   operand = @operand(expr)
-  if not operand.is_place {
-    fail mistake(expr.span, "this is only a value, with no place in memory")
-  }
-
+  if not operand.is_place { fail has_no_place(expr.span) }
   operand.held
+}
+
+fn has_no_place(span: Span) -> Mistake {
+  mistake(span, "this is only a value, with no place in memory")
 }
 
 fn Compiler.named(edit self, name: Str, span: Span) -> Operand {
@@ -81,16 +102,24 @@ table binary_form(unary: Unary) -> (Operator, Int)? {
   :dereference or :address_of => none
 }
 
-fn Compiler.unary(edit self, unary: Unary, inner: Expr, span: Span) -> Type {
-  (operator, number) = binary_form(unary) else fail mistake(span, "this isn't supported yet")
+fn Compiler.unary(edit self, unary: Unary, inner: Expr, span: Span) -> Operand {
+  (operator, number) = binary_form(unary) else {
+    if unary is :dereference { return stored(@pointer(inner)) }
+    return computed(:pointer(@place(inner)))
+  }
+
   if unary is :is_zero { @scalar(inner) } else { @number(inner) }
   @apply(operator, number, span)
-  int
+  computed(int)
 }
 
 // The left operand is already on the stack.
-fn Compiler.binary(edit self, operator: Operator, _left: Type, right: Expr, span: Span) -> Type {
-  @number(right)
+fn Compiler.binary(edit self, operator: Operator, left: Type, right: Expr, span: Span) -> Type {
+  found = @value(right)
+  if left is not :number(_) or found is not :number(_) {
+    return @pointer_binary(operator, left, found, span)
+  }
+
   @emit(:binary(operator), span)
   int
 }

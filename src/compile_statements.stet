@@ -66,6 +66,10 @@ fn Compiler.initializer(edit self, variable: Variable, edit parts: List<InitialP
     variable.initializer else fail mistake(variable.name.span, "a variable needs a type or a value")
 
   held = @value(initializer)
+  if held is :null {
+    fail mistake(variable.name.span, "a variable that starts as null needs a type")
+  }
+
   parts.push(InitialPart { offset: 0, shape: @shape(held) })
   held
 }
@@ -111,8 +115,8 @@ fn Compiler.assign(edit self, target: Expr, operator: Operator?, value: Expr, sp
   held = @place(target)
   if operator is some(compound) {
     @emit(:duplicate, span)
-    @emit(:load(@shape(held)), target.span)
-    check_fits(@binary(compound, held, value, span), held, span)
+    current = @load(stored(held), target.span)
+    check_fits(@binary(compound, current, value, span), held, span)
   } else {
     @value_as(value, held)
   }

@@ -2,13 +2,50 @@
 part of compiler
 
 fn Compiler.resolve(self, written: TypeSyntax) -> Type {
-  :named(name) = written else fail mistake(Span { line: 1, start: 0, end: 0 }, "not supported yet")
-  number =
-    Number.from_name(name.text) else fail mistake(name.span, "there's no type named `{name.text}`")
+  match written {
+    :named(name) => {
+      number = Number.from_name(name.text)
+        else fail mistake(name.span, "there's no type named `{name.text}`")
 
-  :number(number)
+      :number(number)
+    }
+    :pointer(target) => :pointer(@resolve(target))
+    :array(written_count, written_item) => {
+      count = @constant(written_count)
+      item = @resolve(written_item)
+      if count < 1 {
+        fail mistake(written_count.span, "an array needs at least one item")
+      }
+
+      if count > max_object_size / @size(item) { fail too_large(written_count.span) }
+      :array(count, item)
+    }
+  }
 }
 
+fn too_large(span: Span) -> Mistake { mistake(span, "an object has to be smaller than 4 GiB") }
+
+// Works out an expression that has to be known before the program runs.
+fn Compiler.constant(self, expr: Expr) -> Int {
+  max_depth max_nesting
+
+  (left, operator, right) = match expr.form {
+    :number(number) => return number
+    :size_of(written) => return @size(@resolve(written))
+    :binary(operator, left, right) => (@constant(left), operator, @constant(right))
+    :unary(unary, inner) => {
+      (operator, number) = binary_form(unary) else fail not_constant(expr.span)
+      (@constant(inner), operator, number)
+    }
+    else => fail not_constant(expr.span)
+  }
+
+  operator.apply(left, right) catch reason { fail mistake(expr.span, reason.message()) }
+}
+
+fn not_constant(span: Span) -> Mistake { mistake(span, "this has to be a constant") }
+
+fn Compiler.size(self, measured: Type) -> Int { @program.layouts.size(measured) }
 fn Compiler.shape(self, stored: Type) -> Shape { @program.layouts.shape(stored) }
 
 fn mismatch(span: Span, expected: Str, found: Type) -> Mistake {

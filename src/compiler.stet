@@ -1,6 +1,7 @@
 // Checks a program's names and types, and turns it into instructions.
 import ./arithmetic { Operator }
 import ./code { Format, Instruction, Op, Program, Routine, Site }
+import ./memory { max_object_size }
 import ./parser
 import ./source { Mistake, Span, mistake }
 import ./syntax {
@@ -10,7 +11,12 @@ import ./syntax {
 import ./types { Number, Type, int }
 import ./values { Shape }
 
-part compile_calls, compile_declarations, compile_expressions, compile_statements, compile_types
+part compile_calls
+part compile_declarations
+part compile_expressions
+part compile_pointers
+part compile_statements
+part compile_types
 
 type Compiler {
   program: Program = Program {},
@@ -28,7 +34,7 @@ fn Compiler.emit(edit self, take op: Op, span: Span) {
 }
 
 fn Compiler.site(edit self, name: Str, held: Type, span: Span) -> Int {
-  size = @program.layouts.size(held)
+  size = @size(held)
   alignment = @program.layouts.alignment(held)
   @program.sites.push(Site { name, held, size, alignment, span })
   @program.sites.size - 1

@@ -22,3 +22,20 @@ test outcome {
   `fn main() { } fn f(a: int, a: int) { }`  => "[1: `a` is already declared in this block]"
   `fn main() { f(); } fn f(a: int) { }`     => "[1: `f` takes 1 argument, but it's given 0]"
 }
+
+test in_main {
+  "var p = null;"                     => "[1: a variable that starts as null needs a type]"
+  "var p: *int = 0;"                  => "[1: expected `*int`, but this is `int`]"
+  "var x = 1; var p: *byte = &x;"     => "[1: expected `*byte`, but this is `*int`]"
+  "var x = 1; *x = 2;"                => "[1: expected a pointer, but this is `int`]"
+  "var p: *int; p = p * 2;"           => "[1: `*` can't take `*int` and `int`]"
+  "var p: *int; p -= p;"              => "[1: expected `*int`, but this is `int`]"
+  "var a: [2]int; a += 1;"            => "[1: expected `[2]int`, but this is `*int`]"
+  "var a: [2]int; var b: [3]int = a;" => "[1: expected `[3]int`, but this is `[2]int`]"
+  "write(1 as [2]int);"               => "[1: `int` can't be cast to `[2]int`]"
+  "var n = 2; var a: [n]int;"         => "[1: this has to be a constant]"
+  "var a: [1 - 1]int;"                => "[1: an array needs at least one item]"
+  "var a: [1 / 0]int;"                => "[1: the divisor is 0]"
+  "var a: [1 << 62]int;"              => "[1: an object has to be smaller than 4 GiB]"
+  "var a: [1 << 20]int;"              => "[1: stack overflow]"
+}

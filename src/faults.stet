@@ -1,5 +1,5 @@
 // The ways that a run can be stopped.
-import ./arithmetic { BadOperand }
+import ./arithmetic { BadOperand, Unrelated }
 import ./memory { BadUse }
 import ./source { Span }
 import ./values { Uninitialized }
@@ -15,6 +15,7 @@ pub table Need | phrase: Str {
 pub type Fault =
   | bad_use(BadUse)
   | uninitialized(Uninitialized, Need)
+  | unrelated(Unrelated)
   | bad_operand(BadOperand)
   | stack_overflow
   | missing_result
@@ -27,7 +28,14 @@ pub data Stop { fault: Fault, span: Span, calls: List<Call> }
 
 pub fn Fault.title(self) -> Str {
   match self {
-    :bad_use(_) => "invalid use of memory"
+    :bad_use(bad_use) => match bad_use.misuse {
+      :null_pointer => "null pointer"
+      :no_origin => "pointer with no origin"
+      :ended => "use after scope"
+      :out_of_bounds => "out of bounds"
+      else => "invalid use of memory"
+    }
+    :unrelated(_) => "unrelated pointers"
     :uninitialized(..) => "uninitialized value"
     :bad_operand(_) => "invalid arithmetic"
     :stack_overflow => "stack overflow"

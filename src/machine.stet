@@ -1,6 +1,6 @@
 // Runs a program until it ends or makes its first invalid move.
 import ./addresses { Stack }
-import ./arithmetic { BadOperand, Operator }
+import ./arithmetic { BadOperand, Operator, Unrelated }
 import ./code { Format, Instruction, Program }
 import ./faults { Call, Fault, Need, Stop }
 import ./memory { Address, BadUse, Line, Memory, ObjectId, Pointer }
@@ -41,6 +41,7 @@ pub fn Machine.run<E>(edit self, program: Program, print: fn([u8]) fails E) -> S
     @execute(program, instruction) catch e {
       fault: Fault = match e {
         BadUse(bad_use) => :bad_use(bad_use)
+        Unrelated(pair) => :unrelated(pair)
         Fault(other) => other
       }
 
@@ -77,6 +78,12 @@ fn Machine.execute(edit self, program: Program, instruction: Instruction) {
     }
     :part_of(start, shape) => @values.push(@pop().part(start, shape))
     :binary(operator) => @binary(operator)
+    :advance(stride) => {
+      count = @pop()
+      @values.push(arithmetic.advance(@pop(), count, stride))
+    }
+    :check_related => arithmetic.check_related(@values[@values.size - 2], @values[@values.size - 1])
+    :drop_origin => @values.push(@pop().without_origin())
     :jump(target) => @next = target
     :jump_unless(target) => if @pop_number(:branch) == 0 { @next = target }
     :call(routine) => @call(Call { routine, line }, program.routines[routine].entry)

@@ -69,3 +69,72 @@ test "an uninitialized value passes through calls" {
 
 expect outcome("fn main() \{ f(); }\nfn f() -> int \{\n}") == "[3: missing result]"
 expect outcome(`fn main() { main(); }`) == "[1: stack overflow]"
+
+test "arrays, and pointers into them" {
+  body = `
+    var grid: [2][3]i32;
+    for var p: *i32 = grid[0]; p < grid[1] + 3; p += 1 { *p = p - grid[0]; }
+    var row = grid + 1;
+    var saved: [3]i32 = *row;
+    (*row)[0] = 9;
+    write(grid[1][0], saved[0], *(&saved[2] - 1), row != null, sizeof([2][3]i32));
+    `
+  expect in_main(body) == "934124"
+}
+
+test "a pointer may wander off, as long as it's back before it's used" {
+  expect in_main("var x = 5; var p = &x + 1000; write(p[-1000]);") == "5"
+}
+
+test "a pointer can't reach the next variable, though it has its address" {
+  expect in_main("var a: [2]int; var b = 7; write(a + 2 == &b);\na[2] = 1;")
+    == "1[2: out of bounds]"
+  expect in_main("var a = 1; var b = 2; write(*(&a + (&b as int - &a as int) / 8));")
+    == "[1: out of bounds]"
+  expect in_main("var b: byte = 1; write(*(&b as *i32));") == "[1: out of bounds]"
+}
+
+test "pointers to different objects have no order and no distance" {
+  expect in_main("var a = 1; var b = 2; write(&a {each("<", ">=", "-")} &b);")
+    == "[1: unrelated pointers]"
+}
+
+test "a variable ends however its block is left" {
+  block = each(
+    `{ var x = 1; p = &x; }`,
+    `while 1 { var x = 1; { p = &x; break; } }`,
+    `for var i = 0; i < 1; i += 1 { var x = 1; p = &x; continue; }`,
+    `for var i = 0; i < 1; i += 1 { p = &i; }`,
+  )
+  expect in_main("var p: *int; {block} var y = 2;\nwrite(*p);") == "[2: use after scope]"
+}
+
+test "a function's variables and parameters end when it returns" {
+  program = "fn f(a: int) -> *int \{ var b = a; return &{each("a", "b")}; }\n"
+  expect outcome(program + `fn main() { write(*f(1)); }`) == "[2: use after scope]"
+}
+
+test "null, a number and an uninitialized pointer reach nothing" {
+  expect in_main("var p: *int = null; p[3] = 1;") == "[1: null pointer]"
+  expect in_main("var x = 1; write(*(&x as int as *int));") == "[1: pointer with no origin]"
+  expect in_main("var p: *int; *p = 1;") == "[1: uninitialized value]"
+  expect in_main("var a: [2]int; var i: int; a[i] = 1;") == "[1: uninitialized value]"
+}
+
+test "each byte is initialized by itself" {
+  body = "var x: i32; var p = &x as *byte; p[0] = 1; p[1] = 1; p[2] = 0; write(x as byte);\n"
+  expect in_main(body + "write(x);") == "1[2: uninitialized value]"
+  expect in_main(body + "p[3] = 0; write(x);") == "1257"
+}
+
+test "a pointer that's copied a byte at a time keeps its origin, unless a byte is computed" {
+  program = `
+    fn main() {
+      var x = 7; var p = &x; var q: *int;
+      for var i = 0; i < 8; i += 1 { var b: int = (&p as *byte)[i]; (&q as *byte)[i] = COPY; }
+      write(*q);
+    }
+    `
+  expect outcome(program.replace("COPY", "b")) == "7"
+  expect outcome(program.replace("COPY", "b + 0")) == "[4: pointer with no origin]"
+}
