@@ -2,11 +2,21 @@
 part of compiler
 
 // What a name at the top level stands for.
-type Meaning = routine(index: Int)
+type Meaning = routine(index: Int) | constant(Int)
 
 pub fn compile(text: Str) -> Program {
   declarations = parser.parse(text)
   var compiler = Compiler {}
+
+  for declaration in declarations {
+    if declaration is :structure(name, _) { compiler.structure_names.add(name.text) }
+  }
+
+  for declaration in declarations {
+    compiler.add_layout_or_constant(declaration) catch TooDeep {} {
+      fail too_deep(declaration.name().span)
+    }
+  }
 
   // Every function is known before any code is compiled, so they can be written in any order.
   for declaration in declarations {
@@ -32,6 +42,35 @@ fn Compiler.define(edit self, name: Name, meaning: Meaning) {
 }
 
 fn already_defined(name: Name) -> Mistake { mistake(name.span, "`{name.text}` is already defined") }
+
+// These depend on each other's values, so each can use only the ones above it.
+fn Compiler.add_layout_or_constant(edit self, declaration: Declaration) {
+  match declaration {
+    :structure(name, members) => @add_structure(name, members)
+    :constant(name, value) => @define(name, :constant(@constant(value)))
+    :global(_) | :function(_) => {}
+  }
+}
+
+fn Compiler.add_structure(edit self, name: Name, members: [Member]) {
+  if @program.layouts.has(name.text) or Number.from_name(name.text) is not none {
+    fail already_defined(name)
+  }
+
+  if members.is_empty() {
+    fail mistake(name.span, "a structure needs at least one field")
+  }
+
+  var seen = Set<Text>()
+  for member in members {
+    if seen.has(member.name.text) { fail already_defined(member.name) }
+    seen.add(member.name.text)
+  }
+
+  fields = members.map(member => (member.name.text, @resolve(member.declared)))
+  @program.layouts.define(name.text, fields)
+  if @size(:structure(name.text)) > max_object_size { fail too_large(name.span) }
+}
 
 fn Compiler.add_routine(edit self, function: Function) {
   parameters = function.parameters.map(parameter => @resolve(parameter.declared))

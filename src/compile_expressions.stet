@@ -26,6 +26,8 @@ fn Compiler.operand(edit self, expr: Expr) -> Operand {
     :logical(logical, left, right) => computed(@logical(logical, left, right, span))
     :call(name, arguments) =>
       computed(@call(name, arguments, span) else fail mistake(span, "`{name.text}` has no result"))
+    :field(base, name) => @field(base, name, span)
+    :items(_) => fail mistake(span, "only an array or a structure can be given a list of items")
     else => fail mistake(span, "this isn't supported yet")
   }
 }
@@ -65,12 +67,20 @@ fn has_no_place(span: Span) -> Mistake {
   mistake(span, "this is only a value, with no place in memory")
 }
 
-fn Compiler.named(edit self, name: Str, span: Span) -> Operand {
-  slot = @locals.find_last_where(local => local.name == name)
-    else fail mistake(span, "there's no variable named `{name}`")
+fn Compiler.slot_of(self, name: Str) -> Int? {
+  @locals.find_last_where(local => local.name == name)
+}
 
-  @emit(:local(slot), span)
-  stored(@locals[slot].held)
+fn Compiler.named(edit self, name: Str, span: Span) -> Operand {
+  if @slot_of(name) is some(slot) {
+    @emit(:local(slot), span)
+    return stored(@locals[slot].held)
+  }
+
+  match @names.get(name) {
+    some(:constant(number)) => computed(@push(number, span))
+    some(:routine(_)) | none => fail mistake(span, "there's no variable named `{name}`")
+  }
 }
 
 fn Compiler.number(edit self, expr: Expr) {

@@ -15,6 +15,28 @@ fn Compiler.index(edit self, base: Expr, index: Expr, span: Span) -> Operand {
   stored(item)
 }
 
+fn Compiler.field(edit self, base: Expr, name: Name, span: Span) -> Operand {
+  var whole = @operand(base)
+  if whole.held is :pointer(target) {
+    pointed_to = stored(target)
+    _ = @load(whole, base.span)
+    whole = pointed_to
+  }
+
+  :structure(structure) = whole.held else fail mismatch(base.span, "a structure", whole.held)
+  field = @program.layouts.structure(structure).fields.first_where(each => each.name == name.text)
+    else fail mistake(name.span, "`{structure}` has no field named `{name.text}`")
+
+  if whole.is_place {
+    @emit(:push(field.offset), span)
+    @emit(:advance(1), span)
+  } else {
+    @emit(:part_of(field.offset, @shape(field.held)), span)
+  }
+
+  Operand { held: field.held, is_place: whole.is_place }
+}
+
 // Both operands are on the stack, and at least one of them isn't a number.
 fn Compiler.pointer_binary(
   edit self,

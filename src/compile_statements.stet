@@ -81,8 +81,33 @@ fn Compiler.initial_parts(
   offset: Int,
   edit parts: List<InitialPart>,
 ) {
-  @value_as(expr, held)
-  parts.push(InitialPart { offset, shape: @shape(held) })
+  max_depth max_nesting
+
+  match (expr.form, held) {
+    (:items(items), :array(count, item)) => {
+      check_item_count(held, count, items.size, expr.span)
+      for at, each in items {
+        @initial_parts(each, item, offset + at * @size(item), edit parts)
+      }
+    }
+    (:items(items), :structure(name)) => {
+      fields = copy @program.layouts.structure(name).fields
+      check_item_count(held, fields.size, items.size, expr.span)
+      for at, field in fields {
+        @initial_parts(items[at], field.held, offset + field.offset, edit parts)
+      }
+    }
+    else => {
+      @value_as(expr, held)
+      parts.push(InitialPart { offset, shape: @shape(held) })
+    }
+  }
+}
+
+fn check_item_count(held: Type, needed: Int, given: Int, span: Span) {
+  if given != needed {
+    fail mistake(span, "`{held.spelling()}` needs {needed.with_noun("item")}, but this has {given}")
+  }
 }
 
 // Stores those values in the variable whose address `locate` pushes.

@@ -3,12 +3,8 @@ part of compiler
 
 fn Compiler.resolve(self, written: TypeSyntax) -> Type {
   match written {
-    :named(name) => {
-      number = Number.from_name(name.text)
-        else fail mistake(name.span, "there's no type named `{name.text}`")
-
-      :number(number)
-    }
+    :named(name) => @named_type(name)
+    :pointer(:named(name)) if @structure_names.has(name.text) => :pointer(:structure(name.text))
     :pointer(target) => :pointer(@resolve(target))
     :array(written_count, written_item) => {
       count = @constant(written_count)
@@ -23,6 +19,16 @@ fn Compiler.resolve(self, written: TypeSyntax) -> Type {
   }
 }
 
+fn Compiler.named_type(self, name: Name) -> Type {
+  if Number.from_name(name.text) is some(number) { return :number(number) }
+  if @program.layouts.has(name.text) { return :structure(name.text) }
+  if @structure_names.has(name.text) {
+    fail mistake(name.span, "`{name.text}` isn't complete yet, so only a pointer to it can go here")
+  }
+
+  fail mistake(name.span, "there's no type named `{name.text}`")
+}
+
 fn too_large(span: Span) -> Mistake { mistake(span, "an object has to be smaller than 4 GiB") }
 
 // Works out an expression that has to be known before the program runs.
@@ -31,6 +37,8 @@ fn Compiler.constant(self, expr: Expr) -> Int {
 
   (left, operator, right) = match expr.form {
     :number(number) => return number
+    :name(name) if @slot_of(name) is none and @names.get(name) is some(:constant(number)) =>
+      return number
     :size_of(written) => return @size(@resolve(written))
     :binary(operator, left, right) => (@constant(left), operator, @constant(right))
     :unary(unary, inner) => {

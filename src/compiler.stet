@@ -5,8 +5,8 @@ import ./memory { max_object_size }
 import ./parser
 import ./source { Mistake, Span, mistake }
 import ./syntax {
-  Arm, Block, Expr, Function, Logical, Loop, Name, Statement, TypeSyntax, Unary, Variable,
-  max_nesting,
+  Arm, Block, Declaration, Expr, Function, Logical, Loop, Member, Name, Statement, TypeSyntax,
+  Unary, Variable, max_nesting,
 }
 import ./types { Number, Type, int }
 import ./values { Shape }
@@ -21,9 +21,10 @@ part compile_types
 type Compiler {
   program: Program = Program {},
   names: Map<Text, Meaning> = Map(),
-  returns: Type? = none,     // The result of the function that's being compiled.
-  locals: List<Local> = [],  // The variables in scope.
-  scope_start: Int = 0,      // The first slot of the innermost block.
+  structure_names: Set<Text> = Set(),  // Including those that have no layout yet.
+  returns: Type? = none,               // The result of the function that's being compiled.
+  locals: List<Local> = [],            // The variables in scope.
+  scope_start: Int = 0,                // The first slot of the innermost block.
   loops: List<LoopExits> = [],
 }
 

@@ -39,3 +39,16 @@ test in_main {
   "var a: [1 << 62]int;"              => "[1: an object has to be smaller than 4 GiB]"
   "var a: [1 << 20]int;"              => "[1: stack overflow]"
 }
+
+test outcome {
+  `struct A { a: A }`                                    => "[1: `A` isn't complete yet, so only a pointer to it can go here]"
+  `struct A { }`                                         => "[1: a structure needs at least one field]"
+  `struct A { x: int, x: int }`                          => "[1: `x` is already defined]"
+  `struct int { x: byte }`                               => "[1: `int` is already defined]"
+  `struct A { x: [0xffffffff]byte, y: byte }`            => "[1: an object has to be smaller than 4 GiB]"
+  `const A = B; const B = 1;`                            => "[1: this has to be a constant]"
+  `const N = 1; fn main() { var N = 2; var a: [N]int; }` => "[1: this has to be a constant]"
+  `struct A { x: int } fn main() { var a: A; a.y = 1; }` => "[1: `A` has no field named `y`]"
+  `struct A { x: int } fn main() { var a: A = {1, 2}; }` => "[1: `A` needs 1 item, but this has 2]"
+  `fn main() { var a = {1}; }`                           => "[1: only an array or a structure can be given a list of items]"
+}

@@ -138,3 +138,32 @@ test "a pointer that's copied a byte at a time keeps its origin, unless a byte i
   expect outcome(program.replace("COPY", "b")) == "7"
   expect outcome(program.replace("COPY", "b + 0")) == "[4: pointer with no origin]"
 }
+
+const shapes = `
+  const CORNERS = 1 + 2;
+  struct Point { tag: byte, x: i32, y: int }
+  struct Shape { corners: [CORNERS]Point, next: *Shape }
+  fn moved(p: Point) -> Point { p.x += 10; return p; }
+  `
+
+fn with_shapes(body: Str) -> Text { outcome("fn main() \{ {body} }\n{shapes}") }
+
+test "structures are values, and `.` follows a pointer" {
+  body = `
+    var s: Shape = {{{1, 2, 3}, {4, 5, 6}, {7, 8, 9}}, null};
+    s.next = &s;
+    s.next.next.corners[0] = moved(s.corners[CORNERS - 1]);
+    write(s.corners[0].x, s.corners[2].x, moved(s.corners[1]).y, sizeof(Shape));
+    `
+  expect with_shapes(body) == "188656"
+}
+
+test "copying a structure keeps which fields and padding are initialized" {
+  start = "var a: Point; a.tag = 1; a.x = 2; var b = moved(a); write(b.x);"
+  rest = each("write(b.y);", "write(moved(b).y);", "write((&b as *byte)[1]);")
+  expect with_shapes(start + rest) == "12[1: uninitialized value]"
+}
+
+test "a field of null is still null" {
+  expect with_shapes("var s: *Shape = null; s.next = s;") == "[1: null pointer]"
+}

@@ -71,3 +71,11 @@ pub type Declaration =
   | constant(Name, Expr)
   | global(Variable)
   | function(Function)
+
+pub fn Declaration.name(self) -> read Name {
+  match self {
+    :structure(name, _) | :constant(name, _) => name
+    :global(variable) => variable.name
+    :function(function) => function.name
+  }
+}
