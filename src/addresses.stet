@@ -18,6 +18,46 @@ pub fn Stack.reserve(edit self, size: Size, alignment: Int) -> Address? {
 
 pub fn Stack.release_to(edit self, earlier_top: Address) { @top = earlier_top }
 
+// Every block's address is a multiple of this, and so is the room that it takes.
+const granule = 16
+
+// The capacity limits the bytes in use, and not the addresses, so free room never fragments.
+pub type Heap { top: Address, room_left: Size, freed_by_room: Map<Int, List<Address>> = Map() }
+
+pub fn Heap.new(start: Address, capacity: Size) -> Heap {
+  Heap { top: start.round_up(granule), room_left: capacity }
+}
+
+fn room_for(size: Size) -> Int { max(size, 1).round_up(granule) }
+
+pub fn Heap.reserve(edit self, size: Size) -> Address? {
+  room = room_for(size)
+  if room > @room_left { return none }
+  @room_left -= room
+  if edit @freed_by_room.get(room) is some(freed) and freed.pop() is some(address) {
+    return address
+  }
+
+  @top += room
+  @top - room
+}
+
+pub fn Heap.release(edit self, address: Address, size: Size) {
+  @room_left += room_for(size)
+  @freed_by_room.get_or_insert(room_for(size), []).push(address)
+}
+
+test "a heap reuses the latest address of the same size, and has the room back" {
+  var heap = Heap.new(0x100, 64)
+  expect heap.reserve(0) == 0x100 and heap.reserve(17) == 0x110 and heap.reserve(16) == 0x130
+  expect heap.reserve(1) is none
+  heap.release(0x100, 0)
+  heap.release(0x130, 16)
+  expect heap.reserve(8) == 0x130
+  heap.release(0x110, 17)
+  expect heap.reserve(48) == 0x140
+}
+
 test "a stack aligns each object, and can be filled exactly" {
   var stack = Stack.new(0x100, 16)
   expect stack.reserve(1, 1) == 0x100 and stack.reserve(8, 8) == 0x108

@@ -28,12 +28,17 @@ pub type Op =
   | call(routine: Int)  // its arguments
   | leave
   | missing_result
+  | allocate(site: Int)                   // count
+  | free                                  // pointer
+  | copy_bytes                            // to, from, size
+  | fill                                  // to, byte, size
   | print(List<Format>, ends_line: Bool)  // a value for each format
   | exit
 
 pub data Instruction { op: Op, span: Span }
 
-// A place in the text that makes objects, with what a report needs to describe them.
+// A place in the text that makes objects, with what a report needs to describe them. An `alloc`
+// has no name, and its type and size are those of one item.
 pub data Site { name: Text, held: Type, size: ObjectSize, alignment: Int, span: Span }
 
 // A function, whose first instruction is at `entry`.

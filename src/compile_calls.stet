@@ -1,7 +1,16 @@
 // Compiles calls.
 part of compiler
 
-type Builtin = print | write | put | exit
+// `print` and `write` take any number of arguments.
+table Builtin | argument_count: Int? {
+  print       | none
+  write       | none
+  put         | 1
+  free        | 1
+  memcopy     | 3
+  memfill     | 3
+  exit        | 0
+}
 
 // Returns the type of the result, if one is pushed.
 fn Compiler.call(edit self, name: Name, arguments: [Expr], span: Span) -> Type? {
@@ -30,22 +39,42 @@ fn check_count(name: Name, arguments: [Expr], count: Int) {
 }
 
 fn Compiler.builtin(edit self, builtin: Builtin, name: Name, arguments: [Expr], span: Span) {
-  match builtin {
+  if builtin.argument_count is some(count) { check_count(name, arguments, count) }
+  op: Op = match builtin {
     :print | :write => {
       var formats = List<Format>()
       for argument in arguments { formats.push(@printable(argument)) }
-      @emit(:print(formats, builtin is :print), span)
+      :print(formats, builtin is :print)
     }
     :put => {
-      check_count(name, arguments, 1)
       @number(arguments[0])
-      @emit(:print([:character], false), span)
+      :print([:character], false)
     }
-    :exit => {
-      check_count(name, arguments, 0)
-      @emit(:exit, span)
+    :free => {
+      @any_pointer(arguments[0])
+      :free
     }
+    :memcopy => {
+      @any_pointer(arguments[0])
+      @any_pointer(arguments[1])
+      @number(arguments[2])
+      :copy_bytes
+    }
+    :memfill => {
+      @any_pointer(arguments[0])
+      @number(arguments[1])
+      @number(arguments[2])
+      :fill
+    }
+    :exit => :exit
   }
+
+  @emit(op, span)
+}
+
+fn Compiler.any_pointer(edit self, argument: Expr) {
+  found = @value(argument)
+  if found is not :pointer(_) | :null { fail mismatch(argument.span, "a pointer", found) }
 }
 
 fn Compiler.printable(edit self, argument: Expr) -> Format {

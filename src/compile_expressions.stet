@@ -28,7 +28,8 @@ fn Compiler.operand(edit self, expr: Expr) -> Operand {
       computed(@call(name, arguments, span) else fail mistake(span, "`{name.text}` has no result"))
     :field(base, name) => @field(base, name, span)
     :items(_) => fail mistake(span, "only an array or a structure can be given a list of items")
-    else => fail mistake(span, "this isn't supported yet")
+    :alloc(item, count) => computed(@allocate(item, count, span))
+    :string(_) => fail mistake(span, "this isn't supported yet")
   }
 }
 

@@ -86,3 +86,10 @@ fn Compiler.cast(edit self, inner: Expr, written: TypeSyntax, span: Span) -> Typ
   @narrow(to, span)
   to
 }
+
+fn Compiler.allocate(edit self, written: TypeSyntax, count: Expr?, span: Span) -> Type {
+  item = @resolve(written)
+  if count is some(given) { @number(given) } else { @emit(:push(1), span) }
+  @emit(:allocate(@site("", item, span)), span)
+  :pointer(item)
+}

@@ -1,6 +1,6 @@
 // The ways that a run can be stopped.
 import ./arithmetic { BadOperand, Unrelated }
-import ./memory { BadUse }
+import ./memory { BadUse, Misuse, Use }
 import ./source { Span }
 import ./values { Uninitialized }
 
@@ -8,6 +8,7 @@ import ./values { Uninitialized }
 pub table Need | phrase: Str {
   branch       | "branches on"
   address      | "uses as an address"
+  size         | "uses as a size"
   operand      | "divides or shifts by"
   output       | "prints"
 }
@@ -17,6 +18,8 @@ pub type Fault =
   | uninitialized(Uninitialized, Need)
   | unrelated(Unrelated)
   | bad_operand(BadOperand)
+  | bad_count(Int)
+  | out_of_memory
   | stack_overflow
   | missing_result
 
@@ -28,17 +31,24 @@ pub data Stop { fault: Fault, span: Span, calls: List<Call> }
 
 pub fn Fault.title(self) -> Str {
   match self {
-    :bad_use(bad_use) => match bad_use.misuse {
-      :null_pointer => "null pointer"
-      :no_origin => "pointer with no origin"
-      :ended => "use after scope"
-      :out_of_bounds => "out of bounds"
-      else => "invalid use of memory"
-    }
+    :bad_use(bad_use) => misuse_title(bad_use.misuse, bad_use.use)
     :unrelated(_) => "unrelated pointers"
     :uninitialized(..) => "uninitialized value"
     :bad_operand(_) => "invalid arithmetic"
+    :bad_count(_) => "invalid size"
+    :out_of_memory => "out of memory"
     :stack_overflow => "stack overflow"
     :missing_result => "missing result"
   }
+}
+
+table misuse_title(misuse: Misuse, use: Use) -> Str {
+  :null_pointer                  | _     => "null pointer"
+  :no_origin                     | _     => "pointer with no origin"
+  :freed                         | :free => "double free"
+  :freed                         | _     => "use after free"
+  :out_of_scope                  | _     => "use after scope"
+  :out_of_bounds                 | _     => "out of bounds"
+  :read_only                     | _     => "write to a literal"
+  :not_a_block or :not_the_start | _     => "invalid free"
 }

@@ -1,13 +1,16 @@
 // Runs a program until it ends or makes its first invalid move.
-import ./addresses { Stack }
+import ./addresses { Heap, Stack }
 import ./arithmetic { BadOperand, Operator, Unrelated }
 import ./code { Format, Instruction, Program }
 import ./faults { Call, Fault, Need, Stop }
-import ./memory { Address, BadUse, Line, Memory, ObjectId, Pointer }
+import ./memory { Address, BadUse, Line, Memory, ObjectId, ObjectSize, Pointer }
 import ./values { Region, Shape, Uninitialized, Value }
 
 // How many bytes the machine has.
-pub data Capacity { stack: Size = 1 << 20 }
+pub data Capacity { stack: ObjectSize = 1 << 20, heap: ObjectSize = 64 << 20 }
+
+// The heap comes after the stack.
+const stack_start = 0x1_0000
 
 // A variable in scope, and the top of the stack before it was declared.
 data Local { id: ObjectId, address: Address, top_before: Address }
@@ -20,6 +23,8 @@ const frame_size = 16
 pub type Machine {
   pub readonly memory: Memory = Memory.new(),
   stack: Stack,
+  heap: Heap,
+  blocks_made: Int = 0,
   locals: List<Local> = [],
   slot_zero: Int = 0,  // Where the running function's variables begin in `locals`.
   frames: List<Frame> = [],
@@ -29,7 +34,10 @@ pub type Machine {
 }
 
 pub fn Machine.new(capacity: Capacity = Capacity {}) -> Machine {
-  Machine { stack: Stack.new(memory.first_address, capacity.stack) }
+  Machine {
+    stack: Stack.new(stack_start, capacity.stack),
+    heap: Heap.new(stack_start + capacity.stack, capacity.heap),
+  }
 }
 
 // Returns none after a normal exit.
@@ -89,6 +97,10 @@ fn Machine.execute(edit self, program: Program, instruction: Instruction) {
     :call(routine) => @call(Call { routine, line }, program.routines[routine].entry)
     :leave => @leave(line)
     :missing_result => fail Fault.missing_result
+    :allocate(site) => @allocate(site, program.sites[site].size, line)
+    :free => @free(line)
+    :copy_bytes => @copy_bytes(line)
+    :fill => @fill(line)
     :print(formats, ends_line) => @print(formats, ends_line)
     :exit => panic("`run` stops at an exit")
   }
@@ -150,6 +162,44 @@ fn Machine.leave(edit self, line: Line) {
   @stack.release_to(frame.top_before)
   @slot_zero = frame.caller_slot_zero
   @next = frame.return_to
+}
+
+fn Machine.pop_count(edit self) -> Size {
+  count = @pop_number(:size)
+  Size.of(count) else fail Fault.bad_count(count)
+}
+
+fn Machine.allocate(edit self, site: Int, item_size: ObjectSize, line: Line) {
+  count = @pop_count()
+  if count > memory.max_object_size / item_size { fail Fault.out_of_memory }
+  size = count * item_size
+  address = @heap.reserve(size) else fail Fault.out_of_memory
+  @blocks_made += 1
+  id = @memory.create(:block(@blocks_made), site, address, size, line)
+  @values.push(:pointer(address, id))
+}
+
+fn Machine.free(edit self, line: Line) {
+  pointer = @pop_pointer()
+  if pointer.address == 0 and pointer.origin is none { return }
+  id = @memory.free(pointer, line)
+  @heap.release(@memory.object(id).address, @memory.object(id).size)
+}
+
+fn Machine.copy_bytes(edit self, line: Line) {
+  size = @pop_count()
+  from = @pop()
+  to = @pop()
+  if size > 0 {
+    @memory.copy_bytes(pointer_in(to), pointer_in(from), size, line)
+  }
+}
+
+fn Machine.fill(edit self, line: Line) {
+  size = @pop_count()
+  cell = @pop().encode(:byte)[0]
+  to = @pop()
+  if size > 0 { @memory.fill(pointer_in(to), cell, size, line) }
 }
 
 fn Machine.binary(edit self, operator: Operator) {

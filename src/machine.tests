@@ -167,3 +167,48 @@ test "copying a structure keeps which fields and padding are initialized" {
 test "a field of null is still null" {
   expect with_shapes("var s: *Shape = null; s.next = s;") == "[1: null pointer]"
 }
+
+test "a block lives until it's freed, and starts uninitialized" {
+  expect in_main("var p = alloc(int, 2); p[1] = 4; write(p[1]); free(p); free(null);") == "4"
+  expect in_main("var p = alloc(int); *p = 1; free(p); p = alloc(int);\nwrite(*p);")
+    == "[2: uninitialized value]"
+}
+
+test "a stale pointer can't use or free the block that has its address now" {
+  start = "var old = alloc(int); free(old); var new = alloc(int); *new = 1; write(old == new);\n"
+  use = each("write(*old);", "*old = 2;", "memcopy(new, old, 1);", "memfill(old, 0, 1);")
+  expect in_main(start + use) == "1[2: use after free]"
+  expect in_main(start + "free(old);") == "1[2: double free]"
+}
+
+test "a block's bounds are exact, whatever room it takes" {
+  use = each("p[3] = 1;", "p[-1] = 1;", "memfill(p, 0, 4);", "memcopy(p + 1, p, 3);")
+  expect in_main("var p = alloc(byte, 3); memfill(p, 0, 3);\n{use}") == "[2: out of bounds]"
+  expect in_main("*alloc(byte, 0) = 1;") == "[1: out of bounds]"
+}
+
+test in_main {
+  "var x = 1; free(&x);"                         => "[1: invalid free]"
+  "free(alloc(int, 2) + 1);"                     => "[1: invalid free]"
+  "free(alloc(int) as int as *int);"             => "[1: pointer with no origin]"
+  "var p: *int; free(p);"                        => "[1: uninitialized value]"
+  "var n: int; var p = alloc(int, n);"           => "[1: uninitialized value]"
+  "var p = alloc(int, -1);"                      => "[1: invalid size]"
+  "var p = alloc(int, 1 << 55);"                 => "[1: out of memory]"
+  "var p = alloc(byte, 1 << 30);"                => "[1: out of memory]"
+  "memcopy(null, null, 0); memfill(null, 0, 0);" => ""
+}
+
+test "memcopy keeps initialization and origins" {
+  start = `
+    var x = 5; var a = alloc(*int, 2); var b = alloc(*int, 2);
+    a[0] = &x; b[1] = &x; memcopy(b, a, 16); write(*b[0]);
+    `
+  expect in_main(start + "\nwrite(*b[1]);") == "5[3: uninitialized value]"
+}
+
+test "memfill makes nulls of zeros, and spreads an uninitialized byte" {
+  expect in_main("var p: *int; memfill(&p, 256, 8); write(p == null);") == "1"
+  expect in_main("var x = 1; var b: byte; memfill(&x, b, 1); write(x);")
+    == "[1: uninitialized value]"
+}

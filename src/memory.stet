@@ -50,7 +50,8 @@ pub data Object {
 pub type Misuse =
   | null_pointer
   | no_origin
-  | ended
+  | freed
+  | out_of_scope
   | out_of_bounds
   | read_only
   | not_a_block
@@ -153,7 +154,10 @@ fn origin_for(use: Use, pointer: Pointer, size: Size) -> ObjectId {
 
 fn Object.misuse(self, use: Use, address: Int, size: Size) -> Misuse? {
   if use is :free and @kind is not :block(_) { return :not_a_block }
-  if @ended is not none { return :ended }
+  if @ended is not none {
+    return if @kind is :block(_) { :freed } else { :out_of_scope }
+  }
+
   if use is :free {
     return if address == @address { none } else { :not_the_start }
   }

@@ -46,8 +46,8 @@ test "a freed block stays freed when its address is used again" {
   _ = memory.free(stale, 2)
   fresh = memory.block_at(0x1000)
 
-  expect memory.read(stale, 1, 3) fails BadUse { misuse: :ended, .. }
-  expect memory.free(stale, 3) fails BadUse { misuse: :ended, .. }
+  expect memory.read(stale, 1, 3) fails BadUse { misuse: :freed, .. }
+  expect memory.free(stale, 3) fails BadUse { misuse: :freed, .. }
   expect memory.unfreed() == [try fresh.origin]
 }
 
