@@ -5,7 +5,7 @@ import ./source { Span }
 import ./types { Layouts, Type }
 import ./values { Shape }
 
-pub type Format = decimal | character
+pub type Format = decimal | character | address | text
 
 // A comment lists the operands that an operation pops, with the top of the stack last.
 pub type Op =
@@ -14,7 +14,8 @@ pub type Op =
   | discard
   | declare(site: Int)
   | end_locals(first_slot: Int)
-  | local(slot: Int)                // Pushes a pointer to that variable.
+  | local(slot: Int)  // Pushes a pointer to that variable.
+  | static(index: Int)
   | initialize(offset: Int, Shape)  // value, pointer
   | load(Shape)                     // pointer
   | store(Shape)                    // pointer, value
@@ -41,6 +42,9 @@ pub data Instruction { op: Op, span: Span }
 // has no name, and its type and size are those of one item.
 pub data Site { name: Text, held: Type, size: ObjectSize, alignment: Int, span: Span }
 
+// An object that lasts for the whole run: a global variable, or a string literal with these bytes.
+pub data Static { site: Int, literal: List<u8>? }
+
 // A function, whose first instruction is at `entry`.
 pub data Routine { name: Text, span: Span, parameters: List<Type>, returns: Type?, entry: Int = 0 }
 
@@ -48,6 +52,7 @@ pub data Routine { name: Text, span: Span, parameters: List<Type>, returns: Type
 pub data Program {
   code: List<Instruction> = [],
   sites: List<Site> = [],
+  statics: List<Static> = [],
   routines: List<Routine> = [],
   layouts: Layouts = Layouts.new(),
 }

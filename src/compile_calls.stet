@@ -78,6 +78,11 @@ fn Compiler.any_pointer(edit self, argument: Expr) {
 }
 
 fn Compiler.printable(edit self, argument: Expr) -> Format {
-  @number(argument)
-  :decimal
+  found = @value(argument)
+  match found {
+    :number(_) => :decimal
+    :pointer(:number(:byte)) => :text
+    :pointer(_) | :null => :address
+    :array(..) | :structure(_) => fail mismatch(argument.span, "a number or a pointer", found)
+  }
 }

@@ -2,35 +2,38 @@
 part of compiler
 
 // What a name at the top level stands for.
-type Meaning = routine(index: Int) | constant(Int)
+type Meaning = routine(index: Int) | constant(Int) | global(index: Int, held: Type)
+
+// The declarations are compiled in these passes, and within a pass, in the order they're written.
+// So a function can use anything, but a constant or a layout only those above it.
+type Pass = structure_names | layouts_and_constants | signatures | globals | bodies
 
 pub fn compile(text: Str) -> Program {
   declarations = parser.parse(text)
   var compiler = Compiler {}
-
-  for declaration in declarations {
-    if declaration is :structure(name, _) { compiler.structure_names.add(name.text) }
-  }
-
-  for declaration in declarations {
-    compiler.add_layout_or_constant(declaration) catch TooDeep {} {
-      fail too_deep(declaration.name().span)
+  for pass in Pass.all {
+    // The code begins with the globals' initializers, and goes on to this.
+    if pass is :bodies { compiler.call_main() }
+    for declaration in declarations {
+      compiler.declaration(pass, declaration) catch TooDeep {} {
+        fail too_deep(declaration.name().span)
+      }
     }
-  }
-
-  // Every function is known before any code is compiled, so they can be written in any order.
-  for declaration in declarations {
-    if declaration is :function(function) {
-      compiler.add_routine(function) catch TooDeep {} { fail too_deep(function.name.span) }
-    }
-  }
-
-  compiler.call_main()
-  for declaration in declarations {
-    if declaration is :function(function) { compiler.function(function) }
   }
 
   compiler.program
+}
+
+fn Compiler.declaration(edit self, pass: Pass, declaration: Declaration) {
+  match (pass, declaration) {
+    (:structure_names, :structure(name, _)) => @structure_names.add(name.text)
+    (:layouts_and_constants, :structure(name, members)) => @add_structure(name, members)
+    (:layouts_and_constants, :constant(name, value)) => @define(name, :constant(@constant(value)))
+    (:signatures, :function(function)) => @add_routine(function)
+    (:globals, :global(variable)) => @add_global(variable)
+    (:bodies, :function(function)) => @function(function)
+    else => {}
+  }
 }
 
 fn Compiler.define(edit self, name: Name, meaning: Meaning) {
@@ -42,15 +45,6 @@ fn Compiler.define(edit self, name: Name, meaning: Meaning) {
 }
 
 fn already_defined(name: Name) -> Mistake { mistake(name.span, "`{name.text}` is already defined") }
-
-// These depend on each other's values, so each can use only the ones above it.
-fn Compiler.add_layout_or_constant(edit self, declaration: Declaration) {
-  match declaration {
-    :structure(name, members) => @add_structure(name, members)
-    :constant(name, value) => @define(name, :constant(@constant(value)))
-    :global(_) | :function(_) => {}
-  }
-}
 
 fn Compiler.add_structure(edit self, name: Name, members: [Member]) {
   if @program.layouts.has(name.text) or Number.from_name(name.text) is not none {
@@ -82,6 +76,14 @@ fn Compiler.add_routine(edit self, function: Function) {
     parameters,
     returns,
   })
+}
+
+fn Compiler.add_global(edit self, variable: Variable) {
+  var parts = List<InitialPart>()
+  held = @initializer(variable, edit parts)
+  index = @add_static(@site(variable.name.text, held, variable.name.span), none)
+  @define(variable.name, :global(index, held))
+  @initialize(:static(index), parts, variable.name.span)
 }
 
 fn Compiler.call_main(edit self) {

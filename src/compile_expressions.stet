@@ -29,7 +29,7 @@ fn Compiler.operand(edit self, expr: Expr) -> Operand {
     :field(base, name) => @field(base, name, span)
     :items(_) => fail mistake(span, "only an array or a structure can be given a list of items")
     :alloc(item, count) => computed(@allocate(item, count, span))
-    :string(_) => fail mistake(span, "this isn't supported yet")
+    :string(bytes) => @string(bytes, span)
   }
 }
 
@@ -78,10 +78,21 @@ fn Compiler.named(edit self, name: Str, span: Span) -> Operand {
     return stored(@locals[slot].held)
   }
 
-  match @names.get(name) {
+  match copy @names.get(name) {
     some(:constant(number)) => computed(@push(number, span))
+    some(:global(index, held)) => {
+      @emit(:static(index), span)
+      stored(held)
+    }
     some(:routine(_)) | none => fail mistake(span, "there's no variable named `{name}`")
   }
+}
+
+// A literal is a read-only array of bytes, with a 0 at its end.
+fn Compiler.string(edit self, bytes: [u8], span: Span) -> Operand {
+  held = Type.array(bytes.size + 1, types.byte)
+  @emit(:static(@add_static(@site("", held, span), concat([bytes, "\0"]))), span)
+  stored(held)
 }
 
 fn Compiler.number(edit self, expr: Expr) {

@@ -1,6 +1,6 @@
 // Checks a program's names and types, and turns it into instructions.
 import ./arithmetic { Operator }
-import ./code { Format, Instruction, Op, Program, Routine, Site }
+import ./code { Format, Instruction, Op, Program, Routine, Site, Static }
 import ./memory { max_object_size }
 import ./parser
 import ./source { Mistake, Span, mistake }
@@ -39,6 +39,11 @@ fn Compiler.site(edit self, name: Str, held: Type, span: Span) -> Int {
   alignment = @program.layouts.alignment(held)
   @program.sites.push(Site { name, held, size, alignment, span })
   @program.sites.size - 1
+}
+
+fn Compiler.add_static(edit self, site: Int, take literal: List<u8>?) -> Int {
+  @program.statics.push(Static { site, literal })
+  @program.statics.size - 1
 }
 
 fn Compiler.here(self) -> Int { @program.code.size }

@@ -1,7 +1,7 @@
 // Runs a program until it ends or makes its first invalid move.
 import ./addresses { Heap, Stack }
 import ./arithmetic { BadOperand, Operator, Unrelated }
-import ./code { Format, Instruction, Program }
+import ./code { Format, Instruction, Program, Site, Static }
 import ./faults { Call, Fault, Need, Stop }
 import ./memory { Address, BadUse, Line, Memory, ObjectId, ObjectSize, Pointer }
 import ./values { Region, Shape, Uninitialized, Value }
@@ -9,7 +9,7 @@ import ./values { Region, Shape, Uninitialized, Value }
 // How many bytes the machine has.
 pub data Capacity { stack: ObjectSize = 1 << 20, heap: ObjectSize = 64 << 20 }
 
-// The heap comes after the stack.
+// The heap comes after the stack, and begins with the globals and literals.
 const stack_start = 0x1_0000
 
 // A variable in scope, and the top of the stack before it was declared.
@@ -25,6 +25,7 @@ pub type Machine {
   stack: Stack,
   heap: Heap,
   blocks_made: Int = 0,
+  statics: List<Value> = [],  // A pointer to each.
   locals: List<Local> = [],
   slot_zero: Int = 0,  // Where the running function's variables begin in `locals`.
   frames: List<Frame> = [],
@@ -42,6 +43,11 @@ pub fn Machine.new(capacity: Capacity = Capacity {}) -> Machine {
 
 // Returns none after a normal exit.
 pub fn Machine.run<E>(edit self, program: Program, print: fn([u8]) fails E) -> Stop? {
+  for each in program.statics {
+    site = program.sites[each.site]
+    @create_static(each, site) catch fault { return Stop { fault, span: site.span, calls: [] } }
+  }
+
   loop {
     instruction = program.code[@next]
     if instruction.op is :exit { return none }
@@ -63,6 +69,16 @@ pub fn Machine.run<E>(edit self, program: Program, print: fn([u8]) fails E) -> S
   }
 }
 
+fn Machine.create_static(edit self, made: Static, site: Site) {
+  address = @heap.reserve(site.size) else fail Fault.out_of_memory
+  id = match made.literal {
+    some(bytes) => @memory.create_literal(made.site, address, bytes, site.span.line)
+    none => @memory.create(:global, made.site, address, site.size, site.span.line)
+  }
+
+  @statics.push(:pointer(address, id))
+}
+
 fn Machine.execute(edit self, program: Program, instruction: Instruction) {
   line = instruction.span.line
   match instruction.op {
@@ -75,6 +91,7 @@ fn Machine.execute(edit self, program: Program, instruction: Instruction) {
       local = @locals[@slot_zero + slot]
       @values.push(:pointer(local.address, local.id))
     }
+    :static(index) => @values.push(@statics[index])
     :initialize(offset, shape) => {
       variable = @pop_pointer()
       @store(Pointer { ..variable, address: variable.address + offset }, @pop(), shape, line)
@@ -101,7 +118,7 @@ fn Machine.execute(edit self, program: Program, instruction: Instruction) {
     :free => @free(line)
     :copy_bytes => @copy_bytes(line)
     :fill => @fill(line)
-    :print(formats, ends_line) => @print(formats, ends_line)
+    :print(formats, ends_line) => @print(formats, ends_line, line)
     :exit => panic("`run` stops at an exit")
   }
 }
@@ -215,14 +232,30 @@ fn Machine.binary(edit self, operator: Operator) {
   @values.push(combined)
 }
 
-fn Machine.print(edit self, formats: [Format], ends_line: Bool) {
+fn Machine.print(edit self, formats: [Format], ends_line: Bool, line: Line) {
   arguments = @values.split_off(@values.size - formats.size)
   for at, format in formats {
     match format {
       :decimal => @output.extend("{number_for(:output, arguments[at])}")
       :character => @output.push(u8.wrap(number_for(:output, arguments[at])))
+      :address => {
+        address = number_for(:output, arguments[at])
+        @output.extend(if address == 0 { "null" } else { memory.address_text(address) })
+      }
+      :text => @print_text(pointer_in(arguments[at]), line)
     }
   }
 
   if ends_line { @output.push('\n') }
+}
+
+// Reads up to a 0, with the same checks as a loop in the program would have.
+fn Machine.print_text(edit self, start: Pointer, line: Line) {
+  var next = start
+  loop {
+    byte = number_for(:output, @load(next, :byte, line))
+    if byte == 0 { return }
+    @output.push(u8(byte))
+    next.address += 1
+  }
 }

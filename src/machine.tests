@@ -212,3 +212,24 @@ test "memfill makes nulls of zeros, and spreads an uninitialized byte" {
   expect in_main("var x = 1; var b: byte; memfill(&x, b, 1); write(x);")
     == "[1: uninitialized value]"
 }
+
+test "globals are initialized in order before main, and are otherwise uninitialized" {
+  program = `
+    var first = twice(2);
+    var table: [2]int = {first, first + 1};
+    var unset: int;
+    fn twice(n: int) -> int { return 2 * n; }
+    fn main() { table[0] += 1; write(table[0], table[1]); write(unset); }
+    `
+  expect outcome(program) == "55[5: uninitialized value]"
+  expect outcome(`var huge: [1 << 30]byte; fn main() { }`) == "[1: out of memory]"
+}
+
+test in_main {
+  `var s: [3]byte = "hi"; s[0] = 'H'; print(s, ", ", "é" + 2, null);` => "Hi, null\n"
+  `var x = 1; write(&x, " ", -1 as *int);`         => "0x10010 0xffffffffffffffff"
+  `var s = "hi"; s[0] = 'H';`                      => "[1: write to a literal]"
+  `free("hi");`                                    => "[1: invalid free]"
+  `var s: [2]byte = {'h', 'i'}; print(s);`         => "[1: out of bounds]"
+  `var s: [3]byte; memcopy(s, "hi", 2); print(s);` => "[1: uninitialized value]"
+}

@@ -14,6 +14,8 @@ pub type Address = Int where 0 <= it <= 1 << 62
 // Addresses below this hold no object, so null plus a field's offset still counts as null.
 pub const first_address = 0x1000
 
+pub fn address_text(address: Int) -> Text { "0x{u64.wrap(address).hex(1)}" }
+
 // Null has no origin, and nor does a pointer that was made from a number.
 pub data Pointer { address: Int, origin: ObjectId? }
 
