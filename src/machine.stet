@@ -25,6 +25,7 @@ pub type Machine {
   stack: Stack,
   heap: Heap,
   blocks_made: Int = 0,
+  forget_at: Int = 0,  // How many objects memory may hold before the unused ones are dropped.
   statics: List<Value> = [],  // A pointer to each.
   locals: List<Local> = [],
   slot_zero: Int = 0,  // Where the running function's variables begin in `locals`.
@@ -149,7 +150,20 @@ fn Machine.store(edit self, to: Pointer, value: Value, shape: Shape, line: Line)
   @memory.write(to, value.encode(shape), line)
 }
 
+// Call this before an instruction pops anything, since it finds the values in use on the stack.
+fn Machine.forget_if_due(edit self) {
+  if @memory.objects.size < @forget_at { return }
+  var wanted = Set<ObjectId>(), cells_scanned = @values.size
+  for value in @values { value.add_mentions(edit wanted) }
+  @memory.forget_unused(wanted)
+
+  // The wait grows with the work that this took, so its cost for each new object stays small.
+  for _, object in @memory.objects { cells_scanned += object.cells.size }
+  @forget_at = 2 * @memory.objects.size + cells_scanned / 32 + 256
+}
+
 fn Machine.declare(edit self, program: Program, site: Int, line: Line) {
+  @forget_if_due()
   size = program.sites[site].size
   top_before = @stack.top
   address = @stack.reserve(size, program.sites[site].alignment) else fail Fault.stack_overflow
@@ -187,6 +201,7 @@ fn Machine.pop_count(edit self) -> Size {
 }
 
 fn Machine.allocate(edit self, site: Int, item_size: ObjectSize, line: Line) {
+  @forget_if_due()
   count = @pop_count()
   if count > memory.max_object_size / item_size { fail Fault.out_of_memory }
   size = count * item_size

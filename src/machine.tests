@@ -1,3 +1,4 @@
+import ./compiler
 import ./helpers { in_main, outcome }
 
 test "arithmetic" {
@@ -232,4 +233,33 @@ test in_main {
   `free("hi");`                                    => "[1: invalid free]"
   `var s: [2]byte = {'h', 'i'}; print(s);`         => "[1: out of bounds]"
   `var s: [3]byte; memcopy(s, "hi", 2); print(s);` => "[1: uninitialized value]"
+}
+
+// A program that makes and ends many objects whenever it calls `churn`.
+fn with_churn(body: Str) -> Text {
+  helpers = `
+    fn churn() -> int { for var i = 0; i < 1000; i += 1 { var x = alloc(int); free(x); } return 0; }
+    fn dangling() -> *int { var x = 1; return &x; }
+    fn unset() -> int { var x: int; var y = x; return y; }
+    `
+  "fn main() \{ {body} }\n{helpers}"
+}
+
+test "ended objects are forgotten, unless memory or a pending value still refers to them" {
+  (body, kept) = each(
+    ("churn();", 0),
+    ("var p = dangling(); churn(); write(*p);", 1),
+    ("write(dangling()[churn()]);", 1),
+    ("var n = unset(); churn(); write(n);", 1),
+    ("write(unset() + churn());", 2),
+  )
+
+  program = compiler.compile(with_churn(body))
+  var machine = Machine.new()
+  ending = machine.run(program, _ => {})
+  expect (ending is none) == (kept == 0)
+  expect machine.memory.objects.size < 300
+
+  // Lines 3 and 4 have the variables of `dangling` and `unset`.
+  expect machine.memory.objects.count((_, object) => object.created >= 3) == kept
 }

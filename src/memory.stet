@@ -32,6 +32,14 @@ pub fn Cell.byte(self) -> u8? {
   }
 }
 
+// The object that a report on this byte would have to draw.
+pub fn Cell.mentions(self) -> ObjectId? {
+  match self {
+    :blank(id, _) | :piece(_, _, id) => id
+    :plain(_) => none
+  }
+}
+
 pub type Kind = block(number: Int) | local | global | literal
 pub type Action = read | wrote | wrote_blank
 
@@ -270,6 +278,19 @@ pub fn Memory.end(edit self, id: ObjectId, line: Line) {
   edit object = @objects.get(id) else panic("a live object is kept")
   object.ended = line
   object.cells = []
+}
+
+// Drops the histories of the ended objects that nothing refers to any more, so that a long run
+// doesn't keep one for every variable it ever had. `wanted` has those that are referred to from
+// outside memory.
+pub fn Memory.forget_unused(edit self, take wanted: Set<ObjectId>) {
+  for holder, object in @objects {
+    for cell in object.cells {
+      if cell.mentions() is some(id) and id != holder { wanted.add(id) }
+    }
+  }
+
+  @objects.retain((id, object) => object.ended is none or wanted.has(id))
 }
 
 // The blocks that haven't been freed, oldest first.

@@ -117,6 +117,18 @@ pub fn Value.part(self, start: Int, shape: Shape) -> Value {
   decode(copy cells[start..start + size], shape, region)
 }
 
+// Adds every object that a report on this value could have to draw.
+pub fn Value.add_mentions(self, edit objects: Set<ObjectId>) {
+  match self {
+    :number(_) => {}
+    :pointer(_, origin) => objects.add(origin)
+    :mixed(cells, read_from) => {
+      objects.extend(cells.filter_map(cell => cell.mentions()))
+      if read_from is some(region) { objects.add(region.object) }
+    }
+  }
+}
+
 pub fn Value.first_blank(self) -> Uninitialized? {
   claim (result is not none) == has_blank(self)
 
