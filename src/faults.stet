@@ -6,11 +6,11 @@ import ./values { Uninitialized }
 
 // What a value was needed for, when it turned out to be uninitialized.
 pub table Need | phrase: Str {
-  branch       | "branches on"
-  address      | "uses as an address"
-  size         | "uses as a size"
-  operand      | "divides or shifts by"
-  output       | "prints"
+  branch       | "branches on a value"
+  address      | "uses an address"
+  size         | "uses a size"
+  operand      | "divides or shifts by a value"
+  output       | "prints a value"
 }
 
 pub type Fault =

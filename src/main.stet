@@ -5,8 +5,10 @@
 import cli
 import io
 import ./compiler
+import ./drawing { Scene }
 import ./faults
 import ./machine { Machine }
+import ./report
 import ./source { Source }
 
 // Runs a Tether program, and stops it at its first invalid use of memory.
@@ -20,7 +22,7 @@ table Exit   | code: u8 {
   cannot_run | 2
 }
 
-fn report(exit: Exit, text: Str) -> Exit {
+fn finish(exit: Exit, text: Str) -> Exit {
   io.print_error(text.trim_end())
   exit
 }
@@ -28,12 +30,12 @@ fn report(exit: Exit, text: Str) -> Exit {
 fn run(options: Options) -> Exit {
   text = io.read_text(options.file.path())
   source = Source.new("{options.file}", text)
-  program = compiler.compile(text) catch found { return report(:cannot_run, source.explain(found)) }
+  program = compiler.compile(text) catch found { return finish(:cannot_run, source.explain(found)) }
 
   var machine = Machine.new(), ending: faults.Stop? = none
   io.with_stdout(print => ending = machine.run(program, print))
   stop = ending else return :clean
-  report(:stopped, "{source.name}:{stop.span.line}: {stop.fault.title()}")
+  finish(:stopped, report.stop_report(Scene { source, program, memory: machine.memory }, stop))
 }
 
 fn main() -> u8 {

@@ -1,0 +1,177 @@
+import ./compiler
+import ./machine { Machine }
+import ./source { Source }
+
+fn report_on(text: Str) -> Text {
+  program = compiler.compile(text)
+  var machine = Machine.new()
+  stop = machine.run(program, _ => {}) else panic("the program has to be stopped")
+  stop_report(Scene { source: Source.new("a.tet", text), program, memory: machine.memory }, stop)
+}
+
+// Just the sentences, for the body of `main`.
+fn sentences(body: Str) -> Text {
+  report = report_on("fn main() \{ {body}\n}")
+  (report.split_text("\n\n").get(1) else panic("a report has sentences")).trim()
+}
+
+test "a use after free draws the freed block, and the one that has its address now" {
+  program = `
+    fn set(p: *int) { *p = 2; }
+    fn main() {
+      var old = alloc(int);
+      free(old);
+      var new = alloc(i32, 2);
+      new[0] = 1;
+      set(old);
+    }
+    `
+  expect report_on(program) == `
+    a.tet:1: use after free
+      1 │ fn set(p: *int) { *p = 2; }
+        │                   ^^
+      in set, called at line 7
+
+    This writes 8 bytes at 0x110000, through a pointer that came from block #1.
+    That block was freed at line 4.
+    Some of that memory belongs to block #2, but a pointer can reach only its own object.
+
+    block #1: int, 8 bytes at 0x110000, freed
+               ┌─────────────────────────┐
+      0x110000 │ xx xx xx xx xx xx xx xx │
+               │ ^^ ^^ ^^ ^^ ^^ ^^ ^^ ^^ │ ← this write
+               └─────────────────────────┘
+      line 3  created  var old = alloc(int);
+      line 4  freed    free(old);
+
+    block #2: [2]i32, 8 bytes at 0x110000
+               ┌─────────────────────────┐
+      0x110000 │ 01 00 00 00             │ [0] = 1
+               │ ^^ ^^ ^^ ^^             │ ← the same addresses
+      0x110004 │ ?? ?? ?? ??             │ [1] uninitialized
+               │ ^^ ^^ ^^ ^^             │
+               └─────────────────────────┘
+      line 5  created          var new = alloc(i32, 2);
+      line 6  wrote bytes 0-3  new[0] = 1;
+
+    `
+}
+
+test "an uninitialized value is traced to where it began" {
+  program = `
+    fn main() {
+      var pair = alloc(int, 2);
+      pair[0] = 1;
+      var sum = pair[0] + pair[1];
+      if sum > 0 { }
+    }
+    `
+  expect report_on(program) == """
+    a.tet:5: uninitialized value
+      5 │   if sum > 0 \{ }
+        │      ^^^^^^^
+
+    This branches on a value that isn't initialized.
+    It comes from variable `sum`, and was copied or computed from elsewhere.
+    It began at byte 8 of block #1, which hadn't been set.
+
+    variable `sum`: int, 8 bytes at 0x10018
+              ┌─────────────────────────┐
+      0x10018 │ ?? ?? ?? ?? ?? ?? ?? ?? │ uninitialized
+              │ ^^ ^^ ^^ ^^ ^^ ^^ ^^ ^^ │ ← read from here
+              └─────────────────────────┘
+      line 4  created                                var sum = pair[0] + pair[1];
+      line 4  wrote bytes 0-7 (not all initialized)  var sum = pair[0] + pair[1];
+      line 5  read bytes 0-7                         if sum > 0 \{ }
+
+    block #1: [2]int, 16 bytes at 0x110000
+               ┌─────────────────────────┐
+      0x110000 │ 01 00 00 00 00 00 00 00 │ [0] = 1
+      0x110008 │ ?? ?? ?? ?? ?? ?? ?? ?? │ [1] uninitialized
+               │ ^^                      │ ← it began here
+               └─────────────────────────┘
+      line 2  created                     var pair = alloc(int, 2);
+      line 3  wrote bytes 0-7             pair[0] = 1;
+      line 4  read 2 times in bytes 0-15  var sum = pair[0] + pair[1];
+
+    """
+}
+
+test "each fault has its own explanation" {
+  bodies = [
+    "var a: [2]int; var b = 1; a[2] = 1;",
+    "var a: [2]byte; write(*(a as *int));",
+    `var p: *int; { var x = 1; p = &x; } *p = 1;`,
+    "var p = alloc(int, 2); free(p + 1);",
+    "var p = alloc(int); free(p); free(p);",
+    "var x = 1; free(&x);",
+    `*"a" = 1;`,
+    "var x = 1; *(&x as int as *int) = 1;",
+    "free(null as *int + 1);",
+    "var x = 1; write(&x - 0 as *int);",
+    "var n: int; memfill(&n, 0, n);",
+    "write(1 << 64);",
+    "var p = alloc(int, -2);",
+    "var p = alloc(int); p = alloc(int, 1 << 40);",
+  ]
+
+  expect bodies.map(body => sentences(body)).join("\n\n") == """
+    This writes 8 bytes at 0x10020, through a pointer that came from variable `a`.
+    That object has 16 bytes, and this starts at offset 16.
+    Some of that memory belongs to variable `b`, but a pointer can reach only its own object.
+
+    This reads 8 bytes at 0x10010, through a pointer that came from variable `a`.
+    That object has 2 bytes, and this starts at offset 0.
+
+    This writes 8 bytes at 0x10018, through a pointer that came from variable `x`.
+    That variable went out of scope at line 1.
+
+    This frees 0x110008, through a pointer that came from block #1.
+    A block has to be freed by its start, and this is at offset 8.
+
+    This frees 0x110000, through a pointer that came from block #1.
+    That block was freed at line 1.
+
+    This frees 0x10010, through a pointer that came from variable `x`.
+    Only a block from `alloc` can be freed.
+
+    This writes 1 byte at 0x110000, through a pointer that came from the string on line 1.
+    A string literal can't be changed.
+
+    This writes 8 bytes at 0x10010, through a pointer that has no origin.
+    It was made from a number or from null, or its bytes were overwritten.
+    Some of that memory belongs to variable `x`, but a pointer can reach only its own object.
+
+    This frees 0x8, through a pointer that's null.
+
+    Pointers have an order and a distance only if they come from the same object.
+    The left one came from variable `x`.
+    The right one, 0x0, has no origin.
+
+    This uses a size that isn't initialized.
+    It comes from variable `n`, where byte 0 is uninitialized.
+
+    This can't be worked out: a shift has to be by 0 to 63 bits, and this one is by 64.
+
+    No object could be that size, since the count is -2.
+
+    The heap has no room for this. --heap sets its size.
+    It holds 1 unfreed block, of 8 bytes in all.
+    """
+}
+
+test "a deep chain of calls is abridged" {
+  expect report_on("fn f() \{ f(); }\nfn main() \{ f(); }") == `
+    a.tet:1: stack overflow
+      1 │ fn f() { f(); }
+        │          ^^^^
+      in f, called at line 1 (65,534 times)
+      in f, called at line 2
+
+    The stack has no room for this. --stack sets its size.
+
+    `
+  mutual = report_on("fn f() \{ g(); }\nfn g() \{ f(); }\nfn main() \{ f(); }")
+  expect mutual.count("called at") == 10
+  expect mutual.contains("  ⋮ 65,525 more calls\n  in f, called at line 3\n")
+}
