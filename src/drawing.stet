@@ -36,7 +36,7 @@ pub fn bytes_text(count: Int) -> Text {
   "{count.with_commas()} {if count == 1 { "byte" } else { "bytes" }}"
 }
 
-pub fn Scene.heading(self, id: ObjectId) -> Text {
+fn Scene.heading(self, id: ObjectId) -> Text {
   object = @memory.object(id)
   state = if object.ended is none { "" } else { ", {ending(object)}" }
   place = "{bytes_text(object.size)} at {address_text(object.address)}"
@@ -46,6 +46,21 @@ pub fn Scene.heading(self, id: ObjectId) -> Text {
 pub fn Scene.draw(self, id: ObjectId, marks: [Mark]) -> Text {
   object = @memory.object(id)
   "{@heading(id)}\n{@picture(object, marks)}{@history(object)}"
+}
+
+// One line in place of a drawing.
+pub fn Scene.summary(self, id: ObjectId) -> Text {
+  object = @memory.object(id)
+  var lines = object.touches.map(touch => touch.line).sorted()
+  lines.dedup()
+  numbers = lines.map(line => "{line}").join(", ")
+  touched = match lines.size {
+    0 => "never touched"
+    1 => "touched at line {numbers}"
+    else => "touched at lines {numbers}"
+  }
+
+  "{@heading(id)}, created at line {object.created}, {touched}\n"
 }
 
 // A line of a picture. The middle has room for eight bytes and the box's sides.

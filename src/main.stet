@@ -20,6 +20,7 @@ table Exit   | code: u8 {
   clean      | 0
   stopped    | 1
   cannot_run | 2
+  leaked     | 3
 }
 
 fn finish(exit: Exit, text: Str) -> Exit {
@@ -34,8 +35,11 @@ fn run(options: Options) -> Exit {
 
   var machine = Machine.new(), ending: faults.Stop? = none
   io.with_stdout(print => ending = machine.run(program, print))
-  stop = ending else return :clean
-  finish(:stopped, report.stop_report(Scene { source, program, memory: machine.memory }, stop))
+
+  scene = Scene { source, program, memory: machine.memory }
+  if ending is some(stop) { return finish(:stopped, report.stop_report(scene, stop)) }
+  if report.leak_report(scene) is some(leaks) { return finish(:leaked, leaks) }
+  :clean
 }
 
 fn main() -> u8 {

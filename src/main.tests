@@ -28,3 +28,57 @@ test "a missing file is reported" with scenarios {
   expect tether("", "b.tet")
     == CommandResult { exit_code: 2, stderr: "tether: \"b.tet\": no such file or folder\n" }
 }
+
+test "unfreed blocks are listed at a normal exit, even those that can still be reached"
+    with scenarios {
+  program = `
+    var kept = alloc(i32);
+    fn main() {
+      free(alloc(int));
+      var list = alloc(*byte);
+      *list = alloc(byte, 0);
+      print("done");
+      exit();
+    }
+    `
+  ended = tether(program)
+  expect ended.exit_code == 3 and ended.stdout == "done\n"
+  expect ended.stderr == `
+    a.tet: memory leak: the program ended with 3 unfreed blocks, of 12 bytes in all
+
+    block #1: i32, 4 bytes at 0x110020
+               ┌─────────────────────────┐
+      0x110020 │ ?? ?? ?? ??             │ uninitialized
+               └─────────────────────────┘
+      line 1  created  var kept = alloc(i32);
+
+    block #3: *byte, 8 bytes at 0x110030
+               ┌─────────────────────────┐
+      0x110030 │ 40 00 11 00 00 00 00 00 │ → block #4
+               └─────────────────────────┘
+      line 4  created          var list = alloc(*byte);
+      line 5  wrote bytes 0-7  *list = alloc(byte, 0);
+
+    block #4: [0]byte, 0 bytes at 0x110040
+       ┌─────────────────────────┐
+       └─────────────────────────┘
+      line 5  created  *list = alloc(byte, 0);
+
+    `
+}
+
+test "of many leaks, the first are drawn, and each is listed once" with scenarios {
+  ended = tether("fn main() \{ for var i = 0; i < 12; i += 1 \{\n*alloc(int) = i; } }")
+  for number in 1..=12 { expect ended.stderr.count("block #{number}:") == 1 }
+  expect ended.stderr.count("┌") == 10
+  expect ended.stderr.ends_with(
+    "\nblock #12: int, 8 bytes at 0x1100b0, created at line 2, touched at line 2\n"
+  )
+}
+
+test "a stopped run keeps its output, and lists no leaks" with scenarios {
+  ended =
+    tether(`fn main() { var p = alloc(int); var q = alloc(int); print(1); p[1] = 0; print(2); }`)
+  expect ended.exit_code == 1 and ended.stdout == "1\n"
+  expect ended.stderr.starts_with("a.tet:1: out of bounds\n") and not ended.stderr.contains("#2")
+}

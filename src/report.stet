@@ -1,4 +1,4 @@
-// Explains why a run was stopped, and draws the objects that were involved.
+// Explains why a run was stopped or what it left unfreed, and draws the objects that were involved.
 import ./arithmetic { Unrelated }
 import ./drawing { Mark, Scene, bytes_text }
 import ./faults { Call, Fault, Need, Stop }
@@ -23,6 +23,27 @@ pub fn stop_report(scene: Scene, stop: Stop) -> Text {
   text.add("\n{account.sentences.join("\n")}\n")
   for id, marks in account.marks { text.add("\n{scene.draw(id, marks)}") }
   text
+}
+
+const max_leaks_drawn = 10
+
+// Returns none if every block was freed.
+pub fn leak_report(scene: Scene) -> Text? {
+  unfreed = scene.memory.unfreed()
+  if unfreed.is_empty() { return none }
+
+  var text = "{scene.source.name}: memory leak: the program ended with {total(scene, unfreed)}\n"
+  for at, id in unfreed {
+    if at <= max_leaks_drawn { text.push('\n') }
+    text.add(if at < max_leaks_drawn { scene.draw(id, []) } else { scene.summary(id) })
+  }
+
+  text
+}
+
+fn total(scene: Scene, unfreed: [ObjectId]) -> Text {
+  size = unfreed.sum(id => scene.memory.object(id).size)
+  "{unfreed.size.with_noun("unfreed block")}, of {bytes_text(size)} in all"
 }
 
 const max_chain_lines = 10
@@ -60,12 +81,8 @@ fn account_of(scene: Scene, fault: Fault) -> Account {
     :bad_operand(reason) => account.say("This can't be worked out: {reason.message()}.")
     :bad_count(count) => account.say("No object could be that size, since the count is {count}.")
     :out_of_memory => {
-      unfreed = scene.memory.unfreed()
-      size = unfreed.sum(id => scene.memory.object(id).size)
       account.say("The heap has no room for this. --heap sets its size.")
-      account.say(
-        "It holds {unfreed.size.with_noun("unfreed block")}, of {bytes_text(size)} in all."
-      )
+      account.say("It holds {total(scene, scene.memory.unfreed())}.")
     }
     :stack_overflow => account.say("The stack has no room for this. --stack sets its size.")
     :missing_result => account.say("The function reached its end without returning a value.")
