@@ -1,20 +1,47 @@
-// tether FILE
+// tether [--stack SIZE] [--heap SIZE] FILE
 //
 // Runs a program. What it prints goes to standard output, and the machine's report to standard
 // error.
 import cli
 import io
+import settings
 import ./compiler
 import ./drawing { Scene }
 import ./faults
-import ./machine { Machine }
+import ./machine { Capacity, Machine }
+import ./memory { ObjectSize }
 import ./report
 import ./source { Source }
 
 // Runs a Tether program, and stops it at its first invalid use of memory.
-data Options { file: cli.File }
+data Options {
+  file: cli.File,
+  stack: ByteCount?,  // the size of the machine's stack (default 1M)
+  heap: ByteCount?,   // the size of its heap (default 64M)
+}
 
-Options is cli.Cli { file as "FILE" }
+Options is cli.Cli {
+  file as "FILE", stack as "--stack SIZE", heap as "--heap SIZE"
+}
+
+data ByteCount { bytes: ObjectSize }
+
+ByteCount is Shown {
+  fn text(self) -> Text { "{@bytes}" }
+}
+
+ByteCount is FromText {
+  misfit = "must be a size under 4G, such as 4096, 64K or 2M"
+
+  fn read(text: Str) -> ByteCount? {
+    ByteCount { bytes: try ObjectSize.of(try settings.SizeBase.binary.parse_size(text)) }
+  }
+}
+
+fn Options.capacity(self) -> Capacity {
+  usual = Capacity {}
+  Capacity { stack: @stack?.bytes else usual.stack, heap: @heap?.bytes else usual.heap }
+}
 
 table Exit   | code: u8 {
   clean      | 0
@@ -33,7 +60,7 @@ fn run(options: Options) -> Exit {
   source = Source.new("{options.file}", text)
   program = compiler.compile(text) catch found { return finish(:cannot_run, source.explain(found)) }
 
-  var machine = Machine.new(), ending: faults.Stop? = none
+  var machine = Machine.new(options.capacity()), ending: faults.Stop? = none
   io.with_stdout(print => ending = machine.run(program, print))
 
   scene = Scene { source, program, memory: machine.memory }

@@ -82,3 +82,13 @@ test "a stopped run keeps its output, and lists no leaks" with scenarios {
   expect ended.exit_code == 1 and ended.stdout == "1\n"
   expect ended.stderr.starts_with("a.tet:1: out of bounds\n") and not ended.stderr.contains("#2")
 }
+
+test "the stack and the heap can be given other sizes" with scenarios {
+  program = `fn main() { var a: [1000]byte; free(alloc(byte, 2048)); }`
+  expect tether(program, "--stack 1K --heap 2K a.tet") == CommandResult {}
+  expect tether(program, "--stack 1015 a.tet").stderr.starts_with("a.tet:1: stack overflow")
+  expect tether(program, "--heap 2047 a.tet").stderr.starts_with("a.tet:1: out of memory")
+
+  refused = tether(program, "--heap 4G a.tet")
+  expect refused.exit_code == 2 and refused.stderr.contains("must be a size under 4G")
+}
