@@ -83,7 +83,11 @@ pub fn advance(pointer: Value, count: Value, stride: Int) -> Value {
   claim if pointer is not :pointer(..) { result is not :pointer(..) }
 
   address = (pointer.known() +% count.known() *% stride) catch blank { return blank.spread() }
-  if pointer is :pointer(_, origin) { :pointer(address, origin) } else { :number(address) }
+  match pointer {
+    :pointer(_, origin) => :pointer(address, origin)
+    :number(_) => :number(address)
+    :mixed(_, read_from) => :mixed(Value.number(address).encode(:pointer), read_from)
+  }
 }
 
 // Two pointers were ordered or subtracted, but they come from different objects.

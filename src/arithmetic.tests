@@ -1,9 +1,9 @@
 import ./memory { ObjectId }
-import ./values { Region, Uninitialized }
+import ./values { Uninitialized }
 
 fn unknown() -> Value {
   Uninitialized {
-    source: Region { object: ObjectId(1), start: 0, size: 1 },
+    source: memory.Region { object: ObjectId(1), start: 0, size: 1 },
     read_from: none,
   }.spread()
 }

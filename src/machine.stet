@@ -4,7 +4,7 @@ import ./arithmetic { BadOperand, Operator, Unrelated }
 import ./code { Format, Instruction, Program, Site, Static }
 import ./faults { Call, Fault, Need, Stop }
 import ./memory { Address, BadUse, Line, Memory, ObjectId, ObjectSize, Pointer }
-import ./values { Region, Shape, Uninitialized, Value }
+import ./values { Shape, Uninitialized, Value }
 
 // How many bytes the machine has.
 pub data Capacity { stack: ObjectSize = 1 << 20, heap: ObjectSize = 64 << 20 }
@@ -143,7 +143,7 @@ fn Machine.load(edit self, from: Pointer, shape: Shape, line: Line) -> Value {
   cells = @memory.read(from, size, line)
   object = from.origin else panic("a read needs an origin")
   start = from.address - @memory.object(object).address
-  values.decode(cells, shape, Region { object, start, size })
+  values.decode(cells, shape, memory.Region { object, start, size })
 }
 
 fn Machine.store(edit self, to: Pointer, value: Value, shape: Shape, line: Line) {

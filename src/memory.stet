@@ -16,8 +16,12 @@ pub const first_address = 0x1000
 
 pub fn address_text(address: Int) -> Text { "0x{u64.wrap(address).hex(1)}" }
 
-// Null has no origin, and nor does a pointer that was made from a number.
-pub data Pointer { address: Int, origin: ObjectId? }
+// Some bytes of one object.
+pub data Region { object: ObjectId, start: Int, size: Int }
+
+// Null has no origin, and nor does a pointer that was made from a number. For those, a report
+// shows where the pointer itself was read from.
+pub data Pointer { address: Int, origin: ObjectId?, read_from: Region? = none }
 
 // One byte, with all that the machine knows about it.
 pub type Cell =

@@ -3,14 +3,14 @@ import ./arithmetic { Unrelated }
 import ./drawing { Mark, Scene, bytes_text }
 import ./faults { Call, Fault, Need, Stop }
 import ./memory { BadUse, Object, ObjectId, Pointer, address_text }
-import ./values { Region, Uninitialized }
+import ./values { Uninitialized }
 
 // What a report says, and the objects that it draws, in order.
 type Account { sentences: List<Text> = [], marks: Map<ObjectId, List<Mark>> = Map() }
 
 fn Account.say(edit self, sentence: Str) { @sentences.push(sentence) }
 
-fn Account.mark(edit self, region: Region, note: Str) {
+fn Account.mark(edit self, region: memory.Region, note: Str) {
   mark = Mark { start: region.start, end: i128(region.start) + region.size, note }
   @marks.get_or_insert(region.object, []).push(mark)
 }
@@ -92,8 +92,8 @@ fn account_of(scene: Scene, fault: Fault) -> Account {
 }
 
 // Where some bytes at an address are, as seen from one object.
-fn region_at(scene: Scene, id: ObjectId, address: Int, size: Int) -> Region {
-  Region { object: id, start: address -% scene.memory.object(id).address, size }
+fn region_at(scene: Scene, id: ObjectId, address: Int, size: Int) -> memory.Region {
+  memory.Region { object: id, start: address -% scene.memory.object(id).address, size }
 }
 
 fn Account.add_bad_use(edit self, scene: Scene, bad_use: BadUse) {
@@ -110,13 +110,17 @@ fn Account.add_bad_use(edit self, scene: Scene, bad_use: BadUse) {
     @mark(region, "this {use.name}")
   } else if misuse is :null_pointer {
     @say("{start} that's null.")
-    return
   } else {
     @say("{start} that has no origin.")
     @say("It was made from a number or from null, or its bytes were overwritten.")
   }
 
-  if neighbor(scene, pointer, shown_size) is some(id) {
+  if pointer.read_from is some(region) {
+    @say("The pointer was read from {scene.name(region.object)}.")
+    @mark(region, "the pointer")
+  }
+
+  if misuse is not :null_pointer and neighbor(scene, pointer, shown_size) is some(id) {
     @say(
       "Some of that memory belongs to {scene.name(id)}, but a pointer can reach only its own object."
     )

@@ -175,3 +175,38 @@ test "a deep chain of calls is abridged" {
   expect mutual.count("called at") == 10
   expect mutual.contains("  ⋮ 65,525 more calls\n  in f, called at line 3\n")
 }
+
+test "a pointer with no origin is shown where it was kept" {
+  program = `
+    struct User { name: [8]byte, friend: *User }
+    fn main() {
+      var user: User;
+      user.friend = &user;
+      memcopy(user.name, "Margaret", 9);
+      print(user.friend.friend);
+    }
+    `
+  expect report_on(program) == """
+    a.tet:6: pointer with no origin
+      6 │   print(user.friend.friend);
+        │         ^^^^^^^^^^^^^^^^^^
+
+    This reads 8 bytes at 0x10008, through a pointer that has no origin.
+    It was made from a number or from null, or its bytes were overwritten.
+    The pointer was read from variable `user`.
+
+    variable `user`: User, 16 bytes at 0x10010
+              ┌─────────────────────────┐
+      0x10010 │ 4d 61 72 67 61 72 65 74 │ .name[0-7] "Margaret"
+      0x10018 │ 00 00 01 00 00 00 00 00 │ .friend = 0x10000, with no origin
+              │ ^^ ^^ ^^ ^^ ^^ ^^ ^^ ^^ │ ← the pointer
+              └─────────────────────────┘
+      line 3  created           var user: User;
+      line 4  wrote bytes 8-15  user.friend = &user;
+      line 5  wrote bytes 0-8   memcopy(user.name, "Margaret", 9);
+      line 6  read bytes 8-15   print(user.friend.friend);
+
+    """
+  expect sentences("var p: *int = null; p[1] = 0;")
+    == "This writes 8 bytes at 0x8, through a pointer that's null.\nThe pointer was read from variable `p`."
+}

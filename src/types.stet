@@ -76,7 +76,7 @@ pub fn Layouts.alignment(self, aligned: Type) -> Int {
 pub fn Layouts.shape(self, stored: Type) -> Shape {
   match stored {
     :number(number) => number.shape
-    :null | :pointer(_) => :word
+    :null | :pointer(_) => :pointer
     :array(..) | :structure(_) => :aggregate(@size(stored))
   }
 }

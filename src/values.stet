@@ -2,36 +2,33 @@
 // moving bytes through a variable, an argument or a result loses nothing.
 import ./memory { Cell, ObjectId, ObjectSize, Pointer }
 
-// How a value is laid out in memory. A word is an `int` or a pointer.
-pub type Shape = byte | half_word | word | aggregate(ObjectSize)
+// How a value is laid out in memory.
+pub type Shape = byte | half_word | word | pointer | aggregate(ObjectSize)
 
 pub fn Shape.size(self) -> ObjectSize {
   match self {
     :byte => 1
     :half_word => 4
-    :word => 8
+    :word | :pointer => 8
     :aggregate(size) => size
   }
 }
-
-// Some bytes of one object.
-pub data Region { object: ObjectId, start: Int, size: Int }
 
 // The first two cases are quick forms of eight cells, for the commonest values.
 pub type Value =
   | number(Int)
   | pointer(address: Int, origin: ObjectId)
-  | mixed(cells: List<Cell>, read_from: Region?)
+  | mixed(cells: List<Cell>, read_from: memory.Region?)
 
 // An uninitialized byte: where it was created, and where the value that holds it was last read.
-pub data Uninitialized { source: Region, read_from: Region? }
+pub data Uninitialized { source: memory.Region, read_from: memory.Region? }
 
 pub spec fn has_blank(value: Value) -> Bool {
   value is :mixed(cells, _) and cells.any(cell => cell is :blank(..))
 }
 
 // Loading bytes and storing them again changes nothing about any of them.
-pub proof fn bytes_survive_a_copy(cells: List<Cell>, shape: Shape, read_from: Region?) {
+pub proof fn bytes_survive_a_copy(cells: List<Cell>, shape: Shape, read_from: memory.Region?) {
   require cells.size == shape.size()
 
   claim decode(cells, shape, read_from).encode(shape) == cells
@@ -79,7 +76,7 @@ fn padding(shape: Shape, top: Cell) -> Cell {
   :plain(if byte >= 0x80 { 0xff } else { 0 })
 }
 
-pub fn decode(take cells: List<Cell>, shape: Shape, read_from: Region?) -> Value {
+pub fn decode(take cells: List<Cell>, shape: Shape, read_from: memory.Region?) -> Value {
   require cells.size == shape.size()
 
   claim if result is :mixed(kept, _) { kept.size >= shape.size() }
@@ -87,8 +84,13 @@ pub fn decode(take cells: List<Cell>, shape: Shape, read_from: Region?) -> Value
 
   if shape is :aggregate(_) { return :mixed(cells, read_from) }
   cells.grow_to(8, padding(shape, cells[cells.size - 1]))
-  if cells.all(cell => cell is :plain(_)) { return :number(number_in(cells)) }
   if origin_in(cells) is some(origin) { return :pointer(number_in(cells), origin) }
+
+  // A pointer with no origin stays in the long form, which says where it was read from.
+  if shape is not :pointer and cells.all(cell => cell is :plain(_)) {
+    return :number(number_in(cells))
+  }
+
   :mixed(cells, read_from)
 }
 
@@ -111,7 +113,7 @@ pub fn Value.part(self, start: Int, shape: Shape) -> Value {
   :mixed(cells, read_from) = self else return decode(@encode(shape), shape, none)
   size = shape.size()
   region = read_from.map(whole => {
-    Region { ..whole, start: whole.start + start, size: min(size, whole.size - start) }
+    memory.Region { ..whole, start: whole.start + start, size: min(size, whole.size - start) }
   })
 
   decode(copy cells[start..start + size], shape, region)
@@ -135,7 +137,7 @@ pub fn Value.first_blank(self) -> Uninitialized? {
   :mixed(cells, read_from) = self else return none
   for cell in cells {
     if cell is :blank(object, offset) {
-      return Uninitialized { source: Region { object, start: offset, size: 1 }, read_from }
+      return Uninitialized { source: memory.Region { object, start: offset, size: 1 }, read_from }
     }
   }
 
@@ -158,7 +160,11 @@ pub fn Value.known_pointer(self) -> Pointer {
   claim if succeeds and result.origin is some(id) { self == :pointer(result.address, id) }
 
   if self is :pointer(address, origin) { return Pointer { address, origin } }
-  Pointer { address: @known(), origin: none }
+  Pointer {
+    address: @known(),
+    origin: none,
+    read_from: if self is :mixed(_, region) { region } else { none },
+  }
 }
 
 // The result of computing with an uninitialized value: a word that's uninitialized all through.
