@@ -1,0 +1,174 @@
+// Compares the whole tool with a plain model of SPEC.md, on generated programs. The model has no
+// addresses: a pointer is a block and an offset.
+import ./compiler
+import ./drawing { Scene }
+import ./helpers { outcome }
+import ./machine { Machine }
+import ./report
+import ./source { Source }
+
+type Name = a | b | c
+type Offset = Int where -2 <= it <= 17
+type Count = Int where 1 <= it <= 17
+type Width = byte | i32 | int
+
+type Step =
+  | allocate(Name, Count)
+  | release(Name)
+  | point(Name, at: Name, Offset)
+  | set(Name, Offset, Width)
+  | assign(to: Name, Offset, from: Name, Offset, Width)
+  | copy_bytes(to: Name, from: Name, Count)
+  | save_pointer(Name, into: Name)
+  | restore_pointer(Name, from: Name)
+  | branch(Name, Offset, Width)
+
+fn place(name: Name, offset: Int, width: Width) -> Text {
+  "*(({name.name} + {offset}) as *{width.name})"
+}
+
+fn Step.source(self) -> Text {
+  match self {
+    :allocate(name, size) => "{name.name} = alloc(byte, {size});"
+    :release(name) => "free({name.name});"
+    :point(name, at, offset) => "{name.name} = {at.name} + {offset};"
+    :set(name, offset, width) => "{place(name, offset, width)} = 1;"
+    :assign(to, to_offset, from, from_offset, width) =>
+      "\{ var t = {place(from, from_offset, width)}; {place(to, to_offset, width)} = t; }"
+    :copy_bytes(to, from, size) => "memcopy({to.name}, {from.name}, {size});"
+    :save_pointer(name, into) => "*({into.name} as **byte) = {name.name};"
+    :restore_pointer(name, from) => "{name.name} = *({from.name} as **byte);"
+    :branch(name, offset, width) => "if {place(name, offset, width)} \{ }"
+  }
+}
+
+table Width.bytes(self) -> Int {
+  :byte => 1
+  :i32  => 4
+  :int  => 8
+}
+
+data Target { block: Int, offset: Int }
+type Byte = unset | set | of_pointer(Target, index: Int)
+data Block { bytes: List<Byte>, created: Int, touched: Set<Int> = Set(), is_freed: Bool = false }
+data Model { blocks: List<Block>, pointers: List<Target> }
+
+// The title of the report that the step should get.
+type Invalid { title: Text }
+
+// The model can't say what pointer these bytes would make.
+type Unknown {}
+
+fn Model.touch(edit self, name: Name, offset: Int, size: Int, line: Int) -> Target {
+  pointer = @pointers[Int(name)]
+  start = pointer.offset + offset
+  edit block = @blocks[pointer.block]
+  if block.is_freed { fail Invalid { title: "use after free" } }
+  if start < 0 or start + size > block.bytes.size { fail Invalid { title: "out of bounds" } }
+  block.touched.add(line)
+  Target { block: pointer.block, offset: start }
+}
+
+fn Model.get(edit self, name: Name, offset: Int, size: Int, line: Int) -> List<Byte> {
+  at = @touch(name, offset, size, line)
+  copy @blocks[at.block].bytes[at.offset..at.offset + size]
+}
+
+fn Model.put(edit self, name: Name, offset: Int, bytes: [Byte], line: Int) {
+  at = @touch(name, offset, bytes.size, line)
+  for index, byte in bytes { @blocks[at.block].bytes[at.offset + index] = byte }
+}
+
+fn bytes_of(pointer: Target) -> List<Byte> {
+  List.filled_by(8, index => Byte.of_pointer(pointer, index))
+}
+
+fn Model.take_step(edit self, step: Step, line: Int) {
+  match step {
+    :allocate(name, size) => {
+      @pointers[Int(name)] = Target { block: @blocks.size, offset: 0 }
+      @blocks.push(Block { bytes: List.filled(size, Byte.unset), created: line })
+    }
+    :release(name) => {
+      pointer = @pointers[Int(name)]
+      if @blocks[pointer.block].is_freed { fail Invalid { title: "double free" } }
+      if pointer.offset != 0 { fail Invalid { title: "invalid free" } }
+      @blocks[pointer.block].is_freed = true
+    }
+    :point(name, at, offset) => {
+      pointer = @pointers[Int(at)]
+      @pointers[Int(name)] = Target { ..pointer, offset: pointer.offset + offset }
+    }
+    :set(name, offset, width) => @put(name, offset, List.filled(width.bytes(), Byte.set), line)
+    :assign(to, to_offset, from, from_offset, width) =>
+      @put(to, to_offset, @get(from, from_offset, width.bytes(), line), line)
+    :copy_bytes(to, from, size) => @put(to, 0, @get(from, 0, size, line), line)
+    :save_pointer(name, into) => @put(into, 0, bytes_of(@pointers[Int(name)]), line)
+    :restore_pointer(name, from) => {
+      bytes = @get(from, 0, 8, line)
+      :of_pointer(pointer, _) = bytes[0] else fail Unknown {}
+      if bytes != bytes_of(pointer) { fail Unknown {} }
+      @pointers[Int(name)] = pointer
+    }
+    :branch(name, offset, width) => if @get(name, offset, width.bytes(), line).has(:unset) {
+      fail Invalid { title: "uninitialized value" }
+    }
+  }
+}
+
+fn program_of(lines: [Text]) -> Text { "fn main() \{ {lines.join("\n")}\n}" }
+
+// Each unfreed block in the report, with the lines that it names for that block.
+fn reported_leaks(text: Str) -> List<(Int, Set<Int>)> {
+  program = compiler.compile(text)
+  var machine = Machine.new(), leaks = List<(Int, Set<Int>)>()
+  expect machine.run(program, _ => {}) is none
+
+  scene = Scene { source: Source.new("a.tet", text), program, memory: machine.memory }
+  for line in (report.leak_report(scene) else "").lines() {
+    if line.strip_prefix("block #") is some(rest) {
+      leaks.push((rest.cut(':').0.to_int() else panic("a block has a number"), Set()))
+    }
+
+    named = line.strip_prefix("  line ")?.cut(' ').0 else line.cut_text("created at line").1 else ""
+    for number in named.replace(",", " ").words().filter_map(word => word.to_int()) {
+      leaks[leaks.size - 1].1.add(number)
+    }
+  }
+
+  leaks
+}
+
+// An invalid step has to stop the run. It's then left out, so that the later steps are tried too.
+test "the machine agrees with a plain model" (steps: List<Step>) {
+  var lines: List<Text> = [
+    "var a = alloc(byte, 16); var b = alloc(byte, 16); var c = alloc(byte, 16);",
+  ]
+  var model = Model {
+    blocks: List.filled(3, Block { bytes: List.filled(16, Byte.unset), created: 1 }),
+    pointers: List.filled_by(3, block => Target { block, offset: 0 }),
+  }
+
+  for step in steps {
+    var next = model
+    next.take_step(step, lines.size + 1) catch e {
+      if e is Invalid(invalid) {
+        expect outcome(program_of(lines + [step.source()])) == "[{lines.size + 1}: {invalid.title}]"
+      }
+
+      continue
+    }
+
+    model = next
+    lines.push(step.source())
+  }
+
+  var leaks = List<(Int, Set<Int>)>()
+  for index, block in model.blocks {
+    if not block.is_freed {
+      leaks.push((index + 1, block.touched.union(Set.of([block.created]))))
+    }
+  }
+
+  expect reported_leaks(program_of(lines)) == leaks
+}
