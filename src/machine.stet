@@ -81,6 +81,11 @@ fn Machine.create_static(edit self, made: Static, site: Site) {
 }
 
 fn Machine.execute(edit self, program: Program, instruction: Instruction) {
+  // Every `if`, loop condition, `&&` and `||` is compiled to this instruction.
+  claim if instruction.op is :jump_unless(_) and (old @values).last() is some(condition) {
+    fails == values.has_blank(condition)
+  }
+
   line = instruction.span.line
   match instruction.op {
     :push(number) => @values.push(:number(number))

@@ -120,6 +120,14 @@ pub spec fn others_are_untouched(before: Memory, after: Memory, pointer: Pointer
   }
 }
 
+// Whether the latest entry in the history of the pointer's own object has this line.
+pub spec fn last_touched_at(memory: Memory, pointer: Pointer, line: Line) -> Bool {
+  pointer.origin is some(id)
+    and memory.objects.get(id) is some(object)
+    and object.touches.last() is some(touch)
+    and touch.line == line
+}
+
 pub fn Memory.new() -> Memory { Memory {} }
 
 pub fn Memory.object(self, id: ObjectId) -> read Object {
@@ -136,7 +144,7 @@ pub fn Memory.create(
   line: Line,
 ) -> ObjectId {
   claim not (old @objects).has(result) and is_live(self, result)
-  claim @objects[result].cells.size == size
+  claim @objects[result].cells.size == size and @objects[result].created == line
   claim every cell in @objects[result].cells { cell is :blank(..) }
 
   id = ObjectId(@next_id)
@@ -189,6 +197,13 @@ fn Object.check(self, use: Use, pointer: Pointer, size: Size) {
 
 // A line has one entry for each action, so a loop doesn't make the history grow.
 fn record(edit touches: List<Touch>, line: Line, action: Action, start: Int, end: Int) {
+  // This line is named, no earlier one is lost, and no other is made up.
+  claim touches.last() is some(last) and last.line == line and last.action == action
+  claim every named: Line {
+    touches.any(each => each.line == named)
+      == (named == line or (old touches).any(each => each.line == named))
+  }
+
   var touch = Touch { line, action, count: 1, start, end }
   if touches.find_last_where(each => each.line == line and each.action == action) is some(at) {
     earlier = touches.remove(at)
@@ -203,6 +218,7 @@ fn record(edit touches: List<Touch>, line: Line, action: Action, start: Int, end
 pub fn Memory.read(edit self, pointer: Pointer, size: Size, line: Line) -> List<Cell> {
   claim succeeds == may_reach(old self, pointer, size)
   claim if succeeds { result.size == size and holds(old self, pointer, result) }
+  claim if succeeds { last_touched_at(self, pointer, line) }
   claim others_are_untouched(old self, self, pointer)
   claim if succeeds and pointer.origin is some(own) {
     @objects[own] == Object { ..(old @objects)[own], touches: @objects[own].touches }
@@ -220,6 +236,7 @@ pub fn Memory.read(edit self, pointer: Pointer, size: Size, line: Line) -> List<
 pub fn Memory.write(edit self, pointer: Pointer, cells: [Cell], line: Line) {
   claim succeeds == may_write(old self, pointer, cells.size)
   claim if succeeds { holds(self, pointer, cells) } else { identical(self, old self) }
+  claim if succeeds { last_touched_at(self, pointer, line) }
   claim others_are_untouched(old self, self, pointer)
 
   // The rest of its own object is left alone too.
@@ -246,6 +263,8 @@ pub fn Memory.copy_bytes(edit self, to: Pointer, from: Pointer, size: Size, line
   claim if succeeds and from.origin is some(id) and (old @objects).get(id) is some(source) {
     holds(self, to, source.cells[from.address - source.address..][..size])
   }
+
+  claim every id, object in old @objects { to.origin == id or @objects[id].cells == object.cells }
 
   cells = @read(from, size, line)
   @write(to, cells, line)
@@ -288,8 +307,16 @@ pub fn Memory.end(edit self, id: ObjectId, line: Line) {
 // doesn't keep one for every variable it ever had. `wanted` has those that are referred to from
 // outside memory.
 pub fn Memory.forget_unused(edit self, take wanted: Set<ObjectId>) {
+  claim every id: ObjectId {
+    if is_live(old self, id) or (old wanted).has(id) { @objects.get(id) == (old @objects).get(id) }
+  }
+
   for holder, object in @objects {
+    invariant every id in old wanted { wanted.has(id) }
+
     for cell in object.cells {
+      invariant every id in old wanted { wanted.has(id) }
+
       if cell.mentions() is some(id) and id != holder { wanted.add(id) }
     }
   }
