@@ -17,6 +17,17 @@ test "numbers wrap around, and division rounds toward 0" {
   expect Operator.shift_left.apply(3, 63) == Int.min_value()
 }
 
+test "each operator, on operands that are less, equal and greater" {
+  results = Operator.all.map(operator => {
+    "{operator.symbol} {operator.apply(5, 6)} {operator.apply(6, 6)} {operator.apply(6, 5)}"
+  })
+
+  expect results.join(", ")
+    == "== 0 1 0, != 1 0 1, < 1 0 0, <= 1 1 0, > 0 0 1, >= 0 1 1, "
+      + "| 7 6 7, ^ 3 0 3, & 4 6 4, << 320 384 192, >> 0 0 0, "
+      + "+ 11 12 11, - -1 0 1, * 30 36 30, / 0 1 1, % 5 0 1"
+}
+
 test "a divisor or a shift has to be known and in range" {
   expect combine(:divide, unknown(), :number(0)) fails BadOperand.zero_divisor
   expect combine(:remainder, :number(1), unknown()) fails Uninitialized { .. }
@@ -33,5 +44,6 @@ test "only pointers with the same origin are related" {
   first = Value.pointer(0x1000, ObjectId(1))
   expect check_related(first, advance(first, :number(100), 8)) succeeds
   expect check_related(first, :pointer(0x1000, ObjectId(2))) fails Unrelated { .. }
+  expect check_related(first, unknown()) succeeds
   expect check_related(:number(0), :number(0)) succeeds
 }

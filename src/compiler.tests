@@ -52,3 +52,23 @@ test outcome {
   `struct A { x: int } fn main() { var a: A = {1, 2}; }` => "[1: `A` needs 1 item, but this has 2]"
   `fn main() { var a = {1}; }`                           => "[1: only an array or a structure can be given a list of items]"
 }
+
+fn with_structure(body: Str) -> Text {
+  outcome("struct S \{ a: [2]int } fn f() -> S \{ var s: S; return s; } fn main() \{ {body} }")
+}
+
+test with_structure {
+  "print(f());"      => "[1: expected a number or a pointer, but this is `S`]"
+  `if f() { }`       => "[1: expected a number or a pointer, but this is `S`]"
+  "put(null);"       => "[1: expected a number, but this is `null`]"
+  "free(1);"         => "[1: expected a pointer, but this is `int`]"
+  "f().a.x = 1;"     => "[1: expected a structure, but this is `[2]int`]"
+  "print(f().a[0]);" => "[1: this is only a value, with no place in memory]"
+  "var a: [2]int = f().a; var b: [-(-sizeof(S))]byte; b[15] = 1;" => ""
+}
+
+test "an endless chain of operators is a mistake, and not a crash" {
+  chain = "1" + " + 1".repeat(3000)
+  expect outcome(each("const N = {chain};", "fn main() \{ print({chain}); }"))
+    == "[1: this is too long or nested too deeply]"
+}

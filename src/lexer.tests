@@ -10,6 +10,7 @@ test "the longest symbol wins, and comments are skipped" {
 test "numbers, characters and strings" {
   expect kinds(`1_000 0xff 'a' '\n'`)
     == [TokenKind.number(1000), :number(255), :number(97), :number(10), :end]
+  expect kinds(`"\t\\\'"`) == [TokenKind.string([9, 92, 39]), :end]
   expect kinds(`"é\0\"//"`) == [TokenKind.string([0xc3, 0xa9, 0, '"', '/', '/']), :end]
 }
 

@@ -39,6 +39,10 @@ test regroup {
   `f("x", null, g(),)`        => "f('x', null, g())"
   "alloc(*Node, sizeof(int))" => "alloc(*Node, sizeof(int))"
   `{{1, 2}, alloc(int)}`      => "<<1, 2>, alloc(int, 1)>"
+  "a && b || c && d"          => "((a && b) || (c && d))"
+  "a[1"                       => "expected `]`, but found the end of the file"
+  "a.1"                       => "expected a name, but found `1`"
+  "a as 1"                    => "expected a type, but found `1`"
   "f(1 2)"                    => "expected `,` or `)`, but found `2`"
   "1 +"                       => "expected an expression, but found the end of the file"
   "p->next"                   => "write `.` for a field, even through a pointer"
