@@ -1,0 +1,55 @@
+#!/bin/sh
+# Runs the built program, $PROGRAM, on a long run, a full heap and the deepest nesting.
+set -eu
+
+# run EXIT_CODE runs the program on standard input, and saves what it prints in out and err.
+run() {
+  cat > a.tet
+  code=0
+  "$PROGRAM" a.tet > out 2> err || code=$?
+  if [ "$code" != "$1" ]; then
+    echo "expected exit code $1, but got $code: $(head -n 20 err)"
+    exit 1
+  fi
+}
+
+# A freed block's history outlasts a million later objects.
+run 1 <<'END'
+fn fib(n: int) -> int { if n < 2 { return n; } return fib(n - 1) + fib(n - 2); }
+fn main() {
+  var p = alloc(int);
+  free(p);
+  print(fib(28));
+  *p = 1;
+}
+END
+test "$(cat out)" = 317811
+grep -q 'That block was freed at line 4' err
+
+# One block that fills the heap gets a short drawing.
+run 1 <<'END'
+fn main() { var n = 64 << 20; var p = alloc(byte, n); p[n - 1] = 1; p[n] = 1; }
+END
+grep -q 'out of bounds' err
+test "$(wc -l < err)" -lt 30
+
+# Half a million leaks are each listed once.
+run 3 <<'END'
+fn main() { for var i = 0; i < 500000; i += 1 { *alloc(int) = i; } }
+END
+test "$(grep -c '^block #' err)" = 500000
+test "$(grep -o '^block #[0-9]*' err | sort -u | wc -l)" -eq 500000
+
+repeat() { yes "$1" | head -n 990; }
+{
+  echo 'fn main() {'
+  repeat 'if 1 {'
+  echo 'print('
+  repeat '('
+  echo 0
+  repeat '+ 1)'
+  echo ');'
+  repeat '}'
+  echo '}'
+} | run 0
+test "$(cat out)" = 990
