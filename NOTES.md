@@ -15,3 +15,23 @@
 5. A valid use of memory is never stopped, and the run stops at the first invalid one.
 6. Every block that's still unfreed at a normal exit is listed once, and nothing else is.
 7. A report names the lines that really created, freed and touched each object that it draws.
+
+## Other rules
+- Globals start uninitialized, unlike C's. Their initializers run in order, before `main`.
+- A variable in a loop's body is a new object each time around.
+- Arithmetic with any uninitialized byte gives a wholly uninitialized result, even `x * 0` or `x & 255`.
+- `a && b` and `a || b` branch on `a` only. An uninitialized `b` makes the result uninitialized.
+- A pointer keeps its origin if all eight of its bytes are copied in order, by any types. Computing
+  with one of them loses it, and so does a cast to a number.
+- `==` and `!=` compare addresses, and are allowed on any two pointers of one type, even stale ones.
+- Alignment isn't checked, and memory can be read as any type.
+- `memcopy` and `memfill` of 0 bytes do nothing, whatever their pointers are.
+- `alloc` never returns null. A block takes a multiple of 16 bytes of the heap, and a freed block's
+  address goes to the next one that takes as much. Globals and literals are in the heap too.
+- A block counts as unfreed even if a variable still points to it. A stopped run lists no leaks.
+- Unfreed blocks are listed oldest first. The first ten are drawn, and the rest get a line each.
+- A history has one entry for each line and kind of use, in the order that each last happened.
+- A drawing of more than 16 rows shows just those near the ends and the marked bytes.
+- A constant, or a structure that's held by value in another, has to be defined above that use.
+- An object is smaller than 4 GiB. Text that nests more than 1,000 levels deep is refused, and each
+  operator in a chain counts as a level.
