@@ -315,8 +315,6 @@ pub fn Memory.forget_unused(edit self, take wanted: Set<ObjectId>) {
     invariant every id in old wanted { wanted.has(id) }
 
     for cell in object.cells {
-      invariant every id in old wanted { wanted.has(id) }
-
       if cell.mentions() is some(id) and id != holder { wanted.add(id) }
     }
   }
