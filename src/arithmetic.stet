@@ -1,6 +1,6 @@
 // The binary operators, on 64-bit numbers that wrap around.
 import ./memory { Pointer }
-import ./values { Value, has_blank }
+import ./values { Value, has_blank, has_origin }
 
 pub table Operator | symbol: Str | precedence: Int {
   equal            | "=="        | 3
@@ -60,7 +60,7 @@ pub fn Operator.apply(self, left: Int, right: Int) -> Int {
 pub fn combine(operator: Operator, left: Value, right: Value) -> Value {
   // Arithmetic can't make an uninitialized value look initialized, and never gives an origin.
   claim if succeeds { has_blank(result) == (has_blank(left) or has_blank(right)) }
-  claim if succeeds { result is not :pointer(..) }
+  claim if succeeds { not has_origin(result) }
 
   // Whether these work depends on the right operand alone, so that can't be left unknown.
   if operator is :divide | :remainder | :shift_left | :shift_right {
@@ -80,7 +80,7 @@ pub fn advance(pointer: Value, count: Value, stride: Int) -> Value {
     result is :pointer(_, kept) and kept == origin
   }
 
-  claim if pointer is not :pointer(..) { result is not :pointer(..) }
+  claim if has_blank(count) or pointer is not :pointer(..) { not has_origin(result) }
 
   address = (pointer.known() +% count.known() *% stride) catch blank { return blank.spread() }
   match pointer {

@@ -26,7 +26,7 @@ pub type Fault =
 // A function that hasn't returned, and the line that called it.
 pub data Call { routine: Int, line: Int }
 
-// The calls begin with `main`. Its own line means nothing.
+// The outermost call is first. It's `main`, unless a global was being initialized.
 pub data Stop { fault: Fault, span: Span, calls: List<Call> }
 
 pub fn Fault.title(self) -> Str {

@@ -27,6 +27,11 @@ pub spec fn has_blank(value: Value) -> Bool {
   value is :mixed(cells, _) and cells.any(cell => cell is :blank(..))
 }
 
+// Whether the value is a pointer with an origin, or has any byte of one.
+pub spec fn has_origin(value: Value) -> Bool {
+  value is :pointer(..) or (value is :mixed(cells, _) and cells.any(cell => cell is :piece(..)))
+}
+
 // Loading bytes and storing them again changes nothing about any of them.
 pub proof fn bytes_survive_a_copy(cells: List<Cell>, shape: Shape, read_from: memory.Region?) {
   require cells.size == shape.size()
@@ -169,7 +174,7 @@ pub fn Value.known_pointer(self) -> Pointer {
 
 // The result of computing with an uninitialized value: a word that's uninitialized all through.
 pub fn Uninitialized.spread(self) -> Value {
-  claim has_blank(result)
+  claim has_blank(result) and not has_origin(result)
 
   :mixed(List.filled(8, Cell.blank(@source.object, u32(@source.start))), @read_from)
 }
