@@ -1,5 +1,8 @@
 import ./compiler
+import ./drawing { Scene }
 import ./machine { Machine }
+import ./report
+import ./source { Source }
 
 // What a program prints, and then in brackets, whatever stopped it or kept it from running.
 pub fn outcome(text: Str) -> Text {
@@ -12,3 +15,38 @@ pub fn outcome(text: Str) -> Text {
 
 // The same for the body of `main`, whose first line is line 1.
 pub fn in_main(body: Str) -> Text { outcome("fn main() \{ {body}\n}") }
+
+// What a program prints, and what the tool then reports, which is empty after a clean run.
+pub data Run { printed: Text, report: Text }
+
+pub fn run(text: Str, take machine: Machine = Machine.new()) -> Run {
+  program = compiler.compile(text)
+  var printed = ""
+  ending = machine.run(program, bytes => printed.add(bytes.utf8_lossy()))
+  scene = Scene { source: Source.new("a.tet", text), program, memory: machine.memory }
+  if ending is some(stop) {
+    return Run { printed, report: report.stop_report(scene, stop) }
+  }
+
+  Run { printed, report: report.leak_report(scene) else "" }
+}
+
+// An object in a report, with the entries of its history, such as "line 3: wrote bytes 0-7". A leak
+// that's only listed has one entry, such as "created at line 2, never touched".
+pub data Reported { name: Text, history: List<Text> }
+
+pub fn Run.objects(self) -> List<Reported> {
+  var objects = List<Reported>()
+  for line in @report.lines() {
+    if line.contains(": ") and ["block #", "variable `", "global `"].any(s => line.starts_with(s)) {
+      listed = line.cut_text(", created at ").1
+      history: List<Text> = if listed is some(rest) { ["created at {rest}"] } else { [] }
+      objects.push(Reported { name: line.cut(':').0, history })
+    } else if line.starts_with("  line ") {
+      columns = line.split_text("  ").filter(column => not column.is_blank())
+      objects[objects.size - 1].history.push("{columns[0]}: {columns[1].trim()}")
+    }
+  }
+
+  objects
+}

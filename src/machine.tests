@@ -263,3 +263,27 @@ test "ended objects are forgotten, unless memory or a pending value still refers
   // Lines 3 and 4 have the variables of `dangling` and `unset`.
   expect machine.memory.objects.count((_, object) => object.created >= 3) == kept
 }
+
+test "a cast between a pointer and a number leaves no origin in any byte" {
+  // `half` and `number` have the low four bytes of a pointer, which go back over those of `p`.
+  program = `
+    fn main() {
+      var x = 7; var p = &x;
+      var half: *int = null; memcopy(&half, &p, 4);
+      var number = 0; memcopy(&number, &p, 4);
+      var low = LOW; memcopy(&p, &low, 4);
+      write(*p);
+    }
+    `
+  expect outcome(program.replace("LOW", each("half", "number", "half as *byte"))) == "7"
+  expect outcome(program.replace("LOW", each("half as int", "half as i32", "number as *int")))
+    == "[6: pointer with no origin]"
+}
+
+test "a pointer that has been moved to address 0 equals null, but freeing it is invalid" {
+  start = "var p = alloc(byte); var zero = p - p as int; write(zero == null);"
+  expect in_main("{start}\nfree(zero);") == "1[2: invalid free]"
+  expect in_main("{start} free(p);\nfree(zero);") == "1[2: double free]"
+  expect in_main("{start}\n*zero = 1;") == "1[2: out of bounds]"
+  expect in_main("{start}\nfree(zero as int as *byte);") == "1"
+}

@@ -1,4 +1,5 @@
 import ./compiler
+import ./helpers { Reported, run }
 import ./machine { Machine }
 import ./source { Source }
 
@@ -209,4 +210,52 @@ test "a pointer with no origin is shown where it was kept" {
     """
   expect sentences("var p: *int = null; p[1] = 0;")
     == "This writes 8 bytes at 0x8, through a pointer that's null.\nThe pointer was read from variable `p`."
+}
+
+test "an object that has ended keeps all of a long history" {
+  (name, start, end, ending) = each(
+    ("block #1", "p = alloc(int, 40);", "free(p);", "freed"),
+    ("variable `a`", "\{ var a: [40]int; p = a;", "}", "out of scope"),
+  )
+
+  var text = "fn main() \{ var p: *int; {start}\n", history: List<Text> = ["line 1: created"]
+  for at in 0..40 {
+    text.add("p[{at}] = 1;\n")
+    history.push("line {at + 2}: wrote bytes {8 * at}-{8 * at + 7}")
+  }
+
+  history.push("line 42: {ending}")
+  expect run("{text}{end}\n*p = 1; }").objects() == [Reported { name, history }]
+}
+
+test "a variable ends at the line that leaves its block" {
+  program = `
+    var p: *int;
+    fn f(parameter: int) {
+      for var counter = 0; counter < 1; counter += 1 {
+        var outer = 1;
+        if 1 {
+          var inner = 2;
+          p = &NAME;
+          LEAVE
+          write();
+        }
+        write();
+      }
+      write();
+    }
+    fn main() { f(0); *p = 1; }
+    `
+  (leave, lines) = each(
+    ("", [10, 12, 12, 14]),
+    ("continue;", [8, 8, 12, 14]),
+    ("break;", [8, 8, 12, 14]),
+    ("return;", [8, 8, 8, 8]),
+  )
+
+  for at, name in ["inner", "outer", "counter", "parameter"] {
+    ended = run(program.replace("NAME", name).replace("LEAVE", leave))
+    expect ended.report.contains("That variable went out of scope at line {lines[at]}.\n")
+    expect ended.objects()[0].history.last() == "line {lines[at]}: out of scope"
+  }
 }
