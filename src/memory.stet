@@ -38,6 +38,9 @@ pub fn Cell.byte(self) -> u8? {
 
 // The object that a report on this byte would have to draw.
 pub fn Cell.mentions(self) -> ObjectId? {
+  claim if self is :blank(source, _) { result == source }
+  claim if self is :piece(_, _, origin) { result == origin }
+
   match self {
     :blank(id, _) | :piece(_, _, id) => id
     :plain(_) => none
@@ -84,6 +87,23 @@ pub type Memory { pub readonly objects: Map<ObjectId, Object> = Map(), next_id: 
     }
   }
 
+  // For as long as an object is kept, nothing rewrites its past.
+  claim every method {
+    every id, earlier in old @objects {
+      if @objects.get(id) is some(later) { continues(earlier, later) } else { has_ended(earlier) }
+    }
+  }
+
+spec fn has_ended(object: Object) -> Bool { object.ended is not none }
+
+// Whether `later` is the same object, and its history still names every line that it did. One that
+// has ended doesn't change at all.
+spec fn continues(earlier: Object, later: Object) -> Bool {
+  if has_ended(earlier) { return later == earlier }
+  later == Object { ..earlier, cells: later.cells, ended: later.ended, touches: later.touches }
+    and every touch in earlier.touches { later.touches.any(each => each.line == touch.line) }
+}
+
 pub spec fn is_live(memory: Memory, id: ObjectId) -> Bool {
   memory.objects.get(id) is some(object) and object.ended is none
 }
@@ -120,6 +140,24 @@ pub spec fn others_are_untouched(before: Memory, after: Memory, pointer: Pointer
   }
 }
 
+// Whether the pointer's own object has the same bytes as before, apart from these.
+pub spec fn rest_is_unchanged(before: Memory, after: Memory, pointer: Pointer, size: Int) -> Bool {
+  pointer.origin is some(id)
+    and before.objects.get(id) is some(earlier)
+    and after.objects.get(id) is some(later)
+    and later.ended == earlier.ended
+    and later.cells.size == earlier.cells.size
+    and every at, cell in earlier.cells {
+      pointer.address <= earlier.address + at < pointer.address + size or later.cells[at] == cell
+    }
+}
+
+// Whether the object has ended at this line, with all else that's known about it but its bytes.
+pub spec fn ends_at(before: Memory, after: Memory, id: ObjectId, line: Line) -> Bool {
+  before.objects.get(id) is some(earlier)
+    and after.objects.get(id) == Object { ..earlier, cells: [], ended: line }
+}
+
 // Whether the latest entry in the history of the pointer's own object has this line.
 pub spec fn last_touched_at(memory: Memory, pointer: Pointer, line: Line) -> Bool {
   pointer.origin is some(id)
@@ -144,8 +182,14 @@ pub fn Memory.create(
   line: Line,
 ) -> ObjectId {
   claim not (old @objects).has(result) and is_live(self, result)
-  claim @objects[result].cells.size == size and @objects[result].created == line
-  claim every cell in @objects[result].cells { cell is :blank(..) }
+  claim @objects[result]
+    == Object { kind, site, address, size, cells: @objects[result].cells, created: line }
+  claim @objects[result].cells.size == size
+  claim every at, cell in @objects[result].cells {
+    cell is :blank(source, offset) and source == result and offset == at
+  }
+
+  claim every id: ObjectId { id == result or @objects.get(id) == (old @objects).get(id) }
 
   id = ObjectId(@next_id)
   cells = List.filled_by(size, offset => Cell.blank(id, u32(offset)))
@@ -162,6 +206,18 @@ pub fn Memory.create_literal(
   bytes: [u8],
   line: Line,
 ) -> ObjectId {
+  claim not (old @objects).has(result) and is_live(self, result)
+  claim @objects[result] == Object {
+    kind: :literal,
+    site,
+    address,
+    size: bytes.size,
+    cells: bytes.map(byte => Cell.plain(byte)),
+    created: line,
+  }
+
+  claim every id: ObjectId { id == result or @objects.get(id) == (old @objects).get(id) }
+
   id = ObjectId(@next_id)
   cells = bytes.map(byte => Cell.plain(byte))
   @next_id += 1
@@ -218,7 +274,7 @@ fn record(edit touches: List<Touch>, line: Line, action: Action, start: Int, end
 pub fn Memory.read(edit self, pointer: Pointer, size: Size, line: Line) -> List<Cell> {
   claim succeeds == may_reach(old self, pointer, size)
   claim if succeeds { result.size == size and holds(old self, pointer, result) }
-  claim if succeeds { last_touched_at(self, pointer, line) }
+  claim if succeeds { last_touched_at(self, pointer, line) } else { identical(self, old self) }
   claim others_are_untouched(old self, self, pointer)
   claim if succeeds and pointer.origin is some(own) {
     @objects[own] == Object { ..(old @objects)[own], touches: @objects[own].touches }
@@ -238,14 +294,7 @@ pub fn Memory.write(edit self, pointer: Pointer, cells: [Cell], line: Line) {
   claim if succeeds { holds(self, pointer, cells) } else { identical(self, old self) }
   claim if succeeds { last_touched_at(self, pointer, line) }
   claim others_are_untouched(old self, self, pointer)
-
-  // The rest of its own object is left alone too.
-  claim if succeeds and pointer.origin is some(own) {
-    every at, cell in (old @objects)[own].cells {
-      pointer.address <= @objects[own].address + at < pointer.address + cells.size
-        or @objects[own].cells.get(at) == cell
-    }
-  }
+  claim if succeeds { rest_is_unchanged(old self, self, pointer, cells.size) }
 
   id = origin_for(:write, pointer, cells.size)
   edit object = @objects.get(id) else panic("a pointer's origin is kept")
@@ -264,7 +313,21 @@ pub fn Memory.copy_bytes(edit self, to: Pointer, from: Pointer, size: Size, line
     holds(self, to, source.cells[from.address - source.address..][..size])
   }
 
-  claim every id, object in old @objects { to.origin == id or @objects[id].cells == object.cells }
+  claim if succeeds { rest_is_unchanged(old self, self, to, size) }
+  claim if succeeds {
+    last_touched_at(self, from, line) and last_touched_at(self, to, line)
+  }
+
+  // No other object's bytes change, and nothing but the source's history does.
+  claim every id, object in old @objects {
+    if fails or to.origin != id {
+      @objects[id] == Object { ..object, touches: @objects[id].touches }
+    }
+  }
+
+  claim every id: ObjectId {
+    from.origin == id or to.origin == id or @objects.get(id) == (old @objects).get(id)
+  }
 
   cells = @read(from, size, line)
   @write(to, cells, line)
@@ -272,6 +335,11 @@ pub fn Memory.copy_bytes(edit self, to: Pointer, from: Pointer, size: Size, line
 
 pub fn Memory.fill(edit self, to: Pointer, cell: Cell, size: Size, line: Line) {
   claim succeeds == may_write(old self, to, size)
+  claim if succeeds { holds(self, to, List.filled(size, cell)) } else { identical(self, old self) }
+  claim if succeeds {
+    rest_is_unchanged(old self, self, to, size) and last_touched_at(self, to, line)
+  }
+
   claim others_are_untouched(old self, self, to)
 
   // The size comes from the program, so it's checked before that many cells are made.
@@ -287,7 +355,11 @@ pub fn Memory.free(edit self, pointer: Pointer, line: Line) -> ObjectId {
       and object.kind is :block(_)
       and object.ended is none
       and object.address == pointer.address)
-  claim if succeeds { pointer.origin == result and @objects[result].ended == line }
+  claim if succeeds {
+    pointer.origin == result and ends_at(old self, self, result, line)
+  }
+
+  claim if fails { identical(self, old self) }
   claim others_are_untouched(old self, self, pointer)
 
   id = origin_for(:free, pointer, 0)
@@ -298,7 +370,13 @@ pub fn Memory.free(edit self, pointer: Pointer, line: Line) -> ObjectId {
 
 // Ends an object's life. Its history stays, for any pointer that still remembers it.
 pub fn Memory.end(edit self, id: ObjectId, line: Line) {
+  claim ends_at(old self, self, id, line)
+  claim every other: ObjectId {
+    other == id or @objects.get(other) == (old @objects).get(other)
+  }
+
   edit object = @objects.get(id) else panic("a live object is kept")
+  if object.ended is not none { panic("an object ends only once") }
   object.ended = line
   object.cells = []
 }
@@ -311,10 +389,32 @@ pub fn Memory.forget_unused(edit self, take wanted: Set<ObjectId>) {
     if is_live(old self, id) or (old wanted).has(id) { @objects.get(id) == (old @objects).get(id) }
   }
 
+  // A pointer or an uninitialized byte that's still in memory keeps the object that it came from.
+  claim every _, object in old @objects {
+    every cell in object.cells {
+      if object.ended is none and cell.mentions() is some(id) {
+        @objects.get(id) == (old @objects).get(id)
+      }
+    }
+  }
+
+  claim every id, object in @objects { (old @objects).get(id) == object }
+
   for holder, object in @objects {
     invariant every id in old wanted { wanted.has(id) }
+    invariant every done, scanned in @objects {
+      _rest.has(done) or every cell in scanned.cells {
+        if cell.mentions() is some(id) { id == done or wanted.has(id) }
+      }
+    }
 
-    for cell in object.cells {
+    spec earlier = wanted
+    for at, cell in object.cells {
+      invariant every id in earlier { wanted.has(id) }
+      invariant every seen in object.cells[..at] {
+        if seen.mentions() is some(id) { id == holder or wanted.has(id) }
+      }
+
       if cell.mentions() is some(id) and id != holder { wanted.add(id) }
     }
   }
