@@ -79,6 +79,7 @@ pub data BadUse { misuse: Misuse, use: Use, pointer: Pointer, size: Size }
 
 pub type Memory { pub readonly objects: Map<ObjectId, Object> = Map(), next_id: Int = 0 }
   claim every id, _ in @objects { Int(id) < @next_id }
+  claim are_oldest_first(@objects.keys())
 
   // An object that has ended never comes back, and its id never goes to another.
   claim every method {
@@ -93,6 +94,13 @@ pub type Memory { pub readonly objects: Map<ObjectId, Object> = Map(), next_id: 
       if @objects.get(id) is some(later) { continues(earlier, later) } else { has_ended(earlier) }
     }
   }
+
+// Ids are given out in rising order.
+spec fn are_oldest_first(ids: [ObjectId]) -> Bool {
+  every later in 0..ids.size {
+    every earlier in 0..later { Int(ids[earlier]) < Int(ids[later]) }
+  }
+}
 
 spec fn has_ended(object: Object) -> Bool { object.ended is not none }
 
@@ -164,6 +172,55 @@ pub spec fn last_touched_at(memory: Memory, pointer: Pointer, line: Line) -> Boo
     and memory.objects.get(id) is some(object)
     and object.touches.last() is some(touch)
     and touch.line == line
+}
+
+// Whether one use has been added to a history. Its entry is last and has its bytes, and it takes
+// the place of any earlier one for that line and action. The other entries stay, in their order.
+spec fn adds_use(
+  before: [Touch],
+  after: [Touch],
+  line: Line,
+  action: Action,
+  start: Int,
+  end: Int,
+) -> Bool {
+  last = after.last() else return false
+  rest = after[..after.size - 1]
+  is_first = every each in before { each.line != line or each.action != action }
+  if is_first {
+    return rest == before and last == Touch { line, action, count: 1, start, end }
+  }
+
+  any at in 0..before.size {
+    before[at].line == line
+      and before[at].action == action
+      and last.line == line
+      and last.action == action
+      and last.count == before[at].count + 1
+      and last.start == min(start, before[at].start)
+      and last.end == max(end, before[at].end)
+      and rest == before[..at] + before[at + 1..]
+  }
+}
+
+// Whether the history of the pointer's own object has gained just this use of these bytes.
+spec fn records(
+  before: Memory,
+  after: Memory,
+  pointer: Pointer,
+  size: Int,
+  line: Line,
+  action: Action,
+) -> Bool {
+  id = pointer.origin else return false
+  earlier = before.objects.get(id) else return false
+  later = after.objects.get(id) else return false
+  start = pointer.address - earlier.address
+  adds_use(earlier.touches, later.touches, line, action, start, start + size)
+}
+
+spec fn action_of_writing(cells: [Cell]) -> Action {
+  if every cell in cells { cell is :plain(_) | :piece(..) } { :wrote } else { :wrote_blank }
 }
 
 pub fn Memory.new() -> Memory { Memory {} }
@@ -253,6 +310,8 @@ fn Object.check(self, use: Use, pointer: Pointer, size: Size) {
 
 // A line has one entry for each action, so a loop doesn't make the history grow.
 fn record(edit touches: List<Touch>, line: Line, action: Action, start: Int, end: Int) {
+  claim adds_use(old touches, touches, line, action, start, end)
+
   // This line is named, no earlier one is lost, and no other is made up.
   claim touches.last() is some(last) and last.line == line and last.action == action
   claim every named: Line {
@@ -275,6 +334,7 @@ pub fn Memory.read(edit self, pointer: Pointer, size: Size, line: Line) -> List<
   claim succeeds == may_reach(old self, pointer, size)
   claim if succeeds { result.size == size and holds(old self, pointer, result) }
   claim if succeeds { last_touched_at(self, pointer, line) } else { identical(self, old self) }
+  claim if succeeds { records(old self, self, pointer, size, line, :read) }
   claim others_are_untouched(old self, self, pointer)
   claim if succeeds and pointer.origin is some(own) {
     @objects[own] == Object { ..(old @objects)[own], touches: @objects[own].touches }
@@ -293,6 +353,10 @@ pub fn Memory.write(edit self, pointer: Pointer, cells: [Cell], line: Line) {
   claim succeeds == may_write(old self, pointer, cells.size)
   claim if succeeds { holds(self, pointer, cells) } else { identical(self, old self) }
   claim if succeeds { last_touched_at(self, pointer, line) }
+  claim if succeeds {
+    records(old self, self, pointer, cells.size, line, action_of_writing(cells))
+  }
+
   claim others_are_untouched(old self, self, pointer)
   claim if succeeds { rest_is_unchanged(old self, self, pointer, cells.size) }
 
@@ -338,6 +402,10 @@ pub fn Memory.fill(edit self, to: Pointer, cell: Cell, size: Size, line: Line) {
   claim if succeeds { holds(self, to, List.filled(size, cell)) } else { identical(self, old self) }
   claim if succeeds {
     rest_is_unchanged(old self, self, to, size) and last_touched_at(self, to, line)
+  }
+
+  claim if succeeds {
+    records(old self, self, to, size, line, action_of_writing(List.filled(size, cell)))
   }
 
   claim others_are_untouched(old self, self, to)
@@ -431,6 +499,8 @@ pub fn Memory.unfreed(self) -> List<ObjectId> {
   claim every i in 0..result.size {
     every j in 0..i { result[i] != result[j] }
   }
+
+  claim are_oldest_first(result)
 
   @objects.keys().filter(id => @object(id).kind is :block(_) and @object(id).ended is none)
 }
