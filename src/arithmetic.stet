@@ -1,6 +1,6 @@
 // The binary operators, on 64-bit numbers that wrap around.
 import ./memory { Pointer }
-import ./values { Value, has_blank, has_origin }
+import ./values { Value, has_blank, has_origin, origin_of }
 
 pub table Operator | symbol: Str | precedence: Int {
   equal            | "=="        | 3
@@ -62,6 +62,13 @@ pub fn combine(operator: Operator, left: Value, right: Value) -> Value {
   claim if succeeds { has_blank(result) == (has_blank(left) or has_blank(right)) }
   claim if succeeds { not has_origin(result) }
 
+  // Only a divisor or a shift can stop the run, and one that's uninitialized always does.
+  claim if operator is :divide | :remainder | :shift_left | :shift_right {
+    if has_blank(right) { fails }
+  } else {
+    succeeds
+  }
+
   // Whether these work depends on the right operand alone, so that can't be left unknown.
   if operator is :divide | :remainder | :shift_left | :shift_right {
     _ = operator.apply(0, right.known())
@@ -80,6 +87,10 @@ pub fn advance(pointer: Value, count: Value, stride: Int) -> Value {
     result is :pointer(_, kept) and kept == origin
   }
 
+  claim if not has_blank(count) and pointer is :pointer(from, _) and result is :pointer(to, _) {
+    to == from +% count.known() *% stride
+  }
+
   claim if has_blank(count) or pointer is not :pointer(..) { not has_origin(result) }
 
   address = (pointer.known() +% count.known() *% stride) catch blank { return blank.spread() }
@@ -94,6 +105,9 @@ pub fn advance(pointer: Value, count: Value, stride: Int) -> Value {
 pub data Unrelated { left: Pointer, right: Pointer }
 
 pub fn check_related(left: Value, right: Value) {
+  claim fails
+    == (not has_blank(left) and not has_blank(right) and origin_of(left) != origin_of(right))
+
   // If either is uninitialized, then so is the answer, and that's caught where it's used.
   pair = (Unrelated { left: left.known_pointer(), right: right.known_pointer() }) catch _ { return }
   if pair.left.origin != pair.right.origin { fail pair }

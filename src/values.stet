@@ -32,6 +32,36 @@ pub spec fn has_origin(value: Value) -> Bool {
   value is :pointer(..) or (value is :mixed(cells, _) and cells.any(cell => cell is :piece(..)))
 }
 
+// The object that a value can reach, if it's used as a pointer.
+pub spec fn origin_of(value: Value) -> ObjectId? {
+  if value is :pointer(_, origin) { origin } else { none }
+}
+
+// One of a value's bytes, whichever form it's in.
+pub spec fn cell_at(value: Value, at: Int) -> Cell? {
+  match value {
+    :mixed(cells, _) => cells.get(at)
+    _ if not 0 <= at < 8 => none
+    :number(number) => Cell.plain(byte_at(number, at))
+    :pointer(address, origin) => Cell.piece(byte_at(address, at), u8(at), origin)
+  }
+}
+
+// Whether a report on this value could have to draw that object.
+pub spec fn refers_to(value: Value, id: ObjectId) -> Bool {
+  match value {
+    :number(_) => false
+    :pointer(_, origin) => origin == id
+    :mixed(cells, read_from) => read_from?.object == id or cells.any(cell => cell.mentions() == id)
+  }
+}
+
+// A pointer that's stored and loaded again can be used just as before.
+pub proof fn a_pointer_survives_a_copy(address: Int, origin: ObjectId, read_from: memory.Region?) {
+  claim decode(Value.pointer(address, origin).encode(:pointer), :pointer, read_from)
+    == :pointer(address, origin)
+}
+
 // Loading bytes and storing them again changes nothing about any of them.
 pub proof fn bytes_survive_a_copy(cells: List<Cell>, shape: Shape, read_from: memory.Region?) {
   require cells.size == shape.size()
@@ -57,13 +87,16 @@ fn number_in(cells: [Cell]) -> Int {
   Int.wrap(bytes.load_le64(0))
 }
 
+spec fn are_pieces_of(cells: [Cell], id: ObjectId) -> Bool {
+  every at in 0..8 {
+    cells.get(at) is some(:piece(_, index, own)) and index == at and own == id
+  }
+}
+
 // The pointer's origin, if these are the eight pieces of a pointer, in order.
 fn origin_in(cells: [Cell]) -> ObjectId? {
-  claim if result is some(id) {
-    every at in 0..8 {
-      cells[at] is :piece(_, index, own) and index == at and own == id
-    }
-  }
+  claim if result is some(id) { are_pieces_of(cells, id) }
+  claim if cells[0] is :piece(_, _, id) and are_pieces_of(cells, id) { result == id }
 
   :piece(_, _, origin) = cells[0] else return none
   for index in 0..8 {
@@ -86,6 +119,8 @@ pub fn decode(take cells: List<Cell>, shape: Shape, read_from: memory.Region?) -
 
   claim if result is :mixed(kept, _) { kept.size >= shape.size() }
   claim has_blank(result) == (old cells).any(cell => cell is :blank(..))
+  claim has_origin(result) == (old cells).any(cell => cell is :piece(..))
+  claim every at, cell in old cells { cell_at(result, at) == cell }
 
   if shape is :aggregate(_) { return :mixed(cells, read_from) }
   cells.grow_to(8, padding(shape, cells[cells.size - 1]))
@@ -104,6 +139,7 @@ pub fn Value.encode(self, shape: Shape) -> List<Cell> {
   require shape.size() <= if self is :mixed(cells, _) { cells.size } else { 8 }
 
   claim never panics
+  claim result.size == shape.size() and every at, cell in result { cell_at(self, at) == cell }
 
   match self {
     :number(number) => List.filled_by(shape.size(), at => Cell.plain(byte_at(number, at)))
@@ -115,6 +151,17 @@ pub fn Value.encode(self, shape: Shape) -> List<Cell> {
 
 // The value that some of this one's bytes hold: a structure's field, or a number's low part.
 pub fn Value.part(self, start: Int, shape: Shape) -> Value {
+  require start == 0 or self is :mixed(..)  // A structure is always in the long form.
+
+  claim every at in 0..shape.size() { cell_at(result, at) == cell_at(self, start + at) }
+
+  // The bytes that are left out don't affect it.
+  claim has_blank(result)
+    == any at in 0..shape.size() { cell_at(self, start + at) is some(:blank(..)) }
+  claim every id: ObjectId {
+    if refers_to(result, id) { refers_to(self, id) }
+  }
+
   :mixed(cells, read_from) = self else return decode(@encode(shape), shape, none)
   size = shape.size()
   region = read_from.map(whole => {
@@ -126,6 +173,10 @@ pub fn Value.part(self, start: Int, shape: Shape) -> Value {
 
 // Adds every object that a report on this value could have to draw.
 pub fn Value.add_mentions(self, edit objects: Set<ObjectId>) {
+  claim every id: ObjectId {
+    objects.has(id) == ((old objects).has(id) or refers_to(self, id))
+  }
+
   match self {
     :number(_) => {}
     :pointer(_, origin) => objects.add(origin)
@@ -152,6 +203,9 @@ pub fn Value.first_blank(self) -> Uninitialized? {
 // This and `known_pointer` are the only ways to get at a value's bits.
 pub fn Value.known(self) -> Int {
   claim fails == has_blank(self)
+  claim if succeeds {
+    every at in 0..8 { cell_at(self, at)?.byte() == byte_at(result, at) }
+  }
 
   if @first_blank() is some(blank) { fail blank }
   match self {
@@ -163,6 +217,9 @@ pub fn Value.known(self) -> Int {
 pub fn Value.known_pointer(self) -> Pointer {
   claim fails == has_blank(self)
   claim if succeeds and result.origin is some(id) { self == :pointer(result.address, id) }
+  claim if succeeds {
+    result.origin == origin_of(self) and result.address == @known()
+  }
 
   if self is :pointer(address, origin) { return Pointer { address, origin } }
   Pointer {
@@ -182,6 +239,8 @@ pub fn Uninitialized.spread(self) -> Value {
 // The same bits with no origin, as a cast between a pointer and a number gives.
 pub fn Value.without_origin(self) -> Value {
   claim has_blank(result) == has_blank(self)
+  claim not has_origin(result)
+  claim every at in 0..8 { cell_at(result, at)?.byte() == cell_at(self, at)?.byte() }
 
   match self {
     :number(number) | :pointer(number, _) => :number(number)
