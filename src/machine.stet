@@ -3,8 +3,11 @@ import ./addresses { Heap, Stack }
 import ./arithmetic { BadOperand, Operator, Unrelated }
 import ./code { Format, Instruction, Program, Site, Static }
 import ./faults { Call, Fault, Need, Stop }
-import ./memory { Address, BadUse, Line, Memory, ObjectId, ObjectSize, Pointer }
-import ./values { Shape, Uninitialized, Value }
+import ./memory {
+  Address, BadUse, Line, Memory, ObjectId, ObjectSize, Pointer, ends_at, is_live, may_reach,
+  may_write,
+}
+import ./values { Shape, Uninitialized, Value, has_blank, origin_of }
 
 // How many bytes the machine has.
 pub data Capacity { stack: ObjectSize = 1 << 20, heap: ObjectSize = 64 << 20 }
@@ -33,6 +36,42 @@ pub type Machine {
   next: Int = 0,  // The instruction to run.
   values: List<Value> = [],
   output: List<u8> = [],  // What the latest instruction printed.
+}
+  // The variables that are alive are exactly those in scope.
+  claim every local in @locals { is_variable(@memory, local) }
+  claim every id, object in @memory.objects {
+    if object.kind is :local and object.ended is none { @locals.any(local => local.id == id) }
+  }
+
+  claim every i in 0..@locals.size {
+    every j in 0..i { @locals[i].id != @locals[j].id }
+  }
+
+spec fn is_variable(memory: Memory, local: Local) -> Bool {
+  memory.objects.get(local.id) is some(object)
+    and object.kind is :local
+    and object.ended is none
+    and object.address == local.address
+}
+
+// Whether the variables from `first` on have ended at this line, and no other object has changed.
+spec fn ends_variables(before: Machine, after: Machine, first: Int, line: Line) -> Bool {
+  after.locals.size == min(before.locals.size, first)
+    and (every at, local in before.locals {
+      if at < first {
+        after.locals.get(at) == local
+      } else {
+        ends_at(before.memory, after.memory, local.id, line)
+      }
+    })
+    and every id: ObjectId {
+      after.memory.objects.get(id) == before.memory.objects.get(id)
+        or any at in 0..before.locals.size { at >= first and before.locals[at].id == id }
+    }
+}
+
+spec fn is_unfreed(memory: Memory, id: ObjectId) -> Bool {
+  is_live(memory, id) and memory.objects[id].kind is :block(_)
 }
 
 pub fn Machine.new(capacity: Capacity = Capacity {}) -> Machine {
@@ -83,7 +122,26 @@ fn Machine.create_static(edit self, made: Static, site: Site) {
 fn Machine.execute(edit self, program: Program, instruction: Instruction) {
   // Every `if`, loop condition, `&&` and `||` is compiled to this instruction.
   claim if instruction.op is :jump_unless(_) and (old @values).last() is some(condition) {
-    fails == values.has_blank(condition)
+    fails == has_blank(condition)
+  }
+
+  claim if instruction.op is :end_locals(slot) {
+    ends_variables(old self, self, old @slot_zero + slot, instruction.span.line)
+  }
+
+  claim if instruction.op is :leave {
+    ends_variables(old self, self, old @slot_zero, instruction.span.line)
+  }
+
+  // Only `alloc` adds to the unfreed blocks, and only `free` takes one away.
+  claim every id: ObjectId {
+    match (is_unfreed(old @memory, id), is_unfreed(@memory, id)) {
+      (false, true) =>
+        instruction.op is :allocate(_) and @values.last() is some(made) and origin_of(made) == id
+      (true, false) =>
+        instruction.op is :free and (old @values).last() is some(given) and origin_of(given) == id
+      else => true
+    }
   }
 
   line = instruction.span.line
@@ -177,6 +235,8 @@ fn Machine.declare(edit self, program: Program, site: Int, line: Line) {
 }
 
 fn Machine.end_locals(edit self, first: Int, line: Line) {
+  claim ends_variables(old self, self, first, line)
+
   while @locals.size > first {
     local = @locals.remove(@locals.size - 1)
     @memory.end(local.id, line)
@@ -217,6 +277,16 @@ fn Machine.allocate(edit self, site: Int, item_size: ObjectSize, line: Line) {
 }
 
 fn Machine.free(edit self, line: Line) {
+  // Only a true null is let off. A pointer with an origin frees its own block, or stops the run.
+  claim if (old @values).last() is some(:pointer(address, id)) {
+    succeeds == (is_unfreed(old @memory, id) and (old @memory).objects[id].address == address)
+      and if succeeds { ends_at(old @memory, @memory, id, line) }
+  }
+
+  claim if (old @values).last() is some(given) and origin_of(given) is none {
+    succeeds == (not has_blank(given) and given.known() == 0) and identical(@memory, old @memory)
+  }
+
   pointer = @pop_pointer()
   if pointer.address == 0 and pointer.origin is none { return }
   id = @memory.free(pointer, line)
