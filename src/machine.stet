@@ -4,10 +4,10 @@ import ./arithmetic { BadOperand, Operator, Unrelated }
 import ./code { Format, Instruction, Program, Site, Static }
 import ./faults { Call, Fault, Need, Stop }
 import ./memory {
-  Address, BadUse, Line, Memory, ObjectId, ObjectSize, Pointer, ends_at, is_live, may_reach,
-  may_write,
+  Address, BadUse, Line, Memory, ObjectId, ObjectSize, Pointer, ends_at, is_live, last_touched_at,
+  may_reach, may_write, may_reach, may_write,
 }
-import ./values { Shape, Uninitialized, Value, has_blank, origin_of }
+import ./values { Shape, Uninitialized, Value, cell_at, has_blank, origin_of }
 
 // How many bytes the machine has.
 pub data Capacity { stack: ObjectSize = 1 << 20, heap: ObjectSize = 64 << 20 }
@@ -70,6 +70,41 @@ spec fn ends_variables(before: Machine, after: Machine, first: Int, line: Line) 
     }
 }
 
+// Whether each object that has been created or has ended in between names this line for that.
+spec fn begins_and_ends_at(before: Memory, after: Memory, line: Line) -> Bool {
+  every id, later in after.objects {
+    match before.objects.get(id) {
+      some(earlier) => later.ended == earlier.ended or later.ended == line
+      none => later.created == line and later.ended is none
+    }
+  }
+}
+
+// Whether no object has been created, ended or forgotten in between.
+spec fn has_same_lives(before: Memory, after: Memory) -> Bool {
+  every id: ObjectId {
+    match (before.objects.get(id), after.objects.get(id)) {
+      (some(earlier), some(later)) => later.kind == earlier.kind and later.ended == earlier.ended
+      (none, none) => true
+      else => false
+    }
+  }
+}
+
+// The pointer that a value is, if it has an origin.
+spec fn pointer_of(value: Value) -> Pointer? {
+  if value is :pointer(address, origin) { Pointer { address, origin } } else { none }
+}
+
+// Whether the pointer's own object has the value's bytes at that address.
+spec fn is_at(memory: Memory, pointer: Pointer, value: Value, shape: Shape) -> Bool {
+  pointer.origin is some(id)
+    and memory.objects.get(id) is some(object)
+    and every at in 0..shape.size() {
+      object.cells.get(pointer.address - object.address + at) == cell_at(value, at)
+    }
+}
+
 spec fn is_unfreed(memory: Memory, id: ObjectId) -> Bool {
   is_live(memory, id) and memory.objects[id].kind is :block(_)
 }
@@ -125,6 +160,33 @@ fn Machine.execute(edit self, program: Program, instruction: Instruction) {
     fails == has_blank(condition)
   }
 
+  claim if instruction.op is :jump_unless(target)
+      and (old @values).last() is some(:number(number)) {
+    @next == if number == 0 { target } else { old @next }
+  }
+
+  // These two read and assign every variable, field, item and `*p`.
+  claim if instruction.op is :load(shape) and (old @values).last() is some(from) {
+    if pointer_of(from) is some(pointer) and may_reach(old @memory, pointer, shape.size()) {
+      succeeds
+        and is_at(old @memory, pointer, @values[@values.size - 1], shape)
+        and last_touched_at(@memory, pointer, instruction.span.line)
+    } else {
+      fails
+    }
+  }
+
+  claim if instruction.op is :store(shape) and old @values is [.., to, value] {
+    if pointer_of(to) is some(pointer) and may_write(old @memory, pointer, shape.size()) {
+      succeeds
+        and is_at(@memory, pointer, value, shape)
+        and last_touched_at(@memory, pointer, instruction.span.line)
+    } else {
+      fails and identical(@memory, old @memory)
+    }
+  }
+
+  claim begins_and_ends_at(old @memory, @memory, instruction.span.line)
   claim if instruction.op is :end_locals(slot) {
     ends_variables(old self, self, old @slot_zero + slot, instruction.span.line)
   }
@@ -236,6 +298,7 @@ fn Machine.declare(edit self, program: Program, site: Int, line: Line) {
 
 fn Machine.end_locals(edit self, first: Int, line: Line) {
   claim ends_variables(old self, self, first, line)
+  claim begins_and_ends_at(old @memory, @memory, line)
 
   while @locals.size > first {
     local = @locals.remove(@locals.size - 1)
@@ -294,6 +357,8 @@ fn Machine.free(edit self, line: Line) {
 }
 
 fn Machine.copy_bytes(edit self, line: Line) {
+  claim has_same_lives(old @memory, @memory)
+
   size = @pop_count()
   from = @pop()
   to = @pop()
@@ -303,6 +368,8 @@ fn Machine.copy_bytes(edit self, line: Line) {
 }
 
 fn Machine.fill(edit self, line: Line) {
+  claim has_same_lives(old @memory, @memory)
+
   size = @pop_count()
   cell = @pop().encode(:byte)[0]
   to = @pop()
@@ -323,8 +390,12 @@ fn Machine.binary(edit self, operator: Operator) {
 }
 
 fn Machine.print(edit self, formats: [Format], ends_line: Bool, line: Line) {
+  claim has_same_lives(old @memory, @memory)
+
   arguments = @values.split_off(@values.size - formats.size)
   for at, format in formats {
+    invariant has_same_lives(old @memory, @memory)
+
     match format {
       :decimal => @output.extend("{number_for(:output, arguments[at])}")
       :character => @output.push(u8.wrap(number_for(:output, arguments[at])))
@@ -341,8 +412,12 @@ fn Machine.print(edit self, formats: [Format], ends_line: Bool, line: Line) {
 
 // Reads up to a 0, with the same checks as a loop in the program would have.
 fn Machine.print_text(edit self, start: Pointer, line: Line) {
+  claim has_same_lives(old @memory, @memory)
+
   var next = start
   loop {
+    invariant has_same_lives(old @memory, @memory)
+
     byte = number_for(:output, @load(next, :byte, line))
     if byte == 0 { return }
     @output.push(u8(byte))
