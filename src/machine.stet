@@ -7,7 +7,7 @@ import ./memory {
   Address, BadUse, Line, Memory, ObjectId, ObjectSize, Pointer, ends_at, is_live, last_touched_at,
   may_reach, may_write, may_reach, may_write,
 }
-import ./values { Shape, Uninitialized, Value, cell_at, has_blank, origin_of }
+import ./values { Shape, Uninitialized, Value, cell_at, has_blank, origin_of, refers_to }
 
 // How many bytes the machine has.
 pub data Capacity { stack: ObjectSize = 1 << 20, heap: ObjectSize = 64 << 20 }
@@ -88,6 +88,21 @@ spec fn has_same_lives(before: Memory, after: Memory) -> Bool {
       (none, none) => true
       else => false
     }
+  }
+}
+
+// Whether a later report could have to draw this object.
+spec fn is_needed(machine: Machine, id: ObjectId) -> Bool {
+  is_live(machine.memory, id)
+    or machine.values.any(value => refers_to(value, id))
+    or any _, holder in machine.memory.objects {
+      holder.ended is none and holder.cells.any(cell => cell.mentions() == id)
+    }
+}
+
+spec fn keeps_needed(before: Machine, after: Machine) -> Bool {
+  every id, _ in before.memory.objects {
+    if is_needed(before, id) { after.memory.objects.has(id) }
   }
 }
 
@@ -187,6 +202,7 @@ fn Machine.execute(edit self, program: Program, instruction: Instruction) {
   }
 
   claim begins_and_ends_at(old @memory, @memory, instruction.span.line)
+  claim keeps_needed(old self, self)
   claim if instruction.op is :end_locals(slot) {
     ends_variables(old self, self, old @slot_zero + slot, instruction.span.line)
   }
@@ -277,9 +293,18 @@ fn Machine.store(edit self, to: Pointer, value: Value, shape: Shape, line: Line)
 
 // Call this before an instruction pops anything, since it finds the values in use on the stack.
 fn Machine.forget_if_due(edit self) {
+  claim keeps_needed(old self, self)
+
   if @memory.objects.size < @forget_at { return }
   var wanted = Set<ObjectId>(), cells_scanned = @values.size
-  for value in @values { value.add_mentions(edit wanted) }
+  for at, value in @values {
+    invariant every id: ObjectId {
+      if @values[..at].any(each => refers_to(each, id)) { wanted.has(id) }
+    }
+
+    value.add_mentions(edit wanted)
+  }
+
   @memory.forget_unused(wanted)
 
   // The wait grows with the work that this took, so its cost for each new object stays small.
