@@ -1,11 +1,6 @@
 // Compares the whole tool with a plain model of SPEC.md, on generated programs. The model has no
 // addresses: a pointer is a block and an offset.
-import ./compiler
-import ./drawing { Scene }
-import ./helpers { outcome }
-import ./machine { Machine }
-import ./report
-import ./source { Source }
+import ./helpers { Run, outcome, run }
 
 type Name = a | b | c
 type Offset = Int where -2 <= it <= 17
@@ -50,11 +45,11 @@ table Width.bytes(self) -> Int {
 
 data Target { block: Int, offset: Int }
 type Byte = unset | set | of_pointer(Target, index: Int)
-data Block { bytes: List<Byte>, created: Int, touched: Set<Int> = Set(), is_freed: Bool = false }
+data Block { bytes: List<Byte>, created: Int, touched: Set<Int> = Set(), freed: Int? = none }
 data Model { blocks: List<Block>, pointers: List<Target> }
 
-// The title of the report that the step should get.
-type Invalid { title: Text }
+// The title of the report that the step should get, and the block that it should draw first.
+type Invalid { title: Text, block: Int }
 
 // The model can't say what pointer these bytes would make.
 type Unknown {}
@@ -63,8 +58,14 @@ fn Model.touch(edit self, name: Name, offset: Int, size: Int, line: Int) -> Targ
   pointer = @pointers[Int(name)]
   start = pointer.offset + offset
   edit block = @blocks[pointer.block]
-  if block.is_freed { fail Invalid { title: "use after free" } }
-  if start < 0 or start + size > block.bytes.size { fail Invalid { title: "out of bounds" } }
+  if block.freed is not none {
+    fail Invalid { title: "use after free", block: pointer.block }
+  }
+
+  if start < 0 or start + size > block.bytes.size {
+    fail Invalid { title: "out of bounds", block: pointer.block }
+  }
+
   block.touched.add(line)
   Target { block: pointer.block, offset: start }
 }
@@ -91,9 +92,12 @@ fn Model.take_step(edit self, step: Step, line: Int) {
     }
     :release(name) => {
       pointer = @pointers[Int(name)]
-      if @blocks[pointer.block].is_freed { fail Invalid { title: "double free" } }
-      if pointer.offset != 0 { fail Invalid { title: "invalid free" } }
-      @blocks[pointer.block].is_freed = true
+      if @blocks[pointer.block].freed is not none {
+        fail Invalid { title: "double free", block: pointer.block }
+      }
+
+      if pointer.offset != 0 { fail Invalid { title: "invalid free", block: pointer.block } }
+      @blocks[pointer.block].freed = line
     }
     :point(name, at, offset) => {
       pointer = @pointers[Int(at)]
@@ -111,33 +115,27 @@ fn Model.take_step(edit self, step: Step, line: Int) {
       @pointers[Int(name)] = pointer
     }
     :branch(name, offset, width) => if @get(name, offset, width.bytes(), line).has(:unset) {
-      fail Invalid { title: "uninitialized value" }
+      fail Invalid { title: "uninitialized value", block: @pointers[Int(name)].block }
     }
   }
 }
 
 fn program_of(lines: [Text]) -> Text { "fn main() \{ {lines.join("\n")}\n}" }
 
-// Each unfreed block in the report, with the lines that it names for that block.
-fn reported_leaks(text: Str) -> List<(Int, Set<Int>)> {
-  program = compiler.compile(text)
-  var machine = Machine.new(), leaks = List<(Int, Set<Int>)>()
-  expect machine.run(program, _ => {}) is none
-
-  scene = Scene { source: Source.new("a.tet", text), program, memory: machine.memory }
-  for line in (report.leak_report(scene) else "").lines() {
-    if line.strip_prefix("block #") is some(rest) {
-      leaks.push((rest.cut(':').0.to_int() else panic("a block has a number"), Set()))
+// Each block in the report, with the lines that it names for that block.
+fn reported_blocks(ended: Run) -> List<(Int, Set<Int>)> {
+  ended.objects().filter_map(object => {
+    number = try (try object.name.strip_prefix("block #")).to_int()
+    var lines = Set<Int>()
+    for entry in object.history {
+      lines.extend(entry.cut(':').0.replace(",", " ").words().filter_map(word => word.to_int()))
     }
 
-    named = line.strip_prefix("  line ")?.cut(' ').0 else line.cut_text("created at line").1 else ""
-    for number in named.replace(",", " ").words().filter_map(word => word.to_int()) {
-      leaks[leaks.size - 1].1.add(number)
-    }
-  }
-
-  leaks
+    (number, lines)
+  })
 }
+
+fn Block.lines(self) -> Set<Int> { @touched.union(Set.of([@created, @freed else @created])) }
 
 // An invalid step has to stop the run. It's then left out, so that the later steps are tried too.
 test "the machine agrees with a plain model" (steps: List<Step>) {
@@ -153,7 +151,12 @@ test "the machine agrees with a plain model" (steps: List<Step>) {
     var next = model
     next.take_step(step, lines.size + 1) catch e {
       if e is Invalid(invalid) {
-        expect outcome(program_of(lines + [step.source()])) == "[{lines.size + 1}: {invalid.title}]"
+        text = program_of(lines + [step.source()])
+        expect outcome(text) == "[{lines.size + 1}: {invalid.title}]"
+
+        drawn = reported_blocks(run(text))
+        expect drawn.first()?.0 == invalid.block + 1
+        for (number, named) in drawn { expect named == next.blocks[number - 1].lines() }
       }
 
       continue
@@ -165,10 +168,9 @@ test "the machine agrees with a plain model" (steps: List<Step>) {
 
   var leaks = List<(Int, Set<Int>)>()
   for index, block in model.blocks {
-    if not block.is_freed {
-      leaks.push((index + 1, block.touched.union(Set.of([block.created]))))
-    }
+    if block.freed is none { leaks.push((index + 1, block.lines())) }
   }
 
-  expect reported_leaks(program_of(lines)) == leaks
+  expect outcome(program_of(lines)) == ""
+  expect reported_blocks(run(program_of(lines))) == leaks
 }
