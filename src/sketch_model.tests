@@ -1,0 +1,397 @@
+// Says what a sketched program should print and report, by the rules in README.md and NOTES.md. It
+// shares no code with the tool. It has no addresses and forgets nothing, and it works in words of
+// eight bytes, since model.tests covers single bytes.
+import ./helpers { Reported }
+import ./sketch { Expr, Line, Name, Place, Routine, after, end_of }
+
+data Spot { object: Int, index: Int }
+type Word = unset(began: Spot) | number(Int) | pointer(Spot)
+data Value { words: List<Word>, read_from: Int? = none }
+
+data Use { line: Int, verb: Text, is_partial: Bool, index: Int, words: Int }
+
+data Object {
+  name: Text,
+  words: List<Word>,
+  created: Int,
+  uses: List<Use> = [],
+  ended: Int? = none,
+}
+
+fn Object.is_block(self) -> Bool { @name.starts_with("block") }
+
+fn Object.ending(self) -> Str {
+  if @is_block() { "freed" } else { "out of scope" }
+}
+
+// The report that a run should stop with. It has to draw those objects, and contain the phrase.
+pub data Invalid { line: Int, title: Text, objects: List<Int>, phrase: Text = "" }
+
+// The run depends on an address or goes on for too long, so the model can't say how it ends.
+pub type Unknown {}
+
+const max_statements = 400
+
+pub type Model {
+  pub readonly printed: Text = "",
+  pub readonly reached: Set<Int> = Set(),  // The positions of the lines that the run came to.
+  objects: List<Object> = [],
+  globals: Map<Name, Int> = Map(),
+  scope: List<(Name, Int)> = [],
+  statements_run: Int = 0,
+}
+
+pub fn Model.new() -> Model { Model {} }
+
+// The globals come first, and then the functions.
+pub fn Model.run(edit self, lines: [Line]) {
+  for at, line in lines {
+    :declare(name, initial) = line else break
+    values = @evaluate_all(lines, initial, at + 1)
+    @globals[name] = @create_variable("global", name, values, at + 1)
+  }
+
+  _ = @run_block(lines, lines.find(:function(:main)) else panic("a program has a main"))
+}
+
+// How a statement was left, if it didn't go on to the next one.
+type Exit = broke | continued
+data Jump { exit: Exit, line: Int }
+
+fn Model.run_block(edit self, lines: [Line], opener: Int) -> Jump? {
+  outer = @scope.size
+  var at = opener + 1, jump: Jump? = none
+  while jump is none {
+    @reached.add(at)
+    if lines[at].closes() { break }
+    jump = @run_statement(lines, at)
+    at = after(lines, at)
+  }
+
+  @end_variables(outer, jump?.line else at + 1)
+  jump
+}
+
+fn Model.end_variables(edit self, first: Int, line: Int) {
+  for (_, object) in @scope.split_off(first) { @objects[object].ended = line }
+}
+
+fn Model.run_statement(edit self, lines: [Line], at: Int) -> Jump? {
+  @count_statement()
+  line = at + 1
+  match lines[at] {
+    :declare(name, initial) => @declare(name, @evaluate_all(lines, initial, line), line)
+    :assign(place, value) => {
+      pointer = @locate(lines, place, line)
+      @put(pointer, @evaluate(lines, value, line).words, line)
+    }
+    :add_to(place, value) => {
+      pointer = @locate(lines, place, line)
+      earlier = @get(pointer, 1, line)
+      @put(pointer, sum(earlier, @evaluate(lines, value, line)).words, line)
+    }
+    :print(value) => {
+      :number(number) = known(@evaluate(lines, value, line), line) else fail Unknown {}
+      @printed.add("{number}\n")
+    }
+    :free(pointer) => @free(@evaluate(lines, pointer, line), line)
+    :copy_words(to, from, count) => {
+      pointers = @evaluate_all(lines, [to, from], line)
+      for pointer in pointers { _ = known(pointer, line) }
+      @put(pointers[0], @get(pointers[1], count, line).words, line)
+    }
+    :break_loop => return Jump { exit: :broke, line }
+    :continue_loop => return Jump { exit: :continued, line }
+    :block => return @run_block(lines, at)
+    :branch(condition) => {
+      if is_true(@evaluate(lines, condition, line), line) { return @run_block(lines, at) }
+      if lines[end_of(lines, at)] is :otherwise { return @run_block(lines, end_of(lines, at)) }
+    }
+    :count_to_two | :repeat(_) => return @run_loop(lines, at)
+    :function(_) | :otherwise | :close => panic("this doesn't begin a statement")
+  }
+
+  none
+}
+
+fn Model.count_statement(edit self) {
+  @statements_run += 1
+  if @statements_run > max_statements { fail Unknown {} }
+}
+
+fn Model.run_loop(edit self, lines: [Line], at: Int) -> Jump? {
+  line = at + 1
+  outer = @scope.size
+  has_counter = lines[at] is :count_to_two
+  if has_counter { @declare(:i, [number(0)], line) }
+  while @goes_around(lines, at) {
+    @count_statement()
+    if @run_block(lines, at)?.exit == :broke { break }
+    if has_counter {
+      counter = @variable(:i)
+      @put(counter, sum(@get(counter, 1, line), number(1)).words, line)
+    }
+  }
+
+  @end_variables(outer, end_of(lines, at) + 1)
+  none
+}
+
+fn Model.goes_around(edit self, lines: [Line], at: Int) -> Bool {
+  line = at + 1
+  if lines[at] is :repeat(condition) { return is_true(@evaluate(lines, condition, line), line) }
+  :number(count) = known(@get(@variable(:i), 1, line), line) else fail Unknown {}
+  count < 2
+}
+
+fn Model.evaluate_all(edit self, lines: [Line], exprs: [Expr], line: Int) -> List<Value> {
+  var values = List<Value>()
+  for expr in exprs { values.push(@evaluate(lines, expr, line)) }
+  values
+}
+
+fn Model.evaluate(edit self, lines: [Line], expr: Expr, line: Int) -> Value {
+  match expr {
+    :number(given) => number(given)
+    :null => number(0)
+    :read(place) => {
+      pointer = @locate(lines, place, line)
+      @get(pointer, width(place), line)
+    }
+    :address_of(place) => @locate(lines, place, line)
+    :allocate(held, count) => {
+      name = "block #{@objects.count(object => object.is_block()) + 1}"
+      pointer_to(@create(name, held.words * count, line))
+    }
+    :sum(left, right) => sum(@evaluate(lines, left, line), @evaluate(lines, right, line))
+    :moved(pointer, count) => moved(@evaluate(lines, pointer, line), count)
+    :is_before(left, right) =>
+      is_before(@evaluate(lines, left, line), @evaluate(lines, right, line), line)
+    :both(left, right) | :either(left, right) => {
+      first = is_true(@evaluate(lines, left, line), line)
+      if first == (expr is :either(..)) { return number(Int(first)) }
+      second = @evaluate(lines, right, line)
+      if second.is_unset() { second } else { number(Int(is_true(second, line))) }
+    }
+  }
+}
+
+fn width(place: Place) -> Int {
+  match place {
+    :named(name) => name.held.words
+    :item(..) => 1
+  }
+}
+
+// A pointer to the place.
+fn Model.locate(edit self, lines: [Line], place: Place, line: Int) -> Value {
+  match place {
+    :named(name) => @variable(name)
+    :item(pointer, index) => moved(@evaluate(lines, pointer, line), index)
+  }
+}
+
+fn Model.variable(self, name: Name) -> Value {
+  pointer_to(@scope.last_where(each => each.0 == name)?.1 else @globals[name])
+}
+
+fn number(given: Int) -> Value { Value { words: [:number(given)] } }
+fn pointer_to(object: Int) -> Value { Value { words: [:pointer(Spot { object, index: 0 })] } }
+fn Value.is_unset(self) -> Bool { @words[0] is :unset(_) }
+
+fn Value.sources(self) -> List<Int> {
+  if @read_from is some(object) { [object] } else { [] }
+}
+
+fn known(value: Value, line: Int) -> Word {
+  :unset(began) = value.words[0] else return value.words[0]
+  var objects = value.sources()
+  objects.push_unique(began.object)
+  fail Invalid { line, title: "uninitialized value", objects, phrase: " byte {8 * began.index} " }
+}
+
+fn is_true(value: Value, line: Int) -> Bool { known(value, line) != :number(0) }
+
+fn sum(left: Value, right: Value) -> Value {
+  match (left.words[0], right.words[0]) {
+    (:unset(_), _) => left
+    (_, :unset(_)) => right
+    (:number(first), :number(second)) => number(first +% second)
+    else => fail Unknown {}
+  }
+}
+
+fn moved(pointer: Value, count: Int) -> Value {
+  word: Word = match pointer.words[0] {
+    :unset(began) => :unset(began)
+    :number(address) => :number(address +% 8 * count)
+    :pointer(spot) => :pointer(Spot { ..spot, index: spot.index + count })
+  }
+
+  Value { ..pointer, words: [word] }
+}
+
+fn is_before(left: Value, right: Value, line: Int) -> Value {
+  objects: List<Int> = match (left.words[0], right.words[0]) {
+    (:unset(_), _) => return left
+    (_, :unset(_)) => return right
+    (:number(first), :number(second)) => return number(Int(first < second))
+    (:pointer(first), :pointer(second)) if first.object == second.object =>
+      return number(Int(first.index < second.index))
+    (:pointer(first), :pointer(second)) => [first.object, second.object]
+    (:pointer(spot), :number(_)) | (:number(_), :pointer(spot)) => [spot.object]
+  }
+
+  fail Invalid { line, title: "unrelated pointers", objects }
+}
+
+fn Model.create(edit self, name: Str, size: Int, line: Int) -> Int {
+  object = @objects.size
+  words = List.filled_by(size, index => Word.unset(Spot { object, index }))
+  @objects.push(Object { name, words, created: line })
+  object
+}
+
+// A list's items are stored from the last to the first.
+fn Model.create_variable(edit self, kind: Str, name: Name, values: [Value], line: Int) -> Int {
+  object = @create("{kind} `{name.name}`", name.held.words, line)
+  for index, value in reverse values { @put(moved(pointer_to(object), index), value.words, line) }
+  object
+}
+
+fn Model.declare(edit self, name: Name, values: [Value], line: Int) {
+  object = @create_variable("variable", name, values, line)
+  @scope.push((name, object))
+}
+
+fn follow(pointer: Value, line: Int) -> Spot {
+  word = known(pointer, line)
+  if word is :pointer(spot) { return spot }
+  is_null = word is :number(address) and 0 <= address < 4096
+  title = if is_null { "null pointer" } else { "pointer with no origin" }
+  fail Invalid { line, title, objects: pointer.sources() }
+}
+
+fn Model.check_alive(self, spot: Spot, title: Str, line: Int) {
+  object = @objects[spot.object]
+  if object.ended is some(ended) {
+    fail Invalid {
+      line,
+      title,
+      objects: [spot.object],
+      phrase: "{object.ending()} at line {ended}.",
+    }
+  }
+}
+
+fn Model.reach(self, pointer: Value, count: Int, line: Int) -> Spot {
+  spot = follow(pointer, line)
+  object = @objects[spot.object]
+  @check_alive(spot, if object.is_block() { "use after free" } else { "use after scope" }, line)
+  if spot.index < 0 or spot.index + count > object.words.size {
+    phrase = "at offset {8 * spot.index}."
+    fail Invalid { line, title: "out of bounds", objects: [spot.object], phrase }
+  }
+
+  spot
+}
+
+fn Model.get(edit self, pointer: Value, count: Int, line: Int) -> Value {
+  Spot { object, index } = @reach(pointer, count, line)
+  @objects[object].uses.push(Use { line, verb: "read", is_partial: false, index, words: count })
+  Value { words: copy @objects[object].words[index..index + count], read_from: object }
+}
+
+fn Model.put(edit self, pointer: Value, words: [Word], line: Int) {
+  Spot { object, index } = @reach(pointer, words.size, line)
+  is_partial = words.any(word => word is :unset(_))
+  @objects[object].uses.push(Use { line, verb: "wrote", is_partial, index, words: words.size })
+  for at, word in words { @objects[object].words[index + at] = word }
+}
+
+fn Model.free(edit self, pointer: Value, line: Int) {
+  if pointer.words[0] == :number(0) { return }
+  spot = follow(pointer, line)
+  is_block = @objects[spot.object].is_block()
+  if is_block { @check_alive(spot, "double free", line) }
+  if not is_block or spot.index != 0 {
+    fail Invalid { line, title: "invalid free", objects: [spot.object] }
+  }
+
+  @objects[spot.object].ended = line
+}
+
+// The line that ended the object, if any has.
+pub fn Model.ended_at(self, object: Int) -> Int? { @objects[object].ended }
+
+pub fn Model.drawing(self, object: Int) -> Reported { @objects[object].drawing() }
+
+pub fn Model.live_drawings(self) -> List<Reported> {
+  @objects.filter(object => object.ended is none).map(object => object.drawing())
+}
+
+pub fn Model.leaks(self) -> List<Reported> {
+  var leaks = List<Reported>()
+  for object in @objects {
+    if object.is_block() and object.ended is none {
+      leaks.push(if leaks.size < 10 { object.drawing() } else { object.listing() })
+    }
+  }
+
+  leaks
+}
+
+fn Use.is_like(self, other: Use) -> Bool {
+  @line == other.line and @verb == other.verb and @is_partial == other.is_partial
+}
+
+fn Object.drawing(self) -> Reported {
+  var history: List<Text> = ["line {@created}: created"]
+  for at, use in @uses {
+    if @uses[at + 1..].any(later => later.is_like(use)) { continue }
+    alike = @uses.filter(each => each.is_like(use))
+    first = alike.map(each => 8 * each.index).min() else panic("a use is like itself")
+    last = alike.map(each => 8 * (each.index + each.words) - 1).max() else panic("the same")
+    times = if alike.size == 1 { "" } else { " {alike.size.with_commas()} times in" }
+    note = if use.is_partial { " (not all initialized)" } else { "" }
+    history.push("line {use.line}: {use.verb}{times} bytes {first}-{last}{note}")
+  }
+
+  if @ended is some(line) { history.push("line {line}: {@ending()}") }
+  Reported { name: @name, history }
+}
+
+fn Object.listing(self) -> Reported {
+  lines = Set.of(@uses.map(use => use.line)).keys().sorted().map(line => "{line}")
+  noun = if lines.size == 1 { "line" } else { "lines" }
+  touched = if lines.is_empty() { "never touched" } else { "touched at {noun} {lines.join(", ")}" }
+  Reported { name: @name, history: ["created at line {@created}, {touched}"] }
+}
+
+test "the model follows a loop by itself" {
+  lines: List<Line> = [
+    :declare(:p, []),
+    :function(:main),
+    :count_to_two,
+    :declare(:n, [:read(:named(:i))]),
+    :print(:read(:named(:n))),
+    :assign(:named(:p), :address_of(:named(:n))),
+    :continue_loop,
+    :close,
+    :print(:read(:item(:read(:named(:p)), 0))),
+    :close,
+  ]
+
+  var model = Model.new()
+  expect model.run(lines) fails Invalid { line: 9, title: "use after scope", objects: [3], .. }
+  expect model.printed == "0\n1\n"
+  expect model.drawing(3).history == [
+    "line 4: created",
+    "line 4: wrote bytes 0-7",
+    "line 5: read bytes 0-7",
+    "line 7: out of scope",
+  ]
+
+  ended = helpers.run(sketch.source_of(lines))
+  expect ended.printed == model.printed and ended.objects() == [model.drawing(3)]
+}
