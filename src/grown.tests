@@ -1,0 +1,232 @@
+// Grows programs at random, and compares what the tool prints and reports with what the model says.
+//
+// Each new statement goes where the run passes. If that makes the program invalid, the reports are
+// compared and it's left out again. So the programs get long, and each one is stopped in many ways.
+import random { Rng }
+import ./helpers { run }
+import ./sketch { Expr, Held, Line, Name, Place, after, source_of }
+import ./sketch_model { Invalid, Model }
+
+fn pick<T: Copy>(edit rng: Rng, choices: [T]) -> T {
+  rng.choice(choices) else panic("there's always a choice")
+}
+
+fn some_place(edit rng: Rng, held: Held, depth: Int) -> Place {
+  if held is :int and depth > 0 and rng.chance(0.5) {
+    return :item(some_pointer(edit rng, depth - 1), pick(edit rng, [-1, 0, 0, 0, 0, 0, 1, 1, 2]))
+  }
+
+  :named(pick(edit rng, Name.all.filter(name => name.held == held)))
+}
+
+fn some_number(edit rng: Rng, depth: Int) -> Expr {
+  match rng.below(if depth > 0 { 12 } else { 8 }) {
+    0..=2 => :number(rng.below(3))
+    8 => :sum(some_number(edit rng, depth - 1), some_number(edit rng, depth - 1))
+    9 => :both(some_condition(edit rng, depth - 1), some_condition(edit rng, depth - 1))
+    10 => :either(some_condition(edit rng, depth - 1), some_condition(edit rng, depth - 1))
+    11 => :is_before(some_pointer(edit rng, depth - 1), some_pointer(edit rng, depth - 1))
+    else => :read(some_place(edit rng, :int, depth))
+  }
+}
+
+fn some_pointer(edit rng: Rng, depth: Int) -> Expr {
+  match rng.below(if depth > 0 { 18 } else { 14 }) {
+    0..=2 => :address_of(some_place(edit rng, :int, depth))
+    3 => :address_of(:named(:a))
+    14 | 15 => :allocate(:int, rng.below(4))
+    16 => :moved(some_pointer(edit rng, depth - 1), pick(edit rng, [-1, 1]))
+    17 => :null
+    else => :read(some_place(edit rng, :pointer, depth))
+  }
+}
+
+fn some_condition(edit rng: Rng, depth: Int) -> Expr {
+  if rng.chance(0.7) { some_number(edit rng, depth) } else { some_pointer(edit rng, depth) }
+}
+
+fn some_value(edit rng: Rng, held: Held, depth: Int) -> Expr {
+  match held {
+    :int => some_number(edit rng, depth)
+    :pointer => some_pointer(edit rng, depth)
+    :array => panic("an array is given a list")
+  }
+}
+
+fn some_declaration(edit rng: Rng, name: Name) -> Line {
+  if rng.chance(0.25) { return :declare(name, []) }
+  initial: List<Expr> = match name.held {
+    :array => [some_number(edit rng, 1), some_number(edit rng, 1)]
+    else => [some_value(edit rng, name.held, 2)]
+  }
+
+  :declare(name, initial)
+}
+
+// The positions of the lines that open the blocks around this one, outermost first.
+fn openers(lines: [Line], position: Int) -> List<Int> {
+  var open = List<Int>()
+  for at, line in lines[..position] {
+    if line.closes() { _ = open.pop() }
+    if line.opens() { open.push(at) }
+  }
+
+  open
+}
+
+fn undeclared_names(lines: [Line], opener: Int) -> List<Name> {
+  var taken = List<Name>(), at = opener + 1
+  while not lines[at].closes() {
+    if lines[at] is :declare(name, _) { taken.push(name) }
+    at = after(lines, at)
+  }
+
+  Name.all.filter(name => not taken.has(name))
+}
+
+// A variable, and a pointer to it that may outlive it.
+fn some_escape(edit rng: Rng) -> List<Line> {
+  name = pick(edit rng, [Name.m, :n, :a])
+  target = some_place(edit rng, :pointer, 1)
+  [some_declaration(edit rng, name), :assign(target, :address_of(:named(name)))]
+}
+
+fn some_jump(edit rng: Rng, is_in_loop: Bool) -> List<Line> {
+  if is_in_loop { [pick(edit rng, [Line.break_loop, :continue_loop])] } else { [] }
+}
+
+fn some_block(edit rng: Rng, is_in_loop: Bool) -> List<Line> {
+  var body: List<Line> = if rng.chance(0.6) { some_escape(edit rng) } else { [] }
+  condition = some_condition(edit rng, 2)
+  opener = pick(edit rng, [
+    Line.block,
+    :branch(condition),
+    :branch(condition),
+    :count_to_two,
+    :repeat(condition),
+  ])
+  if rng.chance(0.4) {
+    body.append(some_jump(edit rng, is_in_loop or opener is :count_to_two))
+  }
+
+  if opener is :repeat(_) { body.push(:break_loop) }
+  if opener is :branch(_) and rng.chance(0.5) { body.push(:otherwise) }
+  body.insert(0, opener)
+  body.push(:close)
+  body
+}
+
+// The lines of a statement that would compile at this position.
+fn some_statement(edit rng: Rng, lines: [Line], position: Int) -> List<Line> {
+  around = openers(lines, position)
+  match rng.below(20) {
+    0..=3 => {
+      name = rng.choice(undeclared_names(lines, around[around.size - 1])) else return []
+      [some_declaration(edit rng, name)]
+    }
+    4..=6 => some_block(edit rng, around.any(at => lines[at] is :count_to_two | :repeat(_)))
+    7..=9 => [:print(some_number(edit rng, 2))]
+    10 | 11 => [:free(some_pointer(edit rng, 1))]
+    12 => [:add_to(some_place(edit rng, :int, 2), some_number(edit rng, 1))]
+    13 => [:copy_words(some_pointer(edit rng, 1), some_pointer(edit rng, 1), rng.between(1, 2))]
+    else => {
+      held = pick(edit rng, [Held.int, :pointer])
+      [:assign(some_place(edit rng, held, 2), some_value(edit rng, held, 2))]
+    }
+  }
+}
+
+fn first_program() -> List<Line> {
+  [
+    :declare(:i, [:number(0)]),
+    :declare(:m, []),
+    :declare(:n, [:number(1)]),
+    :declare(:a, [:number(1), :number(2)]),
+    :declare(:p, [:address_of(:named(:a))]),
+    :declare(:q, [:allocate(:int, 2)]),
+    :function(:main),
+    :close,
+  ]
+}
+
+// Each comparison has the program's text on both sides, so that a failure shows it.
+fn compare_stop(lines: [Line], model: Model, invalid: Invalid) {
+  text = source_of(lines)
+  ended = run(text)
+  expect (ended.report.cut('\n').0, ended.printed, text)
+    == ("a.tet:{invalid.line}: {invalid.title}", model.printed, text)
+
+  // The model has no addresses, so it can't say which live object is drawn for having the same
+  // ones.
+  var drawn = ended.objects()
+  if ended.report.contains("← the same addresses") and drawn.size > invalid.objects.size {
+    neighbor = drawn.remove(drawn.size - 1)
+    expect (model.live_drawings().has(neighbor), text) == (true, text)
+  }
+
+  expect (drawn, text) == (invalid.objects.map(object => model.drawing(object)), text)
+  expect (ended.report.contains(invalid.phrase), text) == (true, text)
+}
+
+fn compare_exit(lines: [Line], model: Model) {
+  text = source_of(lines)
+  ended = run(text)
+  expect (ended.printed, ended.objects(), text) == (model.printed, model.leaks(), text)
+  expect ended.report.is_empty() or ended.report.starts_with("a.tet: memory leak: ")
+}
+
+// What a stop was, and for a variable that had ended, the text of the line that ended it.
+fn kind_of(lines: [Line], model: Model, invalid: Invalid) -> Text {
+  if invalid.title != "use after scope" { return invalid.title }
+  line = model.ended_at(invalid.objects[0]) else panic("it has ended")
+  "{invalid.title}: {source_of([lines[line - 1]]).cut(' ').0}"
+}
+
+const statements_tried = 100
+
+// Returns the kinds of stop that were compared.
+fn grow_and_compare(seed: Int) -> List<Text> {
+  var rng = random.new(seed), lines = first_program(), model = Model.new(), kinds = List<Text>()
+  model.run(lines)
+  for _ in 0..statements_tried {
+    position = pick(edit rng, model.reached.keys())
+    longer = lines[..position] + some_statement(edit rng, lines, position) + lines[position..]
+    var next = Model.new()
+    next.run(longer) catch e {
+      if e is Invalid(invalid) {
+        compare_stop(longer, next, invalid)
+        kinds.push(kind_of(longer, next, invalid))
+      }
+
+      continue
+    }
+
+    lines = longer
+    model = next
+  }
+
+  compare_exit(lines, model)
+  kinds
+}
+
+test "the tool agrees with the model on programs that are grown at random" (seed: Int) {
+  _ = grow_and_compare(seed)
+}
+
+test "the grown programs make every kind of mistake" {
+  var kinds = Set<Text>()
+  for seed in 0..20 { kinds.extend(grow_and_compare(seed)) }
+  expect kinds.keys().sorted() == [
+    "double free",
+    "invalid free",
+    "null pointer",
+    "out of bounds",
+    "pointer with no origin",
+    "uninitialized value",
+    "unrelated pointers",
+    "use after free",
+    "use after scope: break;",
+    "use after scope: continue;",
+    "use after scope: }",
+  ]
+}
