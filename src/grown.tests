@@ -4,14 +4,34 @@
 // compared and it's left out again. So the programs get long, and each one is stopped in many ways.
 import random { Rng }
 import ./helpers { run }
-import ./sketch { Expr, Held, Line, Name, Place, after, source_of }
+import ./sketch { Expr, Field, Held, Line, Name, Place, Routine, after, source_of }
 import ./sketch_model { Invalid, Model }
 
 fn pick<T: Copy>(edit rng: Rng, choices: [T]) -> T {
   rng.choice(choices) else panic("there's always a choice")
 }
 
+table field_for(held: Held) -> Field? {
+  :int                             => :value
+  :pointer                         => :link
+  :array or :pair or :pair_pointer => none
+}
+
+fn some_call(edit rng: Rng, routine: Routine, depth: Int) -> Expr {
+  var arguments = List<Expr>()
+  for name in routine.parameters() { arguments.push(some_value(edit rng, name.held, depth)) }
+  :call(routine, arguments)
+}
+
 fn some_place(edit rng: Rng, held: Held, depth: Int) -> Place {
+  if field_for(held) is some(field) and rng.chance(0.25) {
+    return :field(some_place(edit rng, :pair, depth), field)
+  }
+
+  if held is :pair and depth > 0 and rng.chance(0.3) {
+    return :pair_at(some_pair_pointer(edit rng, depth - 1))
+  }
+
   if held is :int and depth > 0 and rng.chance(0.5) {
     return :item(some_pointer(edit rng, depth - 1), pick(edit rng, [-1, 0, 0, 0, 0, 0, 1, 1, 2]))
   }
@@ -20,24 +40,42 @@ fn some_place(edit rng: Rng, held: Held, depth: Int) -> Place {
 }
 
 fn some_number(edit rng: Rng, depth: Int) -> Expr {
-  match rng.below(if depth > 0 { 12 } else { 8 }) {
+  match rng.below(if depth > 0 { 14 } else { 8 }) {
     0..=2 => :number(rng.below(3))
     8 => :sum(some_number(edit rng, depth - 1), some_number(edit rng, depth - 1))
     9 => :both(some_condition(edit rng, depth - 1), some_condition(edit rng, depth - 1))
     10 => :either(some_condition(edit rng, depth - 1), some_condition(edit rng, depth - 1))
     11 => :is_before(some_pointer(edit rng, depth - 1), some_pointer(edit rng, depth - 1))
+    12 => some_call(edit rng, :count, depth - 1)
+    13 => :field_of(some_call(edit rng, :build, depth - 1), :value)
     else => :read(some_place(edit rng, :int, depth))
   }
 }
 
 fn some_pointer(edit rng: Rng, depth: Int) -> Expr {
-  match rng.below(if depth > 0 { 18 } else { 14 }) {
+  match rng.below(if depth > 0 { 21 } else { 14 }) {
     0..=2 => :address_of(some_place(edit rng, :int, depth))
     3 => :address_of(:named(:a))
     14 | 15 => :allocate(:int, rng.below(4))
     16 => :moved(some_pointer(edit rng, depth - 1), pick(edit rng, [-1, 1]))
     17 => :null
+    18 | 19 => some_call(edit rng, :find, depth - 1)
+    20 => :field_of(some_call(edit rng, :build, depth - 1), :link)
     else => :read(some_place(edit rng, :pointer, depth))
+  }
+}
+
+fn some_pair(edit rng: Rng, depth: Int) -> Expr {
+  if depth > 0 and rng.chance(0.3) { return some_call(edit rng, :build, depth - 1) }
+  :read(some_place(edit rng, :pair, depth))
+}
+
+fn some_pair_pointer(edit rng: Rng, depth: Int) -> Expr {
+  match rng.below(8) {
+    0 | 1 => :address_of(some_place(edit rng, :pair, depth))
+    2 => :allocate(:pair, rng.below(3))
+    3 => :address_of(:pair_at(:read(:named(:r))))
+    else => :read(:named(:r))
   }
 }
 
@@ -49,6 +87,8 @@ fn some_value(edit rng: Rng, held: Held, depth: Int) -> Expr {
   match held {
     :int => some_number(edit rng, depth)
     :pointer => some_pointer(edit rng, depth)
+    :pair => some_pair(edit rng, depth)
+    :pair_pointer => some_pair_pointer(edit rng, depth)
     :array => panic("an array is given a list")
   }
 }
@@ -57,6 +97,7 @@ fn some_declaration(edit rng: Rng, name: Name) -> Line {
   if rng.chance(0.25) { return :declare(name, []) }
   initial: List<Expr> = match name.held {
     :array => [some_number(edit rng, 1), some_number(edit rng, 1)]
+    :pair if rng.chance(0.5) => [some_number(edit rng, 1), some_pointer(edit rng, 1)]
     else => [some_value(edit rng, name.held, 2)]
   }
 
@@ -76,6 +117,7 @@ fn openers(lines: [Line], position: Int) -> List<Int> {
 
 fn undeclared_names(lines: [Line], opener: Int) -> List<Name> {
   var taken = List<Name>(), at = opener + 1
+  if lines[opener] is :function(routine) { taken = routine.parameters() }
   while not lines[at].closes() {
     if lines[at] is :declare(name, _) { taken.push(name) }
     at = after(lines, at)
@@ -86,16 +128,20 @@ fn undeclared_names(lines: [Line], opener: Int) -> List<Name> {
 
 // A variable, and a pointer to it that may outlive it.
 fn some_escape(edit rng: Rng) -> List<Line> {
-  name = pick(edit rng, [Name.m, :n, :a])
-  target = some_place(edit rng, :pointer, 1)
+  name = pick(edit rng, [Name.m, :n, :a, :t])
+  target = some_place(edit rng, if name.held is :pair { :pair_pointer } else { :pointer }, 1)
   [some_declaration(edit rng, name), :assign(target, :address_of(:named(name)))]
 }
 
-fn some_jump(edit rng: Rng, is_in_loop: Bool) -> List<Line> {
-  if is_in_loop { [pick(edit rng, [Line.break_loop, :continue_loop])] } else { [] }
+fn some_jump(edit rng: Rng, routine: Routine, is_in_loop: Bool) -> List<Line> {
+  if is_in_loop and rng.chance(0.8) { return [pick(edit rng, [Line.break_loop, :continue_loop])] }
+
+  // Leaving `main` would keep the rest of the program from running.
+  if routine is :main { return [] }
+  [:leave(if routine.returns is some(held) { some_value(edit rng, held, 1) } else { none })]
 }
 
-fn some_block(edit rng: Rng, is_in_loop: Bool) -> List<Line> {
+fn some_block(edit rng: Rng, routine: Routine, is_in_loop: Bool) -> List<Line> {
   var body: List<Line> = if rng.chance(0.6) { some_escape(edit rng) } else { [] }
   condition = some_condition(edit rng, 2)
   opener = pick(edit rng, [
@@ -106,7 +152,7 @@ fn some_block(edit rng: Rng, is_in_loop: Bool) -> List<Line> {
     :repeat(condition),
   ])
   if rng.chance(0.4) {
-    body.append(some_jump(edit rng, is_in_loop or opener is :count_to_two))
+    body.append(some_jump(edit rng, routine, is_in_loop or opener is :count_to_two))
   }
 
   if opener is :repeat(_) { body.push(:break_loop) }
@@ -119,18 +165,21 @@ fn some_block(edit rng: Rng, is_in_loop: Bool) -> List<Line> {
 // The lines of a statement that would compile at this position.
 fn some_statement(edit rng: Rng, lines: [Line], position: Int) -> List<Line> {
   around = openers(lines, position)
-  match rng.below(20) {
+  :function(routine) = lines[around[0]] else panic("a statement is in a function")
+  match rng.below(24) {
     0..=3 => {
       name = rng.choice(undeclared_names(lines, around[around.size - 1])) else return []
       [some_declaration(edit rng, name)]
     }
-    4..=6 => some_block(edit rng, around.any(at => lines[at] is :count_to_two | :repeat(_)))
+    4..=6 =>
+      some_block(edit rng, routine, around.any(at => lines[at] is :count_to_two | :repeat(_)))
     7..=9 => [:print(some_number(edit rng, 2))]
-    10 | 11 => [:free(some_pointer(edit rng, 1))]
+    10 | 11 => [:free(some_value(edit rng, pick(edit rng, [Held.pointer, :pair_pointer]), 1))]
     12 => [:add_to(some_place(edit rng, :int, 2), some_number(edit rng, 1))]
     13 => [:copy_words(some_pointer(edit rng, 1), some_pointer(edit rng, 1), rng.between(1, 2))]
+    14 | 15 => [:evaluate(some_call(edit rng, pick(edit rng, Routine.all[1..]), 1))]
     else => {
-      held = pick(edit rng, [Held.int, :pointer])
+      held = pick(edit rng, [Held.int, :int, :pointer, :pointer, :pair, :pair_pointer])
       [:assign(some_place(edit rng, held, 2), some_value(edit rng, held, 2))]
     }
   }
@@ -144,9 +193,31 @@ fn first_program() -> List<Line> {
     :declare(:a, [:number(1), :number(2)]),
     :declare(:p, [:address_of(:named(:a))]),
     :declare(:q, [:allocate(:int, 2)]),
+    :declare(:s, [:number(3), :address_of(:named(:n))]),
+    :declare(:t, []),
+    :declare(:r, [:allocate(:pair, 1)]),
+    :function(:visit),
+    :close,
+    :function(:count),
+    :leave(:read(:named(:n))),
+    :close,
+    :function(:find),
+    :leave(:read(:named(:p))),
+    :close,
+    :function(:build),
+    :leave(:read(:named(:s))),
+    :close,
     :function(:main),
     :close,
   ]
+}
+
+// The chain of calls in a report, with its repeats written out.
+fn reported_calls(report: Str) -> List<Text> {
+  report.lines().filter_map(line => line.strip_prefix("  in ")).flat_map(line => {
+    (call, repeats) = line.cut_text(" (")
+    List.filled(repeats?.cut(' ').0.to_int() else 1, "in {call}")
+  })
 }
 
 // Each comparison has the program's text on both sides, so that a failure shows it.
@@ -155,6 +226,8 @@ fn compare_stop(lines: [Line], model: Model, invalid: Invalid) {
   ended = run(text)
   expect (ended.report.cut('\n').0, ended.printed, text)
     == ("a.tet:{invalid.line}: {invalid.title}", model.printed, text)
+
+  expect (reported_calls(ended.report), text) == (model.calls, text)
 
   // The model has no addresses, so it can't say which live object is drawn for having the same
   // ones.
@@ -175,14 +248,19 @@ fn compare_exit(lines: [Line], model: Model) {
   expect ended.report.is_empty() or ended.report.starts_with("a.tet: memory leak: ")
 }
 
-// What a stop was, and for a variable that had ended, the text of the line that ended it.
+// What a stop was, and for a variable that had ended, how it ended.
 fn kind_of(lines: [Line], model: Model, invalid: Invalid) -> Text {
   if invalid.title != "use after scope" { return invalid.title }
   line = model.ended_at(invalid.objects[0]) else panic("it has ended")
-  "{invalid.title}: {source_of([lines[line - 1]]).cut(' ').0}"
+  match lines[line - 1] {
+    :break_loop => "use after break"
+    :continue_loop => "use after continue"
+    :leave(_) => "use after return"
+    else => "use after the end of a block"
+  }
 }
 
-const statements_tried = 100
+const statements_tried = 200
 
 // Returns the kinds of stop that were compared.
 fn grow_and_compare(seed: Int) -> List<Text> {
@@ -224,9 +302,10 @@ test "the grown programs make every kind of mistake" {
     "pointer with no origin",
     "uninitialized value",
     "unrelated pointers",
+    "use after break",
+    "use after continue",
     "use after free",
-    "use after scope: break;",
-    "use after scope: continue;",
-    "use after scope: }",
+    "use after return",
+    "use after the end of a block",
   ]
 }

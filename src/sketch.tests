@@ -6,6 +6,8 @@ pub table Held | spelling: Str | words: Int {
   int          | "int"         | 1
   pointer      | "*int"        | 1
   array        | "[2]int"      | 2
+  pair         | "Pair"        | 2
+  pair_pointer | "*Pair"       | 1
 }
 
 pub table Name | held: Held {
@@ -15,9 +17,20 @@ pub table Name | held: Held {
   p            | :pointer
   q            | :pointer
   a            | :array
+  s            | :pair
+  t            | :pair
+  r            | :pair_pointer
 }
 
-pub type Place = named(Name) | item(pointer: Expr, index: Int)
+pub type Field = value | link
+
+const structures = `struct Pair { value: int, link: *int }`
+
+pub type Place =
+  | named(Name)
+  | item(pointer: Expr, index: Int)
+  | pair_at(pointer: Expr)
+  | field(pair: Place, Field)
 
 pub type Expr =
   | number(Int)
@@ -30,9 +43,19 @@ pub type Expr =
   | is_before(pointer: Expr, other: Expr)
   | both(Expr, Expr)
   | either(Expr, Expr)
+  | call(Routine, arguments: List<Expr>)
+  | field_of(call: Expr, Field)
 
 pub table Routine | returns: Held? {
   main            | none
+  visit           | none
+  count           | :int
+  find            | :pointer
+  build           | :pair
+}
+
+pub fn Routine.parameters(self) -> List<Name> {
+  if self is :main { [] } else { [:n, :p, :s] }
 }
 
 pub type Line =
@@ -42,6 +65,8 @@ pub type Line =
   | print(Expr)
   | free(Expr)
   | copy_words(to: Expr, from: Expr, count: Int)
+  | evaluate(call: Expr)
+  | leave(Expr?)
   | break_loop
   | continue_loop
   | function(Routine)
@@ -70,7 +95,9 @@ pub fn after(lines: [Line], first: Int) -> Int {
   if lines[first].opens() { after(lines, end_of(lines, first)) } else { first + 1 }
 }
 
-pub fn source_of(lines: [Line]) -> Text { lines.map(line => line.source()).join("\n") }
+pub fn source_of(lines: [Line]) -> Text {
+  "{lines.map(line => line.source()).join("\n")}\n{structures}"
+}
 
 fn Line.source(self) -> Text {
   match self {
@@ -80,9 +107,16 @@ fn Line.source(self) -> Text {
     :print(value) => "print({value.source()});"
     :free(pointer) => "free({pointer.source()});"
     :copy_words(to, from, count) => "memcopy({to.source()}, {from.source()}, {8 * count});"
+    :evaluate(call) => "{call.source()};"
+    :leave(none) => "return;"
+    :leave(some(value)) => "return {value.source()};"
     :break_loop => "break;"
     :continue_loop => "continue;"
-    :function(routine) => "fn {routine.name}() \{"
+    :function(routine) => {
+      parameters = routine.parameters().map(name => "{name.name}: {name.held.spelling}")
+      returns = if routine.returns is some(held) { " -> {held.spelling}" } else { "" }
+      "fn {routine.name}({parameters.join(", ")}){returns} \{"
+    }
     :block => "\{"
     :branch(condition) => "if {condition.source()} \{"
     :otherwise => "} else \{"
@@ -105,7 +139,9 @@ fn listed(values: [Expr]) -> Text { values.map(value => value.source()).join(", 
 fn Place.source(self) -> Text {
   match self {
     :named(name) => name.name
-    :item(pointer, 0) => "(*{pointer.source()})"
+    :field(:pair_at(pointer), field) => "{pointer.source()}.{field.name}"
+    :field(pair, field) => "{pair.source()}.{field.name}"
+    :item(pointer, 0) | :pair_at(pointer) => "(*{pointer.source()})"
     :item(pointer, index) => "{pointer.source()}[{index}]"
   }
 }
@@ -123,5 +159,7 @@ fn Expr.source(self) -> Text {
     :is_before(pointer, other) => "({pointer.source()} < {other.source()})"
     :both(left, right) => "({left.source()} && {right.source()})"
     :either(left, right) => "({left.source()} || {right.source()})"
+    :call(routine, arguments) => "{routine.name}({listed(arguments)})"
+    :field_of(call, field) => "{call.source()}.{field.name}"
   }
 }

@@ -31,13 +31,15 @@ pub data Invalid { line: Int, title: Text, objects: List<Int>, phrase: Text = ""
 pub type Unknown {}
 
 const max_statements = 400
+const max_calls = 5
 
 pub type Model {
   pub readonly printed: Text = "",
   pub readonly reached: Set<Int> = Set(),  // The positions of the lines that the run came to.
+  pub readonly calls: List<Text> = [],     // Those that haven't returned, as a report lists them.
   objects: List<Object> = [],
   globals: Map<Name, Int> = Map(),
-  scope: List<(Name, Int)> = [],
+  scope: List<(Name, Int)> = [],  // The running function's variables.
   statements_run: Int = 0,
 }
 
@@ -51,11 +53,29 @@ pub fn Model.run(edit self, lines: [Line]) {
     @globals[name] = @create_variable("global", name, values, at + 1)
   }
 
-  _ = @run_block(lines, lines.find(:function(:main)) else panic("a program has a main"))
+  _ = @run_function(lines, :main, [])
+}
+
+fn Model.call(edit self, lines: [Line], routine: Routine, arguments: [Value], line: Int) -> Value {
+  if @calls.size == max_calls { fail Unknown {} }
+  @calls.insert(0, "in {routine.name}, called at line {line}")
+  returned = @run_function(lines, routine, arguments)
+  _ = @calls.remove(0)
+  returned
+}
+
+fn Model.run_function(edit self, lines: [Line], routine: Routine, arguments: [Value]) -> Value {
+  first = lines.find(:function(routine)) else panic("a program has every function")
+  callers_scope = replace(edit @scope, [])
+  for at, name in routine.parameters() { @declare(name, [arguments[at]], first + 1) }
+  jump = @run_block(lines, first)
+  @end_variables(0, jump?.line else end_of(lines, first) + 1)
+  @scope = callers_scope
+  if jump?.exit is some(:returned(value)) { value } else { Value { words: [] } }
 }
 
 // How a statement was left, if it didn't go on to the next one.
-type Exit = broke | continued
+type Exit = broke | continued | returned(Value)
 data Jump { exit: Exit, line: Int }
 
 fn Model.run_block(edit self, lines: [Line], opener: Int) -> Jump? {
@@ -100,6 +120,9 @@ fn Model.run_statement(edit self, lines: [Line], at: Int) -> Jump? {
       for pointer in pointers { _ = known(pointer, line) }
       @put(pointers[0], @get(pointers[1], count, line).words, line)
     }
+    :evaluate(call) => _ = @evaluate(lines, call, line)
+    :leave(none) => return Jump { exit: :returned(Value { words: [] }), line }
+    :leave(some(value)) => return Jump { exit: :returned(@evaluate(lines, value, line)), line }
     :break_loop => return Jump { exit: :broke, line }
     :continue_loop => return Jump { exit: :continued, line }
     :block => return @run_block(lines, at)
@@ -126,7 +149,13 @@ fn Model.run_loop(edit self, lines: [Line], at: Int) -> Jump? {
   if has_counter { @declare(:i, [number(0)], line) }
   while @goes_around(lines, at) {
     @count_statement()
-    if @run_block(lines, at)?.exit == :broke { break }
+    jump = @run_block(lines, at)
+    if jump?.exit == :broke { break }
+    if jump is some(left) and left.exit is :returned(_) {
+      @end_variables(outer, left.line)
+      return left
+    }
+
     if has_counter {
       counter = @variable(:i)
       @put(counter, sum(@get(counter, 1, line), number(1)).words, line)
@@ -173,13 +202,19 @@ fn Model.evaluate(edit self, lines: [Line], expr: Expr, line: Int) -> Value {
       second = @evaluate(lines, right, line)
       if second.is_unset() { second } else { number(Int(is_true(second, line))) }
     }
+    :call(routine, arguments) => @call(lines, routine, @evaluate_all(lines, arguments, line), line)
+    :field_of(call, field) => {
+      pair = @evaluate(lines, call, line)
+      Value { ..pair, words: [pair.words[Int(field)]] }
+    }
   }
 }
 
 fn width(place: Place) -> Int {
   match place {
     :named(name) => name.held.words
-    :item(..) => 1
+    :item(..) | :field(..) => 1
+    :pair_at(_) => 2
   }
 }
 
@@ -188,6 +223,8 @@ fn Model.locate(edit self, lines: [Line], place: Place, line: Int) -> Value {
   match place {
     :named(name) => @variable(name)
     :item(pointer, index) => moved(@evaluate(lines, pointer, line), index)
+    :pair_at(pointer) => @evaluate(lines, pointer, line)
+    :field(pair, field) => moved(@locate(lines, pair, line), Int(field))
   }
 }
 
