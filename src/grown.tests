@@ -3,7 +3,8 @@
 // Each new statement goes where the run passes. If that makes the program invalid, the reports are
 // compared and it's left out again. So the programs get long, and each one is stopped in many ways.
 import random { Rng }
-import ./helpers { run }
+import ./helpers { Run, run }
+import ./machine { Machine }
 import ./sketch { Expr, Field, Held, Line, Name, Place, Routine, after, source_of }
 import ./sketch_model { Invalid, Model }
 
@@ -220,10 +221,17 @@ fn reported_calls(report: Str) -> List<Text> {
   })
 }
 
+// Forgetting ended objects mustn't change anything, however often it's done.
+fn run_twice(text: Str) -> Run {
+  ended = run(text)
+  expect (run(text, Machine.new(patience: 0)), text) == (ended, text)
+  ended
+}
+
 // Each comparison has the program's text on both sides, so that a failure shows it.
 fn compare_stop(lines: [Line], model: Model, invalid: Invalid) {
   text = source_of(lines)
-  ended = run(text)
+  ended = run_twice(text)
   expect (ended.report.cut('\n').0, ended.printed, text)
     == ("a.tet:{invalid.line}: {invalid.title}", model.printed, text)
 
@@ -243,7 +251,7 @@ fn compare_stop(lines: [Line], model: Model, invalid: Invalid) {
 
 fn compare_exit(lines: [Line], model: Model) {
   text = source_of(lines)
-  ended = run(text)
+  ended = run_twice(text)
   expect (ended.printed, ended.objects(), text) == (model.printed, model.leaks(), text)
   expect ended.report.is_empty() or ended.report.starts_with("a.tet: memory leak: ")
 }

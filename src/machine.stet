@@ -29,6 +29,7 @@ pub type Machine {
   heap: Heap,
   blocks_made: Int = 0,
   forget_at: Int = 0,  // How many objects memory may hold before the unused ones are dropped.
+  patience: Size,
   statics: List<Value> = [],  // A pointer to each.
   locals: List<Local> = [],
   slot_zero: Int = 0,  // Where the running function's variables begin in `locals`.
@@ -124,8 +125,11 @@ spec fn is_unfreed(memory: Memory, id: ObjectId) -> Bool {
   is_live(memory, id) and memory.objects[id].kind is :block(_)
 }
 
-pub fn Machine.new(capacity: Capacity = Capacity {}) -> Machine {
+// `patience` scales the wait before unused objects are forgotten, which no program can notice. With
+// 0, they're forgotten at every chance.
+pub fn Machine.new(capacity: Capacity = Capacity {}, patience: Size = 2) -> Machine {
   Machine {
+    patience,
     stack: Stack.new(stack_start, capacity.stack),
     heap: Heap.new(stack_start + capacity.stack, capacity.heap),
   }
@@ -309,7 +313,7 @@ fn Machine.forget_if_due(edit self) {
 
   // The wait grows with the work that this took, so its cost for each new object stays small.
   for _, object in @memory.objects { cells_scanned += object.cells.size }
-  @forget_at = 2 * @memory.objects.size + cells_scanned / 32 + 256
+  @forget_at = @patience * (@memory.objects.size + cells_scanned / 64 + 128)
 }
 
 fn Machine.declare(edit self, program: Program, site: Int, line: Line) {
