@@ -298,6 +298,7 @@ fn Machine.store(edit self, to: Pointer, value: Value, shape: Shape, line: Line)
 // Call this before an instruction pops anything, since it finds the values in use on the stack.
 fn Machine.forget_if_due(edit self) {
   claim keeps_needed(old self, self)
+  claim every id, object in @memory.objects { (old @memory).objects.get(id) == object }
 
   if @memory.objects.size < @forget_at { return }
   var wanted = Set<ObjectId>(), cells_scanned = @values.size
@@ -317,6 +318,9 @@ fn Machine.forget_if_due(edit self) {
 }
 
 fn Machine.declare(edit self, program: Program, site: Int, line: Line) {
+  claim begins_and_ends_at(old @memory, @memory, line)
+  claim keeps_needed(old self, self)
+
   @forget_if_due()
   size = program.sites[site].size
   top_before = @stack.top
@@ -345,6 +349,8 @@ fn Machine.call(edit self, call: Call, entry: Int) {
 }
 
 fn Machine.leave(edit self, line: Line) {
+  claim begins_and_ends_at(old @memory, @memory, line)
+
   @end_locals(@slot_zero, line)
   frame = @frames.remove(@frames.size - 1)
   @stack.release_to(frame.top_before)
@@ -358,6 +364,9 @@ fn Machine.pop_count(edit self) -> Size {
 }
 
 fn Machine.allocate(edit self, site: Int, item_size: ObjectSize, line: Line) {
+  claim begins_and_ends_at(old @memory, @memory, line)
+  claim keeps_needed(old self, self)
+
   @forget_if_due()
   count = @pop_count()
   if count > memory.max_object_size / item_size { fail Fault.out_of_memory }
@@ -369,6 +378,8 @@ fn Machine.allocate(edit self, site: Int, item_size: ObjectSize, line: Line) {
 }
 
 fn Machine.free(edit self, line: Line) {
+  claim begins_and_ends_at(old @memory, @memory, line)
+
   // Only a true null is let off. A pointer with an origin frees its own block, or stops the run.
   claim if (old @values).last() is some(:pointer(address, id)) {
     succeeds == (is_unfreed(old @memory, id) and (old @memory).objects[id].address == address)

@@ -438,13 +438,14 @@ pub fn Memory.free(edit self, pointer: Pointer, line: Line) -> ObjectId {
 
 // Ends an object's life. Its history stays, for any pointer that still remembers it.
 pub fn Memory.end(edit self, id: ObjectId, line: Line) {
+  proved require is_live(self, id)
+
   claim ends_at(old self, self, id, line)
   claim every other: ObjectId {
     other == id or @objects.get(other) == (old @objects).get(other)
   }
 
   edit object = @objects.get(id) else panic("a live object is kept")
-  if object.ended is not none { panic("an object ends only once") }
   object.ended = line
   object.cells = []
 }
