@@ -4,8 +4,8 @@ import ./arithmetic { BadOperand, Operator, Unrelated }
 import ./code { Format, Instruction, Program, Site, Static }
 import ./faults { Call, Fault, Need, Stop }
 import ./memory {
-  Address, BadUse, Line, Memory, ObjectId, ObjectSize, Pointer, ends_at, is_live, last_touched_at,
-  may_reach, may_write, may_reach, may_write,
+  Address, BadUse, Cell, Line, Memory, ObjectId, ObjectSize, Pointer, ends_at, is_live,
+  last_touched_at, may_reach, may_write, may_reach, may_write,
 }
 import ./values { Shape, Uninitialized, Value, cell_at, has_blank, origin_of, refers_to }
 
@@ -112,13 +112,17 @@ spec fn pointer_of(value: Value) -> Pointer? {
   if value is :pointer(address, origin) { Pointer { address, origin } } else { none }
 }
 
+// The byte of the pointer's own object that's this far past its address.
+spec fn cell_in(memory: Memory, pointer: Pointer, at: Int) -> Cell? {
+  object = try memory.objects.get(try pointer.origin)
+  object.cells.get(pointer.address - object.address + at)
+}
+
 // Whether the pointer's own object has the value's bytes at that address.
 spec fn is_at(memory: Memory, pointer: Pointer, value: Value, shape: Shape) -> Bool {
-  pointer.origin is some(id)
-    and memory.objects.get(id) is some(object)
-    and every at in 0..shape.size() {
-      object.cells.get(pointer.address - object.address + at) == cell_at(value, at)
-    }
+  every at in 0..shape.size() {
+    cell_in(memory, pointer, at) is some(cell) and cell_at(value, at) == cell
+  }
 }
 
 spec fn is_unfreed(memory: Memory, id: ObjectId) -> Bool {
@@ -398,6 +402,22 @@ fn Machine.free(edit self, line: Line) {
 
 fn Machine.copy_bytes(edit self, line: Line) {
   claim has_same_lives(old @memory, @memory)
+  claim if old @values is [.., target, source, :number(count)] and count != 0 {
+    if count > 0
+        and pointer_of(source) is some(copied)
+        and may_reach(old @memory, copied, count)
+        and pointer_of(target) is some(written)
+        and may_write(old @memory, written, count) {
+      succeeds
+        and (every at in 0..count {
+          cell_in(@memory, written, at) == cell_in(old @memory, copied, at)
+        })
+        and last_touched_at(@memory, copied, line)
+        and last_touched_at(@memory, written, line)
+    } else {
+      fails
+    }
+  }
 
   size = @pop_count()
   from = @pop()
@@ -409,6 +429,15 @@ fn Machine.copy_bytes(edit self, line: Line) {
 
 fn Machine.fill(edit self, line: Line) {
   claim has_same_lives(old @memory, @memory)
+  claim if old @values is [.., target, byte, :number(count)] and count != 0 {
+    if count > 0 and pointer_of(target) is some(start) and may_write(old @memory, start, count) {
+      succeeds
+        and (every at in 0..count { cell_in(@memory, start, at) == cell_at(byte, 0) })
+        and last_touched_at(@memory, start, line)
+    } else {
+      fails
+    }
+  }
 
   size = @pop_count()
   cell = @pop().encode(:byte)[0]
@@ -431,10 +460,14 @@ fn Machine.binary(edit self, operator: Operator) {
 
 fn Machine.print(edit self, formats: [Format], ends_line: Bool, line: Line) {
   claim has_same_lives(old @memory, @memory)
+  claim if succeeds {
+    every value in (old @values).last_items(formats.size) { not has_blank(value) }
+  }
 
   arguments = @values.split_off(@values.size - formats.size)
   for at, format in formats {
     invariant has_same_lives(old @memory, @memory)
+    invariant every value in arguments[..at] { not has_blank(value) }
 
     match format {
       :decimal => @output.extend("{number_for(:output, arguments[at])}")
