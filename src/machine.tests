@@ -96,7 +96,7 @@ test "a pointer can't reach the next variable, though it has its address" {
 }
 
 test "pointers to different objects have no order and no distance" {
-  expect in_main("var a = 1; var b = 2; write(&a {each("<", ">=", "-")} &b);")
+  expect in_main("var a = 1; var b = 2; write(&a {each("<", "<=", ">", ">=", "-")} &b);")
     == "[1: unrelated pointers]"
 }
 
@@ -136,7 +136,7 @@ test "a pointer that's copied a byte at a time keeps its origin, unless a byte i
       write(*q);
     }
     `
-  expect outcome(program.replace("COPY", "b")) == "7"
+  expect outcome(program.replace("COPY", each("b", "b as byte"))) == "7"
   expect outcome(program.replace("COPY", "b + 0")) == "[4: pointer with no origin]"
 }
 
@@ -286,4 +286,50 @@ test "a pointer that has been moved to address 0 equals null, but freeing it is 
   expect in_main("{start} free(p);\nfree(zero);") == "1[2: double free]"
   expect in_main("{start}\n*zero = 1;") == "1[2: out of bounds]"
   expect in_main("{start}\nfree(zero as int as *byte);") == "1"
+}
+
+test "the stack and the heap get their room back, so a valid program never runs out" {
+  body = each(
+    `{ var a: [400]byte; }`,
+    `while 1 { var a: [400]byte; break; }`,
+    `var a: [400]byte; continue;`,
+    `nothing();`,
+    `returns_early();`,
+    `free(alloc(byte, 512));`,
+  )
+  text = """
+    fn nothing() \{ }
+    fn returns_early() \{ while 1 \{ var a: [400]byte; return; } }
+    fn main() \{ for var i = 0; i < 100; i += 1 \{ {body} } write(1); }
+    """
+  expect helpers.run(text, Machine.new(Capacity { stack: 512, heap: 512 }))
+    == helpers.Run { printed: "1", report: "" }
+}
+
+test "only the first arm that's true runs, and each condition has its own line" {
+  body = `
+    var unset: int;
+    if N == 0 { write(0); }
+    else if N <= 1 { write(1); }
+    else if N <= 2 || unset { write(2); }
+    else { write(3); }
+    `
+  results = ["0", "1", "2", "3"].map(number => in_main(body.replace("N", number)))
+  expect results == ["0", "1", "2", "[4: uninitialized value]"]
+}
+
+test "a narrow number that's widened is uninitialized in just the bytes that depend on it" {
+  widened = "var wide: int = narrow; write((&wide as *byte)[7]);"
+  expect in_main("var narrow: byte; {widened}") == "0"
+  expect in_main("var narrow: i32; memfill(&narrow, 0, 3); {widened}") == "[1: uninitialized value]"
+  expect in_main("var narrow: i32; (&narrow as *byte)[3] = 0x80; {widened}") == "255"
+}
+
+test in_main {
+  "var p: *int; print(p);"                       => "[1: uninitialized value]"
+  "var n = 1; memcopy(&n, &n, -1);"              => "[1: invalid size]"
+  "var n = 1; memfill(&n, 0, -1);"               => "[1: invalid size]"
+  "var n: int; memcopy(&n, &n, n);"              => "[1: uninitialized value]"
+  "var p = alloc([0xffffffff]byte, 0xffffffff);" => "[1: out of memory]"
+  `if 1 << 32 { write(1); }`                     => "1"
 }
