@@ -38,7 +38,8 @@ pub data Reported { name: Text, history: List<Text> }
 pub fn Run.objects(self) -> List<Reported> {
   var objects = List<Reported>()
   for line in @report.lines() {
-    if line.contains(": ") and ["block #", "variable `", "global `"].any(s => line.starts_with(s)) {
+    if line.contains(": ")
+        and ["block #", "variable `", "global `", "the string on "].any(s => line.starts_with(s)) {
       listed = line.cut_text(", created at ").1
       history: List<Text> = if listed is some(rest) { ["created at {rest}"] } else { [] }
       objects.push(Reported { name: line.cut(':').0, history })

@@ -1,5 +1,5 @@
 import ./compiler
-import ./helpers { Reported, run }
+import ./helpers { Reported, Run, run }
 import ./machine { Machine }
 import ./source { Source }
 
@@ -258,4 +258,115 @@ test "a variable ends at the line that leaves its block" {
     expect ended.report.contains("That variable went out of scope at line {lines[at]}.\n")
     expect ended.objects()[0].history.last() == "line {lines[at]}: out of scope"
   }
+}
+
+const spread_out = `
+  fn pass(
+    given: int,
+  ) -> *int {
+    var copy =
+      given;
+    return
+      RESULT;
+  }
+  fn main() {
+    var block = alloc(int,
+      2);
+    block[
+      0] =
+      1;
+    memfill(block,
+      0,
+      8);
+    memcopy(block + 1,
+      block,
+      8);
+    var first = 0 +
+      block[
+        1];
+    free(
+      block);
+    *TARGET = 0;
+  }
+  `
+
+fn run_spread_out(returned: Str, target: Str) -> Run {
+  run(spread_out.replace("RESULT", returned).replace("TARGET", target))
+}
+
+test "what's spread over several lines is at the line where it begins" {
+  expect run_spread_out("null", "block").objects()[0].history == [
+    "line 10: created",
+    "line 12: wrote bytes 0-7",
+    "line 15: wrote bytes 0-7",
+    "line 18: read bytes 0-7",
+    "line 18: wrote bytes 8-15",
+    "line 22: read bytes 8-15",
+    "line 24: freed",
+  ]
+
+  expect run_spread_out("&given", "pass(1)").objects()[0].history == [
+    "line 2: created",
+    "line 2: wrote bytes 0-7",
+    "line 5: read bytes 0-7",
+    "line 6: out of scope",
+  ]
+  expect run_spread_out("&copy", "pass(1)").objects()[0].history
+    == ["line 4: created", "line 4: wrote bytes 0-7", "line 6: out of scope"]
+  expect run_spread_out("&copy + 1 / 0", "pass(\n1)").report
+    .contains("  in pass, called at line 26\n")
+}
+
+test "printing a text reads its bytes at that line" {
+  program = `
+    fn main() {
+      var text = "hi";
+      print(text);
+      *text = 0;
+    }
+    `
+  expect run(program).objects() == [
+    Reported {
+      name: "the string on line 2",
+      history: ["line 2: created", "line 3: read 3 times in bytes 0-2"],
+    },
+  ]
+}
+
+// Each mark in the report on the body of `main`, as its row's address, its size and its note.
+fn marks(body: Str) -> List<Text> {
+  report = report_on(
+    "fn main() \{ {body} }\nstruct Trio \{ a: i32, b: i32, c: i32 }\nfn same(t: Trio) -> Trio \{ return t; }"
+  )
+
+  var found = List<Text>(), address = ""
+  for line in report.split_text("\n\n").list()[2..].join("\n").lines() {
+    if line.trim().starts_with("0x") { address = line.trim().cut(' ').0 }
+    if line.contains("^^") {
+      found.push("{address} {line.count("^^")} {line.cut_text("← ").1 else ""}".trim())
+    }
+  }
+
+  found
+}
+
+test "a report marks just the bytes that were involved" {
+  expect marks(`var t: Trio; if same(t).b { }`)
+    == ["0x10034 4 read from here", "0x10014 1 it began here"]
+  expect marks(`var t: Trio; if t.b as *int { }`) == ["0x10014 4 read from here"]
+  expect marks(`var b: byte; if b as i32 { }`) == ["0x10010 1 read from here"]
+  expect marks(`var t: Trio; t.a = t.c; if t.a { }`)
+    == ["0x10010 4 read from here", "0x10018 1 it began here"]
+  expect marks(`var a = 1; var b = 2; write(&a < &b);`)
+    == ["0x10010 1 the left pointer", "0x10018 1 the right pointer"]
+}
+
+test "of the objects that a bad use runs into, the first is drawn" {
+  expect marks(`var a: [12]byte; var b: i32 = 1; var c: i32 = 2; memfill(a + 8, 0, 12);`) == [
+    "0x10018 4 this write",
+    "0x1001c 8 this write, outside it",
+    "0x10018 4 the same addresses, outside it",
+    "0x1001c 4 the same addresses",
+    "0x10020 4 the same addresses, outside it",
+  ]
 }
