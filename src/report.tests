@@ -305,6 +305,7 @@ test "what's spread over several lines is at the line where it begins" {
     "line 24: freed",
   ]
 
+  expect run_spread_out("null", "(block + *\nblock)").report.starts_with("a.tet:26: use after free")
   expect run_spread_out("&given", "pass(1)").objects()[0].history == [
     "line 2: created",
     "line 2: wrote bytes 0-7",
@@ -370,3 +371,6 @@ test "of the objects that a bad use runs into, the first is drawn" {
     "0x10020 4 the same addresses, outside it",
   ]
 }
+
+expect report_on("fn f() -> int \{ }\nfn main() \{ f(); }")
+  .ends_with("called at line 2\n\nThe function reached its end without returning a value.\n")
