@@ -1,0 +1,83 @@
+// The terms that the machine's claims use. None of this runs.
+part of machine
+
+spec fn is_variable(memory: Memory, local: Local) -> Bool {
+  memory.objects.get(local.id) is some(object)
+    and object.kind is :local
+    and object.ended is none
+    and object.address == local.address
+}
+
+// Whether the variables from `first` on have ended at this line, and no other object has changed.
+spec fn ends_variables(before: Machine, after: Machine, first: Int, line: Line) -> Bool {
+  after.locals.size == min(before.locals.size, first)
+    and (every at, local in before.locals {
+      if at < first {
+        after.locals.get(at) == local
+      } else {
+        ends_at(before.memory, after.memory, local.id, line)
+      }
+    })
+    and every id: ObjectId {
+      after.memory.objects.get(id) == before.memory.objects.get(id)
+        or any at in 0..before.locals.size { at >= first and before.locals[at].id == id }
+    }
+}
+
+// Whether each object that has been created or has ended in between names this line for that.
+spec fn begins_and_ends_at(before: Memory, after: Memory, line: Line) -> Bool {
+  every id, later in after.objects {
+    match before.objects.get(id) {
+      some(earlier) => later.ended == earlier.ended or later.ended == line
+      none => later.created == line and later.ended is none
+    }
+  }
+}
+
+// Whether no object has been created, ended or forgotten in between.
+spec fn has_same_lives(before: Memory, after: Memory) -> Bool {
+  every id: ObjectId {
+    match (before.objects.get(id), after.objects.get(id)) {
+      (some(earlier), some(later)) => later.kind == earlier.kind and later.ended == earlier.ended
+      (none, none) => true
+      else => false
+    }
+  }
+}
+
+// Whether a later report could have to draw this object.
+spec fn is_needed(machine: Machine, id: ObjectId) -> Bool {
+  is_live(machine.memory, id)
+    or machine.values.any(value => refers_to(value, id))
+    or any _, holder in machine.memory.objects {
+      holder.ended is none and holder.cells.any(cell => cell.mentions() == id)
+    }
+}
+
+spec fn keeps_needed(before: Machine, after: Machine) -> Bool {
+  every id, _ in before.memory.objects {
+    if is_needed(before, id) { after.memory.objects.has(id) }
+  }
+}
+
+// The pointer that a value is, if it has an origin.
+spec fn pointer_of(value: Value) -> Pointer? {
+  if value is :pointer(address, origin) { Pointer { address, origin } } else { none }
+}
+
+// The byte of the pointer's own object that's this far past its address.
+spec fn cell_in(memory: Memory, pointer: Pointer, at: Int) -> Cell? {
+  object = try memory.objects.get(try pointer.origin)
+  object.cells.get(pointer.address - object.address + at)
+}
+
+// Whether the pointer's own object has the value's bytes at that address.
+spec fn is_at(memory: Memory, pointer: Pointer, value: Value, shape: Shape) -> Bool {
+  every at in 0..shape.size() {
+    cell_in(memory, pointer, at) is some(cell) and cell_at(value, at) == cell
+  }
+}
+
+spec fn is_unfreed(memory: Memory, id: ObjectId) -> Bool {
+  is_live(memory, id) and memory.objects[id].kind is :block(_)
+}
