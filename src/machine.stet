@@ -31,7 +31,7 @@ pub type Machine {
   heap: Heap,
   blocks_made: Int = 0,
   forget_at: Int = 0,  // How many objects memory may hold before the unused ones are dropped.
-  patience: Size,
+  patience: Size,  // See `Machine.new`.
   statics: List<Value> = [],  // A pointer to each.
   locals: List<Local> = [],
   slot_zero: Int = 0,  // Where the running function's variables begin in `locals`.
@@ -223,6 +223,7 @@ fn Machine.store(edit self, to: Pointer, value: Value, shape: Shape, line: Line)
 // Call this before an instruction pops anything, since it finds the values in use on the stack.
 fn Machine.forget_if_due(edit self) {
   claim keeps_needed(old self, self)
+  claim has_same_blocks(old @memory, @memory)
   claim every id, object in @memory.objects { (old @memory).objects.get(id) == object }
 
   if @memory.objects.size < @forget_at { return }
@@ -243,6 +244,7 @@ fn Machine.forget_if_due(edit self) {
 }
 
 fn Machine.declare(edit self, program: Program, site: Int, line: Line) {
+  claim has_same_blocks(old @memory, @memory)
   claim begins_and_ends_at(old @memory, @memory, line)
   claim keeps_needed(old self, self)
 
@@ -256,6 +258,7 @@ fn Machine.declare(edit self, program: Program, site: Int, line: Line) {
 
 fn Machine.end_locals(edit self, first: Int, line: Line) {
   claim ends_variables(old self, self, first, line)
+  claim has_same_blocks(old @memory, @memory)
   claim begins_and_ends_at(old @memory, @memory, line)
 
   while @locals.size > first {
@@ -274,6 +277,7 @@ fn Machine.call(edit self, call: Call, entry: Int) {
 }
 
 fn Machine.leave(edit self, line: Line) {
+  claim has_same_blocks(old @memory, @memory)
   claim begins_and_ends_at(old @memory, @memory, line)
 
   @end_locals(@slot_zero, line)
@@ -313,6 +317,13 @@ fn Machine.free(edit self, line: Line) {
 
   claim if (old @values).last() is some(given) and origin_of(given) is none {
     succeeds == (not has_blank(given) and given.known() == 0) and identical(@memory, old @memory)
+  }
+
+  claim every id: ObjectId {
+    @memory.objects.get(id) == (old @memory).objects.get(id)
+      or ((old @values).last() is some(given)
+        and origin_of(given) == id
+        and not is_live(@memory, id))
   }
 
   pointer = @pop_pointer()

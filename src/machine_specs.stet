@@ -81,3 +81,7 @@ spec fn is_at(memory: Memory, pointer: Pointer, value: Value, shape: Shape) -> B
 spec fn is_unfreed(memory: Memory, id: ObjectId) -> Bool {
   is_live(memory, id) and memory.objects[id].kind is :block(_)
 }
+
+spec fn has_same_blocks(before: Memory, after: Memory) -> Bool {
+  every id: ObjectId { is_unfreed(before, id) == is_unfreed(after, id) }
+}
