@@ -22,7 +22,9 @@
 - Arithmetic with any uninitialized byte gives a wholly uninitialized result, even `x * 0` or `x & 255`.
 - `a && b` and `a || b` branch on `a` only. An uninitialized `b` makes the result uninitialized.
 - A pointer keeps its origin if all eight of its bytes are copied in order, by any types. Computing
-  with one of them loses it, and so does a cast to a number.
+  with one of them loses it, and so does a cast between a pointer and a number. A cast from one type
+  of number to another is just a copy.
+- A pointer that's moved to address 0 keeps its origin. It equals null, but freeing it stops the run.
 - `==` and `!=` compare addresses, and are allowed on any two pointers of one type, even stale ones.
 - Alignment isn't checked, and memory can be read as any type.
 - `memcopy` and `memfill` of 0 bytes do nothing, whatever their pointers are.
@@ -31,6 +33,12 @@
 - A block counts as unfreed even if a variable still points to it. A stopped run lists no leaks.
 - Unfreed blocks are listed oldest first. The first ten are drawn, and the rest get a line each.
 - A history has one entry for each line and kind of use, in the order that each last happened.
+- A variable ends at the `}`, `break`, `continue` or `return` that leaves its block. A `for` loop's
+  own variable ends at the loop's `}`, even after a `break`, unless a `return` leaves the loop.
+- A use that's spread over several lines is at the line where it begins. A variable or a parameter is
+  created, and gets its first value, at the line of its name.
+- Operands and arguments are worked out from left to right, and an assignment's target before its
+  value. The items of a `{ }` list are all worked out first, and then stored from the last to the first.
 - A drawing of more than 16 rows shows just those near the ends and the marked bytes.
 - A constant, or a structure that's held by value in another, has to be defined above that use.
 - An object is smaller than 4 GiB. Text that nests more than 1,000 levels deep is refused, and each

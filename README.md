@@ -106,19 +106,55 @@ read-only array of bytes that ends with a 0. Comments begin with `//`.
 | stack overflow, out of memory | Filling the stack or the heap |
 
 ## What's proved and what's tested
-These are proved of the machine's memory and values, for every operation that doesn't crash the tool:
+Tether compiles a program to instructions, and the proofs are about one instruction or one operation
+on memory at a time. They hold for each one that doesn't crash the tool.
+
+**Pointers**
 - A read or a write succeeds exactly when all its bytes are inside the pointer's own live object (and,
   for a write, that isn't a literal). It gets or sets just those bytes, and changes no other object.
-- Only the start of a live block can be freed, and an object that has ended never comes back.
+  The same holds for `memfill`, and for both ends of `memcopy`.
 - Pointer arithmetic never swaps one origin for another, and arithmetic on numbers never gives one.
-- A new variable or block is all uninitialized. Copying bytes, directly or by loading and storing them
-  as one type, keeps each one's initialization and origin.
-- Arithmetic on an uninitialized value gives an uninitialized value, and the machine's branch
-  instruction stops exactly when its condition is uninitialized.
-- The list of unfreed blocks has every live block once, and nothing else.
-- Each read and write puts its line in the object's history, and adding a line loses no other.
+  Dropping an origin, as a cast between a pointer and a number does, leaves it in none of the bytes.
+- The check before two initialized pointers are ordered or subtracted stops exactly when their
+  origins differ.
 
-The rest is only tested: that a program's text is turned into the right operations with the right line
-numbers, that variables end when they should, that an ended object's history is kept while anything
-refers to it, and all that the reports say and draw, including the printed list of leaks. One test
-compares the whole tool with a plain model on generated programs.
+**Initialization**
+- A new variable or block is all uninitialized, and creating it changes no other object.
+- Copying bytes, directly or by loading and storing them as one type, keeps each one's initialization
+  and origin. So does taking a field of a value or the low bytes of a number. A pointer that's stored
+  and loaded again is the same pointer.
+- Arithmetic on an uninitialized value gives an uninitialized value. The branch instruction stops
+  exactly when its condition is uninitialized, and printing stops if an argument is.
+
+**Lifetimes and leaks**
+- `free` succeeds exactly on the start of a live block, and on address 0 with no origin.
+- An object ends only once, and never comes back.
+- The live variables are exactly those that the machine has in scope. The instructions that leave a
+  block or a function end the variables that they name, and change no other object.
+- Only `alloc` adds an unfreed block, and only a `free` of a pointer to that block takes one away.
+- The list of unfreed blocks has every live block once, oldest first, and nothing else.
+
+**Histories**
+- An object that an instruction creates or ends gets that instruction's line, and so does one that
+  it loads from, assigns to, copies or fills.
+- Each read and write adds just its own line, kind of use and bytes to the object's history, and is
+  counted once. No line is ever lost from a history, and an ended object's doesn't change at all.
+- No instruction forgets an object that's alive, or that a byte of a live object or a value in the
+  middle of an expression came from.
+
+**Only tested**
+- That a program's text is turned into the right instructions with the right line numbers. That
+  includes which variables end at a `}`, `break`, `continue` or `return`, how calls pass values, and
+  where the casts and checks above are applied.
+- Which kind of mistake a stop is called, and all that the reports say and draw, including the printed
+  list of leaks.
+- The results of the operators, how a narrow number is widened, and the reading of a text that's printed.
+- Addresses, that the stack and the heap get their room back, and that unused histories are dropped.
+- That the tool doesn't crash. Its own assumptions, such as that a pointer's origin is still known,
+  are checked as it runs.
+
+Two tests compare the whole tool with plain models, on generated programs. src/model.tests works on
+single bytes of blocks, in straight-line code. src/grown.tests has variables, scopes, loops, calls and
+structures, in whole words. It compares the output, the line and kind of each stop, the chain of
+calls, which objects are drawn, and every entry of their histories. Neither model has addresses, so
+only examples check the pictures, and which other object a bad address lands in.
