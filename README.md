@@ -112,7 +112,7 @@ on memory at a time. They hold for each one that doesn't crash the tool.
 **Pointers**
 - A read or a write succeeds exactly when all its bytes are inside the pointer's own live object (and,
   for a write, that isn't a literal). It gets or sets just those bytes, and changes no other object.
-  The same holds for `memfill`, and for both ends of `memcopy`.
+  The same holds for `memfill`, and for both ends of `memcopy`, if the size isn't 0.
 - Pointer arithmetic never swaps one origin for another, and arithmetic on numbers never gives one.
   Dropping an origin, as a cast between a pointer and a number does, leaves it in none of the bytes.
 - The check before two initialized pointers are ordered or subtracted stops exactly when their
@@ -145,7 +145,8 @@ on memory at a time. They hold for each one that doesn't crash the tool.
 **Only tested**
 - That a program's text is turned into the right instructions with the right line numbers. That
   includes which variables end at a `}`, `break`, `continue` or `return`, how calls pass values, and
-  where the casts and checks above are applied.
+  where the casts and checks above are applied. So is the step from an instruction to the operation
+  that it uses, for arithmetic, casts, printing and a variable's first value.
 - Which kind of mistake a stop is called, and all that the reports say and draw, including the printed
   list of leaks.
 - The results of the operators, how a narrow number is widened, and the reading of a text that's printed.

@@ -130,6 +130,17 @@ fn Machine.execute(edit self, program: Program, instruction: Instruction) {
     }
   }
 
+  claim if succeeds
+      and instruction.op is :copy_bytes | :fill
+      and old @values is [.., to, from, :number(count)]
+      and count != 0 {
+    pointer_of(to) is some(target)
+      and last_touched_at(@memory, target, instruction.span.line)
+      and (instruction.op is :fill
+        or (pointer_of(from) is some(source)
+          and last_touched_at(@memory, source, instruction.span.line)))
+  }
+
   claim begins_and_ends_at(old @memory, @memory, instruction.span.line)
   claim keeps_needed(old self, self)
   claim if instruction.op is :end_locals(slot) {
