@@ -31,6 +31,11 @@ pub fn run(text: Str, take machine: Machine = Machine.new()) -> Run {
   Run { printed, report: report.leak_report(scene) else "" }
 }
 
+fn is_heading(line: Str) -> Bool {
+  line.contains(": ")
+    and ["block #", "variable `", "global `", "the string on "].any(s => line.starts_with(s))
+}
+
 // An object in a report, with the entries of its history, such as "line 3: wrote bytes 0-7". A leak
 // that's only listed has one entry, such as "created at line 2, never touched".
 pub data Reported { name: Text, history: List<Text> }
@@ -38,8 +43,7 @@ pub data Reported { name: Text, history: List<Text> }
 pub fn Run.objects(self) -> List<Reported> {
   var objects = List<Reported>()
   for line in @report.lines() {
-    if line.contains(": ")
-        and ["block #", "variable `", "global `", "the string on "].any(s => line.starts_with(s)) {
+    if is_heading(line) {
       listed = line.cut_text(", created at ").1
       history: List<Text> = if listed is some(rest) { ["created at {rest}"] } else { [] }
       objects.push(Reported { name: line.cut(':').0, history })
@@ -50,4 +54,27 @@ pub fn Run.objects(self) -> List<Reported> {
   }
 
   objects
+}
+
+// An object's box in a report: what it shows at each address, such as "2a" or "??", and the
+// addresses that have a mark under them.
+pub data Picture { name: Text, shown: Map<Int, Text> = Map(), marked: Set<Int> = Set() }
+
+pub fn Run.pictures(self) -> List<Picture> {
+  var pictures = List<Picture>(), row_address = 0
+  for line in @report.lines() {
+    if is_heading(line) { pictures.push(Picture { name: line.cut(':').0 }) }
+    [margin, inside, _] = line.split_text("│").list() else continue
+    edit picture = pictures[pictures.size - 1]
+    if margin.trim().strip_prefix("0x") is some(digits) {
+      row_address = digits.parse_digits(16) else panic("an address is in hexadecimal")
+      for at, byte in inside.words().list() { picture.shown[row_address + at] = byte }
+    } else if inside.contains("^^") {
+      for at in 0..8 {
+        if inside[3 * at + 1] == '^' { picture.marked.add(row_address + at) }
+      }
+    }
+  }
+
+  pictures
 }
