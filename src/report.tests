@@ -374,3 +374,10 @@ test "of the objects that a bad use runs into, the first is drawn" {
 
 expect report_on("fn f() -> int \{ }\nfn main() \{ f(); }")
   .ends_with("called at line 2\n\nThe function reached its end without returning a value.\n")
+
+test "a byte that has been set since isn't called uninitialized" {
+  expect sentences(`var x: int; x += 1; *(&x as *byte) = 1; if x { }`) == """
+    This branches on a value that isn't initialized.
+    It comes from variable `x`, and was copied or computed from byte 0 before that was set.
+    """
+}
