@@ -128,3 +128,30 @@ test "a bad write draws its own object and the first that it runs into, byte for
   expect pictures.map(picture => picture.name) == drawn.map(object => object.name)
   for index, picture in pictures { check_picture(picture, drawn[index], start, end) }
 }
+
+type Place = Int where 0 <= it < 4
+type Change = set(Place) | assign(to: Place, from: Place) | compute
+
+fn Change.source(self) -> Text {
+  match self {
+    :set(at) => "a[{at}] = 1;"
+    :assign(to, from) => "a[{to}] = a[{from}];"
+    :compute => "*(a as *i32) += 1;"
+  }
+}
+
+// `later` runs after the condition has read the array, and before the branch.
+test "what a report says of a byte agrees with its picture" (earlier: [Change; 3], later: Change) {
+  ended = run("""
+    var a: [4]byte;
+    fn later() -> int \{ {later.source()} return 0; }
+    fn main() \{ {earlier.map(change => change.source()).join(" ")} if *(a as *i32) + later() \{ } }
+    """)
+
+  [picture] = ended.pictures() else panic("three changes can't set four bytes")
+  expect ended.report.contains("where byte ") or ended.report.contains("from byte ")
+  for offset, shown in picture.shown.values() {
+    if ended.report.contains("byte {offset} is uninitialized") { expect shown == "??" }
+    if ended.report.contains("byte {offset} before that was set") { expect shown != "??" }
+  }
+}
