@@ -161,7 +161,8 @@ fn Account.add_uninitialized(edit self, scene: Scene, blank: Uninitialized, need
     @mark(region, "read from here")
     if region.object == source.object
         and region.start <= source.start < region.start + region.size {
-      @say("It comes from {scene.name(source.object)}, where byte {source.start} is uninitialized.")
+      blame = blame_byte(scene.memory.object(source.object), source.start)
+      @say("It comes from {scene.name(source.object)}, {blame}.")
       return
     }
 
@@ -170,6 +171,13 @@ fn Account.add_uninitialized(edit self, scene: Scene, blank: Uninitialized, need
 
   @say("It began at byte {source.start} of {scene.name(source.object)}, which hadn't been set.")
   @mark(source, "it began here")
+}
+
+// A copy of an uninitialized byte stays so, whatever happens to the original.
+fn blame_byte(object: Object, offset: Int) -> Text {
+  if object.ended is not none { return "where byte {offset} was uninitialized" }
+  if object.cells[offset] is :blank(..) { return "where byte {offset} is uninitialized" }
+  "and was copied or computed from byte {offset} before that was set"
 }
 
 fn Account.add_unrelated(edit self, scene: Scene, pair: Unrelated) {

@@ -381,3 +381,6 @@ test "a byte that has been set since isn't called uninitialized" {
     It comes from variable `x`, and was copied or computed from byte 0 before that was set.
     """
 }
+
+expect report_on(`fn f() -> int { var x: int; return x; } fn main() { if f() { } }`)
+  .contains("It comes from variable `x`, where byte 0 was uninitialized.")
