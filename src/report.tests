@@ -384,3 +384,8 @@ test "a byte that has been set since isn't called uninitialized" {
 
 expect report_on(`fn f() -> int { var x: int; return x; } fn main() { if f() { } }`)
   .contains("It comes from variable `x`, where byte 0 was uninitialized.")
+
+test "a small number that's used as a pointer isn't said to be null" {
+  expect sentences("*(42 as *int) = 1;")
+    == "This writes 8 bytes at 0x2a, through a pointer that's 42 bytes past null."
+}
