@@ -389,3 +389,10 @@ test "a small number that's used as a pointer isn't said to be null" {
   expect sentences("*(42 as *int) = 1;")
     == "This writes 8 bytes at 0x2a, through a pointer that's 42 bytes past null."
 }
+
+test "a report says that a pointer is null exactly when the program finds it so" {
+  address = each(-1, 0, 1, 8, 4095, 4096)
+  use = each("*p = 1;", "write(*p);", "write(p);", "memfill(p, 0, 9);")
+  ended = run("fn main() \{ var p = {address} as *byte; write(p == null); {use} }")
+  expect ended.report.contains("a pointer that's null.") == (ended.printed == "1")
+}
