@@ -25,6 +25,8 @@
   with one of them loses it, and so does a cast between a pointer and a number. A cast from one type
   of number to another is just a copy.
 - A pointer that's moved to address 0 keeps its origin. It equals null, but freeing it stops the run.
+- A pointer with no origin is reported as a "null pointer" if its address is 0 to 4,095, as a field
+  of null's would be. The report says how far past null it is.
 - `==` and `!=` compare addresses, and are allowed on any two pointers of one type, even stale ones.
 - Alignment isn't checked, and memory can be read as any type.
 - `memcopy` and `memfill` of 0 bytes do nothing, whatever their pointers are.

@@ -109,7 +109,8 @@ fn Account.add_bad_use(edit self, scene: Scene, bad_use: BadUse) {
     @say(why_not(scene.memory.object(id), bad_use, region.start))
     @mark(region, "this {use.name}")
   } else if misuse is :null_pointer {
-    @say("{start} that's null.")
+    distance = if pointer.address == 0 { "" } else { "{bytes_text(pointer.address)} past " }
+    @say("{start} that's {distance}null.")
   } else {
     @say("{start} that has no origin.")
     @say("It was made from a number or from null, or its bytes were overwritten.")

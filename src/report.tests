@@ -143,7 +143,7 @@ test "each fault has its own explanation" {
     It was made from a number or from null, or its bytes were overwritten.
     Some of that memory belongs to variable `x`, but a pointer can reach only its own object.
 
-    This frees 0x8, through a pointer that's null.
+    This frees 0x8, through a pointer that's 8 bytes past null.
 
     Pointers have an order and a distance only if they come from the same object.
     The left one came from variable `x`.
@@ -209,7 +209,7 @@ test "a pointer with no origin is shown where it was kept" {
 
     """
   expect sentences("var p: *int = null; p[1] = 0;")
-    == "This writes 8 bytes at 0x8, through a pointer that's null.\nThe pointer was read from variable `p`."
+    == "This writes 8 bytes at 0x8, through a pointer that's 8 bytes past null.\nThe pointer was read from variable `p`."
 }
 
 test "an object that has ended keeps all of a long history" {
