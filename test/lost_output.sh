@@ -14,3 +14,11 @@ expect() {
 }
 
 expect 'print(1); alloc(int)[1] = 0;' 'a.tet:1: out of bounds'
+expect 'print(1); var p = alloc(int);' 'memory leak'
+expect 'print(1); var p = alloc(int); exit();' 'memory leak'
+
+# A clean run has no other report. Nor has one that's cut short, whose blocks haven't leaked.
+for body in 'print(1);' 'var p = alloc(int); while 1 { print(1); }'; do
+  expect "$body" 'the disk is full'
+  test "$(wc -l < err)" -eq 1
+done
