@@ -9,7 +9,10 @@ created, touched and freed them.
     tmp/tether examples/list.tet
 
 The program's output goes to standard output, and the report to standard error. The exit code is 0
-for a clean run, 1 if the run was stopped, 2 if it couldn't start, and 3 if it left blocks unfreed.
+for a clean run, 1 if the run was stopped, 2 if it couldn't start, 3 if it left blocks unfreed, and
+4 if its output couldn't be written. As in C, output to a pipe or a file is buffered, so killing the
+tool can lose the last of it.
+
 The machine has a 1M stack and a 64M heap, which `--stack SIZE` and `--heap SIZE` change. Each byte
 that a program uses takes 16 or more of your computer's.
 

@@ -43,11 +43,12 @@ fn Options.capacity(self) -> Capacity {
   Capacity { stack: @stack?.bytes else usual.stack, heap: @heap?.bytes else usual.heap }
 }
 
-table Exit   | code: u8 {
-  clean      | 0
-  stopped    | 1
-  cannot_run | 2
-  leaked     | 3
+table Exit    | code: u8 {
+  clean       | 0
+  stopped     | 1
+  cannot_run  | 2
+  leaked      | 3
+  lost_output | 4
 }
 
 fn finish(exit: Exit, text: Str) -> Exit {
@@ -60,10 +61,19 @@ fn run(options: Options) -> Exit {
   source = Source.new("{options.file}", text)
   program = compiler.compile(text) catch found { return finish(:cannot_run, source.explain(found)) }
 
-  var machine = Machine.new(options.capacity()), ending: faults.Stop? = none
-  io.with_stdout(print => ending = machine.run(program, print))
+  // The report comes before the last check of the output, so a full disk doesn't hide it.
+  var machine = Machine.new(options.capacity()), exit = Exit.clean
+  io.with_stdout(print => {
+    ending = machine.run(program, print)
+    exit = conclude(Scene { source, program, memory: machine.memory }, ending)
+  }) catch e {
+    return finish(:lost_output, "tether: output was lost: {e}")
+  }
 
-  scene = Scene { source, program, memory: machine.memory }
+  exit
+}
+
+fn conclude(scene: Scene, ending: faults.Stop?) -> Exit {
   if ending is some(stop) { return finish(:stopped, report.stop_report(scene, stop)) }
   if report.leak_report(scene) is some(leaks) { return finish(:leaked, leaks) }
   :clean
