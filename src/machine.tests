@@ -333,3 +333,15 @@ test in_main {
   "var p = alloc([0xffffffff]byte, 0xffffffff);" => "[1: out of memory]"
   `if 1 << 32 { write(1); }`                     => "1"
 }
+
+test "a structure that's waiting for a call to return takes room on the stack" {
+  text = `
+    struct Big { bytes: [1000]byte }
+    var big: Big;
+    fn second(unused: Big, n: int) -> int { return n; }
+    fn forever() -> int { write(1); return second(big, forever()); }
+    fn main() { forever(); }
+    `
+  ended = helpers.run(text, Machine.new(Capacity { stack: 4096 }))
+  expect ended.printed.size == 4 and ended.report.starts_with("a.tet:4: stack overflow")
+}
