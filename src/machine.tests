@@ -345,3 +345,34 @@ test "a structure that's waiting for a call to return takes room on the stack" {
   ended = helpers.run(text, Machine.new(Capacity { stack: 4096 }))
   expect ended.printed.size == 4 and ended.report.starts_with("a.tet:4: stack overflow")
 }
+
+test "wherever a runaway recursion leaves its values, the machine holds about a stack of them" {
+  count = each(1, 10, 50)
+  many = "1, ".repeat(count)
+  statement = each(
+    "return second(big, forever());",
+    "var kept = big; return forever();",
+    "var pair: Pair = \{big, forever()};",
+    "var list: [{count + 1}]int = \{{many}forever()};",
+    "print({many}forever());",
+    "return {"1 + (".repeat(count)}forever(){")".repeat(count)};",
+  )
+  program = compiler.compile("""
+    struct Big \{ words: [{count}]int }
+    struct Pair \{ big: Big, n: int }
+    var big: Big;
+    fn second(unused: Big, n: int) -> int \{ return n; }
+    fn forever() -> int \{ {statement} }
+    fn main() \{ forever(); }
+    """)
+
+  var machine = Machine.new(Capacity { stack: 4096 })
+  expect machine.run(program, _ => {})?.fault == :stack_overflow
+
+  // The last call's values are those that didn't fit.
+  held = machine.values.sum(value => if value is :mixed(cells, _) { cells.size } else { 8 })
+  expect held <= 4096 + 8 * count
+
+  // Nor is it stopped early: a call needs its values, 16 bytes and some padding.
+  expect machine.frames.size >= 4096 / (8 * count + 32)
+}
