@@ -32,6 +32,8 @@
 - `memcopy` and `memfill` of 0 bytes do nothing, whatever their pointers are.
 - `alloc` never returns null. A block takes a multiple of 16 bytes of the heap, and a freed block's
   address goes to the next one that takes as much. Globals and literals are in the heap too.
+- A call takes 16 bytes of the stack, and more for its variables and for the values that its caller
+  has worked out but not yet used, such as earlier arguments. Each of those takes at least 8.
 - A block counts as unfreed even if a variable still points to it. A stopped run lists no leaks.
 - Unfreed blocks are listed oldest first. The first ten are drawn, and the rest get a line each.
 - A history has one entry for each line and kind of use, in the order that each last happened.

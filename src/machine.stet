@@ -1,7 +1,7 @@
 // Runs a program until it ends or makes its first invalid move.
 import ./addresses { Heap, Stack }
 import ./arithmetic { BadOperand, Operator, Unrelated }
-import ./code { Format, Instruction, Program, Site, Static }
+import ./code { Format, Instruction, Program, Routine, Site, Static }
 import ./faults { Call, Fault, Need, Stop }
 import ./memory {
   Address, BadUse, Cell, Line, Memory, ObjectId, ObjectSize, Pointer, ends_at, is_live,
@@ -20,7 +20,13 @@ const stack_start = 0x1_0000
 // A variable in scope, and the top of the stack before it was declared.
 data Local { id: ObjectId, address: Address, top_before: Address }
 
-data Frame { call: Call, return_to: Int, caller_slot_zero: Int, top_before: Address }
+data Frame {
+  call: Call,
+  return_to: Int,
+  caller_slot_zero: Int,
+  top_before: Address,
+  first_value: Int,  // The values below this one are its callers'.
+}
 
 // Each call takes this much of the stack, so even a function with no variables can overflow it.
 const frame_size = 16
@@ -193,7 +199,7 @@ fn Machine.execute(edit self, program: Program, instruction: Instruction) {
     :drop_origin => @values.push(@pop().without_origin())
     :jump(target) => @next = target
     :jump_unless(target) => if @pop_number(:branch) == 0 { @next = target }
-    :call(routine) => @call(Call { routine, line }, program.routines[routine].entry)
+    :call(routine) => @call(Call { routine, line }, program.routines[routine])
     :leave => @leave(line)
     :missing_result => fail Fault.missing_result
     :allocate(site) => @allocate(site, program.sites[site].size, line)
@@ -279,12 +285,24 @@ fn Machine.end_locals(edit self, first: Int, line: Line) {
   }
 }
 
-fn Machine.call(edit self, call: Call, entry: Int) {
+fn Machine.call(edit self, call: Call, routine: Routine) {
+  // The values that the caller is in the middle of using wait on the stack, as on a real machine.
+  first_value = @values.size - routine.parameters.size
+  callers_first = @frames.last()?.first_value else 0
+  waiting = @values[callers_first..first_value].sum(value => value.size())
+
   top_before = @stack.top
-  if @stack.reserve(frame_size, frame_size) is none { fail Fault.stack_overflow }
-  @frames.push(Frame { call, return_to: @next, caller_slot_zero: @slot_zero, top_before })
+  if @stack.reserve(frame_size + waiting, frame_size) is none { fail Fault.stack_overflow }
+  @frames.push(Frame {
+    call,
+    return_to: @next,
+    caller_slot_zero: @slot_zero,
+    top_before,
+    first_value,
+  })
+
   @slot_zero = @locals.size
-  @next = entry
+  @next = routine.entry
 }
 
 fn Machine.leave(edit self, line: Line) {

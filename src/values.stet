@@ -20,6 +20,10 @@ pub type Value =
   | pointer(address: Int, origin: ObjectId)
   | mixed(cells: List<Cell>, read_from: memory.Region?)
 
+pub fn Value.size(self) -> Size {
+  if self is :mixed(cells, _) { cells.size } else { 8 }
+}
+
 // An uninitialized byte: where it was created, and where the value that holds it was last read.
 pub data Uninitialized { source: memory.Region, read_from: memory.Region? }
 
@@ -136,7 +140,7 @@ pub fn decode(take cells: List<Cell>, shape: Shape, read_from: memory.Region?) -
 
 // The value's cells. A narrow shape keeps just the low ones.
 pub fn Value.encode(self, shape: Shape) -> List<Cell> {
-  require shape.size() <= if self is :mixed(cells, _) { cells.size } else { 8 }
+  require shape.size() <= @size()
 
   claim never panics
   claim result.size == shape.size() and every at, cell in result { cell_at(self, at) == cell }
