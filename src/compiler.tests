@@ -72,3 +72,9 @@ test "an endless chain of operators is a mistake, and not a crash" {
   expect outcome(each("const N = {chain};", "fn main() \{ print({chain}); }"))
     == "[1: this is too long or nested too deeply]"
 }
+
+test "a type can't be nested without limit by taking addresses" {
+  lines = List.filled_by(2000, at => "var p{at + 1} = &p{at};")
+  expect outcome("fn main() \{ var p0 = 1;\n{lines.join("\n")} }")
+    == "[1001: this variable's type is nested too deeply]"
+}
