@@ -78,3 +78,16 @@ test "a type can't be nested without limit by taking addresses" {
   expect outcome("fn main() \{ var p0 = 1;\n{lines.join("\n")} }")
     == "[1001: this variable's type is nested too deeply]"
 }
+
+test "a variable's type has the same limit, whether it's written or worked out" {
+  levels = each(1000, 1001)
+  inner = "*".repeat(levels - 2) + "int"
+  variables = each(
+    "var b: *{inner};",
+    "var a: {inner}; var b = &a;",
+    "var a: [1]{inner[1..]}; var b = &a;",
+    "var b = alloc({inner});",
+  )
+  ended = outcome(each("fn main() \{ {variables} }", "{variables} fn main() \{ }"))
+  if levels == 1000 { expect ended == "" } else { expect ended.ends_with("nested too deeply]") }
+}
