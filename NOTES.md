@@ -46,4 +46,4 @@
 - A drawing of more than 16 rows shows just those near the ends and the marked bytes.
 - A constant, or a structure that's held by value in another, has to be defined above that use.
 - An object is smaller than 4 GiB. Text that nests more than 1,000 levels deep is refused, and each
-  operator in a chain counts as a level.
+  operator in a chain counts as a level. A variable's type has that limit even if it isn't written.

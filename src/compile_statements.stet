@@ -70,6 +70,11 @@ fn Compiler.initializer(edit self, variable: Variable, edit parts: List<InitialP
     fail mistake(variable.name.span, "a variable that starts as null needs a type")
   }
 
+  // Each `var b = &a;` adds a level that the parser can't see.
+  if held.levels() > max_nesting {
+    fail mistake(variable.name.span, "this variable's type is nested too deeply")
+  }
+
   parts.push(InitialPart { offset: 0, shape: @shape(held) })
   held
 }

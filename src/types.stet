@@ -29,6 +29,14 @@ pub fn Type.spelling(self) -> Text {
 
 pub fn Type.is_scalar(self) -> Bool { self is :number(_) | :null | :pointer(_) }
 
+// `int` has one level, and `*[3]int` has three.
+pub fn Type.levels(self) -> Int {
+  match self {
+    :pointer(inner) | :array(_, inner) => 1 + inner.levels()
+    :number(_) | :null | :structure(_) => 1
+  }
+}
+
 pub data Field { name: Text, held: Type, offset: Int }
 pub data Structure { fields: List<Field>, size: Int, alignment: Int }
 
