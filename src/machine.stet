@@ -1,7 +1,7 @@
 // Runs a program until it ends or makes its first invalid move.
 import ./addresses { Heap, Stack }
 import ./arithmetic { BadOperand, Operator, Unrelated }
-import ./code { Format, Instruction, Program, Routine, Site, Static }
+import ./code { Format, Instruction, Op, Program, Routine, Site, Static }
 import ./faults { Call, Fault, Need, Stop }
 import ./memory {
   Address, BadUse, Cell, Line, Memory, ObjectId, ObjectSize, Pointer, ends_at, is_live,
@@ -111,8 +111,9 @@ fn Machine.execute(edit self, program: Program, instruction: Instruction) {
   }
 
   claim if instruction.op is :jump_unless(target)
-      and (old @values).last() is some(:number(number)) {
-    @next == if number == 0 { target } else { old @next }
+      and (old @values).last() is some(condition)
+      and not has_blank(condition) {
+    @next == if condition.known() == 0 { target } else { old @next }
   }
 
   // These two read and assign every variable, field, item and `*p`.
@@ -146,6 +147,9 @@ fn Machine.execute(edit self, program: Program, instruction: Instruction) {
         or (pointer_of(from) is some(source)
           and last_touched_at(@memory, source, instruction.span.line)))
   }
+
+  // Whatever the instruction, an object's bytes change only through a pointer that came from it.
+  claim keeps_bytes(old @memory, @memory, written_by(instruction.op, old @values))
 
   claim begins_and_ends_at(old @memory, @memory, instruction.span.line)
   claim keeps_needed(old self, self)
@@ -261,6 +265,7 @@ fn Machine.forget_if_due(edit self) {
 }
 
 fn Machine.declare(edit self, program: Program, site: Int, line: Line) {
+  claim keeps_bytes(old @memory, @memory, none)
   claim has_same_blocks(old @memory, @memory)
   claim begins_and_ends_at(old @memory, @memory, line)
   claim keeps_needed(old self, self)
@@ -274,6 +279,7 @@ fn Machine.declare(edit self, program: Program, site: Int, line: Line) {
 }
 
 fn Machine.end_locals(edit self, first: Int, line: Line) {
+  claim keeps_bytes(old @memory, @memory, none)
   claim ends_variables(old self, self, first, line)
   claim has_same_blocks(old @memory, @memory)
   claim begins_and_ends_at(old @memory, @memory, line)
@@ -306,6 +312,7 @@ fn Machine.call(edit self, call: Call, routine: Routine) {
 }
 
 fn Machine.leave(edit self, line: Line) {
+  claim keeps_bytes(old @memory, @memory, none)
   claim has_same_blocks(old @memory, @memory)
   claim begins_and_ends_at(old @memory, @memory, line)
 
@@ -322,6 +329,7 @@ fn Machine.pop_count(edit self) -> Size {
 }
 
 fn Machine.allocate(edit self, site: Int, item_size: ObjectSize, line: Line) {
+  claim keeps_bytes(old @memory, @memory, none)
   claim begins_and_ends_at(old @memory, @memory, line)
   claim keeps_needed(old self, self)
 
@@ -362,6 +370,7 @@ fn Machine.free(edit self, line: Line) {
 }
 
 fn Machine.copy_bytes(edit self, line: Line) {
+  claim keeps_bytes(old @memory, @memory, written_by(:copy_bytes, old @values))
   claim has_same_lives(old @memory, @memory)
   claim if old @values is [.., target, source, :number(count)] and count != 0 {
     if count > 0
@@ -389,6 +398,7 @@ fn Machine.copy_bytes(edit self, line: Line) {
 }
 
 fn Machine.fill(edit self, line: Line) {
+  claim keeps_bytes(old @memory, @memory, written_by(:fill, old @values))
   claim has_same_lives(old @memory, @memory)
   claim if old @values is [.., target, byte, :number(count)] and count != 0 {
     if count > 0 and pointer_of(target) is some(start) and may_write(old @memory, start, count) {
@@ -420,6 +430,7 @@ fn Machine.binary(edit self, operator: Operator) {
 }
 
 fn Machine.print(edit self, formats: [Format], ends_line: Bool, line: Line) {
+  claim keeps_bytes(old @memory, @memory, none)
   claim has_same_lives(old @memory, @memory)
   claim if succeeds {
     every value in (old @values).last_items(formats.size) { not has_blank(value) }
@@ -428,6 +439,7 @@ fn Machine.print(edit self, formats: [Format], ends_line: Bool, line: Line) {
   arguments = @values.split_off(@values.size - formats.size)
   for at, format in formats {
     invariant has_same_lives(old @memory, @memory)
+    invariant keeps_bytes(old @memory, @memory, none)
     invariant every value in arguments[..at] { not has_blank(value) }
 
     match format {
@@ -446,11 +458,13 @@ fn Machine.print(edit self, formats: [Format], ends_line: Bool, line: Line) {
 
 // Reads up to a 0, with the same checks as a loop in the program would have.
 fn Machine.print_text(edit self, start: Pointer, line: Line) {
+  claim keeps_bytes(old @memory, @memory, none)
   claim has_same_lives(old @memory, @memory)
 
   var next = start
   loop {
     invariant has_same_lives(old @memory, @memory)
+    invariant keeps_bytes(old @memory, @memory, none)
 
     byte = number_for(:output, @load(next, :byte, line))
     if byte == 0 { return }

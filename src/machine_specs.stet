@@ -45,6 +45,25 @@ spec fn has_same_lives(before: Memory, after: Memory) -> Bool {
   }
 }
 
+// The origin of the pointer that an instruction is given to write through.
+spec fn written_by(op: Op, operands: [Value]) -> ObjectId? {
+  match op {
+    :initialize(..) if operands is [.., to] => origin_of(to)
+    :store(_) if operands is [.., to, _] => origin_of(to)
+    :copy_bytes | :fill if operands is [.., to, _, _] => origin_of(to)
+    else => none
+  }
+}
+
+// Whether every object that's still alive has the bytes that it had, apart from `written`.
+spec fn keeps_bytes(before: Memory, after: Memory, written: ObjectId?) -> Bool {
+  every id, later in after.objects {
+    if written != id and later.ended is none and before.objects.get(id) is some(earlier) {
+      later.cells == earlier.cells
+    }
+  }
+}
+
 // Whether a later report could have to draw this object.
 spec fn is_needed(machine: Machine, id: ObjectId) -> Bool {
   is_live(machine.memory, id)
