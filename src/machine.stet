@@ -5,9 +5,11 @@ import ./code { Format, Instruction, Op, Program, Routine, Site, Static }
 import ./faults { Call, Fault, Need, Stop }
 import ./memory {
   Address, BadUse, Cell, Line, Memory, ObjectId, ObjectSize, Pointer, ends_at, is_live,
-  last_touched_at, may_reach, may_write, may_reach, may_write,
+  last_touched_at, may_reach, may_write,
 }
-import ./values { Shape, Uninitialized, Value, cell_at, has_blank, origin_of, refers_to }
+import ./values {
+  Shape, Uninitialized, Value, cell_at, has_blank, has_origin, origin_of, refers_to,
+}
 
 part machine_specs
 
@@ -137,15 +139,49 @@ fn Machine.execute(edit self, program: Program, instruction: Instruction) {
     }
   }
 
+  // This gives a variable or a parameter its first value.
+  claim if instruction.op is :initialize(offset, shape)
+      and old @values is [.., value, :pointer(address, origin)] {
+    succeeds == may_write(old @memory, Pointer { address: address + offset, origin }, shape.size())
+      and if succeeds {
+        is_at(@memory, Pointer { address: address + offset, origin }, value, shape)
+      }
+  }
+
+  claim if instruction.op is :copy_bytes { copies(old self, self, succeeds, instruction.span.line) }
+  claim if instruction.op is :fill { fills(old self, self, succeeds, instruction.span.line) }
+  claim if instruction.op is :free { frees(old self, self, succeeds, instruction.span.line) }
+
+  // Computing never hides an uninitialized value, and never gives a value another's origin.
   claim if succeeds
-      and instruction.op is :copy_bytes | :fill
-      and old @values is [.., to, from, :number(count)]
-      and count != 0 {
-    pointer_of(to) is some(target)
-      and last_touched_at(@memory, target, instruction.span.line)
-      and (instruction.op is :fill
-        or (pointer_of(from) is some(source)
-          and last_touched_at(@memory, source, instruction.span.line)))
+      and instruction.op is :binary(_) | :advance(_)
+      and old @values is [.., left, right] {
+    @values.last() is some(made)
+      and has_blank(made) == (has_blank(left) or has_blank(right))
+      and if instruction.op is :advance(_)
+          and left is :pointer(_, origin)
+          and not has_blank(right) {
+            origin_of(made) == origin
+          } else {
+            not has_origin(made)
+          }
+  }
+
+  claim if instruction.op is :drop_origin and (old @values).last() is some(given) {
+    @values.last() is some(made) and has_blank(made) == has_blank(given) and not has_origin(made)
+  }
+
+  claim if instruction.op is :part_of(start, shape) and (old @values).last() is some(whole) {
+    @values.last() is some(made)
+      and every at in 0..shape.size() { cell_at(made, at) == cell_at(whole, start + at) }
+  }
+
+  claim if instruction.op is :check_related and old @values is [.., left, right] {
+    fails == (not has_blank(left) and not has_blank(right) and origin_of(left) != origin_of(right))
+  }
+
+  claim if succeeds and instruction.op is :print(formats, _) {
+    every value in (old @values).last_items(formats.size) { not has_blank(value) }
   }
 
   // Whatever the instruction, an object's bytes change only through a pointer that came from it.
@@ -345,17 +381,7 @@ fn Machine.allocate(edit self, site: Int, item_size: ObjectSize, line: Line) {
 
 fn Machine.free(edit self, line: Line) {
   claim begins_and_ends_at(old @memory, @memory, line)
-
-  // Only a true null is let off. A pointer with an origin frees its own block, or stops the run.
-  claim if (old @values).last() is some(:pointer(address, id)) {
-    succeeds == (is_unfreed(old @memory, id) and (old @memory).objects[id].address == address)
-      and if succeeds { ends_at(old @memory, @memory, id, line) }
-  }
-
-  claim if (old @values).last() is some(given) and origin_of(given) is none {
-    succeeds == (not has_blank(given) and given.known() == 0) and identical(@memory, old @memory)
-  }
-
+  claim frees(old self, self, succeeds, line)
   claim every id: ObjectId {
     @memory.objects.get(id) == (old @memory).objects.get(id)
       or ((old @values).last() is some(given)
@@ -372,22 +398,7 @@ fn Machine.free(edit self, line: Line) {
 fn Machine.copy_bytes(edit self, line: Line) {
   claim keeps_bytes(old @memory, @memory, written_by(:copy_bytes, old @values))
   claim has_same_lives(old @memory, @memory)
-  claim if old @values is [.., target, source, :number(count)] and count != 0 {
-    if count > 0
-        and pointer_of(source) is some(copied)
-        and may_reach(old @memory, copied, count)
-        and pointer_of(target) is some(written)
-        and may_write(old @memory, written, count) {
-      succeeds
-        and (every at in 0..count {
-          cell_in(@memory, written, at) == cell_in(old @memory, copied, at)
-        })
-        and last_touched_at(@memory, copied, line)
-        and last_touched_at(@memory, written, line)
-    } else {
-      fails
-    }
-  }
+  claim copies(old self, self, succeeds, line)
 
   size = @pop_count()
   from = @pop()
@@ -400,15 +411,7 @@ fn Machine.copy_bytes(edit self, line: Line) {
 fn Machine.fill(edit self, line: Line) {
   claim keeps_bytes(old @memory, @memory, written_by(:fill, old @values))
   claim has_same_lives(old @memory, @memory)
-  claim if old @values is [.., target, byte, :number(count)] and count != 0 {
-    if count > 0 and pointer_of(target) is some(start) and may_write(old @memory, start, count) {
-      succeeds
-        and (every at in 0..count { cell_in(@memory, start, at) == cell_at(byte, 0) })
-        and last_touched_at(@memory, start, line)
-    } else {
-      fails
-    }
-  }
+  claim fills(old self, self, succeeds, line)
 
   size = @pop_count()
   cell = @pop().encode(:byte)[0]

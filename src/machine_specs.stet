@@ -104,3 +104,48 @@ spec fn is_unfreed(memory: Memory, id: ObjectId) -> Bool {
 spec fn has_same_blocks(before: Memory, after: Memory) -> Bool {
   every id: ObjectId { is_unfreed(before, id) == is_unfreed(after, id) }
 }
+
+// Only a true null is let off. A pointer with an origin frees its own block, or stops the run.
+spec fn frees(before: Machine, after: Machine, succeeded: Bool, line: Line) -> Bool {
+  given = before.values.last() else return true
+  if given is :pointer(address, id) {
+    succeeded == (is_unfreed(before.memory, id) and before.memory.objects[id].address == address)
+      and if succeeded { ends_at(before.memory, after.memory, id, line) }
+  } else {
+    succeeded == (not has_blank(given) and every at in 0..8 { cell_at(given, at)?.byte() == 0 })
+      and identical(after.memory, before.memory)
+  }
+}
+
+// What a `memcopy` does, if its size isn't 0.
+spec fn copies(before: Machine, after: Machine, succeeded: Bool, line: Line) -> Bool {
+  if before.values is [.., target, source, :number(count)] and count != 0 {
+    if count > 0
+        and pointer_of(source) is some(copied)
+        and may_reach(before.memory, copied, count)
+        and pointer_of(target) is some(written)
+        and may_write(before.memory, written, count) {
+      succeeded
+        and (every at in 0..count {
+          cell_in(after.memory, written, at) == cell_in(before.memory, copied, at)
+        })
+        and last_touched_at(after.memory, copied, line)
+        and last_touched_at(after.memory, written, line)
+    } else {
+      not succeeded
+    }
+  }
+}
+
+// What a `memfill` does, if its size isn't 0.
+spec fn fills(before: Machine, after: Machine, succeeded: Bool, line: Line) -> Bool {
+  if before.values is [.., target, byte, :number(count)] and count != 0 {
+    if count > 0 and pointer_of(target) is some(start) and may_write(before.memory, start, count) {
+      succeeded
+        and (every at in 0..count { cell_in(after.memory, start, at) == cell_at(byte, 0) })
+        and last_touched_at(after.memory, start, line)
+    } else {
+      not succeeded
+    }
+  }
+}
