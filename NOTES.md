@@ -6,6 +6,12 @@
   it, stop the run, since a real machine would branch on it there.
 - Is a field of a structure an object of its own? Here it isn't: the object is the whole variable or
   block, so running off an array field into the next field isn't stopped.
+- Should a pointer that's pieced together from two pointers to one object stop the run? Here it keeps
+  that origin if each byte is in its place, and is checked against the object's bounds. Stopping it
+  would catch more short copies, but each byte would have to remember its whole pointer.
+- Should an index stop the run if it's so large that the address wraps around? Here only the final
+  address counts, so in an array of `int`, `a[1 << 61]` is `a[0]`. The alternative is to stop at the
+  overflow, which would be an exception to "a pointer may go anywhere".
 
 ## Rules that must always hold
 1. A pointer reaches only the object that it came from, even when its address is inside another.
@@ -30,6 +36,8 @@
 - `==` and `!=` compare addresses, and are allowed on any two pointers of one type, even stale ones.
 - Alignment isn't checked, and memory can be read as any type.
 - `memcopy` and `memfill` of 0 bytes do nothing, whatever their pointers are.
+- A `memcopy` reads before it writes, so one that's stopped at its target has still read its source.
+  A `print` that's stopped prints none of its arguments.
 - `alloc` never returns null. A block takes a multiple of 16 bytes of the heap, and a freed block's
   address goes to the next one that takes as much. Globals and literals are in the heap too.
 - A call takes 16 bytes of the stack, and more for its variables and for the values that its caller

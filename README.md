@@ -100,7 +100,7 @@ read-only array of bytes that ends with a 0. Comments begin with `//`.
 | out of bounds | Reading or writing outside the object that the pointer came from. A pointer may go anywhere, as long as it isn't used there |
 | use after free, use after scope | Using a freed block, or a variable whose `{ }` has ended |
 | double free, invalid free | Freeing anything but null or the start of a live block |
-| null pointer, pointer with no origin | Following null, a number that was cast to a pointer, or a pointer whose bytes were changed |
+| null pointer, pointer with no origin | Following null, a number that was cast to a pointer, or a pointer with a byte overwritten, unless by the same byte of another pointer to that object |
 | uninitialized value | Branching on one, printing it, or using it as an address, a size, a divisor or a shift. Copying it and computing with it are allowed |
 | unrelated pointers | `<`, `<=`, `>`, `>=` or `-` on pointers from different objects |
 | write to a literal | Changing a `"text"` |

@@ -376,3 +376,28 @@ test "wherever a runaway recursion leaves its values, the machine holds about a 
   // Nor is it stopped early: a call needs its values, 16 bytes and some padding.
   expect machine.frames.size >= 4096 / (8 * count + 32)
 }
+
+test "a pointer with any byte from a pointer to another object has no origin" {
+  // The two blocks have the same address, so the bytes' values don't change.
+  at = each(0..8)
+  expect in_main("""
+    var stale = alloc(int); free(stale); var p = alloc(int);
+    (&p as *byte)[{at}] = (&stale as *byte)[{at}]; write(p == stale); *p = 1;
+    """)
+    == "1[2: pointer with no origin]"
+}
+
+test "bytes from two pointers to one object make a pointer that reaches only that object" {
+  body = "var a = alloc(byte, SIZE); var p = a + 1; var q = a + 512; memcopy(&q, &p, 1); *q = 1;"
+  expect in_main(body.replace("SIZE", "514") + "write(q - a);") == "513"
+  expect in_main(body.replace("SIZE", "513")) == "[1: out of bounds]"
+}
+
+test "an index so large that the address wraps around can land back in its own object" {
+  expect in_main("var a: [2]int; a[1 << 61] = 7; write(a[0]);") == "7"
+  expect in_main("var a: [2]int; var b = 1; a[(1 << 61) + 2] = 7;") == "[1: out of bounds]"
+}
+
+test "a print that's stopped prints none of its arguments" {
+  expect in_main(`var x: int; write(1); print("x is ", x);`) == "1[1: uninitialized value]"
+}
