@@ -139,6 +139,18 @@ fn Machine.execute(edit self, program: Program, instruction: Instruction) {
     }
   }
 
+  claim if succeeds and instruction.op is :declare(site) {
+    @locals.last() is some(local)
+      and is_new(old @memory, @memory, local.id, program.sites[site].size)
+  }
+
+  claim if succeeds and instruction.op is :allocate(site) and old @values is [.., :number(count)] {
+    @values.last() is some(:pointer(address, id))
+      and is_new(old @memory, @memory, id, count * program.sites[site].size)
+      and is_unfreed(@memory, id)
+      and @memory.objects[id].address == address
+  }
+
   // This gives a variable or a parameter its first value.
   claim if instruction.op is :initialize(offset, shape)
       and old @values is [.., value, :pointer(address, origin)] {

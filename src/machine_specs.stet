@@ -34,6 +34,15 @@ spec fn begins_and_ends_at(before: Memory, after: Memory, line: Line) -> Bool {
   }
 }
 
+// Whether this object has just been made, with that many bytes and none of them initialized.
+spec fn is_new(before: Memory, after: Memory, id: ObjectId, size: Int) -> Bool {
+  not before.objects.has(id)
+    and after.objects.get(id) is some(object)
+    and object.size == size
+    and object.cells.size == size
+    and every cell in object.cells { cell is :blank(..) }
+}
+
 // Whether no object has been created, ended or forgotten in between.
 spec fn has_same_lives(before: Memory, after: Memory) -> Bool {
   every id: ObjectId {
