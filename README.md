@@ -116,13 +116,16 @@ on memory at a time. They hold for each one that doesn't crash the tool.
 - A read or a write succeeds exactly when all its bytes are inside the pointer's own live object (and,
   for a write, that isn't a literal). It gets or sets just those bytes, and changes no other object.
   The same holds for `memfill`, and for both ends of `memcopy`, if the size isn't 0.
+- No instruction changes the bytes of an object that stays alive, unless it's given a pointer from
+  that object to write through.
 - Pointer arithmetic never swaps one origin for another, and arithmetic on numbers never gives one.
   Dropping an origin, as a cast between a pointer and a number does, leaves it in none of the bytes.
 - The check before two initialized pointers are ordered or subtracted stops exactly when their
   origins differ.
 
 **Initialization**
-- A new variable or block is all uninitialized, and creating it changes no other object.
+- A new variable or block has the size that its instruction asks for and is all uninitialized, and
+  creating it changes no other live object's bytes.
 - Copying bytes, directly or by loading and storing them as one type, keeps each one's initialization
   and origin. So does taking a field of a value or the low bytes of a number. A pointer that's stored
   and loaded again is the same pointer.
@@ -148,8 +151,9 @@ on memory at a time. They hold for each one that doesn't crash the tool.
 **Only tested**
 - That a program's text is turned into the right instructions with the right line numbers. That
   includes which variables end at a `}`, `break`, `continue` or `return`, how calls pass values, and
-  where the casts and checks above are applied. So is the step from an instruction to the operation
-  that it uses, for arithmetic, casts, printing and a variable's first value.
+  where the casts and checks above are applied.
+- That the run ends at the first instruction that fails, and that an instruction adds no entries to
+  histories beyond its own reads and writes.
 - Which kind of mistake a stop is called, and all that the reports say and draw, including the printed
   list of leaks.
 - The results of the operators, how a narrow number is widened, and the reading of a text that's printed.
@@ -160,5 +164,6 @@ on memory at a time. They hold for each one that doesn't crash the tool.
 Two tests compare the whole tool with plain models, on generated programs. src/model.tests works on
 single bytes of blocks, in straight-line code. src/grown.tests has variables, scopes, loops, calls and
 structures, in whole words. It compares the output, the line and kind of each stop, the chain of
-calls, which objects are drawn, and every entry of their histories. Neither model has addresses, so
-only examples check the pictures, and which other object a bad address lands in.
+calls, which objects are drawn, and every entry of their histories. Neither model has addresses.
+src/pictures.tests generates bad writes, and checks that live objects don't overlap, which other
+object is drawn, and the bytes and marks inside each box. Only examples check a picture's labels.
