@@ -1,17 +1,7 @@
 # Notes
 
 ## Open questions
-- SPEC.md doesn't say what else, besides a branch, may not use an uninitialized value. Copying it and
-  computing with it are allowed. Using it as an address, a size, a divisor or a shift, and printing
-  it, stop the run, since a real machine would branch on it there.
-- Is a field of a structure an object of its own? Here it isn't: the object is the whole variable or
-  block, so running off an array field into the next field isn't stopped.
-- Should a pointer that's pieced together from two pointers to one object stop the run? Here it keeps
-  that origin if each byte is in its place, and is checked against the object's bounds. Stopping it
-  would catch more short copies, but each byte would have to remember its whole pointer.
-- Should an index stop the run if it's so large that the address wraps around? Here only the final
-  address counts, so in an array of `int`, `a[1 << 61]` is `a[0]`. The alternative is to stop at the
-  overflow, which would be an exception to "a pointer may go anywhere".
+None.
 
 ## Rules that must always hold
 1. A pointer reaches only the object that it came from, even when its address is inside another.
@@ -21,15 +11,32 @@
 5. A valid use of memory is never stopped, and the run stops at the first invalid one.
 6. Every block that's still unfreed at a normal exit is listed once, and nothing else is.
 7. A report names the lines that really created, freed and touched each object that it draws.
+8. A pointer that came through an array field reads and writes only inside that field, and nothing
+   that's done to a pointer lets it reach more than it did.
+9. Copying a pointer never changes what it may reach.
 
 ## Other rules
 - Globals start uninitialized, unlike C's. Their initializers run in order, before `main`.
 - A variable in a loop's body is a new object each time around.
+- Printing an uninitialized value, or using it as an address, a size, a divisor or a shift, stops the
+  run. Copying it and computing with it don't.
 - Arithmetic with any uninitialized byte gives a wholly uninitialized result, even `x * 0` or `x & 255`.
 - `a && b` and `a || b` branch on `a` only. An uninitialized `b` makes the result uninitialized.
 - A pointer keeps its origin if all eight of its bytes are copied in order, by any types. Computing
   with one of them loses it, and so does a cast between a pointer and a number. A cast from one type
   of number to another is just a copy.
+- A pointer that's made through a structure's field of array type is held to that field's bytes for as
+  long as it keeps its origin, and holds add up. Nothing else adds a hold. `free`, comparing and
+  subtracting ignore them.
+- A pointer that's pieced together from two pointers to one object keeps that origin if each byte is
+  in its place, unless they may reach different bytes. Only the object's bytes count, and not which
+  fields they came through: a field that covers the whole object is as good as no hold, and two
+  pointers whose holds leave them nothing are alike. That's the same after the object has ended.
+- Only a pointer's final address counts, even if it wrapped around. In an array of `int`, `a[1 << 61]`
+  is `a[0]`.
+- A report names one array field that the use ran out of, and of fields that lie one inside another,
+  the innermost. A use that's outside the object is put down to the object alone if the field goes on
+  that far, or covers none of the object.
 - A pointer that's moved to address 0 keeps its origin. It equals null, but freeing it stops the run.
 - A pointer with no origin is reported as a "null pointer" if its address is 0 to 4,095, as a field
   of null's would be. The report says how far past null it is.
