@@ -82,12 +82,14 @@ pub fn combine(operator: Operator, left: Value, right: Value) -> Value {
 pub fn advance(pointer: Value, count: Value, stride: Int) -> Value {
   claim has_blank(result) == (has_blank(pointer) or has_blank(count))
 
-  // Wherever it goes, it keeps its origin, and it gets none from the count.
-  claim if not has_blank(count) and pointer is :pointer(_, origin) {
-    result is :pointer(_, kept) and kept == origin
+  // Wherever it goes, it keeps its origin and its hold, and it gets neither from the count.
+  claim if not has_blank(count) and pointer is :pointer(_, origin, hold) {
+    result is :pointer(_, kept, kept_hold) and kept == origin and kept_hold == hold
   }
 
-  claim if not has_blank(count) and pointer is :pointer(from, _) and result is :pointer(to, _) {
+  claim if not has_blank(count)
+      and pointer is :pointer(from, _, _)
+      and result is :pointer(to, _, _) {
     to == from +% count.known() *% stride
   }
 
@@ -95,7 +97,7 @@ pub fn advance(pointer: Value, count: Value, stride: Int) -> Value {
 
   address = (pointer.known() +% count.known() *% stride) catch blank { return blank.spread() }
   match pointer {
-    :pointer(_, origin) => :pointer(address, origin)
+    :pointer(_, origin, hold) => :pointer(address, origin, hold)
     :number(_) => :number(address)
     :mixed(_, read_from) => :mixed(Value.number(address).encode(:pointer), read_from)
   }

@@ -37,13 +37,13 @@ test "a divisor or a shift has to be known and in range" {
 
 test "computing with an uninitialized value is allowed, and gives another" {
   expect combine(each(Operator.all), unknown(), :number(1)).first_blank() is not none
-  expect advance(:pointer(0x1000, ObjectId(1)), unknown(), 8).first_blank() is not none
+  expect advance(:pointer(0x1000, ObjectId(1), none), unknown(), 8).first_blank() is not none
 }
 
 test "only pointers with the same origin are related" {
-  first = Value.pointer(0x1000, ObjectId(1))
+  first = Value.pointer(0x1000, ObjectId(1), none)
   expect check_related(first, advance(first, :number(100), 8)) succeeds
-  expect check_related(first, :pointer(0x1000, ObjectId(2))) fails Unrelated { .. }
+  expect check_related(first, :pointer(0x1000, ObjectId(2), none)) fails Unrelated { .. }
   expect check_related(first, unknown()) succeeds
   expect check_related(:number(0), :number(0)) succeeds
 }

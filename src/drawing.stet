@@ -150,7 +150,7 @@ fn Scene.meaning(self, row: Row, cells: [Cell]) -> Text {
     _ if blanks == cells.size => "uninitialized"
     :text => "\"{cells.map(cell => glyph(cell)).join("")}\""
     :scalar(held) => {
-      value = values.decode(copy cells, @program.layouts.shape(held), none)
+      value = values.decode(copy cells, @program.layouts.shape(held), none, @memory.holds)
       pointer = value.known_pointer() catch _ { return "partly uninitialized" }
       if held is :number(_) { "= {pointer.address}" } else { @target(pointer) }
     }

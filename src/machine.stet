@@ -8,7 +8,7 @@ import ./memory {
   last_touched_at, may_reach, may_write,
 }
 import ./values {
-  Shape, Uninitialized, Value, cell_at, has_blank, has_origin, origin_of, refers_to,
+  Shape, Uninitialized, Value, are_alike, cell_at, has_blank, has_origin, origin_of, refers_to,
 }
 
 part machine_specs
@@ -103,7 +103,7 @@ fn Machine.create_static(edit self, made: Static, site: Site) {
     none => @memory.create(:global, made.site, address, site.size, site.span.line)
   }
 
-  @statics.push(:pointer(address, id))
+  @statics.push(:pointer(address, id, none))
 }
 
 fn Machine.execute(edit self, program: Program, instruction: Instruction) {
@@ -145,7 +145,7 @@ fn Machine.execute(edit self, program: Program, instruction: Instruction) {
   }
 
   claim if succeeds and instruction.op is :allocate(site) and old @values is [.., :number(count)] {
-    @values.last() is some(:pointer(address, id))
+    @values.last() is some(:pointer(address, id, none))
       and is_new(old @memory, @memory, id, count * program.sites[site].size)
       and is_unfreed(@memory, id)
       and @memory.objects[id].address == address
@@ -153,10 +153,11 @@ fn Machine.execute(edit self, program: Program, instruction: Instruction) {
 
   // This gives a variable or a parameter its first value.
   claim if instruction.op is :initialize(offset, shape)
-      and old @values is [.., value, :pointer(address, origin)] {
-    succeeds == may_write(old @memory, Pointer { address: address + offset, origin }, shape.size())
+      and old @values is [.., value, :pointer(address, origin, hold)] {
+    succeeds
+        == may_write(old @memory, Pointer { address: address + offset, origin, hold }, shape.size())
       and if succeeds {
-        is_at(@memory, Pointer { address: address + offset, origin }, value, shape)
+        is_at(@memory, Pointer { address: address + offset, origin, hold }, value, shape)
       }
   }
 
@@ -171,9 +172,9 @@ fn Machine.execute(edit self, program: Program, instruction: Instruction) {
     @values.last() is some(made)
       and has_blank(made) == (has_blank(left) or has_blank(right))
       and if instruction.op is :advance(_)
-          and left is :pointer(_, origin)
+          and left is :pointer(_, origin, hold)
           and not has_blank(right) {
-            origin_of(made) == origin
+            made is :pointer(_, kept, kept_hold) and kept == origin and kept_hold == hold
           } else {
             not has_origin(made)
           }
@@ -184,8 +185,9 @@ fn Machine.execute(edit self, program: Program, instruction: Instruction) {
   }
 
   claim if instruction.op is :part_of(start, shape) and (old @values).last() is some(whole) {
-    @values.last() is some(made)
-      and every at in 0..shape.size() { cell_at(made, at) == cell_at(whole, start + at) }
+    @values.last() is some(made) and every at in 0..shape.size() {
+      are_alike(cell_at(made, at), cell_at(whole, start + at), @memory.holds)
+    }
   }
 
   claim if instruction.op is :check_related and old @values is [.., left, right] {
@@ -229,7 +231,7 @@ fn Machine.execute(edit self, program: Program, instruction: Instruction) {
     :end_locals(first_slot) => @end_locals(@slot_zero + first_slot, line)
     :local(slot) => {
       local = @locals[@slot_zero + slot]
-      @values.push(:pointer(local.address, local.id))
+      @values.push(:pointer(local.address, local.id, none))
     }
     :static(index) => @values.push(@statics[index])
     :initialize(offset, shape) => {
@@ -241,14 +243,14 @@ fn Machine.execute(edit self, program: Program, instruction: Instruction) {
       value = @pop()
       @store(@pop_pointer(), value, shape, line)
     }
-    :part_of(start, shape) => @values.push(@pop().part(start, shape))
+    :part_of(start, shape) => @values.push(@pop().part(start, shape, @memory.holds))
     :binary(operator) => @binary(operator)
     :advance(stride) => {
       count = @pop()
       @values.push(arithmetic.advance(@pop(), count, stride))
     }
     :check_related => arithmetic.check_related(@values[@values.size - 2], @values[@values.size - 1])
-    :drop_origin => @values.push(@pop().without_origin())
+    :drop_origin => @values.push(@pop().without_origin(@memory.holds))
     :jump(target) => @next = target
     :jump_unless(target) => if @pop_number(:branch) == 0 { @next = target }
     :call(routine) => @call(Call { routine, line }, program.routines[routine])
@@ -282,7 +284,7 @@ fn Machine.load(edit self, from: Pointer, shape: Shape, line: Line) -> Value {
   cells = @memory.read(from, size, line)
   object = from.origin else panic("a read needs an origin")
   start = from.address - @memory.object(object).address
-  values.decode(cells, shape, memory.Region { object, start, size })
+  values.decode(cells, shape, memory.Region { object, start, size }, @memory.holds)
 }
 
 fn Machine.store(edit self, to: Pointer, value: Value, shape: Shape, line: Line) {
@@ -388,7 +390,7 @@ fn Machine.allocate(edit self, site: Int, item_size: ObjectSize, line: Line) {
   address = @heap.reserve(size) else fail Fault.out_of_memory
   @blocks_made += 1
   id = @memory.create(:block(@blocks_made), site, address, size, line)
-  @values.push(:pointer(address, id))
+  @values.push(:pointer(address, id, none))
 }
 
 fn Machine.free(edit self, line: Line) {

@@ -90,7 +90,7 @@ spec fn keeps_needed(before: Machine, after: Machine) -> Bool {
 
 // The pointer that a value is, if it has an origin.
 spec fn pointer_of(value: Value) -> Pointer? {
-  if value is :pointer(address, origin) { Pointer { address, origin } } else { none }
+  if value is :pointer(address, origin, hold) { Pointer { address, origin, hold } } else { none }
 }
 
 // The byte of the pointer's own object that's this far past its address.
@@ -102,7 +102,7 @@ spec fn cell_in(memory: Memory, pointer: Pointer, at: Int) -> Cell? {
 // Whether the pointer's own object has the value's bytes at that address.
 spec fn is_at(memory: Memory, pointer: Pointer, value: Value, shape: Shape) -> Bool {
   every at in 0..shape.size() {
-    cell_in(memory, pointer, at) is some(cell) and cell_at(value, at) == cell
+    cell_in(memory, pointer, at) is some(cell) and are_alike(cell_at(value, at), cell, memory.holds)
   }
 }
 
@@ -117,7 +117,7 @@ spec fn has_same_blocks(before: Memory, after: Memory) -> Bool {
 // Only a true null is let off. A pointer with an origin frees its own block, or stops the run.
 spec fn frees(before: Machine, after: Machine, succeeded: Bool, line: Line) -> Bool {
   given = before.values.last() else return true
-  if given is :pointer(address, id) {
+  if given is :pointer(address, id, _) {
     succeeded == (is_unfreed(before.memory, id) and before.memory.objects[id].address == address)
       and if succeeded { ends_at(before.memory, after.memory, id, line) }
   } else {

@@ -2,6 +2,7 @@
 //
 // Bytes are found by a pointer's origin, and never by its address. The address only says where in
 // that one object to look.
+import ./holds { ArrayField, HoldId, Holds, Reach, includes, keeps_holds, reach_of }
 
 // Ids are never used twice, so an old pointer can't be mistaken for a pointer to a new object.
 pub type ObjectId = distinct Int
@@ -20,29 +21,34 @@ pub fn address_text(address: Int) -> Text { "0x{u64.wrap(address).hex(1)}" }
 pub data Region { object: ObjectId, start: Int, size: Int }
 
 // Null has no origin, and nor does a pointer that was made from a number. For those, a report
-// shows where the pointer itself was read from.
-pub data Pointer { address: Int, origin: ObjectId?, read_from: Region? = none }
+// shows where the pointer itself was read from. One with no hold may use all of its object.
+pub data Pointer {
+  address: Int,
+  origin: ObjectId?,
+  hold: HoldId? = none,
+  read_from: Region? = none,
+}
 
 // One byte, with all that the machine knows about it.
 pub type Cell =
   | blank(source: ObjectId, offset: u32)  // uninitialized, ever since it was created at that place
   | plain(byte: u8)
-  | piece(byte: u8, index: u8, origin: ObjectId)  // one of the eight bytes of a pointer
+  | piece(byte: u8, index: u8, origin: ObjectId, hold: HoldId?)  // one of a pointer's eight bytes
 
 pub fn Cell.byte(self) -> u8? {
   match self {
     :blank(..) => none
-    :plain(byte) | :piece(byte, _, _) => byte
+    :plain(byte) | :piece(byte, _, _, _) => byte
   }
 }
 
 // The object that a report on this byte would have to draw.
 pub fn Cell.mentions(self) -> ObjectId? {
   claim if self is :blank(source, _) { result == source }
-  claim if self is :piece(_, _, origin) { result == origin }
+  claim if self is :piece(_, _, origin, _) { result == origin }
 
   match self {
-    :blank(id, _) | :piece(_, _, id) => id
+    :blank(id, _) | :piece(_, _, id, _) => id
     :plain(_) => none
   }
 }
@@ -77,7 +83,11 @@ pub type Misuse =
 pub type Use = read | write | free
 pub data BadUse { misuse: Misuse, use: Use, pointer: Pointer, size: Size }
 
-pub type Memory { pub readonly objects: Map<ObjectId, Object> = Map(), next_id: Int = 0 }
+pub type Memory {
+  pub readonly objects: Map<ObjectId, Object> = Map(),
+  pub readonly holds: Holds = Holds.new(),
+  next_id: Int = 0,
+}
   claim every id, _ in @objects { Int(id) < @next_id }
   claim are_oldest_first(@objects.keys())
 
@@ -94,6 +104,8 @@ pub type Memory { pub readonly objects: Map<ObjectId, Object> = Map(), next_id: 
       if @objects.get(id) is some(later) { continues(earlier, later) } else { has_ended(earlier) }
     }
   }
+
+  claim every method { keeps_holds(old @holds, @holds) }
 
 // Ids are given out in rising order.
 spec fn are_oldest_first(ids: [ObjectId]) -> Bool {
@@ -116,13 +128,15 @@ pub spec fn is_live(memory: Memory, id: ObjectId) -> Bool {
   memory.objects.get(id) is some(object) and object.ended is none
 }
 
-// Whether all of these bytes are inside the pointer's own object, and that object is still alive.
+// Whether all of these bytes are inside the pointer's own object and its hold, and that object is
+// still alive.
 pub spec fn may_reach(memory: Memory, pointer: Pointer, size: Int) -> Bool {
   pointer.origin is some(id)
     and memory.objects.get(id) is some(object)
     and object.ended is none
     and object.address <= pointer.address
     and pointer.address + size <= object.address + object.size
+    and includes(reach_of(memory.holds, pointer.hold), pointer.address - object.address, size)
 }
 
 pub spec fn may_write(memory: Memory, pointer: Pointer, size: Int) -> Bool {
@@ -131,8 +145,27 @@ pub spec fn may_write(memory: Memory, pointer: Pointer, size: Int) -> Bool {
     and memory.objects[id].kind != :literal
 }
 
+// Whether with this hold, wherever the pointer goes, it reaches just the bytes that it could before
+// and that are among the `field_size` at its present address.
+pub spec fn narrows(
+  before: Memory,
+  after: Memory,
+  pointer: Pointer,
+  hold: HoldId?,
+  field_size: Int,
+) -> Bool {
+  every used: Pointer, size: Size {
+    if used.origin == pointer.origin and used.hold == hold and size > 0 {
+      may_reach(after, used, size)
+        == (may_reach(before, Pointer { ..used, hold: pointer.hold }, size)
+          and pointer.address <= used.address
+          and used.address + size <= pointer.address + field_size)
+    }
+  }
+}
+
 // Whether the pointer's own object has exactly these cells at its address.
-pub spec fn holds(memory: Memory, pointer: Pointer, cells: [Cell]) -> Bool {
+pub spec fn has_cells(memory: Memory, pointer: Pointer, cells: [Cell]) -> Bool {
   pointer.origin is some(id)
     and memory.objects.get(id) is some(object)
     and object.cells.slice(
@@ -282,12 +315,27 @@ pub fn Memory.create_literal(
   id
 }
 
+// The hold for a pointer that's at the start of an array field, and had `outer` until now.
+pub fn Memory.hold(
+  edit self,
+  address: Int,
+  origin: ObjectId,
+  outer: HoldId?,
+  field: ArrayField,
+) -> HoldId {
+  claim narrows(old self, self, Pointer { address, origin, hold: outer }, result, field.size)
+  claim identical(@objects, old @objects)
+
+  object = @objects.get(origin) else panic("a pointer's origin is kept")
+  @holds.add(outer, field, address -% object.address, u32(object.size))
+}
+
 fn origin_for(use: Use, pointer: Pointer, size: Size) -> ObjectId {
   misuse: Misuse = if 0 <= pointer.address < first_address { :null_pointer } else { :no_origin }
   pointer.origin else fail BadUse { misuse, use, pointer, size }
 }
 
-fn Object.misuse(self, use: Use, address: Int, size: Size) -> Misuse? {
+fn Object.misuse(self, use: Use, address: Int, size: Size, reach: Reach) -> Misuse? {
   if use is :free and @kind is not :block(_) { return :not_a_block }
   if @ended is not none {
     return if @kind is :block(_) { :freed } else { :out_of_scope }
@@ -298,12 +346,16 @@ fn Object.misuse(self, use: Use, address: Int, size: Size) -> Misuse? {
   }
 
   if address < @address or address > @address + @size - size { return :out_of_bounds }
+  if reach is :only(start, end) and not start <= address - @address <= end - size {
+    return :out_of_bounds
+  }
+
   if use is :write and @kind is :literal { return :read_only }
   none
 }
 
-fn Object.check(self, use: Use, pointer: Pointer, size: Size) {
-  if @misuse(use, pointer.address, size) is some(misuse) {
+fn Object.check(self, use: Use, pointer: Pointer, size: Size, holds: Holds) {
+  if @misuse(use, pointer.address, size, holds.reach(pointer.hold)) is some(misuse) {
     fail BadUse { misuse, use, pointer, size }
   }
 }
@@ -332,7 +384,7 @@ fn record(edit touches: List<Touch>, line: Line, action: Action, start: Int, end
 
 pub fn Memory.read(edit self, pointer: Pointer, size: Size, line: Line) -> List<Cell> {
   claim succeeds == may_reach(old self, pointer, size)
-  claim if succeeds { result.size == size and holds(old self, pointer, result) }
+  claim if succeeds { result.size == size and has_cells(old self, pointer, result) }
   claim if succeeds { last_touched_at(self, pointer, line) } else { identical(self, old self) }
   claim if succeeds { records(old self, self, pointer, size, line, :read) }
   claim others_are_untouched(old self, self, pointer)
@@ -342,7 +394,7 @@ pub fn Memory.read(edit self, pointer: Pointer, size: Size, line: Line) -> List<
 
   id = origin_for(:read, pointer, size)
   edit object = @objects.get(id) else panic("a pointer's origin is kept")
-  object.check(:read, pointer, size)
+  object.check(:read, pointer, size, @holds)
 
   start = pointer.address - object.address
   record(edit object.touches, line, :read, start, start + size)
@@ -351,7 +403,7 @@ pub fn Memory.read(edit self, pointer: Pointer, size: Size, line: Line) -> List<
 
 pub fn Memory.write(edit self, pointer: Pointer, cells: [Cell], line: Line) {
   claim succeeds == may_write(old self, pointer, cells.size)
-  claim if succeeds { holds(self, pointer, cells) } else { identical(self, old self) }
+  claim if succeeds { has_cells(self, pointer, cells) } else { identical(self, old self) }
   claim if succeeds { last_touched_at(self, pointer, line) }
   claim if succeeds {
     records(old self, self, pointer, cells.size, line, action_of_writing(cells))
@@ -362,7 +414,7 @@ pub fn Memory.write(edit self, pointer: Pointer, cells: [Cell], line: Line) {
 
   id = origin_for(:write, pointer, cells.size)
   edit object = @objects.get(id) else panic("a pointer's origin is kept")
-  object.check(:write, pointer, cells.size)
+  object.check(:write, pointer, cells.size, @holds)
 
   start = pointer.address - object.address
   action: Action = if cells.any(cell => cell is :blank(..)) { :wrote_blank } else { :wrote }
@@ -374,7 +426,7 @@ pub fn Memory.write(edit self, pointer: Pointer, cells: [Cell], line: Line) {
 pub fn Memory.copy_bytes(edit self, to: Pointer, from: Pointer, size: Size, line: Line) {
   claim succeeds == (may_reach(old self, from, size) and may_write(old self, to, size))
   claim if succeeds and from.origin is some(id) and (old @objects).get(id) is some(source) {
-    holds(self, to, source.cells[from.address - source.address..][..size])
+    has_cells(self, to, source.cells[from.address - source.address..][..size])
   }
 
   claim if succeeds { rest_is_unchanged(old self, self, to, size) }
@@ -399,7 +451,12 @@ pub fn Memory.copy_bytes(edit self, to: Pointer, from: Pointer, size: Size, line
 
 pub fn Memory.fill(edit self, to: Pointer, cell: Cell, size: Size, line: Line) {
   claim succeeds == may_write(old self, to, size)
-  claim if succeeds { holds(self, to, List.filled(size, cell)) } else { identical(self, old self) }
+  claim if succeeds {
+    has_cells(self, to, List.filled(size, cell))
+  } else {
+    identical(self, old self)
+  }
+
   claim if succeeds {
     rest_is_unchanged(old self, self, to, size) and last_touched_at(self, to, line)
   }
@@ -411,7 +468,7 @@ pub fn Memory.fill(edit self, to: Pointer, cell: Cell, size: Size, line: Line) {
   claim others_are_untouched(old self, self, to)
 
   // The size comes from the program, so it's checked before that many cells are made.
-  @object(origin_for(:write, to, size)).check(:write, to, size)
+  @object(origin_for(:write, to, size)).check(:write, to, size, @holds)
   @write(to, List.filled(size, cell), line)
 }
 
@@ -431,7 +488,7 @@ pub fn Memory.free(edit self, pointer: Pointer, line: Line) -> ObjectId {
   claim others_are_untouched(old self, self, pointer)
 
   id = origin_for(:free, pointer, 0)
-  @object(id).check(:free, pointer, 0)
+  @object(id).check(:free, pointer, 0, @holds)
   @end(id, line)
   id
 }

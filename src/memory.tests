@@ -82,3 +82,18 @@ test "a history has one entry for each line and action, with the latest last" {
     Touch { line: 2, action: :wrote, count: 2, start: 2, end: 5 },
   ]
 }
+
+test "a held pointer can use only its field, but can free its block" {
+  var memory = Memory.new()
+  block = memory.block_at(0x1000)
+  hold = memory.hold(0x1002, try block.origin, none, ArrayField { label: 0, size: 4 })
+  field = Pointer { ..block.plus(2), hold }
+
+  expect memory.fill(field, :plain(1), 4, 2) succeeds
+  expect memory.fill(field, :plain(1), 5, 2) fails BadUse { misuse: :out_of_bounds, .. }
+  expect memory.read(field.plus(-1), 1, 2) fails BadUse { misuse: :out_of_bounds, .. }
+  expect memory.write(field.plus(4), [:plain(1)], 2) fails BadUse { misuse: :out_of_bounds, .. }
+
+  expect memory.free(field.plus(-2), 3) succeeds
+  expect memory.read(field.plus(4), 1, 4) fails BadUse { misuse: :freed, .. }
+}

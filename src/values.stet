@@ -1,5 +1,6 @@
 // The values that a program computes with. A value keeps all that memory knew about its bytes, so
 // moving bytes through a variable, an argument or a result loses nothing.
+import ./holds { HoldId, Holds, reach_of }
 import ./memory { Cell, ObjectId, ObjectSize, Pointer }
 
 // How a value is laid out in memory.
@@ -17,7 +18,7 @@ pub fn Shape.size(self) -> ObjectSize {
 // The first two cases are quick forms of eight cells, for the commonest values.
 pub type Value =
   | number(Int)
-  | pointer(address: Int, origin: ObjectId)
+  | pointer(address: Int, origin: ObjectId, hold: HoldId?)
   | mixed(cells: List<Cell>, read_from: memory.Region?)
 
 pub fn Value.size(self) -> Size {
@@ -38,7 +39,7 @@ pub spec fn has_origin(value: Value) -> Bool {
 
 // The object that a value can reach, if it's used as a pointer.
 pub spec fn origin_of(value: Value) -> ObjectId? {
-  if value is :pointer(_, origin) { origin } else { none }
+  if value is :pointer(_, origin, _) { origin } else { none }
 }
 
 // One of a value's bytes, whichever form it's in.
@@ -47,30 +48,52 @@ pub spec fn cell_at(value: Value, at: Int) -> Cell? {
     :mixed(cells, _) => cells.get(at)
     _ if not 0 <= at < 8 => none
     :number(number) => Cell.plain(byte_at(number, at))
-    :pointer(address, origin) => Cell.piece(byte_at(address, at), u8(at), origin)
+    :pointer(address, origin, hold) => Cell.piece(byte_at(address, at), u8(at), origin, hold)
   }
+}
+
+// Whether no program could tell two bytes apart. They're equal, except that bytes of pointers may
+// have come to the same reach through different fields.
+pub spec fn are_alike(one: Cell?, other: Cell?, holds: Holds) -> Bool {
+  some(:piece(byte, index, origin, hold)) = one else return one == other
+  other is some(:piece(_, _, _, other_hold))
+    and other == Cell.piece(byte, index, origin, other_hold)
+    and reach_of(holds, hold) == reach_of(holds, other_hold)
 }
 
 // Whether a report on this value could have to draw that object.
 pub spec fn refers_to(value: Value, id: ObjectId) -> Bool {
   match value {
     :number(_) => false
-    :pointer(_, origin) => origin == id
+    :pointer(_, origin, _) => origin == id
     :mixed(cells, read_from) => read_from?.object == id or cells.any(cell => cell.mentions() == id)
   }
 }
 
 // A pointer that's stored and loaded again can be used just as before.
-pub proof fn a_pointer_survives_a_copy(address: Int, origin: ObjectId, read_from: memory.Region?) {
-  claim decode(Value.pointer(address, origin).encode(:pointer), :pointer, read_from)
-    == :pointer(address, origin)
+pub proof fn a_pointer_survives_a_copy(
+  address: Int,
+  origin: ObjectId,
+  hold: HoldId?,
+  read_from: memory.Region?,
+  holds: Holds,
+) {
+  claim decode(Value.pointer(address, origin, hold).encode(:pointer), :pointer, read_from, holds)
+    == :pointer(address, origin, hold)
 }
 
-// Loading bytes and storing them again changes nothing about any of them.
-pub proof fn bytes_survive_a_copy(cells: List<Cell>, shape: Shape, read_from: memory.Region?) {
+// Loading bytes and storing them again changes nothing that a program could notice.
+pub proof fn bytes_survive_a_copy(
+  cells: List<Cell>,
+  shape: Shape,
+  read_from: memory.Region?,
+  holds: Holds,
+) {
   require cells.size == shape.size()
 
-  claim decode(cells, shape, read_from).encode(shape) == cells
+  claim every at, cell in decode(cells, shape, read_from, holds).encode(shape) {
+    are_alike(cell, cells[at], holds)
+  }
 }
 
 fn byte_at(number: Int, index: Int) -> u8 {
@@ -91,24 +114,31 @@ fn number_in(cells: [Cell]) -> Int {
   Int.wrap(bytes.load_le64(0))
 }
 
-spec fn are_pieces_of(cells: [Cell], id: ObjectId) -> Bool {
+spec fn are_pieces_of(cells: [Cell], id: ObjectId, hold: HoldId?, holds: Holds) -> Bool {
   every at in 0..8 {
-    cells.get(at) is some(:piece(_, index, own)) and index == at and own == id
+    cells.get(at) is some(:piece(_, index, own, own_hold))
+      and index == at
+      and own == id
+      and reach_of(holds, own_hold) == reach_of(holds, hold)
   }
 }
 
-// The pointer's origin, if these are the eight pieces of a pointer, in order.
-fn origin_in(cells: [Cell]) -> ObjectId? {
-  claim if result is some(id) { are_pieces_of(cells, id) }
-  claim if cells[0] is :piece(_, _, id) and are_pieces_of(cells, id) { result == id }
-
-  :piece(_, _, origin) = cells[0] else return none
-  for index in 0..8 {
-    :piece(_, position, own_origin) = cells[index] else return none
-    if position != index or own_origin != origin { return none }
+// The origin and the hold, if these are eight pieces, in order, of pointers that may all reach the
+// same bytes.
+fn origin_in(cells: [Cell], holds: Holds) -> (ObjectId, HoldId?)? {
+  claim if result is some((id, held)) { are_pieces_of(cells, id, held, holds) }
+  claim if cells[0] is :piece(_, _, id, held) and are_pieces_of(cells, id, held, holds) {
+    result == (id, held)
   }
 
-  origin
+  :piece(_, _, origin, hold) = cells[0] else return none
+  for index in 0..8 {
+    :piece(_, position, own_origin, own_hold) = cells[index] else return none
+    if position != index or own_origin != origin { return none }
+    if own_hold != hold and holds.reach(own_hold) != holds.reach(hold) { return none }
+  }
+
+  (origin, hold)
 }
 
 // What a narrow number is padded with, to make a word. A `byte` has no sign, and an `i32` has.
@@ -118,17 +148,27 @@ fn padding(shape: Shape, top: Cell) -> Cell {
   :plain(if byte >= 0x80 { 0xff } else { 0 })
 }
 
-pub fn decode(take cells: List<Cell>, shape: Shape, read_from: memory.Region?) -> Value {
+pub fn decode(
+  take cells: List<Cell>,
+  shape: Shape,
+  read_from: memory.Region?,
+  holds: Holds,
+) -> Value {
   require cells.size == shape.size()
 
   claim if result is :mixed(kept, _) { kept.size >= shape.size() }
   claim has_blank(result) == (old cells).any(cell => cell is :blank(..))
   claim has_origin(result) == (old cells).any(cell => cell is :piece(..))
-  claim every at, cell in old cells { cell_at(result, at) == cell }
+  claim every at, cell in old cells { are_alike(cell_at(result, at), cell, holds) }
+  claim if shape is :pointer and (old cells)[0] is :piece(_, _, id, held) {
+    (result is :pointer(..)) == are_pieces_of(old cells, id, held, holds)
+  }
 
   if shape is :aggregate(_) { return :mixed(cells, read_from) }
   cells.grow_to(8, padding(shape, cells[cells.size - 1]))
-  if origin_in(cells) is some(origin) { return :pointer(number_in(cells), origin) }
+  if origin_in(cells, holds) is some((origin, hold)) {
+    return :pointer(number_in(cells), origin, hold)
+  }
 
   // A pointer with no origin stays in the long form, which says where it was read from.
   if shape is not :pointer and cells.all(cell => cell is :plain(_)) {
@@ -147,17 +187,19 @@ pub fn Value.encode(self, shape: Shape) -> List<Cell> {
 
   match self {
     :number(number) => List.filled_by(shape.size(), at => Cell.plain(byte_at(number, at)))
-    :pointer(address, origin) =>
-      List.filled_by(shape.size(), at => Cell.piece(byte_at(address, at), u8(at), origin))
+    :pointer(address, origin, hold) =>
+      List.filled_by(shape.size(), at => Cell.piece(byte_at(address, at), u8(at), origin, hold))
     :mixed(cells, _) => copy cells[..shape.size()]
   }
 }
 
 // The value that some of this one's bytes hold: a structure's field, or a number's low part.
-pub fn Value.part(self, start: Int, shape: Shape) -> Value {
+pub fn Value.part(self, start: Int, shape: Shape, holds: Holds) -> Value {
   require start == 0 or self is :mixed(..)  // A structure is always in the long form.
 
-  claim every at in 0..shape.size() { cell_at(result, at) == cell_at(self, start + at) }
+  claim every at in 0..shape.size() {
+    are_alike(cell_at(result, at), cell_at(self, start + at), holds)
+  }
 
   // The bytes that are left out don't affect it.
   claim has_blank(result)
@@ -166,13 +208,13 @@ pub fn Value.part(self, start: Int, shape: Shape) -> Value {
     if refers_to(result, id) { refers_to(self, id) }
   }
 
-  :mixed(cells, read_from) = self else return decode(@encode(shape), shape, none)
+  :mixed(cells, read_from) = self else return decode(@encode(shape), shape, none, holds)
   size = shape.size()
   region = read_from.map(whole => {
     memory.Region { ..whole, start: whole.start + start, size: min(size, whole.size - start) }
   })
 
-  decode(copy cells[start..start + size], shape, region)
+  decode(copy cells[start..start + size], shape, region, holds)
 }
 
 // Adds every object that a report on this value could have to draw.
@@ -183,7 +225,7 @@ pub fn Value.add_mentions(self, edit objects: Set<ObjectId>) {
 
   match self {
     :number(_) => {}
-    :pointer(_, origin) => objects.add(origin)
+    :pointer(_, origin, _) => objects.add(origin)
     :mixed(cells, read_from) => {
       objects.extend(cells.filter_map(cell => cell.mentions()))
       if read_from is some(region) { objects.add(region.object) }
@@ -213,19 +255,22 @@ pub fn Value.known(self) -> Int {
 
   if @first_blank() is some(blank) { fail blank }
   match self {
-    :number(number) | :pointer(number, _) => number
+    :number(number) | :pointer(number, _, _) => number
     :mixed(cells, _) => number_in(cells)
   }
 }
 
 pub fn Value.known_pointer(self) -> Pointer {
   claim fails == has_blank(self)
-  claim if succeeds and result.origin is some(id) { self == :pointer(result.address, id) }
+  claim if succeeds and result.origin is some(id) {
+    self == :pointer(result.address, id, result.hold)
+  }
+
   claim if succeeds {
     result.origin == origin_of(self) and result.address == @known()
   }
 
-  if self is :pointer(address, origin) { return Pointer { address, origin } }
+  if self is :pointer(address, origin, hold) { return Pointer { address, origin, hold } }
   Pointer {
     address: @known(),
     origin: none,
@@ -241,16 +286,16 @@ pub fn Uninitialized.spread(self) -> Value {
 }
 
 // The same bits with no origin, as a cast between a pointer and a number gives.
-pub fn Value.without_origin(self) -> Value {
+pub fn Value.without_origin(self, holds: Holds) -> Value {
   claim has_blank(result) == has_blank(self)
   claim not has_origin(result)
   claim every at in 0..8 { cell_at(result, at)?.byte() == cell_at(self, at)?.byte() }
 
   match self {
-    :number(number) | :pointer(number, _) => :number(number)
+    :number(number) | :pointer(number, _, _) => :number(number)
     :mixed(cells, read_from) => {
-      plain = cells.map(cell => if cell is :piece(byte, _, _) { Cell.plain(byte) } else { cell })
-      decode(plain, :word, read_from)
+      plain = cells.map(cell => if cell is :piece(byte, _, _, _) { Cell.plain(byte) } else { cell })
+      decode(plain, :word, read_from, holds)
     }
   }
 }
