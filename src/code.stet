@@ -1,5 +1,6 @@
 // A checked program, as instructions for a machine with a stack of values.
 import ./arithmetic { Operator }
+import ./holds { ArrayField }
 import ./memory { ObjectSize }
 import ./source { Span }
 import ./types { Layouts, Type }
@@ -22,6 +23,7 @@ pub type Op =
   | part_of(start: Int, Shape)      // value
   | binary(Operator)                // left, right
   | advance(stride: Int)            // pointer, count
+  | hold(ArrayField)                // pointer, which is at the start of that field
   | check_related                   // Looks at two pointers, and leaves them there.
   | drop_origin                     // value
   | jump(Int)
@@ -48,11 +50,14 @@ pub data Static { site: Int, literal: List<u8>? }
 // A function, whose first instruction is at `entry`.
 pub data Routine { name: Text, span: Span, parameters: List<Type>, returns: Type?, entry: Int = 0 }
 
+pub data FieldName { structure: Text, field: Text }
+
 // A run starts at the first instruction.
 pub data Program {
   code: List<Instruction> = [],
   sites: List<Site> = [],
   statics: List<Static> = [],
   routines: List<Routine> = [],
+  array_fields: Set<FieldName> = Set(),
   layouts: Layouts = Layouts.new(),
 }

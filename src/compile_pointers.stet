@@ -30,11 +30,21 @@ fn Compiler.field(edit self, base: Expr, name: Name, span: Span) -> Operand {
   if whole.is_place {
     @emit(:push(field.offset), span)
     @emit(:advance(1), span)
+    if field.held is :array(..) {
+      @hold(FieldName { structure, field: field.name }, @size(field.held), span)
+    }
   } else {
     @emit(:part_of(field.offset, @shape(field.held)), span)
   }
 
   Operand { held: field.held, is_place: whole.is_place }
+}
+
+// Holds the pointer on the stack to the array field that it points to.
+fn Compiler.hold(edit self, name: FieldName, size: Int, span: Span) {
+  @program.array_fields.add(name)
+  label = @program.array_fields.position(name) else panic("it has been added")
+  @emit(:hold(ArrayField { label: u32(label), size: u32(size) }), span)
 }
 
 // Both operands are on the stack, and at least one of them isn't a number.

@@ -1,6 +1,7 @@
 // Checks a program's names and types, and turns it into instructions.
 import ./arithmetic { Operator }
-import ./code { Format, Instruction, Op, Program, Routine, Site, Static }
+import ./code { FieldName, Format, Instruction, Op, Program, Routine, Site, Static }
+import ./holds { ArrayField }
 import ./memory { max_object_size }
 import ./parser
 import ./source { Mistake, Span, mistake }

@@ -182,9 +182,12 @@ fn Scene.target(self, pointer: memory.Pointer) -> Text {
   "→ {@name(origin)}{shift}{state}"
 }
 
+pub fn range_text(start: Int, end: Int) -> Text {
+  if end - start == 1 { "byte {start}" } else { "bytes {start}-{end - 1}" }
+}
+
 fn touch_text(touch: Touch) -> Text {
-  last = touch.end - 1
-  range = if last == touch.start { "byte {last}" } else { "bytes {touch.start}-{last}" }
+  range = range_text(touch.start, touch.end)
   times = if touch.count == 1 { "" } else { " {touch.count.with_commas()} times in" }
   match touch.action {
     :read => "read{times} {range}"

@@ -126,3 +126,11 @@ pub fn Holds.add(
   @all.add(hold)
   HoldId(u32(@all.size - 1))
 }
+
+// The field that a use ran out of, unless the object's own bounds explain it better.
+pub fn Holds.overrun(self, hold: HoldId?, offset: Int, size: Size, object_size: Size) -> Placed? {
+  Hold { floor, ceiling, .. } = @all.key_at(Int(try hold))
+  left = [floor, ceiling].filter(field => not field.start <= offset <= field.end() - size)
+  if left.first_where(field => not field.is_outside(object_size)) is some(field) { return field }
+  if 0 <= offset <= object_size - size { left.first() } else { none }
+}

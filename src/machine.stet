@@ -3,9 +3,10 @@ import ./addresses { Heap, Stack }
 import ./arithmetic { BadOperand, Operator, Unrelated }
 import ./code { Format, Instruction, Op, Program, Routine, Site, Static }
 import ./faults { Call, Fault, Need, Stop }
+import ./holds { ArrayField }
 import ./memory {
   Address, BadUse, Cell, Line, Memory, ObjectId, ObjectSize, Pointer, ends_at, is_live,
-  last_touched_at, may_reach, may_write,
+  last_touched_at, may_reach, may_write, narrows,
 }
 import ./values {
   Shape, Uninitialized, Value, are_alike, cell_at, has_blank, has_origin, origin_of, refers_to,
@@ -180,6 +181,11 @@ fn Machine.execute(edit self, program: Program, instruction: Instruction) {
           }
   }
 
+  // This follows each array field that has a place in memory.
+  claim if instruction.op is :hold(field) and (old @values).last() is some(given) {
+    succeeds and @values.last() is some(made) and is_held(old @memory, @memory, given, made, field)
+  }
+
   claim if instruction.op is :drop_origin and (old @values).last() is some(given) {
     @values.last() is some(made) and has_blank(made) == has_blank(given) and not has_origin(made)
   }
@@ -249,6 +255,7 @@ fn Machine.execute(edit self, program: Program, instruction: Instruction) {
       count = @pop()
       @values.push(arithmetic.advance(@pop(), count, stride))
     }
+    :hold(field) => @values.push(@hold(@pop(), field))
     :check_related => arithmetic.check_related(@values[@values.size - 2], @values[@values.size - 1])
     :drop_origin => @values.push(@pop().without_origin(@memory.holds))
     :jump(target) => @next = target
@@ -289,6 +296,11 @@ fn Machine.load(edit self, from: Pointer, shape: Shape, line: Line) -> Value {
 
 fn Machine.store(edit self, to: Pointer, value: Value, shape: Shape, line: Line) {
   @memory.write(to, value.encode(shape), line)
+}
+
+fn Machine.hold(edit self, take pointer: Value, field: ArrayField) -> Value {
+  :pointer(address, origin, outer) = pointer else return pointer
+  :pointer(address, origin, @memory.hold(address, origin, outer, field))
 }
 
 // Call this before an instruction pops anything, since it finds the values in use on the stack.

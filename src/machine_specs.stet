@@ -93,6 +93,22 @@ spec fn pointer_of(value: Value) -> Pointer? {
   if value is :pointer(address, origin, hold) { Pointer { address, origin, hold } } else { none }
 }
 
+// Whether `made` is the same pointer, but held to the field that's at its address. A value with no
+// origin reaches nothing anyway, and stays as it is.
+spec fn is_held(
+  before: Memory,
+  after: Memory,
+  given: Value,
+  made: Value,
+  field: ArrayField,
+) -> Bool {
+  pointer = pointer_of(given) else return made == given
+  made is :pointer(address, origin, hold)
+    and address == pointer.address
+    and origin == pointer.origin
+    and narrows(before, after, pointer, hold, field.size)
+}
+
 // The byte of the pointer's own object that's this far past its address.
 spec fn cell_in(memory: Memory, pointer: Pointer, at: Int) -> Cell? {
   object = try memory.objects.get(try pointer.origin)

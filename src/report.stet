@@ -1,7 +1,8 @@
 // Explains why a run was stopped or what it left unfreed, and draws the objects that were involved.
 import ./arithmetic { Unrelated }
-import ./drawing { Mark, Scene, bytes_text }
+import ./drawing { Mark, Scene, bytes_text, range_text }
 import ./faults { Call, Fault, Need, Stop }
+import ./holds { Placed }
 import ./memory { BadUse, Object, ObjectId, Pointer, address_text }
 import ./values { Uninitialized }
 
@@ -106,7 +107,7 @@ fn Account.add_bad_use(edit self, scene: Scene, bad_use: BadUse) {
   if pointer.origin is some(id) {
     region = region_at(scene, id, pointer.address, shown_size)
     @say("{start} that came from {scene.name(id)}.")
-    @say(why_not(scene.memory.object(id), bad_use, region.start))
+    @say(why_not(scene, scene.memory.object(id), bad_use, region.start))
     @mark(region, "this {use.name}")
   } else if misuse is :null_pointer {
     distance = if pointer.address == 0 { "" } else { "{bytes_text(pointer.address)} past " }
@@ -129,11 +130,13 @@ fn Account.add_bad_use(edit self, scene: Scene, bad_use: BadUse) {
   }
 }
 
-fn why_not(object: Object, bad_use: BadUse, offset: Int) -> Text {
+fn why_not(scene: Scene, object: Object, bad_use: BadUse, offset: Int) -> Text {
   ended = object.ended.map(line => "line {line}")
+  overrun = scene.memory.holds.overrun(bad_use.pointer.hold, offset, bad_use.size, object.size)
   match (bad_use.misuse, ended) {
     (:freed, some(line)) => "That block was freed at {line}."
     (:out_of_scope, some(line)) => "That variable went out of scope at {line}."
+    (:out_of_bounds, _) if overrun is some(field) => overrun_text(scene, object, field, offset)
     (:out_of_bounds, _) =>
       "That object has {bytes_text(object.size)}, and this starts at offset {offset}."
     (:read_only, _) => "A string literal can't be changed."
@@ -142,6 +145,19 @@ fn why_not(object: Object, bad_use: BadUse, offset: Int) -> Text {
     (:freed | :out_of_scope | :null_pointer | :no_origin, _) =>
       panic("this object isn't the reason")
   }
+}
+
+fn overrun_text(scene: Scene, object: Object, placed: Placed, offset: Int) -> Text {
+  name = scene.program.array_fields.key_at(placed.field.label)
+  covered = if placed.is_outside(object.size) {
+    "no bytes"
+  } else {
+    range_text(max(placed.start, 0), min(placed.end(), object.size))
+  }
+
+  "It runs out of the array field `{name.field}` of `{name.structure}`, "
+    + "which the pointer is held to.\n"
+    + "That field covers {covered} of the object, and this starts at offset {offset}."
 }
 
 // The first live object, apart from the pointer's own, that has any of these addresses.

@@ -183,7 +183,7 @@ test "a pointer with no origin is shown where it was kept" {
     fn main() {
       var user: User;
       user.friend = &user;
-      memcopy(user.name, "Margaret", 9);
+      memcopy(&user, "Margaret", 9);
       print(user.friend.friend);
     }
     `
@@ -204,7 +204,7 @@ test "a pointer with no origin is shown where it was kept" {
               └─────────────────────────┘
       line 3  created           var user: User;
       line 4  wrote bytes 8-15  user.friend = &user;
-      line 5  wrote bytes 0-8   memcopy(user.name, "Margaret", 9);
+      line 5  wrote bytes 0-8   memcopy(&user, "Margaret", 9);
       line 6  read bytes 8-15   print(user.friend.friend);
 
     """
@@ -395,4 +395,68 @@ test "a report says that a pointer is null exactly when the program finds it so"
   use = each("*p = 1;", "write(*p);", "write(p);", "memfill(p, 0, 9);")
   ended = run("fn main() \{ var p = {address} as *byte; write(p == null); {use} }")
   expect ended.report.contains("a pointer that's null.") == (ended.printed == "1")
+}
+
+test "a run out of an array field names it, and marks the neighbor that would have been hit" {
+  program = `
+    struct Student { name: [8]byte, age: int }
+    fn main() {
+      var s = alloc(Student);
+      s.age = 20;
+      memcopy(s.name, "Bartholomew", 12);
+    }
+    `
+  expect report_on(program) == """
+    a.tet:5: out of bounds
+      5 │   memcopy(s.name, "Bartholomew", 12);
+        │   ^^^^^^^^^^^^^^^^^^^^^^^^^^^^^^^^^^^
+
+    This writes 12 bytes at 0x110010, through a pointer that came from block #1.
+    It runs out of the array field `name` of `Student`, which the pointer is held to.
+    That field covers bytes 0-7 of the object, and this starts at offset 0.
+
+    block #1: Student, 16 bytes at 0x110010
+               ┌─────────────────────────┐
+      0x110010 │ ?? ?? ?? ?? ?? ?? ?? ?? │ .name[0-7] uninitialized
+               │ ^^ ^^ ^^ ^^ ^^ ^^ ^^ ^^ │ ← this write
+      0x110018 │ 14 00 00 00 00 00 00 00 │ .age = 20
+               │ ^^ ^^ ^^ ^^             │
+               └─────────────────────────┘
+      line 3  created           var s = alloc(Student);
+      line 4  wrote bytes 8-15  s.age = 20;
+
+    """
+}
+
+// The sentences that say why a use is out of bounds. `t` has 24 bytes.
+fn bounds_reason(use: Str) -> Text {
+  structures = `struct Row { name: [4]byte, x: i32 } struct Table { rows: [2]Row, spare: Row }`
+  report = report_on("{structures} fn main() \{ var t = alloc(Table); {use} = 1; }")
+  report.lines().filter(line => line.starts_with("It ") or line.starts_with("That ")).join("\n")
+}
+
+test "a report names the field that the use really ran out of" {
+  (use, field, covered, offset) = each(
+    ("t.rows[1].name[4]", "`name` of `Row`", "bytes 8-11", 12),
+    ("t.rows[1].name[8]", "`name` of `Row`", "bytes 8-11", 16),
+    ("t.rows[1].name[-1]", "`name` of `Row`", "bytes 8-11", 7),
+    ("t.rows[0].name[1 << 63]", "`name` of `Row`", "bytes 0-3", Int.min_value()),
+    ("t.rows[0].name[(1 << 63) - 1]", "`name` of `Row`", "bytes 0-3", Int.max_value()),
+    ("t.rows[2].name[0]", "`rows` of `Table`", "bytes 0-15", 16),
+    ("t.rows[9].name[0]", "`rows` of `Table`", "bytes 0-15", 72),
+    ("t.rows[-9].name[0]", "`rows` of `Table`", "bytes 0-15", -72),
+    ("t.rows[9].name[-72]", "`name` of `Row`", "no bytes", 0),
+    ("((t.rows as *byte + 14) as *Row).name[2]", "`rows` of `Table`", "bytes 0-15", 16),
+    ("((t.rows as *byte + 14) as *Row).name[-1]", "`name` of `Row`", "bytes 14-17", 13),
+    ("((t as *byte + 23) as *Row).name[4]", "`name` of `Row`", "byte 23", 27),
+  )
+  expect bounds_reason(use) == """
+    It runs out of the array field {field}, which the pointer is held to.
+    That field covers {covered} of the object, and this starts at offset {offset}.
+    """
+}
+
+test "a use that's inside its field but outside the object is put down to the object" {
+  use = each("((t as *byte + 23) as *Row).name[1]", "t[1].rows[0].name[0]")
+  expect bounds_reason(use) == "That object has 24 bytes, and this starts at offset 24."
 }
