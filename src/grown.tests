@@ -54,7 +54,7 @@ fn some_number(edit rng: Rng, depth: Int) -> Expr {
 }
 
 fn some_pointer(edit rng: Rng, depth: Int) -> Expr {
-  match rng.below(if depth > 0 { 21 } else { 14 }) {
+  match rng.below(if depth > 0 { 24 } else { 14 }) {
     0..=2 => :address_of(some_place(edit rng, :int, depth))
     3 => :address_of(:named(:a))
     14 | 15 => :allocate(:int, rng.below(4))
@@ -62,6 +62,7 @@ fn some_pointer(edit rng: Rng, depth: Int) -> Expr {
     17 => :null
     18 | 19 => some_call(edit rng, :find, depth - 1)
     20 => :field_of(some_call(edit rng, :build, depth - 1), :link)
+    21..=23 => :through_field(some_pointer(edit rng, depth - 1))
     else => :read(some_place(edit rng, :pointer, depth))
   }
 }

@@ -1,5 +1,5 @@
 // Compares the whole tool with a plain model of SPEC.md, on generated programs. The model has no
-// addresses: a pointer is a block and an offset.
+// addresses: a pointer is a block, an offset and the array fields that it came through.
 import ./helpers { Run, outcome, run }
 
 type Name = a | b | c
@@ -7,10 +7,22 @@ type Offset = Int where -2 <= it <= 17
 type Count = Int where 1 <= it <= 17
 type Width = byte | i32 | int
 
+type Index = Int where 0 <= it < 8
+
+const structures = `struct S { x: [3]byte, n: i32, y: [8]byte } struct T { z: [2]int }`
+
+table Field | structure: Str | offset: Int | size: Int {
+  x         | "S"            | 0           | 3
+  y         | "S"            | 8           | 8
+  z         | "T"            | 0           | 16
+}
+
 type Step =
   | allocate(Name, Count)
   | release(Name)
   | point(Name, at: Name, Offset)
+  | enter(Name, at: Name, Offset, Field)
+  | splice(Name, Offset, Field, Index)  // with a byte of itself, after that has entered a field
   | set(Name, Offset, Width)
   | assign(to: Name, Offset, from: Name, Offset, Width)
   | copy_bytes(to: Name, from: Name, Count)
@@ -22,11 +34,19 @@ fn place(name: Name, offset: Int, width: Width) -> Text {
   "*(({name.name} + {offset}) as *{width.name})"
 }
 
+fn field_of(name: Name, offset: Int, field: Field) -> Text {
+  "(({name.name} + {offset}) as *{field.structure}).{field.name} as *byte"
+}
+
 fn Step.source(self) -> Text {
   match self {
     :allocate(name, size) => "{name.name} = alloc(byte, {size});"
     :release(name) => "free({name.name});"
     :point(name, at, offset) => "{name.name} = {at.name} + {offset};"
+    :enter(name, at, offset, field) => "{name.name} = {field_of(at, offset, field)};"
+    :splice(name, offset, field, index) =>
+      "\{ var t = {field_of(name, offset, field)} - {offset + field.offset}; "
+        + "(&{name.name} as *byte)[{index}] = (&t as *byte)[{index}]; if {name.name} < t \{ } }"
     :set(name, offset, width) => "{place(name, offset, width)} = 1;"
     :assign(to, to_offset, from, from_offset, width) =>
       "\{ var t = {place(from, from_offset, width)}; {place(to, to_offset, width)} = t; }"
@@ -43,16 +63,48 @@ table Width.bytes(self) -> Int {
   :int  => 8
 }
 
-data Target { block: Int, offset: Int }
+data Entered { field: Field, start: Int }
+data Target { block: Int, offset: Int, fields: List<Entered> = [] }
 type Byte = unset | set | of_pointer(Target, index: Int)
 data Block { bytes: List<Byte>, created: Int, touched: Set<Int> = Set(), freed: Int? = none }
 data Model { blocks: List<Block>, pointers: List<Target> }
 
-// The title of the report that the step should get, and the block that it should draw first.
-type Invalid { title: Text, block: Int }
+// The title of the report that the step should get, and the block that it should draw first. It
+// has to say one of the `reasons`.
+type Invalid { title: Text, block: Int, reasons: List<Text> = [""] }
 
 // The model can't say what pointer these bytes would make.
 type Unknown {}
+
+fn Entered.covers(self, offset: Int) -> Bool { @start <= offset < @start + @field.size }
+
+fn Target.enter(self, offset: Int, field: Field) -> Target {
+  start = @offset + offset + field.offset
+  Target { block: @block, offset: start, fields: @fields + [Entered { field, start }] }
+}
+
+fn Block.covered_by(self, fields: [Entered]) -> List<Int> {
+  List.filled_by(@bytes.size, at => at).filter(at => fields.all(field => field.covers(at)))
+}
+
+// What a report may say of a use of these bytes that's out of bounds.
+fn Block.reasons(self, fields: [Entered], start: Int, end: Int) -> List<Text> {
+  var reasons = List<Text>()
+  if start < 0 or end > @bytes.size { reasons.push("That object has {@bytes.size} byte") }
+  for entered in fields {
+    if entered.covers(start) and entered.covers(end - 1) { continue }
+    covered = match @covered_by([entered]) {
+      [] => "no bytes"
+      [only] => "byte {only}"
+      [first, .., last] => "bytes {first}-{last}"
+    }
+
+    name = "`{entered.field.name}` of `{entered.field.structure}`"
+    reasons.push("{name}, which the pointer is held to.\nThat field covers {covered} of")
+  }
+
+  reasons
+}
 
 fn Model.touch(edit self, name: Name, offset: Int, size: Int, line: Int) -> Target {
   pointer = @pointers[Int(name)]
@@ -62,8 +114,9 @@ fn Model.touch(edit self, name: Name, offset: Int, size: Int, line: Int) -> Targ
     fail Invalid { title: "use after free", block: pointer.block }
   }
 
-  if start < 0 or start + size > block.bytes.size {
-    fail Invalid { title: "out of bounds", block: pointer.block }
+  if block.covered_by(pointer.fields).count(at => start <= at < start + size) < size {
+    reasons = block.reasons(pointer.fields, start, start + size)
+    fail Invalid { title: "out of bounds", block: pointer.block, reasons }
   }
 
   block.touched.add(line)
@@ -103,6 +156,18 @@ fn Model.take_step(edit self, step: Step, line: Int) {
       pointer = @pointers[Int(at)]
       @pointers[Int(name)] = Target { ..pointer, offset: pointer.offset + offset }
     }
+    :enter(name, at, offset, field) =>
+      @pointers[Int(name)] = @pointers[Int(at)].enter(offset, field)
+    :splice(name, offset, field, index) => {
+      pointer = @pointers[Int(name)]
+      other = pointer.enter(offset, field)
+      block = @blocks[pointer.block]
+      if block.covered_by(pointer.fields) != block.covered_by(other.fields) {
+        fail Invalid { title: "unrelated pointers", block: pointer.block, reasons: ["no origin"] }
+      }
+
+      if index == 0 { @pointers[Int(name)] = other }
+    }
     :set(name, offset, width) => @put(name, offset, List.filled(width.bytes(), Byte.set), line)
     :assign(to, to_offset, from, from_offset, width) =>
       @put(to, to_offset, @get(from, from_offset, width.bytes(), line), line)
@@ -120,7 +185,7 @@ fn Model.take_step(edit self, step: Step, line: Int) {
   }
 }
 
-fn program_of(lines: [Text]) -> Text { "fn main() \{ {lines.join("\n")}\n}" }
+fn program_of(lines: [Text]) -> Text { "fn main() \{ {lines.join("\n")}\n}\n{structures}" }
 
 // Each block in the report, with the lines that it names for that block.
 fn reported_blocks(ended: Run) -> List<(Int, Set<Int>)> {
@@ -154,7 +219,10 @@ test "the machine agrees with a plain model" (steps: List<Step>) {
         text = program_of(lines + [step.source()])
         expect outcome(text) == "[{lines.size + 1}: {invalid.title}]"
 
-        drawn = reported_blocks(run(text))
+        ended = run(text)
+        expect invalid.reasons.any(reason => ended.report.contains(reason))
+
+        drawn = reported_blocks(ended)
         expect drawn.first()?.0 == invalid.block + 1
         for (number, named) in drawn { expect named == next.blocks[number - 1].lines() }
       }

@@ -24,7 +24,7 @@ pub table Name | held: Held {
 
 pub type Field = value | link
 
-const structures = `struct Pair { value: int, link: *int }`
+const structures = `struct Pair { value: int, link: *int } struct One { items: [1]int }`
 
 pub type Place =
   | named(Name)
@@ -40,6 +40,7 @@ pub type Expr =
   | allocate(Held, count: Int)
   | sum(Expr, Expr)
   | moved(pointer: Expr, count: Int)
+  | through_field(pointer: Expr)  // the same address, as an array field of one word
   | is_before(pointer: Expr, other: Expr)
   | both(Expr, Expr)
   | either(Expr, Expr)
@@ -156,6 +157,7 @@ fn Expr.source(self) -> Text {
     :allocate(held, count) => "alloc({held.spelling}, {count})"
     :sum(left, right) => "({left.source()} + {right.source()})"
     :moved(pointer, count) => "({pointer.source()} + {count})"
+    :through_field(pointer) => "({pointer.source()} as *One).items"
     :is_before(pointer, other) => "({pointer.source()} < {other.source()})"
     :both(left, right) => "({left.source()} && {right.source()})"
     :either(left, right) => "({left.source()} || {right.source()})"

@@ -4,7 +4,8 @@
 import ./helpers { Reported }
 import ./sketch { Expr, Line, Name, Place, Routine, after, end_of }
 
-data Spot { object: Int, index: Int }
+// `fields` has the index of each array field that a pointer came through.
+data Spot { object: Int, index: Int, fields: List<Int> = [] }
 type Word = unset(began: Spot) | number(Int) | pointer(Spot)
 data Value { words: List<Word>, read_from: Int? = none }
 
@@ -194,6 +195,7 @@ fn Model.evaluate(edit self, lines: [Line], expr: Expr, line: Int) -> Value {
     }
     :sum(left, right) => sum(@evaluate(lines, left, line), @evaluate(lines, right, line))
     :moved(pointer, count) => moved(@evaluate(lines, pointer, line), count)
+    :through_field(pointer) => through_field(@evaluate(lines, pointer, line))
     :is_before(left, right) =>
       is_before(@evaluate(lines, left, line), @evaluate(lines, right, line), line)
     :both(left, right) | :either(left, right) => {
@@ -268,6 +270,11 @@ fn moved(pointer: Value, count: Int) -> Value {
   Value { ..pointer, words: [word] }
 }
 
+fn through_field(pointer: Value) -> Value {
+  :pointer(spot) = pointer.words[0] else return pointer
+  Value { ..pointer, words: [:pointer(Spot { ..spot, fields: spot.fields + [spot.index] })] }
+}
+
 fn is_before(left: Value, right: Value, line: Int) -> Value {
   objects: List<Int> = match (left.words[0], right.words[0]) {
     (:unset(_), _) => return left
@@ -325,7 +332,8 @@ fn Model.reach(self, pointer: Value, count: Int, line: Int) -> Spot {
   spot = follow(pointer, line)
   object = @objects[spot.object]
   @check_alive(spot, if object.is_block() { "use after free" } else { "use after scope" }, line)
-  if spot.index < 0 or spot.index + count > object.words.size {
+  leaves_field = spot.fields.any(index => index != spot.index or count > 1)
+  if leaves_field or spot.index < 0 or spot.index + count > object.words.size {
     phrase = "at offset {8 * spot.index}."
     fail Invalid { line, title: "out of bounds", objects: [spot.object], phrase }
   }
@@ -334,13 +342,13 @@ fn Model.reach(self, pointer: Value, count: Int, line: Int) -> Spot {
 }
 
 fn Model.get(edit self, pointer: Value, count: Int, line: Int) -> Value {
-  Spot { object, index } = @reach(pointer, count, line)
+  Spot { object, index, .. } = @reach(pointer, count, line)
   @objects[object].uses.push(Use { line, verb: "read", is_partial: false, index, words: count })
   Value { words: copy @objects[object].words[index..index + count], read_from: object }
 }
 
 fn Model.put(edit self, pointer: Value, words: [Word], line: Int) {
-  Spot { object, index } = @reach(pointer, words.size, line)
+  Spot { object, index, .. } = @reach(pointer, words.size, line)
   is_partial = words.any(word => word is :unset(_))
   @objects[object].uses.push(Use { line, verb: "wrote", is_partial, index, words: words.size })
   for at, word in words { @objects[object].words[index + at] = word }

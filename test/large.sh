@@ -53,3 +53,15 @@ repeat() { yes "$1" | head -n 990; }
   echo '}'
 } | run 0
 test "$(cat out)" = 990
+
+# Each structure in a full heap has its own hold.
+run 1 <<'END'
+struct Student { name: [8]byte, age: int }
+fn main() {
+  var n = 4 << 20;
+  var all = alloc(Student, n);
+  for var i = 0; i < n; i += 1 { all[i].name[7] = 0; }
+  all[n - 1].name[8] = 0;
+}
+END
+grep -q 'That field covers bytes 67108848-67108855 ' err
