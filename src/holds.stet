@@ -67,7 +67,7 @@ pub type Holds { all: Set<Hold> = Set() }
 
 pub fn Holds.new() -> Holds { Holds {} }
 
-pub spec fn is_known(holds: Holds, hold: HoldId?) -> Bool {
+spec fn is_known(holds: Holds, hold: HoldId?) -> Bool {
   if hold is some(id) { Int(id) < holds.all.size }
 }
 

@@ -3,7 +3,7 @@ import ./addresses { Heap, Stack }
 import ./arithmetic { BadOperand, Operator, Unrelated }
 import ./code { Format, Instruction, Op, Program, Routine, Site, Static }
 import ./faults { Call, Fault, Need, Stop }
-import ./holds { ArrayField }
+import ./holds { ArrayField, includes, reach_of }
 import ./memory {
   Address, BadUse, Cell, Line, Memory, ObjectId, ObjectSize, Pointer, ends_at, is_live,
   last_touched_at, may_reach, may_write, narrows,
@@ -181,6 +181,9 @@ fn Machine.execute(edit self, program: Program, instruction: Instruction) {
           }
   }
 
+  // A variable's own pointer has no hold.
+  claim if instruction.op is :local(_) { @values.last() is some(:pointer(_, _, none)) }
+
   // This follows each array field that has a place in memory.
   claim if instruction.op is :hold(field) and (old @values).last() is some(given) {
     succeeds and @values.last() is some(made) and is_held(old @memory, @memory, given, made, field)
@@ -206,6 +209,9 @@ fn Machine.execute(edit self, program: Program, instruction: Instruction) {
 
   // Whatever the instruction, an object's bytes change only through a pointer that came from it.
   claim keeps_bytes(old @memory, @memory, written_by(instruction.op, old @values))
+
+  // And then only those that the pointer may reach, so a field's neighbors are safe.
+  claim keeps_unreached(old @memory, @memory, target_of(instruction.op, old @values))
 
   claim begins_and_ends_at(old @memory, @memory, instruction.span.line)
   claim keeps_needed(old self, self)
@@ -423,6 +429,7 @@ fn Machine.free(edit self, line: Line) {
 
 fn Machine.copy_bytes(edit self, line: Line) {
   claim keeps_bytes(old @memory, @memory, written_by(:copy_bytes, old @values))
+  claim keeps_unreached(old @memory, @memory, target_of(:copy_bytes, old @values))
   claim has_same_lives(old @memory, @memory)
   claim copies(old self, self, succeeds, line)
 
@@ -436,6 +443,7 @@ fn Machine.copy_bytes(edit self, line: Line) {
 
 fn Machine.fill(edit self, line: Line) {
   claim keeps_bytes(old @memory, @memory, written_by(:fill, old @values))
+  claim keeps_unreached(old @memory, @memory, target_of(:fill, old @values))
   claim has_same_lives(old @memory, @memory)
   claim fills(old self, self, succeeds, line)
 

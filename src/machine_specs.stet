@@ -54,13 +54,26 @@ spec fn has_same_lives(before: Memory, after: Memory) -> Bool {
   }
 }
 
-// The origin of the pointer that an instruction is given to write through.
-spec fn written_by(op: Op, operands: [Value]) -> ObjectId? {
+// The pointer that an instruction is given to write through.
+spec fn target_of(op: Op, operands: [Value]) -> Value? {
   match op {
-    :initialize(..) if operands is [.., to] => origin_of(to)
-    :store(_) if operands is [.., to, _] => origin_of(to)
-    :copy_bytes | :fill if operands is [.., to, _, _] => origin_of(to)
+    :initialize(..) if operands is [.., to] => to
+    :store(_) if operands is [.., to, _] => to
+    :copy_bytes | :fill if operands is [.., to, _, _] => to
     else => none
+  }
+}
+
+spec fn written_by(op: Op, operands: [Value]) -> ObjectId? {
+  origin_of(try target_of(op, operands))
+}
+
+// Whether each byte of the pointer's own object is as it was, unless the pointer may reach it.
+spec fn keeps_unreached(before: Memory, after: Memory, pointer: Value?) -> Bool {
+  some(:pointer(_, id, hold)) = pointer else return true
+  earlier = before.objects.get(id) else return true
+  after.objects.get(id) is some(later) and every at, cell in earlier.cells {
+    includes(reach_of(before.holds, hold), at, 1) or later.cells.get(at) == cell
   }
 }
 

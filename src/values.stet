@@ -78,8 +78,10 @@ pub proof fn a_pointer_survives_a_copy(
   read_from: memory.Region?,
   holds: Holds,
 ) {
-  claim decode(Value.pointer(address, origin, hold).encode(:pointer), :pointer, read_from, holds)
-    == :pointer(address, origin, hold)
+  spec stored = Value.pointer(address, origin, hold).encode(:pointer)
+  claim if decode(stored, :pointer, read_from, holds) returns loaded {
+    loaded == :pointer(address, origin, hold)
+  }
 }
 
 // Loading bytes and storing them again changes nothing that a program could notice.
@@ -91,8 +93,8 @@ pub proof fn bytes_survive_a_copy(
 ) {
   require cells.size == shape.size()
 
-  claim every at, cell in decode(cells, shape, read_from, holds).encode(shape) {
-    are_alike(cell, cells[at], holds)
+  claim if decode(cells, shape, read_from, holds) returns loaded {
+    every at, cell in cells { are_alike(loaded.encode(shape).get(at), cell, holds) }
   }
 }
 
@@ -156,6 +158,7 @@ pub fn decode(
 ) -> Value {
   require cells.size == shape.size()
 
+  claim never panics except [Set.key_at]  // That looks up a hold by its id.
   claim if result is :mixed(kept, _) { kept.size >= shape.size() }
   claim has_blank(result) == (old cells).any(cell => cell is :blank(..))
   claim has_origin(result) == (old cells).any(cell => cell is :piece(..))
