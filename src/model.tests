@@ -166,7 +166,7 @@ fn Model.take_step(edit self, step: Step, line: Int) {
         fail Invalid { title: "unrelated pointers", block: pointer.block, reasons: ["no origin"] }
       }
 
-      if index == 0 { @pointers[Int(name)] = other }
+      if index == 0 { @pointers[Int(name)].fields = other.fields }
     }
     :set(name, offset, width) => @put(name, offset, List.filled(width.bytes(), Byte.set), line)
     :assign(to, to_offset, from, from_offset, width) =>
