@@ -35,8 +35,8 @@ None.
 - Only a pointer's final address counts, even if it wrapped around. In an array of `int`, `a[1 << 61]`
   is `a[0]`.
 - A report names one array field that the use ran out of, and of fields that lie one inside another,
-  the innermost. A use that's outside the object is put down to the object alone if the field goes on
-  that far, or covers none of the object.
+  the innermost that has any of the object's bytes. A use that's outside the object is put down to the
+  object alone if the field goes on that far, or covers none of the object.
 - A pointer that's moved to address 0 keeps its origin. It equals null, but freeing it stops the run.
 - A pointer with no origin is reported as a "null pointer" if its address is 0 to 4,095, as a field
   of null's would be. The report says how far past null it is.

@@ -14,7 +14,8 @@ for a clean run, 1 if the run was stopped, 2 if it couldn't start, 3 if it left 
 tool can lose the last of it.
 
 The machine has a 1M stack and a 64M heap, which `--stack SIZE` and `--heap SIZE` change. Each byte
-that a program uses takes 16 or more of your computer's.
+that a program uses takes 16 or more of your computer's, and each array field that it uses takes about
+64 more, once for each offset that it's used at.
 
 ## An example
 This is examples/stale.tet. The other programs in that folder each make a different mistake, apart
@@ -94,13 +95,25 @@ Arithmetic is done in 64 bits and wraps around, and a store keeps the low bytes.
 if it's 0 or null. As in C, an array stands for a pointer to its first item, and `"text"` is a
 read-only array of bytes that ends with a 0. Comments begin with `//`.
 
+## Array fields
+A pointer that's made through a structure's array field, as by `s.name`, `&s.name[i]` or
+`&s.rows[i].x`, is *held* to that field. It may go anywhere, but reading or writing any byte outside
+the field stops the run, even inside the same structure. examples/field.tet shows the report.
+
+- The hold lasts as long as the origin does: through arithmetic, casts between pointers, calls and copies.
+- Holds add up. `t.rows[i].name[j]` has to be inside that `name`, inside `rows` and inside the object.
+- A pointer to a whole structure, or to a field that isn't an array, gets no new hold. Nor does a row
+  of an array of arrays. `free`, comparing and subtracting ignore holds.
+- A last field is no exception. Reach the bytes that follow a header in a larger block by
+  `(header + 1) as *byte`, not by a short last array.
+
 ## What stops a run
 | Report | Cause |
 |-|-|
-| out of bounds | Reading or writing outside the object that the pointer came from. A pointer may go anywhere, as long as it isn't used there |
+| out of bounds | Reading or writing outside the object that the pointer came from, or outside an array field that it came through. A pointer may go anywhere, as long as it isn't used there |
 | use after free, use after scope | Using a freed block, or a variable whose `{ }` has ended |
 | double free, invalid free | Freeing anything but null or the start of a live block |
-| null pointer, pointer with no origin | Following null, a number that was cast to a pointer, or a pointer with a byte overwritten, unless by the same byte of another pointer to that object |
+| null pointer, pointer with no origin | Following null, a number that was cast to a pointer, or a pointer with a byte overwritten, unless by the same byte of another pointer that may reach the same bytes of that object |
 | uninitialized value | Branching on one, printing it, or using it as an address, a size, a divisor or a shift. Copying it and computing with it are allowed |
 | unrelated pointers | `<`, `<=`, `>`, `>=` or `-` on pointers from different objects |
 | write to a literal | Changing a `"text"` |
@@ -113,12 +126,14 @@ Tether compiles a program to instructions, and the proofs are about one instruct
 on memory at a time. They hold for each one that doesn't crash the tool.
 
 **Pointers**
-- A read or a write succeeds exactly when all its bytes are inside the pointer's own live object (and,
-  for a write, that isn't a literal). It gets or sets just those bytes, and changes no other object.
-  The same holds for `memfill`, and for both ends of `memcopy`, if the size isn't 0.
+- A read or a write succeeds exactly when all its bytes are inside the pointer's own live object and its
+  hold (and, for a write, the object isn't a literal). It gets or sets just those bytes, and changes no
+  other object. The same goes for `memfill`, and for both ends of `memcopy`, if the size isn't 0.
 - No instruction changes the bytes of an object that stays alive, unless it's given a pointer from
-  that object to write through.
-- Pointer arithmetic never swaps one origin for another, and arithmetic on numbers never gives one.
+  that object to write through, and then only bytes that are inside that pointer's hold.
+- The instruction that holds a pointer to a field leaves it exactly the bytes that it could reach
+  before and that are in the field. What a hold allows never changes afterward.
+- Pointer arithmetic keeps the origin and the hold, and arithmetic on numbers never gives an origin.
   Dropping an origin, as a cast between a pointer and a number does, leaves it in none of the bytes.
 - The check before two initialized pointers are ordered or subtracted stops exactly when their
   origins differ.
@@ -127,8 +142,9 @@ on memory at a time. They hold for each one that doesn't crash the tool.
 - A new variable or block has the size that its instruction asks for and is all uninitialized, and
   creating it changes no other live object's bytes.
 - Copying bytes, directly or by loading and storing them as one type, keeps each one's initialization
-  and origin. So does taking a field of a value or the low bytes of a number. A pointer that's stored
-  and loaded again is the same pointer.
+  and origin, and what its hold allows. So does taking a field of a value or the low bytes of a number.
+  A pointer that's stored and loaded again is the same pointer. Eight bytes make a pointer with an
+  origin exactly when they're in order, have one origin, and have holds that allow the same bytes.
 - Arithmetic on an uninitialized value gives an uninitialized value. The branch instruction stops
   exactly when its condition is uninitialized, and printing stops if an argument is.
 
@@ -151,7 +167,7 @@ on memory at a time. They hold for each one that doesn't crash the tool.
 **Only tested**
 - That a program's text is turned into the right instructions with the right line numbers. That
   includes which variables end at a `}`, `break`, `continue` or `return`, how calls pass values, and
-  where the casts and checks above are applied.
+  where the casts, holds and checks above are applied.
 - That the run ends at the first instruction that fails, and that an instruction adds no entries to
   histories beyond its own reads and writes.
 - Which kind of mistake a stop is called, and all that the reports say and draw, including the printed
@@ -162,8 +178,9 @@ on memory at a time. They hold for each one that doesn't crash the tool.
   are checked as it runs.
 
 Two tests compare the whole tool with plain models, on generated programs. src/model.tests works on
-single bytes of blocks, in straight-line code. src/grown.tests has variables, scopes, loops, calls and
-structures, in whole words. It compares the output, the line and kind of each stop, the chain of
-calls, which objects are drawn, and every entry of their histories. Neither model has addresses.
+single bytes of blocks, in straight-line code, and checks which array field a report names.
+src/grown.tests has variables, scopes, loops, calls, structures and array fields, in whole words.
+It compares the output, the line and kind of each stop, the chain of calls, which objects are
+drawn, and every entry of their histories. Neither model has addresses.
 src/pictures.tests generates bad writes, and checks that live objects don't overlap, which other
 object is drawn, and the bytes and marks inside each box. Only examples check a picture's labels.
