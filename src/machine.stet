@@ -286,13 +286,13 @@ fn number_for(need: Need, value: Value) -> Int {
 
 fn Machine.pop_number(edit self, need: Need) -> Int { number_for(need, @pop()) }
 
-fn pointer_in(value: Value) -> Pointer {
+inline fn pointer_in(value: Value) -> Pointer {
   value.known_pointer() catch blank { fail Fault.uninitialized(blank, :address) }
 }
 
-fn Machine.pop_pointer(edit self) -> Pointer { pointer_in(@pop()) }
+inline fn Machine.pop_pointer(edit self) -> Pointer { pointer_in(@pop()) }
 
-fn Machine.load(edit self, from: Pointer, shape: Shape, line: Line) -> Value {
+inline fn Machine.load(edit self, from: Pointer, shape: Shape, line: Line) -> Value {
   size = shape.size()
   cells = @memory.read(from, size, line)
   object = from.origin else panic("a read needs an origin")
