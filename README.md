@@ -133,7 +133,8 @@ on memory at a time. They hold for each one that doesn't crash the tool.
   that object to write through, and then only bytes that are inside that pointer's hold.
 - The instruction that holds a pointer to a field leaves it exactly the bytes that it could reach
   before and that are in the field. What a hold allows never changes afterward.
-- Pointer arithmetic keeps the origin and the hold, and arithmetic on numbers never gives an origin.
+- Moving a pointer by an initialized count keeps its origin and its hold, and arithmetic on numbers
+  never gives an origin.
   Dropping an origin, as a cast between a pointer and a number does, leaves it in none of the bytes.
 - The check before two initialized pointers are ordered or subtracted stops exactly when their
   origins differ.
@@ -143,8 +144,9 @@ on memory at a time. They hold for each one that doesn't crash the tool.
   creating it changes no other live object's bytes.
 - Copying bytes, directly or by loading and storing them as one type, keeps each one's initialization
   and origin, and what its hold allows. So does taking a field of a value or the low bytes of a number.
-  A pointer that's stored and loaded again is the same pointer. Eight bytes make a pointer with an
-  origin exactly when they're in order, have one origin, and have holds that allow the same bytes.
+  A pointer that's stored and loaded again is the same pointer. Eight bytes that are loaded as a
+  pointer have an origin exactly when they're in order, share that origin, and have holds that allow
+  the same bytes.
 - Arithmetic on an uninitialized value gives an uninitialized value. The branch instruction stops
   exactly when its condition is uninitialized, and printing stops if an argument is.
 
