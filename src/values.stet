@@ -127,7 +127,7 @@ spec fn are_pieces_of(cells: [Cell], id: ObjectId, hold: HoldId?, holds: Holds) 
 
 // The origin and the hold, if these are eight pieces, in order, of pointers that may all reach the
 // same bytes.
-fn origin_in(cells: [Cell], holds: Holds) -> (ObjectId, HoldId?)? {
+inline fn origin_in(cells: [Cell], holds: Holds) -> (ObjectId, HoldId?)? {
   claim if result is some((id, held)) { are_pieces_of(cells, id, held, holds) }
   claim if cells[0] is :piece(_, _, id, held) and are_pieces_of(cells, id, held, holds) {
     result == (id, held)
