@@ -14,6 +14,10 @@ None.
 8. A pointer that came through an array field reads and writes only inside that field, and nothing
    that's done to a pointer lets it reach more than it did.
 9. Copying a pointer never changes what it may reach.
+10. A block that's reported lost was reachable until the step that's named, and is never used or freed
+    afterward.
+11. Every unfreed block is listed in exactly one group, and is called still reachable exactly when it is.
+12. The calls that a report names were really under way.
 
 ## Other rules
 - Globals start uninitialized, unlike C's. Their initializers run in order, before `main`.
@@ -50,7 +54,23 @@ None.
 - A call takes 16 bytes of the stack, and more for its variables and for the values that its caller
   has worked out but not yet used, such as earlier arguments. Each of those takes at least 8.
 - A block counts as unfreed even if a variable still points to it. A stopped run lists no leaks.
-- Unfreed blocks are listed oldest first. The first ten are drawn, and the rest get a line each.
+- An unfreed block is reachable while any byte of a pointer that came from it is in a live variable or
+  global, a reachable block or a waiting value. It's lost at the step that leaves it unreachable.
+- A step is one operation, such as a read, an operator, a store, a `free` or a whole `memcopy`, and it
+  uses up its operands. Variables that end together go newest first, a step each, and a function's end
+  inside its call. Returning from `main` ends its variables, and `exit()` ends nothing.
+- Losses are grouped by their line and the set of lines of the calls under way, in the order of each
+  group's first loss. The start of `main` isn't a call from any line. Heads come first and then the
+  others, each oldest first. Blocks that are still reachable are the last group.
+- A pointer hasn't gone if what's written over it has a byte from the same block, and a value is kept if
+  any of its bytes from that block is stored. So `alloc(N).next = alloc(N);` has one head.
+- If one step both overwrites a block's pointer and uses up another, as `memcopy(&p, p, 8)` does, the
+  entry says that it was overwritten. A block's pointer to itself is never the one that's named.
+- A variable or a head leads to a block through unfreed blocks only, and not through another variable.
+  Globals are older than all variables.
+- Ten leaks are drawn at most: the first of each group, and then the others, both in the report's order.
+  The rest get a line each.
+- In a drawing of a block, "created" and "freed" are each followed by the calls that were under way.
 - A history has one entry for each line and kind of use, in the order that each last happened.
 - A variable ends at the `}`, `break`, `continue` or `return` that leaves its block. A `for` loop's
   own variable ends at the loop's `}`, even after a `break`, unless a `return` leaves the loop.
