@@ -1,5 +1,6 @@
 // Draws one object: what it is, its bytes, and the lines that created, touched and ended it.
 import unicode
+import ./calls { Calls }
 import ./code { Program }
 import ./memory { Cell, Memory, Object, ObjectId, Touch, address_text }
 import ./rows { Row }
@@ -194,6 +195,23 @@ fn touch_text(touch: Touch) -> Text {
     :wrote => "wrote{times} {range}"
     :wrote_blank => "wrote{times} {range} (not all initialized)"
   }
+}
+
+// The innermost call comes first.
+pub fn Scene.call_chain(self, under_way: Calls, indent: Str) -> Text {
+  chain = under_way else return ""
+  var text = ""
+  for at, repeat in reverse chain.shown {
+    if at == 0 and chain.hidden > 0 {
+      text.add("{indent}⋮ {chain.hidden.with_noun("more call")}\n")
+    }
+
+    name = @program.routines[repeat.call.routine].name
+    times = if repeat.times == 1 { "" } else { " ({repeat.times.with_commas()} times)" }
+    text.add("{indent}in {name}, called at line {repeat.call.line}{times}\n")
+  }
+
+  text
 }
 
 fn Scene.history(self, object: Object) -> Text {

@@ -1,5 +1,6 @@
 // The ways that a run can be stopped.
 import ./arithmetic { BadOperand, Unrelated }
+import ./calls { Calls }
 import ./memory { BadUse, Misuse, Use }
 import ./source { Span }
 import ./values { Uninitialized }
@@ -23,11 +24,7 @@ pub type Fault =
   | stack_overflow
   | missing_result
 
-// A function that hasn't returned, and the line that called it.
-pub data Call { routine: Int, line: Int }
-
-// The outermost call is first. It's `main`, unless a global was being initialized.
-pub data Stop { fault: Fault, span: Span, calls: List<Call> }
+pub data Stop { fault: Fault, span: Span, calls: Calls }
 
 pub fn Fault.title(self) -> Str {
   match self {

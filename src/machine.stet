@@ -1,8 +1,9 @@
 // Runs a program until it ends or makes its first invalid move.
 import ./addresses { Heap, Stack }
 import ./arithmetic { BadOperand, Operator, Unrelated }
+import ./calls { Call, CallStack }
 import ./code { Format, Instruction, Op, Program, Routine, Site, Static }
-import ./faults { Call, Fault, Need, Stop }
+import ./faults { Fault, Need, Stop }
 import ./holds { ArrayField, includes, reach_of }
 import ./memory {
   Address, BadUse, Cell, Line, Memory, ObjectId, ObjectSize, Pointer, ends_at, is_live,
@@ -24,7 +25,6 @@ const stack_start = 0x1_0000
 data Local { id: ObjectId, address: Address, top_before: Address }
 
 data Frame {
-  call: Call,
   return_to: Int,
   caller_slot_zero: Int,
   top_before: Address,
@@ -45,6 +45,7 @@ pub type Machine {
   locals: List<Local> = [],
   slot_zero: Int = 0,  // Where the running function's variables begin in `locals`.
   frames: List<Frame> = [],
+  calls: CallStack = CallStack.new(),
   next: Int = 0,  // The instruction to run.
   values: List<Value> = [],
   output: List<u8> = [],  // What the latest instruction printed.
@@ -73,7 +74,7 @@ pub fn Machine.new(capacity: Capacity = Capacity {}, patience: Size = 2) -> Mach
 pub fn Machine.run<E>(edit self, program: Program, print: fn([u8]) fails E) -> Stop? {
   for each in program.statics {
     site = program.sites[each.site]
-    @create_static(each, site) catch fault { return Stop { fault, span: site.span, calls: [] } }
+    @create_static(each, site) catch fault { return Stop { fault, span: site.span, calls: none } }
   }
 
   loop {
@@ -87,7 +88,7 @@ pub fn Machine.run<E>(edit self, program: Program, print: fn([u8]) fails E) -> S
         Fault(other) => other
       }
 
-      return Stop { fault, span: instruction.span, calls: @frames.map(frame => frame.call) }
+      return Stop { fault, span: instruction.span, calls: @calls.now() }
     }
 
     if not @output.is_empty() {
@@ -359,6 +360,11 @@ fn Machine.end_locals(edit self, first: Int, line: Line) {
   }
 }
 
+// No line of the program makes this call, so reports leave it out.
+fn Machine.starts_main(self, routine: Routine) -> Bool {
+  @frames.is_empty() and routine.name == "main"
+}
+
 fn Machine.call(edit self, call: Call, routine: Routine) {
   // The values that the caller is in the middle of using wait on the stack, as on a real machine.
   first_value = @values.size - routine.parameters.size
@@ -367,13 +373,8 @@ fn Machine.call(edit self, call: Call, routine: Routine) {
 
   top_before = @stack.top
   if @stack.reserve(frame_size + waiting, frame_size) is none { fail Fault.stack_overflow }
-  @frames.push(Frame {
-    call,
-    return_to: @next,
-    caller_slot_zero: @slot_zero,
-    top_before,
-    first_value,
-  })
+  if not @starts_main(routine) { @calls.enter(call) }
+  @frames.push(Frame { return_to: @next, caller_slot_zero: @slot_zero, top_before, first_value })
 
   @slot_zero = @locals.size
   @next = routine.entry
@@ -385,6 +386,7 @@ fn Machine.leave(edit self, line: Line) {
   claim begins_and_ends_at(old @memory, @memory, line)
 
   @end_locals(@slot_zero, line)
+  @calls.leave()
   frame = @frames.remove(@frames.size - 1)
   @stack.release_to(frame.top_before)
   @slot_zero = frame.caller_slot_zero

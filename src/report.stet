@@ -1,7 +1,7 @@
 // Explains why a run was stopped or what it left unfreed, and draws the objects that were involved.
 import ./arithmetic { Unrelated }
 import ./drawing { Mark, Scene, bytes_text, range_text }
-import ./faults { Call, Fault, Need, Stop }
+import ./faults { Fault, Need, Stop }
 import ./holds { Placed }
 import ./memory { BadUse, Object, ObjectId, Pointer, address_text }
 import ./values { Uninitialized }
@@ -20,7 +20,7 @@ pub fn stop_report(scene: Scene, stop: Stop) -> Text {
   account = account_of(scene, stop.fault)
   var text = "{scene.source.name}:{stop.span.line}: {stop.fault.title()}\n"
   text.add(scene.source.underline(stop.span))
-  text.add(call_chain(scene, stop.calls))
+  text.add(scene.call_chain(stop.calls, "  "))
   text.add("\n{account.sentences.join("\n")}\n")
   for id, marks in account.marks { text.add("\n{scene.draw(id, marks)}") }
   text
@@ -45,32 +45,6 @@ pub fn leak_report(scene: Scene) -> Text? {
 fn total(scene: Scene, unfreed: [ObjectId]) -> Text {
   size = unfreed.sum(id => scene.memory.object(id).size)
   "{unfreed.size.with_noun("unfreed block")}, of {bytes_text(size)} in all"
-}
-
-const max_chain_lines = 10
-
-// The innermost call comes first.
-fn call_chain(scene: Scene, calls: [Call]) -> Text {
-  begins_with_main =
-    calls.first() is some(call) and scene.program.routines[call.routine].name == "main"
-  inner_first = calls[Int(begins_with_main)..].reversed()
-  repeats = inner_first.chunks_by(call => call)
-
-  var text = ""
-  for at, same in repeats {
-    if at == max_chain_lines - 1 and repeats.size > max_chain_lines {
-      hidden = repeats[at..repeats.size - 1].sum(each => each.size)
-      text.add("  ⋮ {hidden.with_noun("more call")}\n")
-    }
-
-    if max_chain_lines - 1 <= at < repeats.size - 1 { continue }
-    times = if same.size == 1 { "" } else { " ({same.size.with_commas()} times)" }
-    text.add(
-      "  in {scene.program.routines[same[0].routine].name}, called at line {same[0].line}{times}\n"
-    )
-  }
-
-  text
 }
 
 fn account_of(scene: Scene, fault: Fault) -> Account {
