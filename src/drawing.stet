@@ -220,5 +220,7 @@ fn Scene.history(self, object: Object) -> Text {
   if object.ended is some(line) { events.push((line, ending(object))) }
 
   columns = events.map(((line, what)) => ["  line {line}", what, @source.excerpt(line)].list())
-  unicode.format_table(columns, [:left, :left, :left])
+  var text = unicode.format_table(columns, [:left, :left, :left])
+  text.insert(text.find_or_end('\n') + 1, @call_chain(object.created_in, "    "))
+  text + @call_chain(object.ended_in, "    ")
 }

@@ -3,7 +3,7 @@
 // Each new statement goes where the run passes. If that makes the program invalid, the reports are
 // compared and it's left out again. So the programs get long, and each one is stopped in many ways.
 import random { Rng }
-import ./helpers { Run, run }
+import ./helpers { Run, calls_in, run }
 import ./machine { Machine }
 import ./sketch { Expr, Field, Held, Line, Name, Place, Routine, after, source_of }
 import ./sketch_model { Invalid, Model }
@@ -216,10 +216,7 @@ fn first_program() -> List<Line> {
 
 // The chain of calls in a report, with its repeats written out.
 fn reported_calls(report: Str) -> List<Text> {
-  report.lines().filter_map(line => line.strip_prefix("  in ")).flat_map(line => {
-    (call, repeats) = line.cut_text(" (")
-    List.filled(repeats?.cut(' ').0.to_int() else 1, "in {call}")
-  })
+  report.lines().filter(line => line.starts_with("  in ")).flat_map(line => calls_in(line))
 }
 
 // Forgetting ended objects mustn't change anything, however often it's done.

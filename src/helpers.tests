@@ -36,6 +36,12 @@ fn is_heading(line: Str) -> Bool {
     and ["block #", "variable `", "global `", "the string on "].any(s => line.starts_with(s))
 }
 
+// One line of a chain of calls, with its repeats written out.
+pub fn calls_in(line: Str) -> List<Text> {
+  (call, repeats) = line.trim().cut_text(" (")
+  List.filled(repeats?.cut(' ').0.to_int() else 1, "{call}")
+}
+
 // An object in a report, with the entries of its history, such as "line 3: wrote bytes 0-7". A leak
 // that's only listed has one entry, such as "created at line 2, never touched".
 pub data Reported { name: Text, history: List<Text> }
@@ -50,6 +56,8 @@ pub fn Run.objects(self) -> List<Reported> {
     } else if line.starts_with("  line ") {
       columns = line.split_text("  ").filter(column => not column.is_blank())
       objects[objects.size - 1].history.push("{columns[0]}: {columns[1].trim()}")
+    } else if line.starts_with("    in ") {
+      objects[objects.size - 1].history.append(calls_in(line))
     }
   }
 

@@ -409,7 +409,7 @@ fn Machine.allocate(edit self, site: Int, item_size: ObjectSize, line: Line) {
   size = count * item_size
   address = @heap.reserve(size) else fail Fault.out_of_memory
   @blocks_made += 1
-  id = @memory.create(:block(@blocks_made), site, address, size, line)
+  id = @memory.create(:block(@blocks_made), site, address, size, line, @calls.now())
   @values.push(:pointer(address, id, none))
 }
 
@@ -425,7 +425,7 @@ fn Machine.free(edit self, line: Line) {
 
   pointer = @pop_pointer()
   if pointer.address == 0 and pointer.origin is none { return }
-  id = @memory.free(pointer, line)
+  id = @memory.free(pointer, line, @calls.now())
   @heap.release(@memory.object(id).address, @memory.object(id).size)
 }
 

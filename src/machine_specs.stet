@@ -15,7 +15,7 @@ spec fn ends_variables(before: Machine, after: Machine, first: Int, line: Line) 
       if at < first {
         after.locals.get(at) == local
       } else {
-        ends_at(before.memory, after.memory, local.id, line)
+        ends_at(before.memory, after.memory, local.id, line, none)
       }
     })
     and every id: ObjectId {
@@ -148,7 +148,9 @@ spec fn frees(before: Machine, after: Machine, succeeded: Bool, line: Line) -> B
   given = before.values.last() else return true
   if given is :pointer(address, id, _) {
     succeeded == (is_unfreed(before.memory, id) and before.memory.objects[id].address == address)
-      and if succeeded { ends_at(before.memory, after.memory, id, line) }
+      and if succeeded {
+        ends_at(before.memory, after.memory, id, line, after.memory.objects[id].ended_in)
+      }
   } else {
     succeeded == (not has_blank(given) and every at in 0..8 { cell_at(given, at)?.byte() == 0 })
       and identical(after.memory, before.memory)

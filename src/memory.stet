@@ -2,6 +2,7 @@
 //
 // Bytes are found by a pointer's origin, and never by its address. The address only says where in
 // that one object to look.
+import ./calls { Calls }
 import ./holds { ArrayField, HoldId, Holds, Reach, includes, keeps_holds, reach_of }
 
 // Ids are never used twice, so an old pointer can't be mistaken for a pointer to a new object.
@@ -68,6 +69,10 @@ pub data Object {
   created: Line,
   ended: Line? = none,
   touches: List<Touch> = [],  // The most recent is last.
+
+  // The calls that were under way when it was created and ended. They're only kept for a block.
+  created_in: Calls = none,
+  ended_in: Calls = none,
 }
 
 pub type Misuse =
@@ -194,9 +199,15 @@ pub spec fn rest_is_unchanged(before: Memory, after: Memory, pointer: Pointer, s
 }
 
 // Whether the object has ended at this line, with all else that's known about it but its bytes.
-pub spec fn ends_at(before: Memory, after: Memory, id: ObjectId, line: Line) -> Bool {
+pub spec fn ends_at(
+  before: Memory,
+  after: Memory,
+  id: ObjectId,
+  line: Line,
+  ended_in: Calls,
+) -> Bool {
   before.objects.get(id) is some(earlier)
-    and after.objects.get(id) == Object { ..earlier, cells: [], ended: line }
+    and after.objects.get(id) == Object { ..earlier, cells: [], ended: line, ended_in }
 }
 
 // Whether the latest entry in the history of the pointer's own object has this line.
@@ -270,10 +281,19 @@ pub fn Memory.create(
   address: Address,
   size: ObjectSize,
   line: Line,
+  created_in: Calls = none,
 ) -> ObjectId {
   claim not (old @objects).has(result) and is_live(self, result)
-  claim @objects[result]
-    == Object { kind, site, address, size, cells: @objects[result].cells, created: line }
+  claim @objects[result] == Object {
+    kind,
+    site,
+    address,
+    size,
+    cells: @objects[result].cells,
+    created: line,
+    created_in,
+  }
+
   claim @objects[result].cells.size == size
   claim every at, cell in @objects[result].cells {
     cell is :blank(source, offset) and source == result and offset == at
@@ -284,7 +304,7 @@ pub fn Memory.create(
   id = ObjectId(@next_id)
   cells = List.filled_by(size, offset => Cell.blank(id, u32(offset)))
   @next_id += 1
-  @objects[id] = Object { kind, site, address, size, cells, created: line }
+  @objects[id] = Object { kind, site, address, size, cells, created: line, created_in }
   id
 }
 
@@ -473,7 +493,7 @@ pub fn Memory.fill(edit self, to: Pointer, cell: Cell, size: Size, line: Line) {
 }
 
 // Returns the block that was freed.
-pub fn Memory.free(edit self, pointer: Pointer, line: Line) -> ObjectId {
+pub fn Memory.free(edit self, pointer: Pointer, line: Line, ended_in: Calls = none) -> ObjectId {
   claim succeeds
     == (pointer.origin is some(own)
       and (old @objects).get(own) is some(object)
@@ -481,7 +501,7 @@ pub fn Memory.free(edit self, pointer: Pointer, line: Line) -> ObjectId {
       and object.ended is none
       and object.address == pointer.address)
   claim if succeeds {
-    pointer.origin == result and ends_at(old self, self, result, line)
+    pointer.origin == result and ends_at(old self, self, result, line, ended_in)
   }
 
   claim if fails { identical(self, old self) }
@@ -489,21 +509,22 @@ pub fn Memory.free(edit self, pointer: Pointer, line: Line) -> ObjectId {
 
   id = origin_for(:free, pointer, 0)
   @object(id).check(:free, pointer, 0, @holds)
-  @end(id, line)
+  @end(id, line, ended_in)
   id
 }
 
 // Ends an object's life. Its history stays, for any pointer that still remembers it.
-pub fn Memory.end(edit self, id: ObjectId, line: Line) {
+pub fn Memory.end(edit self, id: ObjectId, line: Line, ended_in: Calls = none) {
   proved require is_live(self, id)
 
-  claim ends_at(old self, self, id, line)
+  claim ends_at(old self, self, id, line, ended_in)
   claim every other: ObjectId {
     other == id or @objects.get(other) == (old @objects).get(other)
   }
 
   edit object = @objects.get(id) else panic("a live object is kept")
   object.ended = line
+  object.ended_in = ended_in
   object.cells = []
 }
 

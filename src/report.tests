@@ -460,3 +460,48 @@ test "a use that's inside its field but outside the object is put down to the ob
   use = each("((t as *byte + 23) as *Row).name[1]", "t[1].rows[0].name[0]")
   expect bounds_reason(use) == "That object has 24 bytes, and this starts at offset 24."
 }
+
+test "a block's history has the calls that created and freed it" {
+  ended = run(`
+    struct N { v: int, next: *N }
+    fn make(next: *N) -> *N { var n = alloc(N); n.v = 1; n.next = next; return n; }
+    fn destroy(n: *N) { free(n); }
+    fn main() {
+      var a = make(null);
+      var b = a;
+      destroy(a);
+      print("once");
+      destroy(b);
+    }
+    `)
+  expect ended.printed == "once\n" and ended.report.starts_with("a.tet:3: double free\n")
+  expect ended.report.cut_text("┘\n").1 == `
+      line 2  created                      fn make(next: *N) -> *N { var n = alloc(N); n.v = 1; n.next…
+        in make, called at line 5
+      line 2  wrote 2 times in bytes 0-15  fn make(next: *N) -> *N { var n = alloc(N); n.v = 1; n.next…
+      line 3  freed                        fn destroy(n: *N) { free(n); }
+        in destroy, called at line 7
+
+    `
+}
+
+test "the calls in a history are shortened as a stop's are" {
+  depth = each(0, 7, 8, 9, 500)
+  report = report_on(
+    `
+      fn last(n: int) { if n { last(n - 1); } var p = alloc(int); free(p); *p = 1; }
+      fn even(n: int) { if n { odd(n - 1); } last(3); }
+      fn odd(n: int) { if n { even(n - 1); } last(3); }
+      fn main() { even(DEPTH); }
+      `.replace("DEPTH", "{depth}")
+  )
+  chain = report.cut_text("\n\n").0.lines()[3..].map(line => "  {line}\n").join("")
+  expect chain.starts_with("    in last, called at line 1 (3 times)\n")
+  expect chain.contains("more call") == (depth > 7)
+  expect report.contains("\n{chain}  line 1  freed") and report.ends_with(chain)
+}
+
+test "a variable's history has no calls" {
+  ended = run("fn f() -> *int \{ var x: int; return &x; }\nfn main() \{ *f() = 1; }")
+  expect ended.objects()[0].history == ["line 1: created", "line 1: out of scope"]
+}

@@ -15,8 +15,10 @@ data Object {
   name: Text,
   words: List<Word>,
   created: Int,
+  created_in: List<Text>,
   uses: List<Use> = [],
   ended: Int? = none,
+  freed_in: List<Text> = [],
 }
 
 fn Object.is_block(self) -> Bool { @name.starts_with("block") }
@@ -292,7 +294,7 @@ fn is_before(left: Value, right: Value, line: Int) -> Value {
 fn Model.create(edit self, name: Str, size: Int, line: Int) -> Int {
   object = @objects.size
   words = List.filled_by(size, index => Word.unset(Spot { object, index }))
-  @objects.push(Object { name, words, created: line })
+  @objects.push(Object { name, words, created: line, created_in: @calls })
   object
 }
 
@@ -364,6 +366,7 @@ fn Model.free(edit self, pointer: Value, line: Int) {
   }
 
   @objects[spot.object].ended = line
+  @objects[spot.object].freed_in = @calls
 }
 
 // The line that ended the object, if any has.
@@ -392,6 +395,7 @@ fn Use.is_like(self, other: Use) -> Bool {
 
 fn Object.drawing(self) -> Reported {
   var history: List<Text> = ["line {@created}: created"]
+  if @is_block() { history.extend(@created_in) }
   for at, use in @uses {
     if @uses[at + 1..].any(later => later.is_like(use)) { continue }
     alike = @uses.filter(each => each.is_like(use))
@@ -403,7 +407,7 @@ fn Object.drawing(self) -> Reported {
   }
 
   if @ended is some(line) { history.push("line {line}: {@ending()}") }
-  Reported { name: @name, history }
+  Reported { name: @name, history: history + @freed_in }
 }
 
 fn Object.listing(self) -> Reported {
