@@ -54,6 +54,16 @@ pub fn Cell.mentions(self) -> ObjectId? {
   }
 }
 
+// The origins of the pointers that have any byte among these.
+pub fn origins_in(cells: [Cell]) -> List<ObjectId> {
+  var origins = List<ObjectId>()
+  for cell in cells {
+    if cell is :piece(_, _, origin, _) and origins.last() != origin { origins.push(origin) }
+  }
+
+  origins
+}
+
 pub type Kind = block(number: Int) | local | global | literal
 pub type Action = read | wrote | wrote_blank
 
@@ -74,6 +84,9 @@ pub data Object {
   created_in: Calls = none,
   ended_in: Calls = none,
 }
+
+pub fn Object.is_unfreed(self) -> Bool { @kind is :block(_) and @ended is none }
+pub fn Object.is_live_variable(self) -> Bool { @kind is :local | :global and @ended is none }
 
 pub type Misuse =
   | null_pointer
@@ -581,5 +594,5 @@ pub fn Memory.unfreed(self) -> List<ObjectId> {
 
   claim are_oldest_first(result)
 
-  @objects.keys().filter(id => @object(id).kind is :block(_) and @object(id).ended is none)
+  @objects.keys().filter(id => @object(id).is_unfreed())
 }

@@ -236,6 +236,15 @@ pub fn Value.add_mentions(self, edit objects: Set<ObjectId>) {
   }
 }
 
+// The origins of the pointers that have any byte in this value.
+pub fn Value.origins(self) -> List<ObjectId> {
+  match self {
+    :number(_) => []
+    :pointer(_, origin, _) => [origin]
+    :mixed(cells, _) => memory.origins_in(cells)
+  }
+}
+
 pub fn Value.first_blank(self) -> Uninitialized? {
   claim (result is not none) == has_blank(self)
 
