@@ -38,6 +38,19 @@ pub type Op =
   | print(List<Format>, ends_line: Bool)  // a value for each format
   | exit
 
+// A call pops none, since its arguments wait until they're stored in the parameters.
+pub fn Op.operands_popped(self) -> Size {
+  match self {
+    :push(_) | :duplicate | :local(_) | :static(_) | :check_related | :jump(_) => 0
+    :declare(_) | :end_locals(_) | :call(_) | :leave | :missing_result | :exit => 0
+    :discard | :load(_) | :part_of(..) | :hold(_) | :drop_origin | :jump_unless(_) => 1
+    :allocate(_) | :free => 1
+    :initialize(..) | :store(_) | :binary(_) | :advance(_) => 2
+    :copy_bytes | :fill => 3
+    :print(formats, _) => formats.size
+  }
+}
+
 pub data Instruction { op: Op, span: Span }
 
 // A place in the text that makes objects, with what a report needs to describe them. An `alloc`

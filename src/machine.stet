@@ -7,12 +7,15 @@ import ./faults { Fault, Need, Stop }
 import ./holds { ArrayField, includes, reach_of }
 import ./memory {
   Address, BadUse, Cell, Line, Memory, ObjectId, ObjectSize, Pointer, ends_at, is_live,
-  last_touched_at, may_reach, may_write, narrows,
+  last_touched_at, may_reach, may_write, narrows, origins_in,
 }
+import ./source { Span }
+import ./trail { Cause, Gone, Holder, Trail }
 import ./values {
   Shape, Uninitialized, Value, are_alike, cell_at, has_blank, has_origin, origin_of, refers_to,
 }
 
+part machine_retrace
 part machine_specs
 
 // How many bytes the machine has.
@@ -36,6 +39,7 @@ const frame_size = 16
 
 pub type Machine {
   pub readonly memory: Memory = Memory.new(),
+  capacity: Capacity,
   stack: Stack,
   heap: Heap,
   blocks_made: Int = 0,
@@ -64,6 +68,7 @@ pub type Machine {
 // 0, they're forgotten at every chance.
 pub fn Machine.new(capacity: Capacity = Capacity {}, patience: Size = 2) -> Machine {
   Machine {
+    capacity,
     patience,
     stack: Stack.new(stack_start, capacity.stack),
     heap: Heap.new(stack_start + capacity.stack, capacity.heap),
@@ -72,6 +77,16 @@ pub fn Machine.new(capacity: Capacity = Capacity {}, patience: Size = 2) -> Mach
 
 // Returns none after a normal exit.
 pub fn Machine.run<E>(edit self, program: Program, print: fn([u8]) fails E) -> Stop? {
+  @run_watched(program, print, (edit _machine, _) => {})
+}
+
+// `watch` is called before each instruction.
+fn Machine.run_watched<E>(
+  edit self,
+  program: Program,
+  print: fn([u8]) fails E,
+  watch: fn(edit Machine, Instruction),
+) -> Stop? {
   for each in program.statics {
     site = program.sites[each.site]
     @create_static(each, site) catch fault { return Stop { fault, span: site.span, calls: none } }
@@ -80,6 +95,7 @@ pub fn Machine.run<E>(edit self, program: Program, print: fn([u8]) fails E) -> S
   loop {
     instruction = program.code[@next]
     if instruction.op is :exit { return none }
+    watch(edit self, instruction)
     @next += 1
     @execute(program, instruction) catch e {
       fault: Fault = match e {

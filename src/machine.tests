@@ -401,3 +401,30 @@ test "an index so large that the address wraps around can land back in its own o
 test "a print that's stopped prints none of its arguments" {
   expect in_main(`var x: int; write(1); print("x is ", x);`) == "1[1: uninitialized value]"
 }
+
+test "a second run finds where the last pointer to each block went, and ends as the first did" {
+  program = compiler.compile(`
+    fn f(n: int) { if n { f(n - 1); return; }
+      var p = alloc(int);
+    }
+    fn main() {
+      var p = alloc(*int);
+      *p = alloc(int);
+      *p = alloc(int) + 1;
+      free(p);
+      f(2);
+      print(alloc(int));
+    }
+    `)
+  var machine = Machine.new()
+  expect machine.run(program, _ => {}) is none
+  first = machine.memory
+  trail = machine.retrace(program, Set.of(first.unfreed()))
+  expect machine.memory == first
+
+  drops = first.unfreed().map(id => trail.last_drops[id])
+  expect drops.map(drop => "{drop.step.span.line} {drop.step.call_lines}")
+    == ["7 []", "8 []", "3 [1, 9]", "10 []"]
+  expect drops.map(drop => drop.cause)
+    is [:overwritten(_), :holder_ended(_), :holder_ended(_), :not_kept]
+}
