@@ -2,7 +2,7 @@
 import unicode
 import ./calls { Calls }
 import ./code { Program }
-import ./memory { Cell, Memory, Object, ObjectId, Touch, address_text }
+import ./memory { Cell, Kind, Memory, Object, ObjectId, Touch, address_text }
 import ./rows { Row }
 import ./source { Source }
 import ./types { Type }
@@ -16,11 +16,15 @@ pub data Mark { start: i128, end: i128, note: Text }
 
 pub fn Scene.name(self, id: ObjectId) -> Text {
   object = @memory.object(id)
-  match object.kind {
+  @name_of(object.kind, object.site)
+}
+
+pub fn Scene.name_of(self, kind: Kind, site: Int) -> Text {
+  match kind {
     :block(number) => "block #{number}"
-    :local => "variable `{@program.sites[object.site].name}`"
-    :global => "global `{@program.sites[object.site].name}`"
-    :literal => "the string on line {object.created}"
+    :local => "variable `{@program.sites[site].name}`"
+    :global => "global `{@program.sites[site].name}`"
+    :literal => "the string on line {@program.sites[site].span.line}"
   }
 }
 
@@ -44,13 +48,15 @@ fn Scene.heading(self, id: ObjectId) -> Text {
   "{@name(id)}: {@type_of(object).spelling()}, {place}{state}"
 }
 
-pub fn Scene.draw(self, id: ObjectId, marks: [Mark]) -> Text {
+// `fate` says what became of a leaked block.
+pub fn Scene.draw(self, id: ObjectId, marks: [Mark], fate: Str? = none) -> Text {
   object = @memory.object(id)
-  "{@heading(id)}\n{@picture(object, marks)}{@history(object)}"
+  caption = if fate is some(text) { "  {text}\n" } else { "" }
+  "{@heading(id)}\n{caption}{@picture(object, marks)}{@history(object)}"
 }
 
 // One line in place of a drawing.
-pub fn Scene.summary(self, id: ObjectId) -> Text {
+pub fn Scene.summary(self, id: ObjectId, fate: Str) -> Text {
   object = @memory.object(id)
   var lines = object.touches.map(touch => touch.line).sorted()
   lines.dedup()
@@ -61,7 +67,7 @@ pub fn Scene.summary(self, id: ObjectId) -> Text {
     else => "touched at lines {numbers}"
   }
 
-  "{@heading(id)}, created at line {object.created}, {touched}\n"
+  "{@heading(id)}, created at line {object.created}, {touched}; {fate}\n"
 }
 
 // A line of a picture. The middle has room for eight bytes and the box's sides.

@@ -250,7 +250,8 @@ fn compare_stop(lines: [Line], model: Model, invalid: Invalid) {
 fn compare_exit(lines: [Line], model: Model) {
   text = source_of(lines)
   ended = run_twice(text)
-  expect (ended.printed, ended.objects(), text) == (model.printed, model.leaks(), text)
+  expect (ended.printed, (ended.outline(), ended.objects()), text)
+    == (model.printed, model.leaks(), text)
   expect ended.report.is_empty() or ended.report.starts_with("a.tet: memory leak: ")
 }
 

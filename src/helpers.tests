@@ -23,12 +23,32 @@ pub fn run(text: Str, take machine: Machine = Machine.new()) -> Run {
   program = compiler.compile(text)
   var printed = ""
   ending = machine.run(program, bytes => printed.add(bytes.utf8_lossy()))
-  scene = Scene { source: Source.new("a.tet", text), program, memory: machine.memory }
+  source = Source.new("a.tet", text)
   if ending is some(stop) {
+    scene = Scene { source, program, memory: machine.memory }
     return Run { printed, report: report.stop_report(scene, stop) }
   }
 
-  Run { printed, report: report.leak_report(scene) else "" }
+  leaks = machine.find_leaks(program)
+  scene = Scene { source, program, memory: machine.memory }
+  Run { printed, report: report.leak_report(scene, leaks) else "" }
+}
+
+// Just the headings and calls of a leak report's groups, and entries such as "#2 lost with
+// block #1".
+pub fn Run.outline(self) -> List<Text> {
+  var outline = List<Text>()
+  lines = @report.lines()
+  for at, line in lines {
+    if line.strip_prefix("block ") is some(rest) {
+      fate = line.cut_text("; ").1 else lines[at + 1].trim()
+      outline.push("{rest.cut(':').0} {fate}")
+    } else if ["lost at ", "still reachable", "  in "].any(start => line.starts_with(start)) {
+      outline.push(line.trim())
+    }
+  }
+
+  outline
 }
 
 fn is_heading(line: Str) -> Bool {
@@ -50,7 +70,7 @@ pub fn Run.objects(self) -> List<Reported> {
   var objects = List<Reported>()
   for line in @report.lines() {
     if is_heading(line) {
-      listed = line.cut_text(", created at ").1
+      listed = line.cut_text("; ").0.cut_text(", created at ").1
       history: List<Text> = if listed is some(rest) { ["created at {rest}"] } else { [] }
       objects.push(Reported { name: line.cut(':').0, history })
     } else if line.starts_with("  line ") {

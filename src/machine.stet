@@ -5,10 +5,12 @@ import ./calls { Call, CallStack }
 import ./code { Format, Instruction, Op, Program, Routine, Site, Static }
 import ./faults { Fault, Need, Stop }
 import ./holds { ArrayField, includes, reach_of }
+import ./leaks { Leaks }
 import ./memory {
   Address, BadUse, Cell, Line, Memory, ObjectId, ObjectSize, Pointer, ends_at, is_live,
   last_touched_at, may_reach, may_write, narrows, origins_in,
 }
+import ./reachability { roots }
 import ./source { Span }
 import ./trail { Cause, Gone, Holder, Trail }
 import ./values {

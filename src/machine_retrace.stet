@@ -2,8 +2,14 @@
 // input, so it does just what it did before, and a run that loses nothing pays nothing for this.
 part of machine
 
-// Call this after a normal exit. The machine starts again, so that the two runs don't need memory
-// at once, and it ends up as it was.
+// Call this after a normal exit.
+pub fn Machine.find_leaks(edit self, program: Program) -> Leaks {
+  lost = leaks.lost_blocks(@memory, roots(@memory, @values))
+  trail = if lost.is_empty() { Trail.new(Set()) } else { @retrace(program, Set.of(lost)) }
+  leaks.explain(@memory, roots(@memory, @values), trail.last_drops)
+}
+
+// The machine starts again, so that the two runs don't need memory at once. It ends up as it was.
 fn Machine.retrace(edit self, program: Program, take watched: Set<ObjectId>) -> Trail {
   var trail = Trail.new(watched)
   self = Machine.new(@capacity, @patience)

@@ -5,6 +5,7 @@
 import cli
 import io
 import settings
+import ./code { Program }
 import ./compiler
 import ./drawing { Scene }
 import ./faults
@@ -65,7 +66,7 @@ fn run(options: Options) -> Exit {
   var machine = Machine.new(options.capacity()), exit = Exit.clean
   io.with_stdout(print => {
     ending = machine.run(program, print)
-    exit = conclude(Scene { source, program, memory: machine.memory }, ending)
+    exit = conclude(source, program, edit machine, ending)
   }) catch e {
     return finish(:lost_output, "tether: output was lost: {e}")
   }
@@ -73,10 +74,15 @@ fn run(options: Options) -> Exit {
   exit
 }
 
-fn conclude(scene: Scene, ending: faults.Stop?) -> Exit {
-  if ending is some(stop) { return finish(:stopped, report.stop_report(scene, stop)) }
-  if report.leak_report(scene) is some(leaks) { return finish(:leaked, leaks) }
-  :clean
+fn conclude(source: Source, program: Program, edit machine: Machine, ending: faults.Stop?) -> Exit {
+  if ending is some(stop) {
+    scene = Scene { source, program, memory: machine.memory }
+    return finish(:stopped, report.stop_report(scene, stop))
+  }
+
+  leaks = machine.find_leaks(program)
+  scene = Scene { source, program, memory: machine.memory }
+  if report.leak_report(scene, leaks) is some(text) { finish(:leaked, text) } else { :clean }
 }
 
 fn main() -> u8 {

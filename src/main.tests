@@ -43,16 +43,20 @@ test "unfreed blocks are listed at a normal exit, even those that can still be r
     `
   ended = tether(program)
   expect ended.exit_code == 3 and ended.stdout == "done\n"
-  expect ended.stderr == `
+  expect ended.stderr == """
     a.tet: memory leak: the program ended with 3 unfreed blocks, of 12 bytes in all
 
+    still reachable: 3 blocks, 12 bytes
+
     block #1: i32, 4 bytes at 0x110020
+      reachable from global `kept`
                ┌─────────────────────────┐
       0x110020 │ ?? ?? ?? ??             │ uninitialized
                └─────────────────────────┘
       line 1  created  var kept = alloc(i32);
 
     block #3: *byte, 8 bytes at 0x110030
+      reachable from variable `list`
                ┌─────────────────────────┐
       0x110030 │ 40 00 11 00 00 00 00 00 │ → block #4
                └─────────────────────────┘
@@ -60,11 +64,12 @@ test "unfreed blocks are listed at a normal exit, even those that can still be r
       line 5  wrote bytes 0-7  *list = alloc(byte, 0);
 
     block #4: [0]byte, 0 bytes at 0x110040
+      reachable from variable `list`
        ┌─────────────────────────┐
        └─────────────────────────┘
       line 5  created  *list = alloc(byte, 0);
 
-    `
+    """
 }
 
 test "of many leaks, the first are drawn, and each is listed once" with scenarios {
@@ -72,7 +77,8 @@ test "of many leaks, the first are drawn, and each is listed once" with scenario
   for number in 1..=12 { expect ended.stderr.count("block #{number}:") == 1 }
   expect ended.stderr.count("┌") == 10
   expect ended.stderr.ends_with(
-    "\nblock #12: int, 8 bytes at 0x1100b0, created at line 2, touched at line 2\n"
+    "\nblock #12: int, 8 bytes at 0x1100b0, created at line 2, touched at line 2; "
+      + "lost when its pointer was a value that wasn't kept\n"
   )
 }
 

@@ -1,6 +1,7 @@
 // Compares the whole tool with a plain model of SPEC.md, on generated programs. The model has no
 // addresses: a pointer is a block, an offset and the array fields that it came through.
 import ./helpers { Run, outcome, run }
+import ./leak_model { Graph, Ledger, Node }
 
 type Name = a | b | c
 type Offset = Int where -2 <= it <= 17
@@ -185,6 +186,46 @@ fn Model.take_step(edit self, step: Step, line: Int) {
   }
 }
 
+// The blocks come first, and then the variables.
+fn Model.graph(self, variables_in_scope: Int = 3) -> Graph {
+  var nodes = List<Node>()
+  for at, block in @blocks {
+    points_to =
+      block.bytes.filter_map(byte => if byte is :of_pointer(to, _) { to.block } else { none })
+    nodes.push(Node {
+      name: "block #{at + 1}",
+      size: block.bytes.size,
+      is_live: block.freed is none,
+      points_to,
+    })
+  }
+
+  for at, pointer in @pointers {
+    name = "variable `{Name.all[at].name}`"
+    nodes.push(Node { name, size: 8, is_live: at < variables_in_scope, points_to: [pointer.block] })
+  }
+
+  Graph { nodes }
+}
+
+// No step here has a value that's the only pointer to its block.
+fn pointers_gone(before: Graph, after: Graph) -> Map<Int, Text> {
+  var gone = Map<Int, Text>()
+  for earlier in before.nodes.filter(node => node.is_live) {
+    later = after.nodes.first_where(node => node.name == earlier.name) else panic("it's kept")
+    for block in earlier.points_to {
+      if not later.is_live { gone[block] = leak_model.ended_with(later.name) }
+      if not later.points_to.has(block) { gone[block] = leak_model.overwritten_in(later.name) }
+    }
+  }
+
+  gone
+}
+
+fn add_step(edit ledger: Ledger, before: Graph, after: Graph, line: Int) {
+  ledger.add_step(after, pointers_gone(before, after), line, [])
+}
+
 fn program_of(lines: [Text]) -> Text { "fn main() \{ {lines.join("\n")}\n}\n{structures}" }
 
 // Each block in the report, with the lines that it names for that block.
@@ -212,6 +253,7 @@ test "the machine agrees with a plain model" (steps: List<Step>) {
     pointers: List.filled_by(3, block => Target { block, offset: 0 }),
   }
 
+  var ledger = Ledger.new()
   for step in steps {
     var next = model
     next.take_step(step, lines.size + 1) catch e {
@@ -230,15 +272,19 @@ test "the machine agrees with a plain model" (steps: List<Step>) {
       continue
     }
 
+    add_step(edit ledger, model.graph(), next.graph(), lines.size + 1)
     model = next
     lines.push(step.source())
   }
 
-  var leaks = List<(Int, Set<Int>)>()
-  for index, block in model.blocks {
-    if block.freed is none { leaks.push((index + 1, block.lines())) }
+  for in_scope in reverse 0..3 {
+    add_step(edit ledger, model.graph(in_scope + 1), model.graph(in_scope), lines.size + 1)
   }
 
+  expected = ledger.report(model.graph(0))
+  ended = run(program_of(lines))
   expect outcome(program_of(lines)) == ""
-  expect reported_blocks(run(program_of(lines))) == leaks
+  expect ended.outline() == expected.outline
+  expect reported_blocks(ended)
+    == expected.blocks.map(((at, _)) => (at + 1, model.blocks[at].lines()))
 }

@@ -1,9 +1,13 @@
 // Explains why a run was stopped or what it left unfreed, and draws the objects that were involved.
 import ./arithmetic { Unrelated }
+import ./calls { Calls }
 import ./drawing { Mark, Scene, bytes_text, range_text }
 import ./faults { Fault, Need, Stop }
 import ./holds { Placed }
+import ./leaks { Fate, Leak, Leaks }
 import ./memory { BadUse, Object, ObjectId, Pointer, address_text }
+import ./source { Span }
+import ./trail { Step }
 import ./values { Uninitialized }
 
 // What a report says, and the objects that it draws, in order.
@@ -19,27 +23,63 @@ fn Account.mark(edit self, region: memory.Region, note: Str) {
 pub fn stop_report(scene: Scene, stop: Stop) -> Text {
   account = account_of(scene, stop.fault)
   var text = "{scene.source.name}:{stop.span.line}: {stop.fault.title()}\n"
-  text.add(scene.source.underline(stop.span))
-  text.add(scene.call_chain(stop.calls, "  "))
+  text.add(whereabouts(scene, stop.span, stop.calls))
   text.add("\n{account.sentences.join("\n")}\n")
   for id, marks in account.marks { text.add("\n{scene.draw(id, marks)}") }
   text
 }
 
+fn whereabouts(scene: Scene, span: Span, under_way: Calls) -> Text {
+  scene.source.underline(span) + scene.call_chain(under_way, "  ")
+}
+
 const max_leaks_drawn = 10
 
 // Returns none if every block was freed.
-pub fn leak_report(scene: Scene) -> Text? {
+pub fn leak_report(scene: Scene, leaks: Leaks) -> Text? {
   unfreed = scene.memory.unfreed()
   if unfreed.is_empty() { return none }
 
   var text = "{scene.source.name}: memory leak: the program ended with {total(scene, unfreed)}\n"
-  for at, id in unfreed {
-    if at <= max_leaks_drawn { text.push('\n') }
-    text.add(if at < max_leaks_drawn { scene.draw(id, []) } else { scene.summary(id) })
+  groups = leaks.listed.chunks_by(leak => leak.group)
+  var spare_drawings = max(max_leaks_drawn - groups.size, 0)
+  for position, group in groups {
+    text.add("\n{group_heading(scene, group, leaks.first_losses.get(group[0].group))}")
+    others_drawn = min(group.size - 1, spare_drawings)
+    spare_drawings -= others_drawn
+    drawn = if position < max_leaks_drawn { 1 + others_drawn } else { 0 }
+    for at, leak in group {
+      if at <= drawn { text.push('\n') }
+      fate = fate_text(scene, leak.fate)
+      text.add(
+        if at < drawn { scene.draw(leak.block, [], fate) } else { scene.summary(leak.block, fate) }
+      )
+    }
   }
 
   text
+}
+
+fn group_heading(scene: Scene, group: [Leak], first_loss: Frozen<Step>?) -> Text {
+  size = group.sum(leak => scene.memory.object(leak.block).size)
+  amount = "{group.size.with_noun("block")}, {bytes_text(size)}"
+  step = first_loss else return "still reachable: {amount}\n"
+  "lost at line {step.span.line}: {amount}\n{whereabouts(scene, step.span, step.calls)}"
+}
+
+fn fate_text(scene: Scene, fate: Fate) -> Text {
+  match fate {
+    :head(:overwritten(holder)) =>
+      "lost when its pointer was overwritten in {scene.name_of(holder.kind, holder.site)}"
+    :head(:holder_ended(holder)) => {
+      ended = if holder.kind is :block(_) { "was freed" } else { "went out of scope" }
+      "lost when {scene.name_of(holder.kind, holder.site)} {ended} with its pointer inside"
+    }
+    :head(:not_kept) => "lost when its pointer was a value that wasn't kept"
+    :lost_with(head) => "lost with {scene.name(head)}"
+    :reachable(some(variable)) => "reachable from {scene.name(variable)}"
+    :reachable(none) => "reachable only from a waiting value"
+  }
 }
 
 fn total(scene: Scene, unfreed: [ObjectId]) -> Text {

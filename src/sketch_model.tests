@@ -2,6 +2,7 @@
 // shares no code with the tool. It has no addresses and forgets nothing, and it works in words of
 // eight bytes, since model.tests covers single bytes.
 import ./helpers { Reported }
+import ./leak_model { Expected, Graph, Ledger, Node }
 import ./sketch { Expr, Line, Name, Place, Routine, after, end_of }
 
 // `fields` has the index of each array field that a pointer came through.
@@ -44,6 +45,9 @@ pub type Model {
   globals: Map<Name, Int> = Map(),
   scope: List<(Name, Int)> = [],  // The running function's variables.
   statements_run: Int = 0,
+  waiting: List<Value> = [],     // Those that have been worked out and not yet used.
+  gone: Map<Int, Text> = Map(),  // How a pointer to each block has gone in this step.
+  ledger: Ledger = Ledger.new(),
 }
 
 pub fn Model.new() -> Model { Model {} }
@@ -96,7 +100,10 @@ fn Model.run_block(edit self, lines: [Line], opener: Int) -> Jump? {
 }
 
 fn Model.end_variables(edit self, first: Int, line: Int) {
-  for (_, object) in @scope.split_off(first) { @objects[object].ended = line }
+  for (_, object) in reverse @scope.split_off(first) {
+    @end(object, line)
+    @end_step(0, line)
+  }
 }
 
 fn Model.run_statement(edit self, lines: [Line], at: Int) -> Jump? {
@@ -107,30 +114,37 @@ fn Model.run_statement(edit self, lines: [Line], at: Int) -> Jump? {
     :assign(place, value) => {
       pointer = @locate(lines, place, line)
       @put(pointer, @evaluate(lines, value, line).words, line)
+      @keep(1)
+      @end_step(1, line)
     }
     :add_to(place, value) => {
       pointer = @locate(lines, place, line)
       earlier = @get(pointer, 1, line)
       @put(pointer, sum(earlier, @evaluate(lines, value, line)).words, line)
+      @end_step(2, line)
     }
     :print(value) => {
-      :number(number) = known(@evaluate(lines, value, line), line) else fail Unknown {}
+      :number(number) = known(@use_up(lines, value, line), line) else fail Unknown {}
       @printed.add("{number}\n")
     }
-    :free(pointer) => @free(@evaluate(lines, pointer, line), line)
+    :free(pointer) => {
+      @free(@evaluate(lines, pointer, line), line)
+      @end_step(1, line)
+    }
     :copy_words(to, from, count) => {
       pointers = @evaluate_all(lines, [to, from], line)
       for pointer in pointers { _ = known(pointer, line) }
       @put(pointers[0], @get(pointers[1], count, line).words, line)
+      @end_step(2, line)
     }
-    :evaluate(call) => _ = @evaluate(lines, call, line)
+    :evaluate(call) => _ = @use_up(lines, call, line)
     :leave(none) => return Jump { exit: :returned(Value { words: [] }), line }
     :leave(some(value)) => return Jump { exit: :returned(@evaluate(lines, value, line)), line }
     :break_loop => return Jump { exit: :broke, line }
     :continue_loop => return Jump { exit: :continued, line }
     :block => return @run_block(lines, at)
     :branch(condition) => {
-      if is_true(@evaluate(lines, condition, line), line) { return @run_block(lines, at) }
+      if is_true(@use_up(lines, condition, line), line) { return @run_block(lines, at) }
       if lines[end_of(lines, at)] is :otherwise { return @run_block(lines, end_of(lines, at)) }
     }
     :count_to_two | :repeat(_) => return @run_loop(lines, at)
@@ -149,7 +163,7 @@ fn Model.run_loop(edit self, lines: [Line], at: Int) -> Jump? {
   line = at + 1
   outer = @scope.size
   has_counter = lines[at] is :count_to_two
-  if has_counter { @declare(:i, [number(0)], line) }
+  if has_counter { @declare(:i, [@evaluate(lines, :number(0), line)], line) }
   while @goes_around(lines, at) {
     @count_statement()
     jump = @run_block(lines, at)
@@ -171,7 +185,7 @@ fn Model.run_loop(edit self, lines: [Line], at: Int) -> Jump? {
 
 fn Model.goes_around(edit self, lines: [Line], at: Int) -> Bool {
   line = at + 1
-  if lines[at] is :repeat(condition) { return is_true(@evaluate(lines, condition, line), line) }
+  if lines[at] is :repeat(condition) { return is_true(@use_up(lines, condition, line), line) }
   :number(count) = known(@get(@variable(:i), 1, line), line) else fail Unknown {}
   count < 2
 }
@@ -182,7 +196,25 @@ fn Model.evaluate_all(edit self, lines: [Line], exprs: [Expr], line: Int) -> Lis
   values
 }
 
+fn Model.use_up(edit self, lines: [Line], expr: Expr, line: Int) -> Value {
+  value = @evaluate(lines, expr, line)
+  @end_step(1, line)
+  value
+}
+
+// The value is left waiting.
 fn Model.evaluate(edit self, lines: [Line], expr: Expr, line: Int) -> Value {
+  first_operand = @waiting.size
+  @replace_operands(first_operand, @work_out(lines, expr, line), line)
+}
+
+fn Model.replace_operands(edit self, first: Int, value: Value, line: Int) -> Value {
+  @waiting.insert(first, value)
+  @end_step(@waiting.size - first - 1, line)
+  value
+}
+
+fn Model.work_out(edit self, lines: [Line], expr: Expr, line: Int) -> Value {
   match expr {
     :number(given) => number(given)
     :null => number(0)
@@ -201,7 +233,7 @@ fn Model.evaluate(edit self, lines: [Line], expr: Expr, line: Int) -> Value {
     :is_before(left, right) =>
       is_before(@evaluate(lines, left, line), @evaluate(lines, right, line), line)
     :both(left, right) | :either(left, right) => {
-      first = is_true(@evaluate(lines, left, line), line)
+      first = is_true(@use_up(lines, left, line), line)
       if first == (expr is :either(..)) { return number(Int(first)) }
       second = @evaluate(lines, right, line)
       if second.is_unset() { second } else { number(Int(is_true(second, line))) }
@@ -222,14 +254,17 @@ fn width(place: Place) -> Int {
   }
 }
 
-// A pointer to the place.
+// A pointer to the place, which is left waiting.
 fn Model.locate(edit self, lines: [Line], place: Place, line: Int) -> Value {
-  match place {
+  first_operand = @waiting.size
+  located = match place {
     :named(name) => @variable(name)
     :item(pointer, index) => moved(@evaluate(lines, pointer, line), index)
     :pair_at(pointer) => @evaluate(lines, pointer, line)
     :field(pair, field) => moved(@locate(lines, pair, line), Int(field))
   }
+
+  @replace_operands(first_operand, located, line)
 }
 
 fn Model.variable(self, name: Name) -> Value {
@@ -302,6 +337,7 @@ fn Model.create(edit self, name: Str, size: Int, line: Int) -> Int {
 fn Model.create_variable(edit self, kind: Str, name: Name, values: [Value], line: Int) -> Int {
   object = @create("{kind} `{name.name}`", name.held.words, line)
   for index, value in reverse values { @put(moved(pointer_to(object), index), value.words, line) }
+  @keep(values.size)
   object
 }
 
@@ -353,6 +389,12 @@ fn Model.put(edit self, pointer: Value, words: [Word], line: Int) {
   Spot { object, index, .. } = @reach(pointer, words.size, line)
   is_partial = words.any(word => word is :unset(_))
   @objects[object].uses.push(Use { line, verb: "wrote", is_partial, index, words: words.size })
+  for target in targets(@objects[object].words[index..index + words.size]) {
+    if target != object and not targets(words).has(target) {
+      @lose(target, leak_model.overwritten_in(@objects[object].name))
+    }
+  }
+
   for at, word in words { @objects[object].words[index + at] = word }
 }
 
@@ -365,8 +407,47 @@ fn Model.free(edit self, pointer: Value, line: Int) {
     fail Invalid { line, title: "invalid free", objects: [spot.object] }
   }
 
-  @objects[spot.object].ended = line
+  @end(spot.object, line)
   @objects[spot.object].freed_in = @calls
+}
+
+fn targets(words: [Word]) -> List<Int> {
+  words.filter_map(word => if word is :pointer(spot) { spot.object } else { none })
+}
+
+fn Model.end(edit self, object: Int, line: Int) {
+  @objects[object].ended = line
+  for target in targets(@objects[object].words) {
+    @lose(target, leak_model.ended_with(@objects[object].name))
+  }
+}
+
+fn Model.lose(edit self, target: Int, how: Str) {
+  if @objects[target].is_block() and not @gone.has(target) { @gone[target] = how }
+}
+
+// The latest values have been stored.
+fn Model.keep(edit self, count: Int) { @waiting.truncate(@waiting.size - count) }
+
+// The step has used up that many of the latest values.
+fn Model.end_step(edit self, used: Int, line: Int) {
+  for value in @waiting.split_off(@waiting.size - used) {
+    for target in targets(value.words) { @lose(target, leak_model.not_kept) }
+  }
+
+  if not @gone.is_empty() { @ledger.add_step(@graph(), @gone, line, @calls) }
+  @gone.clear()
+}
+
+fn Model.graph(self) -> Graph {
+  nodes = @objects.map(object => Node {
+    name: object.name,
+    size: 8 * object.words.size,
+    is_live: object.ended is none,
+    points_to: targets(object.words),
+  })
+
+  Graph { nodes, waiting: @waiting.flat_map(value => targets(value.words)) }
 }
 
 // The line that ended the object, if any has.
@@ -378,15 +459,12 @@ pub fn Model.live_drawings(self) -> List<Reported> {
   @objects.filter(object => object.ended is none).map(object => object.drawing())
 }
 
-pub fn Model.leaks(self) -> List<Reported> {
-  var leaks = List<Reported>()
-  for object in @objects {
-    if object.is_block() and object.ended is none {
-      leaks.push(if leaks.size < 10 { object.drawing() } else { object.listing() })
-    }
-  }
-
-  leaks
+// The leak report's outline, and its blocks.
+pub fn Model.leaks(self) -> (List<Text>, List<Reported>) {
+  Expected { outline, blocks } = @ledger.report(@graph())
+  reported =
+    blocks.map(((at, is_drawn)) => if is_drawn { @drawing(at) } else { @objects[at].listing() })
+  (outline, reported)
 }
 
 fn Use.is_like(self, other: Use) -> Bool {

@@ -1,0 +1,78 @@
+// Works out what became of each unfreed block, and puts them in the order of the leak report.
+//
+// A lost block can't be used, so the pointers in it never change again. It was therefore lost in
+// the latest step that took away a pointer to it, or to any block that still leads to it.
+import ./memory { Line, Memory, ObjectId }
+import ./reachability { first_to_lead }
+import ./trail { Cause, Drop, Step }
+
+pub type Fate =
+  | head(Cause)
+  | lost_with(head: ObjectId)
+  | reachable(variable: ObjectId?)  // That's none if only a waiting value leads to it.
+
+// `group` is a position in `first_losses`, or one past them if the block is still reachable.
+pub data Leak { block: ObjectId, fate: Fate, group: Int }
+
+pub data Leaks { listed: List<Leak>, first_losses: List<Frozen<Step>> }
+
+// The unfreed blocks that no root leads to, oldest first.
+pub fn lost_blocks(memory: Memory, roots: [ObjectId]) -> List<ObjectId> {
+  reached = first_to_lead(memory, roots)
+  memory.unfreed().filter(block => not reached.has(block))
+}
+
+// `last_drops` has an entry for each lost block, and no other.
+pub fn explain(memory: Memory, roots: [ObjectId], last_drops: Map<ObjectId, Drop>) -> Leaks {
+  root_of = first_to_lead(memory, roots)
+  heads = heads_of(memory, last_drops)
+  first_losses = first_of_each_place(heads, last_drops)
+  leaks = memory.unfreed().map(block => {
+    if root_of.get(block) is some(at) {
+      variable = if memory.object(roots[at]).is_live_variable() { roots[at] } else { none }
+      return Leak { block, fate: :reachable(variable), group: first_losses.size }
+    }
+
+    own = last_drops[block]
+    step = last_drops[heads[block]].step
+    fate: Fate = if own.step.number == step.number {
+      :head(own.cause)
+    } else {
+      :lost_with(heads[block])
+    }
+
+    group = first_losses.position(place_of(step.value)) else panic("each head has a place")
+    Leak { block, fate, group }
+  })
+
+  Leaks {
+    listed: leaks.sorted_by(leak => (leak.group, leak.fate is not :head(_))),
+    first_losses: first_losses.values(),
+  }
+}
+
+// For each lost block, the oldest head that leads to it, of those of the step that lost it.
+fn heads_of(memory: Memory, last_drops: Map<ObjectId, Drop>) -> Map<ObjectId, ObjectId> {
+  ranked = last_drops.map((block, drop) => (-drop.step.number, Int(block))).sorted()
+  latest_first = ranked.map(((_, block)) => ObjectId(block))
+  first = first_to_lead(memory, latest_first)
+  Map.of(latest_first, block => (block, latest_first[first[block]]))
+}
+
+// Losses in one place share a group.
+data Place { line: Line, call_lines: List<Line> }
+
+fn place_of(step: Step) -> Place { Place { line: step.span.line, call_lines: step.call_lines } }
+
+// The earliest comes first.
+fn first_of_each_place(
+  heads: Map<ObjectId, ObjectId>,
+  last_drops: Map<ObjectId, Drop>,
+) -> Map<Place, Frozen<Step>> {
+  var firsts = Map<Place, Frozen<Step>>()
+  for step in heads.map((_, head) => last_drops[head].step).sorted_by(each => each.number) {
+    _ = firsts.position_or_insert(place_of(step.value), step)
+  }
+
+  firsts
+}
