@@ -1,12 +1,13 @@
 // Grows programs at random, and compares what the tool prints and reports with what the model says.
 //
-// Each new statement goes where the run passes. If that makes the program invalid, the reports are
-// compared and it's left out again. So the programs get long, and each one is stopped in many ways.
+// Each new statement goes where the run passes. If that makes the program invalid or exit, the
+// reports are compared and it's left out again. So the programs get long, and each one is stopped
+// in many ways.
 import random { Rng }
 import ./helpers { Run, calls_in, run }
 import ./machine { Machine }
 import ./sketch { Expr, Field, Held, Line, Name, Place, Routine, after, source_of }
-import ./sketch_model { Invalid, Model }
+import ./sketch_model { Exited, Invalid, Model }
 
 fn pick<T: Copy>(edit rng: Rng, choices: [T]) -> T {
   rng.choice(choices) else panic("there's always a choice")
@@ -135,6 +136,21 @@ fn some_escape(edit rng: Rng) -> List<Line> {
   [some_declaration(edit rng, name), :assign(target, :address_of(:named(name)))]
 }
 
+// Puts a new block in front of the one that `r` points to, and sometimes makes them a ring.
+fn some_link(edit rng: Rng) -> List<Line> {
+  pair = Place.pair_at(:read(:named(:r)))
+  var lines: List<Line> = [
+    :assign(:named(:p), :address_of(:field(pair, :value))),
+    :assign(:named(:r), :allocate(:pair, 1)),
+    :assign(:field(pair, :link), :address_of(:field(pair, :value))),
+  ]
+  if rng.chance(0.5) {
+    lines.push(:copy_words(:read(:named(:p)), :read(:field(pair, :link)), 2))
+  }
+
+  lines + [Line.assign(:field(pair, :link), :read(:named(:p)))]
+}
+
 fn some_jump(edit rng: Rng, routine: Routine, is_in_loop: Bool) -> List<Line> {
   if is_in_loop and rng.chance(0.8) { return [pick(edit rng, [Line.break_loop, :continue_loop])] }
 
@@ -168,7 +184,7 @@ fn some_block(edit rng: Rng, routine: Routine, is_in_loop: Bool) -> List<Line> {
 fn some_statement(edit rng: Rng, lines: [Line], position: Int) -> List<Line> {
   around = openers(lines, position)
   :function(routine) = lines[around[0]] else panic("a statement is in a function")
-  match rng.below(24) {
+  match rng.below(27) {
     0..=3 => {
       name = rng.choice(undeclared_names(lines, around[around.size - 1])) else return []
       [some_declaration(edit rng, name)]
@@ -180,6 +196,8 @@ fn some_statement(edit rng: Rng, lines: [Line], position: Int) -> List<Line> {
     12 => [:add_to(some_place(edit rng, :int, 2), some_number(edit rng, 1))]
     13 => [:copy_words(some_pointer(edit rng, 1), some_pointer(edit rng, 1), rng.between(1, 2))]
     14 | 15 => [:evaluate(some_call(edit rng, pick(edit rng, Routine.all[1..]), 1))]
+    16 | 17 => [:exit]
+    18 => some_link(edit rng)
     else => {
       held = pick(edit rng, [Held.int, :int, :pointer, :pointer, :pair, :pair_pointer])
       [:assign(some_place(edit rng, held, 2), some_value(edit rng, held, 2))]
@@ -269,7 +287,14 @@ fn kind_of(lines: [Line], model: Model, invalid: Invalid) -> Text {
 
 const statements_tried = 200
 
-// Returns the kinds of stop that were compared.
+// What became of each leak, without its names and numbers.
+fn fates_in(model: Model) -> List<Text> {
+  model.leaks().0.filter(line => line.starts_with("#")).map(entry => {
+    entry.words().filter(word => word[0] is not '#' | '`').join(" ")
+  })
+}
+
+// Returns the kinds of stop and of leak that were compared.
 fn grow_and_compare(seed: Int) -> List<Text> {
   var rng = random.new(seed), lines = first_program(), model = Model.new(), kinds = List<Text>()
   model.run(lines)
@@ -283,6 +308,11 @@ fn grow_and_compare(seed: Int) -> List<Text> {
         kinds.push(kind_of(longer, next, invalid))
       }
 
+      if e is Exited(_) {
+        compare_exit(longer, next)
+        kinds.append(fates_in(next))
+      }
+
       continue
     }
 
@@ -291,7 +321,7 @@ fn grow_and_compare(seed: Int) -> List<Text> {
   }
 
   compare_exit(lines, model)
-  kinds
+  kinds + fates_in(model)
 }
 
 test "the tool agrees with the model on programs that are grown at random" (seed: Int) {
@@ -304,9 +334,19 @@ test "the grown programs make every kind of mistake" {
   expect kinds.keys().sorted() == [
     "double free",
     "invalid free",
+    "lost when block was freed with its pointer inside",
+    "lost when its pointer was a value that wasn't kept",
+    "lost when its pointer was overwritten in block",
+    "lost when its pointer was overwritten in global",
+    "lost when its pointer was overwritten in variable",
+    "lost when variable went out of scope with its pointer inside",
+    "lost with block",
     "null pointer",
     "out of bounds",
     "pointer with no origin",
+    "reachable from global",
+    "reachable from variable",
+    "reachable only from a waiting value",
     "uninitialized value",
     "unrelated pointers",
     "use after break",

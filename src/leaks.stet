@@ -22,23 +22,24 @@ pub fn lost_blocks(memory: Memory, roots: [ObjectId]) -> List<ObjectId> {
   memory.unfreed().filter(block => not reached.has(block))
 }
 
-// `last_drops` has an entry for each lost block, and no other.
+// `last_drops` has only lost blocks. It lacks one whose only pointer went straight into another
+// block.
 pub fn explain(memory: Memory, roots: [ObjectId], last_drops: Map<ObjectId, Drop>) -> Leaks {
   root_of = first_to_lead(memory, roots)
-  heads = heads_of(memory, last_drops)
+  unfreed = memory.unfreed()
+  heads = heads_of(memory, unfreed.filter(block => not root_of.has(block)), last_drops)
   first_losses = first_of_each_place(heads, last_drops)
-  leaks = memory.unfreed().map(block => {
+  leaks = unfreed.map(block => {
     if root_of.get(block) is some(at) {
       variable = if memory.object(roots[at]).is_live_variable() { roots[at] } else { none }
       return Leak { block, fate: :reachable(variable), group: first_losses.size }
     }
 
-    own = last_drops[block]
-    step = last_drops[heads[block]].step
-    fate: Fate = if own.step.number == step.number {
-      :head(own.cause)
-    } else {
-      :lost_with(heads[block])
+    head = heads[block]
+    step = last_drops[head].step
+    fate: Fate = match last_drops.get(block) {
+      some(own) if own.step.number == step.number => :head(own.cause)
+      else => :lost_with(head)
     }
 
     group = first_losses.position(place_of(step.value)) else panic("each head has a place")
@@ -52,11 +53,15 @@ pub fn explain(memory: Memory, roots: [ObjectId], last_drops: Map<ObjectId, Drop
 }
 
 // For each lost block, the oldest head that leads to it, of those of the step that lost it.
-fn heads_of(memory: Memory, last_drops: Map<ObjectId, Drop>) -> Map<ObjectId, ObjectId> {
+fn heads_of(
+  memory: Memory,
+  lost: [ObjectId],
+  last_drops: Map<ObjectId, Drop>,
+) -> Map<ObjectId, ObjectId> {
   ranked = last_drops.map((block, drop) => (-drop.step.number, Int(block))).sorted()
   latest_first = ranked.map(((_, block)) => ObjectId(block))
   first = first_to_lead(memory, latest_first)
-  Map.of(latest_first, block => (block, latest_first[first[block]]))
+  Map.of(lost, block => (block, latest_first[first[block]]))
 }
 
 // Losses in one place share a group.

@@ -167,3 +167,133 @@ test "freeing the first node of a list loses the rest" {
       #1 lost with block #2
       `
 }
+
+// The entries for the body of `main`, in short.
+fn fates(body: Str) -> Text {
+  entries =
+    outline("fn main() \{ {body}\n}").lines().filter(line => line.starts_with("#")).join(", ")
+  entries
+    .replace("lost when its pointer was ", "")
+    .replace("a value that wasn't kept", "not kept")
+    .replace("`", "")
+}
+
+test "whatever uses up a value can lose its block" {
+  use = each(
+    "var n = alloc(int) as int;",
+    "var n = alloc(int) == null;",
+    "var n = alloc(int) && 1;",
+    "var n = *alloc(int);",
+    "var n: int; var p = alloc(int) + n;",
+    "if alloc(int) \{ }",
+    "print(alloc(int));",
+    "memfill(alloc(int), 0, 0);",
+    "memfill(alloc(int), 0, 8);",
+    "memcopy(null, alloc(int), 0);",
+    "var n: int; memcopy(&n, alloc(int), 8);",
+  )
+  expect fates(use) == "#1 not kept"
+}
+
+test fates {
+  "alloc(N).next = alloc(N);"                       => "#1 not kept, #2 lost with block #1"
+  "make(null).next = make(null);"                   => "#1 not kept, #2 lost with block #1"
+  "make(make(null)).next = null;"                   => "#1 overwritten in block #2, #2 not kept"
+  "make(make(null)).next += 1;"                     => "#2 not kept, #1 lost with block #2"
+  "var p = make(null); memcopy(&p, &p.next, 8);"    => "#1 overwritten in variable p"
+  "var p = make(null); memfill(&p, 0, 8);"          => "#1 overwritten in variable p"
+  "var p = make(null); memfill(&p, 0, 7); exit();"  => "#1 reachable from variable p"
+  "var q: **N; var p = make(null); q = &p; exit();" => "#1 reachable from variable p"
+}
+
+test "a narrow parameter loses a block whose only byte is a high one" {
+  expect outline(`
+    fn high() -> int { var p = alloc(int); var n = 0; memcopy(&n as *byte + 1, &p, 1); return n; }
+    fn low(b: byte) {
+    }
+    fn main() { low(high()); }
+    `)
+    .starts_with("lost at line 4: 1 block, 8 bytes\nin low, called at line 6\n")
+}
+
+test "a held pointer keeps its block" {
+  expect outline(`
+    struct S { n: int, name: [8]byte }
+    var name = alloc(S).name;
+    fn main() { }
+    `)
+    == "still reachable: 1 block, 16 bytes\n#1 reachable from global `name`"
+}
+
+test "a global's initializer can overwrite a pointer" {
+  expect outline(`
+    fn early() -> int { late = make(null); return 0; }
+    var n = early();
+    var late: *N = null;
+    fn main() { }
+    `)
+    .starts_with("lost at line 5: 1 block, 16 bytes\n#1 lost when its pointer was overwritten")
+}
+
+test "a block's pointer to itself isn't blamed" {
+  expect outline(`
+    fn knot() -> *N { var n = make(null); n.next = n; return n; }
+    fn main() { knot().next = null; }
+    `)
+    .ends_with("a value that wasn't kept")
+}
+
+test "a block is lost with the oldest head that leads to it, even through another head" {
+  expect outline(`
+    fn main() {
+      var heads: [3]*N = {make(null), make(make(null)), make(null)};
+      heads[0].next = heads[2];
+      heads[2].next = heads[1].next;
+    }
+    `)
+    .ends_with("\n#2 lost with block #1")
+}
+
+test "losses share a group if their calls are from the same lines, in any order" {
+  ended = run(`
+    fn f(path: *byte) {
+      if *path == 'a' { f(path + 1); }
+      if *path == 'b' { f(path + 1); }
+      if !*path { *alloc(int) = 1; }
+    }
+    fn main() { f("aab"); f("a"); f("ba"); f("abab"); f("aa"); }
+    `)
+  expect ended.outline().filter(line => not line.starts_with("#")) == [
+    "lost at line 4: 3 blocks, 24 bytes",
+    "in f, called at line 3",
+    "in f, called at line 2 (2 times)",
+    "in f, called at line 6",
+    "lost at line 4: 2 blocks, 16 bytes",
+    "in f, called at line 2",
+    "in f, called at line 6",
+  ]
+}
+
+test "a call that's too deep to be shown still makes another group" {
+  ended = run(`
+    fn a(n: int, other: int) { if n { b(n - 1, other); } else { *alloc(int) = 1; } }
+    fn b(n: int, other: int) { if n != other { a(n, other); return; }
+      a(n, other); }
+    fn main() { a(30, -1); a(30, 20); a(30, 21); }
+    `)
+  expect ended.outline().filter(line => line.starts_with("lost at"))
+    == ["lost at line 1: 1 block, 8 bytes", "lost at line 1: 2 blocks, 16 bytes"]
+  expect not ended.report.contains("called at line 3")
+}
+
+test "the first of each group is drawn before any other" {
+  (groups, drawn) = each(
+    (4, "1 2 3 4 5 6 7 8 9 10"),
+    (8, "1 2 3 4 7 10 13 16 19 22"),
+    (12, "1 4 7 10 13 16 19 22 25 28"),
+  )
+  ended = run("fn main() \{ {"print(alloc(int), alloc(int), alloc(int));\n".repeat(groups)} }")
+  expect ended.objects().size == 3 * groups
+  with_boxes = ended.pictures().filter(picture => not picture.shown.is_empty())
+  expect with_boxes.map(picture => picture.name.replace("block #", "")).join(" ") == drawn
+}

@@ -68,6 +68,7 @@ pub type Line =
   | copy_words(to: Expr, from: Expr, count: Int)
   | evaluate(call: Expr)
   | leave(Expr?)
+  | exit
   | break_loop
   | continue_loop
   | function(Routine)
@@ -111,6 +112,7 @@ fn Line.source(self) -> Text {
     :evaluate(call) => "{call.source()};"
     :leave(none) => "return;"
     :leave(some(value)) => "return {value.source()};"
+    :exit => "exit();"
     :break_loop => "break;"
     :continue_loop => "continue;"
     :function(routine) => {

@@ -34,6 +34,9 @@ pub data Invalid { line: Int, title: Text, objects: List<Int>, phrase: Text = ""
 // The run depends on an address or goes on for too long, so the model can't say how it ends.
 pub type Unknown {}
 
+// The program has called `exit()`.
+pub type Exited {}
+
 const max_statements = 400
 const max_calls = 5
 
@@ -140,6 +143,7 @@ fn Model.run_statement(edit self, lines: [Line], at: Int) -> Jump? {
     :evaluate(call) => _ = @use_up(lines, call, line)
     :leave(none) => return Jump { exit: :returned(Value { words: [] }), line }
     :leave(some(value)) => return Jump { exit: :returned(@evaluate(lines, value, line)), line }
+    :exit => fail Exited {}
     :break_loop => return Jump { exit: :broke, line }
     :continue_loop => return Jump { exit: :continued, line }
     :block => return @run_block(lines, at)
