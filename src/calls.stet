@@ -3,58 +3,39 @@
 // A function that hasn't returned, and the line that called it.
 pub data Call { routine: Int, line: Int }
 
-// One call that was made several times over, each inside the last.
-pub data Repeat { call: Call, times: Int }
+// One call that was made several times over, each inside the last, and all inside `depth` others.
+pub data Repeat { call: Call, depth: Int, times: Int }
+
+pub fn Repeat.end(self) -> Int { @depth + @times }
+
+// The calls that were under way at some time, outermost first. Some after the first repeat may be
+// left out, so this is small however deep the calls went.
+pub type Calls = List<Repeat>
 
 const max_repeats_shown = 10
 
-// The calls that were under way at some time, outermost first. `hidden` of them are left out after
-// the first repeat, so a chain is small however deep the calls went.
-pub data Chain { shown: List<Repeat> = [], hidden: Int = 0 }
-
-fn Chain.then(self, call: Call) -> Chain {
-  if @shown.last() is some(last) and last.call == call {
-    var longer = copy self
-    longer.shown[@shown.size - 1].times += 1
-    return longer
-  }
-
-  var shown = @shown + [Repeat { call, times: 1 }], hidden = @hidden
-  if shown.size > max_repeats_shown { hidden += shown.remove(1).times }
-  Chain { shown, hidden }
-}
-
-// This is none if no call was under way.
-pub type Calls = Frozen<Chain>?
-
-pub type CallStack {
-  pub readonly under_way: List<Call> = [],  // The outermost is first.
-
-  // The chain that ends at each depth. One is only made when it's asked for, and it stays after its
-  // call returns, so that a loop that makes the same call again can share it.
-  chains: List<Frozen<Chain>> = [],
-}
+pub type CallStack { repeats: List<Repeat> = [] }
 
 pub fn CallStack.new() -> CallStack { CallStack {} }
 
-pub fn CallStack.enter(edit self, call: Call) {
-  depth = @under_way.size
-  if @chains.get(depth) is some(chain) and chain.shown.last()?.call != call {
-    @chains.truncate(depth)
-  }
+pub fn CallStack.innermost(self) -> Call? { @repeats.last()?.call }
 
-  @under_way.push(call)
+pub fn CallStack.enter(edit self, call: Call) {
+  if @innermost() == call {
+    @repeats[@repeats.size - 1].times += 1
+  } else {
+    @repeats.push(Repeat { call, depth: @repeats.last()?.end() else 0, times: 1 })
+  }
 }
 
 // This does nothing at the end of `main`, which no line called.
-pub fn CallStack.leave(edit self) { _ = @under_way.pop() }
+pub fn CallStack.leave(edit self) {
+  last = @repeats.pop() else return
+  if last.times > 1 { @repeats.push(Repeat { ..last, times: last.times - 1 }) }
+}
 
-pub fn CallStack.now(edit self) -> Calls {
-  while @chains.size < @under_way.size {
-    call = @under_way[@chains.size]
-    chain = if @chains.last() is some(outer) { outer.value.then(call) } else { Chain {}.then(call) }
-    @chains.push(Frozen.of(chain))
-  }
-
-  @chains.get(@under_way.size - 1)
+pub fn CallStack.now(self) -> Calls {
+  var shown = copy @repeats.last_items(max_repeats_shown)
+  if shown.size < @repeats.size { shown[0] = @repeats[0] }
+  shown
 }

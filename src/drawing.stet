@@ -205,11 +205,10 @@ fn touch_text(touch: Touch) -> Text {
 
 // The innermost call comes first.
 pub fn Scene.call_chain(self, under_way: Calls, indent: Str) -> Text {
-  chain = under_way else return ""
   var text = ""
-  for at, repeat in reverse chain.shown {
-    if at == 0 and chain.hidden > 0 {
-      text.add("{indent}⋮ {chain.hidden.with_noun("more call")}\n")
+  for at, repeat in reverse under_way {
+    if under_way.get(at + 1) is some(inner) and inner.depth > repeat.end() {
+      text.add("{indent}⋮ {(inner.depth - repeat.end()).with_noun("more call")}\n")
     }
 
     name = @program.routines[repeat.call.routine].name

@@ -14,7 +14,7 @@ pub type Fate =
 // `group` is a position in `first_losses`, or one past them if the block is still reachable.
 pub data Leak { block: ObjectId, fate: Fate, group: Int }
 
-pub data Leaks { listed: List<Leak>, first_losses: List<Frozen<Step>> }
+pub data Leaks { listed: List<Leak> = [], first_losses: List<Frozen<Step>> = [] }
 
 // The unfreed blocks that no root leads to, oldest first.
 pub fn lost_blocks(memory: Memory, roots: [ObjectId]) -> List<ObjectId> {

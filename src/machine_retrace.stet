@@ -4,6 +4,7 @@ part of machine
 
 // Call this after a normal exit.
 pub fn Machine.find_leaks(edit self, program: Program) -> Leaks {
+  if @memory.unfreed().is_empty() { return Leaks {} }
   lost = leaks.lost_blocks(@memory, roots(@memory, @values))
   trail = if lost.is_empty() { Trail.new(Set()) } else { @retrace(program, Set.of(lost)) }
   leaks.explain(@memory, roots(@memory, @values), trail.last_drops)
@@ -31,17 +32,15 @@ fn Machine.note_steps(edit self, program: Program, instruction: Instruction, edi
     :end_locals(first_slot) => @note_endings(@slot_zero + first_slot, span, edit trail)
     :leave => {
       @note_endings(@slot_zero, span, edit trail)
-      if @calls.under_way.last() is some(call) { trail.leave_call(call.line) }
+      if @calls.innermost() is some(call) { trail.leave_call(call.line) }
     }
-    else => trail.take_step(@pointers_going(instruction.op), span, edit @calls)
+    else => trail.take_step(@pointers_going(instruction.op), span, @calls)
   }
 }
 
 // Variables that end together go newest first, a step each.
 fn Machine.note_endings(edit self, first: Int, span: Span, edit trail: Trail) {
-  for local in reverse @locals[first..] {
-    trail.take_step(@pointers_in(local.id), span, edit @calls)
-  }
+  for local in reverse @locals[first..] { trail.take_step(@pointers_in(local.id), span, @calls) }
 }
 
 fn Machine.holder(self, id: ObjectId) -> Holder {

@@ -15,7 +15,7 @@ spec fn ends_variables(before: Machine, after: Machine, first: Int, line: Line) 
       if at < first {
         after.locals.get(at) == local
       } else {
-        ends_at(before.memory, after.memory, local.id, line, none)
+        ends_at(before.memory, after.memory, local.id, line, [])
       }
     })
     and every id: ObjectId {

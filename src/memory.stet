@@ -81,8 +81,8 @@ pub data Object {
   touches: List<Touch> = [],  // The most recent is last.
 
   // The calls that were under way when it was created and ended. They're only kept for a block.
-  created_in: Calls = none,
-  ended_in: Calls = none,
+  created_in: Calls = [],
+  ended_in: Calls = [],
 }
 
 pub fn Object.is_unfreed(self) -> Bool { @kind is :block(_) and @ended is none }
@@ -294,7 +294,7 @@ pub fn Memory.create(
   address: Address,
   size: ObjectSize,
   line: Line,
-  created_in: Calls = none,
+  take created_in: Calls = [],
 ) -> ObjectId {
   claim not (old @objects).has(result) and is_live(self, result)
   claim @objects[result] == Object {
@@ -506,7 +506,7 @@ pub fn Memory.fill(edit self, to: Pointer, cell: Cell, size: Size, line: Line) {
 }
 
 // Returns the block that was freed.
-pub fn Memory.free(edit self, pointer: Pointer, line: Line, ended_in: Calls = none) -> ObjectId {
+pub fn Memory.free(edit self, pointer: Pointer, line: Line, take ended_in: Calls = []) -> ObjectId {
   claim succeeds
     == (pointer.origin is some(own)
       and (old @objects).get(own) is some(object)
@@ -527,7 +527,7 @@ pub fn Memory.free(edit self, pointer: Pointer, line: Line, ended_in: Calls = no
 }
 
 // Ends an object's life. Its history stays, for any pointer that still remembers it.
-pub fn Memory.end(edit self, id: ObjectId, line: Line, ended_in: Calls = none) {
+pub fn Memory.end(edit self, id: ObjectId, line: Line, take ended_in: Calls = []) {
   proved require is_live(self, id)
 
   claim ends_at(old self, self, id, line, ended_in)

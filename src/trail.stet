@@ -34,7 +34,7 @@ pub fn Trail.leave_call(edit self, line: Line) {
 }
 
 // If several pointers to one block go, the last one's cause is kept.
-pub fn Trail.take_step(edit self, going: [Gone], span: Span, edit stack: CallStack) {
+pub fn Trail.take_step(edit self, going: [Gone], span: Span, stack: CallStack) {
   @steps_taken += 1
   if not going.any(gone => @watched.has(gone.origin)) { return }
 
