@@ -14,7 +14,7 @@ pub type Fate =
 // `group` is a position in `first_losses`, or one past them if the block is still reachable.
 pub data Leak { block: ObjectId, fate: Fate, group: Int }
 
-pub data Leaks { listed: List<Leak> = [], first_losses: List<Frozen<Step>> = [] }
+pub data Leaks { listed: List<Leak> = [], first_losses: List<Step> = [] }
 
 // The unfreed blocks that no root leads to, oldest first.
 pub fn lost_blocks(memory: Memory, roots: [ObjectId]) -> List<ObjectId> {
@@ -42,7 +42,7 @@ pub fn explain(memory: Memory, roots: [ObjectId], last_drops: Map<ObjectId, Drop
       else => :lost_with(head)
     }
 
-    group = first_losses.position(place_of(step.value)) else panic("each head has a place")
+    group = first_losses.position(place_of(step)) else panic("each head has a place")
     Leak { block, fate, group }
   })
 
@@ -67,16 +67,18 @@ fn heads_of(
 // Losses in one place share a group.
 data Place { line: Line, call_lines: List<Line> }
 
-fn place_of(step: Step) -> Place { Place { line: step.span.line, call_lines: step.call_lines } }
+fn place_of(step: Step) -> Place {
+  Place { line: step.span.line, call_lines: step.callers.lines }
+}
 
 // The earliest comes first.
 fn first_of_each_place(
   heads: Map<ObjectId, ObjectId>,
   last_drops: Map<ObjectId, Drop>,
-) -> Map<Place, Frozen<Step>> {
-  var firsts = Map<Place, Frozen<Step>>()
+) -> Map<Place, Step> {
+  var firsts = Map<Place, Step>()
   for step in heads.map((_, head) => last_drops[head].step).sorted_by(each => each.number) {
-    _ = firsts.position_or_insert(place_of(step.value), step)
+    _ = firsts.position_or_insert(place_of(step), step)
   }
 
   firsts

@@ -12,7 +12,7 @@ import ./memory {
 }
 import ./reachability { roots }
 import ./source { Span }
-import ./trail { Cause, Gone, Holder, Trail }
+import ./trail { Holder, Trail }
 import ./values {
   Shape, Uninitialized, Value, are_alike, cell_at, has_blank, has_origin, origin_of, refers_to,
 }
@@ -79,7 +79,7 @@ pub fn Machine.new(capacity: Capacity = Capacity {}, patience: Size = 2) -> Mach
 
 // Returns none after a normal exit.
 pub fn Machine.run<E>(edit self, program: Program, print: fn([u8]) fails E) -> Stop? {
-  @run_watched(program, print, (edit _machine, _) => {})
+  @run_watched(program, print, (_, _) => {})
 }
 
 // `watch` is called before each instruction.
@@ -87,7 +87,7 @@ fn Machine.run_watched<E>(
   edit self,
   program: Program,
   print: fn([u8]) fails E,
-  watch: fn(edit Machine, Instruction),
+  watch: fn(Machine, Instruction),
 ) -> Stop? {
   for each in program.statics {
     site = program.sites[each.site]
@@ -97,7 +97,7 @@ fn Machine.run_watched<E>(
   loop {
     instruction = program.code[@next]
     if instruction.op is :exit { return none }
-    watch(edit self, instruction)
+    watch(self, instruction)
     @next += 1
     @execute(program, instruction) catch e {
       fault: Fault = match e {

@@ -423,7 +423,7 @@ test "a second run finds where the last pointer to each block went, and ends as 
   expect machine.memory == first
 
   drops = first.unfreed().map(id => trail.last_drops[id])
-  expect drops.map(drop => "{drop.step.span.line} {drop.step.call_lines}")
+  expect drops.map(drop => "{drop.step.span.line} {drop.step.callers.lines}")
     == ["7 []", "8 []", "3 [1, 9]", "10 []"]
   expect drops.map(drop => drop.cause)
     is [:overwritten(_), :holder_ended(_), :holder_ended(_), :not_kept]

@@ -17,7 +17,7 @@ fn Machine.retrace(edit self, program: Program, take watched: Set<ObjectId>) -> 
   ending = @run_watched(
     program,
     _ => {},
-    (edit machine, instruction) => { machine.note_steps(program, instruction, edit trail) },
+    (machine, instruction) => machine.note_steps(program, instruction, edit trail),
   )
 
   if ending is not none { panic("a program runs the same way each time") }
@@ -25,7 +25,7 @@ fn Machine.retrace(edit self, program: Program, take watched: Set<ObjectId>) -> 
 }
 
 // Call this just before the instruction runs.
-fn Machine.note_steps(edit self, program: Program, instruction: Instruction, edit trail: Trail) {
+fn Machine.note_steps(self, program: Program, instruction: Instruction, edit trail: Trail) {
   span = instruction.span
   match instruction.op {
     :call(routine) => if not @starts_main(program.routines[routine]) { trail.enter_call(span.line) }
@@ -34,61 +34,76 @@ fn Machine.note_steps(edit self, program: Program, instruction: Instruction, edi
       @note_endings(@slot_zero, span, edit trail)
       if @calls.innermost() is some(call) { trail.leave_call(call.line) }
     }
-    else => trail.take_step(@pointers_going(instruction.op), span, @calls)
+    else => {
+      @note_pointers_going(instruction.op, edit trail)
+      trail.take_step(span, @calls)
+    }
   }
 }
 
 // Variables that end together go newest first, a step each.
-fn Machine.note_endings(edit self, first: Int, span: Span, edit trail: Trail) {
-  for local in reverse @locals[first..] { trail.take_step(@pointers_in(local.id), span, @calls) }
-}
-
-fn Machine.holder(self, id: ObjectId) -> Holder {
-  object = @memory.object(id)
-  Holder { kind: object.kind, site: object.site }
-}
-
-fn Machine.pointers_in(self, holder: ObjectId) -> List<Gone> {
-  all_gone(origins_in(@memory.object(holder).cells), :holder_ended(@holder(holder)))
-}
-
-// The pointers that a valid instruction is about to use up, overwrite or free the holder of. It
-// does no harm to count an operand that lives on in the result, since that has to go in a later
-// step.
-fn Machine.pointers_going(self, op: Op) -> List<Gone> {
-  match (op, @values.last_items(op.operands_popped())) {
-    (:initialize(offset, shape), [value, to]) => @storing(to, offset, shape.size(), value, shape)
-    (:store(shape), [to, value]) => not_kept(to) + @storing(to, 0, shape.size(), value, shape)
-    (:fill, [to, value, count]) if size_in(count) > 0 =>
-      not_kept(to) + not_kept(count) + @storing(to, 0, size_in(count), value, :byte)
-    (:copy_bytes, [to, from, count]) if size_in(count) > 0 => {
-      written = origins_in(@cells_at(from, 0, size_in(count)))
-      not_kept(to) + not_kept(from) + not_kept(count) + @overwriting(to, 0, size_in(count), written)
-    }
-    (:free, [:pointer(_, block, _)]) => @pointers_in(block)
-    (_, operands) => operands.flat_map(operand => not_kept(operand))
+fn Machine.note_endings(self, first: Int, span: Span, edit trail: Trail) {
+  for local in reverse @locals[first..] {
+    @note_ending(local.id, edit trail)
+    trail.take_step(span, @calls)
   }
 }
 
-// A narrow shape keeps just the value's low bytes.
-fn Machine.storing(
+fn Machine.note_ending(self, id: ObjectId, edit trail: Trail) {
+  object = @memory.object(id)
+  trail.note_cells(object.cells, :holder_ended(Holder { kind: object.kind, site: object.site }))
+}
+
+// Notes the pointers that a valid instruction is about to use up, overwrite or free the holder of.
+// It does no harm to count an operand that lives on in the result, since that has to go in a later
+// step.
+fn Machine.note_pointers_going(self, op: Op, edit trail: Trail) {
+  operands = @values.last_items(op.operands_popped())
+  match op {
+    :initialize(offset, shape) if operands is [value, to] =>
+      @note_store(to, offset, shape.size(), value, shape, edit trail)
+    :store(shape) if operands is [to, value] =>
+      @note_store(to, 0, shape.size(), value, shape, edit trail)
+    :fill if operands is [to, value, count] and size_in(count) > 0 => {
+      @note_store(to, 0, size_in(count), value, :byte, edit trail)
+      trail.note_unkept(count)
+    }
+    else => {
+      if op is :copy_bytes and operands is [to, from, count] and size_in(count) > 0 {
+        @note_overwritten(to, 0, size_in(count), edit trail)
+        trail.spare(origins_in(@cells_at(from, 0, size_in(count))) + to.origins())
+      }
+
+      if op is :free and operands is [:pointer(_, block, _)] { @note_ending(block, edit trail) }
+      for operand in operands { trail.note_unkept(operand) }
+    }
+  }
+}
+
+// A pointer hasn't gone if what's written has the same origin, but a narrow shape writes just the
+// value's low bytes. And a block's pointer to itself never kept it reachable.
+fn Machine.note_store(
   self,
   to: Value,
   offset: Int,
   size: Int,
   value: Value,
   shape: Shape,
-) -> List<Gone> {
-  written = origins_in(value.encode(shape))
-  all_gone(without(value.origins(), written), :not_kept) + @overwriting(to, offset, size, written)
+  edit trail: Trail,
+) {
+  @note_overwritten(to, offset, size, edit trail)
+  trail.note_unkept(value)
+  if not trail.going.is_empty() { trail.spare(origins_in(value.encode(shape)) + to.origins()) }
+  trail.note_unkept(to)
 }
 
-// A pointer hasn't gone if what's written has the same origin. And a block's pointer to itself
-// never kept it reachable.
-fn Machine.overwriting(self, to: Value, offset: Int, size: Int, written: [ObjectId]) -> List<Gone> {
-  :pointer(_, holder, _) = to else panic("a valid write has an origin")
-  replaced = origins_in(@cells_at(to, offset, size)).filter(origin => origin != holder)
-  all_gone(without(replaced, written), :overwritten(@holder(holder)))
+fn Machine.note_overwritten(self, to: Value, offset: Int, size: Int, edit trail: Trail) {
+  :pointer(_, origin, _) = to else panic("a valid write has an origin")
+  object = @memory.object(origin)
+  trail.note_cells(
+    @cells_at(to, offset, size),
+    :overwritten(Holder { kind: object.kind, site: object.site }),
+  )
 }
 
 fn Machine.cells_at(self, pointer: Value, offset: Int, size: Int) -> [Cell] {
@@ -99,16 +114,4 @@ fn Machine.cells_at(self, pointer: Value, offset: Int, size: Int) -> [Cell] {
 
 fn size_in(count: Value) -> Int {
   count.known() catch _ { panic("a valid size is initialized") }
-}
-
-fn not_kept(value: Value) -> List<Gone> { all_gone(value.origins(), :not_kept) }
-
-fn all_gone(origins: [ObjectId], cause: Cause) -> List<Gone> {
-  origins.map(origin => Gone { origin, cause })
-}
-
-fn without(origins: [ObjectId], kept: [ObjectId]) -> List<ObjectId> {
-  if origins.is_empty() { return [] }
-  staying = Set.of(kept)
-  origins.filter(origin => not staying.has(origin))
 }

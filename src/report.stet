@@ -60,11 +60,11 @@ pub fn leak_report(scene: Scene, leaks: Leaks) -> Text? {
   text
 }
 
-fn group_heading(scene: Scene, group: [Leak], first_loss: Frozen<Step>?) -> Text {
+fn group_heading(scene: Scene, group: [Leak], first_loss: Step?) -> Text {
   size = group.sum(leak => scene.memory.object(leak.block).size)
   amount = "{group.size.with_noun("block")}, {bytes_text(size)}"
   step = first_loss else return "still reachable: {amount}\n"
-  "lost at line {step.span.line}: {amount}\n{whereabouts(scene, step.span, step.calls)}"
+  "lost at line {step.span.line}: {amount}\n{whereabouts(scene, step.span, step.callers.shown)}"
 }
 
 fn fate_text(scene: Scene, fate: Fate) -> Text {

@@ -1,7 +1,8 @@
 // Remembers, for some chosen blocks, the latest step in which a pointer to each one went.
 import ./calls { CallStack, Calls }
-import ./memory { Kind, Line, ObjectId }
+import ./memory { Cell, Kind, Line, ObjectId }
 import ./source { Span }
+import ./values { Value }
 
 // Enough to name the variable or block that a pointer was in, even once memory has forgotten it.
 pub data Holder { kind: Kind, site: Int }
@@ -9,38 +10,68 @@ pub data Holder { kind: Kind, site: Int }
 // How a pointer went.
 pub type Cause = overwritten(Holder) | holder_ended(Holder) | not_kept
 
-pub data Gone { origin: ObjectId, cause: Cause }
+// `lines` has the line of each call under way, shown or not, in rising order and without repeats.
+pub data Callers { shown: Calls, lines: List<Line> }
 
-// Later steps have higher numbers. `call_lines` has the line of each call under way, in rising
-// order and without repeats.
-pub data Step { number: Int, span: Span, calls: Calls, call_lines: List<Line> }
+// Later steps have higher numbers.
+pub data Step { number: Int, span: Span, callers: Frozen<Callers> }
 
-pub data Drop { step: Frozen<Step>, cause: Cause }
+pub data Drop { step: Step, cause: Cause }
+
+pub data Going { block: ObjectId, cause: Cause }
 
 pub type Trail {
   pub readonly watched: Set<ObjectId>,
   pub readonly last_drops: Map<ObjectId, Drop> = Map(),
   pub readonly steps_taken: Int = 0,
+  pub readonly going: List<Going> = [],   // The pointers that go in the next step.
   calls_by_line: Map<Line, Int> = Map(),  // How many are under way.
+  callers: Frozen<Callers>? = none,       // Steps share this until the next call or return.
 }
 
 pub fn Trail.new(take watched: Set<ObjectId>) -> Trail { Trail { watched } }
 
-pub fn Trail.enter_call(edit self, line: Line) { @calls_by_line.increment(line) }
+pub fn Trail.enter_call(edit self, line: Line) {
+  @callers = none
+  @calls_by_line.increment(line)
+}
 
 pub fn Trail.leave_call(edit self, line: Line) {
+  @callers = none
   @calls_by_line[line] -= 1
   if @calls_by_line[line] == 0 { @calls_by_line.swap_remove(line) }
 }
 
-// If several pointers to one block go, the last one's cause is kept.
-pub fn Trail.take_step(edit self, going: [Gone], span: Span, stack: CallStack) {
-  @steps_taken += 1
-  if not going.any(gone => @watched.has(gone.origin)) { return }
+fn Trail.note(edit self, block: ObjectId, cause: Cause) {
+  if @watched.has(block) { @going.push(Going { block, cause }) }
+}
 
-  call_lines = @calls_by_line.keys().sorted()
-  step = Frozen.of(Step { number: @steps_taken, span, calls: stack.now(), call_lines })
-  for gone in going {
-    if @watched.has(gone.origin) { @last_drops[gone.origin] = Drop { step, cause: gone.cause } }
+pub fn Trail.note_cells(edit self, cells: [Cell], cause: Cause) {
+  for origin in memory.origins_in(cells) { @note(origin, cause) }
+}
+
+pub fn Trail.note_unkept(edit self, value: Value) {
+  match value {
+    :number(_) => {}
+    :pointer(_, origin, _) => @note(origin, :not_kept)
+    :mixed(cells, _) => @note_cells(cells, :not_kept)
   }
+}
+
+// Takes back what has been noted of these blocks in this step.
+pub fn Trail.spare(edit self, blocks: [ObjectId]) {
+  spared = Set.of(blocks)
+  @going.retain(each => not spared.has(each.block))
+}
+
+// If several pointers to one block go, the cause is that of the first to be noted.
+pub fn Trail.take_step(edit self, span: Span, stack: CallStack) {
+  if @going.is_empty() { return }
+  callers = (copy @callers)
+    else Frozen.of(Callers { shown: stack.now(), lines: @calls_by_line.keys().sorted() })
+  @callers = callers
+  @steps_taken += 1
+  step = Step { number: @steps_taken, span, callers }
+  for each in reverse @going { @last_drops[each.block] = Drop { step, cause: each.cause } }
+  @going.clear()
 }
