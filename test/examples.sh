@@ -23,6 +23,7 @@ expect scope 1 '' 'scope.tet:8: use after scope'
 expect uninitialized 1 'width 80' 'uninitialized.tet:14: uninitialized value'
 expect leak 3 'Middlemarch has 880 pages' \
   'leak.tet: memory leak: the program ended with 1 unfreed block, of 12 bytes in all'
+expect lost 3 '' 'lost.tet: memory leak: the program ended with 2 unfreed blocks, of 32 bytes in all'
 
 # With both streams in one file, the report comes after what the program printed.
 "$PROGRAM" stale.tet > both 2>&1 || true

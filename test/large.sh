@@ -65,3 +65,29 @@ fn main() {
 }
 END
 grep -q 'That field covers bytes 67108848-67108855 ' err
+
+# A long ring is one loss, with one head.
+run 3 <<'END'
+struct N { v: int, next: *N }
+fn make(next: *N) -> *N { var n = alloc(N); n.next = next; return n; }
+fn main() {
+  var last = make(null);
+  var head = last;
+  for var i = 1; i < 200000; i += 1 { head = make(head); }
+  last.next = head;
+  last = null;
+  for var i = 0; i < 200000; i += 1 { head = head.next; }
+  head = null;
+}
+END
+grep -q '^lost at line 10: 200,000 blocks, 3,200,000 bytes$' err
+test "$(grep -c 'lost with block #200000$' err)" = 199999
+
+# Each block in a deep recursion keeps only the calls that a report shows.
+run 3 <<'END'
+fn even(n: int) { var p = alloc(int); if n { odd(n - 1); } }
+fn odd(n: int) { var p = alloc(int); even(n - 1); free(p); }
+fn main() { even(30000); }
+END
+test "$(grep -c '^lost at line 1: ' err)" = 2
+grep -q '^  ⋮ 29,991 more calls$' err
