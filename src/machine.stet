@@ -1,7 +1,7 @@
 // Runs a program until it ends or makes its first invalid move.
 import ./addresses { Heap, Stack }
 import ./arithmetic { BadOperand, Operator, Unrelated }
-import ./calls { Call, CallStack }
+import ./calls { Call, CallStack, adds_call, drops_innermost, shows }
 import ./code { Format, Instruction, Op, Program, Routine, Site, Static }
 import ./faults { Fault, Need, Stop }
 import ./holds { ArrayField, includes, reach_of }
@@ -170,6 +170,7 @@ inline fn Machine.execute(edit self, program: Program, instruction: Instruction)
       and is_new(old @memory, @memory, id, count * program.sites[site].size)
       and is_unfreed(@memory, id)
       and @memory.objects[id].address == address
+      and shows(@memory.objects[id].created_in, @calls)
   }
 
   // This gives a variable or a parameter its first value.
@@ -241,6 +242,14 @@ inline fn Machine.execute(edit self, program: Program, instruction: Instruction)
 
   claim if instruction.op is :leave {
     ends_variables(old self, self, old @slot_zero, instruction.span.line)
+  }
+
+  // A call is under way from its own instruction until it returns.
+  claim match instruction.op {
+    :call(routine) if succeeds and not (old self).starts_main(program.routines[routine]) =>
+      adds_call(old @calls, @calls, Call { routine, line: instruction.span.line })
+    :leave => drops_innermost(old @calls, @calls)
+    else => @calls == old @calls
   }
 
   // Only `alloc` adds to the unfreed blocks, and only `free` takes one away.

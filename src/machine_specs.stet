@@ -150,6 +150,7 @@ spec fn frees(before: Machine, after: Machine, succeeded: Bool, line: Line) -> B
     succeeded == (is_unfreed(before.memory, id) and before.memory.objects[id].address == address)
       and if succeeded {
         ends_at(before.memory, after.memory, id, line, after.memory.objects[id].ended_in)
+          and shows(after.memory.objects[id].ended_in, before.calls)
       }
   } else {
     succeeded == (not has_blank(given) and every at in 0..8 { cell_at(given, at)?.byte() == 0 })

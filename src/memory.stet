@@ -138,8 +138,13 @@ spec fn has_ended(object: Object) -> Bool { object.ended is not none }
 // has ended doesn't change at all.
 spec fn continues(earlier: Object, later: Object) -> Bool {
   if has_ended(earlier) { return later == earlier }
-  later == Object { ..earlier, cells: later.cells, ended: later.ended, touches: later.touches }
-    and every touch in earlier.touches { later.touches.any(each => each.line == touch.line) }
+  later == Object {
+    ..earlier,
+    cells: later.cells,
+    ended: later.ended,
+    ended_in: later.ended_in,
+    touches: later.touches,
+  } and every touch in earlier.touches { later.touches.any(each => each.line == touch.line) }
 }
 
 pub spec fn is_live(memory: Memory, id: ObjectId) -> Bool {
