@@ -2,8 +2,8 @@
 //
 // A lost block can't be used, so the pointers in it never change again. It was therefore lost in
 // the latest step that took away a pointer to it, or to any block that still leads to it.
-import ./memory { Line, Memory, ObjectId }
-import ./reachability { first_to_lead }
+import ./memory { Line, Memory, ObjectId, is_unfreed }
+import ./reachability { first_to_lead, leads_to }
 import ./trail { Cause, Drop, Step }
 
 pub type Fate =
@@ -16,8 +16,18 @@ pub data Leak { block: ObjectId, fate: Fate, group: Int }
 
 pub data Leaks { listed: List<Leak> = [], first_losses: List<Step> = [] }
 
+pub spec fn lists_each_once(memory: Memory, listed: [Leak]) -> Bool {
+  every id: ObjectId {
+    listed.count(leak => leak.block == id) == Int(is_unfreed(memory, id))
+  }
+}
+
 // The unfreed blocks that no root leads to, oldest first.
 pub fn lost_blocks(memory: Memory, roots: [ObjectId]) -> List<ObjectId> {
+  claim every id: ObjectId {
+    result.has(id) == (is_unfreed(memory, id) and not roots.any(root => leads_to(memory, root, id)))
+  }
+
   reached = first_to_lead(memory, roots)
   memory.unfreed().filter(block => not reached.has(block))
 }
@@ -25,6 +35,12 @@ pub fn lost_blocks(memory: Memory, roots: [ObjectId]) -> List<ObjectId> {
 // `last_drops` has only lost blocks. It lacks one whose only pointer went straight into another
 // block.
 pub fn explain(memory: Memory, roots: [ObjectId], last_drops: Map<ObjectId, Drop>) -> Leaks {
+  claim lists_each_once(memory, result.listed)
+  claim every leak in result.listed {
+    (leak.fate is :reachable(_)) == roots.any(root => leads_to(memory, root, leak.block))
+      and (leak.fate is :reachable(_)) == (result.first_losses.get(leak.group) is none)
+  }
+
   root_of = first_to_lead(memory, roots)
   unfreed = memory.unfreed()
   heads = heads_of(memory, unfreed.filter(block => not root_of.has(block)), last_drops)
@@ -46,6 +62,12 @@ pub fn explain(memory: Memory, roots: [ObjectId], last_drops: Map<ObjectId, Drop
     Leak { block, fate, group }
   })
 
+  prove leaks.map(leak => leak.block) == unfreed
+  prove every id: ObjectId {
+    unfreed.count(each => each == id) == Int(is_unfreed(memory, id))
+  }
+
+  prove lists_each_once(memory, leaks)
   Leaks {
     listed: leaks.sorted_by(leak => (leak.group, leak.fate is not :head(_))),
     first_losses: first_losses.values(),

@@ -7,10 +7,10 @@ import ./faults { Fault, Need, Stop }
 import ./holds { ArrayField, includes, reach_of }
 import ./leaks { Leaks }
 import ./memory {
-  Address, BadUse, Cell, Line, Memory, ObjectId, ObjectSize, Pointer, ends_at, is_live,
+  Address, BadUse, Cell, Line, Memory, ObjectId, ObjectSize, Pointer, ends_at, is_live, is_unfreed,
   last_touched_at, may_reach, may_write, narrows, origins_in,
 }
-import ./reachability { roots }
+import ./reachability { is_root, leads_to, roots }
 import ./source { Span }
 import ./trail { Holder, Trail }
 import ./values {

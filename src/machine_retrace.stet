@@ -4,6 +4,11 @@ part of machine
 
 // Call this after a normal exit.
 pub fn Machine.find_leaks(edit self, program: Program) -> Leaks {
+  claim leaks.lists_each_once(@memory, result.listed)
+  claim every leak in result.listed {
+    (leak.fate is :reachable(_)) == is_reachable(self, leak.block)
+  }
+
   if @memory.unfreed().is_empty() { return Leaks {} }
   lost = leaks.lost_blocks(@memory, roots(@memory, @values))
   trail = if lost.is_empty() { Trail.new(Set()) } else { @retrace(program, Set.of(lost)) }

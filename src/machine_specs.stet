@@ -135,10 +135,6 @@ spec fn is_at(memory: Memory, pointer: Pointer, value: Value, shape: Shape) -> B
   }
 }
 
-spec fn is_unfreed(memory: Memory, id: ObjectId) -> Bool {
-  is_live(memory, id) and memory.objects[id].kind is :block(_)
-}
-
 spec fn has_same_blocks(before: Memory, after: Memory) -> Bool {
   every id: ObjectId { is_unfreed(before, id) == is_unfreed(after, id) }
 }
@@ -188,5 +184,11 @@ spec fn fills(before: Machine, after: Machine, succeeded: Bool, line: Line) -> B
     } else {
       not succeeded
     }
+  }
+}
+
+spec fn is_reachable(machine: Machine, block: ObjectId) -> Bool {
+  any root: ObjectId {
+    is_root(machine.memory, machine.values, root) and leads_to(machine.memory, root, block)
   }
 }

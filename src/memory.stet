@@ -54,8 +54,14 @@ pub fn Cell.mentions(self) -> ObjectId? {
   }
 }
 
-// The origins of the pointers that have any byte among these.
+// Whether any of these is a byte of a pointer that came from that object.
+pub spec fn has_piece(cells: [Cell], id: ObjectId) -> Bool {
+  cells.any(cell => cell is :piece(_, _, origin, _) and origin == id)
+}
+
 pub fn origins_in(cells: [Cell]) -> List<ObjectId> {
+  claim every id: ObjectId { result.has(id) == has_piece(cells, id) }
+
   var origins = List<ObjectId>()
   for cell in cells {
     if cell is :piece(_, _, origin, _) and origins.last() != origin { origins.push(origin) }
@@ -149,6 +155,10 @@ spec fn continues(earlier: Object, later: Object) -> Bool {
 
 pub spec fn is_live(memory: Memory, id: ObjectId) -> Bool {
   memory.objects.get(id) is some(object) and object.ended is none
+}
+
+pub spec fn is_unfreed(memory: Memory, id: ObjectId) -> Bool {
+  is_live(memory, id) and memory.objects[id].kind is :block(_)
 }
 
 // Whether all of these bytes are inside the pointer's own object and its hold, and that object is

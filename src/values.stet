@@ -1,7 +1,7 @@
 // The values that a program computes with. A value keeps all that memory knew about its bytes, so
 // moving bytes through a variable, an argument or a result loses nothing.
 import ./holds { HoldId, Holds, reach_of }
-import ./memory { Cell, ObjectId, ObjectSize, Pointer }
+import ./memory { Cell, ObjectId, ObjectSize, Pointer, has_piece }
 
 // How a value is laid out in memory.
 pub type Shape = byte | half_word | word | pointer | aggregate(ObjectSize)
@@ -236,8 +236,14 @@ pub fn Value.add_mentions(self, edit objects: Set<ObjectId>) {
   }
 }
 
-// The origins of the pointers that have any byte in this value.
+// Whether the value has any byte of a pointer that came from that object.
+pub spec fn carries(value: Value, id: ObjectId) -> Bool {
+  origin_of(value) == id or (value is :mixed(cells, _) and has_piece(cells, id))
+}
+
 pub fn Value.origins(self) -> List<ObjectId> {
+  claim every id: ObjectId { result.has(id) == carries(self, id) }
+
   match self {
     :number(_) => []
     :pointer(_, origin, _) => [origin]
