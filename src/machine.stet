@@ -7,14 +7,15 @@ import ./faults { Fault, Need, Stop }
 import ./holds { ArrayField, includes, reach_of }
 import ./leaks { Leaks }
 import ./memory {
-  Address, BadUse, Cell, Line, Memory, ObjectId, ObjectSize, Pointer, ends_at, is_live, is_unfreed,
-  last_touched_at, may_reach, may_write, narrows, origins_in,
+  Address, BadUse, Cell, Line, Memory, ObjectId, ObjectSize, Pointer, ends_at, has_piece, is_live,
+  is_unfreed, last_touched_at, may_reach, may_write, narrows, origins_in, others_are_untouched,
 }
 import ./reachability { is_root, leads_to, roots }
 import ./source { Span }
 import ./trail { Holder, Trail }
 import ./values {
-  Shape, Uninitialized, Value, are_alike, cell_at, has_blank, has_origin, origin_of, refers_to,
+  Shape, Uninitialized, Value, are_alike, carries, cell_at, has_blank, has_origin, origin_of,
+  refers_to,
 }
 
 part machine_retrace
@@ -244,6 +245,9 @@ inline fn Machine.execute(edit self, program: Program, instruction: Instruction)
     ends_variables(old self, self, old @slot_zero, instruction.span.line)
   }
 
+  // A lost block is never used or freed, and never comes back.
+  claim keeps_lost(old self, self) by { cases instruction.op }
+
   // A call is under way from its own instruction until it returns.
   claim match instruction.op {
     :call(routine) if succeeds and not (old self).starts_main(program.routines[routine]) =>
@@ -322,6 +326,12 @@ inline fn pointer_in(value: Value) -> Pointer {
 inline fn Machine.pop_pointer(edit self) -> Pointer { pointer_in(@pop()) }
 
 inline fn Machine.load(edit self, from: Pointer, shape: Shape, line: Line) -> Value {
+  claim if succeeds and from.origin is some(own) {
+    every id: ObjectId {
+      if carries(result, id) { has_piece((old @memory).objects[own].cells, id) }
+    }
+  }
+
   size = shape.size()
   cells = @memory.read(from, size, line)
   object = from.origin else panic("a read needs an origin")
@@ -330,6 +340,14 @@ inline fn Machine.load(edit self, from: Pointer, shape: Shape, line: Line) -> Va
 }
 
 fn Machine.store(edit self, to: Pointer, value: Value, shape: Shape, line: Line) {
+  claim if succeeds and to.origin is some(own) {
+    every id: ObjectId {
+      if has_piece(@memory.objects[own].cells, id) {
+        carries(value, id) or has_piece((old @memory).objects[own].cells, id)
+      }
+    }
+  }
+
   @memory.write(to, value.encode(shape), line)
 }
 
@@ -340,6 +358,7 @@ fn Machine.hold(edit self, take pointer: Value, field: ArrayField) -> Value {
 
 // Call this before an instruction pops anything, since it finds the values in use on the stack.
 fn Machine.forget_if_due(edit self) {
+  claim keeps_lost(old self, self)
   claim keeps_needed(old self, self)
   claim has_same_blocks(old @memory, @memory)
   claim every id, object in @memory.objects { (old @memory).objects.get(id) == object }
@@ -362,6 +381,7 @@ fn Machine.forget_if_due(edit self) {
 }
 
 fn Machine.declare(edit self, program: Program, site: Int, line: Line) {
+  claim keeps_lost(old self, self)
   claim keeps_bytes(old @memory, @memory, none)
   claim has_same_blocks(old @memory, @memory)
   claim begins_and_ends_at(old @memory, @memory, line)
@@ -376,6 +396,7 @@ fn Machine.declare(edit self, program: Program, site: Int, line: Line) {
 }
 
 fn Machine.end_locals(edit self, first: Int, line: Line) {
+  claim keeps_lost(old self, self)
   claim keeps_bytes(old @memory, @memory, none)
   claim ends_variables(old self, self, first, line)
   claim has_same_blocks(old @memory, @memory)
@@ -409,6 +430,7 @@ inline fn Machine.call(edit self, call: Call, routine: Routine) {
 }
 
 inline fn Machine.leave(edit self, line: Line) {
+  claim keeps_lost(old self, self)
   claim keeps_bytes(old @memory, @memory, none)
   claim has_same_blocks(old @memory, @memory)
   claim begins_and_ends_at(old @memory, @memory, line)
@@ -427,6 +449,7 @@ fn Machine.pop_count(edit self) -> Size {
 }
 
 fn Machine.allocate(edit self, site: Int, item_size: ObjectSize, line: Line) {
+  claim keeps_lost(old self, self)
   claim keeps_bytes(old @memory, @memory, none)
   claim begins_and_ends_at(old @memory, @memory, line)
   claim keeps_needed(old self, self)
@@ -442,6 +465,7 @@ fn Machine.allocate(edit self, site: Int, item_size: ObjectSize, line: Line) {
 }
 
 fn Machine.free(edit self, line: Line) {
+  claim keeps_lost(old self, self)
   claim begins_and_ends_at(old @memory, @memory, line)
   claim frees(old self, self, succeeds, line)
   claim every id: ObjectId {
@@ -459,6 +483,7 @@ fn Machine.free(edit self, line: Line) {
 }
 
 fn Machine.copy_bytes(edit self, line: Line) {
+  claim keeps_lost(old self, self)
   claim keeps_bytes(old @memory, @memory, written_by(:copy_bytes, old @values))
   claim keeps_unreached(old @memory, @memory, target_of(:copy_bytes, old @values))
   claim has_same_lives(old @memory, @memory)
@@ -473,6 +498,7 @@ fn Machine.copy_bytes(edit self, line: Line) {
 }
 
 fn Machine.fill(edit self, line: Line) {
+  claim keeps_lost(old self, self)
   claim keeps_bytes(old @memory, @memory, written_by(:fill, old @values))
   claim keeps_unreached(old @memory, @memory, target_of(:fill, old @values))
   claim has_same_lives(old @memory, @memory)
@@ -500,6 +526,7 @@ fn Machine.binary(edit self, operator: Operator) {
 fn Machine.print(edit self, formats: [Format], ends_line: Bool, line: Line) {
   claim keeps_bytes(old @memory, @memory, none)
   claim has_same_lives(old @memory, @memory)
+  claim keeps_lost(old self, self)
   claim if succeeds {
     every value in (old @values).last_items(formats.size) { not has_blank(value) }
   }
@@ -508,6 +535,7 @@ fn Machine.print(edit self, formats: [Format], ends_line: Bool, line: Line) {
   for at, format in formats {
     invariant has_same_lives(old @memory, @memory)
     invariant keeps_bytes(old @memory, @memory, none)
+    invariant changes_only_origins(old @memory, @memory, old @values)
     invariant every value in arguments[..at] { not has_blank(value) }
 
     match format {
@@ -528,11 +556,13 @@ fn Machine.print(edit self, formats: [Format], ends_line: Bool, line: Line) {
 fn Machine.print_text(edit self, start: Pointer, line: Line) {
   claim keeps_bytes(old @memory, @memory, none)
   claim has_same_lives(old @memory, @memory)
+  claim others_are_untouched(old @memory, @memory, start)
 
   var next = start
   loop {
     invariant has_same_lives(old @memory, @memory)
     invariant keeps_bytes(old @memory, @memory, none)
+    invariant next.origin == start.origin and others_are_untouched(old @memory, @memory, start)
 
     byte = number_for(:output, @load(next, :byte, line))
     if byte == 0 { return }

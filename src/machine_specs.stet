@@ -192,3 +192,34 @@ spec fn is_reachable(machine: Machine, block: ObjectId) -> Bool {
     is_root(machine.memory, machine.values, root) and leads_to(machine.memory, root, block)
   }
 }
+
+// Whether these are unfreed blocks, and no byte of a pointer to one is anywhere but in another.
+spec fn is_cut_off(machine: Machine, lost: Set<ObjectId>) -> Bool {
+  every id in lost {
+    is_unfreed(machine.memory, id)
+      and (every value in machine.values { not carries(value, id) })
+      and (every value in machine.statics { not carries(value, id) })
+      and every holder, object in machine.memory.objects {
+        lost.has(holder) or object.ended is not none or not has_piece(object.cells, id)
+      }
+  }
+}
+
+spec fn leaves_alone(before: Memory, after: Memory, lost: Set<ObjectId>) -> Bool {
+  every id in lost { after.objects.get(id) == before.objects.get(id) }
+}
+
+// Whether blocks that were cut off still are, with the same bytes and the same histories.
+spec fn keeps_lost(before: Machine, after: Machine) -> Bool {
+  every lost: Set<ObjectId> {
+    if is_cut_off(before, lost) {
+      is_cut_off(after, lost) and leaves_alone(before.memory, after.memory, lost)
+    }
+  }
+}
+
+spec fn changes_only_origins(before: Memory, after: Memory, pointers: [Value]) -> Bool {
+  every id: ObjectId {
+    after.objects.get(id) == before.objects.get(id) or pointers.any(each => origin_of(each) == id)
+  }
+}

@@ -435,6 +435,12 @@ pub fn Memory.read(edit self, pointer: Pointer, size: Size, line: Line) -> List<
   claim if succeeds { result.size == size and has_cells(old self, pointer, result) }
   claim if succeeds { last_touched_at(self, pointer, line) } else { identical(self, old self) }
   claim if succeeds { records(old self, self, pointer, size, line, :read) }
+  claim if succeeds and pointer.origin is some(own) {
+    every id: ObjectId {
+      if has_piece(result, id) { has_piece((old @objects)[own].cells, id) }
+    }
+  }
+
   claim others_are_untouched(old self, self, pointer)
   claim if succeeds and pointer.origin is some(own) {
     @objects[own] == Object { ..(old @objects)[own], touches: @objects[own].touches }
@@ -480,6 +486,15 @@ pub fn Memory.copy_bytes(edit self, to: Pointer, from: Pointer, size: Size, line
   claim if succeeds { rest_is_unchanged(old self, self, to, size) }
   claim if succeeds {
     last_touched_at(self, from, line) and last_touched_at(self, to, line)
+  }
+
+  // It makes up no pointers.
+  claim if succeeds and to.origin is some(target) and from.origin is some(source) {
+    every id: ObjectId {
+      if has_piece(@objects[target].cells, id) {
+        has_piece((old @objects)[target].cells, id) or has_piece((old @objects)[source].cells, id)
+      }
+    }
   }
 
   // No other object's bytes change, and nothing but the source's history does.

@@ -162,6 +162,7 @@ pub fn decode(
   claim if result is :mixed(kept, _) { kept.size >= shape.size() }
   claim has_blank(result) == (old cells).any(cell => cell is :blank(..))
   claim has_origin(result) == (old cells).any(cell => cell is :piece(..))
+  claim every id: ObjectId { carries(result, id) == has_piece(old cells, id) }
   claim every at, cell in old cells { are_alike(cell_at(result, at), cell, holds) }
   claim if shape is :pointer and (old cells)[0] is :piece(_, _, id, held) {
     (result is :pointer(..)) == are_pieces_of(old cells, id, held, holds)
@@ -209,6 +210,10 @@ pub fn Value.part(self, start: Int, shape: Shape, holds: Holds) -> Value {
     == any at in 0..shape.size() { cell_at(self, start + at) is some(:blank(..)) }
   claim every id: ObjectId {
     if refers_to(result, id) { refers_to(self, id) }
+  }
+
+  claim every id: ObjectId {
+    if carries(result, id) { carries(self, id) }
   }
 
   :mixed(cells, read_from) = self else return decode(@encode(shape), shape, none, holds)
