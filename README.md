@@ -73,6 +73,56 @@ block #2: Account, 16 bytes at 0x110010
 
 `??` is an uninitialized byte, and `xx` is one that no longer exists.
 
+## Leaks
+At a normal exit, the unfreed blocks are grouped by where they were lost. In examples/lost.tet,
+`remove_after` frees a node that has the only pointer to the rest of its list.
+
+```
+$ tmp/tether examples/lost.tet
+examples/lost.tet: memory leak: the program ended with 2 unfreed blocks, of 32 bytes in all
+
+lost at line 12: 2 blocks, 32 bytes
+  12 │   free(node.next);
+     │   ^^^^^^^^^^^^^^^^
+  in remove_after, called at line 18
+
+block #2: Node, 16 bytes at 0x110010
+  lost when block #3 was freed with its pointer inside
+           ┌─────────────────────────┐
+  0x110010 │ 03 00 00 00 00 00 00 00 │ .value = 3
+  0x110018 │ 00 00 11 00 00 00 00 00 │ .next → block #1
+           └─────────────────────────┘
+  line 5  created           var node = alloc(Node);
+    in push, called at line 17
+  line 6  wrote bytes 0-7   node.value = value;
+  line 7  wrote bytes 8-15  node.next = next;
+
+block #1: Node, 16 bytes at 0x110000
+  lost with block #2
+           ┌─────────────────────────┐
+  0x110000 │ 04 00 00 00 00 00 00 00 │ .value = 4
+  0x110008 │ 00 00 00 00 00 00 00 00 │ .next = null
+           └─────────────────────────┘
+  line 5  created           var node = alloc(Node);
+    in push, called at line 17
+  line 6  wrote bytes 0-7   node.value = value;
+  line 7  wrote bytes 8-15  node.next = next;
+```
+
+- A block is *reachable* while any byte of a pointer that came from it is in a live variable or global,
+  in a reachable block, or in a value that's waiting to be used. It's *lost* at the step that leaves it
+  unreachable. Returning from `main` ends its variables, and `exit()` doesn't.
+- Losses share a group if they're at one line, inside calls from the same set of lines. Groups come in
+  the order of their first loss, and show that one's calls.
+- A group begins with its *heads*, whose own pointers went: overwritten, in a block that was freed, in a
+  variable that went out of scope, or as a value that wasn't kept. The rest were lost with a head.
+- Blocks that were never lost come last, under `still reachable`, each with the oldest variable that
+  leads to it. They give exit code 3 too.
+- Ten blocks are drawn at most, starting with the first of each group. The rest get a line each.
+
+To see where blocks were lost, the tool runs the program a second time, without its output. So a run
+that loses any takes about two and a half times as long.
+
 ## The language
 A program is a list of `struct`, `const`, `var` and `fn` declarations, and starts at `fn main()`.
 
@@ -157,13 +207,21 @@ on memory at a time. They hold for each one that doesn't crash the tool.
   block or a function end the variables that they name, and change no other object.
 - Only `alloc` adds an unfreed block, and only a `free` of a pointer to that block takes one away.
 - The list of unfreed blocks has every live block once, oldest first, and nothing else.
+- The list that a leak report is printed from has each unfreed block once. It calls one still reachable,
+  and keeps it out of the groups of losses, exactly when a live variable, a global or a waiting value
+  leads to it. That's at the end of the second run, if there is one.
+- Once no byte of a pointer to some unfreed blocks is left outside them, no instruction reads, writes or
+  frees one, or brings such a pointer back.
 
 **Histories**
 - An object that an instruction creates or ends gets that instruction's line, and so does one that
   it loads from, assigns to, copies or fills.
 - Each read and write adds just its own line, kind of use and bytes to the object's history, and is
   counted once. No line is ever lost from a history, and an ended object's doesn't change at all.
-- No instruction forgets an object that's alive, or that a byte of a live object or a value in the
+- The calls that are recorded for a block's `alloc` and `free` were under way at that instruction, and
+  include the innermost and the outermost. A call is under way from its instruction until its return,
+  except for the start of `main`, which is left out.
+ an object that's alive, or that a byte of a live object or a value in the
   middle of an expression came from.
 
 **Only tested**
@@ -174,6 +232,8 @@ on memory at a time. They hold for each one that doesn't crash the tool.
   histories beyond its own reads and writes.
 - Which kind of mistake a stop is called, and all that the reports say and draw, including the printed
   list of leaks.
+- Which step lost a block and the calls under way then, its head or the variable that leads to it, and
+  which group it's in. Also, that a second run does just what the first did.
 - The results of the operators, how a narrow number is widened, and the reading of a text that's printed.
 - Addresses, that the stack and the heap get their room back, and that unused histories are dropped.
 - That the tool doesn't crash. Its own assumptions, such as that a pointer's origin is still known,
@@ -183,6 +243,7 @@ Two tests compare the whole tool with plain models, on generated programs. src/m
 single bytes of blocks, in straight-line code, and checks which array field a report names.
 src/grown.tests has variables, scopes, loops, calls, structures and array fields, in whole words.
 It compares the output, the line and kind of each stop, the chain of calls, which objects are
-drawn, and every entry of their histories. Neither model has addresses.
+drawn, and every entry of their histories. Neither model has addresses. Both check a leak report's
+groups and entries against src/leak_model.tests, which searches all of memory whenever a pointer goes.
 src/pictures.tests generates bad writes, and checks that live objects don't overlap, which other
 object is drawn, and the bytes and marks inside each box. Only examples check a picture's labels.

@@ -1,5 +1,5 @@
 // Says how a leak report should group its blocks, for both models. Unlike the tool, it searches all
-// of memory after each step.
+// of memory whenever a pointer goes.
 
 // A variable or a block. Objects are known by their position in a list, with the oldest first.
 pub data Node { name: Text, size: Int, is_live: Bool, points_to: List<Int> }
