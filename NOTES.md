@@ -57,8 +57,8 @@ None.
 - An unfreed block is reachable while any byte of a pointer that came from it is in a live variable or
   global, a reachable block or a waiting value. It's lost at the step that leaves it unreachable.
 - A step is one operation, such as a read, an operator, a store, a `free` or a whole `memcopy`, and it
-  uses up its operands. Variables that end together go newest first, a step each, and a function's end
-  inside its call. Returning from `main` ends its variables, and `exit()` ends nothing.
+  uses up its operands. Variables that end together go newest first, a step each, while their function's
+  call is still under way. Returning from `main` ends its variables, and `exit()` ends nothing.
 - Losses are grouped by their line and the set of lines of the calls under way, in the order of each
   group's first loss. The start of `main` isn't a call from any line. Heads come first and then the
   others, each oldest first. Blocks that are still reachable are the last group.

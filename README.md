@@ -121,7 +121,7 @@ block #1: Node, 16 bytes at 0x110000
 - Ten blocks are drawn at most, starting with the first of each group. The rest get a line each.
 
 To see where blocks were lost, the tool runs the program a second time, without its output. So a run
-that loses any takes about two and a half times as long.
+that loses any takes two to three times as long.
 
 ## The language
 A program is a list of `struct`, `const`, `var` and `fn` declarations, and starts at `fn main()`.

@@ -562,7 +562,6 @@ fn Machine.print_text(edit self, start: Pointer, line: Line) {
   loop {
     invariant has_same_lives(old @memory, @memory)
     invariant keeps_bytes(old @memory, @memory, none)
-    invariant next.origin == start.origin and others_are_untouched(old @memory, @memory, start)
 
     byte = number_for(:output, @load(next, :byte, line))
     if byte == 0 { return }

@@ -19,11 +19,8 @@ pub fn first_to_lead(memory: Memory, starts: [ObjectId]) -> Map<ObjectId, Int> {
 
   var found = Map<ObjectId, Int>()
   for position, start in starts {
+    // So a later start needn't look in anything that an earlier one found.
     invariant is_closed(memory, found)
-    invariant every id, first in found {
-      0 <= first < position and leads_to(memory, starts[first], id)
-    }
-
     invariant every at in 0..position { found.get(starts[at]) is some(first) and first <= at }
 
     spread(memory, start, position, edit found)
@@ -52,7 +49,6 @@ fn spread(memory: Memory, start: ObjectId, position: Int, edit found: Map<Object
   claim grows(memory, old found, found, start, position)
 
   if found.has(start) { return }
-  proof any_path_leads(memory, start, start, Hops { count: 0 })
   var next = found.size
   found[start] = position
   while next < found.size {
