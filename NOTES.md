@@ -1,7 +1,10 @@
 # Notes
 
 ## Open questions
-None.
+- Should `realloc` accept a pointer that's held to an array field at the start of its block, as in
+  `realloc(s.name, 32)`? It does, since it checks a pointer as `free` does, and it keeps the bytes
+  beyond the field too. We take rule 8 to allow that: the pointer only says which block to resize, and
+  the result is another pointer, to another object. The alternative is to stop it as out of bounds.
 
 ## Rules that must always hold
 1. A pointer reaches only the object that it came from, even when its address is inside another.
@@ -18,6 +21,9 @@ None.
     afterward.
 11. Every unfreed block is listed in exactly one group, and is called still reachable exactly when it is.
 12. The calls that a report names were really under way.
+13. After `realloc`, the block has exactly the size that was asked for, and begins with the old contents
+    as far as they fit.
+14. A program that resizes one block many times, and frees the last result, leaves nothing unfreed.
 
 ## Other rules
 - Globals start uninitialized, unlike C's. Their initializers run in order, before `main`.
@@ -51,6 +57,15 @@ None.
   A `print` that's stopped prints none of its arguments.
 - `alloc` never returns null. A block takes a multiple of 16 bytes of the heap, and a freed block's
   address goes to the next one that takes as much. Globals and literals are in the heap too.
+- `realloc` checks its pointer as `free` does, and then its count and the room as `alloc` does. One
+  that's stopped reads, frees and creates nothing.
+- A `realloc` shows as a read of the kept bytes and "freed" in the old block's history, and as "created"
+  and a write in the new one's. If it keeps no bytes, there's no read or write. An uninitialized byte
+  that it keeps is still traced to the block where it began.
+- A `realloc` is one step. The pointers that it keeps haven't gone, and those that it cuts off went when
+  the old block "was freed with its pointer inside".
+- A function can't be named `realloc`. Anything else can, even a global or a constant, which can't have
+  the name of any other built-in function.
 - A call takes 16 bytes of the stack, and more for its variables and for the values that its caller
   has worked out but not yet used, such as earlier arguments. Each of those takes at least 8.
 - A block counts as unfreed even if a variable still points to it. A stopped run lists no leaks.
