@@ -221,7 +221,7 @@ on memory at a time. They hold for each one that doesn't crash the tool.
 - The calls that are recorded for a block's `alloc` and `free` were under way at that instruction, and
   include the innermost and the outermost. A call is under way from its instruction until its return,
   except for the start of `main`, which is left out.
- an object that's alive, or that a byte of a live object or a value in the
+- No instruction forgets an object that's alive, or that a byte of a live object or a value in the
   middle of an expression came from.
 
 **Only tested**
