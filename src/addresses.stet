@@ -47,6 +47,13 @@ pub fn Heap.release(edit self, address: Address, size: Size) {
   @freed_by_room.get_or_insert(room_for(size), []).push(address)
 }
 
+// A `release` and then a `reserve`, or neither if the new size wouldn't fit.
+pub fn Heap.exchange(edit self, address: Address, size: Size, new_size: Size) -> Address? {
+  if room_for(new_size) > @room_left + room_for(size) { return none }
+  @release(address, size)
+  @reserve(new_size)
+}
+
 test "a heap reuses the latest address of the same size, and has the room back" {
   var heap = Heap.new(0x100, 64)
   expect heap.reserve(0) == 0x100 and heap.reserve(17) == 0x110 and heap.reserve(16) == 0x130
@@ -56,6 +63,14 @@ test "a heap reuses the latest address of the same size, and has the room back" 
   expect heap.reserve(8) == 0x130
   heap.release(0x110, 17)
   expect heap.reserve(48) == 0x140
+}
+
+test "an exchange can use the room that it gives back, and changes nothing if it's refused" {
+  var heap = Heap.new(0x100, 64)
+  expect heap.reserve(33) == 0x100 and heap.exchange(0x100, 33, 48) == 0x100
+  before = copy heap
+  expect heap.exchange(0x100, 48, 65) is none and heap == before
+  expect heap.exchange(0x100, 48, 64) == 0x130 and heap.reserve(0) is none
 }
 
 test "a stack aligns each object, and can be filled exactly" {

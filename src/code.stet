@@ -32,6 +32,7 @@ pub type Op =
   | leave
   | missing_result
   | allocate(site: Int)                   // count
+  | reallocate(site: Int)                 // pointer, count
   | free                                  // pointer
   | copy_bytes                            // to, from, size
   | fill                                  // to, byte, size
@@ -45,7 +46,7 @@ pub fn Op.operands_popped(self) -> Size {
     :declare(_) | :end_locals(_) | :call(_) | :leave | :missing_result | :exit => 0
     :discard | :load(_) | :part_of(..) | :hold(_) | :drop_origin | :jump_unless(_) => 1
     :allocate(_) | :free => 1
-    :initialize(..) | :store(_) | :binary(_) | :advance(_) => 2
+    :initialize(..) | :store(_) | :binary(_) | :advance(_) | :reallocate(_) => 2
     :copy_bytes | :fill => 3
     :print(formats, _) => formats.size
   }
@@ -54,7 +55,7 @@ pub fn Op.operands_popped(self) -> Size {
 pub data Instruction { op: Op, span: Span }
 
 // A place in the text that makes objects, with what a report needs to describe them. An `alloc`
-// has no name, and its type and size are those of one item.
+// or a `realloc` has no name, and its type and size are those of one item.
 pub data Site { name: Text, held: Type, size: ObjectSize, alignment: Int, span: Span }
 
 // An object that lasts for the whole run: a global variable, or a string literal with these bytes.

@@ -12,12 +12,17 @@ table Builtin | argument_count: Int? {
   exit        | 0
 }
 
+// Unlike those, this has a result, and a global or a constant may share its name.
+const realloc_name = "realloc"
+
 // Returns the type of the result, if one is pushed.
 fn Compiler.call(edit self, name: Name, arguments: [Expr], span: Span) -> Type? {
   if Builtin.from_name(name.text) is some(builtin) {
     @builtin(builtin, name, arguments, span)
     return none
   }
+
+  if name.text == realloc_name { return @reallocate(name, arguments, span) }
 
   some(:routine(index)) =
     @names.get(name.text) else fail mistake(name.span, "there's no function named `{name.text}`")

@@ -69,6 +69,7 @@ fn Compiler.add_structure(edit self, name: Name, members: [Member]) {
 fn Compiler.add_routine(edit self, function: Function) {
   parameters = function.parameters.map(parameter => @resolve(parameter.declared))
   returns = function.returns.map(written => @resolve(written))
+  if function.name.text == realloc_name { fail already_defined(function.name) }
   @define(function.name, :routine(@program.routines.size))
   @program.routines.push(Routine {
     name: function.name.text,

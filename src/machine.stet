@@ -303,6 +303,7 @@ inline fn Machine.execute(edit self, program: Program, instruction: Instruction)
     :leave => @leave(line)
     :missing_result => fail Fault.missing_result
     :allocate(site) => @allocate(site, program.sites[site].size, line)
+    :reallocate(site) => @reallocate(site, program.sites[site].size, line)
     :free => @free(line)
     :copy_bytes => @copy_bytes(line)
     :fill => @fill(line)
@@ -448,6 +449,12 @@ fn Machine.pop_count(edit self) -> Size {
   Size.of(count) else fail Fault.bad_count(count)
 }
 
+fn Machine.pop_block_size(edit self, item_size: ObjectSize) -> ObjectSize {
+  count = @pop_count()
+  if count > memory.max_object_size / item_size { fail Fault.out_of_memory }
+  count * item_size
+}
+
 fn Machine.allocate(edit self, site: Int, item_size: ObjectSize, line: Line) {
   claim keeps_lost(old self, self)
   claim keeps_bytes(old @memory, @memory, none)
@@ -455,12 +462,25 @@ fn Machine.allocate(edit self, site: Int, item_size: ObjectSize, line: Line) {
   claim keeps_needed(old self, self)
 
   @forget_if_due()
-  count = @pop_count()
-  if count > memory.max_object_size / item_size { fail Fault.out_of_memory }
-  size = count * item_size
+  size = @pop_block_size(item_size)
   address = @heap.reserve(size) else fail Fault.out_of_memory
   @blocks_made += 1
   id = @memory.create(:block(@blocks_made), site, address, size, line, @calls.now())
+  @values.push(:pointer(address, id, none))
+}
+
+fn Machine.reallocate(edit self, site: Int, item_size: ObjectSize, line: Line) {
+  @forget_if_due()
+
+  // The pointer is under the count, but it's checked first.
+  pointer = pointer_in(@values.remove(@values.size - 2))
+  if pointer.is_null() { return @allocate(site, item_size, line) }
+  block = @memory.block_to_free(pointer)
+  size = @pop_block_size(item_size)
+  earlier = @memory.object(block)
+  address = @heap.exchange(earlier.address, earlier.size, size) else fail Fault.out_of_memory
+  @blocks_made += 1
+  id = @memory.reallocate(block, @blocks_made, site, address, size, line, @calls.now())
   @values.push(:pointer(address, id, none))
 }
 
@@ -476,7 +496,7 @@ fn Machine.free(edit self, line: Line) {
   }
 
   pointer = @pop_pointer()
-  if pointer.address == 0 and pointer.origin is none { return }
+  if pointer.is_null() { return }
   id = @memory.free(pointer, line, @calls.now())
   block = @memory.object(id)
   @heap.release(block.address, block.size)

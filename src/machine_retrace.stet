@@ -60,8 +60,8 @@ fn Machine.note_ending(self, id: ObjectId, edit trail: Trail) {
 }
 
 // Notes the pointers that a valid instruction is about to use up, overwrite or free the holder of.
-// It does no harm to count an operand that lives on in the result, since that has to go in a later
-// step.
+// It does no harm to count one that lives on in the result, or in the block that `realloc` makes,
+// since what it points to can only be lost in a later step.
 fn Machine.note_pointers_going(self, op: Op, edit trail: Trail) {
   operands = @values.last_items(op.operands_popped())
   match op {
@@ -79,7 +79,10 @@ fn Machine.note_pointers_going(self, op: Op, edit trail: Trail) {
         trail.spare(origins_in(@cells_at(from, 0, size_in(count))) + to.origins())
       }
 
-      if op is :free and operands is [:pointer(_, block, _)] { @note_ending(block, edit trail) }
+      if op is :free | :reallocate(_) and operands is [:pointer(_, block, _), ..] {
+        @note_ending(block, edit trail)
+      }
+
       for operand in operands { trail.note_unkept(operand) }
     }
   }

@@ -30,6 +30,8 @@ pub data Pointer {
   read_from: Region? = none,
 }
 
+pub fn Pointer.is_null(self) -> Bool { @address == 0 and @origin is none }
+
 // One byte, with all that the machine knows about it.
 pub type Cell =
   | blank(source: ObjectId, offset: u32)  // uninitialized, ever since it was created at that place
@@ -78,7 +80,7 @@ pub data Touch { line: Line, action: Action, count: Int, start: Int, end: Int }
 
 pub data Object {
   kind: Kind,
-  site: Int,  // The declaration or `alloc` that made it, which has its name and type.
+  site: Int,  // The declaration, `alloc` or `realloc` that made it, which has its name and type.
   address: Address,
   size: ObjectSize,
   cells: List<Cell>,  // These are dropped when the object ends.
@@ -535,6 +537,13 @@ pub fn Memory.fill(edit self, to: Pointer, cell: Cell, size: Size, line: Line) {
   @write(to, List.filled(size, cell), line)
 }
 
+// Fails unless the pointer may be freed.
+pub fn Memory.block_to_free(self, pointer: Pointer) -> ObjectId {
+  id = origin_for(:free, pointer, 0)
+  @object(id).check(:free, pointer, 0, @holds)
+  id
+}
+
 // Returns the block that was freed.
 pub fn Memory.free(edit self, pointer: Pointer, line: Line, take ended_in: Calls = []) -> ObjectId {
   claim succeeds
@@ -550,9 +559,30 @@ pub fn Memory.free(edit self, pointer: Pointer, line: Line, take ended_in: Calls
   claim if fails { identical(self, old self) }
   claim others_are_untouched(old self, self, pointer)
 
-  id = origin_for(:free, pointer, 0)
-  @object(id).check(:free, pointer, 0, @holds)
+  id = @block_to_free(pointer)
   @end(id, line, ended_in)
+  id
+}
+
+// Ends a block, and makes one with this number that begins with as many of its bytes as fit.
+pub fn Memory.reallocate(
+  edit self,
+  block: ObjectId,
+  number: Int,
+  site: Int,
+  address: Address,
+  size: ObjectSize,
+  line: Line,
+  under_way: Calls,
+) -> ObjectId {
+  proved require is_live(self, block)
+
+  kept = min(@object(block).size, size)
+  from = Pointer { address: @object(block).address, origin: block }
+  cells: List<Cell> = if kept > 0 { @read(from, kept, line) } else { [] }
+  @end(block, line, under_way)
+  id = @create(:block(number), site, address, size, line, under_way)
+  if kept > 0 { @write(Pointer { address, origin: id }, cells, line) }
   id
 }
 
