@@ -55,7 +55,7 @@ fn some_number(edit rng: Rng, depth: Int) -> Expr {
 }
 
 fn some_pointer(edit rng: Rng, depth: Int) -> Expr {
-  match rng.below(if depth > 0 { 24 } else { 14 }) {
+  match rng.below(if depth > 0 { 25 } else { 14 }) {
     0..=2 => :address_of(some_place(edit rng, :int, depth))
     3 => :address_of(:named(:a))
     14 | 15 => :allocate(:int, rng.below(4))
@@ -64,6 +64,7 @@ fn some_pointer(edit rng: Rng, depth: Int) -> Expr {
     18 | 19 => some_call(edit rng, :find, depth - 1)
     20 => :field_of(some_call(edit rng, :build, depth - 1), :link)
     21..=23 => :through_field(some_pointer(edit rng, depth - 1))
+    24 => :reallocate(some_pointer(edit rng, depth - 1), :int, rng.below(4))
     else => :read(some_place(edit rng, :pointer, depth))
   }
 }
@@ -151,6 +152,14 @@ fn some_link(edit rng: Rng) -> List<Line> {
   lines + [Line.assign(:field(pair, :link), :read(:named(:p)))]
 }
 
+// The result usually replaces the old pointer.
+fn some_resize(edit rng: Rng) -> Line {
+  (held, item) = pick(edit rng, [(Held.pointer, Held.int), (:pair_pointer, :pair)])
+  place = some_place(edit rng, held, 1)
+  resized = Expr.reallocate(:read(place), item, rng.below(4))
+  if rng.chance(0.8) { :assign(place, resized) } else { :evaluate(resized) }
+}
+
 fn some_jump(edit rng: Rng, routine: Routine, is_in_loop: Bool) -> List<Line> {
   if is_in_loop and rng.chance(0.8) { return [pick(edit rng, [Line.break_loop, :continue_loop])] }
 
@@ -184,7 +193,7 @@ fn some_block(edit rng: Rng, routine: Routine, is_in_loop: Bool) -> List<Line> {
 fn some_statement(edit rng: Rng, lines: [Line], position: Int) -> List<Line> {
   around = openers(lines, position)
   :function(routine) = lines[around[0]] else panic("a statement is in a function")
-  match rng.below(27) {
+  match rng.below(29) {
     0..=3 => {
       name = rng.choice(undeclared_names(lines, around[around.size - 1])) else return []
       [some_declaration(edit rng, name)]
@@ -198,6 +207,7 @@ fn some_statement(edit rng: Rng, lines: [Line], position: Int) -> List<Line> {
     14 | 15 => [:evaluate(some_call(edit rng, pick(edit rng, Routine.all[1..]), 1))]
     16 | 17 => [:exit]
     18 => some_link(edit rng)
+    19 | 20 => [some_resize(edit rng)]
     else => {
       held = pick(edit rng, [Held.int, :int, :pointer, :pointer, :pair, :pair_pointer])
       [:assign(some_place(edit rng, held, 2), some_value(edit rng, held, 2))]

@@ -6,6 +6,7 @@ import ./leak_model { Graph, Ledger, Node }
 type Name = a | b | c
 type Offset = Int where -2 <= it <= 17
 type Count = Int where 1 <= it <= 17
+type NewSize = Int where 0 <= it <= 17
 type Width = byte | i32 | int
 
 type Index = Int where 0 <= it < 8
@@ -20,6 +21,7 @@ table Field | structure: Str | offset: Int | size: Int {
 
 type Step =
   | allocate(Name, Count)
+  | resize(Name, NewSize)
   | release(Name)
   | point(Name, at: Name, Offset)
   | enter(Name, at: Name, Offset, Field)
@@ -42,6 +44,7 @@ fn field_of(name: Name, offset: Int, field: Field) -> Text {
 fn Step.source(self) -> Text {
   match self {
     :allocate(name, size) => "{name.name} = alloc(byte, {size});"
+    :resize(name, size) => "{name.name} = realloc({name.name}, {size});"
     :release(name) => "free({name.name});"
     :point(name, at, offset) => "{name.name} = {at.name} + {offset};"
     :enter(name, at, offset, field) => "{name.name} = {field_of(at, offset, field)};"
@@ -138,11 +141,23 @@ fn bytes_of(pointer: Target) -> List<Byte> {
   List.filled_by(8, index => Byte.of_pointer(pointer, index))
 }
 
+fn Model.allocate(edit self, name: Name, size: Int, line: Int) {
+  @pointers[Int(name)] = Target { block: @blocks.size, offset: 0 }
+  @blocks.push(Block { bytes: List.filled(size, Byte.unset), created: line })
+}
+
 fn Model.take_step(edit self, step: Step, line: Int) {
   match step {
-    :allocate(name, size) => {
-      @pointers[Int(name)] = Target { block: @blocks.size, offset: 0 }
-      @blocks.push(Block { bytes: List.filled(size, Byte.unset), created: line })
+    :allocate(name, size) => @allocate(name, size, line)
+    :resize(name, size) => {
+      earlier = @pointers[Int(name)].block
+      kept = copy @blocks[earlier].bytes.first_items(size)
+      @take_step(:release(name), line)
+      @allocate(name, size, line)
+      if not kept.is_empty() {
+        @blocks[earlier].touched.add(line)
+        @put(name, 0, kept, line)
+      }
     }
     :release(name) => {
       pointer = @pointers[Int(name)]

@@ -195,3 +195,24 @@ test "a block is lost when its pointer is cut off, but not while a byte of that 
     "#3 lost with block #6",
   ]
 }
+
+type SmallSize = Int where 0 <= it <= 70
+
+// The models have no addresses, and no limit on the heap.
+test "addresses and room are those of a free and then an alloc" (steps: List<(Bool, SmallSize)>) {
+  var resized = "", replaced = ""
+  for (is_first, size) in steps {
+    name = if is_first { "a" } else { "b" }
+    resized.add("{name} = realloc({name}, {size}); print({name} as int);\n")
+    replaced.add("free({name}); {name} = alloc(byte, {size}); print({name} as int);\n")
+  }
+
+  expect in_small_heap(resized) == in_small_heap(replaced)
+}
+
+// What's printed, and the first line of any report.
+fn in_small_heap(body: Str) -> Text {
+  program = "fn main() \{ var a: *byte = null; var b = a;\n{body} free(a); free(b); }"
+  ended = run(program, Machine.new(Capacity { heap: 128 }))
+  ended.printed + ended.report.cut('\n').0
+}

@@ -38,6 +38,7 @@ pub type Expr =
   | read(Place)
   | address_of(Place)
   | allocate(Held, count: Int)
+  | reallocate(pointer: Expr, item: Held, count: Int)
   | sum(Expr, Expr)
   | moved(pointer: Expr, count: Int)
   | through_field(pointer: Expr)  // the same address, as an array field of one word
@@ -157,6 +158,7 @@ fn Expr.source(self) -> Text {
     :address_of(:named(name)) if name.held is :array => name.name
     :address_of(place) => "(&{place.source()})"
     :allocate(held, count) => "alloc({held.spelling}, {count})"
+    :reallocate(pointer, _, count) => "realloc({pointer.source()}, {count})"
     :sum(left, right) => "({left.source()} + {right.source()})"
     :moved(pointer, count) => "({pointer.source()} + {count})"
     :through_field(pointer) => "({pointer.source()} as *One).items"

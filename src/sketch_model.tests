@@ -227,10 +227,9 @@ fn Model.work_out(edit self, lines: [Line], expr: Expr, line: Int) -> Value {
       @get(pointer, width(place), line)
     }
     :address_of(place) => @locate(lines, place, line)
-    :allocate(held, count) => {
-      name = "block #{@objects.count(object => object.is_block()) + 1}"
-      pointer_to(@create(name, held.words * count, line))
-    }
+    :allocate(held, count) => @allocate(held.words * count, line)
+    :reallocate(pointer, item, count) =>
+      @reallocate(@evaluate(lines, pointer, line), item.words * count, line)
     :sum(left, right) => sum(@evaluate(lines, left, line), @evaluate(lines, right, line))
     :moved(pointer, count) => moved(@evaluate(lines, pointer, line), count)
     :through_field(pointer) => through_field(@evaluate(lines, pointer, line))
@@ -413,6 +412,24 @@ fn Model.free(edit self, pointer: Value, line: Int) {
 
   @end(spot.object, line)
   @objects[spot.object].freed_in = @calls
+}
+
+fn Model.allocate(edit self, size: Int, line: Int) -> Value {
+  pointer_to(@create("block #{@objects.count(object => object.is_block()) + 1}", size, line))
+}
+
+fn Model.reallocate(edit self, pointer: Value, size: Int, line: Int) -> Value {
+  @free(pointer, line)
+  made = @allocate(size, line)
+  :pointer(spot) = pointer.words[0] else return made
+  kept = copy @objects[spot.object].words.first_items(size)
+  if not kept.is_empty() {
+    use = Use { line, verb: "read", is_partial: false, index: 0, words: kept.size }
+    @objects[spot.object].uses.push(use)
+    @put(made, kept, line)
+  }
+
+  made
 }
 
 fn targets(words: [Word]) -> List<Int> {

@@ -91,3 +91,28 @@ fn main() { even(30000); }
 END
 test "$(grep -c '^lost at line 1: ' err)" = 2
 grep -q '^  ⋮ 29,991 more calls$' err
+
+# A block that fills the heap can still be resized.
+run 0 <<'END'
+fn main() {
+  var n = 64 << 20;
+  var p = alloc(byte, n - 1);
+  p[n - 2] = 7;
+  p = realloc(p, n);
+  print(p[n - 2]);
+  free(p);
+}
+END
+test "$(cat out)" = 7
+
+# A million resizes keep the first item, and leave nothing unfreed.
+run 0 <<'END'
+fn main() {
+  var p = alloc(int);
+  *p = 7;
+  for var i = 0; i < 1000000; i += 1 { p = realloc(p, 1 + i % 30); }
+  print(*p);
+  free(p);
+}
+END
+test "$(cat out)" = 7
