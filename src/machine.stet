@@ -8,7 +8,8 @@ import ./holds { ArrayField, includes, reach_of }
 import ./leaks { Leaks }
 import ./memory {
   Address, BadUse, Cell, Line, Memory, ObjectId, ObjectSize, Pointer, ends_at, has_piece, is_live,
-  is_unfreed, last_touched_at, may_reach, may_write, narrows, origins_in, others_are_untouched,
+  is_unfreed, last_touched_at, may_reach, may_write, moves_bytes, narrows, origins_in,
+  others_are_untouched,
 }
 import ./reachability { is_root, leads_to, roots }
 import ./source { Span }
@@ -174,6 +175,18 @@ inline fn Machine.execute(edit self, program: Program, instruction: Instruction)
       and shows(@memory.objects[id].created_in, @calls)
   }
 
+  claim if succeeds and instruction.op is :reallocate(site) and old @values is [.., count] {
+    not has_blank(count) and gives_block(old self, self, count.known() * program.sites[site].size)
+  }
+
+  claim if instruction.op is :reallocate(_) {
+    if succeeds {
+      reallocates(old self, self, instruction.span.line)
+    } else {
+      changes_no_object(old @memory, @memory)
+    }
+  }
+
   // This gives a variable or a parameter its first value.
   claim if instruction.op is :initialize(offset, shape)
       and old @values is [.., value, :pointer(address, origin, hold)] {
@@ -256,16 +269,8 @@ inline fn Machine.execute(edit self, program: Program, instruction: Instruction)
     else => @calls == old @calls
   }
 
-  // Only `alloc` adds to the unfreed blocks, and only `free` takes one away.
-  claim every id: ObjectId {
-    match (is_unfreed(old @memory, id), is_unfreed(@memory, id)) {
-      (false, true) =>
-        instruction.op is :allocate(_) and @values.last() is some(made) and origin_of(made) == id
-      (true, false) =>
-        instruction.op is :free and (old @values).last() is some(given) and origin_of(given) == id
-      else => true
-    }
-  }
+  // Only `alloc` and `realloc` add an unfreed block, and only `free` and `realloc` take one away.
+  claim accounts_for_blocks(old self, self, instruction.op)
 
   line = instruction.span.line
   match instruction.op {
@@ -283,7 +288,7 @@ inline fn Machine.execute(edit self, program: Program, instruction: Instruction)
       variable = @pop_pointer()
       @store(Pointer { ..variable, address: variable.address + offset }, @pop(), shape, line)
     }
-    :load(shape) => @values.push(@load(@pop_pointer(), shape, line))
+    :load(shape) => @push_loaded(shape, line)
     :store(shape) => {
       value = @pop()
       @store(@pop_pointer(), value, shape, line)
@@ -340,6 +345,12 @@ inline fn Machine.load(edit self, from: Pointer, shape: Shape, line: Line) -> Va
   values.decode(cells, shape, memory.Region { object, start, size }, @memory.holds)
 }
 
+inline fn Machine.push_loaded(edit self, shape: Shape, line: Line) {
+  claim keeps_lost(old self, self)  // This takes too long to prove as a part of `execute`.
+
+  @values.push(@load(@pop_pointer(), shape, line))
+}
+
 fn Machine.store(edit self, to: Pointer, value: Value, shape: Shape, line: Line) {
   claim if succeeds and to.origin is some(own) {
     every id: ObjectId {
@@ -362,7 +373,7 @@ fn Machine.forget_if_due(edit self) {
   claim keeps_lost(old self, self)
   claim keeps_needed(old self, self)
   claim has_same_blocks(old @memory, @memory)
-  claim every id, object in @memory.objects { (old @memory).objects.get(id) == object }
+  claim changes_no_object(old @memory, @memory)
 
   if @memory.objects.size < @forget_at { return }
   var wanted = Set<ObjectId>(), cells_scanned = @values.size
@@ -450,6 +461,10 @@ fn Machine.pop_count(edit self) -> Size {
 }
 
 fn Machine.pop_block_size(edit self, item_size: ObjectSize) -> ObjectSize {
+  claim if succeeds and old @values is [.., given] {
+    not has_blank(given) and result == given.known() * item_size
+  }
+
   count = @pop_count()
   if count > memory.max_object_size / item_size { fail Fault.out_of_memory }
   count * item_size
@@ -462,6 +477,13 @@ fn Machine.allocate(edit self, site: Int, item_size: ObjectSize, line: Line) {
   claim keeps_needed(old self, self)
 
   @forget_if_due()
+  @add_block(site, item_size, line)
+}
+
+fn Machine.add_block(edit self, site: Int, item_size: ObjectSize, line: Line) {
+  claim keeps_lost(old self, self)
+  claim every id, object in (old @memory).objects { @memory.objects.get(id) == object }
+
   size = @pop_block_size(item_size)
   address = @heap.reserve(size) else fail Fault.out_of_memory
   @blocks_made += 1
@@ -470,13 +492,26 @@ fn Machine.allocate(edit self, site: Int, item_size: ObjectSize, line: Line) {
 }
 
 fn Machine.reallocate(edit self, site: Int, item_size: ObjectSize, line: Line) {
+  claim keeps_lost(old self, self)
+  claim keeps_bytes(old @memory, @memory, none)
+  claim begins_and_ends_at(old @memory, @memory, line)
+  claim keeps_needed(old self, self)
+  claim accounts_for_blocks(old self, self, :reallocate(site))
+  claim if succeeds { reallocates(old self, self, line) }
+  claim if fails { changes_no_object(old @memory, @memory) }
+  claim if succeeds and old @values is [.., count] {
+    not has_blank(count) and gives_block(old self, self, count.known() * item_size)
+  }
+
   @forget_if_due()
 
   // The pointer is under the count, but it's checked first.
   pointer = pointer_in(@values.remove(@values.size - 2))
-  if pointer.is_null() { return @allocate(site, item_size, line) }
+  if pointer.is_null() { return @add_block(site, item_size, line) }
   block = @memory.block_to_free(pointer)
   size = @pop_block_size(item_size)
+  prove @values == (old @values)[..@values.size]
+  prove (old @values).any(value => carries(value, block))
   earlier = @memory.object(block)
   address = @heap.exchange(earlier.address, earlier.size, size) else fail Fault.out_of_memory
   @blocks_made += 1

@@ -154,6 +154,62 @@ spec fn frees(before: Machine, after: Machine, succeeded: Bool, line: Line) -> B
   }
 }
 
+// Whether the latest value points to the start of a block of this size, which has just been made.
+spec fn gives_block(before: Machine, after: Machine, size: Int) -> Bool {
+  after.values.last() is some(:pointer(address, id, none))
+    and not before.memory.objects.has(id)
+    and is_unfreed(after.memory, id)
+    and after.memory.objects[id].address == address
+    and after.memory.objects[id].size == size
+    and shows(after.memory.objects[id].created_in, before.calls)
+}
+
+// What a `realloc` that succeeds has done with its pointer, which has to be one that `free` takes.
+spec fn reallocates(before: Machine, after: Machine, line: Line) -> Bool {
+  [.., given, _] = before.values else return false
+  some(:pointer(_, made, _)) = after.values.last() else return false
+  if given is :pointer(address, block, _) {
+    is_unfreed(before.memory, block)
+      and before.memory.objects[block].address == address
+      and after.memory.objects.get(block) is some(freed)
+      and freed.ended == line
+      and shows(freed.ended_in, before.calls)
+      and moves_bytes(before.memory, after.memory, block, made, line)
+  } else {
+    (every at in 0..8 { cell_at(given, at)?.byte() == 0 })
+      and after.memory.objects.get(made) is some(object)
+      and is_new(before.memory, after.memory, made, object.size)
+      and object.touches.is_empty()
+  }
+}
+
+// Whether no object has been created or changed in between, though some may have been forgotten.
+spec fn changes_no_object(before: Memory, after: Memory) -> Bool {
+  every id, object in after.objects { before.objects.get(id) == object }
+}
+
+// Whether the unfreed blocks are the same, but for one that the instruction is given to free, and
+// one that it returns.
+spec fn accounts_for_blocks(before: Machine, after: Machine, op: Op) -> Bool {
+  every id: ObjectId {
+    match (is_unfreed(before.memory, id), is_unfreed(after.memory, id)) {
+      (false, true) => op is :allocate(_) | :reallocate(_)
+        and after.values.last() is some(made)
+        and origin_of(made) == id
+      (true, false) => freed_by(op, before.values) == id
+      else => true
+    }
+  }
+}
+
+spec fn freed_by(op: Op, operands: [Value]) -> ObjectId? {
+  match op {
+    :free if operands is [.., given] => origin_of(given)
+    :reallocate(_) if operands is [.., given, _] => origin_of(given)
+    else => none
+  }
+}
+
 // What a `memcopy` does, if its size isn't 0.
 spec fn copies(before: Machine, after: Machine, succeeded: Bool, line: Line) -> Bool {
   if before.values is [.., target, source, :number(count)] and count != 0 {

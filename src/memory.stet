@@ -297,6 +297,31 @@ spec fn action_of_writing(cells: [Cell]) -> Action {
   if every cell in cells { cell is :plain(_) | :piece(..) } { :wrote } else { :wrote_blank }
 }
 
+// Whether `made` begins with as many of the block's bytes as fit, and the rest are uninitialized.
+// The block's history has gained a read of those, if there are any, and that of `made` is a write.
+pub spec fn moves_bytes(
+  before: Memory,
+  after: Memory,
+  block: ObjectId,
+  made: ObjectId,
+  line: Line,
+) -> Bool {
+  source = before.objects.get(block) else return false
+  freed = after.objects.get(block) else return false
+  target = after.objects.get(made) else return false
+  kept = min(source.size, target.size)
+  cells = source.cells.slice(0, kept) else return false
+  target.cells.size == target.size
+    and target.cells[..kept] == cells
+    and (every at in kept..target.size { target.cells[at] is :blank(..) })
+    and if kept == 0 {
+      freed.touches == source.touches and target.touches.is_empty()
+    } else {
+      adds_use(source.touches, freed.touches, line, :read, 0, kept)
+        and adds_use([], target.touches, line, action_of_writing(cells), 0, kept)
+    }
+}
+
 pub fn Memory.new() -> Memory { Memory {} }
 
 pub fn Memory.object(self, id: ObjectId) -> read Object {
@@ -576,6 +601,37 @@ pub fn Memory.reallocate(
   under_way: Calls,
 ) -> ObjectId {
   proved require is_live(self, block)
+
+  claim succeeds and moves_bytes(old self, self, block, result, line)
+  claim succeeds
+    and not (old @objects).has(result)
+    and @objects[result] == Object {
+      kind: :block(number),
+      site,
+      address,
+      size,
+      cells: @objects[result].cells,
+      created: line,
+      touches: @objects[result].touches,
+      created_in: under_way,
+    }
+
+  claim @objects[block] == Object {
+    ..(old @objects)[block],
+    cells: [],
+    ended: line,
+    touches: @objects[block].touches,
+    ended_in: under_way,
+  }
+
+  claim succeeds and every id: ObjectId {
+    id == block or id == result or @objects.get(id) == (old @objects).get(id)
+  }
+
+  // It makes up no pointers.
+  claim succeeds and every id: ObjectId {
+    if has_piece(@objects[result].cells, id) { has_piece((old @objects)[block].cells, id) }
+  }
 
   kept = min(@object(block).size, size)
   from = Pointer { address: @object(block).address, origin: block }
