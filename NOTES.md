@@ -36,8 +36,8 @@
   with one of them loses it, and so does a cast between a pointer and a number. A cast from one type
   of number to another is just a copy.
 - A pointer that's made through a structure's field of array type is held to that field's bytes for as
-  long as it keeps its origin, and holds add up. Nothing else adds a hold. `free`, comparing and
-  subtracting ignore them.
+  long as it keeps its origin, and holds add up. Nothing else adds a hold. `free`, `realloc`,
+  comparing and subtracting ignore them.
 - A pointer that's pieced together from two pointers to one object keeps that origin if each byte is
   in its place, unless they may reach different bytes. Only the object's bytes count, and not which
   fields they came through: a field that covers the whole object is as good as no hold, and two

@@ -136,7 +136,7 @@ A program is a list of `struct`, `const`, `var` and `fn` declarations, and start
 | Statements | `x = e;`, `x += e;` and the like, `if c { } else if d { } else { }`, `while c { }`, `for var i = 0; i < n; i += 1 { }`, `break;`, `continue;`, `return;`, `{ }` |
 | Pointers | `&x`, `*p`, `p[i]`, `p + n`, `p - q`, `p.field`, `p as *byte`, `p as int`, `null` |
 | Operators, tightest first | unary `- ~ ! * &`, `as`, `* / %`, `+ -`, `<< >>`, `&`, `^`, `\|`, comparisons, `&&`, `\|\|` |
-| The heap | `alloc(T)`, `alloc(T, count)`, `free(p)` |
+| The heap | `alloc(T)`, `alloc(T, count)`, `realloc(p, count)`, `free(p)` |
 | Bytes | `memcopy(to, from, size)`, whose ranges may overlap, and `memfill(to, byte, size)` |
 | Output | `print(a, b, …)` ends the line and `write(a, b, …)` doesn't. A `*byte` prints as text, up to a 0. `put(c)` prints one byte |
 | Ending | `exit()`, or returning from `main` |
@@ -144,6 +144,21 @@ A program is a list of `struct`, `const`, `var` and `fn` declarations, and start
 Arithmetic is done in 64 bits and wraps around, and a store keeps the low bytes. A condition is false
 if it's 0 or null. As in C, an array stands for a pointer to its first item, and `"text"` is a
 read-only array of bytes that ends with a 0. Comments begin with `//`.
+
+## Resizing a block
+`p = realloc(p, count);` frees `p`'s block and returns a new one, with the next block number, for
+`count` items of the type that `p` points to. The new block begins with the old one's bytes, as many as
+fit, and any further bytes are uninitialized.
+
+- Its address is the one that `alloc` would give just after `free(p)`, so a small change often stays
+  put, and the heap needn't have room for both. Even then, every pointer to the old block is stale, as
+  examples/grow.tet shows.
+- If `p` is null, it only allocates. A bare `null` is refused, since it has no type of item. A count of
+  0 gives an empty block, which still needs freeing.
+- `p` is checked first, as `free` checks it, and then the count and the room, as `alloc` checks them.
+  A `realloc` that's stopped frees and creates nothing.
+- The old block's history shows a read of the bytes that were kept, and the new one's shows a write.
+- Each call copies those bytes, so grow a long array by doubling it, and not by an item at a time.
 
 ## Array fields
 A pointer that's made through a structure's array field, as by `s.name`, `&s.name[i]` or
@@ -153,7 +168,7 @@ the field stops the run, even inside the same structure. examples/field.tet show
 - The hold lasts as long as the origin does: through arithmetic, casts between pointers, calls and copies.
 - Holds add up. `t.rows[i].name[j]` has to be inside that `name`, inside `rows` and inside the object.
 - A pointer to a whole structure, or to a field that isn't an array, gets no new hold. Nor does a row
-  of an array of arrays. `free`, comparing and subtracting ignore holds.
+  of an array of arrays. `free`, `realloc`, comparing and subtracting ignore holds.
 - A last field is no exception. Reach the bytes that follow a header in a larger block by
   `(header + 1) as *byte`, not by a short last array.
 
@@ -162,7 +177,7 @@ the field stops the run, even inside the same structure. examples/field.tet show
 |-|-|
 | out of bounds | Reading or writing outside the object that the pointer came from, or outside an array field that it came through. A pointer may go anywhere, as long as it isn't used there |
 | use after free, use after scope | Using a freed block, or a variable whose `{ }` has ended |
-| double free, invalid free | Freeing anything but null or the start of a live block |
+| double free, invalid free | Freeing or resizing anything but null or the start of a live block |
 | null pointer, pointer with no origin | Following null, a number that was cast to a pointer, or a pointer with a byte overwritten, unless by the same byte of another pointer that may reach the same bytes of that object |
 | uninitialized value | Branching on one, printing it, or using it as an address, a size, a divisor or a shift. Copying it and computing with it are allowed |
 | unrelated pointers | `<`, `<=`, `>`, `>=` or `-` on pointers from different objects |
@@ -190,8 +205,8 @@ on memory at a time. They hold for each one that doesn't crash the tool.
   origins differ.
 
 **Initialization**
-- A new variable or block has the size that its instruction asks for and is all uninitialized, and
-  creating it changes no other live object's bytes.
+- A new variable, or a block from `alloc`, has the size that its instruction asks for and is all
+  uninitialized, and creating it changes no other live object's bytes.
 - Copying bytes, directly or by loading and storing them as one type, keeps each one's initialization
   and origin, and what its hold allows. So does taking a field of a value or the low bytes of a number.
   A pointer that's stored and loaded again is the same pointer. Eight bytes that are loaded as a
@@ -205,7 +220,12 @@ on memory at a time. They hold for each one that doesn't crash the tool.
 - An object ends only once, and never comes back.
 - The live variables are exactly those that the machine has in scope. The instructions that leave a
   block or a function end the variables that they name, and change no other object.
-- Only `alloc` adds an unfreed block, and only a `free` of a pointer to that block takes one away.
+- A `realloc` succeeds only on a pointer that `free` would take. It frees that block, if there is one,
+  and returns the start of a new one of exactly the size that was asked for. That begins with the old
+  bytes as far as they fit, each with its initialization, origin and hold, and the rest is
+  uninitialized. A `realloc` that's stopped creates, frees and changes no object.
+- Only `alloc` and `realloc` add an unfreed block, the one that they return, and only a `free` or a
+  `realloc` of a pointer to a block takes it away. So resizing a block leaves just its result unfreed.
 - The list of unfreed blocks has every live block once, oldest first, and nothing else.
 - The list that a leak report is printed from has each unfreed block once. It calls one still reachable,
   and keeps it out of the groups of losses, exactly when a live variable, a global or a waiting value
@@ -218,7 +238,9 @@ on memory at a time. They hold for each one that doesn't crash the tool.
   it loads from, assigns to, copies or fills.
 - Each read and write adds just its own line, kind of use and bytes to the object's history, and is
   counted once. No line is ever lost from a history, and an ended object's doesn't change at all.
-- The calls that are recorded for a block's `alloc` and `free` were under way at that instruction, and
+- A `realloc` adds just a read of the kept bytes to the old block's uses, and a write of them is the new
+  one's only use. If it keeps none, there's neither.
+- The calls that are recorded for creating and freeing a block were under way at that instruction, and
   include the innermost and the outermost. A call is under way from its instruction until its return,
   except for the start of `main`, which is left out.
 - No instruction forgets an object that's alive, or that a byte of a live object or a value in the
@@ -235,6 +257,7 @@ on memory at a time. They hold for each one that doesn't crash the tool.
 - Which step lost a block and the calls under way then, its head or the variable that leads to it, and
   which group it's in. Also, that a second run does just what the first did.
 - The results of the operators, how a narrow number is widened, and the reading of a text that's printed.
+- That a valid `alloc` or `realloc` succeeds if there's room, and the order of `realloc`'s checks.
 - Addresses, that the stack and the heap get their room back, and that unused histories are dropped.
 - That the tool doesn't crash. Its own assumptions, such as that a pointer's origin is still known,
   are checked as it runs.
@@ -247,3 +270,4 @@ drawn, and every entry of their histories. Neither model has addresses. Both che
 groups and entries against src/leak_model.tests, which searches all of memory whenever a pointer goes.
 src/pictures.tests generates bad writes, and checks that live objects don't overlap, which other
 object is drawn, and the bytes and marks inside each box. Only examples check a picture's labels.
+src/realloc.tests compares the addresses and room of generated resizes with a `free` and an `alloc`.

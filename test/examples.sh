@@ -17,6 +17,7 @@ expect() {
 
 expect list 0 '1 4 9 16 25' ''
 expect stale 1 'same address: 1' 'stale.tet:13: use after free'
+expect grow 1 '' 'grow.tet:10: use after free'
 expect overflow 1 '' 'overflow.tet:4: out of bounds'
 expect field 1 '' 'field.tet:7: out of bounds'
 expect scope 1 '' 'scope.tet:8: use after scope'
