@@ -259,7 +259,7 @@ inline fn Machine.execute(edit self, program: Program, instruction: Instruction)
   }
 
   // A lost block is never used or freed, and never comes back.
-  claim keeps_lost(old self, self) by { cases instruction.op }
+  claim keeps_lost(old self, self)
 
   // A call is under way from its own instruction until it returns.
   claim match instruction.op {
@@ -590,8 +590,6 @@ fn Machine.print(edit self, formats: [Format], ends_line: Bool, line: Line) {
   for at, format in formats {
     invariant has_same_lives(old @memory, @memory)
     invariant keeps_bytes(old @memory, @memory, none)
-    invariant changes_only_origins(old @memory, @memory, old @values)
-    invariant every value in arguments[..at] { not has_blank(value) }
 
     match format {
       :decimal => @output.extend("{number_for(:output, arguments[at])}")

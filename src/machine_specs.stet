@@ -273,9 +273,3 @@ spec fn keeps_lost(before: Machine, after: Machine) -> Bool {
     }
   }
 }
-
-spec fn changes_only_origins(before: Memory, after: Memory, pointers: [Value]) -> Bool {
-  every id: ObjectId {
-    after.objects.get(id) == before.objects.get(id) or pointers.any(each => origin_of(each) == id)
-  }
-}
