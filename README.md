@@ -224,20 +224,21 @@ on memory at a time. They hold for each one that doesn't crash the tool.
   and returns the start of a new one of exactly the size that was asked for. That begins with the old
   bytes as far as they fit, each with its initialization, origin and hold, and the rest is
   uninitialized. A `realloc` that's stopped creates, frees and changes no object.
-- Only `alloc` and `realloc` add an unfreed block, the one that they return, and only a `free` or a
-  `realloc` of a pointer to a block takes it away. So resizing a block leaves just its result unfreed.
+- Only `alloc` and `realloc` create a block, the one that they return. Only `free` and `realloc` free
+  one, the one that they're given. So however often a block is resized, just its last version is unfreed.
 - The list of unfreed blocks has every live block once, oldest first, and nothing else.
-- The list that a leak report is printed from has each unfreed block once. It calls one still reachable,
-  and keeps it out of the groups of losses, exactly when a live variable, a global or a waiting value
-  leads to it. That's at the end of the second run, if there is one.
-- Once no byte of a pointer to some unfreed blocks is left outside them, no instruction reads, writes or
-  frees one, or brings such a pointer back.
+- A leak report is printed from a list that has each unfreed block once. A block is listed as still
+  reachable exactly when a live variable, a global or a waiting value leads to it, and otherwise as lost.
+  If the program is run a second time, the list describes that run.
+- Lost blocks stay lost. Once no byte of a pointer to them is left anywhere else, no instruction reads,
+  writes or frees them, or brings such a pointer back.
 
 **Histories**
-- An object that an instruction creates or ends gets that instruction's line, and so does one that
-  it loads from, assigns to, copies or fills.
-- Each read and write adds just its own line, kind of use and bytes to the object's history, and is
-  counted once. No line is ever lost from a history, and an ended object's doesn't change at all.
+- An object's history gets the line of each instruction that creates, ends, loads from, assigns to,
+  copies or fills it. The line for a variable's initializer or a parameter's value is only tested.
+- Each read and write is counted once, in the entry for its line and kind of use. An entry's range runs
+  from the lowest byte used to the highest, so it may include bytes between that weren't. No line is
+  ever lost from a history, and an ended object's doesn't change at all.
 - A `realloc` adds just a read of the kept bytes to the old block's uses, and a write of them is the new
   one's only use. If it keeps none, there's neither.
 - The calls that are recorded for creating and freeing a block were under way at that instruction, and
@@ -250,10 +251,13 @@ on memory at a time. They hold for each one that doesn't crash the tool.
 - That a program's text is turned into the right instructions with the right line numbers. That
   includes which variables end at a `}`, `break`, `continue` or `return`, how calls pass values, and
   where the casts, holds and checks above are applied.
+- That globals and literals are set up rightly, and that a name leads to its own variable.
+- That a value keeps its origin, hold and initialization while it waits in the middle of an
+  expression, as the pointer to `s.name[i]` does in `s.name[i] += 1`.
 - That the run ends at the first instruction that fails, and that an instruction adds no entries to
   histories beyond its own reads and writes.
-- Which kind of mistake a stop is called, and all that the reports say and draw, including the printed
-  list of leaks.
+- The exit code, which kind of mistake a stop is called, and all that the reports say and draw,
+  including block numbers and the printed list of leaks.
 - Which step lost a block and the calls under way then, its head or the variable that leads to it, and
   which group it's in. Also, that a second run does just what the first did.
 - The results of the operators, how a narrow number is widened, and the reading of a text that's printed.
