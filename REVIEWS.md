@@ -44,3 +44,64 @@ README.md or NOTES.md names each of these, and the program does as they say.
   took seconds at most.
 - CRLF, a byte order mark, text that isn't UTF-8, a link, a folder, a full disk, and the edges of `--heap`
   and `--stack`.
+
+## 2027-01-07, a second look (ea770ff)
+One more bug of speed, without `realloc`. No wrong answer or crash turned up.
+
+### Bug: a large scratch array that's barely used makes a merge sort take minutes
+```
+const N = 200000;
+fn sort(a: *int, lo: int, hi: int) {
+  if hi - lo < 2 { return; }
+  var mid = (lo + hi) / 2;
+  sort(a, lo, mid); sort(a, mid, hi);
+  var t = alloc(int, N);
+  var i = lo; var j = mid;
+  for var k = 0; k < hi - lo; k += 1 {
+    if j == hi || i < mid && a[i] <= a[j] { t[k] = a[i]; i += 1; } else { t[k] = a[j]; j += 1; }
+  }
+  memcopy(a + lo, t, (hi - lo) * 8);
+  free(t);
+}
+fn main() {
+  var a = alloc(int, N);
+  for var i = 0; i < N; i += 1 { a[i] = i * 7919 % N; }
+  sort(a, 0, N);
+  print(a[0], " ", a[N - 1]);
+  free(a);
+}
+```
+- **The right answer** is `0 199999` within seconds. A scratch array of the full size is a common way to
+  write this exercise, and the two arrays take 5% of the heap. It takes 0.03 s in C, and 5.5 s here with
+  `alloc(int, hi - lo)`, which reads and writes just the same items.
+- **What it did:** it printed that after 298 s. A variable is slow too: with `N = 100000`, and
+  `var t: [N]int;` in a separate `merge` function, the sort takes about 90 s. README.md doesn't say that
+  bytes which are never used cost time.
+
+### For the owner to decide
+No document rules these out. The first three aren't mentioned in README.md or NOTES.md.
+- **C's `--x` is accepted, and does nothing.** It's read as two minus signs. With
+  `var a: [3]int = {10, 20, 30}; var top = 2;`, `a[--top]` gives 30 and leaves `top` at 2, where C gives
+  20 and 1. `var n = 3; while --n { }` never ends. There's no warning, though `->` gets a helpful error.
+- **A leading 0 is ignored.** `0644` is 644, where in C it's 420.
+- **An initializer can't see its own variable.** `var n: Node = {1, &n};`, the usual start of a ring, is
+  refused with "there's no variable named `n`". If an outer `n` of that type exists, it silently points
+  to that one.
+- **Only array fields are protected,** as README.md says. With `struct S { a: Inner, age: int }`, the
+  mistake `memfill(&s.a, 0, sizeof(S))` wipes `age` and exits with 0. In a `[2][2]int`, `m[0][2]` reads
+  `m[1][0]`.
+- **A far field of null isn't called null,** as NOTES.md says. With `struct B { d: [1000]int, n: int }`
+  and a null `b`, `b.n = 1` is stopped as a "pointer with no origin". The drawing does show that `b` is null.
+
+### What was tried
+- 2,000 generated programs against the same programs in C, for operators and their precedence, constants,
+  narrow numbers, layouts, initializer lists, structures as arguments and results, shadowing, `break` and
+  `continue`. All agreed, as did the labels and numbers on 5,376 rows of their drawings.
+- Reports read by hand: a global's initializer that uses a later global or calls `main` through another
+  function, an uninitialized field of a result, a returned variable's address, and a text with no 0 in its field.
+- The speed of a list of two million nodes, a sieve to ten million, and large structures passed by value,
+  which took 22 s at most. Inserting 50,000 ints at the front of an array by `memcopy` took 48 s.
+- Chains of 200,000 fields, indexes, casts, `else if`s and nested structures, a list of 200,000 items, and
+  50,000 functions. Each ran or was refused cleanly. Only the `else if`s were slow (33 s).
+- Code inside strings, control characters in comments, a program read from a pipe, closed output streams,
+  both streams in one pipe, and Ctrl-C at a terminal.
