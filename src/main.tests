@@ -24,6 +24,24 @@ test "a mistake in the text is shown, and nothing runs" with scenarios {
   expect tether(`fn main() { print(1); pritn(2); }`) == CommandResult { exit_code: 2, stderr }
 }
 
+test "C's `--` is refused, with what to write instead" with scenarios {
+  program = `
+    fn main() {
+      var a: [3]int = {10, 20, 30};
+      var top = 2;
+      print("start");
+      print(a[--top]);
+    }
+    `
+  stderr = """
+    a.tet:5: error: the language has no `--`, so write `-= 1` as a statement
+      5 │   print(a[--top]);
+        │           ^^
+
+    """
+  expect tether(program) == CommandResult { exit_code: 2, stderr }
+}
+
 test "a missing file is reported" with scenarios {
   expect tether("", "b.tet")
     == CommandResult { exit_code: 2, stderr: "tether: \"b.tet\": no such file or folder\n" }
