@@ -1,5 +1,10 @@
 fn kinds(text: Str) -> List<TokenKind> { tokens(text).map(token => token.kind) }
 
+fn refusal(text: Str) -> Mistake? {
+  _ = tokens(text) catch found { return found }
+  none
+}
+
 test "the longest symbol wins, and comments are skipped" {
   found = tokens("if iffy<<=-1 // a note\r\n\n  &&&x")
   expect found.map(token => token.text).join(" ") == "if iffy <<= - 1 && & x "
@@ -17,4 +22,29 @@ test "numbers, characters and strings" {
 test "a malformed token is a mistake on its own line" {
   bad = each("9223372036854775808", "12ab", "0x", "\"open\n\"", `"\q"`, "'ab'", "''", "€", `"\`)
   expect tokens("x\n{bad}") fails Mistake { span: Span { line: 2, start: 2, .. }, .. }
+}
+
+table Fragment | text: Str {
+  minus        | "-"
+  plus         | "+"
+  equals       | "="
+  greater      | ">"
+  open         | "("
+  space        | " "
+  name         | "x"
+}
+
+test "code is refused exactly where two like signs first touch" (fragments: List<Fragment>) {
+  code = fragments.map(fragment => fragment.text).join("")
+  if ["--", "++"].filter_map(pair => code.find_bytes(pair)).min() is some(start) {
+    sign = code[start..start + 1]
+    expect refusal(code) == Mistake {
+      span: Span { line: 1, start, end: start + 2 },
+      message: "the language has no `{sign}{sign}`, so write `{sign}= 1` as a statement",
+    }
+  } else {
+    expect tokens(code).map(token => token.text).join("") == code.replace(" ", "")
+  }
+
+  expect kinds("\"{code}\" //{code}") == [TokenKind.string(copy code.bytes), :end]
 }
