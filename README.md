@@ -145,6 +145,8 @@ Arithmetic is done in 64 bits and wraps around, and a store keeps the low bytes.
 if it's 0 or null. As in C, an array stands for a pointer to its first item, and `"text"` is a
 read-only array of bytes that ends with a 0. Comments begin with `//`.
 
+C's `--` and `++` are refused wherever the two signs touch, even in `a--b`. Write `x -= 1;` or `x += 1;`.
+
 ## Resizing a block
 `p = realloc(p, count);` frees `p`'s block and returns a new one, with the next block number, for
 `count` items of the type that `p` points to. The new block begins with the old one's bytes, as many as

@@ -64,6 +64,13 @@ fn Lexer.token(edit self) -> TokenKind {
     return :number(byte)
   }
 
+  // As two signs, C's `--x` would run, and leave `x` as it was.
+  if @input.eat("--") or @input.eat("++") {
+    signs = @input.text_since(@start)
+    advice = "write `{signs[..1]}= 1` as a statement"
+    fail mistake(@span(), "the language has no `{signs}`, so {advice}")
+  }
+
   for symbol in symbols {
     if @input.eat(symbol) { return :symbol }
   }

@@ -42,6 +42,11 @@ test "C's `--` is refused, with what to write instead" with scenarios {
   expect tether(program) == CommandResult { exit_code: 2, stderr }
 }
 
+test "signs that don't touch are worked out as usual" with scenarios {
+  program = `fn main() { var x = 3; x-=-1; print(- -x, " ", 5 - -2, " ", -(-x), " --x++"); } // x++`
+  expect tether(program) == CommandResult { stdout: "4 7 4 --x++\n" }
+}
+
 test "a missing file is reported" with scenarios {
   expect tether("", "b.tet")
     == CommandResult { exit_code: 2, stderr: "tether: \"b.tet\": no such file or folder\n" }

@@ -89,6 +89,6 @@ test first_mistake {
 }
 
 test "deep nesting is a mistake, and not a crash" {
-  nested = each("(", "-", "\{", "a[", "x = 1 as *", "if 1 \{").repeat(3000)
+  nested = each("(", "- ", "\{", "a[", "x = 1 as *", "if 1 \{").repeat(3000)
   expect parse("fn f() \{ {nested}") fails Mistake { .. }
 }
