@@ -47,6 +47,13 @@ test "signs that don't touch are worked out as usual" with scenarios {
   expect tether(program) == CommandResult { stdout: "4 7 4 --x++\n" }
 }
 
+test "what C would read as octal is refused" with scenarios {
+  argument = each("0644", `"a\012b"`)
+  ended = tether("fn main() \{ print(1); print({argument}); }")
+  expect ended.exit_code == 2 and ended.stdout == ""
+  expect ended.stderr.starts_with("a.tet:1: error: the language has no octal")
+}
+
 test "a missing file is reported" with scenarios {
   expect tether("", "b.tet")
     == CommandResult { exit_code: 2, stderr: "tether: \"b.tet\": no such file or folder\n" }
