@@ -48,3 +48,46 @@ test "code is refused exactly where two like signs first touch" (fragments: List
 
   expect kinds("\"{code}\" //{code}") == [TokenKind.string(copy code.bytes), :end]
 }
+
+fn is_refused_as_octal(text: Str) -> Bool {
+  refusal(text) is some(found) and found.message.starts_with("the language has no octal")
+}
+
+// 10 stands for an underscore.
+type Figure = Int where 0 <= it <= 10
+
+test "a decimal number is accepted exactly if it's written as it prints" (figures: List<Figure>) {
+  rest = figures.first_items(17).map(figure => if figure == 10 { "_" } else { "{figure}" })
+  written = "{each(0, 1, 9)}{rest.join("")}"
+  digits = written.replace("_", "")
+  number = try digits.to_int()
+  if digits == "{number}" {
+    expect kinds(written) == [TokenKind.number(number), :end]
+  } else {
+    expect is_refused_as_octal(written)
+  }
+}
+
+test "an escape is one byte whatever follows it, unless C would read on in octal" {
+  (escape, byte) = each((`\0`, u8(0)), (`\n`, u8(10)), (`\\`, u8(92)))
+  for next in "/0123456789:_ax ".bytes {
+    inside = "{escape}{Char(next)}1"
+    if byte == 0 and "01234567".has(next) {
+      expect is_refused_as_octal("\"{inside}\"") and is_refused_as_octal("'{inside}'")
+    } else {
+      expect kinds("\"{inside}\"") == [TokenKind.string([byte, next, '1']), :end]
+    }
+  }
+}
+
+test "a 0 that begins no octal is accepted" {
+  expect kinds(`0 0_ 0x0f 0x007 '\0' "07" // 0644 "\012"`) == [
+    TokenKind.number(0),
+    :number(0),
+    :number(15),
+    :number(7),
+    :number(0),
+    :string(['0', '7']),
+    :end,
+  ]
+}
