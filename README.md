@@ -146,6 +146,8 @@ if it's 0 or null. As in C, an array stands for a pointer to its first item, and
 read-only array of bytes that ends with a 0. Comments begin with `//`.
 
 C's `--` and `++` are refused wherever the two signs touch, even in `a--b`. Write `x -= 1;` or `x += 1;`.
+There's no octal either, so a decimal number with more digits after a leading 0 is refused, as `0644`
+is, and so is the escape `\0` before a digit from 0 to 7.
 
 ## Resizing a block
 `p = realloc(p, count);` frees `p`'s block and returns a new one, with the next block number, for

@@ -17,6 +17,7 @@ const symbols = words_in(
 fn words_in(text: Str) -> List<Text> { text.words().map(word => Text(word)) }
 
 const word_bytes = ascii_set_where(c => c is 'a'..='z' | 'A'..='Z' | '0'..='9' | '_')
+const octal_digits = ascii_set_where(c => c is '0'..='7')
 const spaces = ascii_set(" \t\r")
 
 type Lexer { input: scan.Scanner, line: Int = 1, start: Size = 0 }
@@ -81,6 +82,10 @@ fn Lexer.token(edit self) -> TokenKind {
 
 fn Lexer.number(self, word: Str) -> Int {
   digits = word.replace("_", "")
+  if digits.size > 1 and digits[0] == '0' and digits.bytes.all(byte => byte.is_digit()) {
+    fail mistake(@span(), "the language has no octal, so a decimal number can't begin with 0")
+  }
+
   number = if digits.strip_prefix("0x") is some(hex) {
     hex.parse_digits(16)
   } else {
@@ -113,7 +118,10 @@ fn Lexer.escape(edit self) -> u8 {
   match @input.next() {
     some('n') => '\n'
     some('t') => '\t'
-    some('0') => 0
+    some('0') => {
+      if @input.eat_while(octal_digits).is_empty() { return 0 }
+      fail mistake(@span(), `the language has no octal, so \0 can't be followed by 0 to 7`)
+    }
     some('\\') => '\\'
     some('"') => '"'
     some('\'') => '\''
