@@ -390,6 +390,11 @@ test "a small number that's used as a pointer isn't said to be null" {
     == "This writes 8 bytes at 0x2a, through a pointer that's 42 bytes past null."
 }
 
+test "a far field of null is said to be past null" {
+  text = report_on(`struct B { d: [1000]int, n: int } fn main() { var b: *B = null; b.n = 1; }`)
+  expect text.starts_with("a.tet:1: null pointer\n") and text.contains("8,000 bytes past null.")
+}
+
 test "a report says that a pointer is null exactly when the program finds it so" {
   address = each(-1, 0, 1, 8, 4095, 4096)
   use = each("*p = 1;", "write(*p);", "write(p);", "memfill(p, 0, 9);")
