@@ -395,6 +395,25 @@ test "a far field of null is said to be past null" {
   expect text.starts_with("a.tet:1: null pointer\n") and text.contains("8,000 bytes past null.")
 }
 
+type LowAddress = Int where -2 <= it <= 70_000
+
+test "any use with no origin is of null exactly at addresses 0 to 65,535" (drawn: LowAddress) {
+  address = each(drawn, 65_535, 65_536)
+  use = each(
+    "*p = 1;",
+    "write(p);",
+    "memfill(p, 0, 9);",
+    "memcopy(&p, p, 8);",
+    "free(p);",
+    "realloc(p, 1);",
+  )
+  title = if 0 <= address <= 65_535 { "null pointer" } else { "pointer with no origin" }
+
+  // Null itself may be freed or resized.
+  line = if address == 0 and use is "free(p);" | "realloc(p, 1);" { 2 } else { 1 }
+  expect helpers.in_main("var p = {address} as *byte; {use}\n*p = 1;") == "[{line}: {title}]"
+}
+
 test "a report says that a pointer is null exactly when the program finds it so" {
   address = each(-1, 0, 1, 8, 4095, 4096)
   use = each("*p = 1;", "write(*p);", "write(p);", "memfill(p, 0, 9);")

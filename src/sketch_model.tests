@@ -352,7 +352,7 @@ fn Model.declare(edit self, name: Name, values: [Value], line: Int) {
 fn follow(pointer: Value, line: Int) -> Spot {
   word = known(pointer, line)
   if word is :pointer(spot) { return spot }
-  is_null = word is :number(address) and 0 <= address < 4096
+  is_null = word is :number(address) and 0 <= address <= 65_535
   title = if is_null { "null pointer" } else { "pointer with no origin" }
   fail Invalid { line, title, objects: pointer.sources() }
 }
