@@ -48,8 +48,6 @@
   the innermost that has any of the object's bytes. A use that's outside the object is put down to the
   object alone if the field goes on that far, or covers none of the object.
 - A pointer that's moved to address 0 keeps its origin. It equals null, but freeing it stops the run.
-- A pointer with no origin is reported as a "null pointer" if its address is 0 to 4,095, as a field
-  of null's would be. The report says how far past null it is.
 - `==` and `!=` compare addresses, and are allowed on any two pointers of one type, even stale ones.
 - Alignment isn't checked, and memory can be read as any type.
 - `memcopy` and `memfill` of 0 bytes do nothing, whatever their pointers are.

@@ -190,6 +190,9 @@ the field stops the run, even inside the same structure. examples/field.tet show
 | missing result | Reaching the end of a function that has to return a value |
 | stack overflow, out of memory | Filling the stack or the heap |
 
+A pointer with no origin is reported as null if its address is 0 to 65,535, as a field of null's would
+be. No object ever lies there. The report says how far past null it is.
+
 ## What's proved and what's tested
 Tether compiles a program to instructions, and the proofs are about one instruction or one operation
 on memory at a time. They hold for each one that doesn't crash the tool.

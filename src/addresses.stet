@@ -55,28 +55,30 @@ pub fn Heap.exchange(edit self, address: Address, size: Size, new_size: Size) ->
 }
 
 test "a heap reuses the latest address of the same size, and has the room back" {
-  var heap = Heap.new(0x100, 64)
-  expect heap.reserve(0) == 0x100 and heap.reserve(17) == 0x110 and heap.reserve(16) == 0x130
+  var heap = Heap.new(0x1_0000, 64)
+  expect heap.reserve(0) == 0x1_0000
+    and heap.reserve(17) == 0x1_0010
+    and heap.reserve(16) == 0x1_0030
   expect heap.reserve(1) is none
-  heap.release(0x100, 0)
-  heap.release(0x130, 16)
-  expect heap.reserve(8) == 0x130
-  heap.release(0x110, 17)
-  expect heap.reserve(48) == 0x140
+  heap.release(0x1_0000, 0)
+  heap.release(0x1_0030, 16)
+  expect heap.reserve(8) == 0x1_0030
+  heap.release(0x1_0010, 17)
+  expect heap.reserve(48) == 0x1_0040
 }
 
 test "an exchange can use the room that it gives back, and changes nothing if it's refused" {
-  var heap = Heap.new(0x100, 64)
-  expect heap.reserve(33) == 0x100 and heap.exchange(0x100, 33, 48) == 0x100
+  var heap = Heap.new(0x1_0000, 64)
+  expect heap.reserve(33) == 0x1_0000 and heap.exchange(0x1_0000, 33, 48) == 0x1_0000
   before = copy heap
-  expect heap.exchange(0x100, 48, 65) is none and heap == before
-  expect heap.exchange(0x100, 48, 64) == 0x130 and heap.reserve(0) is none
+  expect heap.exchange(0x1_0000, 48, 65) is none and heap == before
+  expect heap.exchange(0x1_0000, 48, 64) == 0x1_0030 and heap.reserve(0) is none
 }
 
 test "a stack aligns each object, and can be filled exactly" {
-  var stack = Stack.new(0x100, 16)
-  expect stack.reserve(1, 1) == 0x100 and stack.reserve(8, 8) == 0x108
+  var stack = Stack.new(0x1_0000, 16)
+  expect stack.reserve(1, 1) == 0x1_0000 and stack.reserve(8, 8) == 0x1_0008
   expect stack.reserve(1, 1) is none
-  stack.release_to(0x101)
-  expect stack.reserve(4, 4) == 0x104
+  stack.release_to(0x1_0001)
+  expect stack.reserve(4, 4) == 0x1_0004
 }

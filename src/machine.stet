@@ -26,7 +26,7 @@ part machine_specs
 pub data Capacity { stack: ObjectSize = 1 << 20, heap: ObjectSize = 64 << 20 }
 
 // The heap comes after the stack, and begins with the globals and literals.
-const stack_start = 0x1_0000
+const stack_start = memory.first_address
 
 // A variable in scope, and the top of the stack before it was declared.
 data Local { id: ObjectId, address: Address, top_before: Address }

@@ -11,10 +11,10 @@ pub type Line = Int
 
 pub const max_object_size = 0xffff_ffff
 pub type ObjectSize = Int where 0 <= it <= max_object_size
-pub type Address = Int where 0 <= it <= 1 << 62
 
 // Addresses below this hold no object, so null plus a field's offset still counts as null.
-pub const first_address = 0x1000
+pub const first_address = 0x1_0000
+pub type Address = Int where first_address <= it <= 1 << 62
 
 pub fn address_text(address: Int) -> Text { "0x{u64.wrap(address).hex(1)}" }
 

@@ -7,8 +7,8 @@ fn Pointer.plus(self, bytes: Int) -> Pointer { Pointer { ..self, address: @addre
 
 test "a pointer can't reach the object next door" {
   var memory = Memory.new()
-  first = memory.block_at(0x1000)
-  second = memory.block_at(0x1008)
+  first = memory.block_at(0x1_0000)
+  second = memory.block_at(0x1_0008)
   memory.write(second, [:plain(7)], 2)
 
   expect first.plus(8).address == second.address
@@ -20,7 +20,7 @@ test "a pointer can't reach the object next door" {
 
 test "an address or a size at the end of its range is out of bounds" {
   var memory = Memory.new()
-  block = memory.block_at(0x1000)
+  block = memory.block_at(0x1_0000)
   far = Pointer { ..block, address: each(Int.min_value(), Int.max_value()) }
   expect memory.read(far, 8, 2) fails BadUse { misuse: :out_of_bounds, .. }
   expect memory.fill(block, :plain(0), 1 << 55, 2) fails BadUse { misuse: :out_of_bounds, .. }
@@ -28,8 +28,8 @@ test "an address or a size at the end of its range is out of bounds" {
 
 test "a pointer with no origin reaches nothing" {
   var memory = Memory.new()
-  _ = memory.block_at(0x1000)
-  expect memory.read(Pointer { address: 0x1000, origin: none }, 1, 2) fails BadUse {
+  _ = memory.block_at(0x1_0000)
+  expect memory.read(Pointer { address: 0x1_0000, origin: none }, 1, 2) fails BadUse {
     misuse: :no_origin,
     ..,
   }
@@ -42,9 +42,9 @@ test "a pointer with no origin reaches nothing" {
 
 test "a freed block stays freed when its address is used again" {
   var memory = Memory.new()
-  stale = memory.block_at(0x1000)
+  stale = memory.block_at(0x1_0000)
   _ = memory.free(stale, 2)
-  fresh = memory.block_at(0x1000)
+  fresh = memory.block_at(0x1_0000)
 
   expect memory.read(stale, 1, 3) fails BadUse { misuse: :freed, .. }
   expect memory.free(stale, 3) fails BadUse { misuse: :freed, .. }
@@ -53,8 +53,8 @@ test "a freed block stays freed when its address is used again" {
 
 test "only the start of a block can be freed, and a literal can't be written" {
   var memory = Memory.new()
-  block = memory.block_at(0x1000)
-  text = Pointer { address: 0x2000, origin: memory.create_literal(0, 0x2000, "hi", 1) }
+  block = memory.block_at(0x1_0000)
+  text = Pointer { address: 0x2_0000, origin: memory.create_literal(0, 0x2_0000, "hi", 1) }
 
   expect memory.free(block.plus(1), 2) fails BadUse { misuse: :not_the_start, .. }
   expect memory.free(text, 2) fails BadUse { misuse: :not_a_block, .. }
@@ -63,7 +63,7 @@ test "only the start of a block can be freed, and a literal can't be written" {
 
 test "an overlapping copy keeps each byte's state" {
   var memory = Memory.new()
-  block = memory.block_at(0x1000)
+  block = memory.block_at(0x1_0000)
   id = try block.origin
   memory.write(block, [:plain(5)], 2)
   memory.copy_bytes(block.plus(1), block, 2, 3)
@@ -72,7 +72,7 @@ test "an overlapping copy keeps each byte's state" {
 
 test "a history has one entry for each line and action, with the latest last" {
   var memory = Memory.new()
-  block = memory.block_at(0x1000)
+  block = memory.block_at(0x1_0000)
   memory.write(block.plus(4), [:plain(1)], 2)
   _ = memory.read(block, 8, 3)
   memory.write(block.plus(2), [:plain(1)], 2)
@@ -85,8 +85,8 @@ test "a history has one entry for each line and action, with the latest last" {
 
 test "a held pointer can use only its field, but can free its block" {
   var memory = Memory.new()
-  block = memory.block_at(0x1000)
-  hold = memory.hold(0x1002, try block.origin, none, ArrayField { label: 0, size: 4 })
+  block = memory.block_at(0x1_0000)
+  hold = memory.hold(0x1_0002, try block.origin, none, ArrayField { label: 0, size: 4 })
   field = Pointer { ..block.plus(2), hold }
 
   expect memory.fill(field, :plain(1), 4, 2) succeeds

@@ -1,10 +1,10 @@
 import ./memory { Cell, Kind, Pointer, Region }
 
 // Every object here has the same address.
-fn Memory.make(edit self, kind: Kind = :block(1)) -> ObjectId { @create(kind, 0, 0x1000, 8, 1) }
+fn Memory.make(edit self, kind: Kind = :block(1)) -> ObjectId { @create(kind, 0, 0x1_0000, 8, 1) }
 
 fn Memory.set(edit self, holder: ObjectId, cells: [Cell]) {
-  @write(Pointer { address: 0x1000, origin: holder }, cells, 2)
+  @write(Pointer { address: 0x1_0000, origin: holder }, cells, 2)
 }
 
 fn byte_of(origin: ObjectId) -> Cell { :piece(0, 7, origin, none) }
@@ -37,8 +37,8 @@ test "the roots are the live variables, and then the blocks in waiting values" {
   memory.end(ended, 2)
   waiting: List<Value> = [
     :pointer(0, whole, none),
-    :pointer(0x1000, ended, none),
-    :number(0x1000),
+    :pointer(0x1_0000, ended, none),
+    :number(0x1_0000),
     :mixed([:plain(0), byte_of(partial)], Region { object: read_from, start: 0, size: 2 }),
   ]
   expect roots(memory, waiting) == [global, local, whole, partial]
