@@ -134,7 +134,7 @@ test "each fault has its own explanation" {
     That block was freed at line 1.
 
     This frees 0x10010, through a pointer that came from variable `x`.
-    Only a block from `alloc` can be freed.
+    Only a block from `alloc` or `realloc` can be freed.
 
     This writes 1 byte at 0x110000, through a pointer that came from the string on line 1.
     A string literal can't be changed.
