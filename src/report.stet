@@ -154,7 +154,7 @@ fn why_not(scene: Scene, object: Object, bad_use: BadUse, offset: Int) -> Text {
     (:out_of_bounds, _) =>
       "That object has {bytes_text(object.size)}, and this starts at offset {offset}."
     (:read_only, _) => "A string literal can't be changed."
-    (:not_a_block, _) => "Only a block from `alloc` can be freed."
+    (:not_a_block, _) => "Only a block from `alloc` or `realloc` can be freed."
     (:not_the_start, _) => "A block has to be freed by its start, and this is at offset {offset}."
     (:freed | :out_of_scope | :null_pointer | :no_origin, _) =>
       panic("this object isn't the reason")
