@@ -1,10 +1,7 @@
 # Notes
 
 ## Open questions
-- Should `realloc` accept a pointer that's held to an array field at the start of its block, as in
-  `realloc(s.name, 32)`? It does, since it checks a pointer as `free` does, and it keeps the bytes
-  beyond the field too. We take rule 8 to allow that: the pointer only says which block to resize, and
-  the result is another pointer, to another object. The alternative is to stop it as out of bounds.
+None.
 
 ## Rules that must always hold
 1. A pointer reaches only the object that it came from, even when its address is inside another.
@@ -24,6 +21,9 @@
 13. After `realloc`, the block has exactly the size that was asked for, and begins with the old contents
     as far as they fit.
 14. A program that resizes one block many times, and frees the last result, leaves nothing unfreed.
+15. A new block or variable is wholly uninitialized, and so is the part that `realloc` adds, whatever was
+    in that memory before.
+16. After `realloc`, every pointer to the old block is stale, however little its size changed.
 
 ## Other rules
 - Globals start uninitialized, unlike C's. Their initializers run in order, before `main`.

@@ -143,7 +143,8 @@ A program is a list of `struct`, `const`, `var` and `fn` declarations, and start
 
 Arithmetic is done in 64 bits and wraps around, and a store keeps the low bytes. A condition is false
 if it's 0 or null. As in C, an array stands for a pointer to its first item, and `"text"` is a
-read-only array of bytes that ends with a 0. Comments begin with `//`.
+read-only array of bytes that ends with a 0. Comments begin with `//`. An initializer doesn't see its
+own variable, so there that name means an outer one, if there is one.
 
 C's `--` and `++` are refused wherever the two signs touch, even in `a--b`. Write `x -= 1;` or `x += 1;`.
 There's no octal either, so a decimal number with more digits after a leading 0 is refused, as `0644`
@@ -161,6 +162,7 @@ fit, and any further bytes are uninitialized.
   0 gives an empty block, which still needs freeing.
 - `p` is checked first, as `free` checks it, and then the count and the room, as `alloc` checks them.
   A `realloc` that's stopped frees and creates nothing.
+- `p` may be held to a field at the start of its block, as it may for `free`. The result has no hold.
 - The old block's history shows a read of the bytes that were kept, and the new one's shows a write.
 - Each call copies those bytes, so grow a long array by doubling it, and not by an item at a time.
 

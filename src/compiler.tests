@@ -11,6 +11,14 @@ test in_main {
   "put(1, 2);"               => "[1: `put` takes 1 argument, but it's given 2]"
 }
 
+// An initializer doesn't see its own variable.
+test outcome {
+  `fn main() { var x = 1; { var x = x + 1; print(x); } }` => "2\n"
+  `var x = 1; fn main() { var x = &x; print(*x); }`       => "1\n"
+  `fn main() { var x: int = x; }`                         => "[1: there's no variable named `x`]"
+  `var x: int = x; fn main() { }`                         => "[1: there's no variable named `x`]"
+}
+
 test outcome {
   ""                                        => "[1: a program needs a `fn main()`]"
   `fn main() -> int { return 0; }`          => "[1: `main` has no parameters and no result]"
