@@ -53,3 +53,34 @@ compare 'a merge sort with a full-size block' 0
 merge_sort 'var t: [N]int;' lo '' > a.tet
 compare 'a merge sort with a full-size variable' 0
 test "$(cat out)" = '0 25000 49999'
+
+# scratch COUNT MAKE DROP PLACE ENDING: each of many calls makes `t`, and uses its last item and one
+# other.
+scratch() {
+  cat <<END
+const N = $1;
+fn use(at: int, p: *int) -> int { $2 t[at] = p; t[N - 1] = t[at]; var n = *t[N - 1]; $3 return n; }
+fn main() {
+  var p = alloc(int); var sum = 0;
+  for var i = 0; i < 50000; i += 1 { *p = i; sum += use($4, p); }
+  print(sum);
+  $5
+}
+END
+}
+
+# A loss makes the tool run the program again, and look in each object that ends.
+try_scratch() {
+  for place in 0 'i * 7919 % N'; do
+    for ending in '0 free(p);' '3 p = null;'; do
+      scratch 2 "$2" "$3" "$place" "${ending#* }" > thrifty.tet
+      scratch "$1" "$2" "$3" "$place" "${ending#* }" > a.tet
+      compare "$2 t[$place] $3 ${ending#* }" "${ending%% *}"
+    done
+  done
+}
+
+try_scratch 130000 'var t: [N]*int;' ''
+try_scratch 8000000 'var t = alloc(*int, N);' 'free(t);'
+try_scratch 8000000 'var t = alloc(*int, N);' 'free(realloc(t, 1));'
+try_scratch 8000000 'var t = realloc(alloc(*int), N);' 'free(t);'
