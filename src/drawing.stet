@@ -145,7 +145,7 @@ fn Scene.row_strip(self, object: Object, row: Row) -> Strip {
     return Strip { address, middle: boxed(" xx".repeat(row.size)), note: label }
   }
 
-  cells = object.cells[row.start..row.end()]
+  cells = object.cells.read(row.start, row.end())
   digits = cells.map(cell => if cell.byte() is some(byte) { " {byte.hex(2)}" } else { " ??" })
   Strip { address, middle: boxed(digits.join("")), note: "{label} {@meaning(row, cells)}".trim() }
 }

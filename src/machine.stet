@@ -334,7 +334,7 @@ inline fn Machine.pop_pointer(edit self) -> Pointer { pointer_in(@pop()) }
 inline fn Machine.load(edit self, from: Pointer, shape: Shape, line: Line) -> Value {
   claim if succeeds and from.origin is some(own) {
     every id: ObjectId {
-      if carries(result, id) { has_piece((old @memory).objects[own].cells, id) }
+      if carries(result, id) { has_piece((old @memory).objects[own].cells.list(), id) }
     }
   }
 
@@ -354,8 +354,8 @@ inline fn Machine.push_loaded(edit self, shape: Shape, line: Line) {
 fn Machine.store(edit self, to: Pointer, value: Value, shape: Shape, line: Line) {
   claim if succeeds and to.origin is some(own) {
     every id: ObjectId {
-      if has_piece(@memory.objects[own].cells, id) {
-        carries(value, id) or has_piece((old @memory).objects[own].cells, id)
+      if has_piece(@memory.objects[own].cells.list(), id) {
+        carries(value, id) or has_piece((old @memory).objects[own].cells.list(), id)
       }
     }
   }
@@ -388,7 +388,7 @@ fn Machine.forget_if_due(edit self) {
   @memory.forget_unused(wanted)
 
   // The wait grows with the work that this took, so its cost for each new object stays small.
-  for _, object in @memory.objects { cells_scanned += object.cells.size }
+  for _, object in @memory.objects { cells_scanned += object.cells.size() }
   @forget_at = @patience * (@memory.objects.size + cells_scanned / 64 + 128)
 }
 

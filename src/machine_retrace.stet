@@ -56,7 +56,10 @@ fn Machine.note_endings(self, first: Int, span: Span, edit trail: Trail) {
 
 fn Machine.note_ending(self, id: ObjectId, edit trail: Trail) {
   object = @memory.object(id)
-  trail.note_cells(object.cells, :holder_ended(Holder { kind: object.kind, site: object.site }))
+  trail.note_all(
+    object.cells.origins(0, object.size),
+    :holder_ended(Holder { kind: object.kind, site: object.site }),
+  )
 }
 
 // Notes the pointers that a valid instruction is about to use up, overwrite or free the holder of.
@@ -76,7 +79,7 @@ fn Machine.note_pointers_going(self, op: Op, edit trail: Trail) {
     else => {
       if op is :copy_bytes and operands is [to, from, count] and size_in(count) > 0 {
         @note_overwritten(to, 0, size_in(count), edit trail)
-        trail.spare(origins_in(@cells_at(from, 0, size_in(count))) + to.origins())
+        trail.spare(@origins_at(from, 0, size_in(count)) + to.origins())
       }
 
       if op is :free | :reallocate(_) and operands is [:pointer(_, block, _), ..] {
@@ -108,16 +111,17 @@ fn Machine.note_store(
 fn Machine.note_overwritten(self, to: Value, offset: Int, size: Int, edit trail: Trail) {
   :pointer(_, origin, _) = to else panic("a valid write has an origin")
   object = @memory.object(origin)
-  trail.note_cells(
-    @cells_at(to, offset, size),
+  trail.note_all(
+    @origins_at(to, offset, size),
     :overwritten(Holder { kind: object.kind, site: object.site }),
   )
 }
 
-fn Machine.cells_at(self, pointer: Value, offset: Int, size: Int) -> [Cell] {
+fn Machine.origins_at(self, pointer: Value, offset: Int, size: Int) -> List<ObjectId> {
   :pointer(address, origin, _) = pointer else panic("a valid use has an origin")
   object = @memory.object(origin)
-  object.cells[address + offset - object.address..][..size]
+  start = address + offset - object.address
+  object.cells.origins(start, start + size)
 }
 
 fn size_in(count: Value) -> Int {

@@ -39,8 +39,8 @@ spec fn is_new(before: Memory, after: Memory, id: ObjectId, size: Int) -> Bool {
   not before.objects.has(id)
     and after.objects.get(id) is some(object)
     and object.size == size
-    and object.cells.size == size
-    and every cell in object.cells { cell is :blank(..) }
+    and object.cells.list().size == size
+    and every cell in object.cells.list() { cell is :blank(..) }
 }
 
 // Whether no object has been created, ended or forgotten in between.
@@ -72,8 +72,8 @@ spec fn written_by(op: Op, operands: [Value]) -> ObjectId? {
 spec fn keeps_unreached(before: Memory, after: Memory, pointer: Value?) -> Bool {
   some(:pointer(_, id, hold)) = pointer else return true
   earlier = before.objects.get(id) else return true
-  after.objects.get(id) is some(later) and every at, cell in earlier.cells {
-    includes(reach_of(before.holds, hold), at, 1) or later.cells.get(at) == cell
+  after.objects.get(id) is some(later) and every at, cell in earlier.cells.list() {
+    includes(reach_of(before.holds, hold), at, 1) or later.cells.list().get(at) == cell
   }
 }
 
@@ -81,7 +81,7 @@ spec fn keeps_unreached(before: Memory, after: Memory, pointer: Value?) -> Bool 
 spec fn keeps_bytes(before: Memory, after: Memory, written: ObjectId?) -> Bool {
   every id, later in after.objects {
     if written != id and later.ended is none and before.objects.get(id) is some(earlier) {
-      later.cells == earlier.cells
+      later.cells.list() == earlier.cells.list()
     }
   }
 }
@@ -91,7 +91,7 @@ spec fn is_needed(machine: Machine, id: ObjectId) -> Bool {
   is_live(machine.memory, id)
     or machine.values.any(value => refers_to(value, id))
     or any _, holder in machine.memory.objects {
-      holder.ended is none and holder.cells.any(cell => cell.mentions() == id)
+      holder.ended is none and holder.cells.list().any(cell => cell.mentions() == id)
     }
 }
 
@@ -125,7 +125,7 @@ spec fn is_held(
 // The byte of the pointer's own object that's this far past its address.
 spec fn cell_in(memory: Memory, pointer: Pointer, at: Int) -> Cell? {
   object = try memory.objects.get(try pointer.origin)
-  object.cells.get(pointer.address - object.address + at)
+  object.cells.list().get(pointer.address - object.address + at)
 }
 
 // Whether the pointer's own object has the value's bytes at that address.
@@ -256,7 +256,7 @@ spec fn is_cut_off(machine: Machine, lost: Set<ObjectId>) -> Bool {
       and (every value in machine.values { not carries(value, id) })
       and (every value in machine.statics { not carries(value, id) })
       and every holder, object in machine.memory.objects {
-        lost.has(holder) or object.ended is not none or not has_piece(object.cells, id)
+        lost.has(holder) or object.ended is not none or not has_piece(object.cells.list(), id)
       }
   }
 }

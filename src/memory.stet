@@ -3,6 +3,7 @@
 // Bytes are found by a pointer's origin, and never by its address. The address only says where in
 // that one object to look.
 import ./calls { Calls }
+import ./cells { Cells }
 import ./holds { ArrayField, HoldId, Holds, Reach, includes, keeps_holds, reach_of }
 
 // Ids are never used twice, so an old pointer can't be mistaken for a pointer to a new object.
@@ -72,6 +73,19 @@ pub fn origins_in(cells: [Cell]) -> List<ObjectId> {
   origins
 }
 
+pub fn mentions_in(cells: [Cell]) -> List<ObjectId> {
+  claim every cell in cells {
+    if cell.mentions() is some(id) { result.has(id) }
+  }
+
+  var mentions = List<ObjectId>()
+  for cell in cells {
+    if cell.mentions() is some(id) and mentions.last() != id { mentions.push(id) }
+  }
+
+  mentions
+}
+
 pub type Kind = block(number: Int) | local | global | literal
 pub type Action = read | wrote | wrote_blank
 
@@ -83,7 +97,7 @@ pub data Object {
   site: Int,  // The declaration, `alloc` or `realloc` that made it, which has its name and type.
   address: Address,
   size: ObjectSize,
-  cells: List<Cell>,  // These are dropped when the object ends.
+  cells: Cells,  // These are dropped when the object ends.
   created: Line,
   ended: Line? = none,
   touches: List<Touch> = [],  // The most recent is last.
@@ -203,10 +217,9 @@ pub spec fn narrows(
 pub spec fn has_cells(memory: Memory, pointer: Pointer, cells: [Cell]) -> Bool {
   pointer.origin is some(id)
     and memory.objects.get(id) is some(object)
-    and object.cells.slice(
-      pointer.address - object.address,
-      pointer.address - object.address + cells.size,
-    ) == cells
+    and object.cells.list()
+        .slice(pointer.address - object.address, pointer.address - object.address + cells.size)
+      == cells
 }
 
 // Whether every object but the pointer's own is just as it was.
@@ -222,9 +235,10 @@ pub spec fn rest_is_unchanged(before: Memory, after: Memory, pointer: Pointer, s
     and before.objects.get(id) is some(earlier)
     and after.objects.get(id) is some(later)
     and later.ended == earlier.ended
-    and later.cells.size == earlier.cells.size
-    and every at, cell in earlier.cells {
-      pointer.address <= earlier.address + at < pointer.address + size or later.cells[at] == cell
+    and later.cells.list().size == earlier.cells.list().size
+    and every at, cell in earlier.cells.list() {
+      pointer.address <= earlier.address + at < pointer.address + size
+        or later.cells.list()[at] == cell
     }
 }
 
@@ -237,7 +251,7 @@ pub spec fn ends_at(
   ended_in: Calls,
 ) -> Bool {
   before.objects.get(id) is some(earlier)
-    and after.objects.get(id) == Object { ..earlier, cells: [], ended: line, ended_in }
+    and after.objects.get(id) == Object { ..earlier, cells: :small([]), ended: line, ended_in }
 }
 
 // Whether the latest entry in the history of the pointer's own object has this line.
@@ -310,10 +324,10 @@ pub spec fn moves_bytes(
   freed = after.objects.get(block) else return false
   target = after.objects.get(made) else return false
   kept = min(source.size, target.size)
-  cells = source.cells.slice(0, kept) else return false
-  target.cells.size == target.size
-    and target.cells[..kept] == cells
-    and (every at in kept..target.size { target.cells[at] is :blank(..) })
+  cells = source.cells.list().slice(0, kept) else return false
+  target.cells.list().size == target.size
+    and target.cells.list()[..kept] == cells
+    and (every at in kept..target.size { target.cells.list()[at] is :blank(..) })
     and if kept == 0 {
       freed.touches == source.touches and target.touches.is_empty()
     } else {
@@ -349,15 +363,15 @@ pub fn Memory.create(
     created_in,
   }
 
-  claim @objects[result].cells.size == size
-  claim every at, cell in @objects[result].cells {
+  claim @objects[result].cells.list().size == size
+  claim every at, cell in @objects[result].cells.list() {
     cell is :blank(source, offset) and source == result and offset == at
   }
 
   claim every id: ObjectId { id == result or @objects.get(id) == (old @objects).get(id) }
 
   id = ObjectId(@next_id)
-  cells = List.filled_by(size, offset => Cell.blank(id, u32(offset)))
+  cells = Cells.new(id, size)
   @next_id += 1
   @objects[id] = Object { kind, site, address, size, cells, created: line, created_in }
   id
@@ -377,14 +391,14 @@ pub fn Memory.create_literal(
     site,
     address,
     size: bytes.size,
-    cells: bytes.map(byte => Cell.plain(byte)),
+    cells: :small(bytes.map(byte => Cell.plain(byte))),
     created: line,
   }
 
   claim every id: ObjectId { id == result or @objects.get(id) == (old @objects).get(id) }
 
   id = ObjectId(@next_id)
-  cells = bytes.map(byte => Cell.plain(byte))
+  cells = Cells.small(bytes.map(byte => Cell.plain(byte)))
   @next_id += 1
   @objects[id] = Object { kind: :literal, site, address, size: bytes.size, cells, created: line }
   id
@@ -464,7 +478,7 @@ pub fn Memory.read(edit self, pointer: Pointer, size: Size, line: Line) -> List<
   claim if succeeds { records(old self, self, pointer, size, line, :read) }
   claim if succeeds and pointer.origin is some(own) {
     every id: ObjectId {
-      if has_piece(result, id) { has_piece((old @objects)[own].cells, id) }
+      if has_piece(result, id) { has_piece((old @objects)[own].cells.list(), id) }
     }
   }
 
@@ -479,7 +493,7 @@ pub fn Memory.read(edit self, pointer: Pointer, size: Size, line: Line) -> List<
 
   start = pointer.address - object.address
   record(edit object.touches, line, :read, start, start + size)
-  copy object.cells[start..start + size]
+  object.cells.read(start, start + size)
 }
 
 pub fn Memory.write(edit self, pointer: Pointer, cells: [Cell], line: Line) {
@@ -500,14 +514,14 @@ pub fn Memory.write(edit self, pointer: Pointer, cells: [Cell], line: Line) {
   start = pointer.address - object.address
   action: Action = if cells.any(cell => cell is :blank(..)) { :wrote_blank } else { :wrote }
   record(edit object.touches, line, action, start, start + cells.size)
-  object.cells[start..start + cells.size].copy_from(cells)
+  object.cells.write(start, cells)
 }
 
 // The two ranges may overlap.
 pub fn Memory.copy_bytes(edit self, to: Pointer, from: Pointer, size: Size, line: Line) {
   claim succeeds == (may_reach(old self, from, size) and may_write(old self, to, size))
   claim if succeeds and from.origin is some(id) and (old @objects).get(id) is some(source) {
-    has_cells(self, to, source.cells[from.address - source.address..][..size])
+    has_cells(self, to, source.cells.list()[from.address - source.address..][..size])
   }
 
   claim if succeeds { rest_is_unchanged(old self, self, to, size) }
@@ -518,8 +532,9 @@ pub fn Memory.copy_bytes(edit self, to: Pointer, from: Pointer, size: Size, line
   // It makes up no pointers.
   claim if succeeds and to.origin is some(target) and from.origin is some(source) {
     every id: ObjectId {
-      if has_piece(@objects[target].cells, id) {
-        has_piece((old @objects)[target].cells, id) or has_piece((old @objects)[source].cells, id)
+      if has_piece(@objects[target].cells.list(), id) {
+        has_piece((old @objects)[target].cells.list(), id)
+          or has_piece((old @objects)[source].cells.list(), id)
       }
     }
   }
@@ -618,7 +633,7 @@ pub fn Memory.reallocate(
 
   claim @objects[block] == Object {
     ..(old @objects)[block],
-    cells: [],
+    cells: :small([]),
     ended: line,
     touches: @objects[block].touches,
     ended_in: under_way,
@@ -630,7 +645,9 @@ pub fn Memory.reallocate(
 
   // It makes up no pointers.
   claim succeeds and every id: ObjectId {
-    if has_piece(@objects[result].cells, id) { has_piece((old @objects)[block].cells, id) }
+    if has_piece(@objects[result].cells.list(), id) {
+      has_piece((old @objects)[block].cells.list(), id)
+    }
   }
 
   kept = min(@object(block).size, size)
@@ -654,7 +671,7 @@ pub fn Memory.end(edit self, id: ObjectId, line: Line, take ended_in: Calls = []
   edit object = @objects.get(id) else panic("a live object is kept")
   object.ended = line
   object.ended_in = ended_in
-  object.cells = []
+  object.cells = :small([])
 }
 
 // Drops the histories of the ended objects that nothing refers to any more, so that a long run
@@ -667,7 +684,7 @@ pub fn Memory.forget_unused(edit self, take wanted: Set<ObjectId>) {
 
   // A pointer or an uninitialized byte that's still in memory keeps the object that it came from.
   claim every _, object in old @objects {
-    every cell in object.cells {
+    every cell in object.cells.list() {
       if object.ended is none and cell.mentions() is some(id) {
         @objects.get(id) == (old @objects).get(id)
       }
@@ -676,25 +693,7 @@ pub fn Memory.forget_unused(edit self, take wanted: Set<ObjectId>) {
 
   claim every id, object in @objects { (old @objects).get(id) == object }
 
-  for holder, object in @objects {
-    invariant every id in old wanted { wanted.has(id) }
-    invariant every done, scanned in @objects {
-      _rest.has(done) or every cell in scanned.cells {
-        if cell.mentions() is some(id) { id == done or wanted.has(id) }
-      }
-    }
-
-    spec earlier = wanted
-    for at, cell in object.cells {
-      invariant every id in earlier { wanted.has(id) }
-      invariant every seen in object.cells[..at] {
-        if seen.mentions() is some(id) { id == holder or wanted.has(id) }
-      }
-
-      if cell.mentions() is some(id) and id != holder { wanted.add(id) }
-    }
-  }
-
+  for _, object in @objects { wanted.extend(object.cells.mentions()) }
   @objects.retain((id, object) => object.ended is none or wanted.has(id))
 }
 

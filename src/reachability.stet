@@ -1,5 +1,5 @@
 // Follows the pointers in memory, to find which unfreed blocks they lead to. Only origin counts.
-import ./memory { Memory, ObjectId, has_piece, is_live, is_unfreed, origins_in }
+import ./memory { Memory, ObjectId, has_piece, is_live, is_unfreed }
 import ./values { Value, carries }
 
 part reachability_specs
@@ -75,7 +75,8 @@ fn spread(memory: Memory, start: ObjectId, position: Int, edit found: Map<Object
 fn blocks_in(memory: Memory, holder: ObjectId) -> List<ObjectId> {
   claim every id: ObjectId { result.has(id) == points_to(memory, holder, id) }
 
-  origins_in(memory.object(holder).cells).filter(id => memory.object(id).is_unfreed())
+  cells = memory.object(holder).cells
+  cells.origins(0, cells.size()).filter(id => memory.object(id).is_unfreed())
 }
 
 // What a program can get at directly: its live variables and globals, oldest first, and then the

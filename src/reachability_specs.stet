@@ -4,7 +4,7 @@ part of reachability
 pub spec fn points_to(memory: Memory, holder: ObjectId, block: ObjectId) -> Bool {
   is_unfreed(memory, block)
     and memory.objects.get(holder) is some(object)
-    and has_piece(object.cells, block)
+    and has_piece(object.cells.list(), block)
 }
 
 spec fn leads_within(memory: Memory, from: ObjectId, to: ObjectId, hops: Int) -> Bool {

@@ -207,7 +207,10 @@ fn Account.add_uninitialized(edit self, scene: Scene, blank: Uninitialized, need
 // A copy of an uninitialized byte stays so, whatever happens to the original.
 fn blame_byte(object: Object, offset: Int) -> Text {
   if object.ended is not none { return "where byte {offset} was uninitialized" }
-  if object.cells[offset] is :blank(..) { return "where byte {offset} is uninitialized" }
+  if object.cells.read(offset, offset + 1) is [:blank(..)] {
+    return "where byte {offset} is uninitialized"
+  }
+
   "and was copied or computed from byte {offset} before that was set"
 }
 

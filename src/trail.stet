@@ -1,6 +1,6 @@
 // Remembers, for some chosen blocks, the latest step in which a pointer to each one went.
 import ./calls { CallStack, Calls }
-import ./memory { Cell, Kind, Line, ObjectId }
+import ./memory { Kind, Line, ObjectId }
 import ./source { Span }
 import ./values { Value }
 
@@ -46,15 +46,15 @@ fn Trail.note(edit self, block: ObjectId, cause: Cause) {
   if @watched.has(block) { @going.push(Going { block, cause }) }
 }
 
-pub fn Trail.note_cells(edit self, cells: [Cell], cause: Cause) {
-  for origin in memory.origins_in(cells) { @note(origin, cause) }
+pub fn Trail.note_all(edit self, blocks: [ObjectId], cause: Cause) {
+  for block in blocks { @note(block, cause) }
 }
 
 pub fn Trail.note_unkept(edit self, value: Value) {
   match value {
     :number(_) => {}
     :pointer(_, origin, _) => @note(origin, :not_kept)
-    :mixed(cells, _) => @note_cells(cells, :not_kept)
+    :mixed(cells, _) => @note_all(memory.origins_in(cells), :not_kept)
   }
 }
 

@@ -1,0 +1,72 @@
+// The bytes of one object.
+import ./memory { Cell, ObjectId, ObjectSize, has_piece, mentions_in, origins_in }
+
+pub type Cells = small(List<Cell>)
+
+// Every byte, in order.
+pub spec fn Cells.list(self) -> [Cell] {
+  opaque
+
+  match self {
+    :small(cells) => cells
+  }
+}
+
+// Uninitialized bytes that begin in that object.
+pub fn Cells.new(source: ObjectId, size: ObjectSize) -> Cells {
+  claim result.list().size == size
+  claim every at, cell in result.list() { cell == :blank(source, u32(at)) }
+
+  :small(List.filled_by(size, at => Cell.blank(source, u32(at))))
+}
+
+pub fn Cells.read(self, start: Int, end: Int) -> List<Cell> {
+  claim @list().slice(start, end) == result
+
+  match self {
+    :small(cells) => copy cells[start..end]
+  }
+}
+
+pub fn Cells.write(edit self, start: Int, given: [Cell]) {
+  claim overwrites((old self).list(), @list(), start, given)
+
+  match edit self {
+    :small(cells) => cells[start..start + given.size].copy_from(given)
+  }
+}
+
+pub spec fn overwrites(before: [Cell], after: [Cell], start: Int, given: [Cell]) -> Bool {
+  after.size == before.size
+    and after.slice(start, start + given.size) == given
+    and every at, cell in before { start <= at < start + given.size or after[at] == cell }
+}
+
+// The objects that the pointers in these bytes came from.
+pub fn Cells.origins(self, start: Int, end: Int) -> List<ObjectId> {
+  claim @list().slice(start, end) is some(part)
+    and every id: ObjectId { result.has(id) == has_piece(part, id) }
+
+  match self {
+    :small(cells) => origins_in(cells[start..end])
+  }
+}
+
+// The objects that a report on any of its bytes could have to draw.
+pub fn Cells.mentions(self) -> List<ObjectId> {
+  claim every cell in @list() {
+    if cell.mentions() is some(id) { result.has(id) }
+  }
+
+  match self {
+    :small(cells) => mentions_in(cells)
+  }
+}
+
+pub fn Cells.size(self) -> Size {
+  claim result == @list().size
+
+  match self {
+    :small(cells) => cells.size
+  }
+}
