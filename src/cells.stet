@@ -1,7 +1,9 @@
 // The bytes of one object.
 import ./memory { Cell, ObjectId, ObjectSize, has_piece, mentions_in, origins_in }
+import ./pages { Pages, page_size }
 
-pub type Cells = small(List<Cell>)
+// Most objects fit in a page, and a plain list is quicker for those.
+pub type Cells = small(List<Cell>) | large(Box<Pages>)
 
 // Every byte, in order.
 pub spec fn Cells.list(self) -> [Cell] {
@@ -9,6 +11,7 @@ pub spec fn Cells.list(self) -> [Cell] {
 
   match self {
     :small(cells) => cells
+    :large(paged) => paged.list()
   }
 }
 
@@ -17,6 +20,7 @@ pub fn Cells.new(source: ObjectId, size: ObjectSize) -> Cells {
   claim result.list().size == size
   claim every at, cell in result.list() { cell == :blank(source, u32(at)) }
 
+  if size > page_size { return :large(Box.of(Pages.new(source, size))) }
   :small(List.filled_by(size, at => Cell.blank(source, u32(at))))
 }
 
@@ -25,6 +29,7 @@ pub fn Cells.read(self, start: Int, end: Int) -> List<Cell> {
 
   match self {
     :small(cells) => copy cells[start..end]
+    :large(paged) => paged.read(start, end)
   }
 }
 
@@ -33,6 +38,7 @@ pub fn Cells.write(edit self, start: Int, given: [Cell]) {
 
   match edit self {
     :small(cells) => cells[start..start + given.size].copy_from(given)
+    :large(paged) => paged.write(start, given)
   }
 }
 
@@ -49,6 +55,7 @@ pub fn Cells.origins(self, start: Int, end: Int) -> List<ObjectId> {
 
   match self {
     :small(cells) => origins_in(cells[start..end])
+    :large(paged) => paged.origins(start, end)
   }
 }
 
@@ -60,6 +67,7 @@ pub fn Cells.mentions(self) -> List<ObjectId> {
 
   match self {
     :small(cells) => mentions_in(cells)
+    :large(paged) => paged.mentions()
   }
 }
 
@@ -68,5 +76,14 @@ pub fn Cells.size(self) -> Size {
 
   match self {
     :small(cells) => cells.size
+    :large(paged) => paged.size
+  }
+}
+
+// About how much work `mentions` is.
+pub fn Cells.weight(self) -> Int {
+  match self {
+    :small(cells) => cells.size
+    :large(paged) => paged.weight()
   }
 }

@@ -388,7 +388,7 @@ fn Machine.forget_if_due(edit self) {
   @memory.forget_unused(wanted)
 
   // The wait grows with the work that this took, so its cost for each new object stays small.
-  for _, object in @memory.objects { cells_scanned += object.cells.size() }
+  for _, object in @memory.objects { cells_scanned += object.cells.weight() }
   @forget_at = @patience * (@memory.objects.size + cells_scanned / 64 + 128)
 }
 

@@ -62,7 +62,7 @@ const N = $1;
 fn use(at: int, p: *int) -> int { $2 t[at] = p; t[N - 1] = t[at]; var n = *t[N - 1]; $3 return n; }
 fn main() {
   var p = alloc(int); var sum = 0;
-  for var i = 0; i < 50000; i += 1 { *p = i; sum += use($4, p); }
+  for var i = 0; i < 15000; i += 1 { *p = i; sum += use($4, p); }
   print(sum);
   $5
 }

@@ -1,0 +1,50 @@
+// A place that's at or near the edge of a page.
+type PageNumber = Int where 0 <= it <= 4
+type Nudge = Int where -3 <= it <= 3
+data Spot { page: PageNumber, nudge: Nudge }
+
+fn Spot.offset(self) -> Int { max(@page * page_size + @nudge, 0) }
+
+fn between(one: Spot, other: Spot, size: Int) -> (Int, Int) {
+  (first, second) = (min(one.offset(), size), min(other.offset(), size))
+  (min(first, second), max(first, second))
+}
+
+type Filling = numbers | pointers | blanks
+
+fn Filling.cell(self, id: ObjectId, at: Int) -> Cell {
+  match self {
+    :numbers => :plain(u8.wrap(at))
+    :pointers => :piece(u8.wrap(at), 0, id, none)
+    :blanks => :blank(id, u32(at))
+  }
+}
+
+type Step = write(Spot, Spot, Filling) | look(Spot, Spot)
+
+fn expect_same(cells: Cells, plain: [Cell], start: Int, end: Int) {
+  expect cells.size() == plain.size and cells.read(start, end) == plain[start..end]
+  expect Set.of(cells.origins(start, end)) == Set.of(origins_in(plain[start..end]))
+  expect Set.of(mentions_in(plain)).difference(Set.of(cells.mentions())).is_empty()
+}
+
+test "an object's bytes behave as a plain list" (size: Spot, steps: List<Step>) {
+  var cells = Cells.new(ObjectId(0), size.offset())
+  var plain = List.filled_by(size.offset(), at => Cell.blank(ObjectId(0), u32(at)))
+  for number, step in steps {
+    id = ObjectId(number + 1)
+    match step {
+      :write(one, other, filling) => {
+        (start, end) = between(one, other, plain.size)
+        for at in start..end { plain[at] = filling.cell(id, at) }
+        cells.write(start, plain[start..end])
+      }
+      :look(one, other) => {
+        (start, end) = between(one, other, plain.size)
+        expect_same(cells, plain, start, end)
+      }
+    }
+
+    expect_same(cells, plain, 0, plain.size)
+  }
+}
