@@ -84,3 +84,22 @@ try_scratch 130000 'var t: [N]*int;' ''
 try_scratch 8000000 'var t = alloc(*int, N);' 'free(t);'
 try_scratch 8000000 'var t = alloc(*int, N);' 'free(realloc(t, 1));'
 try_scratch 8000000 'var t = realloc(alloc(*int), N);' 'free(t);'
+
+# build ITEM MAKE RESIZE SET ENDING: fills an array of 100,000 items, and may resize it for each.
+build() {
+  cat <<END
+const N = 100000;
+struct Padded { tag: byte, n: int }
+fn main() {
+  var unset: $1;
+  var p: *$1 = $2;
+  for var i = 0; i < N; i += 1 { $3 $4 }
+  $5
+}
+END
+}
+
+build int 'alloc(int, N)' '' 'p[i] = i;' 'print(p[N - 1]); free(p);' > thrifty.tet
+build int null 'p = realloc(p, i + 1);' 'p[i] = i;' 'print(p[N - 1]); free(p);' > a.tet
+compare 'growing by an int at a time' 0
+test "$(cat out)" = 99999
