@@ -103,3 +103,28 @@ build int 'alloc(int, N)' '' 'p[i] = i;' 'print(p[N - 1]); free(p);' > thrifty.t
 build int null 'p = realloc(p, i + 1);' 'p[i] = i;' 'print(p[N - 1]); free(p);' > a.tet
 compare 'growing by an int at a time' 0
 test "$(cat out)" = 99999
+
+# try_growing ITEM RESIZE SET EXIT_CODE ENDING
+try_growing() {
+  build "$1" "alloc($1, N)" '' "$3" "$5" > thrifty.tet
+  build "$1" null "$2" "$3" "$5" > a.tet
+  compare "$2 $3 $5" "$4"
+}
+
+by_one='p = realloc(p, i + 1);'
+try_growing byte "$by_one" 'p[i] = i;' 3 'print(p[N - 1]); exit();'
+try_growing Padded "$by_one" 'p[i].tag = 1; p[i].n = i;' 3 'print(p[N - 1].n);'
+try_growing int "$by_one" 'p[i / 2] = unset; p[i / 2] = 0; p[i] = i;' 0 'print(p[N - 1]); free(p);'
+try_growing int 'p = realloc(realloc(p, 50 * N), i + 1);' 'p[i] = i;' 3 'print(p[N - 1]);'
+try_growing int "$by_one" '' 1 'for var i = 1; i < N; i += 2 { p[i] = i; } print(p[N / 2]);'
+grep -q 'It began at byte 400000 of block #50001,' err
+try_growing int "$by_one" 'p[i] = i;' 1 'print(realloc(p, N) == p); print(p[0]);'
+grep -q '^a.tet:7: use after free' err
+try_growing '*int' "$by_one" 'p[i] = alloc(int); *p[i] = i;' 3 'print(*p[N - 1]); p = null;'
+grep -q '^lost at line 7: 100,001 blocks, 1,600,000 bytes$' err
+
+build '*int' 'alloc(*int, N)' '' 'p[i] = alloc(int);' 'free(p);' > thrifty.tet
+build '*int' 'alloc(*int, N)' '' 'p[i] = alloc(int);' \
+  'for var n = N; n; n -= 1 { p = realloc(p, n - 1); } free(p);' > a.tet
+compare 'shrinking by a pointer at a time' 3
+grep -q '^lost at line 7: 100,000 blocks, 800,000 bytes$' err
