@@ -21,8 +21,16 @@ pub fn Cells.new(source: ObjectId, size: ObjectSize) -> Cells {
   claim every at, cell in result.list() { cell == :blank(source, u32(at)) }
 
   if size > page_size { return :large(Box.of(Pages.new(source, size))) }
-  :small(List.filled_by(size, at => Cell.blank(source, u32(at))))
+  :small(blanks(source, 0, size))
 }
+
+pub fn blanks(source: ObjectId, start: Int, end: Int) -> List<Cell> {
+  require 0 <= start <= end <= memory.max_object_size
+
+  List.filled_by(end - start, at => Cell.blank(source, u32(start + at)))
+}
+
+pub fn any_blank(cells: [Cell]) -> Bool { cells.any(cell => cell is :blank(..)) }
 
 pub fn Cells.read(self, start: Int, end: Int) -> List<Cell> {
   claim @list().slice(start, end) == result
@@ -46,6 +54,43 @@ pub spec fn overwrites(before: [Cell], after: [Cell], start: Int, given: [Cell])
   after.size == before.size
     and after.slice(start, start + given.size) == given
     and every at, cell in before { start <= at < start + given.size or after[at] == cell }
+}
+
+pub fn Cells.truncate(edit self, size: ObjectSize) {
+  claim (old self).list().slice(0, size) == @list()
+
+  if size > page_size and edit self is :large(paged) { return paged.truncate(size) }
+  self = :small(@read(0, size))
+}
+
+// Adds uninitialized bytes that begin in that object.
+pub fn Cells.grow(edit self, source: ObjectId, size: ObjectSize) {
+  claim adds_blanks((old self).list(), @list(), source, size)
+
+  match edit self {
+    :small(cells) if size <= page_size => cells.append(blanks(source, cells.size, size))
+    :small(cells) => {
+      var grown = Cells.new(source, size)
+      grown.write(0, cells)
+      self = grown
+    }
+    :large(paged) => paged.grow(source, size)
+  }
+}
+
+pub spec fn adds_blanks(before: [Cell], after: [Cell], source: ObjectId, size: Int) -> Bool {
+  after.size == size and after.slice(0, before.size) == before and every at in before.size..size {
+    after[at] is :blank(own, offset) and own == source and offset == at
+  }
+}
+
+pub fn Cells.has_blank(edit self) -> Bool {
+  claim @list() == (old self).list() and result == @list().any(cell => cell is :blank(..))
+
+  match edit self {
+    :small(cells) => any_blank(cells)
+    :large(paged) => paged.has_blank()
+  }
 }
 
 // The objects that the pointers in these bytes came from.

@@ -20,7 +20,7 @@ fn Filling.cell(self, id: ObjectId, at: Int) -> Cell {
   }
 }
 
-type Step = write(Spot, Spot, Filling) | look(Spot, Spot)
+type Step = write(Spot, Spot, Filling) | look(Spot, Spot) | resize(Spot) | ask_for_blank
 
 fn expect_same(cells: Cells, plain: [Cell], start: Int, end: Int) {
   expect cells.size() == plain.size and cells.read(start, end) == plain[start..end]
@@ -43,6 +43,15 @@ test "an object's bytes behave as a plain list" (size: Spot, steps: List<Step>) 
         (start, end) = between(one, other, plain.size)
         expect_same(cells, plain, start, end)
       }
+      :resize(spot) if spot.offset() < plain.size => {
+        plain.truncate(spot.offset())
+        cells.truncate(spot.offset())
+      }
+      :resize(spot) => {
+        for at in plain.size..spot.offset() { plain.push(:blank(id, u32(at))) }
+        cells.grow(id, spot.offset())
+      }
+      :ask_for_blank => expect cells.has_blank() == plain.any(cell => cell is :blank(..))
     }
 
     expect_same(cells, plain, 0, plain.size)

@@ -40,7 +40,7 @@ fn Machine.note_steps(self, program: Program, instruction: Instruction, edit tra
       if @calls.innermost() is some(call) { trail.leave_call(call.line) }
     }
     else => {
-      @note_pointers_going(instruction.op, edit trail)
+      @note_pointers_going(program, instruction.op, edit trail)
       trail.take_step(span, @calls)
     }
   }
@@ -49,23 +49,24 @@ fn Machine.note_steps(self, program: Program, instruction: Instruction, edit tra
 // Variables that end together go newest first, a step each.
 fn Machine.note_endings(self, first: Int, span: Span, edit trail: Trail) {
   for local in reverse @locals[first..] {
-    @note_ending(local.id, edit trail)
+    @note_ending(local.id, 0, edit trail)
     trail.take_step(span, @calls)
   }
 }
 
-fn Machine.note_ending(self, id: ObjectId, edit trail: Trail) {
+// The first `kept` bytes live on in another block, so their pointers haven't gone.
+fn Machine.note_ending(self, id: ObjectId, kept: Int, edit trail: Trail) {
   object = @memory.object(id)
   trail.note_all(
-    object.cells.origins(0, object.size),
+    object.cells.origins(min(kept, object.size), object.size),
     :holder_ended(Holder { kind: object.kind, site: object.site }),
   )
 }
 
 // Notes the pointers that a valid instruction is about to use up, overwrite or free the holder of.
-// It does no harm to count one that lives on in the result, or in the block that `realloc` makes,
-// since what it points to can only be lost in a later step.
-fn Machine.note_pointers_going(self, op: Op, edit trail: Trail) {
+// It does no harm to count one that lives on in the result, since what it points to can only be
+// lost in a later step.
+fn Machine.note_pointers_going(self, program: Program, op: Op, edit trail: Trail) {
   operands = @values.last_items(op.operands_popped())
   match op {
     :initialize(offset, shape) if operands is [value, to] =>
@@ -82,8 +83,9 @@ fn Machine.note_pointers_going(self, op: Op, edit trail: Trail) {
         trail.spare(@origins_at(from, 0, size_in(count)) + to.origins())
       }
 
-      if op is :free | :reallocate(_) and operands is [:pointer(_, block, _), ..] {
-        @note_ending(block, edit trail)
+      if op is :free and operands is [:pointer(_, block, _)] { @note_ending(block, 0, edit trail) }
+      if op is :reallocate(site) and operands is [:pointer(_, block, _), count] {
+        @note_ending(block, size_in(count) * program.sites[site].size, edit trail)
       }
 
       for operand in operands { trail.note_unkept(operand) }

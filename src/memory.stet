@@ -3,7 +3,7 @@
 // Bytes are found by a pointer's origin, and never by its address. The address only says where in
 // that one object to look.
 import ./calls { Calls }
-import ./cells { Cells }
+import ./cells { Cells, any_blank }
 import ./holds { ArrayField, HoldId, Holds, Reach, includes, keeps_holds, reach_of }
 
 // Ids are never used twice, so an old pointer can't be mistaken for a pointer to a new object.
@@ -512,7 +512,7 @@ pub fn Memory.write(edit self, pointer: Pointer, cells: [Cell], line: Line) {
   object.check(:write, pointer, cells.size, @holds)
 
   start = pointer.address - object.address
-  action: Action = if cells.any(cell => cell is :blank(..)) { :wrote_blank } else { :wrote }
+  action: Action = if any_blank(cells) { :wrote_blank } else { :wrote }
   record(edit object.touches, line, action, start, start + cells.size)
   object.cells.write(start, cells)
 }
@@ -650,12 +650,32 @@ pub fn Memory.reallocate(
     }
   }
 
-  kept = min(@object(block).size, size)
-  from = Pointer { address: @object(block).address, origin: block }
-  cells: List<Cell> = if kept > 0 { @read(from, kept, line) } else { [] }
+  // The bytes are handed over and not copied, so a small change to a large block is quick.
+  edit earlier = @objects.get(block) else panic("a live object is kept")
+  var cells = replace(edit earlier.cells, :small([])), touches = List<Touch>()
+  kept = min(earlier.size, size)
+  cells.truncate(kept)
+  if kept > 0 {
+    record(edit earlier.touches, line, :read, 0, kept)
+    record(edit touches, line, if cells.has_blank() { :wrote_blank } else { :wrote }, 0, kept)
+  }
+
   @end(block, line, under_way)
-  id = @create(:block(number), site, address, size, line, under_way)
-  if kept > 0 { @write(Pointer { address, origin: id }, cells, line) }
+
+  id = ObjectId(@next_id)
+  cells.grow(id, size)
+  @next_id += 1
+  @objects[id] = Object {
+    kind: :block(number),
+    site,
+    address,
+    size,
+    cells,
+    created: line,
+    touches,
+    created_in: under_way,
+  }
+
   id
 }
 

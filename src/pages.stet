@@ -1,27 +1,50 @@
 // The bytes of a large object. Only the pages that have been written to are stored, so the rest
 // cost nothing.
-import ./cells { overwrites }
+import ./cells { any_blank, blanks, overwrites }
 import ./memory { Cell, ObjectId, ObjectSize, has_piece, mentions_in, origins_in }
 
 pub const page_size = 512
 
+// The bytes from `start` to the next addition began in `source`, which `realloc` may have replaced.
+data Addition { start: Int, source: ObjectId }
+
 pub type Pages {
-  pub readonly size: ObjectSize,
+  pub readonly size: ObjectSize = 0,
   stored: Map<Int, List<Cell>> = Map(),  // By page number.
-  source: ObjectId,                      // Where the bytes that aren't stored began.
+  additions: List<Addition> = [],        // These speak only for the pages that aren't stored.
+
+  // What `has_blank` needn't look at again: the first `checked` pages, apart from the suspects.
+  checked: Size = 0,
+  suspects: Set<Int> = Set(),
+}
+
+spec fn source_of(additions: [Addition], at: Int) -> ObjectId {
+  last = additions.last() else return ObjectId(0)
+  if last.start <= at { last.source } else { source_of(additions[..additions.size - 1], at) }
 }
 
 spec fn Pages.cell(self, at: Int) -> Cell {
-  @stored.get(at / page_size)?.get(at % page_size) else Cell.blank(@source, u32.wrap(at))
+  @stored.get(at / page_size)?.get(at % page_size)
+    else Cell.blank(source_of(@additions, at), u32.wrap(at))
 }
 
 // Every byte, stored or not.
 pub spec fn Pages.list(self) -> [Cell] { range_list(0, @size).map(at => @cell(at)) }
 
-pub fn Pages.new(source: ObjectId, size: ObjectSize) -> Pages { Pages { size, source } }
+pub fn Pages.new(source: ObjectId, size: ObjectSize) -> Pages {
+  Pages { size, additions: [Addition { start: 0, source }] }
+}
 
-fn Pages.blanks(self, start: Int, end: Int) -> List<Cell> {
-  List.filled_by(end - start, at => Cell.blank(@source, u32(start + at)))
+fn Pages.unwritten(self, start: Int, end: Int) -> List<Cell> {
+  var found = List<Cell>(), at = start
+  while at < end {
+    following = @additions.partition_point(each => each.start <= at)
+    next = min(@additions.get(following)?.start else end, end)
+    found.append(blanks(@additions[following - 1].source, at, next))
+    at = next
+  }
+
+  found
 }
 
 // Where the page with this byte ends, or `limit` if that's sooner.
@@ -36,7 +59,7 @@ pub fn Pages.read(self, start: Int, end: Int) -> List<Cell> {
     next = page_end(at, end)
     match @stored.get(at / page_size) {
       some(page) => found.extend(page[at % page_size..][..next - at])
-      none => found.append(@blanks(at, next))
+      none => found.append(@unwritten(at, next))
     }
 
     at = next
@@ -59,10 +82,57 @@ pub fn Pages.write(edit self, start: Int, given: [Cell]) {
 fn Pages.write_in_page(edit self, start: Int, given: [Cell]) {
   number = start / page_size
   if not @stored.has(number) {
-    @stored[number] = @blanks(number * page_size, page_end(start, @size))
+    @stored[number] = @unwritten(number * page_size, page_end(start, @size))
   }
 
   @stored[number][start % page_size..][..given.size].copy_from(given)
+  if number < @checked and any_blank(given) { @suspects.add(number) }
+}
+
+pub fn Pages.truncate(edit self, size: ObjectSize) {
+  require size <= @size
+
+  for number in @stored_in(size, @size) {
+    kept = size - number * page_size
+    if kept > 0 { @stored[number].truncate(kept) } else { @stored.swap_remove(number) }
+  }
+
+  while @additions.last() is some(last) and last.start >= size { @additions.pop() }
+  @size = size
+}
+
+pub fn Pages.grow(edit self, source: ObjectId, size: ObjectSize) {
+  require size >= @size
+
+  var start: Int = @size
+  if edit @stored.get(@size / page_size) is some(last) {
+    start = page_end(@size, size)
+    last.append(blanks(source, @size, start))
+  }
+
+  if start < size { @additions.push(Addition { start, source }) }
+  @checked = min(@checked, @size / page_size)
+  @size = size
+}
+
+// Whether any byte is uninitialized. It remembers which pages had none, so asking again is quick.
+pub fn Pages.has_blank(edit self) -> Bool {
+  while not @suspects.is_empty() {
+    number = @suspects.key_at(0)
+    if @has_blank_in(number) { return true }
+    @suspects.swap_remove(number)
+  }
+
+  while @checked * page_size < @size {
+    if @has_blank_in(@checked) { return true }
+    @checked += 1
+  }
+
+  false
+}
+
+fn Pages.has_blank_in(self, number: Int) -> Bool {
+  if @stored.get(number) is some(page) { any_blank(page) } else { 0 <= number * page_size < @size }
 }
 
 // The numbers of the stored pages that have any of these bytes. It goes through the range or
@@ -89,7 +159,8 @@ pub fn Pages.origins(self, start: Int, end: Int) -> List<ObjectId> {
 }
 
 pub fn Pages.mentions(self) -> List<ObjectId> {
-  [@source] + @stored.keys().flat_map(number => mentions_in(@stored[number]))
+  @additions.map(each => each.source)
+    + @stored.keys().flat_map(number => mentions_in(@stored[number]))
 }
 
-pub fn Pages.weight(self) -> Int { @stored.size * page_size }
+pub fn Pages.weight(self) -> Int { @additions.size + @stored.size * page_size }

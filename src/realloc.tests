@@ -40,6 +40,34 @@ test "a larger block's further bytes are uninitialized" {
     == "7\n[2: uninitialized value]"
 }
 
+test "bytes that are cut off and added again are uninitialized, in a block of any size" {
+  count = each(2, 64, 65, 128, 129, 1000)
+  kept = each(1, count - 1)
+  ended = run("""
+    fn main() \{
+      var p = alloc(int, {count}); memfill(p, 0, 8 * {count});
+      p = realloc(realloc(p, {kept}), {count});
+      p = realloc(p, 2 * {count});
+      print(p[{kept - 1}]);
+      print(p[{count - 1}]);
+    }
+    """)
+  expect ended.printed == "0\n" and ended.report.starts_with("a.tet:6: uninitialized value")
+  expect ended.report.contains("It began at byte {8 * (count - 1)} of block #3,")
+}
+
+test "a large block's history says whether the kept bytes were all initialized just then" {
+  (change, remark) =
+    each(("", ""), ("p[70] = unset;", " (not all initialized)"), ("p[70] = unset; p[70] = 1;", ""))
+  ended = run("""
+    fn main() \{
+      var unset: int; var p = alloc(int, 200); memfill(p, 0, 1600); p = realloc(p, 200); {change}
+      p = realloc(p, 201);
+    }
+    """)
+  expect ended.objects()[0].history == ["line 3: created", "line 3: wrote bytes 0-1599{remark}"]
+}
+
 test "each block has the next number, and the address that it would get after a free" {
   ended = run(`
     fn main() {
