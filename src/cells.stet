@@ -32,7 +32,7 @@ pub fn blanks(source: ObjectId, start: Int, end: Int) -> List<Cell> {
 
 pub fn any_blank(cells: [Cell]) -> Bool { cells.any(cell => cell is :blank(..)) }
 
-pub fn Cells.read(self, start: Int, end: Int) -> List<Cell> {
+pub inline fn Cells.read(self, start: Int, end: Int) -> List<Cell> {
   claim @list().slice(start, end) == result
 
   match self {

@@ -338,11 +338,8 @@ inline fn Machine.load(edit self, from: Pointer, shape: Shape, line: Line) -> Va
     }
   }
 
-  size = shape.size()
-  cells = @memory.read(from, size, line)
-  object = from.origin else panic("a read needs an origin")
-  start = from.address - @memory.object(object).address
-  values.decode(cells, shape, memory.Region { object, start, size }, @memory.holds)
+  memory.Reading { cells, region } = @memory.read(from, shape.size(), line)
+  values.decode(cells, shape, region, @memory.holds)
 }
 
 inline fn Machine.push_loaded(edit self, shape: Shape, line: Line) {

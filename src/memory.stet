@@ -471,14 +471,19 @@ fn record(edit touches: List<Touch>, line: Line, action: Action, start: Int, end
   touches.push(touch)
 }
 
-pub fn Memory.read(edit self, pointer: Pointer, size: Size, line: Line) -> List<Cell> {
+pub data Reading { cells: List<Cell>, region: Region }
+
+pub fn Memory.read(edit self, pointer: Pointer, size: Size, line: Line) -> Reading {
   claim succeeds == may_reach(old self, pointer, size)
-  claim if succeeds { result.size == size and has_cells(old self, pointer, result) }
+  claim if succeeds {
+    result.cells.size == size and has_cells(old self, pointer, result.cells)
+  }
+
   claim if succeeds { last_touched_at(self, pointer, line) } else { identical(self, old self) }
   claim if succeeds { records(old self, self, pointer, size, line, :read) }
   claim if succeeds and pointer.origin is some(own) {
     every id: ObjectId {
-      if has_piece(result, id) { has_piece((old @objects)[own].cells.list(), id) }
+      if has_piece(result.cells, id) { has_piece((old @objects)[own].cells.list(), id) }
     }
   }
 
@@ -493,7 +498,10 @@ pub fn Memory.read(edit self, pointer: Pointer, size: Size, line: Line) -> List<
 
   start = pointer.address - object.address
   record(edit object.touches, line, :read, start, start + size)
-  object.cells.read(start, start + size)
+  Reading {
+    cells: object.cells.read(start, start + size),
+    region: Region { object: id, start, size },
+  }
 }
 
 pub fn Memory.write(edit self, pointer: Pointer, cells: [Cell], line: Line) {
@@ -550,7 +558,7 @@ pub fn Memory.copy_bytes(edit self, to: Pointer, from: Pointer, size: Size, line
     from.origin == id or to.origin == id or @objects.get(id) == (old @objects).get(id)
   }
 
-  cells = @read(from, size, line)
+  cells = @read(from, size, line).cells
   @write(to, cells, line)
 }
 

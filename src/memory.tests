@@ -15,7 +15,7 @@ test "a pointer can't reach the object next door" {
   expect memory.read(first.plus(8), 1, 3) fails BadUse { misuse: :out_of_bounds, .. }
   expect memory.write(second.plus(-1), [:plain(1)], 3) fails BadUse { misuse: :out_of_bounds, .. }
   expect memory.read(first.plus(1), 8, 3) fails BadUse { misuse: :out_of_bounds, .. }
-  expect memory.read(second, 1, 3) == [Cell.plain(7)]
+  expect memory.read(second, 1, 3).cells == [Cell.plain(7)]
 }
 
 test "an address or a size at the end of its range is out of bounds" {
@@ -67,7 +67,7 @@ test "an overlapping copy keeps each byte's state" {
   id = try block.origin
   memory.write(block, [:plain(5)], 2)
   memory.copy_bytes(block.plus(1), block, 2, 3)
-  expect memory.read(block, 3, 4) == [Cell.plain(5), :plain(5), :blank(id, 1)]
+  expect memory.read(block, 3, 4).cells == [Cell.plain(5), :plain(5), :blank(id, 1)]
 }
 
 test "a history has one entry for each line and action, with the latest last" {

@@ -50,8 +50,22 @@ fn Pages.unwritten(self, start: Int, end: Int) -> List<Cell> {
 // Where the page with this byte ends, or `limit` if that's sooner.
 fn page_end(at: Int, limit: Int) -> Int { min((at / page_size + 1) * page_size, limit) }
 
+// Most arrays are filled in order, and then a page can be found without hashing.
+inline fn Pages.page(self, number: Int) -> edit List<Cell>? {
+  if 0 <= number < @stored.size and @stored.key_at(number) == number {
+    return @stored.value_at(number)
+  }
+
+  @stored.get(number)
+}
+
 pub fn Pages.read(self, start: Int, end: Int) -> List<Cell> {
   require 0 <= start <= end <= @size
+
+  // Nearly every read is of a few bytes in one page.
+  if page_end(start, end) == end and @page(start / page_size) is some(page) {
+    return copy page[start % page_size..][..end - start]
+  }
 
   var found = List<Cell>(), at = start
   found.reserve(end - start)
@@ -81,11 +95,17 @@ pub fn Pages.write(edit self, start: Int, given: [Cell]) {
 
 fn Pages.write_in_page(edit self, start: Int, given: [Cell]) {
   number = start / page_size
-  if not @stored.has(number) {
-    @stored[number] = @unwritten(number * page_size, page_end(start, @size))
+  if edit @page(number) is some(page) {
+    page[start % page_size..][..given.size].copy_from(given)
+  } else {
+    var page = List<Cell>()
+    page.reserve_exact(page_end(start, @size) - number * page_size)
+    page.append(@unwritten(number * page_size, start))
+    page.extend(given)
+    page.append(@unwritten(start + given.size, page_end(start, @size)))
+    @stored[number] = page
   }
 
-  @stored[number][start % page_size..][..given.size].copy_from(given)
   if number < @checked and any_blank(given) { @suspects.add(number) }
 }
 
