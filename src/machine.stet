@@ -479,7 +479,7 @@ fn Machine.allocate(edit self, site: Int, item_size: ObjectSize, line: Line) {
 
 fn Machine.add_block(edit self, site: Int, item_size: ObjectSize, line: Line) {
   claim keeps_lost(old self, self)
-  claim every id, object in (old @memory).objects { @memory.objects.get(id) == object }
+  claim every id, object in (old @memory).objects { identical(@memory.objects.get(id), object) }
 
   size = @pop_block_size(item_size)
   address = @heap.reserve(size) else fail Fault.out_of_memory
@@ -521,7 +521,7 @@ fn Machine.free(edit self, line: Line) {
   claim begins_and_ends_at(old @memory, @memory, line)
   claim frees(old self, self, succeeds, line)
   claim every id: ObjectId {
-    @memory.objects.get(id) == (old @memory).objects.get(id)
+    identical(@memory.objects.get(id), (old @memory).objects.get(id))
       or ((old @values).last() is some(given)
         and origin_of(given) == id
         and not is_live(@memory, id))

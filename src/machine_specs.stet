@@ -19,7 +19,7 @@ spec fn ends_variables(before: Machine, after: Machine, first: Int, line: Line) 
       }
     })
     and every id: ObjectId {
-      after.memory.objects.get(id) == before.memory.objects.get(id)
+      identical(after.memory.objects.get(id), before.memory.objects.get(id))
         or any at in 0..before.locals.size { at >= first and before.locals[at].id == id }
     }
 }
@@ -185,7 +185,7 @@ spec fn reallocates(before: Machine, after: Machine, line: Line) -> Bool {
 
 // Whether no object has been created or changed in between, though some may have been forgotten.
 spec fn changes_no_object(before: Memory, after: Memory) -> Bool {
-  every id, object in after.objects { before.objects.get(id) == object }
+  every id, object in after.objects { identical(before.objects.get(id), object) }
 }
 
 // Whether the unfreed blocks are the same, but for one that the instruction is given to free, and
@@ -262,7 +262,7 @@ spec fn is_cut_off(machine: Machine, lost: Set<ObjectId>) -> Bool {
 }
 
 spec fn leaves_alone(before: Memory, after: Memory, lost: Set<ObjectId>) -> Bool {
-  every id in lost { after.objects.get(id) == before.objects.get(id) }
+  every id in lost { identical(after.objects.get(id), before.objects.get(id)) }
 }
 
 // Whether blocks that were cut off still are, with the same bytes and the same histories.

@@ -225,7 +225,7 @@ pub spec fn has_cells(memory: Memory, pointer: Pointer, cells: [Cell]) -> Bool {
 // Whether every object but the pointer's own is just as it was.
 pub spec fn others_are_untouched(before: Memory, after: Memory, pointer: Pointer) -> Bool {
   every id: ObjectId {
-    pointer.origin == id or after.objects.get(id) == before.objects.get(id)
+    pointer.origin == id or identical(after.objects.get(id), before.objects.get(id))
   }
 }
 
@@ -368,7 +368,9 @@ pub fn Memory.create(
     cell is :blank(source, offset) and source == result and offset == at
   }
 
-  claim every id: ObjectId { id == result or @objects.get(id) == (old @objects).get(id) }
+  claim every id: ObjectId {
+    id == result or identical(@objects.get(id), (old @objects).get(id))
+  }
 
   id = ObjectId(@next_id)
   cells = Cells.new(id, size)
@@ -395,7 +397,9 @@ pub fn Memory.create_literal(
     created: line,
   }
 
-  claim every id: ObjectId { id == result or @objects.get(id) == (old @objects).get(id) }
+  claim every id: ObjectId {
+    id == result or identical(@objects.get(id), (old @objects).get(id))
+  }
 
   id = ObjectId(@next_id)
   cells = Cells.small(bytes.map(byte => Cell.plain(byte)))
@@ -489,7 +493,7 @@ pub fn Memory.read(edit self, pointer: Pointer, size: Size, line: Line) -> Readi
 
   claim others_are_untouched(old self, self, pointer)
   claim if succeeds and pointer.origin is some(own) {
-    @objects[own] == Object { ..(old @objects)[own], touches: @objects[own].touches }
+    identical(@objects[own], Object { ..(old @objects)[own], touches: @objects[own].touches })
   }
 
   id = origin_for(:read, pointer, size)
@@ -550,12 +554,12 @@ pub fn Memory.copy_bytes(edit self, to: Pointer, from: Pointer, size: Size, line
   // No other object's bytes change, and nothing but the source's history does.
   claim every id, object in old @objects {
     if fails or to.origin != id {
-      @objects[id] == Object { ..object, touches: @objects[id].touches }
+      identical(@objects[id], Object { ..object, touches: @objects[id].touches })
     }
   }
 
   claim every id: ObjectId {
-    from.origin == id or to.origin == id or @objects.get(id) == (old @objects).get(id)
+    from.origin == id or to.origin == id or identical(@objects.get(id), (old @objects).get(id))
   }
 
   cells = @read(from, size, line).cells
@@ -648,7 +652,7 @@ pub fn Memory.reallocate(
   }
 
   claim succeeds and every id: ObjectId {
-    id == block or id == result or @objects.get(id) == (old @objects).get(id)
+    id == block or id == result or identical(@objects.get(id), (old @objects).get(id))
   }
 
   // It makes up no pointers.
@@ -693,7 +697,7 @@ pub fn Memory.end(edit self, id: ObjectId, line: Line, take ended_in: Calls = []
 
   claim ends_at(old self, self, id, line, ended_in)
   claim every other: ObjectId {
-    other == id or @objects.get(other) == (old @objects).get(other)
+    other == id or identical(@objects.get(other), (old @objects).get(other))
   }
 
   edit object = @objects.get(id) else panic("a live object is kept")
@@ -707,19 +711,21 @@ pub fn Memory.end(edit self, id: ObjectId, line: Line, take ended_in: Calls = []
 // outside memory.
 pub fn Memory.forget_unused(edit self, take wanted: Set<ObjectId>) {
   claim every id: ObjectId {
-    if is_live(old self, id) or (old wanted).has(id) { @objects.get(id) == (old @objects).get(id) }
+    if is_live(old self, id) or (old wanted).has(id) {
+      identical(@objects.get(id), (old @objects).get(id))
+    }
   }
 
   // A pointer or an uninitialized byte that's still in memory keeps the object that it came from.
   claim every _, object in old @objects {
     every cell in object.cells.list() {
       if object.ended is none and cell.mentions() is some(id) {
-        @objects.get(id) == (old @objects).get(id)
+        identical(@objects.get(id), (old @objects).get(id))
       }
     }
   }
 
-  claim every id, object in @objects { (old @objects).get(id) == object }
+  claim every id, object in @objects { identical((old @objects).get(id), object) }
 
   for _, object in @objects { wanted.extend(object.cells.mentions()) }
   @objects.retain((id, object) => object.ended is none or wanted.has(id))

@@ -1,6 +1,6 @@
 // The bytes of a large object. Only the pages that have been written to are stored, so the rest
 // cost nothing.
-import ./cells { any_blank, blanks, overwrites }
+import ./cells { adds_blanks, any_blank, blanks, overwrites }
 import ./memory { Cell, ObjectId, ObjectSize, has_piece, mentions_in, origins_in }
 
 pub const page_size = 512
@@ -17,30 +17,76 @@ pub type Pages {
   checked: Size = 0,
   suspects: Set<Int> = Set(),
 }
+  claim every number, page in @stored {
+    0 <= number * page_size < @size and page.size == min(page_size, @size - number * page_size)
+  }
 
-spec fn source_of(additions: [Addition], at: Int) -> ObjectId {
-  last = additions.last() else return ObjectId(0)
-  if last.start <= at { last.source } else { source_of(additions[..additions.size - 1], at) }
+  claim @size == 0 or @additions.first()?.start == 0
+  claim are_in_order(@additions) and every each in @additions { 0 <= each.start <= @size }
+  claim every number in 0..@checked {
+    @suspects.has(number) or not has_blank_in(@stored, @size, number)
+  }
+
+spec fn are_in_order(additions: [Addition]) -> Bool {
+  every later in 0..additions.size {
+    every earlier in 0..later { additions[earlier].start <= additions[later].start }
+  }
+}
+
+spec fn blank_at(additions: [Addition], at: Int) -> Cell {
+  claim result is :blank(source, _)
+    and if additions.first() is some(first) and first.start <= at {
+      additions.any(each => each.source == source)
+    }
+
+  last = additions.last() else return :blank(ObjectId(0), 0)
+  if last.start > at { return blank_at(additions[..additions.size - 1], at) }
+  :blank(last.source, u32.wrap(at))
+}
+
+proof fn an_addition_lasts_until_the_next(additions: [Addition], index: Int) {
+  require are_in_order(additions), 0 <= index < additions.size
+
+  claim every at: Int {
+    if additions[index].start <= at
+        and (index == additions.size - 1 or at < additions[index + 1].start) {
+      blank_at(additions, at) == :blank(additions[index].source, u32.wrap(at))
+    }
+  }
+
+  if index < additions.size - 1 {
+    an_addition_lasts_until_the_next(additions[..additions.size - 1], index)
+  }
 }
 
 spec fn Pages.cell(self, at: Int) -> Cell {
-  @stored.get(at / page_size)?.get(at % page_size)
-    else Cell.blank(source_of(@additions, at), u32.wrap(at))
+  @stored.get(at / page_size)?.get(at % page_size) else blank_at(@additions, at)
 }
 
 // Every byte, stored or not.
 pub spec fn Pages.list(self) -> [Cell] { range_list(0, @size).map(at => @cell(at)) }
 
 pub fn Pages.new(source: ObjectId, size: ObjectSize) -> Pages {
+  claim adds_blanks([], result.list(), source, size)
+
   Pages { size, additions: [Addition { start: 0, source }] }
 }
 
 fn Pages.unwritten(self, start: Int, end: Int) -> List<Cell> {
+  require 0 <= start <= end <= @size
+
+  claim result.size == end - start
+  claim every index, cell in result { cell == blank_at(@additions, start + index) }
+
   var found = List<Cell>(), at = start
   while at < end {
+    invariant start <= at <= end and found.size == at - start
+    invariant every index, cell in found { cell == blank_at(@additions, start + index) }
+
     following = @additions.partition_point(each => each.start <= at)
     next = min(@additions.get(following)?.start else end, end)
     found.append(blanks(@additions[following - 1].source, at, next))
+    proof an_addition_lasts_until_the_next(@additions, following - 1)
     at = next
   }
 
@@ -62,6 +108,8 @@ inline fn Pages.page(self, number: Int) -> edit List<Cell>? {
 pub fn Pages.read(self, start: Int, end: Int) -> List<Cell> {
   require 0 <= start <= end <= @size
 
+  claim result == @list()[start..end]
+
   // Nearly every read is of a few bytes in one page.
   if page_end(start, end) == end and @page(start / page_size) is some(page) {
     return copy page[start % page_size..][..end - start]
@@ -70,6 +118,9 @@ pub fn Pages.read(self, start: Int, end: Int) -> List<Cell> {
   var found = List<Cell>(), at = start
   found.reserve(end - start)
   while at < end {
+    invariant start <= at <= end and found.size == at - start
+    invariant every index, cell in found { cell == @cell(start + index) }
+
     next = page_end(at, end)
     match @stored.get(at / page_size) {
       some(page) => found.extend(page[at % page_size..][..next - at])
@@ -85,8 +136,15 @@ pub fn Pages.read(self, start: Int, end: Int) -> List<Cell> {
 pub fn Pages.write(edit self, start: Int, given: [Cell]) {
   require 0 <= start <= @size - given.size
 
+  claim overwrites((old self).list(), @list(), start, given)
+
   var at = start
   while at < start + given.size {
+    invariant start <= at <= start + given.size and @size == old @size
+    invariant every each in 0..@size {
+      @cell(each) == if start <= each < at { given[each - start] } else { (old self).cell(each) }
+    }
+
     next = page_end(at, start + given.size)
     @write_in_page(at, given[at - start..next - start])
     at = next
@@ -94,6 +152,15 @@ pub fn Pages.write(edit self, start: Int, given: [Cell]) {
 }
 
 fn Pages.write_in_page(edit self, start: Int, given: [Cell]) {
+  proved require 0 <= start < start + given.size <= @size
+    and start % page_size + given.size <= page_size
+
+  claim @size == old @size
+  claim every at in 0..@size {
+    @cell(at)
+      == if start <= at < start + given.size { given[at - start] } else { (old self).cell(at) }
+  }
+
   number = start / page_size
   if edit @page(number) is some(page) {
     page[start % page_size..][..given.size].copy_from(given)
@@ -112,17 +179,39 @@ fn Pages.write_in_page(edit self, start: Int, given: [Cell]) {
 pub fn Pages.truncate(edit self, size: ObjectSize) {
   require size <= @size
 
-  for number in @stored_in(size, @size) {
+  claim @list() == (old self).list()[..size]
+
+  numbers = @stored_in(size, @size)
+  for done, number in numbers {
+    invariant every each: Int {
+      @stored.get(each)
+        == if not numbers[..done].has(each) {
+          (old @stored).get(each)
+        } else if each * page_size < size {
+          (old @stored)[each].first_items(size - each * page_size)
+        } else {
+          none
+        }
+    }
+
     kept = size - number * page_size
     if kept > 0 { @stored[number].truncate(kept) } else { @stored.swap_remove(number) }
   }
 
-  while @additions.last() is some(last) and last.start >= size { @additions.pop() }
+  while @additions.last() is some(last) and last.start >= size {
+    invariant are_in_order(@additions)
+    invariant every at in 0..size { blank_at(@additions, at) == blank_at(old @additions, at) }
+
+    @additions.pop()
+  }
+
   @size = size
 }
 
 pub fn Pages.grow(edit self, source: ObjectId, size: ObjectSize) {
   require size >= @size
+
+  claim adds_blanks((old self).list(), @list(), source, size)
 
   var start: Int = @size
   if edit @stored.get(@size / page_size) is some(last) {
@@ -137,27 +226,56 @@ pub fn Pages.grow(edit self, source: ObjectId, size: ObjectSize) {
 
 // Whether any byte is uninitialized. It remembers which pages had none, so asking again is quick.
 pub fn Pages.has_blank(edit self) -> Bool {
+  claim @list() == (old self).list() and result == @list().any(cell => cell is :blank(..))
+
   while not @suspects.is_empty() {
     number = @suspects.key_at(0)
-    if @has_blank_in(number) { return true }
+    proof a_blank_in_a_page_is_listed(self, number)
+    if has_blank_in(@stored, @size, number) { return true }
     @suspects.swap_remove(number)
   }
 
   while @checked * page_size < @size {
-    if @has_blank_in(@checked) { return true }
+    proof a_blank_in_a_page_is_listed(self, @checked)
+    if has_blank_in(@stored, @size, @checked) { return true }
     @checked += 1
   }
 
+  prove every at in 0..@size { not has_blank_in(@stored, @size, at / page_size) }
+  prove every at in 0..@size { @cell(at) is not :blank(..) }
   false
 }
 
-fn Pages.has_blank_in(self, number: Int) -> Bool {
-  if @stored.get(number) is some(page) { any_blank(page) } else { 0 <= number * page_size < @size }
+proof fn a_blank_in_a_page_is_listed(paged: Pages, number: Int) {
+  claim if has_blank_in(paged.stored, paged.size, number) {
+    paged.list().any(cell => cell is :blank(..))
+  }
+
+  if paged.stored.get(number) is some(page) {
+    prove every at, cell in page { paged.list()[number * page_size + at] == cell }
+  } else {
+    prove if 0 <= number * page_size < paged.size { paged.list()[number * page_size] is :blank(..) }
+  }
+}
+
+fn has_blank_in(stored: Map<Int, List<Cell>>, size: ObjectSize, number: Int) -> Bool {
+  if stored.get(number) is some(page) {
+    any_blank(page)
+  } else {
+    0 <= number < size.ceil_div(page_size)
+  }
 }
 
 // The numbers of the stored pages that have any of these bytes. It goes through the range or
 // through what's stored, whichever is shorter.
 fn Pages.stored_in(self, start: Int, end: Int) -> List<Int> {
+  require 0 <= start <= end <= @size
+
+  claim every number: Int {
+    result.has(number)
+      == (@stored.has(number) and start / page_size <= number and number * page_size < end)
+  }
+
   first = start / page_size
   count = end.ceil_div(page_size) - first
   candidates = if count < @stored.size {
@@ -166,19 +284,63 @@ fn Pages.stored_in(self, start: Int, end: Int) -> List<Int> {
     @stored.keys()
   }
 
+  prove if count < @stored.size {
+    every number in first..first + count { candidates[number - first] == number }
+  }
+
+  prove every number in first..first + count {
+    if @stored.has(number) { candidates.has(number) }
+  }
+
   candidates.into_filtered(number => first <= number < first + count and @stored.has(number))
 }
 
 pub fn Pages.origins(self, start: Int, end: Int) -> List<ObjectId> {
   require 0 <= start <= end <= @size
 
-  @stored_in(start, end).flat_map(number => {
-    first = number * page_size
-    origins_in(@stored[number][max(start - first, 0)..page_end(first, end) - first])
-  })
+  claim every id: ObjectId { result.has(id) == has_piece(@list()[start..end], id) }
+
+  numbers = @stored_in(start, end)
+  var found = List<ObjectId>()
+  for done, number in numbers {
+    invariant every id in found { has_piece(@list()[start..end], id) }
+    invariant every at in start..end {
+      if numbers[..done].has(at / page_size) and @cell(at) is :piece(_, _, id, _) { found.has(id) }
+    }
+
+    found.append(origins_in(@part_of_page(number, start, end)))
+  }
+
+  found
+}
+
+// Those of the bytes start..end that are in this stored page.
+fn Pages.part_of_page(self, number: Int, start: Int, end: Int) -> [Cell] {
+  require 0 <= start <= end <= @size
+
+  claim every at in start..end {
+    if at / page_size == number and @cell(at) is :piece(_, _, id, _) { has_piece(result, id) }
+  }
+
+  claim every id: ObjectId {
+    if has_piece(result, id) { has_piece(@list()[start..end], id) }
+  }
+
+  first = number * page_size
+  part = @stored[number][max(start - first, 0)..page_end(first, end) - first]
+  prove every at, cell in part { @list()[start..end][max(first - start, 0) + at] == cell }
+  prove every at in start..end {
+    if at / page_size == number { part[at - max(start, first)] == @cell(at) }
+  }
+
+  part
 }
 
 pub fn Pages.mentions(self) -> List<ObjectId> {
+  claim every cell in @list() {
+    if cell.mentions() is some(id) { result.has(id) }
+  }
+
   @additions.map(each => each.source)
     + @stored.keys().flat_map(number => mentions_in(@stored[number]))
 }
