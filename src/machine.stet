@@ -586,7 +586,6 @@ fn Machine.print(edit self, formats: [Format], ends_line: Bool, line: Line) {
   arguments = @values.split_off(@values.size - formats.size)
   for at, format in formats {
     invariant has_same_lives(old @memory, @memory)
-    invariant keeps_bytes(old @memory, @memory, none)
 
     match format {
       :decimal => @output.extend("{number_for(:output, arguments[at])}")

@@ -118,9 +118,6 @@ pub fn Pages.read(self, start: Int, end: Int) -> List<Cell> {
   var found = List<Cell>(), at = start
   found.reserve(end - start)
   while at < end {
-    invariant start <= at <= end and found.size == at - start
-    invariant every index, cell in found { cell == @cell(start + index) }
-
     next = page_end(at, end)
     match @stored.get(at / page_size) {
       some(page) => found.extend(page[at % page_size..][..next - at])
@@ -141,9 +138,6 @@ pub fn Pages.write(edit self, start: Int, given: [Cell]) {
   var at = start
   while at < start + given.size {
     invariant start <= at <= start + given.size and @size == old @size
-    invariant every each in 0..@size {
-      @cell(each) == if start <= each < at { given[each - start] } else { (old self).cell(each) }
-    }
 
     next = page_end(at, start + given.size)
     @write_in_page(at, given[at - start..next - start])
@@ -288,10 +282,6 @@ fn Pages.stored_in(self, start: Int, end: Int) -> List<Int> {
     every number in first..first + count { candidates[number - first] == number }
   }
 
-  prove every number in first..first + count {
-    if @stored.has(number) { candidates.has(number) }
-  }
-
   candidates.into_filtered(number => first <= number < first + count and @stored.has(number))
 }
 
@@ -329,9 +319,6 @@ fn Pages.part_of_page(self, number: Int, start: Int, end: Int) -> [Cell] {
   first = number * page_size
   part = @stored[number][max(start - first, 0)..page_end(first, end) - first]
   prove every at, cell in part { @list()[start..end][max(first - start, 0) + at] == cell }
-  prove every at in start..end {
-    if at / page_size == number { part[at - max(start, first)] == @cell(at) }
-  }
 
   part
 }

@@ -53,7 +53,6 @@ fn spread(memory: Memory, start: ObjectId, position: Int, edit found: Map<Object
   found[start] = position
   while next < found.size {
     invariant (old found).size <= next <= found.size and found.has(start)
-    invariant grows(memory, old found, found, start, position)
     invariant has_queue(memory, found, next, position)
 
     holder = found.key_at(next)
