@@ -3,13 +3,16 @@
 import ./cells { adds_blanks, any_blank, blanks, overwrites }
 import ./memory { Cell, ObjectId, ObjectSize, has_piece, mentions_in, origins_in }
 
+part pages_specs
+
 pub const page_size = 512
 
-// The bytes from `start` to the next addition began in `source`, which `realloc` may have replaced.
+// An uninitialized byte is traced to the object where it began, which after a `realloc` may be an
+// earlier block. Those from `start` up to the next addition began in `source`.
 data Addition { start: Int, source: ObjectId }
 
 pub type Pages {
-  pub readonly size: ObjectSize = 0,
+  pub readonly size: ObjectSize,
   stored: Map<Int, List<Cell>> = Map(),  // By page number.
   additions: List<Addition> = [],        // These speak only for the pages that aren't stored.
 
@@ -26,45 +29,6 @@ pub type Pages {
   claim every number in 0..@checked {
     @suspects.has(number) or not has_blank_in(@stored, @size, number)
   }
-
-spec fn are_in_order(additions: [Addition]) -> Bool {
-  every later in 0..additions.size {
-    every earlier in 0..later { additions[earlier].start <= additions[later].start }
-  }
-}
-
-spec fn blank_at(additions: [Addition], at: Int) -> Cell {
-  claim result is :blank(source, _)
-    and if additions.first() is some(first) and first.start <= at {
-      additions.any(each => each.source == source)
-    }
-
-  last = additions.last() else return :blank(ObjectId(0), 0)
-  if last.start > at { return blank_at(additions[..additions.size - 1], at) }
-  :blank(last.source, u32.wrap(at))
-}
-
-proof fn an_addition_lasts_until_the_next(additions: [Addition], index: Int) {
-  require are_in_order(additions), 0 <= index < additions.size
-
-  claim every at: Int {
-    if additions[index].start <= at
-        and (index == additions.size - 1 or at < additions[index + 1].start) {
-      blank_at(additions, at) == :blank(additions[index].source, u32.wrap(at))
-    }
-  }
-
-  if index < additions.size - 1 {
-    an_addition_lasts_until_the_next(additions[..additions.size - 1], index)
-  }
-}
-
-spec fn Pages.cell(self, at: Int) -> Cell {
-  @stored.get(at / page_size)?.get(at % page_size) else blank_at(@additions, at)
-}
-
-// Every byte, stored or not.
-pub spec fn Pages.list(self) -> [Cell] { range_list(0, @size).map(at => @cell(at)) }
 
 pub fn Pages.new(source: ObjectId, size: ObjectSize) -> Pages {
   claim adds_blanks([], result.list(), source, size)
@@ -238,18 +202,6 @@ pub fn Pages.has_blank(edit self) -> Bool {
   prove every at in 0..@size { not has_blank_in(@stored, @size, at / page_size) }
   prove every at in 0..@size { @cell(at) is not :blank(..) }
   false
-}
-
-proof fn a_blank_in_a_page_is_listed(paged: Pages, number: Int) {
-  claim if has_blank_in(paged.stored, paged.size, number) {
-    paged.list().any(cell => cell is :blank(..))
-  }
-
-  if paged.stored.get(number) is some(page) {
-    prove every at, cell in page { paged.list()[number * page_size + at] == cell }
-  } else {
-    prove if 0 <= number * page_size < paged.size { paged.list()[number * page_size] is :blank(..) }
-  }
 }
 
 fn has_blank_in(stored: Map<Int, List<Cell>>, size: ObjectSize, number: Int) -> Bool {
