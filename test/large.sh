@@ -116,3 +116,25 @@ fn main() {
 }
 END
 test "$(cat out)" = 7
+
+# A large object is uninitialized, whatever the earlier ones at its address held.
+run 1 <<'END'
+const N = 100000;
+fn use(at: int, from: int) -> int {
+  var local: [N]int;
+  var block = alloc(int, N);
+  local[at] = at;
+  block[at] = local[at];
+  var got = block[from];
+  free(block);
+  return got;
+}
+fn main() {
+  var sum = 0;
+  for var i = 0; i < N; i += 1 { sum += use(i, i); }
+  print(sum);
+  print(use(0, N - 1));
+}
+END
+test "$(cat out)" = 4999950000
+grep -q '^a.tet:15: uninitialized value' err
