@@ -15,7 +15,8 @@ tool can lose the last of it.
 
 The machine has a 1M stack and a 64M heap, which `--stack SIZE` and `--heap SIZE` change. Each byte
 that a program uses takes 16 or more of your computer's, and each array field that it uses takes about
-64 more, once for each offset that it's used at.
+64 more, once for each offset that it's used at. A large object is kept in pages of 512 bytes, and those
+that are never used cost no time or memory.
 
 ## An example
 This is examples/stale.tet. The other programs in that folder each make a different mistake, apart
@@ -164,7 +165,7 @@ fit, and any further bytes are uninitialized.
   A `realloc` that's stopped frees and creates nothing.
 - `p` may be held to a field at the start of its block, as it may for `free`. The result has no hold.
 - The old block's history shows a read of the bytes that were kept, and the new one's shows a write.
-- Each call copies those bytes, so grow a long array by doubling it, and not by an item at a time.
+- The tool doesn't copy a long array to resize it, so growing one by an item at a time is quick.
 
 ## Array fields
 A pointer that's made through a structure's array field, as by `s.name`, `&s.name[i]` or
@@ -216,6 +217,8 @@ on memory at a time. They hold for each one that doesn't crash the tool.
 **Initialization**
 - A new variable, or a block from `alloc`, has the size that its instruction asks for and is all
   uninitialized, and creating it changes no other live object's bytes.
+- Pages make no difference to a large object's bytes. Reading, writing and resizing give what one plain
+  list would, including the place where each uninitialized byte began.
 - Copying bytes, directly or by loading and storing them as one type, keeps each one's initialization
   and origin, and what its hold allows. So does taking a field of a value or the low bytes of a number.
   A pointer that's stored and loaded again is the same pointer. Eight bytes that are loaded as a
@@ -260,6 +263,7 @@ on memory at a time. They hold for each one that doesn't crash the tool.
 - That a program's text is turned into the right instructions with the right line numbers. That
   includes which variables end at a `}`, `break`, `continue` or `return`, how calls pass values, and
   where the casts, holds and checks above are applied.
+- Which texts are refused, such as those with `--` or octal.
 - That globals and literals are set up rightly, and that a name leads to its own variable.
 - That a value keeps its origin, hold and initialization while it waits in the middle of an
   expression, as the pointer to `s.name[i]` does in `s.name[i] += 1`.
@@ -272,6 +276,7 @@ on memory at a time. They hold for each one that doesn't crash the tool.
 - The results of the operators, how a narrow number is widened, and the reading of a text that's printed.
 - That a valid `alloc` or `realloc` succeeds if there's room, and the order of `realloc`'s checks.
 - Addresses, that the stack and the heap get their room back, and that unused histories are dropped.
+- How long anything takes. test/speed.sh compares scratch arrays and growing ones with thrifty programs.
 - That the tool doesn't crash. Its own assumptions, such as that a pointer's origin is still known,
   are checked as it runs.
 
