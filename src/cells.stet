@@ -2,7 +2,9 @@
 import ./memory { Cell, ObjectId, ObjectSize, has_piece, mentions_in, origins_in }
 import ./pages { Pages, page_size }
 
-// Most objects fit in a page, and a plain list is quicker for those.
+// Up to this size, a plain list is quicker than pages.
+const max_small_size = 2 * page_size
+
 pub type Cells = small(List<Cell>) | large(Box<Pages>)
 
 // Every byte, in order.
@@ -20,7 +22,7 @@ pub fn Cells.new(source: ObjectId, size: ObjectSize) -> Cells {
   claim result.list().size == size
   claim every at, cell in result.list() { cell == :blank(source, u32(at)) }
 
-  if size > page_size { return :large(Box.of(Pages.new(source, size))) }
+  if size > max_small_size { return :large(Box.of(Pages.new(source, size))) }
   :small(blanks(source, 0, size))
 }
 
@@ -59,7 +61,7 @@ pub spec fn overwrites(before: [Cell], after: [Cell], start: Int, given: [Cell])
 pub fn Cells.truncate(edit self, size: ObjectSize) {
   claim (old self).list().slice(0, size) == @list()
 
-  if size > page_size and edit self is :large(paged) { return paged.truncate(size) }
+  if size > max_small_size and edit self is :large(paged) { return paged.truncate(size) }
   self = :small(@read(0, size))
 }
 
@@ -68,7 +70,7 @@ pub fn Cells.grow(edit self, source: ObjectId, size: ObjectSize) {
   claim adds_blanks((old self).list(), @list(), source, size)
 
   match edit self {
-    :small(cells) if size <= page_size => cells.append(blanks(source, cells.size, size))
+    :small(cells) if size <= max_small_size => cells.append(blanks(source, cells.size, size))
     :small(cells) => {
       var grown = Cells.new(source, size)
       grown.write(0, cells)

@@ -1,5 +1,5 @@
 // A place that's at or near the edge of a page.
-type PageNumber = Int where 0 <= it <= 4
+type PageNumber = Int where 0 <= it <= 6
 type Nudge = Int where -3 <= it <= 3
 data Spot { page: PageNumber, nudge: Nudge }
 

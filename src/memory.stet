@@ -78,9 +78,14 @@ pub fn mentions_in(cells: [Cell]) -> List<ObjectId> {
     if cell.mentions() is some(id) { result.has(id) }
   }
 
-  var mentions = List<ObjectId>()
+  var mentions = List<ObjectId>(), latest: ObjectId? = none
   for cell in cells {
-    if cell.mentions() is some(id) and mentions.last() != id { mentions.push(id) }
+    invariant latest == mentions.last()
+
+    if cell.mentions() is some(id) and latest != id {
+      mentions.push(id)
+      latest = id
+    }
   }
 
   mentions
