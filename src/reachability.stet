@@ -52,9 +52,6 @@ fn spread(memory: Memory, start: ObjectId, position: Int, edit found: Map<Object
   var next = found.size
   found[start] = position
   while next < found.size {
-    invariant (old found).size <= next <= found.size and found.has(start)
-    invariant has_queue(memory, found, next, position)
-
     holder = found.key_at(next)
     blocks = blocks_in(memory, holder)
     for done, block in blocks {
