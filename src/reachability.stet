@@ -52,6 +52,11 @@ fn spread(memory: Memory, start: ObjectId, position: Int, edit found: Map<Object
   var next = found.size
   found[start] = position
   while next < found.size {
+    // All that's found is led to, and all before `next` has been looked in.
+    invariant (old found).size <= next <= found.size and found.has(start)
+    invariant grows(memory, old found, found, start, position)
+    invariant has_queue(memory, found, next, position)
+
     holder = found.key_at(next)
     blocks = blocks_in(memory, holder)
     for done, block in blocks {
