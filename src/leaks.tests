@@ -206,6 +206,25 @@ test fates {
   "var q: **N; var p = make(null); q = &p; exit();" => "#1 reachable from variable p"
 }
 
+test "a pointer that one step both overwrites and uses up is said to be overwritten" {
+  ended = run(`fn main() { var p = alloc(int); *p = 0; memcopy(&p, p, 8); print(p); }`)
+  expect ended.printed == "null\n"
+  expect ended.outline().last() == "#1 lost when its pointer was overwritten in variable `p`"
+}
+
+test "a `realloc` that keeps one byte of a pointer doesn't lose its block" {
+  ended = run(`
+    fn main() {
+      var all = alloc(*int, 4);
+      for var i = 0; i < 4; i += 1 { all[i] = alloc(int, i + 1); }
+      var kept = realloc(all as *byte, 9);
+      print("cut");
+      exit();
+    }
+    `)
+  expect ended.printed == "cut\n" and ended.outline()[0] == "lost at line 4: 2 blocks, 56 bytes"
+}
+
 test "a narrow parameter loses a block whose only byte is a high one" {
   expect outline(`
     fn high() -> int { var p = alloc(int); var n = 0; memcopy(&n as *byte + 1, &p, 1); return n; }

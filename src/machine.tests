@@ -235,6 +235,16 @@ test in_main {
   `var s: [3]byte; memcopy(s, "hi", 2); print(s);` => "[1: uninitialized value]"
 }
 
+test "a literal that's longer than two pages can be read to its end, but not written" {
+  digits = "0123456789".repeat(110)
+  expect in_main("""
+    var s = "{digits}";
+    print(s + 1097, " ", s[1100]);
+    s[1099] = 'x';
+    """)
+    == "789 0\n[3: write to a literal]"
+}
+
 // A program that makes and ends many objects whenever it calls `churn`.
 fn with_churn(body: Str) -> Text {
   helpers = `

@@ -128,3 +128,17 @@ test "the stack and the heap can be given other sizes" with scenarios {
   refused = tether(program, "--heap 4G a.tet")
   expect refused.exit_code == 2 and refused.stderr.contains("must be a size under 4G")
 }
+
+test "a small stack overflows at the variable that doesn't fit" with scenarios {
+  program = `
+    fn down(n: int) {
+      var room: [29]int;
+      print(n);
+      down(n + 1);
+    }
+    fn main() { down(1); }
+    `
+  ended = tether(program, "--stack 1K a.tet")
+  expect ended.exit_code == 1 and ended.stdout == "1\n2\n3\n"
+  expect ended.stderr.starts_with("a.tet:2: stack overflow\n")
+}

@@ -129,6 +129,18 @@ test with_block {
   "realloc(p, 4); free(p);"            => "[1: double free]"
 }
 
+test "pointers to the old block and the new one may be equal, but have no order" {
+  expect in_main(`
+    var p = alloc(int, 2);
+    var end = p + 2;
+    print(end - p);
+    p = realloc(p, 2);
+    print(p + 2 == end);
+    print(p < end);
+    `)
+    == "2\n1\n[6: unrelated pointers]"
+}
+
 test with_block {
   "print(1); p = realloc(null, 4);" => "[1: expected a pointer, but this is `null`]"
   "realloc(0, 4);"                  => "[1: expected a pointer, but this is `int`]"
@@ -142,6 +154,29 @@ test outcome {
   `fn main() { var realloc = 2; print(realloc); realloc(&realloc, -1); }` => "2\n[1: invalid free]"
   `var realloc = 2; fn main() { realloc(alloc(int), realloc)[1] = 1; }`   => ""
   `const realloc = 2; fn main() { print(realloc); }`                      => "2\n"
+}
+
+test "a global that's named `realloc` is an ordinary one, and doesn't hide the function" {
+  ended = run(`
+    var realloc = 3;
+    fn main() {
+      var p = realloc(alloc(int), realloc);
+      p[2] = realloc;
+      print(p[2]);
+      free(p);
+      free(&realloc);
+    }
+    `)
+  expect ended.printed == "3\n" and ended.report.starts_with("a.tet:7: invalid free\n")
+  expect ended.report.contains("Only a block from `alloc` or `realloc` can be freed.")
+}
+
+test "a program can't define a `realloc` of its own, even one that it never calls" {
+  expect outcome(`
+    fn main() { print(1); }
+    fn realloc(p: *int, n: int) -> *int { return p; }
+    `)
+    == "[2: `realloc` is already defined]"
 }
 
 test "the count is of what the pointer points to, whatever the block was made for" {

@@ -260,6 +260,22 @@ test "a variable ends at the line that leaves its block" {
   }
 }
 
+test "a variable that `continue` ended stays so, though the next one has its address" {
+  ended = run(`
+    fn main() {
+      var p: *int = null;
+      for var i = 0; i < 2; i += 1 {
+        var x = i + 5;
+        if i == 0 { p = &x; print(*p); continue; }
+        print(p == &x);
+        print(*p);
+      }
+    }
+    `)
+  expect ended.printed == "5\n1\n" and ended.report.starts_with("a.tet:7: use after scope\n")
+  expect ended.report.contains("That variable went out of scope at line 5.")
+}
+
 const spread_out = `
   fn pass(
     given: int,
