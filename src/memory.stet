@@ -3,7 +3,7 @@
 // Bytes are found by a pointer's origin, and never by its address. The address only says where in
 // that one object to look.
 import ./calls { Calls }
-import ./cells { Cells, any_blank }
+import ./cell_store { CellStore, any_blank }
 import ./holds { ArrayField, HoldId, Holds, Reach, includes, keeps_holds, reach_of }
 
 // Ids are never used twice, so an old pointer can't be mistaken for a pointer to a new object.
@@ -102,7 +102,7 @@ pub data Object {
   site: Int,  // The declaration, `alloc` or `realloc` that made it, which has its name and type.
   address: Address,
   size: ObjectSize,
-  cells: Cells,  // These are dropped when the object ends.
+  cells: CellStore,  // These are dropped when the object ends.
   created: Line,
   ended: Line? = none,
   touches: List<Touch> = [],  // The most recent is last.
@@ -256,7 +256,8 @@ pub spec fn ends_at(
   ended_in: Calls,
 ) -> Bool {
   before.objects.get(id) is some(earlier)
-    and after.objects.get(id) == Object { ..earlier, cells: :small([]), ended: line, ended_in }
+    and after.objects.get(id)
+      == Object { ..earlier, cells: CellStore.empty(), ended: line, ended_in }
 }
 
 // Whether the latest entry in the history of the pointer's own object has this line.
@@ -378,7 +379,7 @@ pub fn Memory.create(
   }
 
   id = ObjectId(@next_id)
-  cells = Cells.new(id, size)
+  cells = CellStore.new(id, size)
   @next_id += 1
   @objects[id] = Object { kind, site, address, size, cells, created: line, created_in }
   id
@@ -398,7 +399,7 @@ pub fn Memory.create_literal(
     site,
     address,
     size: bytes.size,
-    cells: :small(bytes.map(byte => Cell.plain(byte))),
+    cells: CellStore.of_bytes(bytes),
     created: line,
   }
 
@@ -407,7 +408,7 @@ pub fn Memory.create_literal(
   }
 
   id = ObjectId(@next_id)
-  cells = Cells.small(bytes.map(byte => Cell.plain(byte)))
+  cells = CellStore.of_bytes(bytes)
   @next_id += 1
   @objects[id] = Object { kind: :literal, site, address, size: bytes.size, cells, created: line }
   id
@@ -650,7 +651,7 @@ pub fn Memory.reallocate(
 
   claim @objects[block] == Object {
     ..(old @objects)[block],
-    cells: :small([]),
+    cells: CellStore.empty(),
     ended: line,
     touches: @objects[block].touches,
     ended_in: under_way,
@@ -669,7 +670,7 @@ pub fn Memory.reallocate(
 
   // The bytes are handed over and not copied, so a small change to a large block is quick.
   edit earlier = @objects.get(block) else panic("a live object is kept")
-  var cells = replace(edit earlier.cells, :small([])), touches = List<Touch>()
+  var cells = replace(edit earlier.cells, CellStore.empty()), touches = List<Touch>()
   kept = min(earlier.size, size)
   cells.truncate(kept)
   if kept > 0 {
@@ -708,7 +709,7 @@ pub fn Memory.end(edit self, id: ObjectId, line: Line, take ended_in: Calls = []
   edit object = @objects.get(id) else panic("a live object is kept")
   object.ended = line
   object.ended_in = ended_in
-  object.cells = :small([])
+  object.cells = CellStore.empty()
 }
 
 // Drops the histories of the ended objects that nothing refers to any more, so that a long run

@@ -1,6 +1,6 @@
 // The bytes of a large object. Only the pages that have been written to are stored, so the rest
 // cost nothing.
-import ./cells { adds_blanks, any_blank, blanks, overwrites }
+import ./cell_store { adds_blanks, any_blank, blanks, overwrites }
 import ./memory { Cell, ObjectId, ObjectSize, has_piece, mentions_in, origins_in }
 
 part pages_specs

@@ -22,14 +22,14 @@ fn Filling.cell(self, id: ObjectId, at: Int) -> Cell {
 
 type Step = write(Spot, Spot, Filling) | look(Spot, Spot) | resize(Spot) | ask_for_blank
 
-fn expect_same(cells: Cells, plain: [Cell], start: Int, end: Int) {
+fn expect_same(cells: CellStore, plain: [Cell], start: Int, end: Int) {
   expect cells.size() == plain.size and cells.read(start, end) == plain[start..end]
   expect Set.of(cells.origins(start, end)) == Set.of(origins_in(plain[start..end]))
   expect Set.of(mentions_in(plain)).difference(Set.of(cells.mentions())).is_empty()
 }
 
 test "an object's bytes behave as a plain list" (size: Spot, steps: List<Step>) {
-  var cells = Cells.new(ObjectId(0), size.offset())
+  var cells = CellStore.new(ObjectId(0), size.offset())
   var plain = List.filled_by(size.offset(), at => Cell.blank(ObjectId(0), u32(at)))
   for number, step in steps {
     id = ObjectId(number + 1)

@@ -1,0 +1,149 @@
+// Keeps the bytes of one object, in a plain list or in pages. No other module needs to know which.
+import ./memory { Cell, ObjectId, ObjectSize, has_piece, mentions_in, origins_in }
+import ./pages { Pages, page_size }
+
+// Up to this size, a plain list is quicker than pages.
+const max_flat_size = 2 * page_size
+
+pub type CellStore = flat(List<Cell>) | paged(Box<Pages>)
+
+// Every byte, in order.
+pub spec fn CellStore.list(self) -> [Cell] {
+  opaque
+
+  match self {
+    :flat(cells) => cells
+    :paged(paged) => paged.list()
+  }
+}
+
+// Uninitialized bytes that begin in that object.
+pub fn CellStore.new(source: ObjectId, size: ObjectSize) -> CellStore {
+  claim result.list().size == size
+  claim every at, cell in result.list() { cell == :blank(source, u32(at)) }
+
+  if size > max_flat_size { return :paged(Box.of(Pages.new(source, size))) }
+  :flat(blanks(source, 0, size))
+}
+
+// These stay in a plain list however many there are, since pages only save on unwritten bytes.
+pub fn CellStore.of_bytes(bytes: [u8]) -> CellStore {
+  claim result.list() == bytes.map(byte => Cell.plain(byte))
+
+  :flat(bytes.map(byte => Cell.plain(byte)))
+}
+
+pub fn CellStore.empty() -> CellStore {
+  claim result.list().is_empty()
+
+  :flat([])
+}
+
+pub fn blanks(source: ObjectId, start: Int, end: Int) -> List<Cell> {
+  require 0 <= start <= end <= memory.max_object_size
+
+  List.filled_by(end - start, at => Cell.blank(source, u32(start + at)))
+}
+
+pub fn any_blank(cells: [Cell]) -> Bool { cells.any(cell => cell is :blank(..)) }
+
+pub inline fn CellStore.read(self, start: Int, end: Int) -> List<Cell> {
+  claim @list().slice(start, end) == result
+
+  match self {
+    :flat(cells) => copy cells[start..end]
+    :paged(paged) => paged.read(start, end)
+  }
+}
+
+pub fn CellStore.write(edit self, start: Int, given: [Cell]) {
+  claim overwrites((old self).list(), @list(), start, given)
+
+  match edit self {
+    :flat(cells) => cells[start..start + given.size].copy_from(given)
+    :paged(paged) => paged.write(start, given)
+  }
+}
+
+pub spec fn overwrites(before: [Cell], after: [Cell], start: Int, given: [Cell]) -> Bool {
+  after.size == before.size
+    and after.slice(start, start + given.size) == given
+    and every at, cell in before { start <= at < start + given.size or after[at] == cell }
+}
+
+pub fn CellStore.truncate(edit self, size: ObjectSize) {
+  claim (old self).list().slice(0, size) == @list()
+
+  if size > max_flat_size and edit self is :paged(paged) { return paged.truncate(size) }
+  self = :flat(@read(0, size))
+}
+
+// Adds uninitialized bytes that begin in that object.
+pub fn CellStore.grow(edit self, source: ObjectId, size: ObjectSize) {
+  claim adds_blanks((old self).list(), @list(), source, size)
+
+  match edit self {
+    :flat(cells) if size <= max_flat_size => cells.append(blanks(source, cells.size, size))
+    :flat(cells) => {
+      var grown = CellStore.new(source, size)
+      grown.write(0, cells)
+      self = grown
+    }
+    :paged(paged) => paged.grow(source, size)
+  }
+}
+
+pub spec fn adds_blanks(before: [Cell], after: [Cell], source: ObjectId, size: Int) -> Bool {
+  after.size == size and after.slice(0, before.size) == before and every at in before.size..size {
+    after[at] is :blank(own, offset) and own == source and offset == at
+  }
+}
+
+pub fn CellStore.has_blank(edit self) -> Bool {
+  claim @list() == (old self).list() and result == @list().any(cell => cell is :blank(..))
+
+  match edit self {
+    :flat(cells) => any_blank(cells)
+    :paged(paged) => paged.has_blank()
+  }
+}
+
+// The objects that the pointers in these bytes came from.
+pub fn CellStore.origins(self, start: Int, end: Int) -> List<ObjectId> {
+  claim @list().slice(start, end) is some(part)
+    and every id: ObjectId { result.has(id) == has_piece(part, id) }
+
+  match self {
+    :flat(cells) => origins_in(cells[start..end])
+    :paged(paged) => paged.origins(start, end)
+  }
+}
+
+// The objects that a report on any of its bytes could have to draw.
+pub fn CellStore.mentions(self) -> List<ObjectId> {
+  claim every cell in @list() {
+    if cell.mentions() is some(id) { result.has(id) }
+  }
+
+  match self {
+    :flat(cells) => mentions_in(cells)
+    :paged(paged) => paged.mentions()
+  }
+}
+
+pub fn CellStore.size(self) -> Size {
+  claim result == @list().size
+
+  match self {
+    :flat(cells) => cells.size
+    :paged(paged) => paged.size
+  }
+}
+
+// About how much work `mentions` is.
+pub fn CellStore.weight(self) -> Int {
+  match self {
+    :flat(cells) => cells.size
+    :paged(paged) => paged.weight()
+  }
+}
