@@ -1,6 +1,11 @@
 // Chooses addresses for objects. It packs them together and reuses addresses at once, as a real
 // system does, so a bad pointer usually points into some other object. Safety doesn't depend on it.
-import ./memory { Address }
+
+// Addresses below this hold no object, so null plus a field's offset still counts as null.
+pub const first_address = 0x1_0000
+pub type Address = Int where first_address <= it <= 1 << 62
+
+pub fn address_text(address: Int) -> Text { "0x{u64.wrap(address).hex(1)}" }
 
 // Addresses that are handed out in rising order, and given back in the opposite order.
 pub type Stack { pub readonly top: Address, end: Address }

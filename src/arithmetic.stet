@@ -1,5 +1,5 @@
 // The binary operators, on 64-bit numbers that wrap around.
-import ./memory { Pointer }
+import ./pointers { Pointer }
 import ./values { Value, has_blank, has_origin, origin_of }
 
 pub table Operator | symbol: Str | precedence: Int {

@@ -1,9 +1,9 @@
-import ./memory { ObjectId }
+import ./pointers { ObjectId, Region }
 import ./values { Uninitialized }
 
 fn unknown() -> Value {
   Uninitialized {
-    source: memory.Region { object: ObjectId(1), start: 0, size: 1 },
+    source: Region { object: ObjectId(1), start: 0, size: 1 },
     read_from: none,
   }.spread()
 }

@@ -1,6 +1,9 @@
 // Keeps the bytes of one object, in a plain list or in pages. No other module needs to know which.
-import ./memory { Cell, ObjectId, ObjectSize, has_piece, mentions_in, origins_in }
+import ./cells {
+  Cell, adds_blanks, any_blank, blanks, has_piece, mentions_in, origins_in, overwrites,
+}
 import ./pages { Pages, page_size }
+import ./pointers { ObjectId, ObjectSize }
 
 // Up to this size, a plain list is quicker than pages.
 const max_flat_size = 2 * page_size
@@ -39,14 +42,6 @@ pub fn CellStore.empty() -> CellStore {
   :flat([])
 }
 
-pub fn blanks(source: ObjectId, start: Int, end: Int) -> List<Cell> {
-  require 0 <= start <= end <= memory.max_object_size
-
-  List.filled_by(end - start, at => Cell.blank(source, u32(start + at)))
-}
-
-pub fn any_blank(cells: [Cell]) -> Bool { cells.any(cell => cell is :blank(..)) }
-
 pub inline fn CellStore.read(self, start: Int, end: Int) -> List<Cell> {
   claim @list().slice(start, end) == result
 
@@ -63,12 +58,6 @@ pub fn CellStore.write(edit self, start: Int, given: [Cell]) {
     :flat(cells) => cells[start..start + given.size].copy_from(given)
     :paged(paged) => paged.write(start, given)
   }
-}
-
-pub spec fn overwrites(before: [Cell], after: [Cell], start: Int, given: [Cell]) -> Bool {
-  after.size == before.size
-    and after.slice(start, start + given.size) == given
-    and every at, cell in before { start <= at < start + given.size or after[at] == cell }
 }
 
 pub fn CellStore.truncate(edit self, size: ObjectSize) {
@@ -90,12 +79,6 @@ pub fn CellStore.grow(edit self, source: ObjectId, size: ObjectSize) {
       self = grown
     }
     :paged(paged) => paged.grow(source, size)
-  }
-}
-
-pub spec fn adds_blanks(before: [Cell], after: [Cell], source: ObjectId, size: Int) -> Bool {
-  after.size == size and after.slice(0, before.size) == before and every at in before.size..size {
-    after[at] is :blank(own, offset) and own == source and offset == at
   }
 }
 

@@ -1,7 +1,7 @@
 // A checked program, as instructions for a machine with a stack of values.
 import ./arithmetic { Operator }
 import ./holds { ArrayField }
-import ./memory { ObjectSize }
+import ./pointers { ObjectSize }
 import ./source { Span }
 import ./types { Layouts, Type }
 import ./values { Shape }

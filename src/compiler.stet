@@ -2,8 +2,8 @@
 import ./arithmetic { Operator }
 import ./code { FieldName, Format, Instruction, Op, Program, Routine, Site, Static }
 import ./holds { ArrayField }
-import ./memory { max_object_size }
 import ./parser
+import ./pointers { max_object_size }
 import ./source { Mistake, Span, mistake }
 import ./syntax {
   Arm, Block, Declaration, Expr, Function, Logical, Loop, Member, Name, Statement, TypeSyntax,

@@ -1,8 +1,11 @@
 // Draws one object: what it is, its bytes, and the lines that created, touched and ended it.
 import unicode
+import ./addresses { address_text }
 import ./calls { Calls }
+import ./cells { Cell }
 import ./code { Program }
-import ./memory { Cell, Kind, Memory, Object, ObjectId, Touch, address_text }
+import ./memory { Kind, Memory, Object, Touch }
+import ./pointers { ObjectId, Pointer }
 import ./rows { Row }
 import ./source { Source }
 import ./types { Type }
@@ -173,7 +176,7 @@ fn glyph(cell: Cell) -> Text {
   }
 }
 
-fn Scene.target(self, pointer: memory.Pointer) -> Text {
+fn Scene.target(self, pointer: Pointer) -> Text {
   origin = pointer.origin else {
     return if pointer.address == 0 {
       "= null"

@@ -1,16 +1,17 @@
 // Runs a program until it ends or makes its first invalid move.
-import ./addresses { Heap, Stack }
+import ./addresses { Address, Heap, Stack, address_text, first_address }
 import ./arithmetic { BadOperand, Operator, Unrelated }
 import ./calls { Call, CallStack, adds_call, drops_innermost, shows }
+import ./cells { Cell, has_piece, origins_in }
 import ./code { Format, Instruction, Op, Program, Routine, Site, Static }
 import ./faults { Fault, Need, Stop }
 import ./holds { ArrayField, includes, reach_of }
 import ./leaks { Leaks }
 import ./memory {
-  Address, BadUse, Cell, Line, Memory, ObjectId, ObjectSize, Pointer, ends_at, has_piece, is_live,
-  is_unfreed, last_touched_at, may_reach, may_write, moves_bytes, narrows, origins_in,
-  others_are_untouched,
+  BadUse, Line, Memory, ends_at, is_live, is_unfreed, last_touched_at, may_reach, may_write,
+  moves_bytes, narrows, others_are_untouched,
 }
+import ./pointers { ObjectId, ObjectSize, Pointer, max_object_size }
 import ./reachability { is_root, leads_to, roots }
 import ./source { Span }
 import ./trail { Holder, Trail }
@@ -26,7 +27,7 @@ part machine_specs
 pub data Capacity { stack: ObjectSize = 1 << 20, heap: ObjectSize = 64 << 20 }
 
 // The heap comes after the stack, and begins with the globals and literals.
-const stack_start = memory.first_address
+const stack_start = first_address
 
 // A variable in scope, and the top of the stack before it was declared.
 data Local { id: ObjectId, address: Address, top_before: Address }
@@ -463,7 +464,7 @@ fn Machine.pop_block_size(edit self, item_size: ObjectSize) -> ObjectSize {
   }
 
   count = @pop_count()
-  if count > memory.max_object_size / item_size { fail Fault.out_of_memory }
+  if count > max_object_size / item_size { fail Fault.out_of_memory }
   count * item_size
 }
 
@@ -592,7 +593,7 @@ fn Machine.print(edit self, formats: [Format], ends_line: Bool, line: Line) {
       :character => @output.push(u8.wrap(number_for(:output, arguments[at])))
       :address => {
         address = number_for(:output, arguments[at])
-        @output.extend(if address == 0 { "null" } else { memory.address_text(address) })
+        @output.extend(if address == 0 { "null" } else { address_text(address) })
       }
       :text => @print_text(pointer_in(arguments[at]), line)
     }

@@ -10,7 +10,7 @@ import ./compiler
 import ./drawing { Scene }
 import ./faults
 import ./machine { Capacity, Machine }
-import ./memory { ObjectSize }
+import ./pointers { ObjectSize }
 import ./report
 import ./source { Source }
 

@@ -2,94 +2,14 @@
 //
 // Bytes are found by a pointer's origin, and never by its address. The address only says where in
 // that one object to look.
+import ./addresses { Address, first_address }
 import ./calls { Calls }
-import ./cell_store { CellStore, any_blank }
+import ./cell_store { CellStore }
+import ./cells { Cell, any_blank, has_piece }
 import ./holds { ArrayField, HoldId, Holds, Reach, includes, keeps_holds, reach_of }
+import ./pointers { ObjectId, ObjectSize, Pointer, Region }
 
-// Ids are never used twice, so an old pointer can't be mistaken for a pointer to a new object.
-pub type ObjectId = distinct Int
 pub type Line = Int
-
-pub const max_object_size = 0xffff_ffff
-pub type ObjectSize = Int where 0 <= it <= max_object_size
-
-// Addresses below this hold no object, so null plus a field's offset still counts as null.
-pub const first_address = 0x1_0000
-pub type Address = Int where first_address <= it <= 1 << 62
-
-pub fn address_text(address: Int) -> Text { "0x{u64.wrap(address).hex(1)}" }
-
-// Some bytes of one object.
-pub data Region { object: ObjectId, start: Int, size: Int }
-
-// Null has no origin, and nor does a pointer that was made from a number. For those, a report
-// shows where the pointer itself was read from. One with no hold may use all of its object.
-pub data Pointer {
-  address: Int,
-  origin: ObjectId?,
-  hold: HoldId? = none,
-  read_from: Region? = none,
-}
-
-pub fn Pointer.is_null(self) -> Bool { @address == 0 and @origin is none }
-
-// One byte, with all that the machine knows about it.
-pub type Cell =
-  | blank(source: ObjectId, offset: u32)  // uninitialized, ever since it was created at that place
-  | plain(byte: u8)
-  | piece(byte: u8, index: u8, origin: ObjectId, hold: HoldId?)  // one of a pointer's eight bytes
-
-pub fn Cell.byte(self) -> u8? {
-  match self {
-    :blank(..) => none
-    :plain(byte) | :piece(byte, _, _, _) => byte
-  }
-}
-
-// The object that a report on this byte would have to draw.
-pub fn Cell.mentions(self) -> ObjectId? {
-  claim if self is :blank(source, _) { result == source }
-  claim if self is :piece(_, _, origin, _) { result == origin }
-
-  match self {
-    :blank(id, _) | :piece(_, _, id, _) => id
-    :plain(_) => none
-  }
-}
-
-// Whether any of these is a byte of a pointer that came from that object.
-pub spec fn has_piece(cells: [Cell], id: ObjectId) -> Bool {
-  cells.any(cell => cell is :piece(_, _, origin, _) and origin == id)
-}
-
-pub fn origins_in(cells: [Cell]) -> List<ObjectId> {
-  claim every id: ObjectId { result.has(id) == has_piece(cells, id) }
-
-  var origins = List<ObjectId>()
-  for cell in cells {
-    if cell is :piece(_, _, origin, _) and origins.last() != origin { origins.push(origin) }
-  }
-
-  origins
-}
-
-pub fn mentions_in(cells: [Cell]) -> List<ObjectId> {
-  claim every cell in cells {
-    if cell.mentions() is some(id) { result.has(id) }
-  }
-
-  var mentions = List<ObjectId>(), latest: ObjectId? = none
-  for cell in cells {
-    invariant latest == mentions.last()
-
-    if cell.mentions() is some(id) and latest != id {
-      mentions.push(id)
-      latest = id
-    }
-  }
-
-  mentions
-}
 
 pub type Kind = block(number: Int) | local | global | literal
 pub type Action = read | wrote | wrote_blank

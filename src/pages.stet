@@ -1,7 +1,9 @@
 // The bytes of a large object. Only the pages that have been written to are stored, so the rest
 // cost nothing.
-import ./cell_store { adds_blanks, any_blank, blanks, overwrites }
-import ./memory { Cell, ObjectId, ObjectSize, has_piece, mentions_in, origins_in }
+import ./cells {
+  Cell, adds_blanks, any_blank, blanks, has_piece, mentions_in, origins_in, overwrites,
+}
+import ./pointers { ObjectId, ObjectSize }
 
 part pages_specs
 

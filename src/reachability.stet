@@ -1,5 +1,7 @@
 // Follows the pointers in memory, to find which unfreed blocks they lead to. Only origin counts.
-import ./memory { Memory, ObjectId, has_piece, is_live, is_unfreed }
+import ./cells { has_piece }
+import ./memory { Memory, is_live, is_unfreed }
+import ./pointers { ObjectId }
 import ./values { Value, carries }
 
 part reachability_specs

@@ -1,4 +1,6 @@
-import ./memory { Cell, Kind, Pointer, Region }
+import ./cells { Cell }
+import ./memory { Kind }
+import ./pointers { Pointer, Region }
 
 // Every object here has the same address.
 fn Memory.make(edit self, kind: Kind = :block(1)) -> ObjectId { @create(kind, 0, 0x1_0000, 8, 1) }

@@ -1,11 +1,13 @@
 // Explains why a run was stopped or what it left unfreed, and draws the objects that were involved.
+import ./addresses { address_text }
 import ./arithmetic { Unrelated }
 import ./calls { Calls }
 import ./drawing { Mark, Scene, bytes_text, range_text }
 import ./faults { Fault, Need, Stop }
 import ./holds { Placed }
 import ./leaks { Fate, Leak, Leaks }
-import ./memory { BadUse, Object, ObjectId, Pointer, address_text }
+import ./memory { BadUse, Object }
+import ./pointers { ObjectId, Pointer, Region }
 import ./source { Span }
 import ./trail { Step }
 import ./values { Uninitialized }
@@ -15,7 +17,7 @@ type Account { sentences: List<Text> = [], marks: Map<ObjectId, List<Mark>> = Ma
 
 fn Account.say(edit self, sentence: Str) { @sentences.push(sentence) }
 
-fn Account.mark(edit self, region: memory.Region, note: Str) {
+fn Account.mark(edit self, region: Region, note: Str) {
   mark = Mark { start: region.start, end: i128(region.start) + region.size, note }
   @marks.get_or_insert(region.object, []).push(mark)
 }
@@ -107,8 +109,8 @@ fn account_of(scene: Scene, fault: Fault) -> Account {
 }
 
 // Where some bytes at an address are, as seen from one object.
-fn region_at(scene: Scene, id: ObjectId, address: Int, size: Int) -> memory.Region {
-  memory.Region { object: id, start: address -% scene.memory.object(id).address, size }
+fn region_at(scene: Scene, id: ObjectId, address: Int, size: Int) -> Region {
+  Region { object: id, start: address -% scene.memory.object(id).address, size }
 }
 
 fn Account.add_bad_use(edit self, scene: Scene, bad_use: BadUse) {

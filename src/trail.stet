@@ -1,6 +1,8 @@
 // Remembers, for some chosen blocks, the latest step in which a pointer to each one went.
 import ./calls { CallStack, Calls }
-import ./memory { Kind, Line, ObjectId }
+import ./cells { origins_in }
+import ./memory { Kind, Line }
+import ./pointers { ObjectId }
 import ./source { Span }
 import ./values { Value }
 
@@ -54,7 +56,7 @@ pub fn Trail.note_unkept(edit self, value: Value) {
   match value {
     :number(_) => {}
     :pointer(_, origin, _) => @note(origin, :not_kept)
-    :mixed(cells, _) => @note_all(memory.origins_in(cells), :not_kept)
+    :mixed(cells, _) => @note_all(origins_in(cells), :not_kept)
   }
 }
 

@@ -1,7 +1,8 @@
 // The values that a program computes with. A value keeps all that memory knew about its bytes, so
 // moving bytes through a variable, an argument or a result loses nothing.
+import ./cells { Cell, has_piece, origins_in }
 import ./holds { HoldId, Holds, reach_of }
-import ./memory { Cell, ObjectId, ObjectSize, Pointer, has_piece }
+import ./pointers { ObjectId, ObjectSize, Pointer, Region }
 
 // How a value is laid out in memory.
 pub type Shape = byte | half_word | word | pointer | aggregate(ObjectSize)
@@ -19,14 +20,14 @@ pub fn Shape.size(self) -> ObjectSize {
 pub type Value =
   | number(Int)
   | pointer(address: Int, origin: ObjectId, hold: HoldId?)
-  | mixed(cells: List<Cell>, read_from: memory.Region?)
+  | mixed(cells: List<Cell>, read_from: Region?)
 
 pub fn Value.size(self) -> Size {
   if self is :mixed(cells, _) { cells.size } else { 8 }
 }
 
 // An uninitialized byte: where it was created, and where the value that holds it was last read.
-pub data Uninitialized { source: memory.Region, read_from: memory.Region? }
+pub data Uninitialized { source: Region, read_from: Region? }
 
 pub spec fn has_blank(value: Value) -> Bool {
   value is :mixed(cells, _) and cells.any(cell => cell is :blank(..))
@@ -75,7 +76,7 @@ pub proof fn a_pointer_survives_a_copy(
   address: Int,
   origin: ObjectId,
   hold: HoldId?,
-  read_from: memory.Region?,
+  read_from: Region?,
   holds: Holds,
 ) {
   spec stored = Value.pointer(address, origin, hold).encode(:pointer)
@@ -88,7 +89,7 @@ pub proof fn a_pointer_survives_a_copy(
 pub proof fn bytes_survive_a_copy(
   cells: List<Cell>,
   shape: Shape,
-  read_from: memory.Region?,
+  read_from: Region?,
   holds: Holds,
 ) {
   require cells.size == shape.size()
@@ -150,12 +151,7 @@ fn padding(shape: Shape, top: Cell) -> Cell {
   :plain(if byte >= 0x80 { 0xff } else { 0 })
 }
 
-pub fn decode(
-  take cells: List<Cell>,
-  shape: Shape,
-  read_from: memory.Region?,
-  holds: Holds,
-) -> Value {
+pub fn decode(take cells: List<Cell>, shape: Shape, read_from: Region?, holds: Holds) -> Value {
   require cells.size == shape.size()
 
   claim never panics except [Set.key_at]  // That looks up a hold by its id.
@@ -219,7 +215,7 @@ pub fn Value.part(self, start: Int, shape: Shape, holds: Holds) -> Value {
   :mixed(cells, read_from) = self else return decode(@encode(shape), shape, none, holds)
   size = shape.size()
   region = read_from.map(whole => {
-    memory.Region { ..whole, start: whole.start + start, size: min(size, whole.size - start) }
+    Region { ..whole, start: whole.start + start, size: min(size, whole.size - start) }
   })
 
   decode(copy cells[start..start + size], shape, region, holds)
@@ -252,7 +248,7 @@ pub fn Value.origins(self) -> List<ObjectId> {
   match self {
     :number(_) => []
     :pointer(_, origin, _) => [origin]
-    :mixed(cells, _) => memory.origins_in(cells)
+    :mixed(cells, _) => origins_in(cells)
   }
 }
 
@@ -262,7 +258,7 @@ pub fn Value.first_blank(self) -> Uninitialized? {
   :mixed(cells, read_from) = self else return none
   for cell in cells {
     if cell is :blank(object, offset) {
-      return Uninitialized { source: memory.Region { object, start: offset, size: 1 }, read_from }
+      return Uninitialized { source: Region { object, start: offset, size: 1 }, read_from }
     }
   }
 

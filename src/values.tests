@@ -32,7 +32,7 @@ test "a pointer whose bytes are changed or swapped has no origin" {
 
 test "one uninitialized byte hides a whole value, until it's cut off" {
   value = decode([:plain(9), blank, :plain(0), :plain(0)], :half_word, none, Holds.new())
-  expect value.known() fails Uninitialized { source: memory.Region { start: 5, .. }, .. }
+  expect value.known() fails Uninitialized { source: Region { start: 5, .. }, .. }
   expect value.without_origin(Holds.new()).known() fails Uninitialized { .. }
   expect value.part(0, :byte, Holds.new()).known() == 9
 }
