@@ -4,7 +4,9 @@ import ./addresses { address_text }
 import ./calls { Calls }
 import ./cells { Cell }
 import ./code { Program }
-import ./memory { Kind, Memory, Object, Touch }
+import ./histories { Touch }
+import ./memory { Memory }
+import ./objects { Kind, Object }
 import ./pointers { ObjectId, Pointer }
 import ./rows { Row }
 import ./source { Source }

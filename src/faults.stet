@@ -1,7 +1,7 @@
 // The ways that a run can be stopped.
 import ./arithmetic { BadOperand, Unrelated }
 import ./calls { Calls }
-import ./memory { BadUse, Misuse, Use }
+import ./objects { BadUse, Misuse, Use }
 import ./source { Span }
 import ./values { Uninitialized }
 

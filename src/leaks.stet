@@ -2,7 +2,8 @@
 //
 // A lost block can't be used, so the pointers in it never change again. It was therefore lost in
 // the latest step that took away a pointer to it, or to any block that still leads to it.
-import ./memory { Line, Memory, is_unfreed }
+import ./histories { Line }
+import ./memory { Memory, is_unfreed }
 import ./pointers { ObjectId }
 import ./reachability { first_to_lead, leads_to }
 import ./trail { Cause, Drop, Step }

@@ -5,12 +5,14 @@ import ./calls { Call, CallStack, adds_call, drops_innermost, shows }
 import ./cells { Cell, has_piece, origins_in }
 import ./code { Format, Instruction, Op, Program, Routine, Site, Static }
 import ./faults { Fault, Need, Stop }
+import ./histories { Line }
 import ./holds { ArrayField, includes, reach_of }
 import ./leaks { Leaks }
 import ./memory {
-  BadUse, Line, Memory, ends_at, is_live, is_unfreed, last_touched_at, may_reach, may_write,
-  moves_bytes, narrows, others_are_untouched,
+  Memory, ends_at, is_live, is_unfreed, last_touched_at, may_reach, may_write, moves_bytes, narrows,
+  others_are_untouched,
 }
+import ./objects { BadUse }
 import ./pointers { ObjectId, ObjectSize, Pointer, max_object_size }
 import ./reachability { is_root, leads_to, roots }
 import ./source { Span }

@@ -2,51 +2,14 @@
 //
 // Bytes are found by a pointer's origin, and never by its address. The address only says where in
 // that one object to look.
-import ./addresses { Address, first_address }
+import ./addresses { Address }
 import ./calls { Calls }
 import ./cell_store { CellStore }
 import ./cells { Cell, any_blank, has_piece }
-import ./holds { ArrayField, HoldId, Holds, Reach, includes, keeps_holds, reach_of }
+import ./histories { Action, Line, Touch, adds_use, record }
+import ./holds { ArrayField, HoldId, Holds, includes, keeps_holds, reach_of }
+import ./objects { Kind, Object, origin_for }
 import ./pointers { ObjectId, ObjectSize, Pointer, Region }
-
-pub type Line = Int
-
-pub type Kind = block(number: Int) | local | global | literal
-pub type Action = read | wrote | wrote_blank
-
-// All the times that one line did one thing to an object. They were within the bytes start..end.
-pub data Touch { line: Line, action: Action, count: Int, start: Int, end: Int }
-
-pub data Object {
-  kind: Kind,
-  site: Int,  // The declaration, `alloc` or `realloc` that made it, which has its name and type.
-  address: Address,
-  size: ObjectSize,
-  cells: CellStore,  // These are dropped when the object ends.
-  created: Line,
-  ended: Line? = none,
-  touches: List<Touch> = [],  // The most recent is last.
-
-  // The calls that were under way when it was created and ended. They're only kept for a block.
-  created_in: Calls = [],
-  ended_in: Calls = [],
-}
-
-pub fn Object.is_unfreed(self) -> Bool { @kind is :block(_) and @ended is none }
-pub fn Object.is_live_variable(self) -> Bool { @kind is :local | :global and @ended is none }
-
-pub type Misuse =
-  | null_pointer
-  | no_origin
-  | freed
-  | out_of_scope
-  | out_of_bounds
-  | read_only
-  | not_a_block
-  | not_the_start
-
-pub type Use = read | write | free
-pub data BadUse { misuse: Misuse, use: Use, pointer: Pointer, size: Size }
 
 pub type Memory {
   pub readonly objects: Map<ObjectId, Object> = Map(),
@@ -188,35 +151,6 @@ pub spec fn last_touched_at(memory: Memory, pointer: Pointer, line: Line) -> Boo
     and touch.line == line
 }
 
-// Whether one use has been added to a history. Its entry is last and has its bytes, and it takes
-// the place of any earlier one for that line and action. The other entries stay, in their order.
-spec fn adds_use(
-  before: [Touch],
-  after: [Touch],
-  line: Line,
-  action: Action,
-  start: Int,
-  end: Int,
-) -> Bool {
-  last = after.last() else return false
-  rest = after[..after.size - 1]
-  is_first = every each in before { each.line != line or each.action != action }
-  if is_first {
-    return rest == before and last == Touch { line, action, count: 1, start, end }
-  }
-
-  any at in 0..before.size {
-    before[at].line == line
-      and before[at].action == action
-      and last.line == line
-      and last.action == action
-      and last.count == before[at].count + 1
-      and last.start == min(start, before[at].start)
-      and last.end == max(end, before[at].end)
-      and rest == before[..at] + before[at + 1..]
-  }
-}
-
 // Whether the history of the pointer's own object has gained just this use of these bytes.
 spec fn records(
   before: Memory,
@@ -347,58 +281,6 @@ pub fn Memory.hold(
 
   object = @objects.get(origin) else panic("a pointer's origin is kept")
   @holds.add(outer, field, address -% object.address, u32(object.size))
-}
-
-fn origin_for(use: Use, pointer: Pointer, size: Size) -> ObjectId {
-  misuse: Misuse = if 0 <= pointer.address < first_address { :null_pointer } else { :no_origin }
-  pointer.origin else fail BadUse { misuse, use, pointer, size }
-}
-
-fn Object.misuse(self, use: Use, address: Int, size: Size, reach: Reach) -> Misuse? {
-  if use is :free and @kind is not :block(_) { return :not_a_block }
-  if @ended is not none {
-    return if @kind is :block(_) { :freed } else { :out_of_scope }
-  }
-
-  if use is :free {
-    return if address == @address { none } else { :not_the_start }
-  }
-
-  if address < @address or address > @address + @size - size { return :out_of_bounds }
-  if reach is :only(start, end) and not start <= address - @address <= end - size {
-    return :out_of_bounds
-  }
-
-  if use is :write and @kind is :literal { return :read_only }
-  none
-}
-
-fn Object.check(self, use: Use, pointer: Pointer, size: Size, holds: Holds) {
-  if @misuse(use, pointer.address, size, holds.reach(pointer.hold)) is some(misuse) {
-    fail BadUse { misuse, use, pointer, size }
-  }
-}
-
-// A line has one entry for each action, so a loop doesn't make the history grow.
-fn record(edit touches: List<Touch>, line: Line, action: Action, start: Int, end: Int) {
-  claim adds_use(old touches, touches, line, action, start, end)
-
-  // This line is named, no earlier one is lost, and no other is made up.
-  claim touches.last() is some(last) and last.line == line and last.action == action
-  claim every named: Line {
-    touches.any(each => each.line == named)
-      == (named == line or (old touches).any(each => each.line == named))
-  }
-
-  var touch = Touch { line, action, count: 1, start, end }
-  if touches.find_last_where(each => each.line == line and each.action == action) is some(at) {
-    earlier = touches.remove(at)
-    touch.count += earlier.count
-    touch.start = min(start, earlier.start)
-    touch.end = max(end, earlier.end)
-  }
-
-  touches.push(touch)
 }
 
 pub data Reading { cells: List<Cell>, region: Region }

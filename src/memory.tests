@@ -1,3 +1,5 @@
+import ./objects { BadUse }
+
 // Makes a block of 8 bytes at this address, on line 1.
 fn Memory.block_at(edit self, address: Address) -> Pointer {
   Pointer { address, origin: @create(:block(1), 0, address, 8, 1) }

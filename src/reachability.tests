@@ -1,5 +1,5 @@
 import ./cells { Cell }
-import ./memory { Kind }
+import ./objects { Kind }
 import ./pointers { Pointer, Region }
 
 // Every object here has the same address.

@@ -6,7 +6,7 @@ import ./drawing { Mark, Scene, bytes_text, range_text }
 import ./faults { Fault, Need, Stop }
 import ./holds { Placed }
 import ./leaks { Fate, Leak, Leaks }
-import ./memory { BadUse, Object }
+import ./objects { BadUse, Object }
 import ./pointers { ObjectId, Pointer, Region }
 import ./source { Span }
 import ./trail { Step }

@@ -1,7 +1,8 @@
 // Remembers, for some chosen blocks, the latest step in which a pointer to each one went.
 import ./calls { CallStack, Calls }
 import ./cells { origins_in }
-import ./memory { Kind, Line }
+import ./histories { Line }
+import ./objects { Kind }
 import ./pointers { ObjectId }
 import ./source { Span }
 import ./values { Value }
