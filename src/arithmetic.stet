@@ -1,6 +1,6 @@
 // The binary operators, on 64-bit numbers that wrap around.
 import ./pointers { Pointer }
-import ./values { Value, has_blank, has_origin, origin_of }
+import ./values { Value, has_blank, origin_of }
 
 pub table Operator | symbol: Str | precedence: Int {
   equal            | "=="        | 3
@@ -60,7 +60,7 @@ pub fn Operator.apply(self, left: Int, right: Int) -> Int {
 pub fn combine(operator: Operator, left: Value, right: Value) -> Value {
   // Arithmetic can't make an uninitialized value look initialized, and never gives an origin.
   claim if succeeds { has_blank(result) == (has_blank(left) or has_blank(right)) }
-  claim if succeeds { not has_origin(result) }
+  claim if succeeds { not result.carries_any_origin() }
 
   // Only a divisor or a shift can stop the run, and one that's uninitialized always does.
   claim if operator is :divide | :remainder | :shift_left | :shift_right {
@@ -93,7 +93,7 @@ pub fn advance(pointer: Value, count: Value, stride: Int) -> Value {
     to == from +% count.known() *% stride
   }
 
-  claim if has_blank(count) or pointer is not :pointer(..) { not has_origin(result) }
+  claim if has_blank(count) or pointer is not :pointer(..) { not result.carries_any_origin() }
 
   address = (pointer.known() +% count.known() *% stride) catch blank { return blank.spread() }
   match pointer {

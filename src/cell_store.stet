@@ -1,6 +1,6 @@
 // Keeps the bytes of one object, in a plain list or in pages. No other module needs to know which.
 import ./cells {
-  Cell, adds_blanks, any_blank, blanks, has_piece, mentions_in, origins_in, overwrites,
+  Cell, adds_blanks, any_blank, blanks, carries_origin, mentions_in, carried_origins, overwrites,
 }
 import ./pages { Pages, page_size }
 import ./pointers { ObjectId, ObjectSize }
@@ -92,13 +92,13 @@ pub fn CellStore.has_blank(edit self) -> Bool {
 }
 
 // The objects that the pointers in these bytes came from.
-pub fn CellStore.origins(self, start: Int, end: Int) -> List<ObjectId> {
+pub fn CellStore.carried_origins(self, start: Int, end: Int) -> List<ObjectId> {
   claim @list().slice(start, end) is some(part)
-    and every id: ObjectId { result.has(id) == has_piece(part, id) }
+    and every id: ObjectId { result.has(id) == carries_origin(part, id) }
 
   match self {
-    :flat(cells) => origins_in(cells[start..end])
-    :paged(paged) => paged.origins(start, end)
+    :flat(cells) => carried_origins(cells[start..end])
+    :paged(paged) => paged.carried_origins(start, end)
   }
 }
 

@@ -22,14 +22,14 @@ fn Filling.cell(self, id: ObjectId, at: Int) -> Cell {
 
 type Step = write(Spot, Spot, Filling) | look(Spot, Spot) | resize(Spot) | ask_for_blank
 
-fn expect_same(cells: CellStore, plain: [Cell], start: Int, end: Int) {
-  expect cells.size() == plain.size and cells.read(start, end) == plain[start..end]
-  expect Set.of(cells.origins(start, end)) == Set.of(origins_in(plain[start..end]))
-  expect Set.of(mentions_in(plain)).difference(Set.of(cells.mentions())).is_empty()
+fn expect_same(store: CellStore, plain: [Cell], start: Int, end: Int) {
+  expect store.size() == plain.size and store.read(start, end) == plain[start..end]
+  expect Set.of(store.carried_origins(start, end)) == Set.of(carried_origins(plain[start..end]))
+  expect Set.of(mentions_in(plain)).difference(Set.of(store.mentions())).is_empty()
 }
 
 test "an object's bytes behave as a plain list" (size: Spot, steps: List<Step>) {
-  var cells = CellStore.new(ObjectId(0), size.offset())
+  var store = CellStore.new(ObjectId(0), size.offset())
   var plain = List.filled_by(size.offset(), at => Cell.blank(ObjectId(0), u32(at)))
   for number, step in steps {
     id = ObjectId(number + 1)
@@ -37,23 +37,23 @@ test "an object's bytes behave as a plain list" (size: Spot, steps: List<Step>) 
       :write(one, other, filling) => {
         (start, end) = between(one, other, plain.size)
         for at in start..end { plain[at] = filling.cell(id, at) }
-        cells.write(start, plain[start..end])
+        store.write(start, plain[start..end])
       }
       :look(one, other) => {
         (start, end) = between(one, other, plain.size)
-        expect_same(cells, plain, start, end)
+        expect_same(store, plain, start, end)
       }
       :resize(spot) if spot.offset() < plain.size => {
         plain.truncate(spot.offset())
-        cells.truncate(spot.offset())
+        store.truncate(spot.offset())
       }
       :resize(spot) => {
         for at in plain.size..spot.offset() { plain.push(:blank(id, u32(at))) }
-        cells.grow(id, spot.offset())
+        store.grow(id, spot.offset())
       }
-      :ask_for_blank => expect cells.has_blank() == plain.any(cell => cell is :blank(..))
+      :ask_for_blank => expect store.has_blank() == plain.any(cell => cell is :blank(..))
     }
 
-    expect_same(cells, plain, 0, plain.size)
+    expect_same(store, plain, 0, plain.size)
   }
 }

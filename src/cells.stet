@@ -1,4 +1,6 @@
-// Single bytes, and plain lists of them.
+// Single bytes, and plain lists of them. Two words mean the same of whatever is made of bytes:
+// - It "carries" an origin if it has any byte of a pointer that came from that object.
+// - It "mentions" an object if a report on it could have to draw that object.
 import ./holds { HoldId }
 import ./pointers { ObjectId, max_object_size }
 
@@ -26,13 +28,12 @@ pub fn Cell.mentions(self) -> ObjectId? {
   }
 }
 
-// Whether any of these is a byte of a pointer that came from that object.
-pub spec fn has_piece(cells: [Cell], id: ObjectId) -> Bool {
+pub spec fn carries_origin(cells: [Cell], id: ObjectId) -> Bool {
   cells.any(cell => cell is :piece(_, _, origin, _) and origin == id)
 }
 
-pub fn origins_in(cells: [Cell]) -> List<ObjectId> {
-  claim every id: ObjectId { result.has(id) == has_piece(cells, id) }
+pub fn carried_origins(cells: [Cell]) -> List<ObjectId> {
+  claim every id: ObjectId { result.has(id) == carries_origin(cells, id) }
 
   var origins = List<ObjectId>()
   for cell in cells {

@@ -2,7 +2,7 @@
 import ./addresses { Address, Heap, Stack, address_text, first_address }
 import ./arithmetic { BadOperand, Operator, Unrelated }
 import ./calls { Call, CallStack, adds_call, drops_innermost, shows }
-import ./cells { Cell, has_piece, origins_in }
+import ./cells { Cell, carries_origin, carried_origins }
 import ./code { Format, Instruction, Op, Program, Routine, Site, Static }
 import ./faults { Fault, Need, Stop }
 import ./histories { Line }
@@ -17,10 +17,7 @@ import ./pointers { ObjectId, ObjectSize, Pointer, max_object_size }
 import ./reachability { is_root, leads_to, roots }
 import ./source { Span }
 import ./trail { Holder, Trail }
-import ./values {
-  Shape, Uninitialized, Value, are_alike, carries, cell_at, has_blank, has_origin, origin_of,
-  refers_to,
-}
+import ./values { Shape, Uninitialized, Value, are_alike, cell_at, has_blank, origin_of, refers_to }
 
 part machine_retrace
 part machine_specs
@@ -215,7 +212,7 @@ inline fn Machine.execute(edit self, program: Program, instruction: Instruction)
           and not has_blank(right) {
             made is :pointer(_, kept, kept_hold) and kept == origin and kept_hold == hold
           } else {
-            not has_origin(made)
+            not made.carries_any_origin()
           }
   }
 
@@ -228,7 +225,9 @@ inline fn Machine.execute(edit self, program: Program, instruction: Instruction)
   }
 
   claim if instruction.op is :drop_origin and (old @values).last() is some(given) {
-    @values.last() is some(made) and has_blank(made) == has_blank(given) and not has_origin(made)
+    @values.last() is some(made)
+      and has_blank(made) == has_blank(given)
+      and not made.carries_any_origin()
   }
 
   claim if instruction.op is :part_of(start, shape) and (old @values).last() is some(whole) {
@@ -337,7 +336,7 @@ inline fn Machine.pop_pointer(edit self) -> Pointer { pointer_in(@pop()) }
 inline fn Machine.load(edit self, from: Pointer, shape: Shape, line: Line) -> Value {
   claim if succeeds and from.origin is some(own) {
     every id: ObjectId {
-      if carries(result, id) { has_piece((old @memory).objects[own].cells.list(), id) }
+      if result.carries_origin(id) { carries_origin((old @memory).objects[own].cells.list(), id) }
     }
   }
 
@@ -354,8 +353,8 @@ inline fn Machine.push_loaded(edit self, shape: Shape, line: Line) {
 fn Machine.store(edit self, to: Pointer, value: Value, shape: Shape, line: Line) {
   claim if succeeds and to.origin is some(own) {
     every id: ObjectId {
-      if has_piece(@memory.objects[own].cells.list(), id) {
-        carries(value, id) or has_piece((old @memory).objects[own].cells.list(), id)
+      if carries_origin(@memory.objects[own].cells.list(), id) {
+        value.carries_origin(id) or carries_origin((old @memory).objects[own].cells.list(), id)
       }
     }
   }
@@ -511,7 +510,7 @@ fn Machine.reallocate(edit self, site: Int, item_size: ObjectSize, line: Line) {
   block = @memory.block_to_free(pointer)
   size = @pop_block_size(item_size)
   prove @values == (old @values)[..@values.size]
-  prove (old @values).any(value => carries(value, block))
+  prove (old @values).any(value => value.carries_origin(block))
   earlier = @memory.object(block)
   address = @heap.exchange(earlier.address, earlier.size, size) else fail Fault.out_of_memory
   @blocks_made += 1

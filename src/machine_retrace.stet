@@ -58,7 +58,7 @@ fn Machine.note_endings(self, first: Int, span: Span, edit trail: Trail) {
 fn Machine.note_ending(self, id: ObjectId, kept: Int, edit trail: Trail) {
   object = @memory.object(id)
   trail.note_all(
-    object.cells.origins(min(kept, object.size), object.size),
+    object.cells.carried_origins(min(kept, object.size), object.size),
     :holder_ended(Holder { kind: object.kind, site: object.site }),
   )
 }
@@ -80,7 +80,7 @@ fn Machine.note_pointers_going(self, program: Program, op: Op, edit trail: Trail
     else => {
       if op is :copy_bytes and operands is [to, from, count] and size_in(count) > 0 {
         @note_overwritten(to, 0, size_in(count), edit trail)
-        trail.spare(@origins_at(from, 0, size_in(count)) + to.origins())
+        trail.spare(@carried_origins_at(from, 0, size_in(count)) + to.carried_origins())
       }
 
       if op is :free and operands is [:pointer(_, block, _)] { @note_ending(block, 0, edit trail) }
@@ -106,7 +106,10 @@ fn Machine.note_store(
 ) {
   @note_overwritten(to, offset, size, edit trail)
   trail.note_unkept(value)
-  if not trail.going.is_empty() { trail.spare(origins_in(value.encode(shape)) + to.origins()) }
+  if not trail.going.is_empty() {
+    trail.spare(carried_origins(value.encode(shape)) + to.carried_origins())
+  }
+
   trail.note_unkept(to)
 }
 
@@ -114,16 +117,16 @@ fn Machine.note_overwritten(self, to: Value, offset: Int, size: Int, edit trail:
   :pointer(_, origin, _) = to else panic("a valid write has an origin")
   object = @memory.object(origin)
   trail.note_all(
-    @origins_at(to, offset, size),
+    @carried_origins_at(to, offset, size),
     :overwritten(Holder { kind: object.kind, site: object.site }),
   )
 }
 
-fn Machine.origins_at(self, pointer: Value, offset: Int, size: Int) -> List<ObjectId> {
+fn Machine.carried_origins_at(self, pointer: Value, offset: Int, size: Int) -> List<ObjectId> {
   :pointer(address, origin, _) = pointer else panic("a valid use has an origin")
   object = @memory.object(origin)
   start = address + offset - object.address
-  object.cells.origins(start, start + size)
+  object.cells.carried_origins(start, start + size)
 }
 
 fn size_in(count: Value) -> Int {

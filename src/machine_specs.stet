@@ -253,10 +253,10 @@ spec fn is_reachable(machine: Machine, block: ObjectId) -> Bool {
 spec fn is_cut_off(machine: Machine, lost: Set<ObjectId>) -> Bool {
   every id in lost {
     is_unfreed(machine.memory, id)
-      and (every value in machine.values { not carries(value, id) })
-      and (every value in machine.statics { not carries(value, id) })
+      and (every value in machine.values { not value.carries_origin(id) })
+      and (every value in machine.statics { not value.carries_origin(id) })
       and every holder, object in machine.memory.objects {
-        lost.has(holder) or object.ended is not none or not has_piece(object.cells.list(), id)
+        lost.has(holder) or object.ended is not none or not carries_origin(object.cells.list(), id)
       }
   }
 }

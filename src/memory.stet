@@ -5,7 +5,7 @@
 import ./addresses { Address }
 import ./calls { Calls }
 import ./cell_store { CellStore }
-import ./cells { Cell, any_blank, has_piece }
+import ./cells { Cell, any_blank, carries_origin }
 import ./histories { Action, Line, Touch, adds_use, record }
 import ./holds { ArrayField, HoldId, Holds, includes, keeps_holds, reach_of }
 import ./objects { Kind, Object, origin_for }
@@ -136,7 +136,7 @@ pub fn Memory.read(edit self, pointer: Pointer, size: Size, line: Line) -> Readi
   claim if succeeds { records(old self, self, pointer, size, line, :read) }
   claim if succeeds and pointer.origin is some(own) {
     every id: ObjectId {
-      if has_piece(result.cells, id) { has_piece((old @objects)[own].cells.list(), id) }
+      if carries_origin(result.cells, id) { carries_origin((old @objects)[own].cells.list(), id) }
     }
   }
 
@@ -193,9 +193,9 @@ pub fn Memory.copy_bytes(edit self, to: Pointer, from: Pointer, size: Size, line
   // It makes up no pointers.
   claim if succeeds and to.origin is some(target) and from.origin is some(source) {
     every id: ObjectId {
-      if has_piece(@objects[target].cells.list(), id) {
-        has_piece((old @objects)[target].cells.list(), id)
-          or has_piece((old @objects)[source].cells.list(), id)
+      if carries_origin(@objects[target].cells.list(), id) {
+        carries_origin((old @objects)[target].cells.list(), id)
+          or carries_origin((old @objects)[source].cells.list(), id)
       }
     }
   }
@@ -306,8 +306,8 @@ pub fn Memory.reallocate(
 
   // It makes up no pointers.
   claim succeeds and every id: ObjectId {
-    if has_piece(@objects[result].cells.list(), id) {
-      has_piece((old @objects)[block].cells.list(), id)
+    if carries_origin(@objects[result].cells.list(), id) {
+      carries_origin((old @objects)[block].cells.list(), id)
     }
   }
 

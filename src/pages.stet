@@ -1,7 +1,7 @@
 // The bytes of a large object. Only the pages that have been written to are stored, so the rest
 // cost nothing.
 import ./cells {
-  Cell, adds_blanks, any_blank, blanks, has_piece, mentions_in, origins_in, overwrites,
+  Cell, adds_blanks, any_blank, blanks, carries_origin, mentions_in, carried_origins, overwrites,
 }
 import ./pointers { ObjectId, ObjectSize }
 
@@ -239,20 +239,20 @@ fn Pages.stored_in(self, start: Int, end: Int) -> List<Int> {
   candidates.into_filtered(number => first <= number < first + count and @stored.has(number))
 }
 
-pub fn Pages.origins(self, start: Int, end: Int) -> List<ObjectId> {
+pub fn Pages.carried_origins(self, start: Int, end: Int) -> List<ObjectId> {
   require 0 <= start <= end <= @size
 
-  claim every id: ObjectId { result.has(id) == has_piece(@list()[start..end], id) }
+  claim every id: ObjectId { result.has(id) == carries_origin(@list()[start..end], id) }
 
   numbers = @stored_in(start, end)
   var found = List<ObjectId>()
   for done, number in numbers {
-    invariant every id in found { has_piece(@list()[start..end], id) }
+    invariant every id in found { carries_origin(@list()[start..end], id) }
     invariant every at in start..end {
       if numbers[..done].has(at / page_size) and @cell(at) is :piece(_, _, id, _) { found.has(id) }
     }
 
-    found.append(origins_in(@part_of_page(number, start, end)))
+    found.append(carried_origins(@part_of_page(number, start, end)))
   }
 
   found
@@ -263,11 +263,11 @@ fn Pages.part_of_page(self, number: Int, start: Int, end: Int) -> [Cell] {
   require 0 <= start <= end <= @size
 
   claim every at in start..end {
-    if at / page_size == number and @cell(at) is :piece(_, _, id, _) { has_piece(result, id) }
+    if at / page_size == number and @cell(at) is :piece(_, _, id, _) { carries_origin(result, id) }
   }
 
   claim every id: ObjectId {
-    if has_piece(result, id) { has_piece(@list()[start..end], id) }
+    if carries_origin(result, id) { carries_origin(@list()[start..end], id) }
   }
 
   first = number * page_size

@@ -1,8 +1,8 @@
 // Follows the pointers in memory, to find which unfreed blocks they lead to. Only origin counts.
-import ./cells { has_piece }
+import ./cells { carries_origin }
 import ./memory { Memory, is_live, is_unfreed }
 import ./pointers { ObjectId }
-import ./values { Value, carries }
+import ./values { Value }
 
 part reachability_specs
 
@@ -78,8 +78,8 @@ fn spread(memory: Memory, start: ObjectId, position: Int, edit found: Map<Object
 fn blocks_in(memory: Memory, holder: ObjectId) -> List<ObjectId> {
   claim every id: ObjectId { result.has(id) == points_to(memory, holder, id) }
 
-  cells = memory.object(holder).cells
-  cells.origins(0, cells.size()).filter(id => memory.object(id).is_unfreed())
+  store = memory.object(holder).cells
+  store.carried_origins(0, store.size()).filter(id => memory.object(id).is_unfreed())
 }
 
 // What a program can get at directly: its live variables and globals, oldest first, and then the
@@ -88,6 +88,6 @@ pub fn roots(memory: Memory, waiting: [Value]) -> List<ObjectId> {
   claim every id: ObjectId { result.has(id) == is_root(memory, waiting, id) }
 
   variables = memory.objects.keys().filter(id => memory.object(id).is_live_variable())
-  pointed_to = waiting.flat_map(value => value.origins())
+  pointed_to = waiting.flat_map(value => value.carried_origins())
   variables + pointed_to.filter(id => memory.object(id).is_unfreed())
 }

@@ -4,7 +4,7 @@ part of reachability
 pub spec fn points_to(memory: Memory, holder: ObjectId, block: ObjectId) -> Bool {
   is_unfreed(memory, block)
     and memory.objects.get(holder) is some(object)
-    and has_piece(object.cells.list(), block)
+    and carries_origin(object.cells.list(), block)
 }
 
 spec fn leads_within(memory: Memory, from: ObjectId, to: ObjectId, hops: Int) -> Bool {
@@ -27,7 +27,7 @@ pub spec fn leads_to(memory: Memory, from: ObjectId, to: ObjectId) -> Bool {
 
 pub spec fn is_root(memory: Memory, waiting: [Value], id: ObjectId) -> Bool {
   (is_live(memory, id) and memory.objects[id].kind is :local | :global)
-    or (is_unfreed(memory, id) and waiting.any(value => carries(value, id)))
+    or (is_unfreed(memory, id) and waiting.any(value => value.carries_origin(id)))
 }
 
 // Whether all that a found object points to was found too, from the same start or an earlier one.

@@ -1,6 +1,6 @@
 // Remembers, for some chosen blocks, the latest step in which a pointer to each one went.
 import ./calls { CallStack, Calls }
-import ./cells { origins_in }
+import ./cells { carried_origins }
 import ./histories { Line }
 import ./objects { Kind }
 import ./pointers { ObjectId }
@@ -57,7 +57,7 @@ pub fn Trail.note_unkept(edit self, value: Value) {
   match value {
     :number(_) => {}
     :pointer(_, origin, _) => @note(origin, :not_kept)
-    :mixed(cells, _) => @note_all(origins_in(cells), :not_kept)
+    :mixed(cells, _) => @note_all(carried_origins(cells), :not_kept)
   }
 }
 

@@ -1,6 +1,6 @@
 // The values that a program computes with. A value keeps all that memory knew about its bytes, so
 // moving bytes through a variable, an argument or a result loses nothing.
-import ./cells { Cell, has_piece, origins_in }
+import ./cells { Cell, carries_origin, carried_origins }
 import ./holds { HoldId, Holds, reach_of }
 import ./pointers { ObjectId, ObjectSize, Pointer, Region }
 
@@ -31,11 +31,6 @@ pub data Uninitialized { source: Region, read_from: Region? }
 
 pub spec fn has_blank(value: Value) -> Bool {
   value is :mixed(cells, _) and cells.any(cell => cell is :blank(..))
-}
-
-// Whether the value is a pointer with an origin, or has any byte of one.
-pub spec fn has_origin(value: Value) -> Bool {
-  value is :pointer(..) or (value is :mixed(cells, _) and cells.any(cell => cell is :piece(..)))
 }
 
 // The object that a value can reach, if it's used as a pointer.
@@ -128,7 +123,7 @@ spec fn are_pieces_of(cells: [Cell], id: ObjectId, hold: HoldId?, holds: Holds) 
 
 // The origin and the hold, if these are eight pieces, in order, of pointers that may all reach the
 // same bytes.
-inline fn origin_in(cells: [Cell], holds: Holds) -> (ObjectId, HoldId?)? {
+inline fn whole_pointer_in(cells: [Cell], holds: Holds) -> (ObjectId, HoldId?)? {
   claim if result is some((id, held)) { are_pieces_of(cells, id, held, holds) }
   claim if cells[0] is :piece(_, _, id, held) and are_pieces_of(cells, id, held, holds) {
     result == (id, held)
@@ -157,8 +152,8 @@ pub fn decode(take cells: List<Cell>, shape: Shape, read_from: Region?, holds: H
   claim never panics except [Set.key_at]  // That looks up a hold by its id.
   claim if result is :mixed(kept, _) { kept.size >= shape.size() }
   claim has_blank(result) == (old cells).any(cell => cell is :blank(..))
-  claim has_origin(result) == (old cells).any(cell => cell is :piece(..))
-  claim every id: ObjectId { carries(result, id) == has_piece(old cells, id) }
+  claim result.carries_any_origin() == (old cells).any(cell => cell is :piece(..))
+  claim every id: ObjectId { result.carries_origin(id) == carries_origin(old cells, id) }
   claim every at, cell in old cells { are_alike(cell_at(result, at), cell, holds) }
   claim if shape is :pointer and (old cells)[0] is :piece(_, _, id, held) {
     (result is :pointer(..)) == are_pieces_of(old cells, id, held, holds)
@@ -166,7 +161,7 @@ pub fn decode(take cells: List<Cell>, shape: Shape, read_from: Region?, holds: H
 
   if shape is :aggregate(_) { return :mixed(cells, read_from) }
   cells.grow_to(8, padding(shape, cells[cells.size - 1]))
-  if origin_in(cells, holds) is some((origin, hold)) {
+  if whole_pointer_in(cells, holds) is some((origin, hold)) {
     return :pointer(number_in(cells), origin, hold)
   }
 
@@ -209,7 +204,7 @@ pub fn Value.part(self, start: Int, shape: Shape, holds: Holds) -> Value {
   }
 
   claim every id: ObjectId {
-    if carries(result, id) { carries(self, id) }
+    if result.carries_origin(id) { @carries_origin(id) }
   }
 
   :mixed(cells, read_from) = self else return decode(@encode(shape), shape, none, holds)
@@ -238,17 +233,21 @@ pub fn Value.add_mentions(self, edit objects: Set<ObjectId>) {
 }
 
 // Whether the value has any byte of a pointer that came from that object.
-pub spec fn carries(value: Value, id: ObjectId) -> Bool {
-  origin_of(value) == id or (value is :mixed(cells, _) and has_piece(cells, id))
+pub spec fn Value.carries_origin(self, id: ObjectId) -> Bool {
+  origin_of(self) == id or (self is :mixed(cells, _) and carries_origin(cells, id))
 }
 
-pub fn Value.origins(self) -> List<ObjectId> {
-  claim every id: ObjectId { result.has(id) == carries(self, id) }
+pub spec fn Value.carries_any_origin(self) -> Bool {
+  self is :pointer(..) or (self is :mixed(cells, _) and cells.any(cell => cell is :piece(..)))
+}
+
+pub fn Value.carried_origins(self) -> List<ObjectId> {
+  claim every id: ObjectId { result.has(id) == @carries_origin(id) }
 
   match self {
     :number(_) => []
     :pointer(_, origin, _) => [origin]
-    :mixed(cells, _) => origins_in(cells)
+    :mixed(cells, _) => carried_origins(cells)
   }
 }
 
@@ -299,7 +298,7 @@ pub fn Value.known_pointer(self) -> Pointer {
 
 // The result of computing with an uninitialized value: a word that's uninitialized all through.
 pub fn Uninitialized.spread(self) -> Value {
-  claim has_blank(result) and not has_origin(result)
+  claim has_blank(result) and not result.carries_any_origin()
 
   :mixed(List.filled(8, Cell.blank(@source.object, u32(@source.start))), @read_from)
 }
@@ -307,7 +306,7 @@ pub fn Uninitialized.spread(self) -> Value {
 // The same bits with no origin, as a cast between a pointer and a number gives.
 pub fn Value.without_origin(self, holds: Holds) -> Value {
   claim has_blank(result) == has_blank(self)
-  claim not has_origin(result)
+  claim not result.carries_any_origin()
   claim every at in 0..8 { cell_at(result, at)?.byte() == cell_at(self, at)?.byte() }
 
   match self {
