@@ -1,6 +1,6 @@
 // The binary operators, on 64-bit numbers that wrap around.
 import ./pointers { Pointer }
-import ./values { Value, has_blank, origin_of }
+import ./values { Value, origin_of }
 
 pub table Operator | symbol: Str | precedence: Int {
   equal            | "=="        | 3
@@ -59,12 +59,15 @@ pub fn Operator.apply(self, left: Int, right: Int) -> Int {
 
 pub fn combine(operator: Operator, left: Value, right: Value) -> Value {
   // Arithmetic can't make an uninitialized value look initialized, and never gives an origin.
-  claim if succeeds { has_blank(result) == (has_blank(left) or has_blank(right)) }
+  claim if succeeds {
+    result.has_blank() == (left.has_blank() or right.has_blank())
+  }
+
   claim if succeeds { not result.carries_any_origin() }
 
   // Only a divisor or a shift can stop the run, and one that's uninitialized always does.
   claim if operator is :divide | :remainder | :shift_left | :shift_right {
-    if has_blank(right) { fails }
+    if right.has_blank() { fails }
   } else {
     succeeds
   }
@@ -80,20 +83,20 @@ pub fn combine(operator: Operator, left: Value, right: Value) -> Value {
 
 // Moves a pointer by `count` steps of `stride` bytes. It may go anywhere, until it's used.
 pub fn advance(pointer: Value, count: Value, stride: Int) -> Value {
-  claim has_blank(result) == (has_blank(pointer) or has_blank(count))
+  claim result.has_blank() == (pointer.has_blank() or count.has_blank())
 
   // Wherever it goes, it keeps its origin and its hold, and it gets neither from the count.
-  claim if not has_blank(count) and pointer is :pointer(_, origin, hold) {
+  claim if not count.has_blank() and pointer is :pointer(_, origin, hold) {
     result is :pointer(_, kept, kept_hold) and kept == origin and kept_hold == hold
   }
 
-  claim if not has_blank(count)
+  claim if not count.has_blank()
       and pointer is :pointer(from, _, _)
       and result is :pointer(to, _, _) {
     to == from +% count.known() *% stride
   }
 
-  claim if has_blank(count) or pointer is not :pointer(..) { not result.carries_any_origin() }
+  claim if count.has_blank() or pointer is not :pointer(..) { not result.carries_any_origin() }
 
   address = (pointer.known() +% count.known() *% stride) catch blank { return blank.spread() }
   match pointer {
@@ -108,7 +111,7 @@ pub data Unrelated { left: Pointer, right: Pointer }
 
 pub fn check_related(left: Value, right: Value) {
   claim fails
-    == (not has_blank(left) and not has_blank(right) and origin_of(left) != origin_of(right))
+    == (not left.has_blank() and not right.has_blank() and origin_of(left) != origin_of(right))
 
   // If either is uninitialized, then so is the answer, and that's caught where it's used.
   pair = (Unrelated { left: left.known_pointer(), right: right.known_pointer() }) catch _ { return }

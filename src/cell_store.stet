@@ -1,6 +1,7 @@
 // Keeps the bytes of one object, in a plain list or in pages. No other module needs to know which.
 import ./cells {
-  Cell, adds_blanks, any_blank, blanks, carries_origin, mentions_in, carried_origins, overwrites,
+  Cell, adds_blanks, blanks, carried_origins, carries_origin, has_blank, mentioned_objects,
+  overwrites,
 }
 import ./pages { Pages, page_size }
 import ./pointers { ObjectId, ObjectSize }
@@ -86,7 +87,7 @@ pub fn CellStore.has_blank(edit self) -> Bool {
   claim @list() == (old self).list() and result == @list().any(cell => cell is :blank(..))
 
   match edit self {
-    :flat(cells) => any_blank(cells)
+    :flat(cells) => has_blank(cells)
     :paged(paged) => paged.has_blank()
   }
 }
@@ -103,14 +104,14 @@ pub fn CellStore.carried_origins(self, start: Int, end: Int) -> List<ObjectId> {
 }
 
 // The objects that a report on any of its bytes could have to draw.
-pub fn CellStore.mentions(self) -> List<ObjectId> {
+pub fn CellStore.mentioned_objects(self) -> List<ObjectId> {
   claim every cell in @list() {
-    if cell.mentions() is some(id) { result.has(id) }
+    if cell.mentioned_object() is some(id) { result.has(id) }
   }
 
   match self {
-    :flat(cells) => mentions_in(cells)
-    :paged(paged) => paged.mentions()
+    :flat(cells) => mentioned_objects(cells)
+    :paged(paged) => paged.mentioned_objects()
   }
 }
 
@@ -123,7 +124,7 @@ pub fn CellStore.size(self) -> Size {
   }
 }
 
-// About how much work `mentions` is.
+// About how much work `mentioned_objects` is.
 pub fn CellStore.weight(self) -> Int {
   match self {
     :flat(cells) => cells.size

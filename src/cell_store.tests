@@ -25,7 +25,7 @@ type Step = write(Spot, Spot, Filling) | look(Spot, Spot) | resize(Spot) | ask_f
 fn expect_same(store: CellStore, plain: [Cell], start: Int, end: Int) {
   expect store.size() == plain.size and store.read(start, end) == plain[start..end]
   expect Set.of(store.carried_origins(start, end)) == Set.of(carried_origins(plain[start..end]))
-  expect Set.of(mentions_in(plain)).difference(Set.of(store.mentions())).is_empty()
+  expect Set.of(mentioned_objects(plain)).difference(Set.of(store.mentioned_objects())).is_empty()
 }
 
 test "an object's bytes behave as a plain list" (size: Spot, steps: List<Step>) {

@@ -18,7 +18,7 @@ pub fn Cell.byte(self) -> u8? {
 }
 
 // The object that a report on this byte would have to draw.
-pub fn Cell.mentions(self) -> ObjectId? {
+pub fn Cell.mentioned_object(self) -> ObjectId? {
   claim if self is :blank(source, _) { result == source }
   claim if self is :piece(_, _, origin, _) { result == origin }
 
@@ -43,22 +43,22 @@ pub fn carried_origins(cells: [Cell]) -> List<ObjectId> {
   origins
 }
 
-pub fn mentions_in(cells: [Cell]) -> List<ObjectId> {
+pub fn mentioned_objects(cells: [Cell]) -> List<ObjectId> {
   claim every cell in cells {
-    if cell.mentions() is some(id) { result.has(id) }
+    if cell.mentioned_object() is some(id) { result.has(id) }
   }
 
-  var mentions = List<ObjectId>(), latest: ObjectId? = none
+  var objects = List<ObjectId>(), latest: ObjectId? = none
   for cell in cells {
-    invariant latest == mentions.last()
+    invariant latest == objects.last()
 
-    if cell.mentions() is some(id) and latest != id {
-      mentions.push(id)
+    if cell.mentioned_object() is some(id) and latest != id {
+      objects.push(id)
       latest = id
     }
   }
 
-  mentions
+  objects
 }
 
 pub fn blanks(source: ObjectId, start: Int, end: Int) -> List<Cell> {
@@ -67,7 +67,7 @@ pub fn blanks(source: ObjectId, start: Int, end: Int) -> List<Cell> {
   List.filled_by(end - start, at => Cell.blank(source, u32(start + at)))
 }
 
-pub fn any_blank(cells: [Cell]) -> Bool { cells.any(cell => cell is :blank(..)) }
+pub fn has_blank(cells: [Cell]) -> Bool { cells.any(cell => cell is :blank(..)) }
 
 pub spec fn overwrites(before: [Cell], after: [Cell], start: Int, given: [Cell]) -> Bool {
   after.size == before.size

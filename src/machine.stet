@@ -2,7 +2,7 @@
 import ./addresses { Address, Heap, Stack, address_text, first_address }
 import ./arithmetic { BadOperand, Operator, Unrelated }
 import ./calls { Call, CallStack, adds_call, drops_innermost, shows }
-import ./cells { Cell, carries_origin, carried_origins }
+import ./cells { Cell, carried_origins, carries_origin }
 import ./code { Format, Instruction, Op, Program, Routine, Site, Static }
 import ./faults { Fault, Need, Stop }
 import ./histories { Line }
@@ -17,7 +17,7 @@ import ./pointers { ObjectId, ObjectSize, Pointer, max_object_size }
 import ./reachability { is_root, leads_to, roots }
 import ./source { Span }
 import ./trail { Holder, Trail }
-import ./values { Shape, Uninitialized, Value, are_alike, cell_at, has_blank, origin_of, refers_to }
+import ./values { Shape, Uninitialized, Value, are_alike, cell_at, origin_of }
 
 part machine_retrace
 part machine_specs
@@ -132,12 +132,12 @@ fn Machine.create_static(edit self, made: Static, site: Site) {
 inline fn Machine.execute(edit self, program: Program, instruction: Instruction) {
   // Every `if`, loop condition, `&&` and `||` is compiled to this instruction.
   claim if instruction.op is :jump_unless(_) and (old @values).last() is some(condition) {
-    fails == has_blank(condition)
+    fails == condition.has_blank()
   }
 
   claim if instruction.op is :jump_unless(target)
       and (old @values).last() is some(condition)
-      and not has_blank(condition) {
+      and not condition.has_blank() {
     @next == if condition.known() == 0 { target } else { old @next }
   }
 
@@ -176,7 +176,7 @@ inline fn Machine.execute(edit self, program: Program, instruction: Instruction)
   }
 
   claim if succeeds and instruction.op is :reallocate(site) and old @values is [.., count] {
-    not has_blank(count) and gives_block(old self, self, count.known() * program.sites[site].size)
+    not count.has_blank() and gives_block(old self, self, count.known() * program.sites[site].size)
   }
 
   claim if instruction.op is :reallocate(_) {
@@ -206,10 +206,10 @@ inline fn Machine.execute(edit self, program: Program, instruction: Instruction)
       and instruction.op is :binary(_) | :advance(_)
       and old @values is [.., left, right] {
     @values.last() is some(made)
-      and has_blank(made) == (has_blank(left) or has_blank(right))
+      and made.has_blank() == (left.has_blank() or right.has_blank())
       and if instruction.op is :advance(_)
           and left is :pointer(_, origin, hold)
-          and not has_blank(right) {
+          and not right.has_blank() {
             made is :pointer(_, kept, kept_hold) and kept == origin and kept_hold == hold
           } else {
             not made.carries_any_origin()
@@ -226,7 +226,7 @@ inline fn Machine.execute(edit self, program: Program, instruction: Instruction)
 
   claim if instruction.op is :drop_origin and (old @values).last() is some(given) {
     @values.last() is some(made)
-      and has_blank(made) == has_blank(given)
+      and made.has_blank() == given.has_blank()
       and not made.carries_any_origin()
   }
 
@@ -237,11 +237,12 @@ inline fn Machine.execute(edit self, program: Program, instruction: Instruction)
   }
 
   claim if instruction.op is :check_related and old @values is [.., left, right] {
-    fails == (not has_blank(left) and not has_blank(right) and origin_of(left) != origin_of(right))
+    fails
+      == (not left.has_blank() and not right.has_blank() and origin_of(left) != origin_of(right))
   }
 
   claim if succeeds and instruction.op is :print(formats, _) {
-    every value in (old @values).last_items(formats.size) { not has_blank(value) }
+    every value in (old @values).last_items(formats.size) { not value.has_blank() }
   }
 
   // Whatever the instruction, an object's bytes change only through a pointer that came from it.
@@ -378,10 +379,10 @@ fn Machine.forget_if_due(edit self) {
   var wanted = Set<ObjectId>(), cells_scanned = @values.size
   for at, value in @values {
     invariant every id: ObjectId {
-      if @values[..at].any(each => refers_to(each, id)) { wanted.has(id) }
+      if @values[..at].any(each => each.mentions(id)) { wanted.has(id) }
     }
 
-    value.add_mentions(edit wanted)
+    value.add_mentioned_objects(edit wanted)
   }
 
   @memory.forget_unused(wanted)
@@ -461,7 +462,7 @@ fn Machine.pop_count(edit self) -> Size {
 
 fn Machine.pop_block_size(edit self, item_size: ObjectSize) -> ObjectSize {
   claim if succeeds and old @values is [.., given] {
-    not has_blank(given) and result == given.known() * item_size
+    not given.has_blank() and result == given.known() * item_size
   }
 
   count = @pop_count()
@@ -499,7 +500,7 @@ fn Machine.reallocate(edit self, site: Int, item_size: ObjectSize, line: Line) {
   claim if succeeds { reallocates(old self, self, line) }
   claim if fails { changes_no_object(old @memory, @memory) }
   claim if succeeds and old @values is [.., count] {
-    not has_blank(count) and gives_block(old self, self, count.known() * item_size)
+    not count.has_blank() and gives_block(old self, self, count.known() * item_size)
   }
 
   @forget_if_due()
@@ -582,7 +583,7 @@ fn Machine.print(edit self, formats: [Format], ends_line: Bool, line: Line) {
   claim has_same_lives(old @memory, @memory)
   claim keeps_lost(old self, self)
   claim if succeeds {
-    every value in (old @values).last_items(formats.size) { not has_blank(value) }
+    every value in (old @values).last_items(formats.size) { not value.has_blank() }
   }
 
   arguments = @values.split_off(@values.size - formats.size)

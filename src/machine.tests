@@ -255,7 +255,7 @@ fn with_churn(body: Str) -> Text {
   "fn main() \{ {body} }\n{helpers}"
 }
 
-test "ended objects are forgotten, unless memory or a pending value still refers to them" {
+test "ended objects are forgotten, unless memory or a pending value still mentions them" {
   (body, kept) = each(
     ("churn();", 0),
     ("var p = dangling(); churn(); write(*p);", 1),

@@ -89,9 +89,9 @@ spec fn keeps_bytes(before: Memory, after: Memory, written: ObjectId?) -> Bool {
 // Whether a later report could have to draw this object.
 spec fn is_needed(machine: Machine, id: ObjectId) -> Bool {
   is_live(machine.memory, id)
-    or machine.values.any(value => refers_to(value, id))
+    or machine.values.any(value => value.mentions(id))
     or any _, holder in machine.memory.objects {
-      holder.ended is none and holder.cells.list().any(cell => cell.mentions() == id)
+      holder.ended is none and holder.cells.list().any(cell => cell.mentioned_object() == id)
     }
 }
 
@@ -149,7 +149,7 @@ spec fn frees(before: Machine, after: Machine, succeeded: Bool, line: Line) -> B
           and shows(after.memory.objects[id].ended_in, before.calls)
       }
   } else {
-    succeeded == (not has_blank(given) and every at in 0..8 { cell_at(given, at)?.byte() == 0 })
+    succeeded == (not given.has_blank() and every at in 0..8 { cell_at(given, at)?.byte() == 0 })
       and identical(after.memory, before.memory)
   }
 }

@@ -5,7 +5,7 @@
 import ./addresses { Address }
 import ./calls { Calls }
 import ./cell_store { CellStore }
-import ./cells { Cell, any_blank, carries_origin }
+import ./cells { Cell, carries_origin, has_blank }
 import ./histories { Action, Line, Touch, adds_use, record }
 import ./holds { ArrayField, HoldId, Holds, includes, keeps_holds, reach_of }
 import ./objects { Kind, Object, origin_for }
@@ -40,7 +40,7 @@ pub type Memory {
 pub fn Memory.new() -> Memory { Memory {} }
 
 pub fn Memory.object(self, id: ObjectId) -> read Object {
-  @objects.get(id) else panic("an object is kept for as long as anything refers to it")
+  @objects.get(id) else panic("an object is kept for as long as anything mentions it")
 }
 
 // Makes an object whose bytes are all uninitialized.
@@ -173,7 +173,7 @@ pub fn Memory.write(edit self, pointer: Pointer, cells: [Cell], line: Line) {
   object.check(:write, pointer, cells.size, @holds)
 
   start = pointer.address - object.address
-  action: Action = if any_blank(cells) { :wrote_blank } else { :wrote }
+  action: Action = if has_blank(cells) { :wrote_blank } else { :wrote }
   record(edit object.touches, line, action, start, start + cells.size)
   object.cells.write(start, cells)
 }
@@ -313,25 +313,25 @@ pub fn Memory.reallocate(
 
   // The bytes are handed over and not copied, so a small change to a large block is quick.
   edit earlier = @objects.get(block) else panic("a live object is kept")
-  var cells = replace(edit earlier.cells, CellStore.empty()), touches = List<Touch>()
+  var store = replace(edit earlier.cells, CellStore.empty()), touches = List<Touch>()
   kept = min(earlier.size, size)
-  cells.truncate(kept)
+  store.truncate(kept)
   if kept > 0 {
     record(edit earlier.touches, line, :read, 0, kept)
-    record(edit touches, line, if cells.has_blank() { :wrote_blank } else { :wrote }, 0, kept)
+    record(edit touches, line, if store.has_blank() { :wrote_blank } else { :wrote }, 0, kept)
   }
 
   @end(block, line, under_way)
 
   id = ObjectId(@next_id)
-  cells.grow(id, size)
+  store.grow(id, size)
   @next_id += 1
   @objects[id] = Object {
     kind: :block(number),
     site,
     address,
     size,
-    cells,
+    cells: store,
     created: line,
     touches,
     created_in: under_way,
@@ -355,9 +355,9 @@ pub fn Memory.end(edit self, id: ObjectId, line: Line, take ended_in: Calls = []
   object.cells = CellStore.empty()
 }
 
-// Drops the histories of the ended objects that nothing refers to any more, so that a long run
-// doesn't keep one for every variable it ever had. `wanted` has those that are referred to from
-// outside memory.
+// Drops the histories of the ended objects that nothing mentions any more, so that a long run
+// doesn't keep one for every variable it ever had. `wanted` has those that are mentioned outside
+// memory.
 pub fn Memory.forget_unused(edit self, take wanted: Set<ObjectId>) {
   claim every id: ObjectId {
     if is_live(old self, id) or (old wanted).has(id) {
@@ -368,7 +368,7 @@ pub fn Memory.forget_unused(edit self, take wanted: Set<ObjectId>) {
   // A pointer or an uninitialized byte that's still in memory keeps the object that it came from.
   claim every _, object in old @objects {
     every cell in object.cells.list() {
-      if object.ended is none and cell.mentions() is some(id) {
+      if object.ended is none and cell.mentioned_object() is some(id) {
         identical(@objects.get(id), (old @objects).get(id))
       }
     }
@@ -376,7 +376,7 @@ pub fn Memory.forget_unused(edit self, take wanted: Set<ObjectId>) {
 
   claim every id, object in @objects { identical((old @objects).get(id), object) }
 
-  for _, object in @objects { wanted.extend(object.cells.mentions()) }
+  for _, object in @objects { wanted.extend(object.cells.mentioned_objects()) }
   @objects.retain((id, object) => object.ended is none or wanted.has(id))
 }
 

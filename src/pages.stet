@@ -1,7 +1,8 @@
 // The bytes of a large object. Only the pages that have been written to are stored, so the rest
 // cost nothing.
 import ./cells {
-  Cell, adds_blanks, any_blank, blanks, carries_origin, mentions_in, carried_origins, overwrites,
+  Cell, adds_blanks, blanks, carried_origins, carries_origin, has_blank, mentioned_objects,
+  overwrites,
 }
 import ./pointers { ObjectId, ObjectSize }
 
@@ -29,7 +30,7 @@ pub type Pages {
   claim @size == 0 or @additions.first()?.start == 0
   claim are_in_order(@additions) and every each in @additions { 0 <= each.start <= @size }
   claim every number in 0..@checked {
-    @suspects.has(number) or not has_blank_in(@stored, @size, number)
+    @suspects.has(number) or not page_has_blank(@stored, @size, number)
   }
 
 pub fn Pages.new(source: ObjectId, size: ObjectSize) -> Pages {
@@ -133,7 +134,7 @@ fn Pages.write_in_page(edit self, start: Int, given: [Cell]) {
     @stored[number] = page
   }
 
-  if number < @checked and any_blank(given) { @suspects.add(number) }
+  if number < @checked and has_blank(given) { @suspects.add(number) }
 }
 
 pub fn Pages.truncate(edit self, size: ObjectSize) {
@@ -191,24 +192,24 @@ pub fn Pages.has_blank(edit self) -> Bool {
   while not @suspects.is_empty() {
     number = @suspects.key_at(0)
     proof a_blank_in_a_page_is_listed(self, number)
-    if has_blank_in(@stored, @size, number) { return true }
+    if page_has_blank(@stored, @size, number) { return true }
     @suspects.swap_remove(number)
   }
 
   while @checked * page_size < @size {
     proof a_blank_in_a_page_is_listed(self, @checked)
-    if has_blank_in(@stored, @size, @checked) { return true }
+    if page_has_blank(@stored, @size, @checked) { return true }
     @checked += 1
   }
 
-  prove every at in 0..@size { not has_blank_in(@stored, @size, at / page_size) }
+  prove every at in 0..@size { not page_has_blank(@stored, @size, at / page_size) }
   prove every at in 0..@size { @cell(at) is not :blank(..) }
   false
 }
 
-fn has_blank_in(stored: Map<Int, List<Cell>>, size: ObjectSize, number: Int) -> Bool {
+fn page_has_blank(stored: Map<Int, List<Cell>>, size: ObjectSize, number: Int) -> Bool {
   if stored.get(number) is some(page) {
-    any_blank(page)
+    has_blank(page)
   } else {
     0 <= number < size.ceil_div(page_size)
   }
@@ -277,13 +278,13 @@ fn Pages.part_of_page(self, number: Int, start: Int, end: Int) -> [Cell] {
   part
 }
 
-pub fn Pages.mentions(self) -> List<ObjectId> {
+pub fn Pages.mentioned_objects(self) -> List<ObjectId> {
   claim every cell in @list() {
-    if cell.mentions() is some(id) { result.has(id) }
+    if cell.mentioned_object() is some(id) { result.has(id) }
   }
 
   @additions.map(each => each.source)
-    + @stored.keys().flat_map(number => mentions_in(@stored[number]))
+    + @stored.keys().flat_map(number => mentioned_objects(@stored[number]))
 }
 
 pub fn Pages.weight(self) -> Int { @additions.size + @stored.size * page_size }

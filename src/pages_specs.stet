@@ -42,7 +42,7 @@ proof fn an_addition_lasts_until_the_next(additions: [Addition], index: Int) {
 }
 
 proof fn a_blank_in_a_page_is_listed(paged: Pages, number: Int) {
-  claim if has_blank_in(paged.stored, paged.size, number) {
+  claim if page_has_blank(paged.stored, paged.size, number) {
     paged.list().any(cell => cell is :blank(..))
   }
 

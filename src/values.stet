@@ -1,6 +1,6 @@
 // The values that a program computes with. A value keeps all that memory knew about its bytes, so
 // moving bytes through a variable, an argument or a result loses nothing.
-import ./cells { Cell, carries_origin, carried_origins }
+import ./cells { Cell, carried_origins, carries_origin }
 import ./holds { HoldId, Holds, reach_of }
 import ./pointers { ObjectId, ObjectSize, Pointer, Region }
 
@@ -29,8 +29,8 @@ pub fn Value.size(self) -> Size {
 // An uninitialized byte: where it was created, and where the value that holds it was last read.
 pub data Uninitialized { source: Region, read_from: Region? }
 
-pub spec fn has_blank(value: Value) -> Bool {
-  value is :mixed(cells, _) and cells.any(cell => cell is :blank(..))
+pub spec fn Value.has_blank(self) -> Bool {
+  self is :mixed(cells, _) and cells.any(cell => cell is :blank(..))
 }
 
 // The object that a value can reach, if it's used as a pointer.
@@ -58,11 +58,12 @@ pub spec fn are_alike(one: Cell?, other: Cell?, holds: Holds) -> Bool {
 }
 
 // Whether a report on this value could have to draw that object.
-pub spec fn refers_to(value: Value, id: ObjectId) -> Bool {
-  match value {
+pub spec fn Value.mentions(self, id: ObjectId) -> Bool {
+  match self {
     :number(_) => false
     :pointer(_, origin, _) => origin == id
-    :mixed(cells, read_from) => read_from?.object == id or cells.any(cell => cell.mentions() == id)
+    :mixed(cells, read_from) =>
+      read_from?.object == id or cells.any(cell => cell.mentioned_object() == id)
   }
 }
 
@@ -151,7 +152,7 @@ pub fn decode(take cells: List<Cell>, shape: Shape, read_from: Region?, holds: H
 
   claim never panics except [Set.key_at]  // That looks up a hold by its id.
   claim if result is :mixed(kept, _) { kept.size >= shape.size() }
-  claim has_blank(result) == (old cells).any(cell => cell is :blank(..))
+  claim result.has_blank() == (old cells).any(cell => cell is :blank(..))
   claim result.carries_any_origin() == (old cells).any(cell => cell is :piece(..))
   claim every id: ObjectId { result.carries_origin(id) == carries_origin(old cells, id) }
   claim every at, cell in old cells { are_alike(cell_at(result, at), cell, holds) }
@@ -197,10 +198,10 @@ pub fn Value.part(self, start: Int, shape: Shape, holds: Holds) -> Value {
   }
 
   // The bytes that are left out don't affect it.
-  claim has_blank(result)
+  claim result.has_blank()
     == any at in 0..shape.size() { cell_at(self, start + at) is some(:blank(..)) }
   claim every id: ObjectId {
-    if refers_to(result, id) { refers_to(self, id) }
+    if result.mentions(id) { @mentions(id) }
   }
 
   claim every id: ObjectId {
@@ -217,16 +218,14 @@ pub fn Value.part(self, start: Int, shape: Shape, holds: Holds) -> Value {
 }
 
 // Adds every object that a report on this value could have to draw.
-pub fn Value.add_mentions(self, edit objects: Set<ObjectId>) {
-  claim every id: ObjectId {
-    objects.has(id) == ((old objects).has(id) or refers_to(self, id))
-  }
+pub fn Value.add_mentioned_objects(self, edit objects: Set<ObjectId>) {
+  claim every id: ObjectId { objects.has(id) == ((old objects).has(id) or @mentions(id)) }
 
   match self {
     :number(_) => {}
     :pointer(_, origin, _) => objects.add(origin)
     :mixed(cells, read_from) => {
-      objects.extend(cells.filter_map(cell => cell.mentions()))
+      objects.extend(cells.filter_map(cell => cell.mentioned_object()))
       if read_from is some(region) { objects.add(region.object) }
     }
   }
@@ -252,7 +251,7 @@ pub fn Value.carried_origins(self) -> List<ObjectId> {
 }
 
 pub fn Value.first_blank(self) -> Uninitialized? {
-  claim (result is not none) == has_blank(self)
+  claim (result is not none) == @has_blank()
 
   :mixed(cells, read_from) = self else return none
   for cell in cells {
@@ -266,7 +265,7 @@ pub fn Value.first_blank(self) -> Uninitialized? {
 
 // This and `known_pointer` are the only ways to get at a value's bits.
 pub fn Value.known(self) -> Int {
-  claim fails == has_blank(self)
+  claim fails == @has_blank()
   claim if succeeds {
     every at in 0..8 { cell_at(self, at)?.byte() == byte_at(result, at) }
   }
@@ -279,7 +278,7 @@ pub fn Value.known(self) -> Int {
 }
 
 pub fn Value.known_pointer(self) -> Pointer {
-  claim fails == has_blank(self)
+  claim fails == @has_blank()
   claim if succeeds and result.origin is some(id) {
     self == :pointer(result.address, id, result.hold)
   }
@@ -298,14 +297,14 @@ pub fn Value.known_pointer(self) -> Pointer {
 
 // The result of computing with an uninitialized value: a word that's uninitialized all through.
 pub fn Uninitialized.spread(self) -> Value {
-  claim has_blank(result) and not result.carries_any_origin()
+  claim result.has_blank() and not result.carries_any_origin()
 
   :mixed(List.filled(8, Cell.blank(@source.object, u32(@source.start))), @read_from)
 }
 
 // The same bits with no origin, as a cast between a pointer and a number gives.
 pub fn Value.without_origin(self, holds: Holds) -> Value {
-  claim has_blank(result) == has_blank(self)
+  claim result.has_blank() == @has_blank()
   claim not result.carries_any_origin()
   claim every at in 0..8 { cell_at(result, at)?.byte() == cell_at(self, at)?.byte() }
 
