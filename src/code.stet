@@ -56,7 +56,7 @@ pub data Instruction { op: Op, span: Span }
 
 // A place in the text that makes objects, with what a report needs to describe them. An `alloc`
 // or a `realloc` has no name, and its type and size are those of one item.
-pub data Site { name: Text, held: Type, size: ObjectSize, alignment: Int, span: Span }
+pub data Site { name: Text, type: Type, size: ObjectSize, alignment: Int, span: Span }
 
 // An object that lasts for the whole run: a global variable, or a string literal with these bytes.
 pub data Static { site: Int, literal: List<u8>? }

@@ -2,7 +2,7 @@
 part of compiler
 
 // What a name at the top level stands for.
-type Meaning = routine(index: Int) | constant(Int) | global(index: Int, held: Type)
+type Meaning = routine(index: Int) | constant(Int) | global(index: Int, type: Type)
 
 // The declarations are compiled in these passes, and within a pass, in the order they're written.
 // So a function can use anything, but a constant or a layout only those above it.
@@ -81,9 +81,9 @@ fn Compiler.add_routine(edit self, function: Function) {
 
 fn Compiler.add_global(edit self, variable: Variable) {
   var parts = List<InitialPart>()
-  held = @initializer(variable, edit parts)
-  index = @add_static(@site(variable.name.text, held, variable.name.span), none)
-  @define(variable.name, :global(index, held))
+  type = @initializer(variable, edit parts)
+  index = @add_static(@site(variable.name.text, type, variable.name.span), none)
+  @define(variable.name, :global(index, type))
   @initialize(:static(index), parts, variable.name.span)
 }
 

@@ -2,10 +2,10 @@
 part of compiler
 
 // What an expression has pushed: a value of this type, or if it's a place, a pointer to one.
-data Operand { held: Type, is_place: Bool }
+data Operand { type: Type, is_place: Bool }
 
-fn computed(take held: Type) -> Operand { Operand { held, is_place: false } }
-fn stored(take held: Type) -> Operand { Operand { held, is_place: true } }
+fn computed(take type: Type) -> Operand { Operand { type, is_place: false } }
+fn stored(take type: Type) -> Operand { Operand { type, is_place: true } }
 
 fn Compiler.operand(edit self, expr: Expr) -> Operand {
   max_depth max_nesting
@@ -35,13 +35,13 @@ fn Compiler.operand(edit self, expr: Expr) -> Operand {
 
 // As in C, an array stands for a pointer to its first item.
 fn Compiler.load(edit self, operand: Operand, span: Span) -> Type {
-  if operand.held is :array(_, item) {
+  if operand.type is :array(_, item) {
     if not operand.is_place { fail has_no_place(span) }
     return :pointer(item)
   }
 
-  if operand.is_place { @emit(:load(@shape(operand.held)), span) }
-  operand.held
+  if operand.is_place { @emit(:load(@shape(operand.type)), span) }
+  operand.type
 }
 
 fn Compiler.value(edit self, expr: Expr) -> Type { @load(@operand(expr), expr.span) }
@@ -50,7 +50,7 @@ fn Compiler.value_as(edit self, expr: Expr, expected: Type) {
   operand = @operand(expr)
   if expected is :array(..) {
     // Only here is an array taken whole.
-    check_fits(operand.held, expected, expr.span)
+    check_fits(operand.type, expected, expr.span)
     if operand.is_place { @emit(:load(@shape(expected)), expr.span) }
   } else {
     check_fits(@load(operand, expr.span), expected, expr.span)
@@ -61,7 +61,7 @@ fn Compiler.value_as(edit self, expr: Expr, expected: Type) {
 fn Compiler.place(edit self, expr: Expr) -> Type {
   operand = @operand(expr)
   if not operand.is_place { fail has_no_place(expr.span) }
-  operand.held
+  operand.type
 }
 
 fn has_no_place(span: Span) -> Mistake {
@@ -75,14 +75,14 @@ fn Compiler.slot_of(self, name: Str) -> Int? {
 fn Compiler.named(edit self, name: Str, span: Span) -> Operand {
   if @slot_of(name) is some(slot) {
     @emit(:local(slot), span)
-    return stored(@locals[slot].held)
+    return stored(@locals[slot].type)
   }
 
   match copy @names.get(name) {
     some(:constant(number)) => computed(@push(number, span))
-    some(:global(index, held)) => {
+    some(:global(index, type)) => {
       @emit(:static(index), span)
-      stored(held)
+      stored(type)
     }
     some(:routine(_)) | none => fail mistake(span, "there's no variable named `{name}`")
   }
@@ -90,9 +90,9 @@ fn Compiler.named(edit self, name: Str, span: Span) -> Operand {
 
 // A literal is a read-only array of bytes, with a 0 at its end.
 fn Compiler.string(edit self, bytes: [u8], span: Span) -> Operand {
-  held = Type.array(bytes.size + 1, types.byte)
-  @emit(:static(@add_static(@site("", held, span), concat([bytes, "\0"]))), span)
-  stored(held)
+  type = Type.array(bytes.size + 1, types.byte)
+  @emit(:static(@add_static(@site("", type, span), concat([bytes, "\0"]))), span)
+  stored(type)
 }
 
 fn Compiler.number(edit self, expr: Expr) {

@@ -17,27 +17,27 @@ fn Compiler.index(edit self, base: Expr, index: Expr, span: Span) -> Operand {
 
 fn Compiler.field(edit self, base: Expr, name: Name, span: Span) -> Operand {
   var whole = @operand(base)
-  if whole.held is :pointer(target) {
+  if whole.type is :pointer(target) {
     pointed_to = stored(target)
     _ = @load(whole, base.span)
     whole = pointed_to
   }
 
-  :structure(structure) = whole.held else fail mismatch(base.span, "a structure", whole.held)
+  :structure(structure) = whole.type else fail mismatch(base.span, "a structure", whole.type)
   field = @program.layouts.structure(structure).fields.first_where(each => each.name == name.text)
     else fail mistake(name.span, "`{structure}` has no field named `{name.text}`")
 
   if whole.is_place {
     @emit(:push(field.offset), span)
     @emit(:advance(1), span)
-    if field.held is :array(..) {
-      @hold(FieldName { structure, field: field.name }, @size(field.held), span)
+    if field.type is :array(..) {
+      @hold(FieldName { structure, field: field.name }, @size(field.type), span)
     }
   } else {
-    @emit(:part_of(field.offset, @shape(field.held)), span)
+    @emit(:part_of(field.offset, @shape(field.type)), span)
   }
 
-  Operand { held: field.held, is_place: whole.is_place }
+  Operand { type: field.type, is_place: whole.is_place }
 }
 
 // Holds the pointer on the stack to the array field that it points to.

@@ -2,7 +2,7 @@
 part of compiler
 
 // A local variable's slot is its position in the compiler's list of them.
-data Local { name: Text, held: Type }
+data Local { name: Text, type: Type }
 
 // The jumps out of a loop's body, which all end the variables from `first_slot` on.
 data LoopExits { first_slot: Int, breaks: List<Int> = [], continues: List<Int> = [] }
@@ -54,64 +54,64 @@ data InitialPart { offset: Int, shape: Shape }
 // Pushes a value for each part of the variable that's initialized, and returns the variable's type.
 fn Compiler.initializer(edit self, variable: Variable, edit parts: List<InitialPart>) -> Type {
   if variable.declared is some(declared) {
-    held = @resolve(declared)
+    type = @resolve(declared)
     if variable.initializer is some(initializer) {
-      @initial_parts(initializer, held, 0, edit parts)
+      @initial_parts(initializer, type, 0, edit parts)
     }
 
-    return held
+    return type
   }
 
   initializer =
     variable.initializer else fail mistake(variable.name.span, "a variable needs a type or a value")
 
-  held = @value(initializer)
-  if held is :null {
+  type = @value(initializer)
+  if type is :null {
     fail mistake(variable.name.span, "a variable that starts as null needs a type")
   }
 
   // Each `var b = &a;` adds a level that the parser can't see.
-  if held.levels() > max_nesting {
+  if type.levels() > max_nesting {
     fail mistake(variable.name.span, "this variable's type is nested too deeply")
   }
 
-  parts.push(InitialPart { offset: 0, shape: @shape(held) })
-  held
+  parts.push(InitialPart { offset: 0, shape: @shape(type) })
+  type
 }
 
 fn Compiler.initial_parts(
   edit self,
   expr: Expr,
-  held: Type,
+  type: Type,
   offset: Int,
   edit parts: List<InitialPart>,
 ) {
   max_depth max_nesting
 
-  match (expr.form, held) {
+  match (expr.form, type) {
     (:items(items), :array(count, item)) => {
-      check_item_count(held, count, items.size, expr.span)
+      check_item_count(type, count, items.size, expr.span)
       for at, each in items {
         @initial_parts(each, item, offset + at * @size(item), edit parts)
       }
     }
     (:items(items), :structure(name)) => {
       fields = copy @program.layouts.structure(name).fields
-      check_item_count(held, fields.size, items.size, expr.span)
+      check_item_count(type, fields.size, items.size, expr.span)
       for at, field in fields {
-        @initial_parts(items[at], field.held, offset + field.offset, edit parts)
+        @initial_parts(items[at], field.type, offset + field.offset, edit parts)
       }
     }
     else => {
-      @value_as(expr, held)
-      parts.push(InitialPart { offset, shape: @shape(held) })
+      @value_as(expr, type)
+      parts.push(InitialPart { offset, shape: @shape(type) })
     }
   }
 }
 
-fn check_item_count(held: Type, needed: Int, given: Int, span: Span) {
+fn check_item_count(type: Type, needed: Int, given: Int, span: Span) {
   if given != needed {
-    fail mistake(span, "`{held.spelling()}` needs {needed.with_noun("item")}, but this has {given}")
+    fail mistake(span, "`{type.spelling()}` needs {needed.with_noun("item")}, but this has {given}")
   }
 }
 
@@ -126,32 +126,32 @@ fn Compiler.initialize(edit self, locate: Op, parts: [InitialPart], span: Span) 
 // The initializer comes first, so it can't see the variable that it's for.
 fn Compiler.local_variable(edit self, variable: Variable) {
   var parts = List<InitialPart>()
-  held = @initializer(variable, edit parts)
-  slot = @declare(variable.name, held)
+  type = @initializer(variable, edit parts)
+  slot = @declare(variable.name, type)
   @initialize(:local(slot), parts, variable.name.span)
 }
 
-fn Compiler.declare(edit self, name: Name, held: Type) -> Int {
+fn Compiler.declare(edit self, name: Name, type: Type) -> Int {
   if @locals[@scope_start..].any(local => local.name == name.text) {
     fail mistake(name.span, "`{name.text}` is already declared in this block")
   }
 
-  @emit(:declare(@site(name.text, held, name.span)), name.span)
-  @locals.push(Local { name: name.text, held })
+  @emit(:declare(@site(name.text, type, name.span)), name.span)
+  @locals.push(Local { name: name.text, type })
   @locals.size - 1
 }
 
 fn Compiler.assign(edit self, target: Expr, operator: Operator?, value: Expr, span: Span) {
-  held = @place(target)
+  type = @place(target)
   if operator is some(compound) {
     @emit(:duplicate, span)
-    current = @load(stored(held), target.span)
-    check_fits(@binary(compound, current, value, span), held, span)
+    current = @load(stored(type), target.span)
+    check_fits(@binary(compound, current, value, span), type, span)
   } else {
-    @value_as(value, held)
+    @value_as(value, type)
   }
 
-  @emit(:store(@shape(held)), target.span)
+  @emit(:store(@shape(type)), target.span)
 }
 
 fn Compiler.branch(edit self, arms: [Arm], otherwise: Block?) {

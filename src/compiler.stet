@@ -35,10 +35,10 @@ fn Compiler.emit(edit self, take op: Op, span: Span) {
   @program.code.push(Instruction { op, span })
 }
 
-fn Compiler.site(edit self, name: Str, held: Type, span: Span) -> Int {
-  size = @size(held)
-  alignment = @program.layouts.alignment(held)
-  @program.sites.push(Site { name, held, size, alignment, span })
+fn Compiler.site(edit self, name: Str, type: Type, span: Span) -> Int {
+  size = @size(type)
+  alignment = @program.layouts.alignment(type)
+  @program.sites.push(Site { name, type, size, alignment, span })
   @program.sites.size - 1
 }
 

@@ -35,7 +35,7 @@ pub fn Scene.name_of(self, kind: Kind, site: Int) -> Text {
 
 fn Scene.type_of(self, object: Object) -> Type {
   site = @program.sites[object.site]
-  if object.size == site.size { site.held } else { :array(object.size / site.size, site.held) }
+  if object.size == site.size { site.type } else { :array(object.size / site.size, site.type) }
 }
 
 fn ending(object: Object) -> Str {
@@ -161,10 +161,10 @@ fn Scene.meaning(self, row: Row, cells: [Cell]) -> Text {
     :padding => ""
     _ if blanks == cells.size => "uninitialized"
     :text => "\"{cells.map(cell => glyph(cell)).join("")}\""
-    :scalar(held) => {
-      value = values.decode(copy cells, @program.layouts.shape(held), none, @memory.holds)
+    :scalar(type) => {
+      value = values.decode(copy cells, @program.layouts.shape(type), none, @memory.holds)
       pointer = value.known_pointer() catch _ { return "partly uninitialized" }
-      if held is :number(_) { "= {pointer.address}" } else { @target(pointer) }
+      if type is :number(_) { "= {pointer.address}" } else { @target(pointer) }
     }
   }
 }

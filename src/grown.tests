@@ -6,14 +6,14 @@
 import random { Rng }
 import ./helpers { Run, calls_in, run }
 import ./machine { Machine }
-import ./sketch { Expr, Field, Held, Line, Name, Place, Routine, after, source_of }
+import ./sketch { Expr, Field, Type, Line, Name, Place, Routine, after, source_of }
 import ./sketch_model { Exited, Invalid, Model }
 
 fn pick<T: Copy>(edit rng: Rng, choices: [T]) -> T {
   rng.choice(choices) else panic("there's always a choice")
 }
 
-table field_for(held: Held) -> Field? {
+table field_for(type: Type) -> Field? {
   :int                             => :value
   :pointer                         => :link
   :array or :pair or :pair_pointer => none
@@ -21,24 +21,24 @@ table field_for(held: Held) -> Field? {
 
 fn some_call(edit rng: Rng, routine: Routine, depth: Int) -> Expr {
   var arguments = List<Expr>()
-  for name in routine.parameters() { arguments.push(some_value(edit rng, name.held, depth)) }
+  for name in routine.parameters() { arguments.push(some_value(edit rng, name.type, depth)) }
   :call(routine, arguments)
 }
 
-fn some_place(edit rng: Rng, held: Held, depth: Int) -> Place {
-  if field_for(held) is some(field) and rng.chance(0.25) {
+fn some_place(edit rng: Rng, type: Type, depth: Int) -> Place {
+  if field_for(type) is some(field) and rng.chance(0.25) {
     return :field(some_place(edit rng, :pair, depth), field)
   }
 
-  if held is :pair and depth > 0 and rng.chance(0.3) {
+  if type is :pair and depth > 0 and rng.chance(0.3) {
     return :pair_at(some_pair_pointer(edit rng, depth - 1))
   }
 
-  if held is :int and depth > 0 and rng.chance(0.5) {
+  if type is :int and depth > 0 and rng.chance(0.5) {
     return :item(some_pointer(edit rng, depth - 1), pick(edit rng, [-1, 0, 0, 0, 0, 0, 1, 1, 2]))
   }
 
-  :named(pick(edit rng, Name.all.filter(name => name.held == held)))
+  :named(pick(edit rng, Name.all.filter(name => name.type == type)))
 }
 
 fn some_number(edit rng: Rng, depth: Int) -> Expr {
@@ -87,8 +87,8 @@ fn some_condition(edit rng: Rng, depth: Int) -> Expr {
   if rng.chance(0.7) { some_number(edit rng, depth) } else { some_pointer(edit rng, depth) }
 }
 
-fn some_value(edit rng: Rng, held: Held, depth: Int) -> Expr {
-  match held {
+fn some_value(edit rng: Rng, type: Type, depth: Int) -> Expr {
+  match type {
     :int => some_number(edit rng, depth)
     :pointer => some_pointer(edit rng, depth)
     :pair => some_pair(edit rng, depth)
@@ -99,10 +99,10 @@ fn some_value(edit rng: Rng, held: Held, depth: Int) -> Expr {
 
 fn some_declaration(edit rng: Rng, name: Name) -> Line {
   if rng.chance(0.25) { return :declare(name, []) }
-  initial: List<Expr> = match name.held {
+  initial: List<Expr> = match name.type {
     :array => [some_number(edit rng, 1), some_number(edit rng, 1)]
     :pair if rng.chance(0.5) => [some_number(edit rng, 1), some_pointer(edit rng, 1)]
-    else => [some_value(edit rng, name.held, 2)]
+    else => [some_value(edit rng, name.type, 2)]
   }
 
   :declare(name, initial)
@@ -133,7 +133,7 @@ fn undeclared_names(lines: [Line], opener: Int) -> List<Name> {
 // A variable, and a pointer to it that may outlive it.
 fn some_escape(edit rng: Rng) -> List<Line> {
   name = pick(edit rng, [Name.m, :n, :a, :t])
-  target = some_place(edit rng, if name.held is :pair { :pair_pointer } else { :pointer }, 1)
+  target = some_place(edit rng, if name.type is :pair { :pair_pointer } else { :pointer }, 1)
   [some_declaration(edit rng, name), :assign(target, :address_of(:named(name)))]
 }
 
@@ -154,8 +154,8 @@ fn some_link(edit rng: Rng) -> List<Line> {
 
 // The result usually replaces the old pointer.
 fn some_resize(edit rng: Rng) -> Line {
-  (held, item) = pick(edit rng, [(Held.pointer, Held.int), (:pair_pointer, :pair)])
-  place = some_place(edit rng, held, 1)
+  (type, item) = pick(edit rng, [(Type.pointer, Type.int), (:pair_pointer, :pair)])
+  place = some_place(edit rng, type, 1)
   resized = Expr.reallocate(:read(place), item, rng.below(4))
   if rng.chance(0.8) { :assign(place, resized) } else { :evaluate(resized) }
 }
@@ -165,7 +165,7 @@ fn some_jump(edit rng: Rng, routine: Routine, is_in_loop: Bool) -> List<Line> {
 
   // Leaving `main` would keep the rest of the program from running.
   if routine is :main { return [] }
-  [:leave(if routine.returns is some(held) { some_value(edit rng, held, 1) } else { none })]
+  [:leave(if routine.returns is some(type) { some_value(edit rng, type, 1) } else { none })]
 }
 
 fn some_block(edit rng: Rng, routine: Routine, is_in_loop: Bool) -> List<Line> {
@@ -201,7 +201,7 @@ fn some_statement(edit rng: Rng, lines: [Line], position: Int) -> List<Line> {
     4..=6 =>
       some_block(edit rng, routine, around.any(at => lines[at] is :count_to_two | :repeat(_)))
     7..=9 => [:print(some_number(edit rng, 2))]
-    10 | 11 => [:free(some_value(edit rng, pick(edit rng, [Held.pointer, :pair_pointer]), 1))]
+    10 | 11 => [:free(some_value(edit rng, pick(edit rng, [Type.pointer, :pair_pointer]), 1))]
     12 => [:add_to(some_place(edit rng, :int, 2), some_number(edit rng, 1))]
     13 => [:copy_words(some_pointer(edit rng, 1), some_pointer(edit rng, 1), rng.between(1, 2))]
     14 | 15 => [:evaluate(some_call(edit rng, pick(edit rng, Routine.all[1..]), 1))]
@@ -209,8 +209,8 @@ fn some_statement(edit rng: Rng, lines: [Line], position: Int) -> List<Line> {
     18 => some_link(edit rng)
     19 | 20 => [some_resize(edit rng)]
     else => {
-      held = pick(edit rng, [Held.int, :int, :pointer, :pointer, :pair, :pair_pointer])
-      [:assign(some_place(edit rng, held, 2), some_value(edit rng, held, 2))]
+      type = pick(edit rng, [Type.int, :int, :pointer, :pointer, :pair, :pair_pointer])
+      [:assign(some_place(edit rng, type, 2), some_value(edit rng, type, 2))]
     }
   }
 }

@@ -221,7 +221,9 @@ inline fn Machine.execute(edit self, program: Program, instruction: Instruction)
 
   // This follows each array field that has a place in memory.
   claim if instruction.op is :hold(field) and (old @values).last() is some(given) {
-    succeeds and @values.last() is some(made) and is_held(old @memory, @memory, given, made, field)
+    succeeds
+      and @values.last() is some(made)
+      and adds_hold(old @memory, @memory, given, made, field)
   }
 
   claim if instruction.op is :drop_origin and (old @values).last() is some(given) {

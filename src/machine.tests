@@ -380,8 +380,8 @@ test "wherever a runaway recursion leaves its values, the machine holds about a 
   expect machine.run(program, _ => {})?.fault == :stack_overflow
 
   // The last call's values are those that didn't fit.
-  held = machine.values.sum(value => if value is :mixed(cells, _) { cells.size } else { 8 })
-  expect held <= 4096 + 8 * count
+  waiting = machine.values.sum(value => if value is :mixed(cells, _) { cells.size } else { 8 })
+  expect waiting <= 4096 + 8 * count
 
   // Nor is it stopped early: a call needs its values, 16 bytes and some padding.
   expect machine.frames.size >= 4096 / (8 * count + 32)

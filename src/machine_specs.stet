@@ -108,7 +108,7 @@ spec fn pointer_of(value: Value) -> Pointer? {
 
 // Whether `made` is the same pointer, but held to the field that's at its address. A value with no
 // origin reaches nothing anyway, and stays as it is.
-spec fn is_held(
+spec fn adds_hold(
   before: Memory,
   after: Memory,
   given: Value,

@@ -30,7 +30,7 @@ fn row_at(layouts: Layouts, whole: Type, offset: Int) -> Row {
         structure = layouts.structure(name)
         following = structure.fields.partition_point(each => start + each.offset <= offset)
         field = structure.fields[following - 1]
-        field_end = start + field.offset + layouts.size(field.held)
+        field_end = start + field.offset + layouts.size(field.type)
         if offset >= field_end {
           gap_end = start + (structure.fields.get(following)?.offset else structure.size)
           return Row { start: field_end, size: gap_end - field_end, label: "", content: :padding }
@@ -38,7 +38,7 @@ fn row_at(layouts: Layouts, whole: Type, offset: Int) -> Row {
 
         start += field.offset
         label.add(".{field.name}")
-        inner = field.held
+        inner = field.type
       }
       :number(_) | :null | :pointer(_) => return Row {
         start,

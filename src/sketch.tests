@@ -2,7 +2,7 @@
 //
 // Each name has one type, and is a global unless a variable hides it. So any name can go anywhere.
 
-pub table Held | spelling: Str | words: Int {
+pub table Type | spelling: Str | words: Int {
   int          | "int"         | 1
   pointer      | "*int"        | 1
   array        | "[2]int"      | 2
@@ -10,7 +10,7 @@ pub table Held | spelling: Str | words: Int {
   pair_pointer | "*Pair"       | 1
 }
 
-pub table Name | held: Held {
+pub table Name | type: Type {
   i            | :int
   m            | :int
   n            | :int
@@ -37,8 +37,8 @@ pub type Expr =
   | null
   | read(Place)
   | address_of(Place)
-  | allocate(Held, count: Int)
-  | reallocate(pointer: Expr, item: Held, count: Int)
+  | allocate(Type, count: Int)
+  | reallocate(pointer: Expr, item: Type, count: Int)
   | sum(Expr, Expr)
   | moved(pointer: Expr, count: Int)
   | through_field(pointer: Expr)  // the same address, as an array field of one word
@@ -48,7 +48,7 @@ pub type Expr =
   | call(Routine, arguments: List<Expr>)
   | field_of(call: Expr, Field)
 
-pub table Routine | returns: Held? {
+pub table Routine | returns: Type? {
   main            | none
   visit           | none
   count           | :int
@@ -104,7 +104,7 @@ pub fn source_of(lines: [Line]) -> Text {
 
 fn Line.source(self) -> Text {
   match self {
-    :declare(name, initial) => "var {name.name}: {name.held.spelling}{initializer(initial)};"
+    :declare(name, initial) => "var {name.name}: {name.type.spelling}{initializer(initial)};"
     :assign(place, value) => "{place.source()} = {value.source()};"
     :add_to(place, value) => "{place.source()} += {value.source()};"
     :print(value) => "print({value.source()});"
@@ -117,8 +117,8 @@ fn Line.source(self) -> Text {
     :break_loop => "break;"
     :continue_loop => "continue;"
     :function(routine) => {
-      parameters = routine.parameters().map(name => "{name.name}: {name.held.spelling}")
-      returns = if routine.returns is some(held) { " -> {held.spelling}" } else { "" }
+      parameters = routine.parameters().map(name => "{name.name}: {name.type.spelling}")
+      returns = if routine.returns is some(type) { " -> {type.spelling}" } else { "" }
       "fn {routine.name}({parameters.join(", ")}){returns} \{"
     }
     :block => "\{"
@@ -155,9 +155,9 @@ fn Expr.source(self) -> Text {
     :number(number) => "{number}"
     :null => "(null as *int)"
     :read(place) => place.source()
-    :address_of(:named(name)) if name.held is :array => name.name
+    :address_of(:named(name)) if name.type is :array => name.name
     :address_of(place) => "(&{place.source()})"
-    :allocate(held, count) => "alloc({held.spelling}, {count})"
+    :allocate(type, count) => "alloc({type.spelling}, {count})"
     :reallocate(pointer, _, count) => "realloc({pointer.source()}, {count})"
     :sum(left, right) => "({left.source()} + {right.source()})"
     :moved(pointer, count) => "({pointer.source()} + {count})"

@@ -227,7 +227,7 @@ fn Model.work_out(edit self, lines: [Line], expr: Expr, line: Int) -> Value {
       @get(pointer, width(place), line)
     }
     :address_of(place) => @locate(lines, place, line)
-    :allocate(held, count) => @allocate(held.words * count, line)
+    :allocate(type, count) => @allocate(type.words * count, line)
     :reallocate(pointer, item, count) =>
       @reallocate(@evaluate(lines, pointer, line), item.words * count, line)
     :sum(left, right) => sum(@evaluate(lines, left, line), @evaluate(lines, right, line))
@@ -251,7 +251,7 @@ fn Model.work_out(edit self, lines: [Line], expr: Expr, line: Int) -> Value {
 
 fn width(place: Place) -> Int {
   match place {
-    :named(name) => name.held.words
+    :named(name) => name.type.words
     :item(..) | :field(..) => 1
     :pair_at(_) => 2
   }
@@ -338,7 +338,7 @@ fn Model.create(edit self, name: Str, size: Int, line: Int) -> Int {
 
 // A list's items are stored from the last to the first.
 fn Model.create_variable(edit self, kind: Str, name: Name, values: [Value], line: Int) -> Int {
-  object = @create("{kind} `{name.name}`", name.held.words, line)
+  object = @create("{kind} `{name.name}`", name.type.words, line)
   for index, value in reverse values { @put(moved(pointer_to(object), index), value.words, line) }
   @keep(values.size)
   object

@@ -37,7 +37,7 @@ pub fn Type.levels(self) -> Int {
   }
 }
 
-pub data Field { name: Text, held: Type, offset: Int }
+pub data Field { name: Text, type: Type, offset: Int }
 pub data Structure { fields: List<Field>, size: Int, alignment: Int }
 
 // The structures that have been defined so far.
@@ -54,11 +54,11 @@ pub fn Layouts.structure(self, name: Str) -> read Structure {
 // As in C, each field is aligned to its own size, and the whole is padded to its widest field's.
 pub fn Layouts.define(edit self, name: Str, members: [(Text, Type)]) {
   var fields = List<Field>(), end = 0, alignment = 1
-  for (field_name, held) in members {
-    offset = end.round_up(@alignment(held))
-    fields.push(Field { name: field_name, held, offset })
-    end = offset + @size(held)
-    alignment = max(alignment, @alignment(held))
+  for (field_name, type) in members {
+    offset = end.round_up(@alignment(type))
+    fields.push(Field { name: field_name, type, offset })
+    end = offset + @size(type)
+    alignment = max(alignment, @alignment(type))
   }
 
   @structures[name] = Structure { fields, size: end.round_up(alignment), alignment }

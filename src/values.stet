@@ -125,9 +125,9 @@ spec fn are_pieces_of(cells: [Cell], id: ObjectId, hold: HoldId?, holds: Holds) 
 // The origin and the hold, if these are eight pieces, in order, of pointers that may all reach the
 // same bytes.
 inline fn whole_pointer_in(cells: [Cell], holds: Holds) -> (ObjectId, HoldId?)? {
-  claim if result is some((id, held)) { are_pieces_of(cells, id, held, holds) }
-  claim if cells[0] is :piece(_, _, id, held) and are_pieces_of(cells, id, held, holds) {
-    result == (id, held)
+  claim if result is some((id, hold)) { are_pieces_of(cells, id, hold, holds) }
+  claim if cells[0] is :piece(_, _, id, hold) and are_pieces_of(cells, id, hold, holds) {
+    result == (id, hold)
   }
 
   :piece(_, _, origin, hold) = cells[0] else return none
@@ -156,8 +156,8 @@ pub fn decode(take cells: List<Cell>, shape: Shape, read_from: Region?, holds: H
   claim result.carries_any_origin() == (old cells).any(cell => cell is :piece(..))
   claim every id: ObjectId { result.carries_origin(id) == carries_origin(old cells, id) }
   claim every at, cell in old cells { are_alike(cell_at(result, at), cell, holds) }
-  claim if shape is :pointer and (old cells)[0] is :piece(_, _, id, held) {
-    (result is :pointer(..)) == are_pieces_of(old cells, id, held, holds)
+  claim if shape is :pointer and (old cells)[0] is :piece(_, _, id, hold) {
+    (result is :pointer(..)) == are_pieces_of(old cells, id, hold, holds)
   }
 
   if shape is :aggregate(_) { return :mixed(cells, read_from) }
