@@ -382,14 +382,7 @@ pub fn Memory.forget_unused(edit self, take wanted: Set<ObjectId>) {
 
 // The blocks that haven't been freed, oldest first.
 pub fn Memory.unfreed(self) -> List<ObjectId> {
-  claim every id: ObjectId {
-    result.has(id) == (is_live(self, id) and @objects[id].kind is :block(_))
-  }
-
-  claim every i in 0..result.size {
-    every j in 0..i { result[i] != result[j] }
-  }
-
+  claim every id: ObjectId { result.has(id) == is_unfreed(self, id) }
   claim are_oldest_first(result)
 
   @objects.keys().filter(id => @object(id).is_unfreed())

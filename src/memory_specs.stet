@@ -1,7 +1,7 @@
 // The terms that the claims about memory use. None of this runs.
 part of memory
 
-// Ids are given out in rising order.
+// Ids are given out in rising order. Each is above the last, so none is repeated.
 spec fn are_oldest_first(ids: [ObjectId]) -> Bool {
   every later in 0..ids.size {
     every earlier in 0..later { Int(ids[earlier]) < Int(ids[later]) }

@@ -53,6 +53,8 @@ pub fn Trail.note_all(edit self, blocks: [ObjectId], cause: Cause) {
   for block in blocks { @note(block, cause) }
 }
 
+// This notes the value's `carried_origins` without making that list. It runs for nearly every
+// operand, and a list for each pointer would add up to 5% to a run that loses a block.
 pub fn Trail.note_unkept(edit self, value: Value) {
   match value {
     :number(_) => {}
