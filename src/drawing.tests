@@ -1,15 +1,8 @@
-import ./compiler
-import ./machine { Machine }
+import ./helpers { run }
 
-// Runs a program, and draws the first block that it made.
-fn first_block(text: Str, marks: [Mark] = []) -> Text {
-  program = compiler.compile(text)
-  var machine = Machine.new()
-  _ = machine.run(program, _ => {})
-  source = Source.new("a.tet", text)
-  id = machine.memory.objects.keys()
-    .first_where(each => machine.memory.object(each).kind == :block(1))
-  Scene { source, program, memory: machine.memory }.draw(id else panic("it makes a block"), marks)
+fn Scene.draw_first_block(self, marks: [Mark] = []) -> Text {
+  id = @memory.objects.keys().first_where(each => @memory.object(each).kind == :block(1))
+  @draw(id else panic("the program makes a block"), marks)
 }
 
 test "a block's fields, their values and its history" {
@@ -26,7 +19,7 @@ test "a block's fields, their values and its history" {
       item.none = null;
     }
     `
-  expect first_block(program) == `
+  expect run(program).scene().draw_first_block() == `
     block #1: Item, 40 bytes at 0x110010
                ┌─────────────────────────┐
       0x110010 │ 61 0a 00 ??             │ .name[0-3] "a·\0?"
@@ -54,7 +47,7 @@ test "a block's fields, their values and its history" {
 test "a large block is abridged, and a mark can run off its end" {
   program = `fn main() { var p = alloc(i32, 100); p[50] = -2; }`
   marks = [Mark { start: 201, end: 203, note: "one" }, Mark { start: 398, end: 402, note: "two" }]
-  expect first_block(program, marks) == `
+  expect run(program).scene().draw_first_block(marks) == `
     block #1: [100]i32, 400 bytes at 0x110000
                ┌─────────────────────────┐
       0x110000 │ ?? ?? ?? ??             │ [0] uninitialized
@@ -79,7 +72,7 @@ test "a large block is abridged, and a mark can run off its end" {
 
 test "a freed block has no bytes to show, and a mark can be before its start" {
   program = "fn main() \{\n  var p = alloc(int);\n  free(p);\n}"
-  expect first_block(program, [Mark { start: -16, end: -8, note: "here" }]) == `
+  expect run(program).scene().draw_first_block([Mark { start: -16, end: -8, note: "here" }]) == `
     block #1: int, 8 bytes at 0x110000, freed
       0x10fff0   ^^ ^^ ^^ ^^ ^^ ^^ ^^ ^^   ← here, outside it
                ┌─────────────────────────┐

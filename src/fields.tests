@@ -85,7 +85,7 @@ test "whole structures, other fields and rows get no hold, and free and comparin
       free(item.name);
     }
     `
-  expect helpers.run(program) == helpers.Run { printed: "6 8 1 1 end\n", report: "" }
+  expect helpers.run(program).seen() == ("6 8 1 1 end\n", :clean, "")
 }
 
 test "a text that's printed has to end inside its field" {

@@ -250,7 +250,7 @@ fn reported_calls(report: Str) -> List<Text> {
 // Forgetting ended objects mustn't change anything, however often it's done.
 fn run_twice(text: Str) -> Run {
   ended = run(text)
-  expect (run(text, Machine.new(patience: 0)), text) == (ended, text)
+  expect (run(text, Machine.new(patience: 0)).seen(), text) == (ended.seen(), text)
   ended
 }
 

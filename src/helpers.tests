@@ -1,37 +1,49 @@
+import ./code { Program }
 import ./compiler
 import ./drawing { Scene }
 import ./machine { Machine }
-import ./report
+import ./runner { Exit, run_to_end }
 import ./source { Source }
+
+// A finished run. The report is empty after a clean one.
+pub data Run {
+  printed: Text,
+  exit: Exit,
+  report: Text,
+  source: Source,
+  program: Program,
+  machine: Machine,
+}
+
+// Compiles and runs a program as the tool does. It fails if there's a mistake in the text.
+pub fn run(text: Str, take machine: Machine = Machine.new()) -> Run {
+  source = Source.new("a.tet", text)
+  program = compiler.compile(text)
+  var printed = ""
+  ending = run_to_end(source, program, edit machine, bytes => printed.add(bytes.utf8_lossy()))
+  Run { printed, exit: ending.exit, report: ending.report else "", source, program, machine }
+}
 
 // What a program prints, and then in brackets, whatever stopped it or kept it from running.
 pub fn outcome(text: Str) -> Text {
-  program = compiler.compile(text) catch found { return "[{found.span.line}: {found.message}]" }
-  var machine = Machine.new(), printed = ""
-  ending = machine.run(program, bytes => printed.add(bytes.utf8_lossy()))
-  if ending is some(stop) { printed.add("[{stop.span.line}: {stop.fault.title()}]") }
-  printed
+  ended = run(text) catch found { return "[{found.span.line}: {found.message}]" }
+  if ended.exit is not :stopped { return ended.printed }
+  "{ended.printed}[{ended.report.cut('\n').0.trim_prefix("a.tet:")}]"
 }
 
 // The same for the body of `main`, whose first line is line 1.
 pub fn in_main(body: Str) -> Text { outcome("fn main() \{ {body}\n}") }
 
-// What a program prints, and what the tool then reports, which is empty after a clean run.
-pub data Run { printed: Text, report: Text }
+// All that a user sees of a run.
+pub fn Run.seen(self) -> (Text, Exit, Text) { (@printed, @exit, @report) }
 
-pub fn run(text: Str, take machine: Machine = Machine.new()) -> Run {
-  program = compiler.compile(text)
-  var printed = ""
-  ending = machine.run(program, bytes => printed.add(bytes.utf8_lossy()))
-  source = Source.new("a.tet", text)
-  if ending is some(stop) {
-    scene = Scene { source, program, memory: machine.memory }
-    return Run { printed, report: report.stop_report(scene, stop) }
-  }
+pub fn Run.scene(self) -> Scene {
+  Scene { source: @source, program: @program, memory: @machine.memory }
+}
 
-  leaks = machine.find_leaks(program)
-  scene = Scene { source, program, memory: machine.memory }
-  Run { printed, report: report.leak_report(scene, leaks) else "" }
+pub fn Run.stop_report(self) -> Text {
+  expect @exit == :stopped
+  @report
 }
 
 // Just the headings and calls of a leak report's groups, and entries such as "#2 lost with

@@ -312,8 +312,8 @@ test "the stack and the heap get their room back, so a valid program never runs 
     fn returns_early() \{ while 1 \{ var a: [400]byte; return; } }
     fn main() \{ for var i = 0; i < 100; i += 1 \{ {body} } write(1); }
     """
-  expect helpers.run(text, Machine.new(Capacity { stack: 512, heap: 512 }))
-    == helpers.Run { printed: "1", report: "" }
+  expect helpers.run(text, Machine.new(Capacity { stack: 512, heap: 512 })).seen()
+    == ("1", :clean, "")
 }
 
 test "only the first arm that's true runs, and each condition has its own line" {

@@ -7,11 +7,9 @@ import io
 import settings
 import ./code { Program }
 import ./compiler
-import ./drawing { Scene }
-import ./faults
 import ./machine { Capacity, Machine }
 import ./pointers { ObjectSize }
-import ./report
+import ./runner { Exit, run_to_end }
 import ./source { Source }
 
 // Runs a Tether program, and stops it at its first invalid use of memory.
@@ -44,16 +42,8 @@ fn Options.capacity(self) -> Capacity {
   Capacity { stack: @stack?.bytes else usual.stack, heap: @heap?.bytes else usual.heap }
 }
 
-table Exit    | code: u8 {
-  clean       | 0
-  stopped     | 1
-  cannot_run  | 2
-  leaked      | 3
-  lost_output | 4
-}
-
-fn finish(exit: Exit, text: Str) -> Exit {
-  io.print_error(text.trim_end())
+fn finish(exit: Exit, report: Str?) -> Exit {
+  if report is some(text) { io.print_error(text.trim_end()) }
   exit
 }
 
@@ -65,24 +55,13 @@ fn run(options: Options) -> Exit {
   // The report comes before the last check of the output, so a full disk doesn't hide it.
   var machine = Machine.new(options.capacity()), exit = Exit.clean
   io.with_stdout(print => {
-    ending = machine.run(program, print)
-    exit = conclude(source, program, edit machine, ending)
+    ending = run_to_end(source, program, edit machine, print)
+    exit = finish(ending.exit, ending.report)
   }) catch e {
     return finish(:lost_output, "tether: output was lost: {e}")
   }
 
   exit
-}
-
-fn conclude(source: Source, program: Program, edit machine: Machine, ending: faults.Stop?) -> Exit {
-  if ending is some(stop) {
-    scene = Scene { source, program, memory: machine.memory }
-    return finish(:stopped, report.stop_report(scene, stop))
-  }
-
-  leaks = machine.find_leaks(program)
-  scene = Scene { source, program, memory: machine.memory }
-  if report.leak_report(scene, leaks) is some(text) { finish(:leaked, text) } else { :clean }
 }
 
 fn main() -> u8 {

@@ -1,18 +1,8 @@
-import ./compiler
-import ./helpers { Reported, Run, run }
-import ./machine { Machine }
-import ./source { Source }
-
-fn report_on(text: Str) -> Text {
-  program = compiler.compile(text)
-  var machine = Machine.new()
-  stop = machine.run(program, _ => {}) else panic("the program has to be stopped")
-  stop_report(Scene { source: Source.new("a.tet", text), program, memory: machine.memory }, stop)
-}
+import ./helpers { Reported, Run, in_main, run }
 
 // Just the sentences, for the body of `main`.
 fn sentences(body: Str) -> Text {
-  report = report_on("fn main() \{ {body}\n}")
+  report = run("fn main() \{ {body}\n}").stop_report()
   (report.split_text("\n\n").get(1) else panic("a report has sentences")).trim()
 }
 
@@ -27,7 +17,7 @@ test "a use after free draws the freed block, and the one that has its address n
       set(old);
     }
     `
-  expect report_on(program) == `
+  expect run(program).stop_report() == `
     a.tet:1: use after free
       1 │ fn set(p: *int) { *p = 2; }
         │                   ^^
@@ -67,7 +57,7 @@ test "an uninitialized value is traced to where it began" {
       if sum > 0 { }
     }
     `
-  expect report_on(program) == """
+  expect run(program).stop_report() == """
     a.tet:5: uninitialized value
       5 │   if sum > 0 \{ }
         │      ^^^^^^^
@@ -162,7 +152,7 @@ test "each fault has its own explanation" {
 }
 
 test "a deep chain of calls is abridged" {
-  expect report_on("fn f() \{ f(); }\nfn main() \{ f(); }") == `
+  expect run("fn f() \{ f(); }\nfn main() \{ f(); }").stop_report() == `
     a.tet:1: stack overflow
       1 │ fn f() { f(); }
         │          ^^^^
@@ -172,7 +162,7 @@ test "a deep chain of calls is abridged" {
     The stack has no room for this. --stack sets its size.
 
     `
-  mutual = report_on("fn f() \{ g(); }\nfn g() \{ f(); }\nfn main() \{ f(); }")
+  mutual = run("fn f() \{ g(); }\nfn g() \{ f(); }\nfn main() \{ f(); }").stop_report()
   expect mutual.count("called at") == 10
   expect mutual.contains("  ⋮ 65,525 more calls\n  in f, called at line 3\n")
 }
@@ -187,7 +177,7 @@ test "a pointer with no origin is shown where it was kept" {
       print(user.friend.friend);
     }
     `
-  expect report_on(program) == """
+  expect run(program).stop_report() == """
     a.tet:6: pointer with no origin
       6 │   print(user.friend.friend);
         │         ^^^^^^^^^^^^^^^^^^
@@ -352,9 +342,9 @@ test "printing a text reads its bytes at that line" {
 
 // Each mark in the report on the body of `main`, as its row's address, its size and its note.
 fn marks(body: Str) -> List<Text> {
-  report = report_on(
+  report = run(
     "fn main() \{ {body} }\nstruct Trio \{ a: i32, b: i32, c: i32 }\nfn same(t: Trio) -> Trio \{ return t; }"
-  )
+  ).stop_report()
 
   var found = List<Text>(), address = ""
   for line in report.split_text("\n\n").list()[2..].join("\n").lines() {
@@ -388,7 +378,8 @@ test "of the objects that a bad use runs into, the first is drawn" {
   ]
 }
 
-expect report_on("fn f() -> int \{ }\nfn main() \{ f(); }")
+expect run("fn f() -> int \{ }\nfn main() \{ f(); }")
+  .stop_report()
   .ends_with("called at line 2\n\nThe function reached its end without returning a value.\n")
 
 test "a byte that has been set since isn't called uninitialized" {
@@ -398,7 +389,8 @@ test "a byte that has been set since isn't called uninitialized" {
     """
 }
 
-expect report_on(`fn f() -> int { var x: int; return x; } fn main() { if f() { } }`)
+expect run(`fn f() -> int { var x: int; return x; } fn main() { if f() { } }`)
+  .stop_report()
   .contains("It comes from variable `x`, where byte 0 was uninitialized.")
 
 test "a small number that's used as a pointer isn't said to be null" {
@@ -407,7 +399,8 @@ test "a small number that's used as a pointer isn't said to be null" {
 }
 
 test "a far field of null is said to be past null" {
-  text = report_on(`struct B { d: [1000]int, n: int } fn main() { var b: *B = null; b.n = 1; }`)
+  text =
+    run(`struct B { d: [1000]int, n: int } fn main() { var b: *B = null; b.n = 1; }`).stop_report()
   expect text.starts_with("a.tet:1: null pointer\n") and text.contains("8,000 bytes past null.")
 }
 
@@ -427,7 +420,7 @@ test "any use with no origin is of null exactly at addresses 0 to 65,535" (drawn
 
   // Null itself may be freed or resized.
   line = if address == 0 and use is "free(p);" | "realloc(p, 1);" { 2 } else { 1 }
-  expect helpers.in_main("var p = {address} as *byte; {use}\n*p = 1;") == "[{line}: {title}]"
+  expect in_main("var p = {address} as *byte; {use}\n*p = 1;") == "[{line}: {title}]"
 }
 
 test "a report says that a pointer is null exactly when the program finds it so" {
@@ -446,7 +439,7 @@ test "a run out of an array field names it, and marks the neighbor that would ha
       memcopy(s.name, "Bartholomew", 12);
     }
     `
-  expect report_on(program) == """
+  expect run(program).stop_report() == """
     a.tet:5: out of bounds
       5 │   memcopy(s.name, "Bartholomew", 12);
         │   ^^^^^^^^^^^^^^^^^^^^^^^^^^^^^^^^^^^
@@ -471,7 +464,7 @@ test "a run out of an array field names it, and marks the neighbor that would ha
 // The sentences that say why a use is out of bounds. `t` has 24 bytes.
 fn bounds_reason(use: Str) -> Text {
   structures = `struct Row { name: [4]byte, x: i32 } struct Table { rows: [2]Row, spare: Row }`
-  report = report_on("{structures} fn main() \{ var t = alloc(Table); {use} = 1; }")
+  report = run("{structures} fn main() \{ var t = alloc(Table); {use} = 1; }").stop_report()
   report.lines().filter(line => line.starts_with("It ") or line.starts_with("That ")).join("\n")
 }
 
@@ -527,14 +520,14 @@ test "a block's history has the calls that created and freed it" {
 
 test "the calls in a history are shortened as a stop's are" {
   depth = each(0, 7, 8, 9, 500)
-  report = report_on(
+  report = run(
     `
       fn last(n: int) { if n { last(n - 1); } var p = alloc(int); free(p); *p = 1; }
       fn even(n: int) { if n { odd(n - 1); } last(3); }
       fn odd(n: int) { if n { even(n - 1); } last(3); }
       fn main() { even(DEPTH); }
       `.replace("DEPTH", "{depth}")
-  )
+  ).stop_report()
   chain = report.cut_text("\n\n").0.lines()[3..].map(line => "  {line}\n").join("")
   expect chain.starts_with("    in last, called at line 1 (3 times)\n")
   expect chain.contains("more call") == (depth > 7)
