@@ -30,7 +30,7 @@ test "a chain is the short form of the calls under way, whenever it's asked for"
   }
 }
 
-test "a chain isn't used again for the same call from another caller" {
+test "a chain has the present caller, even if the same call was just made from another" {
   var stack = CallStack.new()
   for line in [1, 1, 2] {
     stack.enter(Call { routine: 0, line })

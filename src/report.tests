@@ -48,46 +48,6 @@ test "a use after free draws the freed block, and the one that has its address n
     `
 }
 
-test "an uninitialized value is traced to where it began" {
-  program = `
-    fn main() {
-      var pair = alloc(int, 2);
-      pair[0] = 1;
-      var sum = pair[0] + pair[1];
-      if sum > 0 { }
-    }
-    `
-  expect run(program).stop_report() == """
-    a.tet:5: uninitialized value
-      5 │   if sum > 0 \{ }
-        │      ^^^^^^^
-
-    This branches on a value that isn't initialized.
-    It comes from variable `sum`, and was copied or computed from elsewhere.
-    It began at byte 8 of block #1, which hadn't been set.
-
-    variable `sum`: int, 8 bytes at 0x10018
-              ┌─────────────────────────┐
-      0x10018 │ ?? ?? ?? ?? ?? ?? ?? ?? │ uninitialized
-              │ ^^ ^^ ^^ ^^ ^^ ^^ ^^ ^^ │ ← read from here
-              └─────────────────────────┘
-      line 4  created                                var sum = pair[0] + pair[1];
-      line 4  wrote bytes 0-7 (not all initialized)  var sum = pair[0] + pair[1];
-      line 5  read bytes 0-7                         if sum > 0 \{ }
-
-    block #1: [2]int, 16 bytes at 0x110000
-               ┌─────────────────────────┐
-      0x110000 │ 01 00 00 00 00 00 00 00 │ [0] = 1
-      0x110008 │ ?? ?? ?? ?? ?? ?? ?? ?? │ [1] uninitialized
-               │ ^^                      │ ← it began here
-               └─────────────────────────┘
-      line 2  created                     var pair = alloc(int, 2);
-      line 3  wrote bytes 0-7             pair[0] = 1;
-      line 4  read 2 times in bytes 0-15  var sum = pair[0] + pair[1];
-
-    """
-}
-
 test "each fault has its own explanation" {
   bodies = [
     "var a: [2]int; var b = 1; a[2] = 1;",
@@ -151,21 +111,64 @@ test "each fault has its own explanation" {
     """
 }
 
-test "a deep chain of calls is abridged" {
-  expect run("fn f() \{ f(); }\nfn main() \{ f(); }").stop_report() == `
-    a.tet:1: stack overflow
-      1 │ fn f() { f(); }
-        │          ^^^^
-      in f, called at line 1 (65,534 times)
-      in f, called at line 2
+expect run("fn f() -> int \{ }\nfn main() \{ f(); }")
+  .stop_report()
+  .ends_with("called at line 2\n\nThe function reached its end without returning a value.\n")
 
-    The stack has no room for this. --stack sets its size.
+// Uninitialized values
 
+test "an uninitialized value is traced to where it began" {
+  program = `
+    fn main() {
+      var pair = alloc(int, 2);
+      pair[0] = 1;
+      var sum = pair[0] + pair[1];
+      if sum > 0 { }
+    }
     `
-  mutual = run("fn f() \{ g(); }\nfn g() \{ f(); }\nfn main() \{ f(); }").stop_report()
-  expect mutual.count("called at") == 10
-  expect mutual.contains("  ⋮ 65,525 more calls\n  in f, called at line 3\n")
+  expect run(program).stop_report() == """
+    a.tet:5: uninitialized value
+      5 │   if sum > 0 \{ }
+        │      ^^^^^^^
+
+    This branches on a value that isn't initialized.
+    It comes from variable `sum`, and was copied or computed from elsewhere.
+    It began at byte 8 of block #1, which hadn't been set.
+
+    variable `sum`: int, 8 bytes at 0x10018
+              ┌─────────────────────────┐
+      0x10018 │ ?? ?? ?? ?? ?? ?? ?? ?? │ uninitialized
+              │ ^^ ^^ ^^ ^^ ^^ ^^ ^^ ^^ │ ← read from here
+              └─────────────────────────┘
+      line 4  created                                var sum = pair[0] + pair[1];
+      line 4  wrote bytes 0-7 (not all initialized)  var sum = pair[0] + pair[1];
+      line 5  read bytes 0-7                         if sum > 0 \{ }
+
+    block #1: [2]int, 16 bytes at 0x110000
+               ┌─────────────────────────┐
+      0x110000 │ 01 00 00 00 00 00 00 00 │ [0] = 1
+      0x110008 │ ?? ?? ?? ?? ?? ?? ?? ?? │ [1] uninitialized
+               │ ^^                      │ ← it began here
+               └─────────────────────────┘
+      line 2  created                     var pair = alloc(int, 2);
+      line 3  wrote bytes 0-7             pair[0] = 1;
+      line 4  read 2 times in bytes 0-15  var sum = pair[0] + pair[1];
+
+    """
 }
+
+test "a byte that has been set since isn't called uninitialized" {
+  expect sentences(`var x: int; x += 1; *(&x as *byte) = 1; if x { }`) == """
+    This branches on a value that isn't initialized.
+    It comes from variable `x`, and was copied or computed from byte 0 before that was set.
+    """
+}
+
+expect run(`fn f() -> int { var x: int; return x; } fn main() { if f() { } }`)
+  .stop_report()
+  .contains("It comes from variable `x`, where byte 0 was uninitialized.")
+
+// Null, and other pointers with no origin
 
 test "a pointer with no origin is shown where it was kept" {
   program = `
@@ -201,6 +204,151 @@ test "a pointer with no origin is shown where it was kept" {
   expect sentences("var p: *int = null; p[1] = 0;")
     == "This writes 8 bytes at 0x8, through a pointer that's 8 bytes past null.\nThe pointer was read from variable `p`."
 }
+
+test "a small number that's used as a pointer isn't said to be null" {
+  expect sentences("*(42 as *int) = 1;")
+    == "This writes 8 bytes at 0x2a, through a pointer that's 42 bytes past null."
+}
+
+test "a far field of null is said to be past null" {
+  text =
+    run(`struct B { d: [1000]int, n: int } fn main() { var b: *B = null; b.n = 1; }`).stop_report()
+  expect text.starts_with("a.tet:1: null pointer\n") and text.contains("8,000 bytes past null.")
+}
+
+type LowAddress = Int where -2 <= it <= 70_000
+
+test "any use with no origin is of null exactly at addresses 0 to 65,535" (drawn: LowAddress) {
+  address = each(drawn, 65_535, 65_536)
+  use = each(
+    "*p = 1;",
+    "write(p);",
+    "memfill(p, 0, 9);",
+    "memcopy(&p, p, 8);",
+    "free(p);",
+    "realloc(p, 1);",
+  )
+  title = if 0 <= address <= 65_535 { "null pointer" } else { "pointer with no origin" }
+
+  // Null itself may be freed or resized.
+  line = if address == 0 and use is "free(p);" | "realloc(p, 1);" { 2 } else { 1 }
+  expect in_main("var p = {address} as *byte; {use}\n*p = 1;") == "[{line}: {title}]"
+}
+
+test "a report says that a pointer is null exactly when the program finds it so" {
+  address = each(-1, 0, 1, 8, 4095, 4096)
+  use = each("*p = 1;", "write(*p);", "write(p);", "memfill(p, 0, 9);")
+  ended = run("fn main() \{ var p = {address} as *byte; write(p == null); {use} }")
+  expect ended.report.contains("a pointer that's null.") == (ended.printed == "1")
+}
+
+// Array fields
+
+test "a run out of an array field names it, and marks the neighbor that would have been hit" {
+  program = `
+    struct Student { name: [8]byte, age: int }
+    fn main() {
+      var s = alloc(Student);
+      s.age = 20;
+      memcopy(s.name, "Bartholomew", 12);
+    }
+    `
+  expect run(program).stop_report() == """
+    a.tet:5: out of bounds
+      5 │   memcopy(s.name, "Bartholomew", 12);
+        │   ^^^^^^^^^^^^^^^^^^^^^^^^^^^^^^^^^^^
+
+    This writes 12 bytes at 0x110010, through a pointer that came from block #1.
+    It runs out of the array field `name` of `Student`, which the pointer is held to.
+    That field covers bytes 0-7 of the object, and this starts at offset 0.
+
+    block #1: Student, 16 bytes at 0x110010
+               ┌─────────────────────────┐
+      0x110010 │ ?? ?? ?? ?? ?? ?? ?? ?? │ .name[0-7] uninitialized
+               │ ^^ ^^ ^^ ^^ ^^ ^^ ^^ ^^ │ ← this write
+      0x110018 │ 14 00 00 00 00 00 00 00 │ .age = 20
+               │ ^^ ^^ ^^ ^^             │
+               └─────────────────────────┘
+      line 3  created           var s = alloc(Student);
+      line 4  wrote bytes 8-15  s.age = 20;
+
+    """
+}
+
+// The sentences that say why a use is out of bounds. `t` has 24 bytes.
+fn bounds_reason(use: Str) -> Text {
+  structures = `struct Row { name: [4]byte, x: i32 } struct Table { rows: [2]Row, spare: Row }`
+  report = run("{structures} fn main() \{ var t = alloc(Table); {use} = 1; }").stop_report()
+  report.lines().filter(line => line.starts_with("It ") or line.starts_with("That ")).join("\n")
+}
+
+test "a report names the field that the use really ran out of" {
+  (use, field, covered, offset) = each(
+    ("t.rows[1].name[4]", "`name` of `Row`", "bytes 8-11", 12),
+    ("t.rows[1].name[8]", "`name` of `Row`", "bytes 8-11", 16),
+    ("t.rows[1].name[-1]", "`name` of `Row`", "bytes 8-11", 7),
+    ("t.rows[0].name[1 << 63]", "`name` of `Row`", "bytes 0-3", Int.min_value()),
+    ("t.rows[0].name[(1 << 63) - 1]", "`name` of `Row`", "bytes 0-3", Int.max_value()),
+    ("t.rows[2].name[0]", "`rows` of `Table`", "bytes 0-15", 16),
+    ("t.rows[9].name[0]", "`rows` of `Table`", "bytes 0-15", 72),
+    ("t.rows[-9].name[0]", "`rows` of `Table`", "bytes 0-15", -72),
+    ("t.rows[9].name[-72]", "`name` of `Row`", "no bytes", 0),
+    ("((t.rows as *byte + 14) as *Row).name[2]", "`rows` of `Table`", "bytes 0-15", 16),
+    ("((t.rows as *byte + 14) as *Row).name[-1]", "`name` of `Row`", "bytes 14-17", 13),
+    ("((t as *byte + 23) as *Row).name[4]", "`name` of `Row`", "byte 23", 27),
+  )
+  expect bounds_reason(use) == """
+    It runs out of the array field {field}, which the pointer is held to.
+    That field covers {covered} of the object, and this starts at offset {offset}.
+    """
+}
+
+test "a use that's inside its field but outside the object is put down to the object" {
+  use = each("((t as *byte + 23) as *Row).name[1]", "t[1].rows[0].name[0]")
+  expect bounds_reason(use) == "That object has 24 bytes, and this starts at offset 24."
+}
+
+// Marks
+
+// Each mark in the report on the body of `main`, as its row's address, its size and its note.
+fn marks(body: Str) -> List<Text> {
+  report = run(
+    "fn main() \{ {body} }\nstruct Trio \{ a: i32, b: i32, c: i32 }\nfn same(t: Trio) -> Trio \{ return t; }"
+  ).stop_report()
+
+  var found = List<Text>(), address = ""
+  for line in report.split_text("\n\n").list()[2..].join("\n").lines() {
+    if line.trim().starts_with("0x") { address = line.trim().cut(' ').0 }
+    if line.contains("^^") {
+      found.push("{address} {line.count("^^")} {line.cut_text("← ").1 else ""}".trim())
+    }
+  }
+
+  found
+}
+
+test "a report marks just the bytes that were involved" {
+  expect marks(`var t: Trio; if same(t).b { }`)
+    == ["0x10034 4 read from here", "0x10014 1 it began here"]
+  expect marks(`var t: Trio; if t.b as *int { }`) == ["0x10014 4 read from here"]
+  expect marks(`var b: byte; if b as i32 { }`) == ["0x10010 1 read from here"]
+  expect marks(`var t: Trio; t.a = t.c; if t.a { }`)
+    == ["0x10010 4 read from here", "0x10018 1 it began here"]
+  expect marks(`var a = 1; var b = 2; write(&a < &b);`)
+    == ["0x10010 1 the left pointer", "0x10018 1 the right pointer"]
+}
+
+test "of the objects that a bad use runs into, the first is drawn" {
+  expect marks(`var a: [12]byte; var b: i32 = 1; var c: i32 = 2; memfill(a + 8, 0, 12);`) == [
+    "0x10018 4 this write",
+    "0x1001c 8 this write, outside it",
+    "0x10018 4 the same addresses, outside it",
+    "0x1001c 4 the same addresses",
+    "0x10020 4 the same addresses, outside it",
+  ]
+}
+
+// The lines in a history
 
 test "an object that has ended keeps all of a long history" {
   (name, start, end, ending) = each(
@@ -340,158 +488,22 @@ test "printing a text reads its bytes at that line" {
   ]
 }
 
-// Each mark in the report on the body of `main`, as its row's address, its size and its note.
-fn marks(body: Str) -> List<Text> {
-  report = run(
-    "fn main() \{ {body} }\nstruct Trio \{ a: i32, b: i32, c: i32 }\nfn same(t: Trio) -> Trio \{ return t; }"
-  ).stop_report()
+// Chains of calls
 
-  var found = List<Text>(), address = ""
-  for line in report.split_text("\n\n").list()[2..].join("\n").lines() {
-    if line.trim().starts_with("0x") { address = line.trim().cut(' ').0 }
-    if line.contains("^^") {
-      found.push("{address} {line.count("^^")} {line.cut_text("← ").1 else ""}".trim())
-    }
-  }
+test "a deep chain of calls is abridged" {
+  expect run("fn f() \{ f(); }\nfn main() \{ f(); }").stop_report() == `
+    a.tet:1: stack overflow
+      1 │ fn f() { f(); }
+        │          ^^^^
+      in f, called at line 1 (65,534 times)
+      in f, called at line 2
 
-  found
-}
+    The stack has no room for this. --stack sets its size.
 
-test "a report marks just the bytes that were involved" {
-  expect marks(`var t: Trio; if same(t).b { }`)
-    == ["0x10034 4 read from here", "0x10014 1 it began here"]
-  expect marks(`var t: Trio; if t.b as *int { }`) == ["0x10014 4 read from here"]
-  expect marks(`var b: byte; if b as i32 { }`) == ["0x10010 1 read from here"]
-  expect marks(`var t: Trio; t.a = t.c; if t.a { }`)
-    == ["0x10010 4 read from here", "0x10018 1 it began here"]
-  expect marks(`var a = 1; var b = 2; write(&a < &b);`)
-    == ["0x10010 1 the left pointer", "0x10018 1 the right pointer"]
-}
-
-test "of the objects that a bad use runs into, the first is drawn" {
-  expect marks(`var a: [12]byte; var b: i32 = 1; var c: i32 = 2; memfill(a + 8, 0, 12);`) == [
-    "0x10018 4 this write",
-    "0x1001c 8 this write, outside it",
-    "0x10018 4 the same addresses, outside it",
-    "0x1001c 4 the same addresses",
-    "0x10020 4 the same addresses, outside it",
-  ]
-}
-
-expect run("fn f() -> int \{ }\nfn main() \{ f(); }")
-  .stop_report()
-  .ends_with("called at line 2\n\nThe function reached its end without returning a value.\n")
-
-test "a byte that has been set since isn't called uninitialized" {
-  expect sentences(`var x: int; x += 1; *(&x as *byte) = 1; if x { }`) == """
-    This branches on a value that isn't initialized.
-    It comes from variable `x`, and was copied or computed from byte 0 before that was set.
-    """
-}
-
-expect run(`fn f() -> int { var x: int; return x; } fn main() { if f() { } }`)
-  .stop_report()
-  .contains("It comes from variable `x`, where byte 0 was uninitialized.")
-
-test "a small number that's used as a pointer isn't said to be null" {
-  expect sentences("*(42 as *int) = 1;")
-    == "This writes 8 bytes at 0x2a, through a pointer that's 42 bytes past null."
-}
-
-test "a far field of null is said to be past null" {
-  text =
-    run(`struct B { d: [1000]int, n: int } fn main() { var b: *B = null; b.n = 1; }`).stop_report()
-  expect text.starts_with("a.tet:1: null pointer\n") and text.contains("8,000 bytes past null.")
-}
-
-type LowAddress = Int where -2 <= it <= 70_000
-
-test "any use with no origin is of null exactly at addresses 0 to 65,535" (drawn: LowAddress) {
-  address = each(drawn, 65_535, 65_536)
-  use = each(
-    "*p = 1;",
-    "write(p);",
-    "memfill(p, 0, 9);",
-    "memcopy(&p, p, 8);",
-    "free(p);",
-    "realloc(p, 1);",
-  )
-  title = if 0 <= address <= 65_535 { "null pointer" } else { "pointer with no origin" }
-
-  // Null itself may be freed or resized.
-  line = if address == 0 and use is "free(p);" | "realloc(p, 1);" { 2 } else { 1 }
-  expect in_main("var p = {address} as *byte; {use}\n*p = 1;") == "[{line}: {title}]"
-}
-
-test "a report says that a pointer is null exactly when the program finds it so" {
-  address = each(-1, 0, 1, 8, 4095, 4096)
-  use = each("*p = 1;", "write(*p);", "write(p);", "memfill(p, 0, 9);")
-  ended = run("fn main() \{ var p = {address} as *byte; write(p == null); {use} }")
-  expect ended.report.contains("a pointer that's null.") == (ended.printed == "1")
-}
-
-test "a run out of an array field names it, and marks the neighbor that would have been hit" {
-  program = `
-    struct Student { name: [8]byte, age: int }
-    fn main() {
-      var s = alloc(Student);
-      s.age = 20;
-      memcopy(s.name, "Bartholomew", 12);
-    }
     `
-  expect run(program).stop_report() == """
-    a.tet:5: out of bounds
-      5 │   memcopy(s.name, "Bartholomew", 12);
-        │   ^^^^^^^^^^^^^^^^^^^^^^^^^^^^^^^^^^^
-
-    This writes 12 bytes at 0x110010, through a pointer that came from block #1.
-    It runs out of the array field `name` of `Student`, which the pointer is held to.
-    That field covers bytes 0-7 of the object, and this starts at offset 0.
-
-    block #1: Student, 16 bytes at 0x110010
-               ┌─────────────────────────┐
-      0x110010 │ ?? ?? ?? ?? ?? ?? ?? ?? │ .name[0-7] uninitialized
-               │ ^^ ^^ ^^ ^^ ^^ ^^ ^^ ^^ │ ← this write
-      0x110018 │ 14 00 00 00 00 00 00 00 │ .age = 20
-               │ ^^ ^^ ^^ ^^             │
-               └─────────────────────────┘
-      line 3  created           var s = alloc(Student);
-      line 4  wrote bytes 8-15  s.age = 20;
-
-    """
-}
-
-// The sentences that say why a use is out of bounds. `t` has 24 bytes.
-fn bounds_reason(use: Str) -> Text {
-  structures = `struct Row { name: [4]byte, x: i32 } struct Table { rows: [2]Row, spare: Row }`
-  report = run("{structures} fn main() \{ var t = alloc(Table); {use} = 1; }").stop_report()
-  report.lines().filter(line => line.starts_with("It ") or line.starts_with("That ")).join("\n")
-}
-
-test "a report names the field that the use really ran out of" {
-  (use, field, covered, offset) = each(
-    ("t.rows[1].name[4]", "`name` of `Row`", "bytes 8-11", 12),
-    ("t.rows[1].name[8]", "`name` of `Row`", "bytes 8-11", 16),
-    ("t.rows[1].name[-1]", "`name` of `Row`", "bytes 8-11", 7),
-    ("t.rows[0].name[1 << 63]", "`name` of `Row`", "bytes 0-3", Int.min_value()),
-    ("t.rows[0].name[(1 << 63) - 1]", "`name` of `Row`", "bytes 0-3", Int.max_value()),
-    ("t.rows[2].name[0]", "`rows` of `Table`", "bytes 0-15", 16),
-    ("t.rows[9].name[0]", "`rows` of `Table`", "bytes 0-15", 72),
-    ("t.rows[-9].name[0]", "`rows` of `Table`", "bytes 0-15", -72),
-    ("t.rows[9].name[-72]", "`name` of `Row`", "no bytes", 0),
-    ("((t.rows as *byte + 14) as *Row).name[2]", "`rows` of `Table`", "bytes 0-15", 16),
-    ("((t.rows as *byte + 14) as *Row).name[-1]", "`name` of `Row`", "bytes 14-17", 13),
-    ("((t as *byte + 23) as *Row).name[4]", "`name` of `Row`", "byte 23", 27),
-  )
-  expect bounds_reason(use) == """
-    It runs out of the array field {field}, which the pointer is held to.
-    That field covers {covered} of the object, and this starts at offset {offset}.
-    """
-}
-
-test "a use that's inside its field but outside the object is put down to the object" {
-  use = each("((t as *byte + 23) as *Row).name[1]", "t[1].rows[0].name[0]")
-  expect bounds_reason(use) == "That object has 24 bytes, and this starts at offset 24."
+  mutual = run("fn f() \{ g(); }\nfn g() \{ f(); }\nfn main() \{ f(); }").stop_report()
+  expect mutual.count("called at") == 10
+  expect mutual.contains("  ⋮ 65,525 more calls\n  in f, called at line 3\n")
 }
 
 test "a block's history has the calls that created and freed it" {
