@@ -13,7 +13,7 @@ import ./memory {
   others_are_untouched,
 }
 import ./objects { BadUse }
-import ./pointers { ObjectId, ObjectSize, Pointer, max_object_size }
+import ./pointers { ObjectId, ObjectSize, Pointer, Region, max_object_size }
 import ./reachability { is_root, leads_to, roots }
 import ./source { Span }
 import ./trail { Holder, Trail }

@@ -49,84 +49,84 @@ fn Machine.note_steps(self, program: Program, instruction: Instruction, edit tra
 // Variables that end together go newest first, a step each.
 fn Machine.note_endings(self, first: Int, span: Span, edit trail: Trail) {
   for local in reverse @locals[first..] {
-    @note_ending(local.id, 0, edit trail)
+    @note_ending(local.id, edit trail)
     trail.take_step(span, @calls)
   }
 }
 
-// The first `kept` bytes live on in another block, so their pointers haven't gone.
-fn Machine.note_ending(self, id: ObjectId, kept: Int, edit trail: Trail) {
-  object = @memory.object(id)
-  trail.note_all(
-    object.cells.carried_origins(min(kept, object.size), object.size),
-    :holder_ended(Holder { kind: object.kind, site: object.site }),
-  )
-}
-
 // Notes the pointers that a valid instruction is about to use up, overwrite or free the holder of.
-// It does no harm to count one that lives on in the result, since what it points to can only be
-// lost in a later step.
+// The order decides what a leak report says, since a block's first note gives its cause, and
+// `spare` takes back only the notes before it. So each case goes in this order:
+// 1. Note the pointers that leave memory, and then any value that's being stored.
+// 2. Spare the blocks that a write doesn't cut off.
+// 3. Note the other operands, which are used up whatever is written. It does no harm to count one
+//    that lives on in the result, since what it points to can only be lost in a later step.
 fn Machine.note_pointers_going(self, program: Program, op: Op, edit trail: Trail) {
   operands = @values.last_items(op.operands_popped())
   match op {
-    :initialize(offset, shape) if operands is [value, to] =>
-      @note_store(to, offset, shape.size(), value, shape, edit trail)
-    :store(shape) if operands is [to, value] =>
-      @note_store(to, 0, shape.size(), value, shape, edit trail)
+    :initialize(offset, shape) if operands is [value, to] => {
+      @note_store(@region_at(to, shape.size(), offset: offset), value, shape, edit trail)
+      trail.note_unkept(to)
+    }
+    :store(shape) if operands is [to, value] => {
+      @note_store(@region_at(to, shape.size()), value, shape, edit trail)
+      trail.note_unkept(to)
+    }
     :fill if operands is [to, value, count] and size_in(count) > 0 => {
-      @note_store(to, 0, size_in(count), value, :byte, edit trail)
+      @note_store(@region_at(to, size_in(count)), value, :byte, edit trail)
+      trail.note_unkept(to)
       trail.note_unkept(count)
     }
-    else => {
-      if op is :copy_bytes and operands is [to, from, count] and size_in(count) > 0 {
-        @note_overwritten(to, 0, size_in(count), edit trail)
-        trail.spare(@carried_origins_at(from, 0, size_in(count)) + to.carried_origins())
-      }
-
-      if op is :free and operands is [:pointer(_, block, _)] { @note_ending(block, 0, edit trail) }
-      if op is :reallocate(site) and operands is [:pointer(_, block, _), count] {
-        @note_ending(block, size_in(count) * program.sites[site].size, edit trail)
-      }
-
-      for operand in operands { trail.note_unkept(operand) }
+    :copy_bytes if operands is [to, from, count] and size_in(count) > 0 => {
+      @note_copy(@region_at(to, size_in(count)), @region_at(from, size_in(count)), edit trail)
+      trail.note_all_unkept(operands)
     }
+    :free if operands is [:pointer(_, block, _)] => {
+      @note_ending(block, edit trail)
+      trail.note_all_unkept(operands)
+    }
+    :reallocate(site) if operands is [:pointer(_, block, _), count] => {
+      @note_ending(block, edit trail, bytes_kept: size_in(count) * program.sites[site].size)
+      trail.note_all_unkept(operands)
+    }
+    else => trail.note_all_unkept(operands)
   }
 }
 
-// A pointer hasn't gone if what's written has the same origin, but a narrow shape writes just the
-// value's low bytes. And a block's pointer to itself never kept it reachable.
-fn Machine.note_store(
-  self,
-  to: Value,
-  offset: Int,
-  size: Int,
-  value: Value,
-  shape: Shape,
-  edit trail: Trail,
-) {
-  @note_overwritten(to, offset, size, edit trail)
+// A narrow shape writes just the value's low bytes, so it may not keep all that the value carries.
+fn Machine.note_store(self, target: Region, value: Value, shape: Shape, edit trail: Trail) {
+  @note_overwritten(target, edit trail)
   trail.note_unkept(value)
-  if not trail.going.is_empty() {
-    trail.spare(carried_origins(value.encode(shape)) + to.carried_origins())
-  }
-
-  trail.note_unkept(to)
+  if trail.going.is_empty() { return }  // Most stores have nothing to spare, so this saves time.
+  trail.spare(target.object, written: carried_origins(value.encode(shape)))
 }
 
-fn Machine.note_overwritten(self, to: Value, offset: Int, size: Int, edit trail: Trail) {
-  :pointer(_, origin, _) = to else panic("a valid write has an origin")
-  object = @memory.object(origin)
+fn Machine.note_copy(self, target: Region, source: Region, edit trail: Trail) {
+  @note_overwritten(target, edit trail)
+  copied = @memory.object(source.object).cells.carried_origins(source.start, source.end())
+  trail.spare(target.object, written: copied)
+}
+
+fn Machine.note_overwritten(self, target: Region, edit trail: Trail) {
+  object = @memory.object(target.object)
   trail.note_all(
-    @carried_origins_at(to, offset, size),
+    object.cells.carried_origins(target.start, target.end()),
     :overwritten(Holder { kind: object.kind, site: object.site }),
   )
 }
 
-fn Machine.carried_origins_at(self, pointer: Value, offset: Int, size: Int) -> List<ObjectId> {
+// The bytes that a `realloc` keeps live on in another block, so their pointers haven't gone.
+fn Machine.note_ending(self, id: ObjectId, edit trail: Trail, bytes_kept: Int = 0) {
+  object = @memory.object(id)
+  trail.note_all(
+    object.cells.carried_origins(min(bytes_kept, object.size), object.size),
+    :holder_ended(Holder { kind: object.kind, site: object.site }),
+  )
+}
+
+fn Machine.region_at(self, pointer: Value, size: Int, offset: Int = 0) -> Region {
   :pointer(address, origin, _) = pointer else panic("a valid use has an origin")
-  object = @memory.object(origin)
-  start = address + offset - object.address
-  object.cells.carried_origins(start, start + size)
+  Region { object: origin, start: address + offset - @memory.object(origin).address, size }
 }
 
 fn size_in(count: Value) -> Int {

@@ -10,6 +10,8 @@ pub type ObjectSize = Int where 0 <= it <= max_object_size
 // Some bytes of one object.
 pub data Region { object: ObjectId, start: Int, size: Int }
 
+pub fn Region.end(self) -> Int { @start + @size }
+
 // Null has no origin, and nor does a pointer that was made from a number. For those, a report
 // shows where the pointer itself was read from. One with no hold may use all of its object.
 pub data Pointer {

@@ -63,10 +63,16 @@ pub fn Trail.note_unkept(edit self, value: Value) {
   }
 }
 
-// Takes back what has been noted of these blocks in this step.
-pub fn Trail.spare(edit self, blocks: [ObjectId]) {
-  spared = Set.of(blocks)
-  @going.retain(each => not spared.has(each.block))
+pub fn Trail.note_all_unkept(edit self, operands: [Value]) {
+  for operand in operands { @note_unkept(operand) }
+}
+
+// Takes back this step's notes so far on the blocks that a write doesn't cut off. A pointer hasn't
+// gone if the written bytes carry its origin, and the target's pointer to itself never kept it
+// reachable.
+pub fn Trail.spare(edit self, target: ObjectId, written: [ObjectId]) {
+  kept = Set.of(written)
+  @going.retain(each => each.block != target and not kept.has(each.block))
 }
 
 // If several pointers to one block go, the cause is that of the first to be noted.
