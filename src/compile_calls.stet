@@ -1,28 +1,30 @@
 // Compiles calls.
 part of compiler
 
-// `print` and `write` take any number of arguments.
-table Builtin | argument_count: Int? {
-  print       | none
-  write       | none
-  put         | 1
-  free        | 1
-  memcopy     | 3
-  memfill     | 3
-  exit        | 0
+// The built-in functions. `alloc` and `sizeof` take a type, so they're keywords instead. `print`
+// and `write` take any number of arguments.
+table Builtin | argument_count: Int? | shares_name: Bool {
+  print       | none                 | false
+  write       | none                 | false
+  put         | 1                    | false
+  realloc     | 2                    | true
+  free        | 1                    | false
+  memcopy     | 3                    | false
+  memfill     | 3                    | false
+  exit        | 0                    | false
 }
 
-// Unlike those, this has a result, and a global or a constant may share its name.
-const realloc_name = "realloc"
+// No function may have a built-in one's name, and a global or a constant may only if `shares_name`
+// says so. Variables, parameters, structures and fields always may.
+fn clashes_with_builtin(name: Str, meaning: Meaning) -> Bool {
+  Builtin.from_name(name) is some(builtin) and (meaning is :routine(_) or not builtin.shares_name)
+}
 
 // Returns the type of the result, if one is pushed.
 fn Compiler.call(edit self, name: Name, arguments: [Expr], span: Span) -> Type? {
   if Builtin.from_name(name.text) is some(builtin) {
-    @builtin(builtin, name, arguments, span)
-    return none
+    return @builtin(builtin, name, arguments, span)
   }
-
-  if name.text == realloc_name { return @reallocate(name, arguments, span) }
 
   some(:routine(index)) =
     @names.get(name.text) else fail mistake(name.span, "there's no function named `{name.text}`")
@@ -43,8 +45,15 @@ fn check_count(name: Name, arguments: [Expr], count: Int) {
   }
 }
 
-fn Compiler.builtin(edit self, builtin: Builtin, name: Name, arguments: [Expr], span: Span) {
+fn Compiler.builtin(
+  edit self,
+  builtin: Builtin,
+  name: Name,
+  arguments: [Expr],
+  span: Span,
+) -> Type? {
   if builtin.argument_count is some(count) { check_count(name, arguments, count) }
+  var returns: Type? = none
   op: Op = match builtin {
     :print | :write => {
       var formats = List<Format>()
@@ -54,6 +63,12 @@ fn Compiler.builtin(edit self, builtin: Builtin, name: Name, arguments: [Expr], 
     :put => {
       @number(arguments[0])
       :print([:character], false)
+    }
+    :realloc => {
+      item = @pointer(arguments[0])
+      @number(arguments[1])
+      returns = :pointer(item)
+      :reallocate(@site("", item, span))
     }
     :free => {
       @any_pointer(arguments[0])
@@ -75,6 +90,7 @@ fn Compiler.builtin(edit self, builtin: Builtin, name: Name, arguments: [Expr], 
   }
 
   @emit(op, span)
+  returns
 }
 
 fn Compiler.any_pointer(edit self, argument: Expr) {

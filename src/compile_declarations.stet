@@ -37,7 +37,7 @@ fn Compiler.declaration(edit self, pass: Pass, declaration: Declaration) {
 }
 
 fn Compiler.define(edit self, name: Name, meaning: Meaning) {
-  if @names.has(name.text) or Builtin.from_name(name.text) is not none {
+  if @names.has(name.text) or clashes_with_builtin(name.text, meaning) {
     fail already_defined(name)
   }
 
@@ -69,7 +69,6 @@ fn Compiler.add_structure(edit self, name: Name, members: [Member]) {
 fn Compiler.add_routine(edit self, function: Function) {
   parameters = function.parameters.map(parameter => @resolve(parameter.declared))
   returns = function.returns.map(written => @resolve(written))
-  if function.name.text == realloc_name { fail already_defined(function.name) }
   @define(function.name, :routine(@program.routines.size))
   @program.routines.push(Routine {
     name: function.name.text,

@@ -103,11 +103,3 @@ fn Compiler.allocate(edit self, written: TypeSyntax, count: Expr?, span: Span) -
   @emit(:allocate(@site("", item, span)), span)
   :pointer(item)
 }
-
-fn Compiler.reallocate(edit self, name: Name, arguments: [Expr], span: Span) -> Type {
-  check_count(name, arguments, 2)
-  item = @pointer(arguments[0])
-  @number(arguments[1])
-  @emit(:reallocate(@site("", item, span)), span)
-  :pointer(item)
-}

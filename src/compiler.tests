@@ -31,6 +31,19 @@ test outcome {
   `fn main() { f(); } fn f(a: int) { }`     => "[1: `f` takes 1 argument, but it's given 0]"
 }
 
+test "what may share the name of a built-in function" {
+  name = each("print", "write", "put", "realloc", "free", "memcopy", "memfill", "exit")
+  (declaration, is_allowed) = each(
+    ("fn {name}() \{ }", false),
+    ("var {name} = 1;", name == "realloc"),
+    ("const {name} = 1;", name == "realloc"),
+    ("struct {name} \{ {name}: int }", true),
+    ("fn f({name}: int) \{ \{ var {name} = 1; } }", true),
+  )
+  expected = if is_allowed { "" } else { "[1: `{name}` is already defined]" }
+  expect outcome("{declaration} fn main() \{ }") == expected
+}
+
 test in_main {
   "var p = null;"                     => "[1: a variable that starts as null needs a type]"
   "var p: *int = 0;"                  => "[1: expected `*int`, but this is `int`]"
