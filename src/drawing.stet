@@ -1,4 +1,5 @@
-// Draws one object: what it is, its bytes, and the lines that created, touched and ended it.
+// Draws one object: what it is, its bytes, and the lines that created, touched and ended it. The
+// wording that both reports use is here too.
 import unicode
 import ./addresses { address_text }
 import ./calls { Calls }
@@ -9,7 +10,7 @@ import ./memory { Memory }
 import ./objects { Kind, Object }
 import ./pointers { ObjectId, Pointer }
 import ./rows { Row }
-import ./source { Source }
+import ./source { Source, Span }
 import ./types { Type }
 import ./values
 
@@ -44,6 +45,11 @@ fn ending(object: Object) -> Str {
 
 pub fn bytes_text(count: Int) -> Text {
   "{count.with_commas()} {if count == 1 { "byte" } else { "bytes" }}"
+}
+
+pub fn Scene.total(self, unfreed: [ObjectId]) -> Text {
+  size = unfreed.sum(id => @memory.object(id).size)
+  "{unfreed.size.with_noun("unfreed block")}, of {bytes_text(size)} in all"
 }
 
 fn Scene.heading(self, id: ObjectId) -> Text {
@@ -208,8 +214,12 @@ fn touch_text(touch: Touch) -> Text {
   }
 }
 
+pub fn Scene.whereabouts(self, span: Span, under_way: Calls) -> Text {
+  @source.underline(span) + @call_chain(under_way, "  ")
+}
+
 // The innermost call comes first.
-pub fn Scene.call_chain(self, under_way: Calls, indent: Str) -> Text {
+fn Scene.call_chain(self, under_way: Calls, indent: Str) -> Text {
   var text = ""
   for at, repeat in reverse under_way {
     if under_way.get(at + 1) is some(inner) and inner.depth > repeat.end() {

@@ -1,9 +1,10 @@
 // Takes a program from its first instruction to its report, for both the tool and its tests.
 import ./code { Program }
 import ./drawing { Scene }
+import ./leak_report
 import ./machine { Machine }
-import ./report
 import ./source { Source }
+import ./stop_report
 
 pub table Exit | code: u8 {
   clean        | 0
@@ -24,10 +25,10 @@ pub fn run_to_end<E>(
 ) -> Ending {
   if machine.run(program, print) is some(stop) {
     scene = Scene { source, program, memory: machine.memory }
-    return Ending { exit: :stopped, report: report.stop_report(scene, stop) }
+    return Ending { exit: :stopped, report: stop_report.compose(scene, stop) }
   }
 
   leaks = machine.find_leaks(program)
-  text = report.leak_report(Scene { source, program, memory: machine.memory }, leaks)
+  text = leak_report.compose(Scene { source, program, memory: machine.memory }, leaks)
   Ending { exit: if text is none { :clean } else { :leaked }, report: text }
 }

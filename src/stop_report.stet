@@ -1,15 +1,11 @@
-// Explains why a run was stopped or what it left unfreed, and draws the objects that were involved.
+// Explains why a run was stopped, and draws the objects that were involved.
 import ./addresses { address_text }
 import ./arithmetic { Unrelated }
-import ./calls { Calls }
 import ./drawing { Mark, Scene, bytes_text, range_text }
 import ./faults { Fault, Need, Stop }
 import ./holds { Placed }
-import ./leaks { Fate, Leak, Leaks }
 import ./objects { BadUse, Object }
 import ./pointers { ObjectId, Pointer, Region }
-import ./source { Span }
-import ./trail { Step }
 import ./values { Uninitialized }
 
 // What a report says, and the objects that it draws, in order.
@@ -22,71 +18,13 @@ fn Account.mark(edit self, region: Region, note: Str) {
   @marks.get_or_insert(region.object, []).push(mark)
 }
 
-pub fn stop_report(scene: Scene, stop: Stop) -> Text {
+pub fn compose(scene: Scene, stop: Stop) -> Text {
   account = account_of(scene, stop.fault)
   var text = "{scene.source.name}:{stop.span.line}: {stop.fault.title()}\n"
-  text.add(whereabouts(scene, stop.span, stop.calls))
+  text.add(scene.whereabouts(stop.span, stop.calls))
   text.add("\n{account.sentences.join("\n")}\n")
   for id, marks in account.marks { text.add("\n{scene.draw(id, marks)}") }
   text
-}
-
-fn whereabouts(scene: Scene, span: Span, under_way: Calls) -> Text {
-  scene.source.underline(span) + scene.call_chain(under_way, "  ")
-}
-
-const max_leaks_drawn = 10
-
-// Returns none if every block was freed.
-pub fn leak_report(scene: Scene, leaks: Leaks) -> Text? {
-  unfreed = scene.memory.unfreed()
-  if unfreed.is_empty() { return none }
-
-  var text = "{scene.source.name}: memory leak: the program ended with {total(scene, unfreed)}\n"
-  groups = leaks.listed.chunks_by(leak => leak.group)
-  var spare_drawings = max(max_leaks_drawn - groups.size, 0)
-  for position, group in groups {
-    text.add("\n{group_heading(scene, group, leaks.first_losses.get(group[0].group))}")
-    others_drawn = min(group.size - 1, spare_drawings)
-    spare_drawings -= others_drawn
-    drawn = if position < max_leaks_drawn { 1 + others_drawn } else { 0 }
-    for at, leak in group {
-      if at <= drawn { text.push('\n') }
-      fate = fate_text(scene, leak.fate)
-      text.add(
-        if at < drawn { scene.draw(leak.block, [], fate) } else { scene.summary(leak.block, fate) }
-      )
-    }
-  }
-
-  text
-}
-
-fn group_heading(scene: Scene, group: [Leak], first_loss: Step?) -> Text {
-  size = group.sum(leak => scene.memory.object(leak.block).size)
-  amount = "{group.size.with_noun("block")}, {bytes_text(size)}"
-  step = first_loss else return "still reachable: {amount}\n"
-  "lost at line {step.span.line}: {amount}\n{whereabouts(scene, step.span, step.callers.shown)}"
-}
-
-fn fate_text(scene: Scene, fate: Fate) -> Text {
-  match fate {
-    :head(:overwritten(holder)) =>
-      "lost when its pointer was overwritten in {scene.name_of(holder.kind, holder.site)}"
-    :head(:holder_ended(holder)) => {
-      ended = if holder.kind is :block(_) { "was freed" } else { "went out of scope" }
-      "lost when {scene.name_of(holder.kind, holder.site)} {ended} with its pointer inside"
-    }
-    :head(:not_kept) => "lost when its pointer was a value that wasn't kept"
-    :lost_with(head) => "lost with {scene.name(head)}"
-    :reachable(some(variable)) => "reachable from {scene.name(variable)}"
-    :reachable(none) => "reachable only from a waiting value"
-  }
-}
-
-fn total(scene: Scene, unfreed: [ObjectId]) -> Text {
-  size = unfreed.sum(id => scene.memory.object(id).size)
-  "{unfreed.size.with_noun("unfreed block")}, of {bytes_text(size)} in all"
 }
 
 fn account_of(scene: Scene, fault: Fault) -> Account {
@@ -99,7 +37,7 @@ fn account_of(scene: Scene, fault: Fault) -> Account {
     :bad_count(count) => account.say("No object could be that size, since the count is {count}.")
     :out_of_memory => {
       account.say("The heap has no room for this. --heap sets its size.")
-      account.say("It holds {total(scene, scene.memory.unfreed())}.")
+      account.say("It holds {scene.total(scene.memory.unfreed())}.")
     }
     :stack_overflow => account.say("The stack has no room for this. --stack sets its size.")
     :missing_result => account.say("The function reached its end without returning a value.")
